@@ -1,0 +1,102 @@
+// A period is a range of dates with the weekdays that count in it.
+import ./calendar { Day, weekday }
+
+// One flag for each weekday, from Monday.
+pub type Weekdays = [Bool; 7]
+
+pub data Period { from: Day, until: Day, weekdays: Weekdays }
+
+pub fn Period.has(self, day: Day) -> Bool { @from <= day <= @until and @weekdays[weekday(day)] }
+
+pub fn Period.days(self) -> List<Day> {
+  claim every day: Day { result.has(day) == @has(day) }
+
+  var days = List<Day>()
+  for day in @from..@until + 1 {
+    invariant every other: Day { days.has(other) == (other < day and @has(other)) }
+
+    if @weekdays[weekday(day)] { days.push(day) }
+  }
+
+  days
+}
+
+// Reads digits from 1 for Monday to 7 for Sunday, such as "135". Dots, dashes and spaces may stand
+// for the days that are left out, as in "1.3.5..".
+pub fn parse_weekdays(text: Str) -> Weekdays? {
+  var weekdays = [false; 7]
+  for byte in text.bytes {
+    if byte is '.' | '-' | ' ' { continue }
+    if byte is not '1'..='7' or weekdays[byte - '1'] { return none }
+    weekdays[byte - '1'] = true
+  }
+
+  if weekdays.has(true) { weekdays } else { none }
+}
+
+pub fn weekdays_text(weekdays: Weekdays) -> Text {
+  var text = ""
+  for index, is_on in weekdays {
+    text.add(if is_on { "{index + 1}" } else { "." })
+  }
+
+  text
+}
+
+// Returns the period with `day` as its new last date, or none if that would take in any other date.
+fn Period.extended_to(self, day: Day) -> Period? {
+  require @from <= @until < day
+  claim if result is some(longer) {
+    longer.from == @from
+      and longer.until == day
+      and every other: Day { longer.has(other) == (@has(other) or other == day) }
+  }
+
+  var longer = Period { ..self, until: day }
+  longer.weekdays[weekday(day)] = true
+
+  // A gap of more than a week skips a date of every weekday, and a week earlier is `day`'s own.
+  if day - @until > 7 { return none }
+  if not @weekdays[weekday(day)] and day - 7 >= @from { return none }
+  for skipped in @until + 1..day {
+    if @weekdays[weekday(skipped)] { return none }
+  }
+
+  longer
+}
+
+// Returns the fewest periods that follow one another and hold exactly these days. Any stretch of a
+// period is a period too, so making each one as long as possible gives the fewest.
+pub fn covering(days: [Day]) -> List<Period> {
+  require every i in 1..days.size { days[i - 1] < days[i] }
+
+  // No period touches a day that wasn't asked for, and no day is left out.
+  claim every period in result {
+    every day: Day {
+      if period.has(day) { days.has(day) }
+    }
+  }
+
+  claim every day in days {
+    any period in result { period.has(day) }
+  }
+
+  var periods = List<Period>()
+  for day in days {
+    if periods.last()?.extended_to(day) is some(longer) {
+      periods[periods.size - 1] = longer
+    } else {
+      periods.push(single_day(day))
+    }
+  }
+
+  periods
+}
+
+fn single_day(day: Day) -> Period {
+  claim result.from == day and result.until == day and result.has(day)
+
+  var weekdays = [false; 7]
+  weekdays[weekday(day)] = true
+  Period { from: day, until: day, weekdays }
+}

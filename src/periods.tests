@@ -1,0 +1,65 @@
+import time
+import ./calendar
+
+fn january(days: [Int]) -> List<Text> {
+  first = calendar.parse_day("2027-01-01") else panic("that's a date")
+  covering(days.map(day => Day(first + day - 1))).map(period => {
+    "{period.from - first + 1} to {period.until - first + 1} {weekdays_text(period.weekdays)}"
+  })
+}
+
+// 2027-01-04 is a Monday.
+expect january([]).is_empty()
+expect january([4]) == ["4 to 4 1......"]
+expect january([4, 6, 11, 13, 18]) == ["4 to 18 1.3...."]
+expect january([4, 11, 25]) == ["4 to 11 1......", "25 to 25 1......"]
+expect january([4, 11, 12, 18, 19]) == ["4 to 11 1......", "12 to 19 12....."]
+
+expect parse_weekdays("1.3.5..") == [true, false, true, false, true, false, false]
+expect parse_weekdays("71") == parse_weekdays("1     7")
+
+test "weekdays that can't be read" {
+  expect parse_weekdays(each("", ".......", "0", "8", "11", "Mon")) is none
+}
+
+test "weekdays agree with the library's calendar" (day: Day) {
+  expect weekday(day) + 1 == time.Date.from_day_number(day).weekday()
+}
+
+// A list of days is one period if it has every date in its range that falls on one of its weekdays.
+fn is_one_period(days: [Day]) -> Bool {
+  for day in days[0]..days[days.size - 1] {
+    if not days.has(day) and days.any(other => (other - day) % 7 == 0) { return false }
+  }
+
+  true
+}
+
+fn fewest_periods(days: [Day]) -> Int {
+  var fewest: List<Int> = [0]
+  for end in 1..=days.size {
+    var best = days.size
+    for start in 0..end {
+      if is_one_period(days[start..end]) { best = min(best, fewest[start] + 1) }
+    }
+
+    fewest.push(best)
+  }
+
+  fewest[days.size]
+}
+
+test "periods hold exactly their days, and no other split has fewer" (
+  usual: Weekdays,
+  exceptions: List<u8>,
+) {
+  var days = List<Day>()
+  for day in -14..21 {
+    is_exception = exceptions.any(exception => Int(exception) % 35 == day + 14)
+    if usual[weekday(day)] != is_exception { days.push(day) }
+  }
+
+  periods = covering(days)
+  expect periods.flat_map(period => period.days()) == days
+  expect periods.size == fewest_periods(days)
+}
