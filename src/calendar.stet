@@ -19,3 +19,40 @@ pub fn parse_day(text: Str) -> Day? {
 }
 
 pub fn day_text(day: Day) -> Text { "{time.Date.from_day_number(day)}" }
+
+// A clock's reading, in minutes from some midnight: that of 1970-01-01, or of a flight's date.
+pub type Minute = Int
+
+pub fn midnight(day: Day) -> Minute { day * minutes_per_day }
+
+// Returns none outside the years 0 to 9999.
+pub fn day_of(minute: Minute) -> Day? { Day.of(minute.floor_div(minutes_per_day)) }
+
+// Reads HH:MM, from 00:00 to 23:59.
+pub fn parse_time_of_day(text: Str) -> Minute? {
+  if text.size != 5 { return none }
+  parsed = try time.TimeOfDay.parse(text)
+  parsed.hour * 60 + parsed.minute
+}
+
+pub fn time_of_day_text(minute: Minute) -> Text {
+  since_midnight = minute.floor_mod(minutes_per_day)
+  "{(since_midnight / 60).zero_pad(2)}:{(since_midnight % 60).zero_pad(2)}"
+}
+
+// Reads a time that may be on a later or an earlier day, such as 06:10+1 or 23:50-1.
+pub fn parse_time(text: Str) -> Minute? {
+  clock = text.first_bytes(5)
+  minute = try parse_time_of_day(clock)
+  mark = text[clock.size..]
+  if mark.is_empty() { return minute }
+  if mark[0] is not '+' | '-' { return none }
+  days = try i32.of(try mark.to_int())
+  Int(days) * minutes_per_day + minute
+}
+
+pub fn time_text(minute: Minute) -> Text {
+  days = minute.floor_div(minutes_per_day)
+  mark = if days > 0 { "+{days}" } else if days < 0 { "{days}" } else { "" }
+  "{time_of_day_text(minute)}{mark}"
+}

@@ -1,0 +1,98 @@
+// A schedule as it's written: each row gives a flight's itinerary for a period.
+import csv
+import ./calendar { Day, day_text }
+import ./legs { Itinerary }
+import ./periods { Period }
+import ./rows { Problem, Row }
+
+const columns: [Str; 5] = ["flight", "from", "until", "days", "legs"]
+
+pub data Service { line: Int, number: Text, period: Period, itinerary: Itinerary }
+
+// A flight number runs at most once on a date, so this names one flight.
+pub data FlightDate { number: Text, date: Day }
+
+pub fn parse_number(row: Row, text: Str) -> Text {
+  is_valid = not text.is_empty()
+    and text[0] != '-'
+    and text.bytes.all(byte => byte.is_letter() or byte.is_digit() or byte == '-')
+  if not is_valid {
+    fail row.problem("\"{text}\" isn't a flight number such as BA15")
+  }
+
+  text.upper_ascii()
+}
+
+fn parse_date(row: Row, text: Str) -> Day {
+  calendar.parse_day(text) else fail row.problem("\"{text}\" isn't a date such as 2027-03-28")
+}
+
+pub fn parse_period(row: Row, from: Str, until: Str, days: Str) -> Period {
+  period = Period {
+    from: parse_date(row, from),
+    until: parse_date(row, until),
+    weekdays: periods.parse_weekdays(days)
+      else fail row.problem("\"{days}\" isn't a list of weekdays such as 1.3.5.."),
+  }
+
+  if period.until < period.from { fail row.problem("the period ends before it begins") }
+  if period.days().is_empty() { fail row.problem("none of the weekdays falls in the period") }
+  period
+}
+
+pub fn parse_itinerary(row: Row, text: Str) -> Itinerary {
+  legs.parse_itinerary(text) catch e { fail row.problem("{e}") }
+}
+
+// The services are in order of flight number, so the order of the rows can't affect a pairing.
+pub fn parse(text: Str) -> List<Service> {
+  var services = List<Service>()
+  for row in rows.read(text, columns) {
+    [number, from, until, days, itinerary] = row.cells else panic("a row has every column")
+    services.push(Service {
+      line: row.line,
+      number: parse_number(row, number),
+      period: parse_period(row, from, until, days),
+      itinerary: parse_itinerary(row, itinerary),
+    })
+  }
+
+  services.sort_by(service => (service.number[..], service.period.from))
+  for same_number in services.chunks_by(service => service.number[..]) {
+    refuse_overlaps(same_number)
+  }
+
+  services
+}
+
+fn refuse_overlaps(same_number: [Service]) {
+  var lines = Map<Day, Int>()
+  for service in same_number {
+    for day in service.period.days() {
+      if lines.get(day) is some(line) {
+        message = "{service.number} already runs on {day_text(day)}, by line {line}"
+        fail Problem { line: service.line, message }
+      }
+
+      lines[day] = service.line
+    }
+  }
+}
+
+// Returns the cells of the columns from, until and days.
+pub fn period_cells(period: Period) -> List<Text> {
+  [day_text(period.from), day_text(period.until), periods.weekdays_text(period.weekdays)]
+}
+
+pub fn to_csv(services: [Service]) -> Text {
+  var writer = csv.Writer.for_programs(',', line_ending: :lf)
+  writer.write_row(columns.map(column => copy column))
+  for service in services {
+    writer.write_cell(service.number)
+    for cell in period_cells(service.period) { writer.write_cell(cell) }
+    writer.write_cell(legs.itinerary_text(service.itinerary))
+    writer.end_row()
+  }
+
+  writer.take_text()
+}

@@ -1,0 +1,43 @@
+const header = "flight,from,until,days,legs\n"
+
+fn problem(lines: Str) -> Text {
+  _ = parse("{header}{lines}") catch e { return "{e.line}: {e.message}" }
+  "none"
+}
+
+test "a spreadsheet's export is read, whatever the order of its columns and rows" {
+  text = "\u{feff}Legs,Aircraft,Flight, From ,Until,Days\r\n"
+    + "JFK 22:00 LHR 05:00+1,777,ba2,2027-01-04,2027-01-31,135\r\n"
+    + ",,,,,\r\n"
+    + "LHR 10:00 JFK 18:00,777,BA1,2027-01-04,2027-01-04,1\r\n"
+  expect to_csv(parse(text))
+    == "{header}BA1,2027-01-04,2027-01-04,1......,LHR 10:00 JFK 18:00\n"
+      + "BA2,2027-01-04,2027-01-31,1.3.5..,JFK 22:00 LHR 05:00+1\n"
+}
+
+test "a file with no header isn't an empty schedule" {
+  expect parse(header).is_empty()
+  expect parse("") fails Problem { line: 1, .. }
+  expect parse("flight,from,until,legs\n") fails Problem { line: 1, .. }
+}
+
+test "a bad row is refused with its line" {
+  leg = "LHR 10:00 JFK 18:00"
+  expect problem("=A1,2027-01-04,2027-01-31,1,{leg}")
+    == `2: "=A1" isn't a flight number such as BA15`
+  expect problem("\nBA1,2027-02-29,2027-03-31,1,{leg}")
+    == `3: "2027-02-29" isn't a date such as 2027-03-28`
+  expect problem("BA1,2027-01-04,2027-01-03,1,{leg}") == "2: the period ends before it begins"
+  expect problem("BA1,2027-01-04,2027-01-05,3,{leg}")
+    == "2: none of the weekdays falls in the period"
+  expect problem("BA1,2027-01-04,2027-01-05,1,LHR")
+    == `2: "LHR" isn't a leg such as LHR 21:15 SIN 10:10+1`
+  expect problem("BA1,2027-01-04").starts_with("2: ")
+}
+
+test "a flight's periods may interleave, but can't share a date" {
+  mondays = "BA1,2027-01-04,2027-01-31,1,LHR 10:00 JFK 18:00\n"
+  expect problem("{mondays}BA1,2027-01-05,2027-01-31,2,LHR 11:00 JFK 19:00") == "none"
+  expect problem("{mondays}BA1,2027-01-05,2027-01-31,12,LHR 11:00 JFK 19:00")
+    == "3: BA1 already runs on 2027-01-11, by line 2"
+}
