@@ -56,3 +56,9 @@ pub fn time_text(minute: Minute) -> Text {
   mark = if days > 0 { "+{days}" } else if days < 0 { "{days}" } else { "" }
   "{time_of_day_text(minute)}{mark}"
 }
+
+// Reads a date and a time, such as "2027-03-28 01:00" or "2027-03-28T01:00Z".
+pub fn parse_universal_time(text: Str) -> Minute? {
+  (day, time_of_day) = text.trim_suffix("Z").cut(if text.has('T') { 'T' } else { ' ' })
+  midnight(try parse_day(day)) + try parse_time_of_day(try time_of_day)
+}
