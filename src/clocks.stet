@@ -77,6 +77,12 @@ pub fn StationClock.to_universal(self, local: Minute, after: Minute) -> Minute? 
   first
 }
 
+// Returns true if `local` is earlier than what the clock shows at the table's first row.
+pub fn StationClock.begins_after(self, local: Minute) -> Bool {
+  first = @changes.first() else return true
+  local - first.offset < first.from
+}
+
 pub type Clocks { by_station: Map<Station, StationClock> }
 
 pub fn Clocks.new() -> Clocks { Clocks { by_station: Map() } }

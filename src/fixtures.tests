@@ -1,0 +1,26 @@
+// Clock tables and schedules that several modules' tests use.
+import ./clocks { Clocks }
+import ./schedule { Service }
+
+pub const clock_table = """
+  stations,from_utc,offset
+  LHR,2027-01-01 00:00,+00:00
+  LHR,2027-03-28 01:00,+01:00
+  LHR,2027-10-31 01:00,+00:00
+  JFK,,-05:00
+  JFK,2027-03-14 07:00,-04:00
+  JFK,2027-11-07 06:00,-05:00
+  AKL,,+13:00
+  RAR,,-10:00
+  AAA BBB CCC DDD EEE,,+00:00
+  """
+
+pub fn sample_clocks() -> Clocks {
+  var sample = Clocks.new()
+  sample.add_table(clock_table)
+  sample
+}
+
+pub fn schedule_text(lines: [Str]) -> Text { "flight,from,until,days,legs\n{lines.join("\n")}\n" }
+
+pub fn services(lines: [Str]) -> List<Service> { schedule.parse(schedule_text(lines)) }
