@@ -1,6 +1,7 @@
 // Clock tables and schedules that several modules' tests use.
 import ./clocks { Clocks }
 import ./schedule { Service }
+import ./timetable { Side, Timetable }
 
 pub const clock_table = """
   stations,from_utc,offset
@@ -24,3 +25,13 @@ pub fn sample_clocks() -> Clocks {
 pub fn schedule_text(lines: [Str]) -> Text { "flight,from,until,days,legs\n{lines.join("\n")}\n" }
 
 pub fn services(lines: [Str]) -> List<Service> { schedule.parse(schedule_text(lines)) }
+
+// Expands lines such as "A1 AAA 10:00 BBB 11:00", which are flights on 2027-01-04.
+pub fn one_day(lines: [Str], side: Side) -> Timetable {
+  rows = lines.map(line => {
+    (number, legs) = line.cut(' ')
+    "{number},2027-01-04,2027-01-04,1,{legs else ""}"
+  })
+
+  timetable.expand(services(rows.map(row => row[..])), side, :partner, sample_clocks())
+}

@@ -24,6 +24,15 @@ pub fn Timetable.legs_of(self, flight: Flight) -> [DatedLeg] {
 
 pub fn Timetable.flight_of(self, leg: Int) -> read Flight { @flights[@legs[leg].flight] }
 
+pub fn are_same(these: [DatedLeg], those: [DatedLeg]) -> Bool {
+  if these.size != those.size { return false }
+  for at, leg in these {
+    if leg.local != those[at].local { return false }
+  }
+
+  true
+}
+
 // Returns the legs as the partner would write them for a flight on `date`.
 pub fn itinerary(dated: [DatedLeg], date: Day) -> Itinerary {
   dated.map(leg => leg.partner_time.later_by(-calendar.midnight(date)))
