@@ -32,6 +32,11 @@ pub fn Leg.later_by(self, minutes: Int) -> Leg {
 // A flight's legs in order, with times that count from the midnight that begins the flight's date.
 pub type Itinerary = List<Leg>
 
+// Returns every station of a flight, from its first origin to its last destination.
+pub fn stops(itinerary: [Leg]) -> List<Station> {
+  [itinerary[0].origin] + itinerary.map(leg => leg.destination)
+}
+
 pub type ItineraryError =
   | not_a_leg(Text)
   | not_a_station(Text)

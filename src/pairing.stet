@@ -105,9 +105,7 @@ fn Group.pairs(self) -> List<nearest.Pair> {
   nearest.pair(@published, @operated, max_shift_minutes)
 }
 
-fn stops(legs: [DatedLeg]) -> List<Station> {
-  [legs[0].local.origin] + legs.map(leg => leg.local.destination)
-}
+fn stops(dated: [DatedLeg]) -> List<Station> { legs.stops(dated.map(leg => leg.local)) }
 
 // Pairing whole flights keeps a retimed flight's legs together, where one of them is now nearer to
 // some other flight on its route.
@@ -115,16 +113,16 @@ fn Pairing.pair_by_stops(edit self) {
   var groups = Map<List<Station>, Group>()
   for id, published in @partner.flights {
     if not @is_unpaired(published) { continue }
-    legs = @partner.legs_of(published)
-    edit group = groups.get_or_insert(stops(legs), Group {})
-    group.published.push(Departure { time: legs[0].local.departs, id })
+    dated = @partner.legs_of(published)
+    edit group = groups.get_or_insert(stops(dated), Group {})
+    group.published.push(Departure { time: dated[0].local.departs, id })
   }
 
   for id, operated in @operating.flights {
     if not @is_unsold(operated) { continue }
-    legs = @operating.legs_of(operated)
-    edit group = groups.get(stops(legs)) else continue
-    group.operated.push(Departure { time: legs[0].local.departs, id })
+    dated = @operating.legs_of(operated)
+    edit group = groups.get(stops(dated)) else continue
+    group.operated.push(Departure { time: dated[0].local.departs, id })
   }
 
   for _, group in groups {

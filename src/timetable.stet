@@ -6,12 +6,14 @@ import ./calendar { Day, Minute }
 import ./clocks { Clocks }
 import ./legs { Itinerary, Leg, Station }
 import ./rows { Problem }
-import ./schedule { Service }
+import ./schedule { FlightDate, Service }
 
 pub type Side = operating | partner
 
 // Its legs are those of the timetable from `first_leg` up to `end_leg`.
 pub data Flight { number: Text, date: Day, first_leg: Int, end_leg: Int }
+
+pub fn Flight.key(self) -> FlightDate { FlightDate { number: @number, date: @date } }
 
 // Times count from 1970. `partner_time` is the same leg in the partner's way of writing times.
 pub data DatedLeg { flight: Int, local: Leg, partner_time: Leg }

@@ -1,0 +1,159 @@
+// Turns paired legs into what each of the partner's dated flights has to become.
+import ./calendar
+import ./legs { Itinerary }
+import ./pairing
+import ./schedule { FlightDate }
+import ./timetable { Flight, Timetable }
+
+pub type Action = retime | stops | cancel | add
+
+// An empty itinerary means that there's no flight.
+pub data Edit { was: Itinerary, now: Itinerary }
+
+pub fn Edit.action(self) -> Action {
+  if @was.is_empty() { return :add }
+  if @now.is_empty() { return :cancel }
+  if legs.stops(@was) == legs.stops(@now) { :retime } else { :stops }
+}
+
+pub data Change { flight: FlightDate, update: Edit, operated_by: List<Text> }
+
+// Operating legs that follow one another, by their positions in the timetable.
+type Chain = List<Int>
+
+type Plan {
+  operating: read Timetable,
+  partner: read Timetable,
+  chains: List<Chain>,  // for each of the partner's flights, the legs that it should sell
+  is_sold: List<Bool>,  // for each operating leg
+}
+
+pub fn find(operating: Timetable, partner: Timetable) -> List<Change> {
+  paired = pairing.pair(operating, partner)
+  var plan = Plan { operating, partner, chains: [], is_sold: paired.is_sold }
+  for flight in partner.flights {
+    chain = plan.connect(paired.flown_as[flight.first_leg..flight.end_leg], flight)
+    plan.chains.push(chain)
+  }
+
+  for flight in 0..partner.flights.size { plan.add_new_ends(flight) }
+
+  additions = plan.additions()
+  plan.edits() + additions
+}
+
+// Makes one itinerary of the legs that a flight was paired with. It fills in new stops between
+// them, and gives up any leg that a passenger couldn't reach.
+fn Plan.connect(edit self, flown_as: [Int?], flight: Flight) -> Chain {
+  paired = flown_as.filter_map(leg => leg)
+  if @is_right(flight, paired) { return paired }
+
+  var chain = List<Int>()
+  for leg in paired {
+    if chain.last() is some(last) {
+      if @is_later_in_flight(last, leg) and not @is_sold[last + 1..leg].has(true) {
+        for between in last + 1..leg {
+          @is_sold[between] = true
+          chain.push(between)
+        }
+      } else if not @is_connection(last, leg) {
+        @is_sold[leg] = false
+        continue
+      }
+    }
+
+    chain.push(leg)
+  }
+
+  chain
+}
+
+fn Plan.is_right(self, flight: Flight, chain: [Int]) -> Bool {
+  timetable.are_same(@partner.legs_of(flight), chain.map(leg => @operating.legs[leg]))
+}
+
+fn Plan.is_later_in_flight(self, earlier: Int, later: Int) -> Bool {
+  earlier < later and @operating.legs[earlier].flight == @operating.legs[later].flight
+}
+
+fn Plan.is_connection(self, inbound: Int, outbound: Int) -> Bool {
+  landing = @operating.legs[inbound].local
+  onward = @operating.legs[outbound].local
+  landing.destination == onward.origin and landing.arrives <= onward.departs
+}
+
+// Takes in the unsold legs that the aircraft now flies before the flight's first, or after its
+// last.
+fn Plan.add_new_ends(edit self, flight: Int) {
+  first = @chains[flight].first() else return
+  for leg in reverse @operating.flight_of(first).first_leg..first {
+    if @is_sold[leg] { break }
+    @is_sold[leg] = true
+    @chains[flight].insert(0, leg)
+  }
+
+  last = @chains[flight].last() else panic("it has a first leg")
+  for leg in last + 1..@operating.flight_of(last).end_leg {
+    if @is_sold[leg] { break }
+    @is_sold[leg] = true
+    @chains[flight].push(leg)
+  }
+}
+
+// Returns the stretches of operating flights that nobody sells.
+fn Plan.unsold_chains(self) -> List<Chain> {
+  var chains = List<Chain>()
+  for leg, is_sold in @is_sold {
+    if is_sold { continue }
+    if leg > 0 and not @is_sold[leg - 1] and @is_later_in_flight(leg - 1, leg) {
+      chains[chains.size - 1].push(leg)
+    } else {
+      chains.push([leg])
+    }
+  }
+
+  chains
+}
+
+fn Plan.additions(self) -> List<Change> {
+  var taken = Set.of(@partner.flights.map(flight => flight.key()))
+  var additions = List<Change>()
+  for chain in @unsold_chains() {
+    date = calendar.day_of(@operating.legs[chain[0]].partner_time.departs)
+      else panic("operating times are within the calendar")
+    flight = placeholder(@operating.flight_of(chain[0]).number, date, taken)
+    _ = taken.add(flight)
+    additions.push(@change(flight, [], chain))
+  }
+
+  additions
+}
+
+// Only the partner can give a flight its real number.
+fn placeholder(operating_number: Str, date: calendar.Day, taken: Set<FlightDate>) -> FlightDate {
+  var flight = FlightDate { number: "NEW-{operating_number}", date }, tries = 1
+  while taken.has(flight) {
+    tries += 1
+    flight.number = "NEW-{operating_number}-{tries}"
+  }
+
+  flight
+}
+
+fn Plan.edits(self) -> List<Change> {
+  var edits = List<Change>()
+  for at, flight in @partner.flights {
+    if @is_right(flight, @chains[at]) { continue }
+    was = timetable.itinerary(@partner.legs_of(flight), flight.date)
+    edits.push(@change(flight.key(), was, @chains[at]))
+  }
+
+  edits
+}
+
+fn Plan.change(self, take flight: FlightDate, take was: Itinerary, chain: [Int]) -> Change {
+  now = timetable.itinerary(chain.map(leg => @operating.legs[leg]), flight.date)
+  var operated_by = List<Text>()
+  for leg in chain { operated_by.push_unique(@operating.flight_of(leg).number) }
+  Change { flight, update: Edit { was, now }, operated_by }
+}

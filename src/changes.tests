@@ -1,0 +1,51 @@
+import ./fixtures
+
+fn changes_for(operating: [Str], partner: [Str]) -> List<Text> {
+  changes = find(fixtures.one_day(operating, :operating), fixtures.one_day(partner, :partner))
+  changes.map(change => {
+    now = legs.itinerary_text(change.update.now)
+    copy "{change.update.action().name} {change.flight.number} {now}".trim()
+  })
+}
+
+const to_b = "AAA 10:00 BBB 11:00"
+const b_to_c = "BBB 12:00 CCC 13:00"
+const c_to_d = "CCC 14:00 DDD 15:00"
+
+test "flights that are split or joined differently are right" {
+  expect changes_for(["A1 {to_b} / {b_to_c}"], ["P1 {to_b}", "P2 {b_to_c}"]).is_empty()
+  expect changes_for(["A1 {to_b}", "A2 {b_to_c}"], ["P1 {to_b} / {b_to_c}"]).is_empty()
+}
+
+test "a flight that moves past midnight keeps its date" {
+  expect changes_for(["A1 JFK 05:10+1 LHR 12:00+1"], ["P1 JFK 23:50 LHR 11:40+1"])
+    == ["retime P1 JFK 00:10+1 LHR 12:00+1"]
+}
+
+test "an unrelated flight is canceled and added" {
+  expect changes_for(["A1 AAA 10:00 CCC 11:00"], ["P1 {to_b}"])
+    == ["cancel P1", "add NEW-A1 AAA 10:00 CCC 11:00"]
+}
+
+test "a leg that's sold twice is canceled once" {
+  expect changes_for(["A1 {to_b}"], ["P1 {to_b}", "P2 {to_b}"]) == ["cancel P2"]
+}
+
+test "stops are dropped from a flight, and added at either end or in the middle" {
+  whole = "{to_b} / {b_to_c} / {c_to_d}"
+  expect changes_for(["A1 {b_to_c}"], ["P1 {whole}"]) == ["stops P1 {b_to_c}"]
+  expect changes_for(["A1 {whole}"], ["P1 {b_to_c}"]) == ["stops P1 {whole}"]
+  expect changes_for(
+    ["A1 {whole}"],
+    ["P1 {to_b} / BBB 11:30 EEE 12:00 / EEE 12:30 CCC 13:00 / {c_to_d}"],
+  ) == ["stops P1 {whole}"]
+}
+
+test "a connection that can no longer be made isn't sold as one flight" {
+  expect changes_for(["A1 AAA 12:00 BBB 13:00", "A2 {b_to_c}"], ["P1 {to_b} / {b_to_c}"])
+    == ["stops P1 AAA 12:00 BBB 13:00", "add NEW-A2 {b_to_c}"]
+}
+
+test "a placeholder never takes a number that's in use that day" {
+  expect changes_for(["A1 {to_b}", "A2 {c_to_d}"], ["NEW-A1 {c_to_d}"]) == ["add NEW-A1-2 {to_b}"]
+}
