@@ -1,0 +1,75 @@
+// These tests run the real main on a simulated machine.
+import server/scenarios { CommandResult, run_command }
+import ./fixtures
+
+fn with_schedules(operating: [Str], partner: [Str], scene: fn()) {
+  operating_text = fixtures.schedule_text(operating)
+  partner_text = fixtures.schedule_text(partner)
+  scenarios.run(
+    main,
+    autostart: false,
+    files: [
+      ("ours", operating_text[..]),
+      ("theirs", partner_text[..]),
+      ("clocks", fixtures.clock_table),
+    ],
+    scene,
+  )
+}
+
+const check_command = "check ours theirs --clocks clocks"
+
+test "a weekday that differs only by time zone isn't a mismatch" with scenarios {
+  with_schedules(
+    ["A1,2027-01-05,2027-01-31,26,JFK 02:00 LHR 09:00"],
+    ["P1,2027-01-04,2027-01-29,15,JFK 21:00 LHR 09:00+1"],
+    () => {
+      expect run_command(check_command) == CommandResult { stdout: "The schedules agree.\n" }
+      expect run_command("check theirs ours --clocks clocks --local operating")
+        == CommandResult { stdout: "The schedules agree.\n" }
+    },
+  )
+}
+
+test "only the weeks between two countries' clock changes are corrected" with scenarios {
+  expected = """
+    P1  retime  2027-03-15 to 2027-03-26  1...5..  4 dates, operated by A1
+      was  LHR 10:00 JFK 13:00
+      now  LHR 10:00 JFK 14:00
+
+    P2  cancel  2027-03-07 to 2027-03-07  ......7  1 date
+      was  AAA 10:00 BBB 11:00
+
+    2 corrections for 5 dated flights. Dates and times are local, as in the partner's copy.
+
+    """
+  with_schedules(
+    [
+      "A1,2027-03-01,2027-03-27,15,LHR 10:00 JFK 18:00",
+      "A1,2027-03-28,2027-04-30,15,LHR 09:00 JFK 17:00",
+    ],
+    [
+      "P1,2027-03-01,2027-04-30,15,LHR 10:00 JFK 13:00",
+      "P2,2027-03-01,2027-03-07,7,AAA 10:00 BBB 11:00",
+    ],
+    () => {
+      expect run_command(check_command) == CommandResult { exit_code: 1, stdout: expected }
+    },
+  )
+}
+
+fn refusal(message: Str) -> CommandResult {
+  CommandResult { exit_code: 2, stderr: "flightcheck: {message}\n" }
+}
+
+test "bad input is refused with its file and line" with scenarios {
+  with_schedules(["A1,2027-01-04,2027-01-04,1,AAA 10:00 XXX 11:00"], [], () => {
+    expect run_command(check_command)
+      == refusal("ours:2: A1 on 2027-01-04: the clock tables give no offset for XXX")
+    expect run_command("{check_command} --clocks ours")
+      == refusal(`ours:1: the header has no column called "stations"`)
+    expect run_command("check theirs missing --clocks clocks")
+      == refusal("missing: no such file or folder")
+    expect run_command("check ours theirs").exit_code == 2
+  })
+}

@@ -1,0 +1,31 @@
+// The corrections as operations staff read them.
+import ./calendar { day_text }
+import ./corrections { Correction }
+import ./legs { itinerary_text }
+import ./periods { weekdays_text }
+import ./timetable { Side }
+
+fn paragraph(correction: Correction) -> Text {
+  period = correction.period
+  update = correction.update
+  var text = "{correction.number}  {update.action().name}  "
+  text.add("{day_text(period.from)} to {day_text(period.until)}  {weekdays_text(period.weekdays)}")
+  text.add("  {period.days().size.with_noun("date", "dates")}")
+  if not correction.operated_by.is_empty() {
+    text.add(", operated by {correction.operated_by.join(" and ")}")
+  }
+
+  if not update.was.is_empty() { text.add("\n  was  {itinerary_text(update.was)}") }
+  if not update.now.is_empty() { text.add("\n  now  {itinerary_text(update.now)}") }
+  text + "\n\n"
+}
+
+pub fn text(corrections: [Correction], local_side: Side) -> Text {
+  if corrections.is_empty() { return "The schedules agree.\n" }
+  count = corrections.size.with_noun("correction", "corrections")
+  flights = corrections.sum(correction => correction.period.days().size)
+  basis = if local_side is :partner { "local" } else { "UTC" }
+  corrections.map(paragraph).join("")
+    + "{count} for {flights.with_noun("dated flight", "dated flights")}. "
+    + "Dates and times are {basis}, as in the partner's copy.\n"
+}
