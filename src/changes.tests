@@ -49,3 +49,17 @@ test "a connection that can no longer be made isn't sold as one flight" {
 test "a placeholder never takes a number that's in use that day" {
   expect changes_for(["A1 {to_b}", "A2 {c_to_d}"], ["NEW-A1 {c_to_d}"]) == ["add NEW-A1-2 {to_b}"]
 }
+
+test "a flight with no leg in common is rerouted, if it serves the same journey" {
+  nonstop = "AAA 10:15 CCC 12:00"
+  by_b = "{to_b} / {b_to_c}"
+  by_e = "AAA 10:00 EEE 11:00 / EEE 12:00 CCC 13:00"
+  expect changes_for(["A1 {nonstop}"], ["P1 {by_b}"]) == ["stops P1 {nonstop}"]
+  expect changes_for(["A1 {by_b}"], ["P1 {nonstop}"]) == ["stops P1 {by_b}"]
+  expect changes_for(["A1 {by_e} / {c_to_d}"], ["P1 {by_b}"]) == ["stops P1 {by_e} / {c_to_d}"]
+}
+
+test "of two flights that serve a journey, the nearer is rerouted" {
+  expect changes_for(["A1 {to_b} / {b_to_c}"], ["P1 AAA 07:00 CCC 09:00", "P2 AAA 11:00 CCC 13:00"])
+    == ["cancel P1", "stops P2 {to_b} / {b_to_c}"]
+}

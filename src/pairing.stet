@@ -29,6 +29,7 @@ pub fn pair(operating: Timetable, partner: Timetable) -> Pairing {
   pairing.pair_identical_legs(twins)
   pairing.pair_by_stops()
   pairing.pair_by_route()
+  pairing.pair_by_journey()
   pairing
 }
 
@@ -148,5 +149,39 @@ fn Pairing.pair_by_route(edit self) {
 
   for _, group in groups {
     for found in group.pairs() { @link(found.published, found.operated) }
+  }
+}
+
+// Flights with no leg in common are still the same service if both carry passengers between the
+// same two stations. This pairs the legs on which those passengers board.
+fn Pairing.pair_by_journey(edit self) {
+  var groups = Map<(Station, Station), Group>()
+  for published in @partner.flights {
+    if not @is_unpaired(published) { continue }
+    for id in published.first_leg..published.end_leg {
+      boarding = @partner.legs[id].local
+      for leaving in @partner.legs[id..published.end_leg] {
+        edit group = groups.get_or_insert((boarding.origin, leaving.local.destination), Group {})
+        group.published.push(Departure { time: boarding.departs, id })
+      }
+    }
+  }
+
+  for id, boarding in @operating.legs {
+    for leaving in id..@operating.flight_of(id).end_leg {
+      if @is_sold[leaving] { break }
+      journey = (boarding.local.origin, @operating.legs[leaving].local.destination)
+      edit group = groups.get(journey) else continue
+      group.operated.push(Departure { time: boarding.local.departs, id })
+    }
+  }
+
+  // A flight is in a group for each of its journeys, so it may have been paired in the meantime.
+  for _, group in groups {
+    for found in group.pairs() {
+      if @is_unpaired(@partner.flight_of(found.published)) and not @is_sold[found.operated] {
+        @link(found.published, found.operated)
+      }
+    }
   }
 }
