@@ -26,12 +26,21 @@ pub fn schedule_text(lines: [Str]) -> Text { "flight,from,until,days,legs\n{line
 
 pub fn services(lines: [Str]) -> List<Service> { schedule.parse(schedule_text(lines)) }
 
-// Expands lines such as "A1 AAA 10:00 BBB 11:00", which are flights on 2027-01-04.
-pub fn one_day(lines: [Str], side: Side) -> Timetable {
-  rows = lines.map(line => {
-    (number, legs) = line.cut(' ')
-    "{number},2027-01-04,2027-01-04,1,{legs else ""}"
-  })
+pub const first_day = 20822  // 2027-01-04, a Monday
 
+fn on_mondays(lines: [Str], from: Str, until: Str) -> List<Text> {
+  lines.map(line => {
+    (number, legs) = line.cut(' ')
+    "{number},{from},{until},1,{legs else ""}"
+  })
+}
+
+// Expands lines such as "A1 AAA 10:00 BBB 11:00", which are flights on 2027-01-04.
+pub fn one_day(lines: [Str], side: Side) -> Timetable { with_history(lines, [], side) }
+
+// Adds the flights of the two Mondays before.
+pub fn with_history(lines: [Str], earlier: [Str], side: Side) -> Timetable {
+  rows =
+    on_mondays(lines, "2027-01-04", "2027-01-04") + on_mondays(earlier, "2026-12-21", "2026-12-28")
   timetable.expand(services(rows.map(row => row[..])), side, :partner, sample_clocks())
 }

@@ -2,6 +2,7 @@
 // surest kind of match to the loosest, and each sees only the legs that earlier ones left.
 import ./legs { Leg, Station }
 import ./nearest { Departure }
+import ./numbers { UsualNumbers }
 import ./timetable { DatedLeg, Flight, Timetable }
 
 // A departure that moves by more than this is nearer to the next day's, or the last day's.
@@ -11,25 +12,37 @@ const max_shift_minutes = 12 * 60
 pub type Pairing {
   operating: read Timetable,
   partner: read Timetable,
+  usual: UsualNumbers,
   pub readonly flown_as: List<Int?>,  // for each of the partner's legs, its operating leg
   pub readonly is_sold: List<Bool>,   // for each operating leg
 }
 
+// Which of the partner's flights a pass may pair with an operating leg.
+type Scope = usual_number | any_number
+
 pub fn pair(operating: Timetable, partner: Timetable) -> Pairing {
+  twins = find_twins(operating, partner)
+  var usual = UsualNumbers(operating, partner)
+  for published, its_twins in twins {
+    for operated in its_twins { usual.note(published, operated) }
+  }
+
   var pairing = Pairing {
     operating,
     partner,
+    usual,
     flown_as: List.filled(partner.legs.size, none),
     is_sold: List.filled(operating.legs.size, false),
   }
 
-  twins = find_twins(operating, partner)
-  pairing.pair_identical_flights(twins)
-  pairing.pair_fully_flown_flights(twins)
-  pairing.pair_identical_legs(twins)
+  for scope in Scope.all { pairing.pair_identical_flights(twins, scope) }
+  for scope in Scope.all { pairing.pair_fully_flown_flights(twins, scope) }
+  for scope in Scope.all { pairing.pair_identical_legs(twins, scope) }
+  pairing.pair_by_route(:usual_number)
+  pairing.pair_by_journey(:usual_number)
   pairing.pair_by_stops()
-  pairing.pair_by_route()
-  pairing.pair_by_journey()
+  pairing.pair_by_route(:any_number)
+  pairing.pair_by_journey(:any_number)
   pairing
 }
 
@@ -61,11 +74,16 @@ fn Pairing.is_unsold(self, operated: Flight) -> Bool {
   not @is_sold[operated.first_leg..operated.end_leg].has(true)
 }
 
-fn Pairing.pair_identical_flights(edit self, twins: [List<Int>]) {
+fn Pairing.is_available(self, operated: Int, seller: Flight, scope: Scope) -> Bool {
+  not @is_sold[operated] and (scope is :any_number or @usual.likeliest(operated) == seller.number)
+}
+
+fn Pairing.pair_identical_flights(edit self, twins: [List<Int>], scope: Scope) {
   for published in @partner.flights {
+    if not @is_unpaired(published) { continue }
     twin = twins[published.first_leg].first_where(twin => {
       operated = @operating.flight_of(twin)
-      @is_unsold(operated)
+      @is_available(twin, published, scope)
         and timetable.are_same(@partner.legs_of(published), @operating.legs_of(operated))
     })
 
@@ -75,15 +93,17 @@ fn Pairing.pair_identical_flights(edit self, twins: [List<Int>]) {
 
 // These flights are right too, though the partner splits or joins the operating flights. They go
 // before any flight that needs a correction anyway, which may list the same leg.
-fn Pairing.pair_fully_flown_flights(edit self, twins: [List<Int>]) {
+fn Pairing.pair_fully_flown_flights(edit self, twins: [List<Int>], scope: Scope) {
   var waiting = @partner.flights.filter(published => @is_unpaired(published))
   waiting.sort_by_int(published => published.first_leg - published.end_leg)  // Longest first.
   for published in waiting {
     var chosen = List<Int>()
-    for leg in published.first_leg..published.end_leg {
-      chosen.push(
-        twins[leg].first_where(twin => not @is_sold[twin] and not chosen.has(twin)) else break
-      )
+    for its_twins in twins[published.first_leg..published.end_leg] {
+      twin = its_twins.first_where(twin => {
+        @is_available(twin, published, scope) and not chosen.has(twin)
+      })
+
+      chosen.push(twin else break)
     }
 
     if published.first_leg + chosen.size < published.end_leg { continue }
@@ -91,11 +111,11 @@ fn Pairing.pair_fully_flown_flights(edit self, twins: [List<Int>]) {
   }
 }
 
-fn Pairing.pair_identical_legs(edit self, twins: [List<Int>]) {
+fn Pairing.pair_identical_legs(edit self, twins: [List<Int>], scope: Scope) {
   for leg, its_twins in twins {
-    if @flown_as[leg] is none and its_twins.first_where(twin => not @is_sold[twin]) is some(twin) {
-      @link(leg, twin)
-    }
+    if @flown_as[leg] is not none { continue }
+    twin = its_twins.first_where(twin => @is_available(twin, @partner.flight_of(leg), scope))
+    if twin is some(found) { @link(leg, found) }
   }
 }
 
@@ -133,17 +153,36 @@ fn Pairing.pair_by_stops(edit self) {
   }
 }
 
-fn Pairing.pair_by_route(edit self) {
-  var groups = Map<(Station, Station), Group>()
+// Travel between two stations, on one of the partner's flight numbers or else on any.
+data Journey { origin: Station, destination: Station, number: Text? }
+
+fn Pairing.published_journey(self, boarding: Int, leaving: Int, scope: Scope) -> Journey {
+  Journey {
+    origin: @partner.legs[boarding].local.origin,
+    destination: @partner.legs[leaving].local.destination,
+    number: if scope is :usual_number { @partner.flight_of(boarding).number } else { none },
+  }
+}
+
+fn Pairing.operated_journey(self, boarding: Int, leaving: Int, scope: Scope) -> Journey {
+  Journey {
+    origin: @operating.legs[boarding].local.origin,
+    destination: @operating.legs[leaving].local.destination,
+    number: if scope is :usual_number { @usual.likeliest(boarding) } else { none },
+  }
+}
+
+fn Pairing.pair_by_route(edit self, scope: Scope) {
+  var groups = Map<Journey, Group>()
   for id, leg in @partner.legs {
     if @flown_as[id] is not none { continue }
-    edit group = groups.get_or_insert((leg.local.origin, leg.local.destination), Group {})
+    edit group = groups.get_or_insert(@published_journey(id, id, scope), Group {})
     group.published.push(Departure { time: leg.local.departs, id })
   }
 
   for id, leg in @operating.legs {
     if @is_sold[id] { continue }
-    edit group = groups.get((leg.local.origin, leg.local.destination)) else continue
+    edit group = groups.get(@operated_journey(id, id, scope)) else continue
     group.operated.push(Departure { time: leg.local.departs, id })
   }
 
@@ -154,15 +193,14 @@ fn Pairing.pair_by_route(edit self) {
 
 // Flights with no leg in common are still the same service if both carry passengers between the
 // same two stations. This pairs the legs on which those passengers board.
-fn Pairing.pair_by_journey(edit self) {
-  var groups = Map<(Station, Station), Group>()
+fn Pairing.pair_by_journey(edit self, scope: Scope) {
+  var groups = Map<Journey, Group>()
   for published in @partner.flights {
     if not @is_unpaired(published) { continue }
     for id in published.first_leg..published.end_leg {
-      boarding = @partner.legs[id].local
-      for leaving in @partner.legs[id..published.end_leg] {
-        edit group = groups.get_or_insert((boarding.origin, leaving.local.destination), Group {})
-        group.published.push(Departure { time: boarding.departs, id })
+      for leaving in id..published.end_leg {
+        edit group = groups.get_or_insert(@published_journey(id, leaving, scope), Group {})
+        group.published.push(Departure { time: @partner.legs[id].local.departs, id })
       }
     }
   }
@@ -170,14 +208,15 @@ fn Pairing.pair_by_journey(edit self) {
   for id, boarding in @operating.legs {
     for leaving in id..@operating.flight_of(id).end_leg {
       if @is_sold[leaving] { break }
-      journey = (boarding.local.origin, @operating.legs[leaving].local.destination)
-      edit group = groups.get(journey) else continue
+      edit group = groups.get(@operated_journey(id, leaving, scope)) else continue
       group.operated.push(Departure { time: boarding.local.departs, id })
     }
   }
 
-  // A flight is in a group for each of its journeys, so it may have been paired in the meantime.
-  for _, group in groups {
+  // A flight is in a group for each of its journeys, and twice in one if it visits a station twice.
+  for _, edit group in groups {
+    group.published.retain(departure => @is_unpaired(@partner.flight_of(departure.id)))
+    group.operated.retain(departure => not @is_sold[departure.id])
     for found in group.pairs() {
       if @is_unpaired(@partner.flight_of(found.published)) and not @is_sold[found.operated] {
         @link(found.published, found.operated)

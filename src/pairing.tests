@@ -1,16 +1,19 @@
 import ./fixtures
 
-// Returns, for each of the partner's legs, its flight and the one that operates it.
-fn paired(operating_lines: [Str], partner_lines: [Str]) -> Text {
-  operating = fixtures.one_day(operating_lines, :operating)
-  partner = fixtures.one_day(partner_lines, :partner)
+// Returns, for each of the partner's legs on 2027-01-04, its flight and the one that operates it.
+fn pairs_on_first_day(operating: Timetable, partner: Timetable) -> Text {
   var pairs = List<Text>()
   for leg, operated in pair(operating, partner).flown_as {
+    if partner.flight_of(leg).date != fixtures.first_day { continue }
     number = if operated is some(at) { operating.flight_of(at).number[..] } else { "none" }
     pairs.push("{partner.flight_of(leg).number}={number}")
   }
 
   pairs.join(" ")
+}
+
+fn paired(operating: [Str], partner: [Str]) -> Text {
+  pairs_on_first_day(fixtures.one_day(operating, :operating), fixtures.one_day(partner, :partner))
 }
 
 test "a leg that's right is never taken for a retimed one" {
@@ -52,4 +55,32 @@ test "legs that are sold separately are retimed separately" {
     ["A1 AAA 11:00 BBB 12:00 / BBB 14:00 CCC 15:00"],
     ["P1 AAA 10:00 BBB 11:00", "P2 BBB 13:00 CCC 14:00"],
   ) == "P1=A1 P2=A1"
+}
+
+fn paired_with_history(operating: [Str], partner: [Str]) -> Text {
+  pairs_on_first_day(
+    fixtures.with_history(
+      operating,
+      ["A1 AAA 10:00 BBB 11:00", "A2 AAA 12:00 BBB 13:00"],
+      :operating,
+    ),
+    fixtures.with_history(partner, ["P1 AAA 10:00 BBB 11:00", "P2 AAA 12:00 BBB 13:00"], :partner),
+  )
+}
+
+test "a flight's usual number goes before a nearer one" {
+  expect paired_with_history(
+    ["A1 AAA 11:50 BBB 12:50"],
+    ["P1 AAA 10:00 BBB 11:00", "P2 AAA 12:00 BBB 13:00"],
+  ) == "P1=A1 P2=none"
+  expect paired_with_history(
+    ["A1 AAA 11:50 BBB 12:50"],
+    ["P1 AAA 10:00 CCC 10:30 / CCC 11:00 BBB 11:30", "P2 AAA 12:00 BBB 13:00"],
+  ) == "P1=A1 P1=none P2=none"
+}
+
+test "of two flights that sell one leg, the usual one keeps it" {
+  both = ["P1 AAA 12:00 BBB 13:00", "P2 AAA 12:00 BBB 13:00"]
+  expect paired_with_history(["A1 AAA 10:00 BBB 11:00", "A2 AAA 12:00 BBB 13:00"], both)
+    == "P1=A1 P2=A2"
 }

@@ -1,0 +1,55 @@
+// Learns which number the partner usually gives to each operating flight. Neither file says, but
+// the dates on which the two agree do.
+import ./legs { Station }
+import ./timetable { Timetable }
+
+// How many times each of the partner's numbers was seen.
+type Tally = Map<Text, Int>
+
+// The legs of one flight may be sold under different numbers, so each origin has its own tally.
+data Sightings { overall: Tally = Map(), by_origin: Map<Station, Tally> = Map() }
+
+// Legs are named by their positions in the two timetables.
+pub type UsualNumbers {
+  operating: read Timetable,
+  partner: read Timetable,
+  by_operating_number: Map<Text, Sightings> = Map(),
+}
+
+pub fn UsualNumbers.new(operating: Timetable, partner: Timetable) -> UsualNumbers {
+  UsualNumbers { operating, partner }
+}
+
+pub fn UsualNumbers.note(edit self, published: Int, operated: Int) {
+  number = @partner.flight_of(published).number
+  origin = @operating.legs[operated].local.origin
+  edit seen =
+    @by_operating_number.get_or_insert(@operating.flight_of(operated).number, Sightings {})
+  seen.overall.increment(number)
+  seen.by_origin.get_or_insert(origin, Map()).increment(number)
+}
+
+// A tie goes to the number that was seen first.
+fn commonest(tally: Tally) -> Text? {
+  var best: Text? = none, most = 0
+  for number, count in tally {
+    if count > most {
+      best = number
+      most = count
+    }
+  }
+
+  best
+}
+
+// Returns the number under which this leg of its flight is sold on other dates.
+pub fn UsualNumbers.of_leg(self, operated: Int) -> Text? {
+  seen = try @by_operating_number.get(@operating.flight_of(operated).number)
+  commonest(try seen.by_origin.get(@operating.legs[operated].local.origin))
+}
+
+// Falls back on the flight's other legs, if this one was never seen.
+pub fn UsualNumbers.likeliest(self, operated: Int) -> Text? {
+  seen = try @by_operating_number.get(@operating.flight_of(operated).number)
+  @of_leg(operated) else commonest(seen.overall)
+}
