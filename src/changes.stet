@@ -1,6 +1,7 @@
 // Turns paired legs into what each of the partner's dated flights has to become.
 import ./calendar
 import ./legs { Itinerary }
+import ./numbers { UsualNumbers }
 import ./pairing
 import ./schedule { FlightDate }
 import ./timetable { Flight, Timetable }
@@ -24,13 +25,19 @@ type Chain = List<Int>
 type Plan {
   operating: read Timetable,
   partner: read Timetable,
+  usual: UsualNumbers,
   chains: List<Chain>,  // for each of the partner's flights, the legs that it should sell
   is_sold: List<Bool>,  // for each operating leg
 }
 
 pub fn find(operating: Timetable, partner: Timetable) -> List<Change> {
   paired = pairing.pair(operating, partner)
-  var plan = Plan { operating, partner, chains: [], is_sold: paired.is_sold }
+  var usual = UsualNumbers(operating, partner)
+  for published, operated in paired.flown_as {
+    if operated is some(leg) { usual.note(published, leg) }
+  }
+
+  var plan = Plan { operating, partner, usual, chains: [], is_sold: paired.is_sold }
   for flight in partner.flights {
     chain = plan.connect(paired.flown_as[flight.first_leg..flight.end_leg], flight)
     plan.chains.push(chain)
@@ -38,7 +45,7 @@ pub fn find(operating: Timetable, partner: Timetable) -> List<Change> {
 
   for flight in 0..partner.flights.size { plan.add_new_ends(flight) }
 
-  additions = plan.additions()
+  additions = plan.sell_the_rest()
   plan.edits() + additions
 }
 
@@ -82,30 +89,39 @@ fn Plan.is_connection(self, inbound: Int, outbound: Int) -> Bool {
   landing.destination == onward.origin and landing.arrives <= onward.departs
 }
 
+// A leg that's usually sold under another number is missing from that flight, not from this one.
+fn Plan.may_take(self, number: Str, leg: Int) -> Bool {
+  not @is_sold[leg] and (@usual.of_leg(leg) is none or @usual.of_leg(leg) == number)
+}
+
 // Takes in the unsold legs that the aircraft now flies before the flight's first, or after its
 // last.
 fn Plan.add_new_ends(edit self, flight: Int) {
+  number = @partner.flights[flight].number
   first = @chains[flight].first() else return
   for leg in reverse @operating.flight_of(first).first_leg..first {
-    if @is_sold[leg] { break }
+    if not @may_take(number, leg) { break }
     @is_sold[leg] = true
     @chains[flight].insert(0, leg)
   }
 
   last = @chains[flight].last() else panic("it has a first leg")
   for leg in last + 1..@operating.flight_of(last).end_leg {
-    if @is_sold[leg] { break }
+    if not @may_take(number, leg) { break }
     @is_sold[leg] = true
     @chains[flight].push(leg)
   }
 }
 
-// Returns the stretches of operating flights that nobody sells.
+// Returns the stretches of operating flights that nobody sells, cut where the usual number changes.
 fn Plan.unsold_chains(self) -> List<Chain> {
   var chains = List<Chain>()
   for leg, is_sold in @is_sold {
     if is_sold { continue }
-    if leg > 0 and not @is_sold[leg - 1] and @is_later_in_flight(leg - 1, leg) {
+    if chains.last() is some(chain)
+        and chain.last() == leg - 1
+        and @is_later_in_flight(leg - 1, leg)
+        and @may_take(@number_for(chain), leg) {
       chains[chains.size - 1].push(leg)
     } else {
       chains.push([leg])
@@ -115,29 +131,46 @@ fn Plan.unsold_chains(self) -> List<Chain> {
   chains
 }
 
-fn Plan.additions(self) -> List<Change> {
-  var taken = Set.of(@partner.flights.map(flight => flight.key()))
+fn Plan.number_for(self, chain: [Int]) -> Text {
+  @usual.likeliest(chain[0]) else @placeholder(chain)
+}
+
+// Only the partner can give a new flight its real number.
+fn Plan.placeholder(self, chain: [Int]) -> Text { "NEW-{@operating.flight_of(chain[0]).number}" }
+
+// Returns the flights to add. If a stretch's usual number would be canceled that day, the stretch
+// goes to that flight instead.
+fn Plan.sell_the_rest(edit self) -> List<Change> {
+  unsold = @unsold_chains()
+  if unsold.is_empty() { return [] }
+
+  var taken = Set<FlightDate>(), canceled = Map<FlightDate, Int>()
+  for at, flight in @partner.flights {
+    _ = taken.add(flight.key())
+    if @chains[at].is_empty() { canceled[flight.key()] = at }
+  }
+
   var additions = List<Change>()
-  for chain in @unsold_chains() {
+  for chain in unsold {
     date = calendar.day_of(@operating.legs[chain[0]].partner_time.departs)
       else panic("operating times are within the calendar")
-    flight = placeholder(@operating.flight_of(chain[0]).number, date, taken)
+    var flight = FlightDate { number: @number_for(chain), date }
+    if canceled.swap_remove(flight) is some(at) {
+      @chains[at] = chain
+      continue
+    }
+
+    var tries = 0
+    while taken.has(flight) {
+      tries += 1
+      flight.number = if tries == 1 { @placeholder(chain) } else { "{@placeholder(chain)}-{tries}" }
+    }
+
     _ = taken.add(flight)
     additions.push(@change(flight, [], chain))
   }
 
   additions
-}
-
-// Only the partner can give a flight its real number.
-fn placeholder(operating_number: Str, date: calendar.Day, taken: Set<FlightDate>) -> FlightDate {
-  var flight = FlightDate { number: "NEW-{operating_number}", date }, tries = 1
-  while taken.has(flight) {
-    tries += 1
-    flight.number = "NEW-{operating_number}-{tries}"
-  }
-
-  flight
 }
 
 fn Plan.edits(self) -> List<Change> {

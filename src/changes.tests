@@ -1,7 +1,10 @@
 import ./fixtures
 
 fn changes_for(operating: [Str], partner: [Str]) -> List<Text> {
-  changes = find(fixtures.one_day(operating, :operating), fixtures.one_day(partner, :partner))
+  describe(find(fixtures.one_day(operating, :operating), fixtures.one_day(partner, :partner)))
+}
+
+fn describe(changes: [Change]) -> List<Text> {
   changes.map(change => {
     now = legs.itinerary_text(change.update.now)
     copy "{change.update.action().name} {change.flight.number} {now}".trim()
@@ -62,4 +65,32 @@ test "a flight with no leg in common is rerouted, if it serves the same journey"
 test "of two flights that serve a journey, the nearer is rerouted" {
   expect changes_for(["A1 {to_b} / {b_to_c}"], ["P1 AAA 07:00 CCC 09:00", "P2 AAA 11:00 CCC 13:00"])
     == ["cancel P1", "stops P2 {to_b} / {b_to_c}"]
+}
+
+// In earlier weeks, the partner sold the two legs of A1 as P1 and P2.
+fn changes_to_split_flight(operating: [Str], partner: [Str]) -> List<Text> {
+  describe(
+    find(
+      fixtures.with_history(operating, ["A1 {to_b} / {b_to_c}"], :operating),
+      fixtures.with_history(partner, ["P1 {to_b}", "P2 {b_to_c}"], :partner),
+    )
+  )
+}
+
+test "a missing date is added under its usual numbers, and a right flight is left alone" {
+  operating = "A1 {to_b} / {b_to_c}"
+  expect changes_to_split_flight([operating], []) == ["add P1 {to_b}", "add P2 {b_to_c}"]
+  expect changes_to_split_flight([operating], ["P1 {to_b}"]) == ["add P2 {b_to_c}"]
+}
+
+test "a flight under its usual number is changed, however far it moves that day" {
+  expect changes_to_split_flight(["A1 AAA 22:30 BBB 23:30"], ["P1 {to_b}"])
+    == ["retime P1 AAA 22:30 BBB 23:30"]
+  expect changes_to_split_flight(["A1 AAA 10:00 EEE 11:00"], ["P1 {to_b}"])
+    == ["stops P1 AAA 10:00 EEE 11:00"]
+}
+
+test "a usual number that's rightly in use that day is left alone" {
+  expect changes_to_split_flight(["A1 {to_b}", "A2 {c_to_d}"], ["P1 {c_to_d}"])
+    == ["add NEW-A1 {to_b}"]
 }
