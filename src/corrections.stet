@@ -1,8 +1,18 @@
-// Gathers the changes to dated flights into correction periods.
+// Gathers the changes to dated flights into correction periods, and writes and reads those as CSV.
+import csv
 import ./changes { Change, Edit }
+import ./legs { Itinerary }
 import ./periods { Period }
+import ./rows { Row }
+import ./schedule
 
-pub data Correction { number: Text, period: Period, update: Edit, operated_by: List<Text> }
+pub data Correction {
+  number: Text,
+  period: Period,
+  update: Edit,
+  operated_by: List<Text> = [],  // only for people, so it isn't read back
+  line: Int = 0,                 // where it was read from, if it was
+}
 
 // The corrections are in order of flight number, and then of date.
 pub fn gather(take changes: List<Change>) -> List<Correction> {
@@ -13,7 +23,7 @@ pub fn gather(take changes: List<Change>) -> List<Correction> {
     for period in periods.covering(alike.map(change => change.flight.date)) {
       start = alike.partition_point(change => change.flight.date < period.from)
       end = alike.partition_point(change => change.flight.date <= period.until)
-      var operated_by = alike[start..end].flat_map(change => change.operated_by)
+      operated_by = alike[start..end].flat_map(change => change.operated_by)
       corrections.push(Correction {
         number: alike[0].flight.number,
         period,
@@ -25,4 +35,49 @@ pub fn gather(take changes: List<Change>) -> List<Correction> {
 
   corrections.sort_by(correction => (correction.number[..], correction.period.from))
   corrections
+}
+
+const columns: [Str; 7] = ["action", "flight", "from", "until", "days", "was", "now"]
+
+pub fn to_csv(corrections: [Correction]) -> Text {
+  var writer = csv.Writer.for_programs(',', line_ending: :lf)
+  for column in columns { writer.write_cell(column) }
+  writer.write_cell("operated_by")
+  writer.end_row()
+  for correction in corrections {
+    writer.write_cell(correction.update.action().name)
+    writer.write_cell(correction.number)
+    for cell in schedule.period_cells(correction.period) { writer.write_cell(cell) }
+    writer.write_cell(legs.itinerary_text(correction.update.was))
+    writer.write_cell(legs.itinerary_text(correction.update.now))
+    writer.write_cell(correction.operated_by.join(" "))
+    writer.end_row()
+  }
+
+  writer.take_text()
+}
+
+fn parse_optional_itinerary(row: Row, text: Str) -> Itinerary {
+  if text.is_empty() { [] } else { schedule.parse_itinerary(row, text) }
+}
+
+pub fn parse(text: Str) -> List<Correction> {
+  rows.read(text, columns).map(row => {
+    [action, number, from, until, days, was, now] = row.cells else panic("a row has every column")
+    update = Edit {
+      was: parse_optional_itinerary(row, was),
+      now: parse_optional_itinerary(row, now),
+    }
+
+    if update.was == update.now or update.action().name != action {
+      fail row.problem("\"{action}\" isn't the change between the columns was and now")
+    }
+
+    Correction {
+      number: schedule.parse_number(row, number),
+      period: schedule.parse_period(row, from, until, days),
+      update,
+      line: row.line,
+    }
+  })
 }

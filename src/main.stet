@@ -2,6 +2,7 @@
 import cli
 import io
 import system
+import ./amend
 import ./changes
 import ./clocks { Clocks }
 import ./corrections
@@ -15,12 +16,14 @@ data Options { command: Command }
 
 type Command =
   | check(operating: cli.File, partner: cli.File, Check)  // list corrections to the partner's copy
+  | apply(partner: cli.File, corrections: cli.File)       // print the partner's copy, corrected
 
 type Files = List<cli.File> where it.size > 0, "is required"
 
 data Check {
   clocks: Files,           // a clock change table
   local: Side = :partner,  // which schedule is in local time; the other is in UTC
+  csv: Bool,               // print the corrections as CSV, which apply reads
 }
 
 Options is cli.Cli { command as "COMMAND" }
@@ -51,14 +54,21 @@ fn check(operating_file: cli.File, partner_file: cli.File, options: Check) -> Ou
 
   found = corrections.gather(changes.find(operating, partner))
   Outcome {
-    output: report.text(found, options.local),
+    output: if options.csv { corrections.to_csv(found) } else { report.text(found, options.local) },
     exit_code: if found.is_empty() { 0 } else { 1 },
   }
+}
+
+fn apply(partner_file: cli.File, corrections_file: cli.File) -> Outcome {
+  published = parse_file(partner_file, text => schedule.parse(text))
+  corrected = parse_file(corrections_file, text => amend.apply(published, corrections.parse(text)))
+  Outcome { output: schedule.to_csv(corrected), exit_code: 0 }
 }
 
 fn run(command: Command) -> Outcome {
   match command {
     :check(operating, partner, options) => check(operating, partner, options)
+    :apply(partner, corrections_file) => apply(partner, corrections_file)
   }
 }
 

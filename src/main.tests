@@ -1,5 +1,5 @@
 // These tests run the real main on a simulated machine.
-import server/scenarios { CommandResult, run_command }
+import server/scenarios { CommandResult, run_command, write_file }
 import ./fixtures
 
 fn with_schedules(operating: [Str], partner: [Str], scene: fn()) {
@@ -71,5 +71,45 @@ test "bad input is refused with its file and line" with scenarios {
     expect run_command("check theirs missing --clocks clocks")
       == refusal("missing: no such file or folder")
     expect run_command("check ours theirs").exit_code == 2
+  })
+}
+
+const corrections_header = "action,flight,from,until,days,was,now,operated_by\n"
+
+test "corrections are applied once, and then the schedules agree" with scenarios {
+  operating = [
+    "A1,2027-01-04,2027-01-17,135,AAA 10:00 BBB 11:00",
+    "A1,2027-01-18,2027-01-31,13,AAA 10:30 BBB 11:30",
+  ]
+  with_schedules(operating, ["P1,2027-01-06,2027-01-31,135,AAA 10:00 BBB 11:00"], () => {
+    found = run_command("{check_command} --csv").stdout
+    expect found
+      == corrections_header
+        + "add,P1,2027-01-04,2027-01-04,1......,,AAA 10:00 BBB 11:00,A1\n"
+        + "retime,P1,2027-01-18,2027-01-27,1.3....,AAA 10:00 BBB 11:00,AAA 10:30 BBB 11:30,A1\n"
+        + "cancel,P1,2027-01-22,2027-01-29,....5..,AAA 10:00 BBB 11:00,,\n"
+
+    write_file("fixes", found)
+    corrected = run_command("apply theirs fixes").stdout
+    expect corrected == fixtures.schedule_text([
+      "P1,2027-01-04,2027-01-15,1.3.5..,AAA 10:00 BBB 11:00",
+      "P1,2027-01-18,2027-01-27,1.3....,AAA 10:30 BBB 11:30",
+    ])
+
+    write_file("theirs", corrected)
+    expect run_command("{check_command} --csv") == CommandResult { stdout: corrections_header }
+    expect run_command("apply theirs fixes")
+      == refusal("fixes:2: P1 on 2027-01-04 isn't published as this correction expects")
+  })
+}
+
+test "a correction whose action doesn't fit its columns is refused" with scenarios {
+  with_schedules([], ["P1,2027-01-04,2027-01-04,1,AAA 10:00 BBB 11:00"], () => {
+    write_file(
+      "fixes",
+      "{corrections_header}retime,P1,2027-01-04,2027-01-04,1,AAA 10:00 BBB 11:00,,",
+    )
+    expect run_command("apply theirs fixes")
+      == refusal(`fixes:2: "retime" isn't the change between the columns was and now`)
   })
 }
