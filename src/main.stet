@@ -3,13 +3,13 @@ import cli
 import io
 import system
 import ./amend
-import ./changes
 import ./clocks { Clocks }
+import ./compare
 import ./corrections
 import ./report
 import ./rows
 import ./schedule
-import ./timetable { Side, Timetable }
+import ./timetable { Side }
 
 // Compares an airline's operating schedule with a partner's published copy.
 data Options { command: Command }
@@ -48,11 +48,10 @@ fn check(operating_file: cli.File, partner_file: cli.File, options: Check) -> Ou
     timetable.expand(schedule.parse(text), :operating, options.local, clocks)
   })
 
-  partner = parse_file(partner_file, text => {
-    timetable.expand(schedule.parse(text), :partner, options.local, clocks)
+  found = parse_file(partner_file, text => {
+    compare.corrections_for(operating, schedule.parse(text), options.local, clocks)
   })
 
-  found = corrections.gather(changes.find(operating, partner))
   Outcome {
     output: if options.csv { corrections.to_csv(found) } else { report.text(found, options.local) },
     exit_code: if found.is_empty() { 0 } else { 1 },
