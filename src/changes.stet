@@ -1,6 +1,6 @@
 // Turns paired legs into what each of the partner's dated flights has to become.
 import ./calendar
-import ./legs { Itinerary }
+import ./legs { Itinerary, Leg }
 import ./numbers { UsualNumbers }
 import ./pairing
 import ./schedule { FlightDate }
@@ -26,6 +26,7 @@ type Plan {
   operating: read Timetable,
   partner: read Timetable,
   usual: UsualNumbers,
+  published_legs: Set<Leg>,
   chains: List<Chain>,  // for each of the partner's flights, the legs that it should sell
   is_sold: List<Bool>,  // for each operating leg
 }
@@ -37,7 +38,8 @@ pub fn find(operating: Timetable, partner: Timetable) -> List<Change> {
     if operated is some(leg) { usual.note(published, leg) }
   }
 
-  var plan = Plan { operating, partner, usual, chains: [], is_sold: paired.is_sold }
+  published_legs = Set.of(partner.legs.map(leg => leg.local))
+  var plan = Plan { operating, partner, usual, published_legs, chains: [], is_sold: paired.is_sold }
   for flight in partner.flights {
     chain = plan.connect(paired.flown_as[flight.first_leg..flight.end_leg], flight)
     plan.chains.push(chain)
@@ -94,20 +96,26 @@ fn Plan.may_take(self, number: Str, leg: Int) -> Bool {
   not @is_sold[leg] and (@usual.of_leg(leg) is none or @usual.of_leg(leg) == number)
 }
 
+// If two aircraft fly the same leg and the partner sells it once, either may be the unsold one.
+// That isn't enough to show that a flight's stops have changed.
+fn Plan.is_new_end(self, number: Str, leg: Int) -> Bool {
+  @may_take(number, leg) and not @published_legs.has(@operating.legs[leg].local)
+}
+
 // Takes in the unsold legs that the aircraft now flies before the flight's first, or after its
 // last.
 fn Plan.add_new_ends(edit self, flight: Int) {
   number = @partner.flights[flight].number
   first = @chains[flight].first() else return
   for leg in reverse @operating.flight_of(first).first_leg..first {
-    if not @may_take(number, leg) { break }
+    if not @is_new_end(number, leg) { break }
     @is_sold[leg] = true
     @chains[flight].insert(0, leg)
   }
 
   last = @chains[flight].last() else panic("it has a first leg")
   for leg in last + 1..@operating.flight_of(last).end_leg {
-    if not @may_take(number, leg) { break }
+    if not @is_new_end(number, leg) { break }
     @is_sold[leg] = true
     @chains[flight].push(leg)
   }

@@ -94,3 +94,8 @@ test "a usual number that's rightly in use that day is left alone" {
   expect changes_to_split_flight(["A1 {to_b}", "A2 {c_to_d}"], ["P1 {c_to_d}"])
     == ["add NEW-A1 {to_b}"]
 }
+
+test "a right flight isn't extended over a leg that two aircraft fly and the partner sells once" {
+  expect changes_for(["A1 {b_to_c}", "A2 {to_b} / {b_to_c}"], ["P1 {to_b}", "P2 {b_to_c}"])
+    == ["add NEW-A2 {b_to_c}"]
+}
