@@ -21,10 +21,19 @@ pub type Pairing {
 type Scope = usual_number | any_number
 
 pub fn pair(operating: Timetable, partner: Timetable) -> Pairing {
-  twins = find_twins(operating, partner)
+  var by_leg = Map<Leg, List<Int>>()
+  for at, leg in operating.legs { by_leg.get_or_insert(leg.local, []).push(at) }
+
+  // A published leg's twins are the operating legs with the same route and times.
+  var twins = List<[Int]>()
+  for leg in partner.legs {
+    twins.push(if by_leg.get(leg.local) is some(same) { same[..] } else { [] })
+  }
+
+  // A leg with several twins doesn't show which of them its number belongs to.
   var usual = UsualNumbers(operating, partner)
   for published, its_twins in twins {
-    for operated in its_twins { usual.note(published, operated) }
+    if its_twins is [operated] { usual.note(published, operated) }
   }
 
   var pairing = Pairing {
@@ -44,13 +53,6 @@ pub fn pair(operating: Timetable, partner: Timetable) -> Pairing {
   pairing.pair_by_route(:any_number)
   pairing.pair_by_journey(:any_number)
   pairing
-}
-
-// Returns, for each of the partner's legs, the operating legs with the same route and times.
-fn find_twins(operating: Timetable, partner: Timetable) -> List<List<Int>> {
-  var by_leg = Map<Leg, List<Int>>()
-  for at, leg in operating.legs { by_leg.get_or_insert(leg.local, []).push(at) }
-  partner.legs.map(leg => if by_leg.get(leg.local) is some(twins) { copy twins } else { [] })
 }
 
 fn Pairing.link(edit self, published: Int, operated: Int) {
@@ -78,7 +80,7 @@ fn Pairing.is_available(self, operated: Int, seller: Flight, scope: Scope) -> Bo
   not @is_sold[operated] and (scope is :any_number or @usual.likeliest(operated) == seller.number)
 }
 
-fn Pairing.pair_identical_flights(edit self, twins: [List<Int>], scope: Scope) {
+fn Pairing.pair_identical_flights(edit self, twins: [[Int]], scope: Scope) {
   for published in @partner.flights {
     if not @is_unpaired(published) { continue }
     twin = twins[published.first_leg].first_where(twin => {
@@ -93,7 +95,7 @@ fn Pairing.pair_identical_flights(edit self, twins: [List<Int>], scope: Scope) {
 
 // These flights are right too, though the partner splits or joins the operating flights. They go
 // before any flight that needs a correction anyway, which may list the same leg.
-fn Pairing.pair_fully_flown_flights(edit self, twins: [List<Int>], scope: Scope) {
+fn Pairing.pair_fully_flown_flights(edit self, twins: [[Int]], scope: Scope) {
   var waiting = @partner.flights.filter(published => @is_unpaired(published))
   waiting.sort_by_int(published => published.first_leg - published.end_leg)  // Longest first.
   for published in waiting {
@@ -111,7 +113,7 @@ fn Pairing.pair_fully_flown_flights(edit self, twins: [List<Int>], scope: Scope)
   }
 }
 
-fn Pairing.pair_identical_legs(edit self, twins: [List<Int>], scope: Scope) {
+fn Pairing.pair_identical_legs(edit self, twins: [[Int]], scope: Scope) {
   for leg, its_twins in twins {
     if @flown_as[leg] is not none { continue }
     twin = its_twins.first_where(twin => @is_available(twin, @partner.flight_of(leg), scope))

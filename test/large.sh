@@ -1,0 +1,33 @@
+#!/bin/sh
+# A large airline's year: 2,000 daily flights of one or two legs, which is over a million dated legs
+# on each side. A quarter are right, and the rest are retimed, rerouted or withdrawn.
+set -eu
+
+awk 'function at(m) { return sprintf("%02d:%02d+%d", m % 1440 / 60, m % 60, m / 1440) }
+function leg(a, b, m) { return sprintf("S%02d %s S%02d %s", a, at(m), b, at(m + 90)) }
+BEGIN {
+  print "stations,from_utc,offset" > "clocks.csv"
+  for (s = 0; s < 100; s++) printf "S%02d,,+02:00\n", s > "clocks.csv"
+  print "flight,from,until,days,legs" > "operating.csv"
+  print "flight,from,until,days,legs" > "partner.csv"
+  year = ",2027-01-01,2027-12-31,1234567,"
+  for (i = 0; i < 2000; i++) {
+    a = i % 40; c = 40 + int(i / 40); m = i * 37 % 1440; kind = i % 4
+    flown = kind == 2 ? leg(a, c, m) : leg(a, 99, m) " / " leg(99, c, m + 150)
+    if (kind != 3) print "A" i year flown > "operating.csv"
+    m += kind == 1 ? 137 : 120
+    hub = kind < 2 ? 99 : 98
+    print "P" i year leg(a, hub, m) " / " leg(hub, c, m + 150) > "partner.csv"
+  }
+}'
+
+code=0
+"$PROGRAM" check operating.csv partner.csv --clocks clocks.csv --csv > corrections.csv || code=$?
+test "$code" = 1
+for action in retime stops cancel; do
+  test "$(grep -c "^$action,P[0-9]*,2027-01-01,2027-12-31,1234567," corrections.csv)" = 500
+done
+test "$(wc -l < corrections.csv)" = 1501
+
+"$PROGRAM" apply partner.csv corrections.csv > corrected.csv
+"$PROGRAM" check operating.csv corrected.csv --clocks clocks.csv
