@@ -1,5 +1,6 @@
 // Gathers the changes to dated flights into correction periods, and writes and reads those as CSV.
 import csv
+import ./calendar { Day }
 import ./changes { Change, Edit }
 import ./legs { Itinerary }
 import ./periods { Period }
@@ -14,27 +15,52 @@ pub data Correction {
   line: Int = 0,                 // where it was read from, if it was
 }
 
+spec fn makes(correction: Correction, change: Change) -> Bool {
+  correction.number == change.flight.number and correction.update == change.update
+}
+
 // The corrections are in order of flight number, and then of date.
-pub fn gather(take changes: List<Change>) -> List<Correction> {
-  changes.sort_by_int(change => change.flight.date)
+pub fn gather(changes: [Change]) -> List<Correction> {
+  // A correction touches only dates on which that flight needs that very change.
+  claim every correction in result {
+    every day: Day {
+      if correction.period.has(day) {
+        any change in changes { change.flight.date == day and makes(correction, change) }
+      }
+    }
+  }
 
   var corrections = List<Correction>()
   for _, alike in changes.group_by(change => (change.flight.number, change.update)) {
-    for period in periods.covering(alike.map(change => change.flight.date)) {
-      start = alike.partition_point(change => change.flight.date < period.from)
-      end = alike.partition_point(change => change.flight.date <= period.until)
-      operated_by = alike[start..end].flat_map(change => change.operated_by)
-      corrections.push(Correction {
-        number: alike[0].flight.number,
-        period,
-        update: alike[0].update,
-        operated_by: Set.of(operated_by).keys(),
-      })
-    }
+    corrections.append(gather_alike(alike.sorted_by(change => change.flight.date)))
   }
 
   corrections.sort_by(correction => (correction.number[..], correction.period.from))
   corrections
+}
+
+// Takes one change to one flight number on several dates, in order.
+fn gather_alike(alike: [Change]) -> List<Correction> {
+  claim every correction in result {
+    makes(correction, alike[0]) and every day: Day {
+      if correction.period.has(day) {
+        any change in alike { change.flight.date == day }
+      }
+    }
+  }
+
+  periods.covering(alike.map(change => change.flight.date)).map(period => Correction {
+    number: alike[0].flight.number,
+    period,
+    update: alike[0].update,
+    operated_by: operators(alike, period),
+  })
+}
+
+fn operators(alike: [Change], period: Period) -> List<Text> {
+  start = alike.partition_point(change => change.flight.date < period.from)
+  end = alike.partition_point(change => change.flight.date <= period.until)
+  Set.of(alike[start..end].flat_map(change => change.operated_by)).keys()
 }
 
 const columns: [Str; 7] = ["action", "flight", "from", "until", "days", "was", "now"]
