@@ -18,3 +18,34 @@
 3. No correction period touches a date that was already right.
 4. Corrections are compact: one change on a regular run of dates is one line.
 5. A schedule or clock table that can't be read for certain is refused, never guessed at.
+
+## Other rules that a user would notice
+- A leg is right if its stations and both its times agree. Flight numbers needn't, and the partner
+  may split a flight's legs among several numbers, or join several flights under one.
+- Identical legs are paired first. Then come flights on the same route, and then flights that carry
+  passengers between the same two stations. These pair the closest departures first, up to 12 hours
+  apart, and a flight's usual number goes before any other.
+- A flight's usual number is the one that the partner most often sells it under on other dates.
+- A flight that would be canceled is changed instead, however far it moves, if a flight that's
+  usually sold under its number operates unsold on that date.
+- An added flight gets its usual number if that's free on the date. Otherwise it gets a placeholder,
+  such as NEW-OA15, for the partner to replace.
+- If a retiming breaks the connection between flights that the partner joins, the later leg is
+  dropped from that flight and added on its own.
+- Corrections use the partner's dates, weekdays and kind of time. A flight that moves across
+  midnight keeps its date, and its departure gets a +1 or a -1.
+- The periods for one change follow one another without overlapping, and are the fewest that do.
+  A period never takes in a date on which the flight doesn't run.
+- A local time in the hour that the clocks go back is right for either instant. Where it has to be
+  written in UTC, it's the first that the flight can make.
+- An operating flight is refused if it lands before it leaves, leaves before its last leg lands, or
+  uses a local time that the clocks skip. The same faults in the partner's copy are corrected.
+- A time that has to be converted is refused if the tables have no offset for its station by then.
+  A station's last offset lasts forever.
+- A flight number runs at most once on a date in each file. A second departure needs a suffix, or
+  another date with a +1 or a -1.
+- A row is refused if its period has no dates, or its legs don't join up.
+- Flight numbers are letters, digits and hyphens, and stations are 3 or 4 letters or digits. Both
+  are read as capitals.
+- `apply` refuses corrections that don't match the schedule, as when they're applied twice. It
+  prints only the five schedule columns, in order of flight number and date.

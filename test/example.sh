@@ -1,0 +1,20 @@
+#!/bin/sh
+# Runs the README's example through the built program.
+set -eu
+
+example="$(dirname "$0")/../example"
+check() { "$PROGRAM" check "$example/operating.csv" "$@" --clocks "$example/clocks.csv"; }
+
+code=0
+check "$example/partner.csv" --csv > fixes.csv || code=$?
+test "$code" = 1
+cut -d, -f1-5 fixes.csv > periods
+diff - periods <<END
+action,flight,from,until,days
+retime,PX701,2027-03-14,2027-03-27,1234567
+stops,PX715,2027-03-18,2027-03-25,1..4...
+cancel,PX730,2027-03-06,2027-03-27,.....6.
+END
+
+"$PROGRAM" apply "$example/partner.csv" fixes.csv > corrected.csv
+test "$(check corrected.csv)" = "The schedules agree."
