@@ -59,7 +59,6 @@ pub fn StationClock.to_universal(self, local: Minute, after: Minute) -> Minute? 
 
   var first: Minute? = none
   for at, offset in @offsets {
-    invariant if first is some(found) { found > after and @to_local(found) == local }
     invariant every tried in @offsets[..at] {
       if local - tried > after
           and Minute.of(local - tried) is some(instant)

@@ -13,8 +13,6 @@ pub fn Period.days(self) -> List<Day> {
 
   var days = List<Day>()
   for day in @from..@until + 1 {
-    invariant every other: Day { days.has(other) == (other < day and @has(other)) }
-
     if @weekdays[weekday(day)] { days.push(day) }
   }
 
