@@ -39,7 +39,7 @@
 - A local time in the hour that the clocks go back is right for either instant. Where it has to be
   written in UTC, it's the first that the flight can make.
 - An operating flight is refused if it lands before it leaves, leaves before its last leg lands, or
-  uses a local time that the clocks skip. The same faults in the partner's copy are corrected.
+  uses a local time that the clocks skip. The partner's copy is never refused for these.
 - A time that has to be converted is refused if the tables have no offset for its station by then.
   A station's last offset lasts forever.
 - A flight number runs at most once on a date in each file. A second departure needs a suffix, or
