@@ -1,0 +1,295 @@
+// Generated airlines, with their own clocks and their own calendar. Nothing here calls the code
+// that it's used to test: it writes files, and reads what the program prints.
+import time
+
+// Dates are days from 1970. The season is three weeks from Wednesday 2027-03-17.
+const first_date = 20894
+const season_days = 21
+
+// A leg's times are in minutes from 1970, in UTC unless they've been through `on_clocks`.
+pub data Hop { origin: Text, departs: Int, destination: Text, arrives: Int }
+
+type Offset = Int where -12 * 60 <= it <= 14 * 60
+type Saving = Int where -60 <= it <= 60
+type SeasonDay = Int where 0 <= it < season_days
+type HalfHours = Int where 0 <= it < 48
+
+// A clock that changes by `saving` minutes during the season, and changes back `days` later.
+pub data Zone { offset: Offset, saving: Saving, day: SeasonDay, time: HalfHours, days: SeasonDay }
+
+fn Zone.changes(self) -> (Int, Int) {
+  start = (first_date + @day) * 1440 + @time * 30
+  (start, start + (@days + 1) * 1440)
+}
+
+const cities: [Str; 4] = ["LHR", "JFK", "AKL", "RAR"]
+
+// A zone for each city.
+pub data Zones { of_city: [Zone; 4] }
+
+fn Zones.of(self, station: Str) -> Zone {
+  @of_city[cities.find_where(city => station.starts_with(city)) else panic("it's in a city")]
+}
+
+fn Zones.on_clock(self, station: Str, utc: Int) -> Int {
+  zone = @of(station)
+  (start, end) = zone.changes()
+  utc + zone.offset + if start <= utc < end { zone.saving } else { 0 }
+}
+
+pub fn Zones.on_clocks(self, hop: Hop) -> Hop {
+  Hop {
+    ..hop,
+    departs: @on_clock(hop.origin, hop.departs),
+    arrives: @on_clock(hop.destination, hop.arrives),
+  }
+}
+
+pub table Route | stations: Str {
+  out           | "LHR JFK"
+  back          | "JFK LHR"
+  onward        | "JFK RAR"
+  nonstop       | "LHR RAR"
+  through       | "LHR JFK RAR"
+  other_way     | "LHR AKL RAR"
+  long          | "LHR JFK RAR AKL"
+  round_trips   | "LHR JFK LHR JFK"
+}
+
+pub type Drift =
+  | faithful
+  | split   // the partner sells each leg under its own number
+  | joined  // the airline flies each leg under its own number
+  | missing
+  | sold_twice
+  | withdrawn
+  | moved(i8)  // in steps of ten minutes
+  | rerouted(Route)
+
+type Margin = Int where 0 <= it <= 7
+
+// The dates of the season, less some at each end, some weekdays, and perhaps one other date.
+pub data Dates { late: Margin, early: Margin, rests_on: [Bool; 7], except: SeasonDay? }
+
+fn Dates.has(self, day: Int) -> Bool {
+  @late <= day < season_days - @early and not @rests_on[day % 7] and @except != day
+}
+
+// The partner's copy has `drift` on the dates of `drifts`, and is faithful on the others.
+pub data Line { route: Route, start: HalfHours, runs: Dates, drift: Drift, drifts: Dates }
+
+pub type Airline = List<Line> where it.size <= 5
+
+// How a schedule gathers a flight's dates into rows.
+pub type Layout = by_period | by_weekday | by_date
+
+pub data Setting { zones: Zones, is_partner_local: Bool, ours: Layout, theirs: Layout }
+
+pub data Trip { number: Text, date: Int, hops: List<Hop>, drift: Drift = :faithful }
+
+pub data World { setting: Setting, operated: List<Trip> = [], published: List<Trip> = [] }
+
+fn fly(route: Route, start: Int) -> List<Hop> {
+  stations = route.stations.words().list()
+  List.filled_by(stations.size - 1, at => Hop {
+    origin: stations[at],
+    departs: start + at * 150,
+    destination: stations[at + 1],
+    arrives: start + at * 150 + 90,
+  })
+}
+
+fn Trip.leg_by_leg(self) -> List<Trip> {
+  List.filled_by(@hops.size, leg => Trip { ..self, number: "{@number}-{leg}", hops: [@hops[leg]] })
+}
+
+pub fn build(airline: [Line], setting: Setting) -> World {
+  var world = World { setting }
+  for at, line in airline {
+    for day in 0..season_days {
+      if not line.runs.has(day) { continue }
+      date = first_date + day
+      start = date * 1440 + line.start * 30
+      hops = fly(line.route, start)
+      drift = if line.drifts.has(day) { line.drift } else { :faithful }
+
+      // The schedule that's in local time has its own dates, and so its own weekdays.
+      local_date = (start + setting.zones.of(hops[0].origin).offset) / 1440
+      (ours, theirs) = if setting.is_partner_local {
+        (date, local_date)
+      } else {
+        (local_date, date)
+      }
+
+      flown = Trip { number: "A{at}", date: ours, hops, drift }
+      world.operated.append(match drift {
+        :withdrawn => []
+        :joined => flown.leg_by_leg()
+        else => [flown]
+      })
+
+      trip = Trip { number: "P{at}", date: theirs, hops, drift }
+      world.published.append(match drift {
+        :faithful | :joined | :withdrawn => [trip]
+        :split => trip.leg_by_leg()
+        :missing => []
+        :sold_twice => [trip, Trip { ..trip, number: "Q{at}" }]
+        :moved(steps) => [Trip { ..trip, hops: fly(line.route, start + Int(steps) * 10) }]
+        :rerouted(route) => [Trip { ..trip, hops: fly(route, start) }]
+      })
+    }
+  }
+
+  world
+}
+
+fn date_text(date: Int) -> Text { "{time.Date.from_day_number(date)}" }
+
+// Monday is 1.
+fn weekday(date: Int) -> Int { time.Date.from_day_number(date).weekday() }
+
+fn clock_text(minute: Int) -> Text {
+  "{(minute % 1440 / 60).zero_pad(2)}:{(minute % 60).zero_pad(2)}"
+}
+
+fn time_text(minute: Int, date: Int) -> Text {
+  days = minute / 1440 - date
+  if days < 0 { "{clock_text(minute)}{days}" } else { "{clock_text(minute)}+{days}" }
+}
+
+fn offset_text(offset: Int) -> Text {
+  if offset < 0 { "-{clock_text(-offset)}" } else { "+{clock_text(offset)}" }
+}
+
+pub fn World.clock_file(self) -> Text {
+  var text = "stations,from_utc,offset\n"
+  for city, zone in @setting.zones.of_city {
+    (start, end) = zone.changes()
+    text.add("{cities[city]},,{offset_text(zone.offset)}\n")
+    for (from, offset) in [(start, zone.offset + zone.saving), (end, Int(zone.offset))] {
+      text.add("{cities[city]},{date_text(from / 1440)} {clock_text(from)},{offset_text(offset)}\n")
+    }
+  }
+
+  text
+}
+
+// A list of dates is one period if it has every date in its range that's on one of its weekdays.
+fn is_one_period(dates: [Int]) -> Bool {
+  for date in dates[0]..dates[dates.size - 1] {
+    if not dates.has(date) and dates.any(other => (other - date) % 7 == 0) { return false }
+  }
+
+  true
+}
+
+// As in a real timetable, the range runs on over days that the flight rests on.
+fn period_cells(dates: [Int]) -> Text {
+  weekdays = Set.of(dates.map(weekday))
+  var from = dates[0], until = dates[dates.size - 1]
+  while not weekdays.has(weekday(from - 1)) { from -= 1 }
+  while not weekdays.has(weekday(until + 1)) { until += 1 }
+  "{date_text(from)},{date_text(until)},{weekdays.map(day => "{day}").join("")}"
+}
+
+fn Zones.legs_cell(self, trip: Trip, is_local: Bool) -> Text {
+  trip.hops
+    .map(utc => {
+      hop = if is_local { @on_clocks(utc) } else { utc }
+      departs = time_text(hop.departs, trip.date)
+      "{hop.origin} {departs} {hop.destination} {time_text(hop.arrives, trip.date)}"
+    })
+    .join("/")
+}
+
+fn schedule_file(trips: [Trip], layout: Layout, is_local: Bool, zones: Zones) -> Text {
+  var text = "flight,from,until,days,legs\n"
+  groups = trips.group_by(trip => {
+    part = match layout {
+      :by_period => 0
+      :by_weekday => trip.date % 7
+      :by_date => trip.date
+    }
+
+    (trip.number, zones.legs_cell(trip, is_local), part)
+  })
+
+  for (number, legs, _), alike in groups {
+    dates = alike.map(trip => trip.date)
+    var start = 0
+    for end in 1..=dates.size {
+      if end < dates.size and is_one_period(dates[start..end + 1]) { continue }
+      text.add("{number},{period_cells(dates[start..end])},{legs}\n")
+      start = end
+    }
+  }
+
+  text
+}
+
+pub fn World.operating_file(self) -> Text {
+  schedule_file(@operated, @setting.ours, not @setting.is_partner_local, @setting.zones)
+}
+
+pub fn World.partner_file(self) -> Text {
+  schedule_file(@published, @setting.theirs, @setting.is_partner_local, @setting.zones)
+}
+
+pub fn World.local_hops(self, trip: Trip) -> List<Hop> {
+  trip.hops.map(hop => @setting.zones.on_clocks(hop))
+}
+
+pub fn count_hops(hops: [Hop]) -> Map<Hop, Int> {
+  var counts = Map<Hop, Int>()
+  for hop in hops { counts.increment(hop) }
+  counts
+}
+
+// How many of these trips have each leg, in local time.
+pub fn World.tally(self, trips: [Trip]) -> Map<Hop, Int> {
+  count_hops(trips.flat_map(trip => @local_hops(trip)))
+}
+
+fn number_in(text: Str) -> Int { text.to_int() else panic("{text} should be a number") }
+
+fn read_date(text: Str) -> Int {
+  (time.Date.parse(text) else panic("{text} should be a date")).day_number()
+}
+
+fn read_dates(from: Str, until: Str, days: Str) -> List<Int> {
+  first = read_date(from)
+  in_range = List.filled_by(read_date(until) - first + 1, step => first + step)
+  in_range.filter(date => days.contains("{weekday(date)}"))
+}
+
+fn read_time(text: Str, date: Int) -> Int {
+  days = if text.size > 5 { number_in(text[5..]) } else { 0 }
+  (date + days) * 1440 + number_in(text[..2]) * 60 + number_in(text[3..5])
+}
+
+// Returns, in local time, the legs that the partner means by this cell on a date.
+pub fn World.read_legs(self, cell: Str, date: Int) -> List<Hop> {
+  if cell.is_empty() { return [] }
+  cell.split('/').map(leg => {
+    [origin, departs, destination, arrives] = leg.words().list() else panic("{leg} isn't a leg")
+    hop = Hop {
+      origin,
+      departs: read_time(departs, date),
+      destination,
+      arrives: read_time(arrives, date),
+    }
+
+    if @setting.is_partner_local { hop } else { @setting.zones.on_clocks(hop) }
+  })
+}
+
+// A line that `check --csv` prints.
+pub data Fix { action: Text, number: Text, dates: List<Int>, was: Text, now: Text }
+
+pub fn read_fixes(csv: Str) -> List<Fix> {
+  csv.lines()[1..].map(line => {
+    [action, number, from, until, days, was, now, _] =
+      line.split(',').list() else panic("{line} isn't a correction")
+    Fix { action, number, dates: read_dates(from, until, days), was, now }
+  })
+}
