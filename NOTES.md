@@ -9,7 +9,8 @@
   is corrected.
 - **Is a flight right if its legs are, but the aircraft now flies on to a stop that nobody sells?**
   It's taken to have changed its stops, unless the partner sells that leg under another number on
-  other dates.
+  other dates. If two aircraft fly the flight's leg at that end, or the new leg, there's no telling
+  which has changed, so the flight is left alone and the new leg gets an `add`.
 - **Which side uses local time?** The partner, unless an option says otherwise.
 
 ## Rules that must always hold
@@ -22,16 +23,17 @@
 ## Other rules that a user would notice
 - A leg is right if its stations and both its times agree. Flight numbers needn't, and the partner
   may split a flight's legs among several numbers, or join several flights under one.
-- Identical legs are paired first. Then come flights on the same route, and then flights that carry
-  passengers between the same two stations. These pair the closest departures first, up to 12 hours
-  apart, and a flight's usual number goes before any other.
+- Identical legs are paired first. Then come flights with the same stops, legs on the same route,
+  and flights that carry passengers between the same two stations. These pair the closest departures
+  first, up to 12 hours apart, and a flight's usual number goes before any other.
 - A flight's usual number is the one that the partner most often sells it under on other dates.
 - A flight that would be canceled is changed instead, however far it moves, if a flight that's
   usually sold under its number operates unsold on that date.
 - An added flight gets its usual number if that's free on the date. Otherwise it gets a placeholder,
   such as NEW-OA15, for the partner to replace.
 - If a retiming breaks the connection between flights that the partner joins, the later leg is
-  dropped from that flight and added on its own.
+  dropped from that flight. It goes to a flight with the same stops that would be canceled, if that
+  leaves within 12 hours of it, and is otherwise added on its own.
 - Corrections use the partner's dates, weekdays and kind of time. A flight that moves across
   midnight keeps its date, and its departure gets a +1 or a -1.
 - The periods for one change follow one another without overlapping, and are the fewest that do.

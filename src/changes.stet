@@ -1,8 +1,9 @@
 // Turns paired legs into what each of the partner's dated flights has to become.
 import ./calendar
-import ./legs { Itinerary, Leg }
+import ./legs { Itinerary, Leg, Station }
+import ./nearest { Departure }
 import ./numbers { UsualNumbers }
-import ./pairing
+import ./pairing { Group }
 import ./schedule { FlightDate }
 import ./timetable { Flight, Timetable }
 
@@ -27,6 +28,7 @@ type Plan {
   partner: read Timetable,
   usual: UsualNumbers,
   published_legs: Set<Leg>,
+  shared_legs: Set<Leg>,
   chains: List<Chain>,  // for each of the partner's flights, the legs that it should sell
   is_sold: List<Bool>,  // for each operating leg
 }
@@ -39,7 +41,16 @@ pub fn find(operating: Timetable, partner: Timetable) -> List<Change> {
   }
 
   published_legs = Set.of(partner.legs.map(leg => leg.local))
-  var plan = Plan { operating, partner, usual, published_legs, chains: [], is_sold: paired.is_sold }
+  var plan = Plan {
+    operating,
+    partner,
+    usual,
+    published_legs,
+    shared_legs: paired.shared_legs,
+    chains: [],
+    is_sold: paired.is_sold,
+  }
+
   for flight in partner.flights {
     chain = plan.connect(paired.flown_as[flight.first_leg..flight.end_leg], flight)
     plan.chains.push(chain)
@@ -96,26 +107,35 @@ fn Plan.may_take(self, number: Str, leg: Int) -> Bool {
   not @is_sold[leg] and (@usual.of_leg(leg) is none or @usual.of_leg(leg) == number)
 }
 
-// If two aircraft fly the same leg and the partner sells it once, either may be the unsold one.
-// That isn't enough to show that a flight's stops have changed.
-fn Plan.is_new_end(self, number: Str, leg: Int) -> Bool {
-  @may_take(number, leg) and not @published_legs.has(@operating.legs[leg].local)
+// Returns true if the flight should take in `leg`, which the aircraft flies beyond the flight's
+// leg `end`.
+fn Plan.is_new_end(self, at: Int, end: Int, leg: Int) -> Bool {
+  flight = @partner.flights[at]
+  if not @may_take(flight.number, leg) { return false }
+
+  // If two aircraft fly either leg, a right flight may belong to the one that goes no further.
+  local = @operating.legs[leg].local
+  if @is_right(flight, @chains[at]) {
+    return not @published_legs.has(local) and not @shared_legs.has(@operating.legs[end].local)
+  }
+
+  // A retiming can put one leg of a flight at the very times that another of them had.
+  not @published_legs.has(local) or @partner.legs_of(flight).any(own => own.local == local)
 }
 
 // Takes in the unsold legs that the aircraft now flies before the flight's first, or after its
 // last.
 fn Plan.add_new_ends(edit self, flight: Int) {
-  number = @partner.flights[flight].number
   first = @chains[flight].first() else return
   for leg in reverse @operating.flight_of(first).first_leg..first {
-    if not @is_new_end(number, leg) { break }
+    if not @is_new_end(flight, first, leg) { break }
     @is_sold[leg] = true
     @chains[flight].insert(0, leg)
   }
 
   last = @chains[flight].last() else panic("it has a first leg")
   for leg in last + 1..@operating.flight_of(last).end_leg {
-    if not @is_new_end(number, leg) { break }
+    if not @is_new_end(flight, last, leg) { break }
     @is_sold[leg] = true
     @chains[flight].push(leg)
   }
@@ -146,29 +166,78 @@ fn Plan.number_for(self, chain: [Int]) -> Text {
 // Only the partner can give a new flight its real number.
 fn Plan.placeholder(self, chain: [Int]) -> Text { "NEW-{@operating.flight_of(chain[0]).number}" }
 
-// Returns the flights to add. If a stretch's usual number would be canceled that day, the stretch
-// goes to that flight instead.
+// The flight that a stretch would be sold as, if that number were free on its date.
+fn Plan.flight_for(self, chain: [Int]) -> FlightDate {
+  date = calendar.day_of(@operating.legs[chain[0]].partner_time.departs)
+    else panic("operating times are within the calendar")
+  FlightDate { number: @number_for(chain), date }
+}
+
+// Gives a stretch to a flight that would otherwise be canceled.
+fn Plan.revive(edit self, at: Int, take chain: Chain) {
+  require @chains[at].is_empty()
+
+  @chains[at] = chain
+}
+
+// Each stretch whose usual number would be canceled that day goes to that flight. Returns the rest.
+fn Plan.revive_by_number(edit self, unsold: [Chain]) -> List<Chain> {
+  var canceled = Map<FlightDate, Int>(), rest = List<Chain>()
+  for at, flight in @partner.flights {
+    if @chains[at].is_empty() { canceled[flight.key()] = at }
+  }
+
+  for chain in unsold {
+    if canceled.swap_remove(@flight_for(chain)) is some(at) {
+      @revive(at, chain)
+    } else {
+      rest.push(chain)
+    }
+  }
+
+  rest
+}
+
+// A leg that `connect` gave up was out of reach during the pairing. Now it can go to a flight with
+// the same stops, which is then retimed and not canceled. Returns the stretches that are left.
+fn Plan.revive_by_stops(edit self, unsold: [Chain]) -> List<Chain> {
+  var groups = Map<List<Station>, Group>()
+  for id, chain in unsold {
+    dated = chain.map(leg => @operating.legs[leg])
+    edit group = groups.get_or_insert(timetable.stops(dated), Group {})
+    group.operated.push(Departure { time: dated[0].local.departs, id })
+  }
+
+  for id, flight in @partner.flights {
+    if not @chains[id].is_empty() { continue }
+    dated = @partner.legs_of(flight)
+    edit group = groups.get(timetable.stops(dated)) else continue
+    group.published.push(Departure { time: dated[0].local.departs, id })
+  }
+
+  var rest = copy unsold
+  for _, group in groups {
+    for found in group.pairs() {
+      @revive(found.published, replace(edit rest[found.operated], []))
+    }
+  }
+
+  rest.filter(chain => not chain.is_empty())
+}
+
+// Returns the flights to add, for the stretches that no canceled flight can take.
 fn Plan.sell_the_rest(edit self) -> List<Change> {
   unsold = @unsold_chains()
   if unsold.is_empty() { return [] }
 
-  var taken = Set<FlightDate>(), canceled = Map<FlightDate, Int>()
-  for at, flight in @partner.flights {
-    _ = taken.add(flight.key())
-    if @chains[at].is_empty() { canceled[flight.key()] = at }
-  }
+  without_number = @revive_by_number(unsold)
+  @additions(@revive_by_stops(without_number))
+}
 
-  var additions = List<Change>()
+fn Plan.additions(self, unsold: [Chain]) -> List<Change> {
+  var taken = Set.of(@partner.flights.map(flight => flight.key())), additions = List<Change>()
   for chain in unsold {
-    date = calendar.day_of(@operating.legs[chain[0]].partner_time.departs)
-      else panic("operating times are within the calendar")
-    var flight = FlightDate { number: @number_for(chain), date }
-    if canceled.swap_remove(flight) is some(at) {
-      @chains[at] = chain
-      continue
-    }
-
-    var tries = 0
+    var flight = @flight_for(chain), tries = 0
     while taken.has(flight) {
       tries += 1
       flight.number = if tries == 1 { @placeholder(chain) } else { "{@placeholder(chain)}-{tries}" }

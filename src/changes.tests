@@ -99,3 +99,54 @@ test "a right flight isn't extended over a leg that two aircraft fly and the par
   expect changes_for(["A1 {b_to_c}", "A2 {to_b} / {b_to_c}"], ["P1 {to_b}", "P2 {b_to_c}"])
     == ["add NEW-A2 {b_to_c}"]
 }
+
+test "a right flight isn't extended from a leg that two aircraft fly" {
+  // P1 and P2 are a true copy of A2, whose first or last leg A1 flies too.
+  b_to_d = "BBB 12:00 DDD 13:00"
+  e_to_b = "EEE 10:00 BBB 11:00"
+  a2 = "A2 {to_b} / {b_to_c}"
+  expect changes_for(["A1 {to_b} / {b_to_d}", a2], ["P1 {to_b}", "P2 {b_to_c}"])
+    == ["add NEW-A1 {b_to_d}", "add NEW-A2 {to_b}"]
+  expect changes_for(["A1 {e_to_b} / {b_to_c}", a2], ["P1 {to_b}", "P2 {b_to_c}"])
+    == ["add NEW-A1 {e_to_b}", "add NEW-A2 {b_to_c}"]
+
+  // Either of these may be the copy of A1.
+  expect changes_for(["A1 {to_b}", a2], ["P1 {to_b}", "P2 {to_b}"]) == ["add NEW-A2 {b_to_c}"]
+}
+
+test "a flight that's wrong anyway is extended from a leg that two aircraft fly" {
+  expect changes_for(
+    ["A1 {to_b} / {b_to_c}", "A2 {to_b}"],
+    ["P1 {to_b} / BBB 12:00 DDD 13:00", "P2 {to_b}"],
+  ) == ["stops P1 {to_b} / {b_to_c}"]
+}
+
+test "a flight is retimed to a leg that a nearer one can't reach" {
+  expect changes_for(
+    ["A1 {to_b}", "A2 BBB 10:30 CCC 11:30 / CCC 16:00 DDD 17:00"],
+    ["P1 {to_b} / {b_to_c}", "P2 BBB 07:00 CCC 08:00", "P3 CCC 16:00 DDD 17:00"],
+  ) == ["stops P1 {to_b}", "retime P2 BBB 10:30 CCC 11:30"]
+}
+
+fn shuttle(hours: [Int]) -> Text {
+  List
+    .filled_by(hours.size, at => {
+      (origin, destination) = if at % 2 == 0 { ("AAA", "BBB") } else { ("BBB", "AAA") }
+      departs = hours[at] * 60
+      "{origin} {calendar.time_text(departs)} {destination} {calendar.time_text(departs + 60)}"
+    })
+    .join(" / ")
+}
+
+test "a flight that flies a route twice is retimed whole" {
+  // Its first leg now has the times that its third had.
+  expect changes_for(["A1 {shuttle([10, 12, 14])}"], ["P1 {shuttle([6, 8, 10])}"])
+    == ["retime P1 {shuttle([10, 12, 14])}"]
+
+  // Its first leg is now nearer to the published third, and the published first to yesterday's.
+  usual = "2027-01-04,2027-01-10,1234567,{shuttle([8, 11, 14])}"
+  moved = "2027-01-11,2027-01-17,1234567"
+  operating = fixtures.expanded(["A1,{usual}", "A1,{moved},{shuttle([16, 19, 22])}"], :operating)
+  partner = fixtures.expanded(["P1,{usual}", "P1,{moved},{shuttle([8, 11, 14])}"], :partner)
+  expect describe(find(operating, partner)) == List.filled(7, "retime P1 {shuttle([16, 19, 22])}")
+}

@@ -1,6 +1,6 @@
 // Tries the rules on generated airlines, against a model with its own clocks and its own calendar.
 import ./fixtures
-import ./model { Airline, Fix, Line, Setting, World }
+import ./model { Airline, Fix, Hop, Line, Setting, World }
 import ./schedule
 
 test "the check rejects corrections that leave a leg wrong, missing or sold twice" {
@@ -24,7 +24,15 @@ fn check_world(world: World) -> List<Fix> {
   model.read_fixes(corrections.to_csv(corrections_for(operating, theirs, local_side, clocks)))
 }
 
-test "the corrections bring exact agreement, and leave right dates alone" (
+fn routes(hops: [Hop]) -> List<Text> { hops.map(hop => "{hop.origin} {hop.destination}") }
+
+fn kind_of_change(was: [Hop], now: [Hop]) -> Text {
+  if was.is_empty() { return "add" }
+  if now.is_empty() { return "cancel" }
+  if routes(was) == routes(now) { "retime" } else { "stops" }
+}
+
+test "the corrections bring exact agreement, and change each date that they touch" (
   airline: Airline,
   setting: Setting,
 ) {
@@ -40,6 +48,7 @@ test "the corrections bring exact agreement, and leave right dates alone" (
       was = world.read_legs(fix.was, date)
       now = world.read_legs(fix.now, date)
       expect was != now
+      expect fix.action == kind_of_change(was, now)
       expect if before.get(flight) is some(published) { published == was } else { was.is_empty() }
       after[flight] = now
     }
@@ -47,19 +56,49 @@ test "the corrections bring exact agreement, and leave right dates alone" (
 
   operated = world.tally(world.operated)
   expect model.count_hops(after.values().flat_map(hops => hops)) == operated
+}
 
-  // A flight is surely right if it's a true copy and no other flight competes for its legs. One
-  // that's sold leg by leg also can't be told from part of another flight with the same leg.
+// Returns the legs at which an aircraft now flies on, or in, by a leg that the partner doesn't
+// list.
+fn open_ends(world: World) -> (Set<Hop>, Set<Hop>) {
   published = world.tally(world.published)
-  for trip in world.published {
+  var flies_in = Set<Hop>(), flies_on = Set<Hop>()
+  for trip in world.operated {
     hops = world.local_hops(trip)
-    is_right = match trip.drift {
-      :faithful => hops.all(hop => published.get(hop) == 1)
-      :split => hops.all(hop => published.get(hop) == 1 and operated.get(hop) == 1)
-      else => false
+    for at in 1..hops.size {
+      if not published.has(hops[at - 1]) { _ = flies_in.add(hops[at]) }
+      if not published.has(hops[at]) { _ = flies_on.add(hops[at - 1]) }
     }
+  }
 
-    if is_right { expect not touched.has((trip.number, trip.date)) }
+  (flies_in, flies_on)
+}
+
+// This judges each flight by the two schedules alone, and not by how the model made it.
+test "a right flight is left alone, even if it shares a leg with another" (
+  airline: Airline,
+  setting: Setting,
+  is_crowded: Bool,
+) {
+  set_time_limit(120s)
+  world = model.build(if is_crowded { model.crowded(airline) } else { airline }, setting)
+  touched = Set.of(check_world(world).flat_map(fix => fix.dates.map(date => (fix.number, date))))
+  operated = world.tally(world.operated)
+  published = world.tally(world.published)
+  (flies_in, flies_on) = open_ends(world)
+  whole_flights = world.operated.group_by(trip => world.local_hops(trip))
+  for hops, copies in world.published.group_by(trip => world.local_hops(trip)) {
+    left_alone = copies.count(trip => not touched.has((trip.number, trip.date)))
+
+    // Each operating flight keeps a true copy, whichever other flights list its legs.
+    expect left_alone >= min(copies.size, whole_flights.get(hops)?.size else 0)
+
+    // Any other flight is right unless it oversells a leg, or its only aircraft has a new stop.
+    (first, last) = (hops[0], hops[hops.size - 1])
+    is_wrong = hops.any(hop => published[hop] > (operated.get(hop) else 0))
+      or (flies_in.has(first) and operated[first] == 1)
+      or (flies_on.has(last) and operated[last] == 1)
+    if not is_wrong { expect left_alone == copies.size }
   }
 }
 
@@ -71,4 +110,81 @@ test "a true copy in other time zones needs no correction" (airline: Airline, se
   })
 
   expect check_world(model.build(true_lines, setting)).is_empty()
+}
+
+// A correction on one of its dates. An added flight's number is left out.
+data Outcome { action: Text, number: Text, was: List<Hop>, now: List<Hop> }
+
+fn outcomes(world: World) -> List<Outcome> {
+  check_world(world).flat_map(fix => fix.dates.map(date => Outcome {
+    action: fix.action,
+    number: if fix.action == "add" { "" } else { fix.number },
+    was: world.read_legs(fix.was, date),
+    now: world.read_legs(fix.now, date),
+  }))
+}
+
+// Keeps a drift to what can be told from another day's flight, or from an unrelated one. A clock
+// change may add an hour to a move, and the two must stay under twelve.
+fn recognizable(line: Line) -> Line {
+  Line {
+    ..line,
+    drift: match line.drift {
+      :moved(steps) => :moved(steps % 66)
+      :rerouted(route) if not route.shares_a_journey(line.route) => :withdrawn
+      else => line.drift
+    },
+  }
+}
+
+// What each drift of the model is known to need.
+fn expected_outcomes(world: World) -> Set<Outcome> {
+  var expected = Set<Outcome>()
+  for trip in world.operated.filter(trip => trip.drift is :missing) {
+    _ = expected.add(Outcome { action: "add", number: "", was: [], now: world.local_hops(trip) })
+  }
+
+  for trip in world.published {
+    action = match trip.drift {
+      :faithful | :split | :joined | :missing => continue
+      :sold_twice if trip.number == "P0" => continue
+      :sold_twice | :withdrawn => "cancel"
+      :moved(_) | :lands_later(_) => "retime"
+      :rerouted(_) => "stops"
+    }
+
+    was = world.local_hops(trip)
+    same_day = world.operated.filter(flown => flown.day == trip.day and action != "cancel")
+    now = same_day.flat_map(flown => world.local_hops(flown))
+    if was != now {
+      _ = expected.add(Outcome { action, number: trip.number, was, now })
+    }
+  }
+
+  expected
+}
+
+test "each kind of drift gets its own kind of correction" (line: Line, setting: Setting) {
+  set_time_limit(120s)
+  world = model.build([recognizable(line)], setting)
+  found = outcomes(world)
+  expected = expected_outcomes(world)
+  expect found.filter(outcome => not expected.has(outcome)) == []
+  expect found.size == expected.size
+}
+
+test "in any airline, a retiming never comes out as a cancel and an add" (
+  airline: Airline,
+  setting: Setting,
+  is_crowded: Bool,
+) {
+  set_time_limit(120s)
+  found = outcomes(model.build(if is_crowded { model.crowded(airline) } else { airline }, setting))
+  for canceled in found.filter(outcome => outcome.action == "cancel") {
+    for added in found {
+      if added.action == "add" and routes(added.now) == routes(canceled.was) {
+        expect (added.now[0].departs - canceled.was[0].departs).abs() > 12 * 60
+      }
+    }
+  }
 }

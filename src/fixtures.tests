@@ -26,6 +26,11 @@ pub fn schedule_text(lines: [Str]) -> Text { "flight,from,until,days,legs\n{line
 
 pub fn services(lines: [Str]) -> List<Service> { schedule.parse(schedule_text(lines)) }
 
+// The partner's side is in local time.
+pub fn expanded(lines: [Str], side: Side) -> Timetable {
+  timetable.expand(services(lines), side, :partner, sample_clocks())
+}
+
 pub const first_day = 20822  // 2027-01-04, a Monday
 
 fn on_mondays(lines: [Str], from: Str, until: Str) -> List<Text> {
@@ -42,5 +47,5 @@ pub fn one_day(lines: [Str], side: Side) -> Timetable { with_history(lines, [], 
 pub fn with_history(lines: [Str], earlier: [Str], side: Side) -> Timetable {
   rows =
     on_mondays(lines, "2027-01-04", "2027-01-04") + on_mondays(earlier, "2026-12-21", "2026-12-28")
-  timetable.expand(services(rows.map(row => row[..])), side, :partner, sample_clocks())
+  expanded(rows.map(row => row[..]), side)
 }

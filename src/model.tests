@@ -56,6 +56,19 @@ pub table Route | stations: Str {
   round_trips   | "LHR JFK LHR JFK"
 }
 
+// Returns true if both routes carry passengers from some station to some other.
+pub fn Route.shares_a_journey(self, other: Route) -> Bool { @journeys().has_any(other.journeys()) }
+
+fn Route.journeys(self) -> Set<(Text, Text)> {
+  stations = @stations.words().list()
+  var journeys = Set<(Text, Text)>()
+  for at, origin in stations {
+    for destination in stations[at + 1..] { _ = journeys.add((origin, destination)) }
+  }
+
+  journeys
+}
+
 pub type Drift =
   | faithful
   | split   // the partner sells each leg under its own number
@@ -63,7 +76,8 @@ pub type Drift =
   | missing
   | sold_twice
   | withdrawn
-  | moved(i8)  // in steps of ten minutes
+  | moved(i8)        // in steps of ten minutes
+  | lands_later(i8)  // in minutes, and only at the last stop
   | rerouted(Route)
 
 type Margin = Int where 0 <= it <= 7
@@ -80,12 +94,18 @@ pub data Line { route: Route, start: HalfHours, runs: Dates, drift: Drift, drift
 
 pub type Airline = List<Line> where it.size <= 5
 
+// Starts every line at one of two times, a leg apart, so that many flights share a leg.
+pub fn crowded(airline: [Line]) -> List<Line> {
+  airline.map(line => Line { ..line, start: line.start % 2 * 5 })
+}
+
 // How a schedule gathers a flight's dates into rows.
 pub type Layout = by_period | by_weekday | by_date
 
 pub data Setting { zones: Zones, is_partner_local: Bool, ours: Layout, theirs: Layout }
 
-pub data Trip { number: Text, date: Int, hops: List<Hop>, drift: Drift = :faithful }
+// `day` is the day of the season, which is the same in both schedules.
+pub data Trip { number: Text, date: Int, day: Int, hops: List<Hop>, drift: Drift }
 
 pub data World { setting: Setting, operated: List<Trip> = [], published: List<Trip> = [] }
 
@@ -101,6 +121,12 @@ fn fly(route: Route, start: Int) -> List<Hop> {
 
 fn Trip.leg_by_leg(self) -> List<Trip> {
   List.filled_by(@hops.size, leg => Trip { ..self, number: "{@number}-{leg}", hops: [@hops[leg]] })
+}
+
+fn Trip.landing_later(self, minutes: Int) -> Trip {
+  var trip = copy self
+  trip.hops[@hops.size - 1].arrives += minutes
+  trip
 }
 
 pub fn build(airline: [Line], setting: Setting) -> World {
@@ -121,20 +147,21 @@ pub fn build(airline: [Line], setting: Setting) -> World {
         (local_date, date)
       }
 
-      flown = Trip { number: "A{at}", date: ours, hops, drift }
+      flown = Trip { number: "A{at}", date: ours, day, hops, drift }
       world.operated.append(match drift {
         :withdrawn => []
         :joined => flown.leg_by_leg()
         else => [flown]
       })
 
-      trip = Trip { number: "P{at}", date: theirs, hops, drift }
+      trip = Trip { number: "P{at}", date: theirs, day, hops, drift }
       world.published.append(match drift {
         :faithful | :joined | :withdrawn => [trip]
         :split => trip.leg_by_leg()
         :missing => []
         :sold_twice => [trip, Trip { ..trip, number: "Q{at}" }]
         :moved(steps) => [Trip { ..trip, hops: fly(line.route, start + Int(steps) * 10) }]
+        :lands_later(minutes) => [trip.landing_later(minutes)]
         :rerouted(route) => [Trip { ..trip, hops: fly(route, start) }]
       })
     }

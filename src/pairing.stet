@@ -3,7 +3,7 @@
 import ./legs { Leg, Station }
 import ./nearest { Departure }
 import ./numbers { UsualNumbers }
-import ./timetable { DatedLeg, Flight, Timetable }
+import ./timetable { Flight, Timetable, stops }
 
 // A departure that moves by more than this is nearer to the next day's, or the last day's.
 const max_shift_minutes = 12 * 60
@@ -13,8 +13,9 @@ pub type Pairing {
   operating: read Timetable,
   partner: read Timetable,
   usual: UsualNumbers,
-  pub readonly flown_as: List<Int?>,  // for each of the partner's legs, its operating leg
-  pub readonly is_sold: List<Bool>,   // for each operating leg
+  pub readonly flown_as: List<Int?>,   // for each of the partner's legs, its operating leg
+  pub readonly is_sold: List<Bool>,    // for each operating leg
+  pub readonly shared_legs: Set<Leg>,  // those that several aircraft fly
 }
 
 // Which of the partner's flights a pass may pair with an operating leg.
@@ -42,16 +43,18 @@ pub fn pair(operating: Timetable, partner: Timetable) -> Pairing {
     usual,
     flown_as: List.filled(partner.legs.size, none),
     is_sold: List.filled(operating.legs.size, false),
+    shared_legs: Set.of(by_leg.filter_map((leg, same) => if same.size > 1 { leg } else { none })),
   }
 
   for scope in Scope.all { pairing.pair_identical_flights(twins, scope) }
   for scope in Scope.all { pairing.pair_fully_flown_flights(twins, scope) }
   for scope in Scope.all { pairing.pair_identical_legs(twins, scope) }
-  pairing.pair_by_route(:usual_number)
-  pairing.pair_by_journey(:usual_number)
-  pairing.pair_by_stops()
-  pairing.pair_by_route(:any_number)
-  pairing.pair_by_journey(:any_number)
+  for scope in Scope.all {
+    pairing.pair_by_stops(scope)
+    pairing.pair_by_route(scope)
+    pairing.pair_by_journey(scope)
+  }
+
   pairing
 }
 
@@ -122,29 +125,38 @@ fn Pairing.pair_identical_legs(edit self, twins: [[Int]], scope: Scope) {
 }
 
 // Departures that may be paired with each other.
-data Group { published: List<Departure> = [], operated: List<Departure> = [] }
+pub data Group { published: List<Departure> = [], operated: List<Departure> = [] }
 
-fn Group.pairs(self) -> List<nearest.Pair> {
+pub fn Group.pairs(self) -> List<nearest.Pair> {
   nearest.pair(@published, @operated, max_shift_minutes)
 }
 
-fn stops(dated: [DatedLeg]) -> List<Station> { legs.stops(dated.map(leg => leg.local)) }
+// The number that two legs must have in common to be paired, if the scope asks for one.
+fn Pairing.published_number(self, leg: Int, scope: Scope) -> Text? {
+  if scope is :usual_number { @partner.flight_of(leg).number } else { none }
+}
+
+fn Pairing.operated_number(self, leg: Int, scope: Scope) -> Text? {
+  if scope is :usual_number { @usual.likeliest(leg) } else { none }
+}
 
 // Pairing whole flights keeps a retimed flight's legs together, where one of them is now nearer to
 // some other flight on its route.
-fn Pairing.pair_by_stops(edit self) {
-  var groups = Map<List<Station>, Group>()
+fn Pairing.pair_by_stops(edit self, scope: Scope) {
+  var groups = Map<(List<Station>, Text?), Group>()
   for id, published in @partner.flights {
     if not @is_unpaired(published) { continue }
     dated = @partner.legs_of(published)
-    edit group = groups.get_or_insert(stops(dated), Group {})
+    edit group =
+      groups.get_or_insert((stops(dated), @published_number(published.first_leg, scope)), Group {})
     group.published.push(Departure { time: dated[0].local.departs, id })
   }
 
   for id, operated in @operating.flights {
     if not @is_unsold(operated) { continue }
     dated = @operating.legs_of(operated)
-    edit group = groups.get(stops(dated)) else continue
+    edit group =
+      groups.get((stops(dated), @operated_number(operated.first_leg, scope))) else continue
     group.operated.push(Departure { time: dated[0].local.departs, id })
   }
 
@@ -162,7 +174,7 @@ fn Pairing.published_journey(self, boarding: Int, leaving: Int, scope: Scope) ->
   Journey {
     origin: @partner.legs[boarding].local.origin,
     destination: @partner.legs[leaving].local.destination,
-    number: if scope is :usual_number { @partner.flight_of(boarding).number } else { none },
+    number: @published_number(boarding, scope),
   }
 }
 
@@ -170,7 +182,7 @@ fn Pairing.operated_journey(self, boarding: Int, leaving: Int, scope: Scope) -> 
   Journey {
     origin: @operating.legs[boarding].local.origin,
     destination: @operating.legs[leaving].local.destination,
-    number: if scope is :usual_number { @usual.likeliest(boarding) } else { none },
+    number: @operated_number(boarding, scope),
   }
 }
 

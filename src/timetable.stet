@@ -35,6 +35,8 @@ pub fn are_same(these: [DatedLeg], those: [DatedLeg]) -> Bool {
   true
 }
 
+pub fn stops(dated: [DatedLeg]) -> List<Station> { legs.stops(dated.map(leg => leg.local)) }
+
 // Returns the legs as the partner would write them for a flight on `date`.
 pub fn itinerary(dated: [DatedLeg], date: Day) -> Itinerary {
   dated.map(leg => leg.partner_time.later_by(-calendar.midnight(date)))
