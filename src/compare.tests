@@ -188,3 +188,28 @@ test "in any airline, a retiming never comes out as a cancel and an add" (
     }
   }
 }
+
+test "each change is printed in the fewest periods that follow one another" (
+  airline: Airline,
+  setting: Setting,
+) {
+  set_time_limit(120s)
+  fixes = check_world(model.build(airline, setting))
+  for _, alike in fixes.group_by(fix => (fix.number, fix.was, fix.now)) {
+    dates = alike.flat_map(fix => fix.dates)
+    expect dates == Set.of(dates).keys().sorted()
+    expect alike.size == model.fewest_periods(dates)
+  }
+}
+
+// The test above would pass if one drift came out as different changes on different dates.
+test "one drift on a regular run of dates is one line" (line: Line, setting: Setting) {
+  set_time_limit(120s)
+  var regular = recognizable(line), steady = copy setting
+  regular.runs.except = none
+  regular.drifts.except = none
+  for edit zone in steady.zones.of_city { zone.saving = 0 }
+
+  world = model.build([regular], steady)
+  expect check_world(world).size == if expected_outcomes(world).is_empty() { 0 } else { 1 }
+}

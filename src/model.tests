@@ -210,6 +210,21 @@ fn is_one_period(dates: [Int]) -> Bool {
   true
 }
 
+// Tries every way of cutting sorted dates into periods that follow one another.
+pub fn fewest_periods(dates: [Int]) -> Int {
+  var fewest: List<Int> = [0]
+  for end in 1..=dates.size {
+    var best = dates.size
+    for start in 0..end {
+      if is_one_period(dates[start..end]) { best = min(best, fewest[start] + 1) }
+    }
+
+    fewest.push(best)
+  }
+
+  fewest[dates.size]
+}
+
 // As in a real timetable, the range runs on over days that the flight rests on.
 fn period_cells(dates: [Int]) -> Text {
   weekdays = Set.of(dates.map(weekday))

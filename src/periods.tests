@@ -1,5 +1,6 @@
 import time
 import ./calendar
+import ./model
 
 fn january(days: [Int]) -> List<Text> {
   first = calendar.parse_day("2027-01-01") else panic("that's a date")
@@ -26,29 +27,6 @@ test "weekdays agree with the library's calendar" (day: Day) {
   expect weekday(day) + 1 == time.Date.from_day_number(day).weekday()
 }
 
-// A list of days is one period if it has every date in its range that falls on one of its weekdays.
-fn is_one_period(days: [Day]) -> Bool {
-  for day in days[0]..days[days.size - 1] {
-    if not days.has(day) and days.any(other => (other - day) % 7 == 0) { return false }
-  }
-
-  true
-}
-
-fn fewest_periods(days: [Day]) -> Int {
-  var fewest: List<Int> = [0]
-  for end in 1..=days.size {
-    var best = days.size
-    for start in 0..end {
-      if is_one_period(days[start..end]) { best = min(best, fewest[start] + 1) }
-    }
-
-    fewest.push(best)
-  }
-
-  fewest[days.size]
-}
-
 test "periods hold exactly their days, and no other split has fewer" (
   usual: Weekdays,
   exceptions: List<u8>,
@@ -61,5 +39,5 @@ test "periods hold exactly their days, and no other split has fewer" (
 
   periods = covering(days)
   expect periods.flat_map(period => period.days()) == days
-  expect periods.size == fewest_periods(days)
+  expect periods.size == model.fewest_periods(days.map(day => Int(day)))
 }
