@@ -1,6 +1,7 @@
 // These tests run the real main on a simulated machine.
 import server/scenarios { CommandResult, run_command, write_file }
 import ./fixtures
+import ./model { Airline, Setting }
 
 fn with_schedules(operating: [Str], partner: [Str], scene: fn()) {
   operating_text = fixtures.schedule_text(operating)
@@ -111,5 +112,50 @@ test "a correction whose action doesn't fit its columns is refused" with scenari
     )
     expect run_command("apply theirs fixes")
       == refusal(`fixes:2: "retime" isn't the change between the columns was and now`)
+  })
+}
+
+test "the schedule that apply prints has just the corrections, and sells just what operates" (
+  airline: Airline,
+  setting: Setting,
+) with scenarios {
+  set_time_limit(120s)
+  world = model.build(airline, setting)
+  scenarios.run(main, autostart: false, () => {
+    write_file("ours", world.operating_file())
+    write_file("theirs", world.partner_file())
+    write_file("clocks", world.clock_file())
+    command =
+      "{check_command} --local {if setting.is_partner_local { "partner" } else { "operating" }}"
+
+    csv = run_command("{command} --csv")
+    report = run_command(command)
+    fixes = model.read_fixes(csv.stdout)
+    is_wrong = world.tally(world.published) != world.tally(world.operated)
+    expect csv.exit_code == if is_wrong { 1 } else { 0 }
+    expect report.exit_code == csv.exit_code
+    expect model.read_report(report.stdout) == fixes
+    expect report.stdout.contains("are UTC") == (is_wrong and not setting.is_partner_local)
+
+    var expected =
+      Map.of(world.published, trip => ((trip.number, trip.date), world.local_hops(trip)))
+    for fix in fixes {
+      for date in fix.dates {
+        expected[(fix.number, date)] = world.read_legs(fix.now, date)
+      }
+    }
+
+    expected.retain((_, hops) => not hops.is_empty())
+    write_file("fixes", csv.stdout)
+    applied = run_command("apply theirs fixes")
+    expect applied.exit_code == 0
+    corrected = world.read_schedule(applied.stdout)
+    expect corrected == expected
+    expect model.count_hops(corrected.values().flat_map(hops => hops))
+      == world.tally(world.operated)
+
+    write_file("theirs", applied.stdout)
+    expect run_command(command) == CommandResult { stdout: "The schedules agree.\n" }
+    expect run_command("apply theirs fixes").exit_code == if is_wrong { 2 } else { 0 }
   })
 }

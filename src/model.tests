@@ -335,3 +335,34 @@ pub fn read_fixes(csv: Str) -> List<Fix> {
     Fix { action, number, dates: read_dates(from, until, days), was, now }
   })
 }
+
+// Reads the same from the report that `check` prints for people, which ends with a summary.
+pub fn read_report(report: Str) -> List<Fix> {
+  var fixes = List<Fix>()
+  for line in report.lines() {
+    if line.words().list() is [number, action, from, "to", until, days, count, ..] {
+      dates = read_dates(from, until, days)
+      expect number_in(count) == dates.size
+      fixes.push(Fix { action, number, dates, was: "", now: "" })
+    }
+
+    if line.strip_prefix("  was  ") is some(was) { fixes[fixes.size - 1].was = was }
+    if line.strip_prefix("  now  ") is some(now) { fixes[fixes.size - 1].now = now }
+  }
+
+  fixes
+}
+
+// Returns the legs, in local time, that a partner's schedule gives each number on each date.
+pub fn World.read_schedule(self, csv: Str) -> Map<(Text, Int), List<Hop>> {
+  var flights = Map<(Text, Int), List<Hop>>()
+  for line in csv.lines()[1..] {
+    [number, from, until, days, legs] = line.split(',').list() else panic("{line} isn't a row")
+    for date in read_dates(from, until, days) {
+      expect not flights.has((number, date))
+      flights[(number, date)] = @read_legs(legs, date)
+    }
+  }
+
+  flights
+}
