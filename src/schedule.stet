@@ -1,7 +1,7 @@
 // A schedule as it's written: each row gives a flight's itinerary for a period.
 import csv
 import ./calendar { Day, day_text }
-import ./legs { Itinerary }
+import ./legs { Itinerary, Leg }
 import ./periods { Period }
 import ./rows { Problem, Row }
 
@@ -11,6 +11,42 @@ pub data Service { line: Int, number: Text, period: Period, itinerary: Itinerary
 
 // A flight number runs at most once on a date, so this names one flight.
 pub data FlightDate { number: Text, date: Day }
+
+pub spec fn runs(service: Service, number: Str, day: Day) -> Bool {
+  service.number == number and service.period.has(day)
+}
+
+// Says that no two rows have the same flight number on the same date.
+pub spec fn run_once(services: [Service]) -> Bool {
+  every later in 0..services.size {
+    every earlier in 0..later {
+      every day: Day {
+        not (runs(services[earlier], services[later].number, day)
+          and services[later].period.has(day))
+      }
+    }
+  }
+}
+
+// What a flight number flies on a date. It's empty if the flight doesn't run.
+pub spec fn flown(services: [Service], number: Str, day: Day) -> [Leg] {
+  claim result.size == 0 or any service in services { runs(service, number, day) }
+  claim if any service in services { runs(service, number, day) } {
+    any service in services { runs(service, number, day) and service.itinerary == result }
+  }
+
+  last = services.last() else return []
+  if runs(last, number, day) { return last.itinerary }
+  flown(services[..services.size - 1], number, day)
+}
+
+// Says that the schedule has this itinerary for the flight on that date, and no other.
+pub spec fn gives(services: [Service], number: Str, day: Day, itinerary: [Leg]) -> Bool {
+  (itinerary.size == 0 or any service in services { runs(service, number, day) })
+    and every service in services {
+      if runs(service, number, day) { service.itinerary == itinerary }
+    }
+}
 
 pub fn parse_number(row: Row, text: Str) -> Text {
   is_valid = not text.is_empty()
