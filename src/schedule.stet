@@ -82,6 +82,8 @@ pub fn parse_itinerary(row: Row, text: Str) -> Itinerary {
 
 // The services are in order of flight number, so the order of the rows can't affect a pairing.
 pub fn parse(text: Str) -> List<Service> {
+  claim if succeeds { run_once(result) }
+
   var services = List<Service>()
   for row in rows.read(text, columns) {
     [number, from, until, days, itinerary] = row.cells else panic("a row has every column")
@@ -94,25 +96,49 @@ pub fn parse(text: Str) -> List<Service> {
   }
 
   services.sort_by(service => (service.number[..], service.period.from))
-  for same_number in services.chunks_by(service => service.number[..]) {
-    refuse_overlaps(same_number)
-  }
-
+  refuse_overlaps(services)
   services
 }
 
-fn refuse_overlaps(same_number: [Service]) {
-  var lines = Map<Day, Int>()
-  for service in same_number {
-    for day in service.period.days() {
-      if lines.get(day) is some(line) {
-        message = "{service.number} already runs on {day_text(day)}, by line {line}"
-        fail Problem { line: service.line, message }
-      }
+fn refuse_overlaps(services: [Service]) {
+  proved require every j in 0..services.size {
+    every i in 0..j { services[i].number <= services[j].number }
+  }
 
-      lines[day] = service.line
+  claim succeeds == run_once(services)
+
+  var lines = Map<Day, Int>()  // for the dates of the current flight number
+  for at, service in services {
+    invariant run_once(services[..at])
+    invariant every day: Day {
+      lines.has(day)
+        == (at > 0 and any i in 0..at { runs(services[i], services[at - 1].number, day) })
+    }
+
+    if at > 0 and services[at - 1].number != service.number { lines = Map() }
+    prove every day: Day {
+      lines.has(day) == any i in 0..at { runs(services[i], service.number, day) }
+    }
+
+    book(edit lines, service)
+  }
+}
+
+fn book(edit lines: Map<Day, Int>, service: Service) {
+  claim succeeds == every day: Day { not (service.period.has(day) and (old lines).has(day)) }
+  claim if succeeds {
+    every day: Day {
+      lines.has(day) == ((old lines).has(day) or service.period.has(day))
     }
   }
+
+  days = service.period.days()
+  if days.first_where(day => lines.has(day)) is some(day) {
+    message = "{service.number} already runs on {day_text(day)}, by line {lines[day]}"
+    fail Problem { line: service.line, message }
+  }
+
+  for day in days { lines[day] = service.line }
 }
 
 // Returns the cells of the columns from, until and days.
