@@ -15,8 +15,21 @@ pub data Correction {
   line: Int = 0,                 // where it was read from, if it was
 }
 
-spec fn makes(correction: Correction, change: Change) -> Bool {
+pub spec fn makes(correction: Correction, change: Change) -> Bool {
   correction.number == change.flight.number and correction.update == change.update
+}
+
+pub spec fn is_needed(correction: Correction, day: Day, changes: [Change]) -> Bool {
+  any change in changes { change.flight.date == day and makes(correction, change) }
+}
+
+// Says that if the dates that need this correction's change are one period, it has them all.
+spec fn takes_whole_run(correction: Correction, changes: [Change]) -> Bool {
+  every run: Period {
+    if every day: Day { run.has(day) == is_needed(correction, day, changes) } {
+      every day: Day { correction.period.has(day) == run.has(day) }
+    }
+  }
 }
 
 // The corrections are in order of flight number, and then of date.
@@ -24,15 +37,57 @@ pub fn gather(changes: [Change]) -> List<Correction> {
   // A correction touches only dates on which that flight needs that very change.
   claim every correction in result {
     every day: Day {
-      if correction.period.has(day) {
-        any change in changes { change.flight.date == day and makes(correction, change) }
-      }
+      if correction.period.has(day) { is_needed(correction, day, changes) }
     }
   }
 
+  // No change is lost.
+  claim every change in changes {
+    any correction in result {
+      makes(correction, change) and correction.period.has(change.flight.date)
+    }
+  }
+
+  // One change on a regular run of dates is one line.
+  claim every correction in result { takes_whole_run(correction, changes) }
+
   var corrections = List<Correction>()
-  for _, alike in changes.group_by(change => (change.flight.number, change.update)) {
-    corrections.append(gather_alike(alike.sorted_by(change => change.flight.date)))
+  groups = changes.group_by(change => (change.flight.number, change.update))
+  for _, alike in groups {
+    invariant every correction in corrections {
+      every day: Day {
+        if correction.period.has(day) { is_needed(correction, day, changes) }
+      }
+    }
+
+    invariant every correction in corrections { takes_whole_run(correction, changes) }
+    invariant every change in changes {
+      _rest.has((change.flight.number, change.update)) or any correction in corrections {
+        makes(correction, change) and correction.period.has(change.flight.date)
+      }
+    }
+
+    in_order = alike.sorted_by(change => change.flight.date)
+    gathered = gather_alike(in_order)
+    prove every change in in_order {
+      changes.has(change)
+        and change.flight.number == in_order[0].flight.number
+        and change.update == in_order[0].update
+    }
+
+    prove every change in changes {
+      if change.flight.number == in_order[0].flight.number and change.update == in_order[0].update {
+        in_order.has(change)
+      }
+    }
+
+    prove every correction in gathered { takes_whole_run(correction, changes) } by {
+      prove every day: Day {
+        is_needed(correction, day, changes) == in_order.map(change => change.flight.date).has(day)
+      }
+    }
+
+    corrections.append(gathered)
   }
 
   corrections.sort_by(correction => (correction.number[..], correction.period.from))
@@ -47,6 +102,14 @@ fn gather_alike(alike: [Change]) -> List<Correction> {
         any change in alike { change.flight.date == day }
       }
     }
+  }
+
+  claim every change in alike {
+    any correction in result { correction.period.has(change.flight.date) }
+  }
+
+  claim every run: Period {
+    if run.is_exactly(alike.map(change => change.flight.date)) { result.size <= 1 }
   }
 
   periods.covering(alike.map(change => change.flight.date)).map(period => Correction {

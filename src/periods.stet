@@ -41,6 +41,21 @@ pub fn weekdays_text(weekdays: Weekdays) -> Text {
   text
 }
 
+// Says that these are all the days of the period, and no others.
+pub spec fn Period.is_exactly(self, days: [Day]) -> Bool {
+  every day: Day { @has(day) == days.has(day) }
+}
+
+// Says that this is a stretch of `run`, with no weekday that the run lacks.
+spec fn Period.is_stretch_of(self, run: Period) -> Bool {
+  run.from <= @from
+    and @until <= run.until
+    and (every at in 0..7 { not @weekdays[at] or run.weekdays[at] })
+    and every day: Day {
+      if @from <= day <= @until { @has(day) == run.has(day) }
+    }
+}
+
 // Returns the period with `day` as its new last date, or none if that would take in any other date.
 fn Period.extended_to(self, day: Day) -> Period? {
   require @from <= @until < day
@@ -48,6 +63,18 @@ fn Period.extended_to(self, day: Day) -> Period? {
     longer.from == @from
       and longer.until == day
       and every other: Day { longer.has(other) == (@has(other) or other == day) }
+  }
+
+  // The next day of a regular run is never turned away.
+  claim every run: Period {
+    if @is_stretch_of(run)
+        and run.has(day)
+        and every skipped: Day { not (@until < skipped < day and run.has(skipped)) } {
+      result is some(longer) and longer.is_stretch_of(run)
+    }
+  } by {
+    prove weekday(day) == (day - 7 + 3).floor_mod(7)
+    prove if day - 7 >= @from { run.has(Day(day - 7)) }
   }
 
   var longer = Period { ..self, until: day }
@@ -79,8 +106,27 @@ pub fn covering(days: [Day]) -> List<Period> {
     any period in result { period.has(day) }
   }
 
+  // A regular run of days is one period.
+  claim every run: Period {
+    if run.is_exactly(days) { result.size <= 1 }
+  }
+
   var periods = List<Period>()
-  for day in days {
+  for at, day in days {
+    invariant at > 0 or periods.is_empty()
+    invariant at == 0 or (periods.size > 0 and periods[periods.size - 1].until == days[at - 1])
+    invariant every run: Period {
+      if run.is_exactly(days) and at > 0 { periods.size == 1 and periods[0].is_stretch_of(run) }
+    }
+
+    prove every i in 0..days.size {
+      every j in 0..i { days[j] < days[i] }
+    }
+
+    prove every skipped: Day {
+      not (at > 0 and days[at - 1] < skipped < day and days.has(skipped))
+    }
+
     if periods.last()?.extended_to(day) is some(longer) {
       periods[periods.size - 1] = longer
     } else {
@@ -93,6 +139,9 @@ pub fn covering(days: [Day]) -> List<Period> {
 
 fn single_day(day: Day) -> Period {
   claim result.from == day and result.until == day and result.has(day)
+  claim every run: Period {
+    if run.has(day) { result.is_stretch_of(run) }
+  }
 
   var weekdays = [false; 7]
   weekdays[weekday(day)] = true
