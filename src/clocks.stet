@@ -28,6 +28,11 @@ fn StationClock.add(edit self, change: Change) -> Bool {
   true
 }
 
+// The offset of the latest change at or before an instant.
+pub spec fn StationClock.offset(self, universal: Int) -> Int {
+  @changes.last_where(change => change.from <= universal)?.offset else 0
+}
+
 // Returns none before the table's first row.
 pub fn StationClock.to_local(self, universal: Minute) -> Minute? {
   // The offset is that of the latest change at or before that instant.
@@ -39,10 +44,14 @@ pub fn StationClock.to_local(self, universal: Minute) -> Minute? {
     }
   }
 
+  claim if result is some(local) { local == universal + @offset(universal) }
+
   universal + try @offset_at(universal)
 }
 
 fn StationClock.offset_at(self, universal: Minute) -> Offset? {
+  claim if result is some(offset) { offset == @offset(universal) }
+
   begun = @changes.partition_point(change => change.from <= universal)
   if begun == 0 { none } else { @changes[begun - 1].offset }
 }
@@ -51,6 +60,7 @@ fn StationClock.offset_at(self, universal: Minute) -> Offset? {
 // twice when it goes back, and skips some when it goes forward.
 pub fn StationClock.to_universal(self, local: Minute, after: Minute) -> Minute? {
   claim if result is some(universal) { universal > after and @to_local(universal) == local }
+  claim if result is some(universal) { local == universal + @offset(universal) }
   claim every instant: Minute {
     if instant > after and @offset_at(instant) is some(offset) and instant + offset == local {
       result is some(universal) and universal <= instant
@@ -87,6 +97,15 @@ pub type Clocks { by_station: Map<Station, StationClock> }
 pub fn Clocks.new() -> Clocks { Clocks { by_station: Map() } }
 
 pub fn Clocks.get(self, station: Station) -> read StationClock? { @by_station.get(station) }
+
+// What a station's clock shows at an instant.
+pub spec fn Clocks.show(self, station: Station, universal: Int) -> Int {
+  if @by_station.get(station) is some(clock) {
+    universal + clock.offset(universal)
+  } else {
+    universal
+  }
+}
 
 // Reads +01:00 or -03:30.
 fn parse_offset(text: Str) -> Offset? {

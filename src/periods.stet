@@ -8,11 +8,24 @@ pub data Period { from: Day, until: Day, weekdays: Weekdays }
 
 pub fn Period.has(self, day: Day) -> Bool { @from <= day <= @until and @weekdays[weekday(day)] }
 
+// The period's days before `end`, in order.
+spec fn Period.days_before(self, end: Int) -> [Int] {
+  decreases end - @from
+
+  if end <= @from { return [] }
+  @days_before(end - 1) + if @weekdays[(end + 2).floor_mod(7)] { [end - 1] } else { [] }
+}
+
+pub spec fn Period.dates(self) -> [Int] { @days_before(@until + 1) }
+
 pub fn Period.days(self) -> List<Day> {
   claim every day: Day { result.has(day) == @has(day) }
+  claim result.map(day => Int(day)) == @dates()
 
   var days = List<Day>()
   for day in @from..@until + 1 {
+    invariant days.map(each => Int(each)) == @days_before(day)
+
     if @weekdays[weekday(day)] { days.push(day) }
   }
 

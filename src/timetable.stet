@@ -18,7 +18,73 @@ pub fn Flight.key(self) -> FlightDate { FlightDate { number: @number, date: @dat
 // Times count from 1970. `partner_time` is the same leg in the partner's way of writing times.
 pub data DatedLeg { flight: Int, local: Leg, partner_time: Leg }
 
-pub data Timetable { flights: List<Flight> = [], legs: List<DatedLeg> = [] }
+pub type Timetable {
+  pub readonly flights: List<Flight> = [],
+  pub readonly legs: List<DatedLeg> = [],
+}
+  claim every flight in @flights { 0 <= flight.first_leg < flight.end_leg <= @legs.size }
+  claim every at, leg in @legs {
+    0 <= leg.flight < @flights.size
+      and @flights[leg.flight].first_leg <= at < @flights[leg.flight].end_leg
+  }
+  claim every at, flight in @flights {
+    every leg in flight.first_leg..flight.end_leg { @legs[leg].flight == at }
+  }
+
+// A leg as claims see it, with no limit on its times.
+pub spec data Hop { origin: Station, departs: Int, destination: Station, arrives: Int }
+
+// A leg's times, moved by `minutes`.
+pub spec fn hop(leg: Leg, minutes: Int) -> Hop {
+  Hop {
+    origin: leg.origin,
+    departs: leg.departs + minutes,
+    destination: leg.destination,
+    arrives: leg.arrives + minutes,
+  }
+}
+
+// What the stations' clocks show for a leg that's written in local or in universal time.
+pub spec fn on_clocks(written: Hop, is_local: Bool, clocks: Clocks) -> Hop {
+  if is_local { return written }
+  Hop {
+    ..written,
+    departs: clocks.show(written.origin, written.departs),
+    arrives: clocks.show(written.destination, written.arrives),
+  }
+}
+
+spec fn hops_on(service: Service, date: Int, is_local: Bool, clocks: Clocks) -> [Hop] {
+  service.itinerary.map(leg => on_clocks(hop(leg, date * 24 * 60), is_local, clocks))
+}
+
+spec fn hops_of(service: Service, is_local: Bool, clocks: Clocks) -> [Hop] {
+  service.period.dates().flat_map(date => hops_on(service, date, is_local, clocks))
+}
+
+// What a schedule means: each leg of each row on each of its dates, as the stations' clocks show
+// it.
+pub spec fn meaning(services: [Service], is_local: Bool, clocks: Clocks) -> [Hop] {
+  services.flat_map(service => hops_of(service, is_local, clocks))
+}
+
+pub spec fn Timetable.hops(self) -> [Hop] { @legs.map(leg => hop(leg.local, 0)) }
+
+// Says that each leg's `partner_time` is its `local` time, written the partner's way.
+pub spec fn Timetable.follows(self, local_side: Side, clocks: Clocks) -> Bool {
+  every leg in @legs {
+    is_reading(leg.local, leg.partner_time, local_side is :partner, clocks)
+  }
+}
+
+pub spec fn is_reading(local: Leg, written: Leg, is_local: Bool, clocks: Clocks) -> Bool {
+  hop(local, 0) == on_clocks(hop(written, 0), is_local, clocks)
+}
+
+spec fn are_readings(local: [Leg], written: [Leg], is_local: Bool, clocks: Clocks) -> Bool {
+  local.size == written.size
+    and every at in 0..local.size { is_reading(local[at], written[at], is_local, clocks) }
+}
 
 pub fn Timetable.legs_of(self, flight: Flight) -> [DatedLeg] {
   @legs[flight.first_leg..flight.end_leg]
@@ -61,32 +127,82 @@ TimeError is Shown {
 
 // `side` says whose schedule this is, and `local_side` which of the two is in local time.
 pub fn expand(services: [Service], side: Side, local_side: Side, clocks: Clocks) -> Timetable {
+  claim if succeeds {
+    result.hops() == meaning(services, side == local_side, clocks)
+  }
+
+  claim if succeeds { result.follows(local_side, clocks) }
+
   var timetable = Timetable {}
-  for service in services {
-    for date in service.period.days() {
-      written = service.itinerary.map(leg => leg.later_by(calendar.midnight(date)))
-      (local, partner_time) = convert(written, side, local_side, clocks) catch e {
-        message = "{service.number} on {calendar.day_text(date)}: {e}"
-        fail Problem { line: service.line, message }
-      }
+  for at, service in services {
+    invariant timetable.hops() == meaning(services[..at], side == local_side, clocks)
+    invariant timetable.follows(local_side, clocks)
 
-      flight = timetable.flights.size
-      first_leg = timetable.legs.size
-      for at, leg in local {
-        timetable.legs.push(DatedLeg { flight, local: leg, partner_time: partner_time[at] })
-      }
-
-      end_leg = timetable.legs.size
-      timetable.flights.push(Flight { number: service.number, date, first_leg, end_leg })
-    }
+    timetable.add_service(service, side, local_side, clocks)
   }
 
   timetable
 }
 
+fn Timetable.add_service(
+  edit self,
+  service: Service,
+  side: Side,
+  local_side: Side,
+  clocks: Clocks,
+) {
+  claim if succeeds {
+    @hops() == (old self).hops() + hops_of(service, side == local_side, clocks)
+  }
+
+  claim if succeeds and (old self).follows(local_side, clocks) { @follows(local_side, clocks) }
+
+  dates = service.period.days()
+  spec numbers = service.period.dates()
+  for at, date in dates {
+    invariant @hops()
+      == (old self).hops()
+        + numbers[..at].flat_map(done => hops_on(service, done, side == local_side, clocks))
+    invariant if (old self).follows(local_side, clocks) { @follows(local_side, clocks) }
+
+    written = service.itinerary.map(leg => leg.later_by(calendar.midnight(date)))
+    (local, partner_time) = convert(written, side, local_side, clocks) catch e {
+      message = "{service.number} on {calendar.day_text(date)}: {e}"
+      fail Problem { line: service.line, message }
+    }
+
+    prove numbers[at] == date
+    prove local.map(leg => hop(leg, 0)) == hops_on(service, date, side == local_side, clocks)
+    @add_flight(service.number, date, local, partner_time)
+  }
+}
+
+fn Timetable.add_flight(edit self, number: Str, date: Day, local: [Leg], partner_time: [Leg]) {
+  require 0 < local.size == partner_time.size
+  claim @hops() == (old self).hops() + local.map(leg => hop(leg, 0))
+  claim @legs.size == (old @legs).size + local.size and (old @legs).is_prefix_of(@legs)
+  claim every at in 0..local.size {
+    @legs[(old @legs).size + at].local == local[at]
+      and @legs[(old @legs).size + at].partner_time == partner_time[at]
+  }
+
+  flight = @flights.size
+  first_leg = @legs.size
+  for at, leg in local {
+    @legs.push(DatedLeg { flight, local: leg, partner_time: partner_time[at] })
+  }
+
+  @flights.push(Flight { number, date, first_leg, end_leg: @legs.size })
+}
+
 // Returns the legs in local time and in the partner's. Only the operating schedule has to be
 // possible to fly, since an impossible time in the partner's copy is one more thing to correct.
 fn convert(written: [Leg], side: Side, local_side: Side, clocks: Clocks) -> (List<Leg>, List<Leg>) {
+  claim if succeeds { are_readings(result.0, written, side == local_side, clocks) }
+  claim if succeeds {
+    are_readings(result.0, result.1, local_side is :partner, clocks)
+  }
+
   match (side, local_side) {
     (:partner, :partner) => (copy written, copy written)
     (:partner, :operating) => (to_local(written, clocks), copy written)
@@ -117,6 +233,8 @@ fn check_flyable(universal: [Leg], local: [Leg]) {
 }
 
 fn to_local(universal: [Leg], clocks: Clocks) -> List<Leg> {
+  claim if succeeds { are_readings(result, universal, false, clocks) }
+
   universal.map(leg => Leg {
     ..leg,
     departs: local_time(leg.origin, leg.departs, clocks),
@@ -125,13 +243,19 @@ fn to_local(universal: [Leg], clocks: Clocks) -> List<Leg> {
 }
 
 fn local_time(station: Station, universal: Minute, clocks: Clocks) -> Minute {
+  claim if succeeds { result == clocks.show(station, universal) }
+
   clocks.get(station)?.to_local(universal) else fail TimeError.no_offset(station)
 }
 
 // A time that the clocks show twice is taken to be the first that the flight can make.
 fn to_universal(local: [Leg], clocks: Clocks) -> List<Leg> {
+  claim if succeeds { are_readings(local, result, false, clocks) }
+
   var universal = List<Leg>()
-  for leg in local {
+  for at, leg in local {
+    invariant are_readings(local[..at], universal, false, clocks)
+
     before_landing = if universal.last() is some(previous) {
       previous.arrives - 1
     } else {
@@ -149,6 +273,8 @@ fn to_universal(local: [Leg], clocks: Clocks) -> List<Leg> {
 const long_ago = Int.min_value()
 
 fn universal_time(station: Station, local: Minute, after: Minute, clocks: Clocks) -> Minute {
+  claim if succeeds { local == clocks.show(station, result) }
+
   clock = clocks.get(station) else fail TimeError.no_offset(station)
   if clock.to_universal(local, after) is some(universal) { return universal }
   if clock.to_universal(local, long_ago) is not none { fail TimeError.out_of_order(station) }
