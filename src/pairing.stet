@@ -1,9 +1,11 @@
 // Pairs the partner's dated legs with operating ones, by route and time. The passes go from the
 // surest kind of match to the loosest, and each sees only the legs that earlier ones left.
+part proofs/pairing
+
 import ./legs { Leg, Station }
 import ./nearest { Departure }
 import ./numbers { UsualNumbers }
-import ./timetable { Flight, Timetable, stops }
+import ./timetable { DatedLeg, Flight, Timetable, stops }
 
 // A departure that moves by more than this is nearer to the next day's, or the last day's.
 const max_shift_minutes = 12 * 60
@@ -17,57 +19,209 @@ pub type Pairing {
   pub readonly is_sold: List<Bool>,    // for each operating leg
   pub readonly shared_legs: Set<Leg>,  // those that several aircraft fly
 }
+  claim @flown_as.size == @partner.legs.size and @is_sold.size == @operating.legs.size
+  claim every operated in @flown_as {
+    if operated is some(at) { 0 <= at < @is_sold.size }
+  }
 
 // Which of the partner's flights a pass may pair with an operating leg.
 type Scope = usual_number | any_number
 
+// Says that the partner lists a leg more often than it operates, which may be never.
+pub spec fn is_oversold(leg: Leg, operating: Timetable, partner: Timetable) -> Bool {
+  partner.count_of(leg) > operating.count_of(leg)
+}
+
+pub spec fn is_undersold(leg: Leg, operating: Timetable, partner: Timetable) -> Bool {
+  partner.count_of(leg) < operating.count_of(leg)
+}
+
 pub fn pair(operating: Timetable, partner: Timetable) -> Pairing {
-  var by_leg = Map<Leg, List<Int>>()
-  for at, leg in operating.legs { by_leg.get_or_insert(leg.local, []).push(at) }
+  claim result.flown_as.size == partner.legs.size and result.is_sold.size == operating.legs.size
+
+  // Only an oversold leg is ever paired with a different leg, or with none.
+  claim every at, leg in partner.legs {
+    is_oversold(leg.local, operating, partner)
+      or (result.flown_as[at] is some(twin)
+        and 0 <= twin < operating.legs.size
+        and operating.legs[twin].local == leg.local)
+  }
+
+  claim every at, leg in operating.legs {
+    result.is_sold[at] or is_undersold(leg.local, operating, partner)
+  }
+
+  claim every leg: Leg {
+    if operating.count_of(leg) > 1 { result.shared_legs.has(leg) }
+  }
+
+  by_leg = positions(operating)
 
   // A published leg's twins are the operating legs with the same route and times.
   var twins = List<[Int]>()
-  for leg in partner.legs {
-    twins.push(if by_leg.get(leg.local) is some(same) { same[..] } else { [] })
-  }
+  for at, leg in partner.legs {
+    invariant twins.size == at
+      and every done in 0..at { are_twins(twins[done], partner.legs[done].local, operating) }
 
-  // A leg with several twins doesn't show which of them its number belongs to.
-  var usual = UsualNumbers(operating, partner)
-  for published, its_twins in twins {
-    if its_twins is [operated] { usual.note(published, operated) }
+    twins.push(if by_leg.get(leg.local) is some(same) { same[..] } else { [] })
   }
 
   var pairing = Pairing {
     operating,
     partner,
-    usual,
+    usual: usual_numbers(operating, partner, twins),
     flown_as: List.filled(partner.legs.size, none),
     is_sold: List.filled(operating.legs.size, false),
-    shared_legs: Set.of(by_leg.filter_map((leg, same) => if same.size > 1 { leg } else { none })),
+    shared_legs: shared_legs(by_leg),
   }
 
-  for scope in Scope.all { pairing.pair_identical_flights(twins, scope) }
-  for scope in Scope.all { pairing.pair_fully_flown_flights(twins, scope) }
-  for scope in Scope.all { pairing.pair_identical_legs(twins, scope) }
-  for scope in Scope.all {
-    pairing.pair_by_stops(scope)
-    pairing.pair_by_route(scope)
-    pairing.pair_by_journey(scope)
-  }
-
+  prove pairing.is_balanced() by { nothing_is_balanced(pairing) }
+  pairing.pair_identical(twins)
+  proof only_oversold_are_left(pairing)
+  pairing.pair_nearest()
   pairing
 }
 
-fn Pairing.link(edit self, published: Int, operated: Int) {
-  require @flown_as[published] is none and not @is_sold[operated]
+// Says that these are the positions of all the operating legs that are the same as `leg`.
+spec fn are_twins(twins: [Int], leg: Leg, operating: Timetable) -> Bool {
+  (every at in twins {
+    0 <= at < operating.legs.size and operating.legs[at].local == leg
+  })
+    and every at, operated in operating.legs {
+      if operated.local == leg { twins.has(at) }
+    }
+}
 
+fn positions(operating: Timetable) -> Map<Leg, List<Int>> {
+  claim every leg in operating.legs { result.has(leg.local) }
+  claim every leg, same in result { are_twins(same, leg, operating) }
+  claim every leg: Leg { operating.count_of(leg) == (result.get(leg)?.size else 0) }
+
+  var by_leg = Map<Leg, List<Int>>()
+  for at, leg in operating.legs {
+    invariant every done in 0..at {
+      by_leg.get(operating.legs[done].local) is some(same) and same.has(done)
+    }
+
+    invariant every key, same in by_leg {
+      every done in same { 0 <= done < at and operating.legs[done].local == key }
+    }
+
+    invariant every key: Leg {
+      operating.legs[..at].count(done => done.local == key) == (by_leg.get(key)?.size else 0)
+    }
+
+    by_leg.get_or_insert(leg.local, []).push(at)
+  }
+
+  by_leg
+}
+
+fn shared_legs(by_leg: Map<Leg, List<Int>>) -> Set<Leg> {
+  claim every leg, same in by_leg {
+    if same.size > 1 { result.has(leg) }
+  }
+
+  var shared = Set<Leg>()
+  for leg, same in by_leg {
+    if same.size > 1 { _ = shared.add(leg) }
+  }
+
+  shared
+}
+
+// A leg with several twins doesn't show which of them its number belongs to.
+fn usual_numbers(operating: Timetable, partner: Timetable, twins: [[Int]]) -> UsualNumbers {
+  from operating, partner
+
+  var usual = UsualNumbers(operating, partner)
+  for published, its_twins in twins {
+    if its_twins is [operated] { usual.note(published, operated) }
+  }
+
+  usual
+}
+
+spec fn Pairing.has_twins(self, twins: [[Int]]) -> Bool {
+  twins.size == @partner.legs.size
+    and every at in 0..twins.size { are_twins(twins[at], @partner.legs[at].local, @operating) }
+}
+
+// Says that no leg that's left could be paired with a twin.
+spec fn Pairing.is_complete(self, end: Int) -> Bool {
+  every published in 0..min(end, @flown_as.size) {
+    @flown_as[published] is not none or every operated, leg in @operating.legs {
+      if leg.local == @partner.legs[published].local { @is_sold[operated] }
+    }
+  }
+}
+
+// Says that this is `earlier` with more pairs, or as it was.
+spec fn Pairing.extends(self, earlier: Pairing) -> Bool {
+  identical(@operating, earlier.operating)
+    and identical(@partner, earlier.partner)
+    and identical(@shared_legs, earlier.shared_legs)
+    and (every at, operated in earlier.flown_as { operated is none or @flown_as[at] == operated })
+    and every at, is_sold in earlier.is_sold { not is_sold or @is_sold[at] }
+}
+
+fn Pairing.pair_identical(edit self, twins: [[Int]]) {
+  proved require @has_twins(twins) and @is_balanced()
+  claim @extends(old self) and @is_balanced() and @is_complete(twins.size)
+
+  @pair_identical_flights(twins, :usual_number)
+  @pair_identical_flights(twins, :any_number)
+  @pair_fully_flown_flights(twins, :usual_number)
+  @pair_fully_flown_flights(twins, :any_number)
+  @pair_identical_legs(twins, :usual_number)
+  @pair_identical_legs(twins, :any_number)
+}
+
+fn Pairing.pair_nearest(edit self) {
+  claim @extends(old self)
+
+  for scope in Scope.all {
+    invariant @extends(old self)
+
+    @pair_by_stops(scope)
+    @pair_by_route(scope)
+    @pair_by_journey(scope)
+  }
+}
+
+fn Pairing.link(edit self, published: Int, operated: Int) {
+  require 0 <= published < @flown_as.size and 0 <= operated < @is_sold.size
+  require @flown_as[published] is none and not @is_sold[operated]
+  claim @extends(old self) and @flown_as[published] == operated
+  claim if (old self).is_balanced()
+      and @partner.legs[published].local == @operating.legs[operated].local {
+    @is_balanced()
+  }
+
+  spec before = self
   @flown_as[published] = operated
   @is_sold[operated] = true
+  proof twins_keep_balance(before, self, published, operated)
 }
 
 fn Pairing.link_flights(edit self, published: Flight, operated: Flight) {
+  claim @extends(old self)
+  claim if (old self).is_balanced() and @is_copy(published, operated) { @is_balanced() }
+
   for step in 0..published.end_leg - published.first_leg {
+    invariant @extends(old self)
+    invariant if (old self).is_balanced() and @is_copy(published, operated) { @is_balanced() }
+
     @link(published.first_leg + step, operated.first_leg + step)
+  }
+}
+
+spec fn Pairing.is_copy(self, published: Flight, operated: Flight) -> Bool {
+  every at in published.first_leg..published.end_leg {
+    twin = at - published.first_leg + operated.first_leg
+    0 <= at < @partner.legs.size
+      and 0 <= twin < @operating.legs.size
+      and @partner.legs[at].local == @operating.legs[twin].local
   }
 }
 
@@ -84,7 +238,12 @@ fn Pairing.is_available(self, operated: Int, seller: Flight, scope: Scope) -> Bo
 }
 
 fn Pairing.pair_identical_flights(edit self, twins: [[Int]], scope: Scope) {
+  proved require @has_twins(twins) and @is_balanced()
+  claim @extends(old self) and @is_balanced()
+
   for published in @partner.flights {
+    invariant @extends(old self) and @is_balanced()
+
     if not @is_unpaired(published) { continue }
     twin = twins[published.first_leg].first_where(twin => {
       operated = @operating.flight_of(twin)
@@ -99,12 +258,20 @@ fn Pairing.pair_identical_flights(edit self, twins: [[Int]], scope: Scope) {
 // These flights are right too, though the partner splits or joins the operating flights. They go
 // before any flight that needs a correction anyway, which may list the same leg.
 fn Pairing.pair_fully_flown_flights(edit self, twins: [[Int]], scope: Scope) {
+  proved require @has_twins(twins) and @is_balanced()
+  claim @extends(old self) and @is_balanced()
+
   var waiting = @partner.flights.filter(published => @is_unpaired(published))
   waiting.sort_by_int(published => published.first_leg - published.end_leg)  // Longest first.
   for published in waiting {
+    invariant @extends(old self) and @is_balanced()
+
     var chosen = List<Int>()
-    for its_twins in twins[published.first_leg..published.end_leg] {
-      twin = its_twins.first_where(twin => {
+    for leg in published.first_leg..published.end_leg {
+      invariant chosen.size == leg - published.first_leg
+      invariant every step, twin in chosen { twins[published.first_leg + step].has(twin) }
+
+      twin = twins[leg].first_where(twin => {
         @is_available(twin, published, scope) and not chosen.has(twin)
       })
 
@@ -112,12 +279,23 @@ fn Pairing.pair_fully_flown_flights(edit self, twins: [[Int]], scope: Scope) {
     }
 
     if published.first_leg + chosen.size < published.end_leg { continue }
-    for step, twin in chosen { @link(published.first_leg + step, twin) }
+    for step, twin in chosen {
+      invariant @extends(old self) and @is_balanced()
+
+      @link(published.first_leg + step, twin)
+    }
   }
 }
 
 fn Pairing.pair_identical_legs(edit self, twins: [[Int]], scope: Scope) {
+  proved require @has_twins(twins) and @is_balanced()
+  claim @extends(old self) and @is_balanced()
+  claim if scope is :any_number { @is_complete(twins.size) }
+
   for leg, its_twins in twins {
+    invariant @extends(old self) and @is_balanced()
+    invariant if scope is :any_number { @is_complete(leg) }
+
     if @flown_as[leg] is not none { continue }
     twin = its_twins.first_where(twin => @is_available(twin, @partner.flight_of(leg), scope))
     if twin is some(found) { @link(leg, found) }
@@ -143,6 +321,8 @@ fn Pairing.operated_number(self, leg: Int, scope: Scope) -> Text? {
 // Pairing whole flights keeps a retimed flight's legs together, where one of them is now nearer to
 // some other flight on its route.
 fn Pairing.pair_by_stops(edit self, scope: Scope) {
+  claim @extends(old self)
+
   var groups = Map<(List<Station>, Text?), Group>()
   for id, published in @partner.flights {
     if not @is_unpaired(published) { continue }
@@ -161,7 +341,11 @@ fn Pairing.pair_by_stops(edit self, scope: Scope) {
   }
 
   for _, group in groups {
+    invariant @extends(old self)
+
     for found in group.pairs() {
+      invariant @extends(old self)
+
       @link_flights(@partner.flights[found.published], @operating.flights[found.operated])
     }
   }
@@ -187,6 +371,8 @@ fn Pairing.operated_journey(self, boarding: Int, leaving: Int, scope: Scope) -> 
 }
 
 fn Pairing.pair_by_route(edit self, scope: Scope) {
+  claim @extends(old self)
+
   var groups = Map<Journey, Group>()
   for id, leg in @partner.legs {
     if @flown_as[id] is not none { continue }
@@ -201,13 +387,21 @@ fn Pairing.pair_by_route(edit self, scope: Scope) {
   }
 
   for _, group in groups {
-    for found in group.pairs() { @link(found.published, found.operated) }
+    invariant @extends(old self)
+
+    for found in group.pairs() {
+      invariant @extends(old self)
+
+      @link(found.published, found.operated)
+    }
   }
 }
 
 // Flights with no leg in common are still the same service if both carry passengers between the
 // same two stations. This pairs the legs on which those passengers board.
 fn Pairing.pair_by_journey(edit self, scope: Scope) {
+  claim @extends(old self)
+
   var groups = Map<Journey, Group>()
   for published in @partner.flights {
     if not @is_unpaired(published) { continue }
@@ -229,9 +423,13 @@ fn Pairing.pair_by_journey(edit self, scope: Scope) {
 
   // A flight is in a group for each of its journeys, and twice in one if it visits a station twice.
   for _, edit group in groups {
+    invariant @extends(old self)
+
     group.published.retain(departure => @is_unpaired(@partner.flight_of(departure.id)))
     group.operated.retain(departure => not @is_sold[departure.id])
     for found in group.pairs() {
+      invariant @extends(old self)
+
       if @is_unpaired(@partner.flight_of(found.published)) and not @is_sold[found.operated] {
         @link(found.published, found.operated)
       }

@@ -70,6 +70,9 @@ pub spec fn meaning(services: [Service], is_local: Bool, clocks: Clocks) -> [Hop
 
 pub spec fn Timetable.hops(self) -> [Hop] { @legs.map(leg => hop(leg.local, 0)) }
 
+// How many times the timetable has a leg with these stations and local times.
+pub spec fn Timetable.count_of(self, local: Leg) -> Int { @legs.count(leg => leg.local == local) }
+
 // Says that each leg's `partner_time` is its `local` time, written the partner's way.
 pub spec fn Timetable.follows(self, local_side: Side, clocks: Clocks) -> Bool {
   every leg in @legs {
@@ -93,6 +96,10 @@ pub fn Timetable.legs_of(self, flight: Flight) -> [DatedLeg] {
 pub fn Timetable.flight_of(self, leg: Int) -> read Flight { @flights[@legs[leg].flight] }
 
 pub fn are_same(these: [DatedLeg], those: [DatedLeg]) -> Bool {
+  claim result
+    == (these.size == those.size
+      and every at in 0..these.size { these[at].local == those[at].local })
+
   if these.size != those.size { return false }
   for at, leg in these {
     if leg.local != those[at].local { return false }
