@@ -3,9 +3,9 @@ import ./calendar
 import ./legs { Itinerary, Leg, Station }
 import ./nearest { Departure }
 import ./numbers { UsualNumbers }
-import ./pairing { Group }
+import ./pairing { Group, is_oversold }
 import ./schedule { FlightDate }
-import ./timetable { Flight, Timetable }
+import ./timetable { DatedLeg, Timetable }
 
 pub type Action = retime | stops | cancel | add
 
@@ -33,41 +33,186 @@ type Plan {
   is_sold: List<Bool>,  // for each operating leg
 }
 
+// Says that the only aircraft to fly the leg at `end` also flies the leg at `beyond`, and that the
+// partner doesn't list that leg at all.
+spec fn flies_beyond(end: Int, beyond: Int, operating: Timetable, partner: Timetable) -> Bool {
+  0 <= end < operating.legs.size
+    and 0 <= beyond < operating.legs.size
+    and operating.legs[end].flight == operating.legs[beyond].flight
+    and operating.count_of(operating.legs[end].local) <= 1
+    and not partner.legs.any(leg => leg.local == operating.legs[beyond].local)
+}
+
+spec fn has_new_stop(at: Int, operating: Timetable, partner: Timetable) -> Bool {
+  0 <= at < partner.flights.size and any end, leg in operating.legs {
+    flight = partner.flights[at]
+    (leg.local == partner.legs[flight.first_leg].local
+        and flies_beyond(end, end - 1, operating, partner))
+      or (leg.local == partner.legs[flight.end_leg - 1].local
+        and flies_beyond(end, end + 1, operating, partner))
+  }
+}
+
+spec fn oversells(at: Int, operating: Timetable, partner: Timetable) -> Bool {
+  0 <= at < partner.flights.size
+    and any leg in partner.flights[at].first_leg..partner.flights[at].end_leg {
+      is_oversold(partner.legs[leg].local, operating, partner)
+    }
+}
+
+// Judges the partner's flight at `at` by the two timetables alone, whichever way they're paired.
+pub spec fn is_wrong(at: Int, operating: Timetable, partner: Timetable) -> Bool {
+  oversells(at, operating, partner) or has_new_stop(at, operating, partner)
+}
+
+// Says that the change adds a flight, on a date when its number is free.
+spec fn is_addition(change: Change, partner: Timetable) -> Bool {
+  change.update.was.is_empty()
+    and not change.update.now.is_empty()
+    and every flight in partner.flights {
+      not flight.is_on(change.flight.number, change.flight.date)
+    }
+}
+
+// Says that the change is to a flight that's wrong, or else adds one.
+pub spec fn is_warranted(change: Change, operating: Timetable, partner: Timetable) -> Bool {
+  is_addition(change, partner) or any at, flight in partner.flights {
+    flight.is_on(change.flight.number, change.flight.date) and is_wrong(at, operating, partner)
+  }
+}
+
+// Says that the two timetables turn the partner's times into local ones in the same way.
+pub spec fn share_clocks(operating: Timetable, partner: Timetable) -> Bool {
+  every operated in operating.legs {
+    every published in partner.legs {
+      if operated.partner_time == published.partner_time { operated.local == published.local }
+    }
+  }
+}
+
+pub spec fn have_same_legs(operating: Timetable, partner: Timetable) -> Bool {
+  every leg: Leg { operating.count_of(leg) == partner.count_of(leg) }
+}
+
 pub fn find(operating: Timetable, partner: Timetable) -> List<Change> {
-  paired = pairing.pair(operating, partner)
-  var usual = UsualNumbers(operating, partner)
-  for published, operated in paired.flown_as {
-    if operated is some(leg) { usual.note(published, leg) }
+  claim every change in result { is_warranted(change, operating, partner) }
+  claim if share_clocks(operating, partner) {
+    every change in result { change.update.was != change.update.now }
   }
 
-  published_legs = Set.of(partner.legs.map(leg => leg.local))
+  claim if have_same_legs(operating, partner) { result.is_empty() }
+
+  paired = pairing.pair(operating, partner)
   var plan = Plan {
     operating,
     partner,
-    usual,
-    published_legs,
+    usual: usual_numbers(operating, partner, paired.flown_as),
+    published_legs: Set.of(partner.legs.map(leg => leg.local)),
     shared_legs: paired.shared_legs,
     chains: [],
     is_sold: paired.is_sold,
   }
 
-  for flight in partner.flights {
-    chain = plan.connect(paired.flown_as[flight.first_leg..flight.end_leg], flight)
-    plan.chains.push(chain)
+  plan.connect_all(paired.flown_as)
+  for flight in 0..partner.flights.size {
+    invariant plan.is_for(operating, partner) and plan.knows_legs() and plan.keeps_right_flights()
+    invariant if have_same_legs(operating, partner) { plan.is_all_sold() }
+
+    plan.add_new_ends(flight)
   }
 
-  for flight in 0..partner.flights.size { plan.add_new_ends(flight) }
-
   additions = plan.sell_the_rest()
+  prove if have_same_legs(operating, partner) {
+    every at in 0..partner.flights.size { not is_wrong(at, operating, partner) }
+  } by {
+    prove every leg in operating.legs { partner.legs.any(other => other.local == leg.local) } by {
+      prove operating.count_of(leg.local) > 0
+      prove partner.count_of(leg.local) > 0
+    }
+  }
+
   plan.edits() + additions
+}
+
+fn usual_numbers(operating: Timetable, partner: Timetable, flown_as: [Int?]) -> UsualNumbers {
+  from operating, partner
+
+  var usual = UsualNumbers(operating, partner)
+  for published, operated in flown_as {
+    if operated is some(leg) { usual.note(published, leg) }
+  }
+
+  usual
+}
+
+spec fn Plan.is_for(self, operating: Timetable, partner: Timetable) -> Bool {
+  identical(@operating, operating) and identical(@partner, partner)
+}
+
+spec fn Plan.knows_legs(self) -> Bool {
+  (every leg in @partner.legs { @published_legs.has(leg.local) }) and every leg: Leg {
+    if @operating.count_of(leg) > 1 { @shared_legs.has(leg) }
+  }
+}
+
+spec fn Plan.is_all_sold(self) -> Bool {
+  every is_sold in @is_sold { is_sold }
+}
+
+// Says that the chain has just the legs that the partner's flight at `at` has now.
+spec fn is_copy(chain: [Int], at: Int, operating: Timetable, partner: Timetable) -> Bool {
+  0 <= at < partner.flights.size
+    and chain.size == partner.flights[at].end_leg - partner.flights[at].first_leg
+    and every step, leg in chain {
+      0 <= leg < operating.legs.size
+        and operating.legs[leg].local == partner.legs[partner.flights[at].first_leg + step].local
+    }
+}
+
+spec fn Plan.keeps_right_flights(self) -> Bool {
+  @chains.size == @partner.flights.size and every at, chain in @chains {
+    is_wrong(at, @operating, @partner) or is_copy(chain, at, @operating, @partner)
+  }
+}
+
+fn Plan.connect_all(edit self, flown_as: [Int?]) {
+  proved require @chains.is_empty() and flown_as.size == @partner.legs.size
+  proved require every at, leg in @partner.legs {
+    is_oversold(leg.local, @operating, @partner)
+      or (flown_as[at] is some(twin)
+        and 0 <= twin < @operating.legs.size
+        and @operating.legs[twin].local == leg.local)
+  }
+
+  claim @keeps_right_flights()
+  claim if have_same_legs(@operating, @partner) { @is_sold == old @is_sold }
+
+  for at, flight in @partner.flights {
+    invariant @chains.size == at
+    invariant every done, chain in @chains {
+      oversells(done, @operating, @partner) or is_copy(chain, done, @operating, @partner)
+    }
+
+    invariant if have_same_legs(@operating, @partner) { @is_sold == old @is_sold }
+
+    paired = paired_legs(flown_as[flight.first_leg..flight.end_leg])
+    prove oversells(at, @operating, @partner) or is_copy(paired, at, @operating, @partner)
+    chain = if @is_right(at, paired) { paired } else { @connect(paired) }
+    @chains.push(chain)
+  }
+}
+
+fn paired_legs(flown_as: [Int?]) -> Chain {
+  claim if flown_as.all(leg => leg is not none) {
+    result.size == flown_as.size and every step, leg in result { flown_as[step] == leg }
+  }
+
+  flown_as.filter_map(leg => leg)
 }
 
 // Makes one itinerary of the legs that a flight was paired with. It fills in new stops between
 // them, and gives up any leg that a passenger couldn't reach.
-fn Plan.connect(edit self, flown_as: [Int?], flight: Flight) -> Chain {
-  paired = flown_as.filter_map(leg => leg)
-  if @is_right(flight, paired) { return paired }
-
+fn Plan.connect(edit self, paired: [Int]) -> Chain {
   var chain = List<Int>()
   for leg in paired {
     if chain.last() is some(last) {
@@ -88,8 +233,19 @@ fn Plan.connect(edit self, flown_as: [Int?], flight: Flight) -> Chain {
   chain
 }
 
-fn Plan.is_right(self, flight: Flight, chain: [Int]) -> Bool {
-  timetable.are_same(@partner.legs_of(flight), chain.map(leg => @operating.legs[leg]))
+fn Plan.is_right(self, at: Int, chain: [Int]) -> Bool {
+  claim result == is_copy(chain, at, @operating, @partner)
+
+  timetable.are_same(@partner.legs_of(@partner.flights[at]), @legs_of(chain))
+}
+
+fn Plan.legs_of(self, chain: [Int]) -> List<DatedLeg> {
+  claim result.size == chain.size
+  claim every step, leg in chain {
+    0 <= leg < @operating.legs.size and result[step] == @operating.legs[leg]
+  }
+
+  chain.map(leg => @operating.legs[leg])
 }
 
 fn Plan.is_later_in_flight(self, earlier: Int, later: Int) -> Bool {
@@ -110,12 +266,17 @@ fn Plan.may_take(self, number: Str, leg: Int) -> Bool {
 // Returns true if the flight should take in `leg`, which the aircraft flies beyond the flight's
 // leg `end`.
 fn Plan.is_new_end(self, at: Int, end: Int, leg: Int) -> Bool {
+  claim if result and is_copy(@chains[at], at, @operating, @partner) {
+    not @published_legs.has(@operating.legs[leg].local)
+      and not @shared_legs.has(@operating.legs[end].local)
+  }
+
   flight = @partner.flights[at]
   if not @may_take(flight.number, leg) { return false }
 
   // If two aircraft fly either leg, a right flight may belong to the one that goes no further.
   local = @operating.legs[leg].local
-  if @is_right(flight, @chains[at]) {
+  if @is_right(at, @chains[at]) {
     return not @published_legs.has(local) and not @shared_legs.has(@operating.legs[end].local)
   }
 
@@ -126,16 +287,34 @@ fn Plan.is_new_end(self, at: Int, end: Int, leg: Int) -> Bool {
 // Takes in the unsold legs that the aircraft now flies before the flight's first, or after its
 // last.
 fn Plan.add_new_ends(edit self, flight: Int) {
+  proved require @knows_legs() and @keeps_right_flights()
+  claim @keeps_right_flights()
+  claim if (old self).is_all_sold() { @is_all_sold() }
+
   first = @chains[flight].first() else return
   for leg in reverse @operating.flight_of(first).first_leg..first {
+    invariant @keeps_right_flights() and (leg == first or is_wrong(flight, @operating, @partner))
+    invariant is_wrong(flight, @operating, @partner) or @chains[flight][0] == first
+    invariant if (old self).is_all_sold() { @is_all_sold() }
+
     if not @is_new_end(flight, first, leg) { break }
+    prove is_wrong(flight, @operating, @partner)
+      or flies_beyond(first, first - 1, @operating, @partner)
+    prove is_wrong(flight, @operating, @partner)
     @is_sold[leg] = true
     @chains[flight].insert(0, leg)
   }
 
   last = @chains[flight].last() else panic("it has a first leg")
   for leg in last + 1..@operating.flight_of(last).end_leg {
+    invariant @keeps_right_flights() and (leg == last + 1 or is_wrong(flight, @operating, @partner))
+    invariant is_wrong(flight, @operating, @partner) or @chains[flight].last() == last
+    invariant if (old self).is_all_sold() { @is_all_sold() }
+
     if not @is_new_end(flight, last, leg) { break }
+    prove is_wrong(flight, @operating, @partner)
+      or flies_beyond(last, last + 1, @operating, @partner)
+    prove is_wrong(flight, @operating, @partner)
     @is_sold[leg] = true
     @chains[flight].push(leg)
   }
@@ -143,6 +322,8 @@ fn Plan.add_new_ends(edit self, flight: Int) {
 
 // Returns the stretches of operating flights that nobody sells, cut where the usual number changes.
 fn Plan.unsold_chains(self) -> List<Chain> {
+  claim if @is_all_sold() { result.is_empty() }
+
   var chains = List<Chain>()
   for leg, is_sold in @is_sold {
     if is_sold { continue }
@@ -176,18 +357,23 @@ fn Plan.flight_for(self, chain: [Int]) -> FlightDate {
 // Gives a stretch to a flight that would otherwise be canceled.
 fn Plan.revive(edit self, at: Int, take chain: Chain) {
   require @chains[at].is_empty()
+  claim if (old self).keeps_right_flights() { @keeps_right_flights() }
 
   @chains[at] = chain
 }
 
 // Each stretch whose usual number would be canceled that day goes to that flight. Returns the rest.
 fn Plan.revive_by_number(edit self, unsold: [Chain]) -> List<Chain> {
+  claim if (old self).keeps_right_flights() { @keeps_right_flights() }
+
   var canceled = Map<FlightDate, Int>(), rest = List<Chain>()
   for at, flight in @partner.flights {
     if @chains[at].is_empty() { canceled[flight.key()] = at }
   }
 
   for chain in unsold {
+    invariant if (old self).keeps_right_flights() { @keeps_right_flights() }
+
     if canceled.swap_remove(@flight_for(chain)) is some(at) {
       @revive(at, chain)
     } else {
@@ -201,9 +387,11 @@ fn Plan.revive_by_number(edit self, unsold: [Chain]) -> List<Chain> {
 // A leg that `connect` gave up was out of reach during the pairing. Now it can go to a flight with
 // the same stops, which is then retimed and not canceled. Returns the stretches that are left.
 fn Plan.revive_by_stops(edit self, unsold: [Chain]) -> List<Chain> {
+  claim if (old self).keeps_right_flights() { @keeps_right_flights() }
+
   var groups = Map<List<Station>, Group>()
   for id, chain in unsold {
-    dated = chain.map(leg => @operating.legs[leg])
+    dated = @legs_of(chain)
     edit group = groups.get_or_insert(timetable.stops(dated), Group {})
     group.operated.push(Departure { time: dated[0].local.departs, id })
   }
@@ -217,7 +405,11 @@ fn Plan.revive_by_stops(edit self, unsold: [Chain]) -> List<Chain> {
 
   var rest = copy unsold
   for _, group in groups {
+    invariant if (old self).keeps_right_flights() { @keeps_right_flights() }
+
     for found in group.pairs() {
+      invariant if (old self).keeps_right_flights() { @keeps_right_flights() }
+
       @revive(found.published, replace(edit rest[found.operated], []))
     }
   }
@@ -227,6 +419,10 @@ fn Plan.revive_by_stops(edit self, unsold: [Chain]) -> List<Chain> {
 
 // Returns the flights to add, for the stretches that no canceled flight can take.
 fn Plan.sell_the_rest(edit self) -> List<Change> {
+  claim every change in result { is_addition(change, @partner) }
+  claim if (old self).is_all_sold() { result.is_empty() }
+  claim if (old self).keeps_right_flights() { @keeps_right_flights() }
+
   unsold = @unsold_chains()
   if unsold.is_empty() { return [] }
 
@@ -235,8 +431,16 @@ fn Plan.sell_the_rest(edit self) -> List<Change> {
 }
 
 fn Plan.additions(self, unsold: [Chain]) -> List<Change> {
+  claim every change in result { is_addition(change, @partner) }
+
   var taken = Set.of(@partner.flights.map(flight => flight.key())), additions = List<Change>()
   for chain in unsold {
+    invariant every flight in @partner.flights {
+      taken.has(FlightDate { number: flight.number, date: flight.date })
+    }
+
+    invariant every change in additions { is_addition(change, @partner) }
+
     var flight = @flight_for(chain), tries = 0
     while taken.has(flight) {
       tries += 1
@@ -251,18 +455,46 @@ fn Plan.additions(self, unsold: [Chain]) -> List<Change> {
 }
 
 fn Plan.edits(self) -> List<Change> {
+  proved require @keeps_right_flights()
+  claim every change in result {
+    not change.update.was.is_empty() and is_warranted(change, @operating, @partner)
+  }
+
+  claim if share_clocks(@operating, @partner) {
+    every change in result { change.update.was != change.update.now }
+  }
+
   var edits = List<Change>()
   for at, flight in @partner.flights {
-    if @is_right(flight, @chains[at]) { continue }
+    invariant every change in edits {
+      not change.update.was.is_empty() and is_warranted(change, @operating, @partner)
+    }
+
+    invariant if share_clocks(@operating, @partner) {
+      every change in edits { change.update.was != change.update.now }
+    }
+
+    if @is_right(at, @chains[at]) { continue }
     was = timetable.itinerary(@partner.legs_of(flight), flight.date)
-    edits.push(@change(flight.key(), was, @chains[at]))
+    change = @change(flight.key(), was, @chains[at])
+    prove if share_clocks(@operating, @partner) and change.update.was == change.update.now {
+      is_copy(@chains[at], at, @operating, @partner)
+    } by {
+      prove every step, leg in @chains[at] {
+        @operating.legs[leg].partner_time == @partner.legs[flight.first_leg + step].partner_time
+      } by {
+        prove change.update.was[step] == change.update.now[step]
+      }
+    }
+
+    edits.push(change)
   }
 
   edits
 }
 
 fn Plan.change(self, take flight: FlightDate, take was: Itinerary, chain: [Int]) -> Change {
-  now = timetable.itinerary(chain.map(leg => @operating.legs[leg]), flight.date)
+  now = timetable.itinerary(@legs_of(chain), flight.date)
   var operated_by = List<Text>()
   for leg in chain { operated_by.push_unique(@operating.flight_of(leg).number) }
   Change { flight, update: Edit { was, now }, operated_by }

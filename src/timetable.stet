@@ -15,6 +15,10 @@ pub data Flight { number: Text, date: Day, first_leg: Int, end_leg: Int }
 
 pub fn Flight.key(self) -> FlightDate { FlightDate { number: @number, date: @date } }
 
+pub spec fn Flight.is_on(self, number: Str, date: Day) -> Bool {
+  @number == number and @date == date
+}
+
 // Times count from 1970. `partner_time` is the same leg in the partner's way of writing times.
 pub data DatedLeg { flight: Int, local: Leg, partner_time: Leg }
 
@@ -112,6 +116,9 @@ pub fn stops(dated: [DatedLeg]) -> List<Station> { legs.stops(dated.map(leg => l
 
 // Returns the legs as the partner would write them for a flight on `date`.
 pub fn itinerary(dated: [DatedLeg], date: Day) -> Itinerary {
+  claim result.size == dated.size
+  claim every at, leg in dated { hop(result[at], date * 24 * 60) == hop(leg.partner_time, 0) }
+
   dated.map(leg => leg.partner_time.later_by(-calendar.midnight(date)))
 }
 
