@@ -1,12 +1,14 @@
 // Finds the corrections for a partner's schedule, and checks that they work before anyone sees
 // them.
+part proofs/compare
+
 import ./amend
 import ./changes
 import ./clocks { Clocks }
 import ./corrections { Correction }
 import ./legs { Leg }
 import ./schedule { Service }
-import ./timetable { Side, Timetable }
+import ./timetable { Side, Timetable, meaning }
 
 // Fails if the partner's schedule can't be expanded.
 pub fn corrections_for(
@@ -15,11 +17,44 @@ pub fn corrections_for(
   local_side: Side,
   clocks: Clocks,
 ) -> List<Correction> {
+  // This holds because it's checked below, on every call.
   claim if succeeds {
-    agree_after(result, operating, published, local_side, clocks)
+    amend.apply(published, result) returns amended
+      and is_permutation(meaning(amended, local_side is :partner, clocks), operating.hops())
+  }
+
+  // Schedules that mean the same legs need no correction, whatever their dates and weekdays.
+  claim if succeeds
+      and is_permutation(operating.hops(), meaning(published, local_side is :partner, clocks)) {
+    result.is_empty()
+  }
+
+  // No correction touches a flight that was right.
+  claim if succeeds
+      and schedule.run_once(published)
+      and timetable.expand(published, :partner, local_side, clocks) returns sold {
+    every correction in result {
+      every at, flight in sold.flights {
+        if correction.number == flight.number and correction.period.has(flight.date) {
+          changes.is_wrong(at, operating, sold)
+        }
+      }
+    }
+  }
+
+  claim if succeeds and operating.follows(local_side, clocks) {
+    every correction in result { correction.update.was != correction.update.now }
   }
 
   partner = timetable.expand(published, :partner, local_side, clocks)
+  prove if is_permutation(operating.hops(), partner.hops()) {
+    changes.have_same_legs(operating, partner)
+  } by {
+    same_hops_are_same_legs(operating, partner)
+  }
+
+  prove if operating.follows(local_side, clocks) { changes.share_clocks(operating, partner) }
+
   found = corrections.gather(changes.find(operating, partner))
   if not agree_after(found, operating, published, local_side, clocks) {
     panic("the corrections don't make the schedules agree")
@@ -35,6 +70,11 @@ fn agree_after(
   local_side: Side,
   clocks: Clocks,
 ) -> Bool {
+  claim if result {
+    amend.apply(published, found) returns amended
+      and is_permutation(meaning(amended, local_side is :partner, clocks), operating.hops())
+  }
+
   corrected = timetable.expand(
     amend.apply(published, found),
     :partner,
@@ -44,7 +84,12 @@ fn agree_after(
     return false
   }
 
+  proof same_legs_are_same_hops(corrected, operating)
   sorted_legs(corrected) == sorted_legs(operating)
 }
 
-fn sorted_legs(dated: Timetable) -> List<Leg> { dated.legs.map(leg => leg.local).sorted() }
+fn sorted_legs(dated: Timetable) -> List<Leg> {
+  claim is_permutation(result, dated.legs.map(leg => leg.local))
+
+  dated.legs.map(leg => leg.local).sorted()
+}

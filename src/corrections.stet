@@ -41,6 +41,10 @@ pub fn gather(changes: [Change]) -> List<Correction> {
     }
   }
 
+  claim every correction in result {
+    any change in changes { makes(correction, change) }
+  }
+
   // No change is lost.
   claim every change in changes {
     any correction in result {
@@ -58,6 +62,10 @@ pub fn gather(changes: [Change]) -> List<Correction> {
       every day: Day {
         if correction.period.has(day) { is_needed(correction, day, changes) }
       }
+    }
+
+    invariant every correction in corrections {
+      any change in changes { makes(correction, change) }
     }
 
     invariant every correction in corrections { takes_whole_run(correction, changes) }

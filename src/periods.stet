@@ -21,6 +21,9 @@ pub spec fn Period.dates(self) -> [Int] { @days_before(@until + 1) }
 pub fn Period.days(self) -> List<Day> {
   claim every day: Day { result.has(day) == @has(day) }
   claim result.map(day => Int(day)) == @dates()
+  claim every j in 0..result.size {
+    every i in 0..j { result[i] < result[j] }
+  }
 
   var days = List<Day>()
   for day in @from..@until + 1 {

@@ -74,6 +74,13 @@ pub spec fn meaning(services: [Service], is_local: Bool, clocks: Clocks) -> [Hop
 
 pub spec fn Timetable.hops(self) -> [Hop] { @legs.map(leg => hop(leg.local, 0)) }
 
+// Says that no two flights have the same number and date.
+pub spec fn Timetable.has_each_once(self) -> Bool {
+  every later, flight in @flights {
+    every earlier in 0..later { not @flights[earlier].is_on(flight.number, flight.date) }
+  }
+}
+
 // How many times the timetable has a leg with these stations and local times.
 pub spec fn Timetable.count_of(self, local: Leg) -> Int { @legs.count(leg => leg.local == local) }
 
@@ -146,16 +153,34 @@ pub fn expand(services: [Service], side: Side, local_side: Side, clocks: Clocks)
   }
 
   claim if succeeds { result.follows(local_side, clocks) }
+  claim if succeeds and schedule.run_once(services) { result.has_each_once() }
 
   var timetable = Timetable {}
   for at, service in services {
     invariant timetable.hops() == meaning(services[..at], side == local_side, clocks)
     invariant timetable.follows(local_side, clocks)
+    invariant every flight in timetable.flights {
+      any done in 0..at { schedule.runs(services[done], flight.number, flight.date) }
+    }
+
+    invariant if schedule.run_once(services) { timetable.has_each_once() }
+
+    prove if schedule.run_once(services) {
+      every flight in timetable.flights { not schedule.runs(service, flight.number, flight.date) }
+    }
 
     timetable.add_service(service, side, local_side, clocks)
   }
 
   timetable
+}
+
+// Says that this is `earlier` followed by flights of the service, each on a later date.
+spec fn Timetable.adds_flights_of(self, service: Service, earlier: Timetable) -> Bool {
+  earlier.flights.is_prefix_of(@flights) and every at in earlier.flights.size..@flights.size {
+    schedule.runs(service, @flights[at].number, @flights[at].date)
+      and every before in earlier.flights.size..at { @flights[before].date < @flights[at].date }
+  }
 }
 
 fn Timetable.add_service(
@@ -170,6 +195,7 @@ fn Timetable.add_service(
   }
 
   claim if succeeds and (old self).follows(local_side, clocks) { @follows(local_side, clocks) }
+  claim if succeeds { @adds_flights_of(service, old self) }
 
   dates = service.period.days()
   spec numbers = service.period.dates()
@@ -178,6 +204,10 @@ fn Timetable.add_service(
       == (old self).hops()
         + numbers[..at].flat_map(done => hops_on(service, done, side == local_side, clocks))
     invariant if (old self).follows(local_side, clocks) { @follows(local_side, clocks) }
+    invariant @flights.size == (old @flights).size + at and (old @flights).is_prefix_of(@flights)
+    invariant every added in (old @flights).size..@flights.size {
+      @flights[added].is_on(service.number, dates[added - (old @flights).size])
+    }
 
     written = service.itinerary.map(leg => leg.later_by(calendar.midnight(date)))
     (local, partner_time) = convert(written, side, local_side, clocks) catch e {
@@ -199,6 +229,9 @@ fn Timetable.add_flight(edit self, number: Str, date: Day, local: [Leg], partner
     @legs[(old @legs).size + at].local == local[at]
       and @legs[(old @legs).size + at].partner_time == partner_time[at]
   }
+
+  claim @flights.size == (old @flights).size + 1 and (old @flights).is_prefix_of(@flights)
+  claim @flights[@flights.size - 1].is_on(number, date)
 
   flight = @flights.size
   first_leg = @legs.size
