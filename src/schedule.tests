@@ -33,6 +33,25 @@ test "a bad row is refused with its line" {
   expect problem("BA1,2027-01-04,2027-01-05,1,LHR")
     == `2: "LHR" isn't a leg such as LHR 21:15 SIN 10:10+1`
   expect problem("BA1,2027-01-04").starts_with("2: ")
+  expect problem("BA1,2027-01-04,2027-01-31,1010100,{leg}")
+    == `2: "1010100" isn't a list of weekdays such as 1.3.5..`
+  expect problem("BA1,2027-01-04,2027-01-31,1,LHR 10:00 J*K 18:00")
+    == `2: "J*K" isn't a station code of 3 or 4 letters or digits`
+  expect problem("BA1,2027-01-04,2027-01-31,1,LHR 10:00 JFK 6pm")
+    == `2: "6pm" isn't a time such as 21:15 or 06:10+1`
+  expect problem("BA1,2027-01-04,2027-01-31,1,{leg} / EWR 19:00 BOS 20:00")
+    == "2: a leg lands at JFK, but the next leaves from EWR"
+}
+
+test "a file that could be read in two ways is refused" {
+  row = "BA1,2027-01-04,2027-01-31,1,LHR 10:00 JFK 18:00"
+  expect parse("flight,from,until,days,legs,From\n{row},2027-01-11\n") fails Problem {
+    line: 1,
+    message: "two columns have the same name",
+  }
+
+  expect problem("{row},JFK 19:00 BOS 20:00")
+    == "2: a row has a different number of cells than the header"
 }
 
 test "a flight's periods may interleave, but can't share a date" {
