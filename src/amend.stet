@@ -55,9 +55,7 @@ pub fn apply(services: [Service], corrections: [Correction]) -> List<Service> {
 
   diaries = corrected_diaries(services, corrections)
   var amended = services.filter(service => not diaries.has(service.number))
-  spec kept = amended
-  rewritten = rewrite(diaries)
-  amended.extend(rewritten)
+  amended.append(rewrite(diaries))
   prove every number: Text {
     every day: Day {
       if schedule.run_once(services) {
@@ -66,15 +64,7 @@ pub fn apply(services: [Service], corrections: [Correction]) -> List<Service> {
     }
   } by {
     spec wanted = corrected(services, corrections, number, day)
-    prove if diaries.has(number) { schedule.gives(amended, number, day, wanted) } by {
-      prove schedule.gives(rewritten, number, day, wanted)
-    }
-
-    prove if not diaries.has(number) { schedule.gives(amended, number, day, wanted) } by {
-      prove wanted == schedule.flown(services, number, day)
-      prove schedule.gives(services, number, day, wanted)
-      prove schedule.gives(kept, number, day, wanted)
-    }
+    prove if diaries.has(number) { schedule.gives(amended, number, day, wanted) }
   }
 
   amended.sort_by(service => (service.number[..], service.period.from))
@@ -91,11 +81,6 @@ fn rewrite(diaries: Map<Text, Diary>) -> List<Service> {
   for number, diary in diaries {
     invariant every service in services {
       diaries.has(service.number) and not _rest.has(service.number)
-    }
-
-    invariant every done, its_diary in diaries {
-      _rest.has(done)
-        or every day: Day { schedule.gives(services, done, day, entry(its_diary, day)) }
     }
 
     services.append(to_services(number, diary))

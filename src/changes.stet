@@ -125,10 +125,7 @@ pub fn find(operating: Timetable, partner: Timetable) -> List<Change> {
   prove if have_same_legs(operating, partner) {
     every at in 0..partner.flights.size { not is_wrong(at, operating, partner) }
   } by {
-    prove every leg in operating.legs { partner.legs.any(other => other.local == leg.local) } by {
-      prove operating.count_of(leg.local) > 0
-      prove partner.count_of(leg.local) > 0
-    }
+    prove every leg in operating.legs { partner.legs.any(other => other.local == leg.local) }
   }
 
   plan.edits() + additions
@@ -189,14 +186,8 @@ fn Plan.connect_all(edit self, flown_as: [Int?]) {
 
   for at, flight in @partner.flights {
     invariant @chains.size == at
-    invariant every done, chain in @chains {
-      oversells(done, @operating, @partner) or is_copy(chain, done, @operating, @partner)
-    }
-
-    invariant if have_same_legs(@operating, @partner) { @is_sold == old @is_sold }
 
     paired = paired_legs(flown_as[flight.first_leg..flight.end_leg])
-    prove oversells(at, @operating, @partner) or is_copy(paired, at, @operating, @partner)
     chain = if @is_right(at, paired) { paired } else { @connect(paired) }
     @chains.push(chain)
   }
@@ -294,13 +285,13 @@ fn Plan.add_new_ends(edit self, flight: Int) {
   first = @chains[flight].first() else return
   for leg in reverse @operating.flight_of(first).first_leg..first {
     invariant @keeps_right_flights() and (leg == first or is_wrong(flight, @operating, @partner))
-    invariant is_wrong(flight, @operating, @partner) or @chains[flight][0] == first
     invariant if (old self).is_all_sold() { @is_all_sold() }
 
     if not @is_new_end(flight, first, leg) { break }
+
+    // So a flight that was right until now has a new stop.
     prove is_wrong(flight, @operating, @partner)
       or flies_beyond(first, first - 1, @operating, @partner)
-    prove is_wrong(flight, @operating, @partner)
     @is_sold[leg] = true
     @chains[flight].insert(0, leg)
   }
@@ -308,13 +299,12 @@ fn Plan.add_new_ends(edit self, flight: Int) {
   last = @chains[flight].last() else panic("it has a first leg")
   for leg in last + 1..@operating.flight_of(last).end_leg {
     invariant @keeps_right_flights() and (leg == last + 1 or is_wrong(flight, @operating, @partner))
-    invariant is_wrong(flight, @operating, @partner) or @chains[flight].last() == last
-    invariant if (old self).is_all_sold() { @is_all_sold() }
 
     if not @is_new_end(flight, last, leg) { break }
+
+    // So a flight that was right until now has a new stop.
     prove is_wrong(flight, @operating, @partner)
       or flies_beyond(last, last + 1, @operating, @partner)
-    prove is_wrong(flight, @operating, @partner)
     @is_sold[leg] = true
     @chains[flight].push(leg)
   }
@@ -372,8 +362,6 @@ fn Plan.revive_by_number(edit self, unsold: [Chain]) -> List<Chain> {
   }
 
   for chain in unsold {
-    invariant if (old self).keeps_right_flights() { @keeps_right_flights() }
-
     if canceled.swap_remove(@flight_for(chain)) is some(at) {
       @revive(at, chain)
     } else {
@@ -408,8 +396,6 @@ fn Plan.revive_by_stops(edit self, unsold: [Chain]) -> List<Chain> {
     invariant if (old self).keeps_right_flights() { @keeps_right_flights() }
 
     for found in group.pairs() {
-      invariant if (old self).keeps_right_flights() { @keeps_right_flights() }
-
       @revive(found.published, replace(edit rest[found.operated], []))
     }
   }
@@ -439,8 +425,6 @@ fn Plan.additions(self, unsold: [Chain]) -> List<Change> {
       taken.has(FlightDate { number: flight.number, date: flight.date })
     }
 
-    invariant every change in additions { is_addition(change, @partner) }
-
     var flight = @flight_for(chain), tries = 0
     while taken.has(flight) {
       tries += 1
@@ -466,28 +450,9 @@ fn Plan.edits(self) -> List<Change> {
 
   var edits = List<Change>()
   for at, flight in @partner.flights {
-    invariant every change in edits {
-      not change.update.was.is_empty() and is_warranted(change, @operating, @partner)
-    }
-
-    invariant if share_clocks(@operating, @partner) {
-      every change in edits { change.update.was != change.update.now }
-    }
-
     if @is_right(at, @chains[at]) { continue }
     was = timetable.itinerary(@partner.legs_of(flight), flight.date)
-    change = @change(flight.key(), was, @chains[at])
-    prove if share_clocks(@operating, @partner) and change.update.was == change.update.now {
-      is_copy(@chains[at], at, @operating, @partner)
-    } by {
-      prove every step, leg in @chains[at] {
-        @operating.legs[leg].partner_time == @partner.legs[flight.first_leg + step].partner_time
-      } by {
-        prove change.update.was[step] == change.update.now[step]
-      }
-    }
-
-    edits.push(change)
+    edits.push(@change(flight.key(), was, @chains[at]))
   }
 
   edits

@@ -53,8 +53,6 @@ pub fn corrections_for(
     same_hops_are_same_legs(operating, partner)
   }
 
-  prove if operating.follows(local_side, clocks) { changes.share_clocks(operating, partner) }
-
   found = corrections.gather(changes.find(operating, partner))
   if not agree_after(found, operating, published, local_side, clocks) {
     panic("the corrections don't make the schedules agree")

@@ -181,8 +181,6 @@ fn Pairing.pair_nearest(edit self) {
   claim @extends(old self)
 
   for scope in Scope.all {
-    invariant @extends(old self)
-
     @pair_by_stops(scope)
     @pair_by_route(scope)
     @pair_by_journey(scope)
@@ -209,9 +207,6 @@ fn Pairing.link_flights(edit self, published: Flight, operated: Flight) {
   claim if (old self).is_balanced() and @is_copy(published, operated) { @is_balanced() }
 
   for step in 0..published.end_leg - published.first_leg {
-    invariant @extends(old self)
-    invariant if (old self).is_balanced() and @is_copy(published, operated) { @is_balanced() }
-
     @link(published.first_leg + step, operated.first_leg + step)
   }
 }
@@ -242,8 +237,6 @@ fn Pairing.pair_identical_flights(edit self, twins: [[Int]], scope: Scope) {
   claim @extends(old self) and @is_balanced()
 
   for published in @partner.flights {
-    invariant @extends(old self) and @is_balanced()
-
     if not @is_unpaired(published) { continue }
     twin = twins[published.first_leg].first_where(twin => {
       operated = @operating.flight_of(twin)
@@ -264,8 +257,6 @@ fn Pairing.pair_fully_flown_flights(edit self, twins: [[Int]], scope: Scope) {
   var waiting = @partner.flights.filter(published => @is_unpaired(published))
   waiting.sort_by_int(published => published.first_leg - published.end_leg)  // Longest first.
   for published in waiting {
-    invariant @extends(old self) and @is_balanced()
-
     var chosen = List<Int>()
     for leg in published.first_leg..published.end_leg {
       invariant chosen.size == leg - published.first_leg
@@ -279,11 +270,7 @@ fn Pairing.pair_fully_flown_flights(edit self, twins: [[Int]], scope: Scope) {
     }
 
     if published.first_leg + chosen.size < published.end_leg { continue }
-    for step, twin in chosen {
-      invariant @extends(old self) and @is_balanced()
-
-      @link(published.first_leg + step, twin)
-    }
+    for step, twin in chosen { @link(published.first_leg + step, twin) }
   }
 }
 
@@ -293,9 +280,6 @@ fn Pairing.pair_identical_legs(edit self, twins: [[Int]], scope: Scope) {
   claim if scope is :any_number { @is_complete(twins.size) }
 
   for leg, its_twins in twins {
-    invariant @extends(old self) and @is_balanced()
-    invariant if scope is :any_number { @is_complete(leg) }
-
     if @flown_as[leg] is not none { continue }
     twin = its_twins.first_where(twin => @is_available(twin, @partner.flight_of(leg), scope))
     if twin is some(found) { @link(leg, found) }
@@ -341,11 +325,7 @@ fn Pairing.pair_by_stops(edit self, scope: Scope) {
   }
 
   for _, group in groups {
-    invariant @extends(old self)
-
     for found in group.pairs() {
-      invariant @extends(old self)
-
       @link_flights(@partner.flights[found.published], @operating.flights[found.operated])
     }
   }
@@ -387,13 +367,7 @@ fn Pairing.pair_by_route(edit self, scope: Scope) {
   }
 
   for _, group in groups {
-    invariant @extends(old self)
-
-    for found in group.pairs() {
-      invariant @extends(old self)
-
-      @link(found.published, found.operated)
-    }
+    for found in group.pairs() { @link(found.published, found.operated) }
   }
 }
 
@@ -428,8 +402,6 @@ fn Pairing.pair_by_journey(edit self, scope: Scope) {
     group.published.retain(departure => @is_unpaired(@partner.flight_of(departure.id)))
     group.operated.retain(departure => not @is_sold[departure.id])
     for found in group.pairs() {
-      invariant @extends(old self)
-
       if @is_unpaired(@partner.flight_of(found.published)) and not @is_sold[found.operated] {
         @link(found.published, found.operated)
       }

@@ -27,8 +27,6 @@ pub fn Period.days(self) -> List<Day> {
 
   var days = List<Day>()
   for day in @from..@until + 1 {
-    invariant days.map(each => Int(each)) == @days_before(day)
-
     if @weekdays[weekday(day)] { days.push(day) }
   }
 
@@ -89,7 +87,6 @@ fn Period.extended_to(self, day: Day) -> Period? {
       result is some(longer) and longer.is_stretch_of(run)
     }
   } by {
-    prove weekday(day) == (day - 7 + 3).floor_mod(7)
     prove if day - 7 >= @from { run.has(Day(day - 7)) }
   }
 
@@ -129,7 +126,6 @@ pub fn covering(days: [Day]) -> List<Period> {
 
   var periods = List<Period>()
   for at, day in days {
-    invariant at > 0 or periods.is_empty()
     invariant at == 0 or (periods.size > 0 and periods[periods.size - 1].until == days[at - 1])
     invariant every run: Period {
       if run.is_exactly(days) and at > 0 { periods.size == 1 and periods[0].is_stretch_of(run) }
@@ -137,10 +133,6 @@ pub fn covering(days: [Day]) -> List<Period> {
 
     prove every i in 0..days.size {
       every j in 0..i { days[j] < days[i] }
-    }
-
-    prove every skipped: Day {
-      not (at > 0 and days[at - 1] < skipped < day and days.has(skipped))
     }
 
     if periods.last()?.extended_to(day) is some(longer) {

@@ -109,17 +109,12 @@ fn refuse_overlaps(services: [Service]) {
 
   var lines = Map<Day, Int>()  // for the dates of the current flight number
   for at, service in services {
-    invariant run_once(services[..at])
     invariant every day: Day {
       lines.has(day)
         == (at > 0 and any i in 0..at { runs(services[i], services[at - 1].number, day) })
     }
 
     if at > 0 and services[at - 1].number != service.number { lines = Map() }
-    prove every day: Day {
-      lines.has(day) == any i in 0..at { runs(services[i], service.number, day) }
-    }
-
     book(edit lines, service)
   }
 }

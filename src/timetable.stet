@@ -157,16 +157,8 @@ pub fn expand(services: [Service], side: Side, local_side: Side, clocks: Clocks)
 
   var timetable = Timetable {}
   for at, service in services {
-    invariant timetable.hops() == meaning(services[..at], side == local_side, clocks)
-    invariant timetable.follows(local_side, clocks)
     invariant every flight in timetable.flights {
       any done in 0..at { schedule.runs(services[done], flight.number, flight.date) }
-    }
-
-    invariant if schedule.run_once(services) { timetable.has_each_once() }
-
-    prove if schedule.run_once(services) {
-      every flight in timetable.flights { not schedule.runs(service, flight.number, flight.date) }
     }
 
     timetable.add_service(service, side, local_side, clocks)
@@ -203,7 +195,6 @@ fn Timetable.add_service(
     invariant @hops()
       == (old self).hops()
         + numbers[..at].flat_map(done => hops_on(service, done, side == local_side, clocks))
-    invariant if (old self).follows(local_side, clocks) { @follows(local_side, clocks) }
     invariant @flights.size == (old @flights).size + at and (old @flights).is_prefix_of(@flights)
     invariant every added in (old @flights).size..@flights.size {
       @flights[added].is_on(service.number, dates[added - (old @flights).size])
@@ -215,8 +206,6 @@ fn Timetable.add_service(
       fail Problem { line: service.line, message }
     }
 
-    prove numbers[at] == date
-    prove local.map(leg => hop(leg, 0)) == hops_on(service, date, side == local_side, clocks)
     @add_flight(service.number, date, local, partner_time)
   }
 }
@@ -300,9 +289,7 @@ fn to_universal(local: [Leg], clocks: Clocks) -> List<Leg> {
   claim if succeeds { are_readings(local, result, false, clocks) }
 
   var universal = List<Leg>()
-  for at, leg in local {
-    invariant are_readings(local[..at], universal, false, clocks)
-
+  for leg in local {
     before_landing = if universal.last() is some(previous) {
       previous.arrives - 1
     } else {

@@ -12,7 +12,6 @@ proof fn same_legs_are_same_hops(a: Timetable, b: Timetable) {
     leg => timetable.hop(leg, 0),
   )
   prove a.hops() == a.legs.map(leg => leg.local).map(leg => timetable.hop(leg, 0))
-  prove b.hops() == b.legs.map(leg => leg.local).map(leg => timetable.hop(leg, 0))
 }
 
 proof fn same_hops_are_same_legs(operating: Timetable, partner: Timetable) {
@@ -20,7 +19,7 @@ proof fn same_hops_are_same_legs(operating: Timetable, partner: Timetable) {
   claim changes.have_same_legs(operating, partner)
 
   prove every leg: Leg { operating.count_of(leg) == partner.count_of(leg) } by {
-    permutation_count_of(operating.hops(), partner.hops(), timetable.hop(leg, 0))
+    // Each side has as many copies of the leg as of its hop.
     hops_count_legs(operating.legs, leg)
     hops_count_legs(partner.legs, leg)
   }

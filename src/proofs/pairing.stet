@@ -22,11 +22,6 @@ spec fn Pairing.is_balanced(self) -> Bool {
     }
 }
 
-proof fn none_marked(dated: [DatedLeg], marks: [Bool], leg: Leg, end: Int) {
-  require every mark in marks { not mark }
-  claim marked(dated, marks, leg, end) == 0
-}
-
 proof fn one_more_marked(dated: [DatedLeg], marks: [Bool], at: Int, leg: Leg, end: Int) {
   require 0 <= at < marks.size and not marks[at] and end <= marks.size == dated.size
   claim marked(dated, marks.with_item_at(at, true), leg, end)
@@ -48,14 +43,6 @@ proof fn nothing_is_balanced(pairing: Pairing) {
   require every operated in pairing.flown_as { operated is none }
   require every is_sold in pairing.is_sold { not is_sold }
   claim pairing.is_balanced()
-
-  prove every leg: Leg {
-    marked(pairing.partner.legs, pairing.is_paired(), leg, pairing.flown_as.size) == 0
-      and marked(pairing.operating.legs, pairing.is_sold, leg, pairing.is_sold.size) == 0
-  } by {
-    none_marked(pairing.partner.legs, pairing.is_paired(), leg, pairing.flown_as.size)
-    none_marked(pairing.operating.legs, pairing.is_sold, leg, pairing.is_sold.size)
-  }
 }
 
 proof fn twins_keep_balance(before: Pairing, after: Pairing, published: Int, operated: Int) {
@@ -76,6 +63,8 @@ proof fn twins_keep_balance(before: Pairing, after: Pairing, published: Int, ope
   if before.is_balanced()
       and before.partner.legs[published].local == before.operating.legs[operated].local {
     prove after.is_paired() == before.is_paired().with_item_at(published, true)
+
+    // Both counts go up by one for the twins' leg, and neither moves for any other.
     prove every leg: Leg {
       marked(after.partner.legs, after.is_paired(), leg, after.flown_as.size)
         == marked(after.operating.legs, after.is_sold, leg, after.is_sold.size)
@@ -98,7 +87,6 @@ proof fn only_oversold_are_left(pairing: Pairing) {
   } by {
     all_marked(partner.legs, pairing.is_paired(), leg.local, partner.legs.size)
     all_marked(operating.legs, pairing.is_sold, leg.local, operating.legs.size)
-    prove pairing.is_paired()[at] == (pairing.flown_as[at] is not none)
   }
 
   claim every at, leg in operating.legs {
