@@ -74,6 +74,22 @@ pub spec fn meaning(services: [Service], is_local: Bool, clocks: Clocks) -> [Hop
 
 pub spec fn Timetable.hops(self) -> [Hop] { @legs.map(leg => hop(leg.local, 0)) }
 
+spec fn is_from(
+  flight: Flight,
+  dated: [DatedLeg],
+  service: Service,
+  is_local: Bool,
+  clocks: Clocks,
+) -> Bool {
+  schedule.runs(service, flight.number, flight.date)
+    and 0 <= flight.first_leg
+    and flight.first_leg + service.itinerary.size == flight.end_leg <= dated.size
+    and every step, leg in service.itinerary {
+      hop(dated[flight.first_leg + step].local, 0)
+        == on_clocks(hop(leg, flight.date * 24 * 60), is_local, clocks)
+    }
+}
+
 // Says that no two flights have the same number and date.
 pub spec fn Timetable.has_each_once(self) -> Bool {
   every later, flight in @flights {
@@ -155,10 +171,21 @@ pub fn expand(services: [Service], side: Side, local_side: Side, clocks: Clocks)
   claim if succeeds { result.follows(local_side, clocks) }
   claim if succeeds and schedule.run_once(services) { result.has_each_once() }
 
+  // Each flight has the legs that a row gives its number on its date.
+  claim if succeeds {
+    every flight in result.flights {
+      any service in services {
+        is_from(flight, result.legs, service, side == local_side, clocks)
+      }
+    }
+  }
+
   var timetable = Timetable {}
   for at, service in services {
     invariant every flight in timetable.flights {
-      any done in 0..at { schedule.runs(services[done], flight.number, flight.date) }
+      any done in 0..at {
+        is_from(flight, timetable.legs, services[done], side == local_side, clocks)
+      }
     }
 
     timetable.add_service(service, side, local_side, clocks)
@@ -188,6 +215,11 @@ fn Timetable.add_service(
 
   claim if succeeds and (old self).follows(local_side, clocks) { @follows(local_side, clocks) }
   claim if succeeds { @adds_flights_of(service, old self) }
+  claim if succeeds {
+    (old @legs).is_prefix_of(@legs) and every added in (old @flights).size..@flights.size {
+      is_from(@flights[added], @legs, service, side == local_side, clocks)
+    }
+  }
 
   dates = service.period.days()
   spec numbers = service.period.dates()
@@ -198,7 +230,10 @@ fn Timetable.add_service(
     invariant @flights.size == (old @flights).size + at and (old @flights).is_prefix_of(@flights)
     invariant every added in (old @flights).size..@flights.size {
       @flights[added].is_on(service.number, dates[added - (old @flights).size])
+        and is_from(@flights[added], @legs, service, side == local_side, clocks)
     }
+
+    invariant (old @legs).is_prefix_of(@legs)
 
     written = service.itinerary.map(leg => leg.later_by(calendar.midnight(date)))
     (local, partner_time) = convert(written, side, local_side, clocks) catch e {
@@ -220,7 +255,10 @@ fn Timetable.add_flight(edit self, number: Str, date: Day, local: [Leg], partner
   }
 
   claim @flights.size == (old @flights).size + 1 and (old @flights).is_prefix_of(@flights)
-  claim @flights[@flights.size - 1].is_on(number, date)
+  claim @flights.last() is some(added)
+    and added.is_on(number, date)
+    and added.first_leg == (old @legs).size
+    and added.end_leg == @legs.size
 
   flight = @flights.size
   first_leg = @legs.size
