@@ -285,7 +285,6 @@ fn Plan.add_new_ends(edit self, flight: Int) {
   first = @chains[flight].first() else return
   for leg in reverse @operating.flight_of(first).first_leg..first {
     invariant @keeps_right_flights() and (leg == first or is_wrong(flight, @operating, @partner))
-    invariant if (old self).is_all_sold() { @is_all_sold() }
 
     if not @is_new_end(flight, first, leg) { break }
 

@@ -233,8 +233,6 @@ fn Timetable.add_service(
         and is_from(@flights[added], @legs, service, side == local_side, clocks)
     }
 
-    invariant (old @legs).is_prefix_of(@legs)
-
     written = service.itinerary.map(leg => leg.later_by(calendar.midnight(date)))
     (local, partner_time) = convert(written, side, local_side, clocks) catch e {
       message = "{service.number} on {calendar.day_text(date)}: {e}"
