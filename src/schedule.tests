@@ -54,6 +54,18 @@ test "a file that could be read in two ways is refused" {
     == "2: a row has a different number of cells than the header"
 }
 
+test "a cell in some other notation is refused, and not misread" {
+  (days, departs) = each(
+    ("1-5", "10:00"),  // Monday to Friday
+    ("1..5", "10:00"),
+    ("..1....", "10:00"),  // a flag for Wednesday
+    ("1", "10:00+01"),     // an offset from UTC
+    ("1", "10:00-0500"),
+  )
+
+  expect problem("BA1,2027-01-04,2027-01-31,{days},LHR {departs} JFK 18:00").starts_with("2: ")
+}
+
 test "a flight's periods may interleave, but can't share a date" {
   mondays = "BA1,2027-01-04,2027-01-31,1,LHR 10:00 JFK 18:00\n"
   expect problem("{mondays}BA1,2027-01-05,2027-01-31,2,LHR 11:00 JFK 19:00") == "none"
