@@ -18,3 +18,13 @@ test "times that can't be read" {
 test "a time reads back as it was written" (minute: i32) {
   expect calendar.parse_time(calendar.time_text(minute)) == Int(minute)
 }
+
+type Digits = List<u8> where it.size <= 4
+
+// A mark that's written in any other way may not be a count of days.
+test "a time is read only if it's written as it would be printed" (digits: Digits) {
+  mark = each("+", "-") + digits.map(digit => "{digit % 10}").join("")
+  if calendar.parse_time("10:00{mark}") is some(minute) {
+    expect calendar.time_text(minute) == if mark is "+0" | "-0" { "10:00" } else { "10:00{mark}" }
+  }
+}

@@ -23,6 +23,25 @@ test "weekdays that can't be read" {
   expect parse_weekdays(each("", ".......", "0", "8", "11", "Mon")) is none
 }
 
+type Marks = List<u8> where it.size <= 7
+
+// Anything else, such as a range or a row of flags, may mean other days than its digits do.
+test "weekdays are read just from a list of digits, or from a whole week" (
+  week: Weekdays,
+  marks: Marks,
+) {
+  filler = each(".", "-")
+  whole_week = weekdays_text(week).replace(".", filler)
+  for text in [whole_week, weekdays_text(week).replace(".", " "), whole_week.replace(filler, "")] {
+    expect parse_weekdays(text) == if week.has(true) { some(week) } else { none }
+  }
+
+  text = marks.map(mark => if mark % 3 == 0 { "{mark % 7 + 1}" } else { copy filler }).join("")
+  if text.contains(filler) and parse_weekdays(text) is some(days) {
+    expect weekdays_text(days).replace(".", filler) == text
+  }
+}
+
 test "weekdays agree with the library's calendar" (day: Day) {
   expect weekday(day) + 1 == time.Date.from_day_number(day).weekday()
 }
