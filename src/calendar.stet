@@ -47,6 +47,7 @@ pub fn parse_time(text: Str) -> Minute? {
   mark = text[clock.size..]
   if mark.is_empty() { return minute }
   if mark[0] is not '+' | '-' { return none }
+  if mark.size > 2 and mark[1] == '0' { return none }  // That's an offset, as in 10:00+01.
   days = try i32.of(try mark.to_int())
   Int(days) * minutes_per_day + minute
 }

@@ -33,13 +33,18 @@ pub fn Period.days(self) -> List<Day> {
   days
 }
 
-// Reads digits from 1 for Monday to 7 for Sunday, such as "135". Dots, dashes and spaces may stand
-// for the days that are left out, as in "1.3.5..".
+// Reads digits from 1 for Monday to 7 for Sunday, such as "135" or "1 3 5". Dots or dashes may
+// stand for the days that are left out, but only in a whole week such as "1.3.5..", since "1-5"
+// may be a range.
 pub fn parse_weekdays(text: Str) -> Weekdays? {
+  has_places = text.has('.') or text.has('-')
+  if has_places and text.size != 7 { return none }
+
   var weekdays = [false; 7]
-  for byte in text.bytes {
+  for place, byte in text.bytes {
     if byte is '.' | '-' | ' ' { continue }
     if byte is not '1'..='7' or weekdays[byte - '1'] { return none }
+    if has_places and Int(byte - '1') != place { return none }
     weekdays[byte - '1'] = true
   }
 
