@@ -15,6 +15,12 @@ test "a spreadsheet's export is read, whatever the order of its columns and rows
       + "BA2,2027-01-04,2027-01-31,1.3.5..,JFK 22:00 LHR 05:00+1\n"
 }
 
+test "two other columns may have the same name" {
+  row = "BA1,2027-01-04,2027-01-04,1......,LHR 10:00 JFK 18:00"
+  expect to_csv(parse("note,flight,from,until,days,legs,note\nnew,{row},777\n"))
+    == "{header}{row}\n"
+}
+
 test "a file with no header isn't an empty schedule" {
   expect parse(header).is_empty()
   expect parse("") fails Problem { line: 1, .. }
