@@ -150,3 +150,38 @@ test "a flight that flies a route twice is retimed whole" {
   partner = fixtures.expanded(["P1,{usual}", "P1,{moved},{shuttle([8, 11, 14])}"], :partner)
   expect describe(find(operating, partner)) == List.filled(7, "retime P1 {shuttle([16, 19, 22])}")
 }
+
+const to_b_by_e = "AAA 09:00 EEE 09:30 / EEE 10:15 BBB 11:00"
+const b_to_c_by_e = "BBB 11:30 EEE 12:00 / EEE 12:30 CCC 13:00"
+
+test "a new stop goes to the flight that's rerouted, and not to the right one beside it" {
+  expect changes_for(["A1 {to_b_by_e} / {b_to_c}"], ["P1 {b_to_c}", "P2 {to_b}"])
+    == ["stops P2 {to_b_by_e}"]
+  expect changes_for(
+    ["A1 {to_b} / {b_to_c_by_e} / {c_to_d}"],
+    ["P1 {c_to_d}", "P2 {to_b} / {b_to_c}"],
+  ) == ["stops P2 {to_b} / {b_to_c_by_e}"]
+}
+
+test "a leg between two flights goes to the one that's wrong anyway" {
+  expect changes_for(
+    ["A1 {to_b} / {b_to_c} / {c_to_d}"],
+    ["P1 {to_b}", "P2 EEE 12:00 CCC 13:00 / {c_to_d}"],
+  ) == ["stops P2 {b_to_c} / {c_to_d}"]
+}
+
+test "flights that the partner joins stay joined when one of them is rerouted" {
+  expect changes_for(["A1 {to_b_by_e}", "A2 {b_to_c}"], ["P1 {to_b} / {b_to_c}"])
+    == ["stops P1 {to_b_by_e} / {b_to_c}"]
+  expect changes_for(
+    ["A1 {to_b}", "A2 {b_to_c_by_e}", "A3 {c_to_d}"],
+    ["P1 {to_b} / {b_to_c} / {c_to_d}"],
+  ) == ["stops P1 {to_b} / {b_to_c_by_e} / {c_to_d}"]
+}
+
+test "a rerouted flight isn't cut short by one that's paired with its leg but can't reach it" {
+  expect changes_for(
+    ["A1 {to_b} / {b_to_c_by_e}", "A2 DDD 13:00 EEE 14:00"],
+    ["P1 {to_b} / {b_to_c}", "P2 DDD 13:00 EEE 14:00 / EEE 15:00 CCC 16:00"],
+  ) == ["stops P1 {to_b} / {b_to_c_by_e}", "stops P2 DDD 13:00 EEE 14:00"]
+}
