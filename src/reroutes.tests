@@ -1,0 +1,88 @@
+// Draws one aircraft's day as sectors between stations that both schedules keep. Each side has its
+// own stops within a sector, and divides the sectors among its flight numbers in its own way.
+import ./changes
+import ./clocks { Clocks }
+import ./fixtures
+import ./legs
+import ./timetable { Side, Timetable }
+
+table Via | stops: Str {
+  direct  | ""
+  x       | "X"
+  y       | "Y"
+  x_y     | "X Y"
+  y_x     | "Y X"
+}
+
+type Delay = Int where 0 <= it <= 15
+
+// One schedule's version of a sector. If `is_through`, it keeps the last sector's flight number.
+data Version { via: Via, is_through: Bool }
+
+data Sector { sold: Version, flown: Version, is_rerouted: Bool, delay: Delay }
+
+type Sectors = List<Sector> where 1 <= it.size <= 4
+
+fn sector_legs(at: Int, via: Via, delay: Int) -> Text {
+  stations = ["S0{at}"] + via.stops.words().map(stop => "{stop}0{at}") + ["S0{at + 1}"]
+  List
+    .filled_by(stations.size - 1, step => {
+      hour = (4 + at * 4 + step).zero_pad(2)
+      "{stations[step]} {hour}:{delay + 10} {stations[step + 1]} {hour}:{delay + 40}"
+    })
+    .join(" / ")
+}
+
+// Returns each flight's number and legs. The numbers may run against the order of the day.
+fn flights(
+  prefix: Str,
+  versions: [Version],
+  cells: [Text],
+  is_descending: Bool,
+) -> Map<Text, Text> {
+  var numbered = Map<Text, List<Text>>(), number = ""
+  for at, version in versions {
+    if at == 0 or not version.is_through {
+      number = "{prefix}{if is_descending { 9 - at } else { at }}"
+    }
+
+    numbered.get_or_insert(number, []).push(cells[at])
+  }
+
+  Map.of_pairs(numbered.map((key, parts) => (copy key, parts.join(" / "))))
+}
+
+fn expanded(today: Map<Text, Text>, last_week: Map<Text, Text>, side: Side) -> Timetable {
+  var clocks = Clocks.new()
+  clocks.add_table("stations,from_utc,offset\nS00 S01 S02 S03 S04,,+00:00")
+  clocks.add_table("stations,from_utc,offset\nX00 X01 X02 X03 Y00 Y01 Y02 Y03,,+00:00")
+  rows = today.map((number, its_legs) => "{number},2027-01-11,2027-01-11,1,{its_legs}")
+    + last_week.map((number, its_legs) => "{number},2027-01-04,2027-01-04,1,{its_legs}")
+  timetable.expand(fixtures.services(rows.map(row => row[..])), side, :partner, clocks)
+}
+
+test "each flight is corrected to its own sectors, however they're split, joined and rerouted" (
+  sectors: Sectors,
+  is_descending: Bool,
+  has_history: Bool,
+) {
+  sold = sectors.map(sector => sector.sold)
+  flown = sectors.map(sector => sector.flown)
+  was = List.filled_by(sectors.size, at => sector_legs(at, sold[at].via, 0))
+  now = List.filled_by(sectors.size, at => {
+    via = if sectors[at].is_rerouted { flown[at].via } else { sold[at].via }
+    sector_legs(at, via, sectors[at].delay)
+  })
+
+  // With history, both schedules had the partner's legs a week earlier.
+  published = flights("P", sold, was, is_descending)
+  partner = expanded(published, if has_history { copy published } else { Map() }, :partner)
+  earlier = if has_history { flights("A", flown, was, false) } else { Map() }
+  found = changes.find(expanded(flights("A", flown, now, false), earlier, :operating), partner)
+
+  var expected = flights("P", sold, now, is_descending)
+  expected.retain((number, its_legs) => its_legs != published[number])
+  expect found.size == expected.size
+  expect Map.of(found, change => (change.flight.number, legs.itinerary_text(change.update.now)))
+    == expected
+}
