@@ -24,8 +24,11 @@
 - A leg is right if its stations and both its times agree. Flight numbers needn't, and the partner
   may split a flight's legs among several numbers, or join several flights under one.
 - Identical legs are paired first. Then come flights with the same stops, legs on the same route,
-  and flights that carry passengers between the same two stations. These pair the closest departures
-  first, up to 12 hours apart, and a flight's usual number goes before any other.
+  and flights, or parts of flights, that carry passengers between the same two stations. These pair
+  the closest departures first, up to 12 hours apart, and a flight's usual number goes before any
+  other.
+- A rerouted flight follows its aircraft to its published origin and destination, if the legs are
+  unsold. Any other unsold leg between two flights goes to one that's corrected anyway, if it can.
 - A flight's usual number is the one that the partner most often sells it under on other dates.
 - A flight that would be canceled is changed instead, however far it moves, if a flight that's
   usually sold under its number operates unsold on that date.

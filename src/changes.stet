@@ -23,6 +23,8 @@ pub data Change { flight: FlightDate, update: Edit, operated_by: List<Text> }
 // Operating legs that follow one another, by their positions in the timetable.
 type Chain = List<Int>
 
+fn stretch(first: Int, end: Int) -> Chain { List.filled_by(end - first, step => first + step) }
+
 type Plan {
   operating: read Timetable,
   partner: read Timetable,
@@ -114,13 +116,7 @@ pub fn find(operating: Timetable, partner: Timetable) -> List<Change> {
   }
 
   plan.connect_all(paired.flown_as)
-  for flight in 0..partner.flights.size {
-    invariant plan.is_for(operating, partner) and plan.knows_legs() and plan.keeps_right_flights()
-    invariant if have_same_legs(operating, partner) { plan.is_all_sold() }
-
-    plan.add_new_ends(flight)
-  }
-
+  plan.extend_all()
   additions = plan.sell_the_rest()
   prove if have_same_legs(operating, partner) {
     every at in 0..partner.flights.size { not is_wrong(at, operating, partner) }
@@ -140,10 +136,6 @@ fn usual_numbers(operating: Timetable, partner: Timetable, flown_as: [Int?]) -> 
   }
 
   usual
-}
-
-spec fn Plan.is_for(self, operating: Timetable, partner: Timetable) -> Bool {
-  identical(@operating, operating) and identical(@partner, partner)
 }
 
 spec fn Plan.knows_legs(self) -> Bool {
@@ -207,21 +199,35 @@ fn Plan.connect(edit self, paired: [Int]) -> Chain {
   var chain = List<Int>()
   for leg in paired {
     if chain.last() is some(last) {
-      if @is_later_in_flight(last, leg) and not @is_sold[last + 1..leg].has(true) {
-        for between in last + 1..leg {
-          @is_sold[between] = true
-          chain.push(between)
-        }
-      } else if not @is_connection(last, leg) {
+      between = @way_between(last, leg) else {
         @is_sold[leg] = false
         continue
       }
+
+      @sell(between)
+      chain.extend(between)
     }
 
     chain.push(leg)
   }
 
   chain
+}
+
+// Returns the unsold legs by which a passenger gets from one leg to another, if there's a way.
+fn Plan.way_between(self, inbound: Int, outbound: Int) -> Chain? {
+  if @is_later_in_flight(inbound, outbound) and not @is_sold[inbound + 1..outbound].has(true) {
+    return stretch(inbound + 1, outbound)
+  }
+
+  way = @way_to(inbound, @operating.legs[outbound].local.origin)
+  if @is_connection(way.last() else inbound, outbound) { way } else { none }
+}
+
+fn Plan.sell(edit self, chain: [Int]) {
+  claim if (old self).is_all_sold() { @is_all_sold() }
+
+  for leg in chain { @is_sold[leg] = true }
 }
 
 fn Plan.is_right(self, at: Int, chain: [Int]) -> Bool {
@@ -247,6 +253,58 @@ fn Plan.is_connection(self, inbound: Int, outbound: Int) -> Bool {
   landing = @operating.legs[inbound].local
   onward = @operating.legs[outbound].local
   landing.destination == onward.origin and landing.arrives <= onward.departs
+}
+
+// Gives out the unsold legs at the ends of flights. A right flight gets only what no other takes.
+fn Plan.extend_all(edit self) {
+  proved require @knows_legs() and @keeps_right_flights()
+  claim @keeps_right_flights()
+  claim if (old self).is_all_sold() { @is_all_sold() }
+
+  for at in 0..@chains.size {
+    if not @is_right(at, @chains[at]) { @regain_ends(at) }
+  }
+
+  for takes_right in [false, true] {
+    for at in 0..@chains.size {
+      if @is_right(at, @chains[at]) == takes_right { @add_new_ends(at) }
+    }
+  }
+}
+
+// Follows the aircraft back to the flight's published origin, and on to its destination.
+fn Plan.regain_ends(edit self, at: Int) {
+  proved require @keeps_right_flights() and is_wrong(at, @operating, @partner)
+  claim @keeps_right_flights()
+  claim if (old self).is_all_sold() { @is_all_sold() }
+
+  first = @chains[at].first() else return
+  last = @chains[at].last() else panic("it has a first leg")
+  published = @partner.legs_of(@partner.flights[at])
+  before = @way_from(published[0].local.origin, first)
+  after = @way_to(last, published[published.size - 1].local.destination)
+  @sell(before + after)
+  @chains[at] = before + copy @chains[at] + after
+}
+
+// Returns the unsold legs that bring the aircraft from a station to this leg, if any do.
+fn Plan.way_from(self, origin: Station, leg: Int) -> Chain {
+  for start in reverse @operating.flight_of(leg).first_leg..leg + 1 {
+    if start < leg and @is_sold[start] { break }
+    if @operating.legs[start].local.origin == origin { return stretch(start, leg) }
+  }
+
+  []
+}
+
+// Returns the unsold legs that take the aircraft on from this leg to a station, if any do.
+fn Plan.way_to(self, leg: Int, destination: Station) -> Chain {
+  for end in leg..@operating.flight_of(leg).end_leg {
+    if end > leg and @is_sold[end] { break }
+    if @operating.legs[end].local.destination == destination { return stretch(leg + 1, end + 1) }
+  }
+
+  []
 }
 
 // A leg that's usually sold under another number is missing from that flight, not from this one.

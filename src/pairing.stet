@@ -27,6 +27,9 @@ pub type Pairing {
 // Which of the partner's flights a pass may pair with an operating leg.
 type Scope = usual_number | any_number
 
+// Which of the partner's unpaired legs a pass looks at.
+type Extent = whole_flights | parts_of_flights
+
 // Says that the partner lists a leg more often than it operates, which may be never.
 pub spec fn is_oversold(leg: Leg, operating: Timetable, partner: Timetable) -> Bool {
   partner.count_of(leg) > operating.count_of(leg)
@@ -183,7 +186,8 @@ fn Pairing.pair_nearest(edit self) {
   for scope in Scope.all {
     @pair_by_stops(scope)
     @pair_by_route(scope)
-    @pair_by_journey(scope)
+    @pair_by_journey(scope, :whole_flights)
+    @pair_by_journey(scope, :parts_of_flights)
   }
 }
 
@@ -371,19 +375,22 @@ fn Pairing.pair_by_route(edit self, scope: Scope) {
   }
 }
 
-// Flights with no leg in common are still the same service if both carry passengers between the
+fn Pairing.is_waiting(self, published: Int, extent: Extent) -> Bool {
+  @flown_as[published] is none
+    and (extent is :parts_of_flights or @is_unpaired(@partner.flight_of(published)))
+}
+
+// Stretches with no leg in common are still the same service if both carry passengers between the
 // same two stations. This pairs the legs on which those passengers board.
-fn Pairing.pair_by_journey(edit self, scope: Scope) {
+fn Pairing.pair_by_journey(edit self, scope: Scope, extent: Extent) {
   claim @extends(old self)
 
   var groups = Map<Journey, Group>()
-  for published in @partner.flights {
-    if not @is_unpaired(published) { continue }
-    for id in published.first_leg..published.end_leg {
-      for leaving in id..published.end_leg {
-        edit group = groups.get_or_insert(@published_journey(id, leaving, scope), Group {})
-        group.published.push(Departure { time: @partner.legs[id].local.departs, id })
-      }
+  for id, boarding in @partner.legs {
+    for leaving in id..@partner.flight_of(id).end_leg {
+      if not @is_waiting(leaving, extent) { break }
+      edit group = groups.get_or_insert(@published_journey(id, leaving, scope), Group {})
+      group.published.push(Departure { time: boarding.local.departs, id })
     }
   }
 
@@ -399,10 +406,10 @@ fn Pairing.pair_by_journey(edit self, scope: Scope) {
   for _, edit group in groups {
     invariant @extends(old self)
 
-    group.published.retain(departure => @is_unpaired(@partner.flight_of(departure.id)))
+    group.published.retain(departure => @is_waiting(departure.id, extent))
     group.operated.retain(departure => not @is_sold[departure.id])
     for found in group.pairs() {
-      if @is_unpaired(@partner.flight_of(found.published)) and not @is_sold[found.operated] {
+      if @is_waiting(found.published, extent) and not @is_sold[found.operated] {
         @link(found.published, found.operated)
       }
     }
