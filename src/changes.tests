@@ -185,3 +185,18 @@ test "a rerouted flight isn't cut short by one that's paired with its leg but ca
     ["P1 {to_b} / {b_to_c}", "P2 DDD 13:00 EEE 14:00 / EEE 15:00 CCC 16:00"],
   ) == ["stops P1 {to_b} / {b_to_c_by_e}", "stops P2 DDD 13:00 EEE 14:00"]
 }
+
+test "a missing flight doesn't get the number of one that can't reach its leg" {
+  d_to_b = "DDD 13:00 BBB 14:00"
+  operating = fixtures.with_history(["A1 {b_to_c}", "A2 {d_to_b}"], ["A1 {b_to_c}"], :operating)
+  partner = fixtures.one_day(["P2 {d_to_b} / BBB 15:00 CCC 16:00"], :partner)
+  expect describe(find(operating, partner))
+    == ["stops P2 {d_to_b}"] + List.filled(3, "add NEW-A1 {b_to_c}")
+}
+
+test "a right flight isn't extended over a leg that another flight gave up" {
+  expect changes_for(
+    ["A1 AAA 12:00 BBB 13:00", "A2 BBB 12:10 CCC 13:10 / {c_to_d}"],
+    ["P1 {to_b} / {b_to_c}", "P2 {c_to_d}"],
+  ) == ["stops P1 AAA 12:00 BBB 13:00", "add NEW-A2 BBB 12:10 CCC 13:10"]
+}
