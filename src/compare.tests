@@ -189,6 +189,36 @@ test "in any airline, a retiming never comes out as a cancel and an add" (
   }
 }
 
+test "an added flight gets a placeholder, or a number that still sells that operating flight" (
+  airline: Airline,
+  setting: Setting,
+  is_crowded: Bool,
+) {
+  set_time_limit(120s)
+  world = model.build(if is_crowded { model.crowded(airline) } else { airline }, setting)
+  fixes = check_world(world)
+  var sold = Map.of(world.published, trip => ((trip.number, trip.date), world.local_hops(trip)))
+  for fix in fixes.filter(fix => fix.action != "add") {
+    for date in fix.dates { sold[(fix.number, date)] = world.read_legs(fix.now, date) }
+  }
+
+  var operators = Map<Hop, Set<Text>>(), sells = Map<Text, Set<Text>>()
+  for trip in world.operated {
+    for hop in world.local_hops(trip) { _ = operators.get_or_insert(hop, Set()).add(trip.number) }
+  }
+
+  for (number, _), hops in sold {
+    for hop in hops { sells.get_or_insert(number, Set()).add_all(operators[hop]) }
+  }
+
+  for fix in fixes.filter(fix => fix.action == "add" and not fix.number.starts_with("NEW-")) {
+    for date in fix.dates {
+      added = world.read_legs(fix.now, date)[0]
+      expect sells.get(fix.number) is some(flown) and flown.has_any(operators[added])
+    }
+  }
+}
+
 test "each change is printed in the fewest periods that follow one another" (
   airline: Airline,
   setting: Setting,
