@@ -33,6 +33,7 @@ type Plan {
   shared_legs: Set<Leg>,
   chains: List<Chain>,  // for each of the partner's flights, the legs that it should sell
   is_sold: List<Bool>,  // for each operating leg
+  given_up: Map<Int, Int> = Map(),  // operating legs, and the flights that couldn't reach them
 }
 
 // Says that the only aircraft to fly the leg at `end` also flies the leg at `beyond`, and that the
@@ -108,7 +109,7 @@ pub fn find(operating: Timetable, partner: Timetable) -> List<Change> {
   var plan = Plan {
     operating,
     partner,
-    usual: usual_numbers(operating, partner, paired.flown_as),
+    usual: UsualNumbers(operating),
     published_legs: Set.of(partner.legs.map(leg => leg.local)),
     shared_legs: paired.shared_legs,
     chains: [],
@@ -116,6 +117,7 @@ pub fn find(operating: Timetable, partner: Timetable) -> List<Change> {
   }
 
   plan.connect_all(paired.flown_as)
+  plan.usual = usual_numbers(operating, partner, plan.chains)
   plan.extend_all()
   additions = plan.sell_the_rest()
   prove if have_same_legs(operating, partner) {
@@ -127,12 +129,13 @@ pub fn find(operating: Timetable, partner: Timetable) -> List<Change> {
   plan.edits() + additions
 }
 
-fn usual_numbers(operating: Timetable, partner: Timetable, flown_as: [Int?]) -> UsualNumbers {
-  from operating, partner
+// Learns from the legs that each flight has kept, since a pair that's given up shows nothing.
+fn usual_numbers(operating: Timetable, partner: Timetable, chains: [Chain]) -> UsualNumbers {
+  from operating
 
-  var usual = UsualNumbers(operating, partner)
-  for published, operated in flown_as {
-    if operated is some(leg) { usual.note(published, leg) }
+  var usual = UsualNumbers(operating)
+  for at, chain in chains {
+    for leg in chain { usual.note(partner.flights[at].number, leg) }
   }
 
   usual
@@ -180,7 +183,7 @@ fn Plan.connect_all(edit self, flown_as: [Int?]) {
     invariant @chains.size == at
 
     paired = paired_legs(flown_as[flight.first_leg..flight.end_leg])
-    chain = if @is_right(at, paired) { paired } else { @connect(paired) }
+    chain = if @is_right(at, paired) { paired } else { @connect(at, paired) }
     @chains.push(chain)
   }
 }
@@ -195,12 +198,13 @@ fn paired_legs(flown_as: [Int?]) -> Chain {
 
 // Makes one itinerary of the legs that a flight was paired with. It fills in new stops between
 // them, and gives up any leg that a passenger couldn't reach.
-fn Plan.connect(edit self, paired: [Int]) -> Chain {
+fn Plan.connect(edit self, at: Int, paired: [Int]) -> Chain {
   var chain = List<Int>()
   for leg in paired {
     if chain.last() is some(last) {
       between = @way_between(last, leg) else {
         @is_sold[leg] = false
+        @given_up[leg] = at
         continue
       }
 
@@ -322,6 +326,11 @@ fn Plan.is_new_end(self, at: Int, end: Int, leg: Int) -> Bool {
 
   flight = @partner.flights[at]
   if not @may_take(flight.number, leg) { return false }
+
+  // The partner sold this leg under another number, so it's no new stop of this flight.
+  if @given_up.get(leg) is some(seller) and seller != at and @usual.of_leg(leg) is none {
+    return false
+  }
 
   // If two aircraft fly either leg, a right flight may belong to the one that goes no further.
   local = @operating.legs[leg].local

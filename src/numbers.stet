@@ -9,19 +9,15 @@ type Tally = Map<Text, Int>
 // The legs of one flight may be sold under different numbers, so each origin has its own tally.
 data Sightings { overall: Tally = Map(), by_origin: Map<Station, Tally> = Map() }
 
-// Legs are named by their positions in the two timetables.
+// Legs are named by their positions in the operating timetable.
 pub type UsualNumbers {
   operating: read Timetable,
-  partner: read Timetable,
   by_operating_number: Map<Text, Sightings> = Map(),
 }
 
-pub fn UsualNumbers.new(operating: Timetable, partner: Timetable) -> UsualNumbers {
-  UsualNumbers { operating, partner }
-}
+pub fn UsualNumbers.new(operating: Timetable) -> UsualNumbers { UsualNumbers { operating } }
 
-pub fn UsualNumbers.note(edit self, published: Int, operated: Int) {
-  number = @partner.flight_of(published).number
+pub fn UsualNumbers.note(edit self, number: Str, operated: Int) {
   origin = @operating.legs[operated].local.origin
   edit seen =
     @by_operating_number.get_or_insert(@operating.flight_of(operated).number, Sightings {})

@@ -135,11 +135,11 @@ fn shared_legs(by_leg: Map<Leg, List<Int>>) -> Set<Leg> {
 
 // A leg with several twins doesn't show which of them its number belongs to.
 fn usual_numbers(operating: Timetable, partner: Timetable, twins: [[Int]]) -> UsualNumbers {
-  from operating, partner
+  from operating
 
-  var usual = UsualNumbers(operating, partner)
+  var usual = UsualNumbers(operating)
   for published, its_twins in twins {
-    if its_twins is [operated] { usual.note(published, operated) }
+    if its_twins is [operated] { usual.note(partner.flight_of(published).number, operated) }
   }
 
   usual
