@@ -200,3 +200,32 @@ test "a right flight isn't extended over a leg that another flight gave up" {
     ["P1 {to_b} / {b_to_c}", "P2 {c_to_d}"],
   ) == ["stops P1 AAA 12:00 BBB 13:00", "add NEW-A2 BBB 12:10 CCC 13:10"]
 }
+
+test "two legs that leave one station each have their own usual number" {
+  out_and_back = "{to_b} / BBB 12:00 AAA 13:00"
+  a_to_c = "AAA 14:00 CCC 15:00"
+  flown = "A1 {out_and_back} / {a_to_c}"
+  operating = fixtures.with_history([flown], [flown], :operating)
+  partner =
+    fixtures.with_history(["P1 {out_and_back}"], ["P1 {out_and_back}", "P2 {a_to_c}"], :partner)
+  expect describe(find(operating, partner)) == ["add P2 {a_to_c}"]
+}
+
+test "a flight that goes two ways from a station has a usual number for each" {
+  b_to_d = "BBB 12:00 DDD 13:00"
+  mondays = "2027-01-04,2027-01-31,1"
+  tuesdays = "2027-01-04,2027-01-31,2"
+  operating = ["A1,{mondays},{to_b} / {b_to_c}", "A1,{tuesdays},{to_b} / {b_to_d}"]
+  partner = [
+    "P1,{mondays},{to_b} / {b_to_c}",
+    "P1,{tuesdays},{to_b}",
+    "P2,2027-01-04,2027-01-24,2,{b_to_d}",
+  ]
+
+  expect describe(
+    find(
+      fixtures.expanded(operating.map(row => row[..]), :operating),
+      fixtures.expanded(partner.map(row => row[..]), :partner),
+    )
+  ) == ["add P2 {b_to_d}"]
+}
