@@ -229,3 +229,24 @@ test "a flight that goes two ways from a station has a usual number for each" {
     )
   ) == ["add P2 {b_to_d}"]
 }
+
+// The partner joins two flights at LHR, which now land and leave at these times in UTC.
+fn actions_at_london(date: Str, lands: Str, leaves: Str) -> List<Action> {
+  period = "{date},{date},1234567"
+  operating = ["A1,{period},AAA 22:00-1 LHR {lands}", "A2,{period},LHR {leaves} BBB 05:00"]
+  partner = "P1,{period},AAA 22:30-1 LHR 00:00 / LHR 03:30 BBB 05:30"
+  found = find(
+    fixtures.expanded(operating.map(row => row[..]), :operating),
+    fixtures.expanded([partner], :partner),
+  )
+
+  found.map(change => change.update.action())
+}
+
+test "a connection in the hour that the clocks go back is kept just if it can be made" {
+  // It lands at 01:50 in summer time, and the next leaves at 01:30 in winter time.
+  expect actions_at_london("2027-10-31", "00:50", "01:30") == [:retime]
+
+  // It lands at 01:10 in winter time, and the next left at 01:40 in summer time.
+  expect actions_at_london("2027-10-31", "01:10", "00:40") == [:stops, :add]
+}
