@@ -250,3 +250,14 @@ test "a connection in the hour that the clocks go back is kept just if it can be
   // It lands at 01:10 in winter time, and the next left at 01:40 in summer time.
   expect actions_at_london("2027-10-31", "01:10", "00:40") == [:stops, :add]
 }
+
+type SmallHours = Int where 0 <= it <= 12  // in quarters of an hour
+
+test "joined flights stay joined just if the second leaves after the first lands" (
+  lands: SmallHours,
+  leaves: SmallHours,
+) {
+  date = each("2027-01-04", "2027-03-28", "2027-10-31")
+  found = actions_at_london(date, calendar.time_text(lands * 15), calendar.time_text(leaves * 15))
+  expect found == if lands <= leaves { [Action.retime] } else { [Action.stops, :add] }
+}
