@@ -253,9 +253,10 @@ fn Plan.is_later_in_flight(self, earlier: Int, later: Int) -> Bool {
   earlier < later and @operating.legs[earlier].flight == @operating.legs[later].flight
 }
 
+// Local times won't do, since they're out of order in the hour that the clocks go back.
 fn Plan.is_connection(self, inbound: Int, outbound: Int) -> Bool {
-  landing = @operating.legs[inbound].local
-  onward = @operating.legs[outbound].local
+  landing = @operating.legs[inbound].universal else panic("it's an operating leg")
+  onward = @operating.legs[outbound].universal else panic("it's an operating leg")
   landing.destination == onward.origin and landing.arrives <= onward.departs
 }
 

@@ -20,7 +20,8 @@ pub spec fn Flight.is_on(self, number: Str, date: Day) -> Bool {
 }
 
 // Times count from 1970. `partner_time` is the same leg in the partner's way of writing times.
-pub data DatedLeg { flight: Int, local: Leg, partner_time: Leg }
+// Only an operating leg has `universal` times, since the partner's may be impossible.
+pub data DatedLeg { flight: Int, local: Leg, partner_time: Leg, universal: Leg? }
 
 pub type Timetable {
   pub readonly flights: List<Flight> = [],
@@ -234,16 +235,23 @@ fn Timetable.add_service(
     }
 
     written = service.itinerary.map(leg => leg.later_by(calendar.midnight(date)))
-    (local, partner_time) = convert(written, side, local_side, clocks) catch e {
+    (local, partner_time, universal) = convert(written, side, local_side, clocks) catch e {
       message = "{service.number} on {calendar.day_text(date)}: {e}"
       fail Problem { line: service.line, message }
     }
 
-    @add_flight(service.number, date, local, partner_time)
+    @add_flight(service.number, date, local, partner_time, universal)
   }
 }
 
-fn Timetable.add_flight(edit self, number: Str, date: Day, local: [Leg], partner_time: [Leg]) {
+fn Timetable.add_flight(
+  edit self,
+  number: Str,
+  date: Day,
+  local: [Leg],
+  partner_time: [Leg],
+  universal: [Leg],
+) {
   require 0 < local.size == partner_time.size
   claim @hops() == (old self).hops() + local.map(leg => hop(leg, 0))
   claim @legs.size == (old @legs).size + local.size and (old @legs).is_prefix_of(@legs)
@@ -261,32 +269,43 @@ fn Timetable.add_flight(edit self, number: Str, date: Day, local: [Leg], partner
   flight = @flights.size
   first_leg = @legs.size
   for at, leg in local {
-    @legs.push(DatedLeg { flight, local: leg, partner_time: partner_time[at] })
+    @legs.push(DatedLeg {
+      flight,
+      local: leg,
+      partner_time: partner_time[at],
+      universal: universal.get(at),
+    })
   }
 
   @flights.push(Flight { number, date, first_leg, end_leg: @legs.size })
 }
 
-// Returns the legs in local time and in the partner's. Only the operating schedule has to be
-// possible to fly, since an impossible time in the partner's copy is one more thing to correct.
-fn convert(written: [Leg], side: Side, local_side: Side, clocks: Clocks) -> (List<Leg>, List<Leg>) {
+// Returns the legs in local time, in the partner's, and if they operate, in universal time. Only
+// the operating schedule has to be possible to fly, since an impossible time in the partner's copy
+// is one more thing to correct.
+fn convert(
+  written: [Leg],
+  side: Side,
+  local_side: Side,
+  clocks: Clocks,
+) -> (List<Leg>, List<Leg>, List<Leg>) {
   claim if succeeds { are_readings(result.0, written, side == local_side, clocks) }
   claim if succeeds {
     are_readings(result.0, result.1, local_side is :partner, clocks)
   }
 
   match (side, local_side) {
-    (:partner, :partner) => (copy written, copy written)
-    (:partner, :operating) => (to_local(written, clocks), copy written)
+    (:partner, :partner) => (copy written, copy written, [])
+    (:partner, :operating) => (to_local(written, clocks), copy written, [])
     (:operating, :partner) => {
       local = to_local(written, clocks)
       check_flyable(written, local)
-      (local, local)
+      (local, local, copy written)
     }
     (:operating, :operating) => {
       universal = to_universal(written, clocks)
       check_flyable(universal, written)
-      (copy written, universal)
+      (copy written, universal, universal)
     }
   }
 }
