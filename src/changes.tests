@@ -179,6 +179,12 @@ test "flights that the partner joins stay joined when one of them is rerouted" {
   ) == ["stops P1 {to_b} / {b_to_c_by_e} / {c_to_d}"]
 }
 
+test "a flight keeps its right leg, and not a new way there that misses it" {
+  too_late = "AAA 11:00 EEE 12:00 / EEE 13:00 BBB 14:00"
+  expect changes_for(["A1 {too_late}", "A2 {b_to_c}"], ["P1 {to_b} / {b_to_c}"])
+    == ["stops P1 {b_to_c}", "add NEW-A1 {too_late}"]
+}
+
 test "a rerouted flight isn't cut short by one that's paired with its leg but can't reach it" {
   expect changes_for(
     ["A1 {to_b} / {b_to_c_by_e}", "A2 DDD 13:00 EEE 14:00"],
