@@ -253,11 +253,9 @@ fn Plan.is_later_in_flight(self, earlier: Int, later: Int) -> Bool {
   earlier < later and @operating.legs[earlier].flight == @operating.legs[later].flight
 }
 
-// Local times won't do, since they're out of order in the hour that the clocks go back.
 fn Plan.is_connection(self, inbound: Int, outbound: Int) -> Bool {
-  landing = @operating.legs[inbound].universal else panic("it's an operating leg")
-  onward = @operating.legs[outbound].universal else panic("it's an operating leg")
-  landing.destination == onward.origin and landing.arrives <= onward.departs
+  @operating.legs[inbound].local.destination == @operating.legs[outbound].local.origin
+    and @operating.lands_in_time(inbound, outbound)
 }
 
 // Gives out the unsold legs at the ends of flights. A right flight gets only what no other takes.

@@ -380,6 +380,18 @@ fn Pairing.is_waiting(self, published: Int, extent: Extent) -> Bool {
     and (extent is :parts_of_flights or @is_unpaired(@partner.flight_of(published)))
 }
 
+// Returns true if a journey, from the leg `boarding` to a station, can be flown between the legs
+// that the partner's flight is already paired with.
+fn Pairing.fits(self, published: Int, boarding: Int, destination: Station) -> Bool {
+  flight = @partner.flight_of(published)
+  steps = @operating.legs[boarding..].find_where(leg => leg.local.destination == destination)
+  leaving = boarding + (steps else panic("the journey ends there"))
+  earlier = @flown_as[flight.first_leg..published].filter_map(leg => leg)
+  later = @flown_as[published + 1..flight.end_leg].filter_map(leg => leg)
+  earlier.all(leg => @operating.lands_in_time(leg, boarding))
+    and later.all(leg => @operating.lands_in_time(leaving, leg))
+}
+
 // Stretches with no leg in common are still the same service if both carry passengers between the
 // same two stations. This pairs the legs on which those passengers board.
 fn Pairing.pair_by_journey(edit self, scope: Scope, extent: Extent) {
@@ -403,13 +415,15 @@ fn Pairing.pair_by_journey(edit self, scope: Scope, extent: Extent) {
   }
 
   // A flight is in a group for each of its journeys, and twice in one if it visits a station twice.
-  for _, edit group in groups {
+  for journey, edit group in groups {
     invariant @extends(old self)
 
     group.published.retain(departure => @is_waiting(departure.id, extent))
     group.operated.retain(departure => not @is_sold[departure.id])
     for found in group.pairs() {
-      if @is_waiting(found.published, extent) and not @is_sold[found.operated] {
+      if @is_waiting(found.published, extent)
+          and not @is_sold[found.operated]
+          and @fits(found.published, found.operated, journey.destination) {
         @link(found.published, found.operated)
       }
     }

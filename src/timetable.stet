@@ -123,6 +123,14 @@ pub fn Timetable.legs_of(self, flight: Flight) -> [DatedLeg] {
 
 pub fn Timetable.flight_of(self, leg: Int) -> read Flight { @flights[@legs[leg].flight] }
 
+// Compares two operating legs. Local times won't do, since they're out of order in the hour that
+// the clocks go back.
+pub fn Timetable.lands_in_time(self, inbound: Int, outbound: Int) -> Bool {
+  landing = @legs[inbound].universal else panic("it's an operating leg")
+  onward = @legs[outbound].universal else panic("it's an operating leg")
+  landing.arrives <= onward.departs
+}
+
 pub fn are_same(these: [DatedLeg], those: [DatedLeg]) -> Bool {
   claim result
     == (these.size == those.size
