@@ -106,9 +106,9 @@ test "a right flight isn't extended from a leg that two aircraft fly" {
   e_to_b = "EEE 10:00 BBB 11:00"
   a2 = "A2 {to_b} / {b_to_c}"
   expect changes_for(["A1 {to_b} / {b_to_d}", a2], ["P1 {to_b}", "P2 {b_to_c}"])
-    == ["add NEW-A1 {b_to_d}", "add NEW-A2 {to_b}"]
+    == ["add NEW-A1 {to_b} / {b_to_d}"]
   expect changes_for(["A1 {e_to_b} / {b_to_c}", a2], ["P1 {to_b}", "P2 {b_to_c}"])
-    == ["add NEW-A1 {e_to_b}", "add NEW-A2 {b_to_c}"]
+    == ["add NEW-A1 {e_to_b} / {b_to_c}"]
 
   // Either of these may be the copy of A1.
   expect changes_for(["A1 {to_b}", a2], ["P1 {to_b}", "P2 {to_b}"]) == ["add NEW-A2 {b_to_c}"]
