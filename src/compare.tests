@@ -1,6 +1,6 @@
 // Tries the rules on generated airlines, against a model with its own clocks and its own calendar.
 import ./fixtures
-import ./model { Airline, Fix, Hop, Line, Setting, World }
+import ./model { Airline, Dates, Fix, Hop, Line, Setting, World }
 import ./schedule
 
 test "the check rejects corrections that leave a leg wrong, missing or sold twice" {
@@ -171,6 +171,25 @@ test "each kind of drift gets its own kind of correction" (line: Line, setting: 
   expected = expected_outcomes(world)
   expect found.filter(outcome => not expected.has(outcome)) == []
   expect found.size == expected.size
+}
+
+test "a flight that's never sold is added whole, whichever split flights share its legs" (
+  airline: Airline,
+  setting: Setting,
+  choice: u8,
+) {
+  set_time_limit(120s)
+  always = Dates { late: 0, early: 0, rests_on: [false; 7], except: none }
+  var lines = model.crowded(airline).map(line => Line { ..line, drift: :split, drifts: always })
+  if lines.is_empty() { return }
+  lines[Int(choice) % lines.size].drift = :missing
+
+  world = model.build(lines, setting)
+  missing = world.operated.filter(trip => trip.drift is :missing)
+  found = outcomes(world)
+  expect found.all(outcome => outcome.action == "add") and found.size == missing.size
+  expect Set.of(found.map(outcome => outcome.now))
+    == Set.of(missing.map(trip => world.local_hops(trip)))
 }
 
 test "in any airline, a retiming never comes out as a cancel and an add" (
