@@ -34,7 +34,10 @@
 - A flight that would be canceled is changed instead, however far it moves, if a flight that's
   usually sold under its number operates unsold on that date.
 - An added flight gets its usual number if that's free on the date. Otherwise it gets a placeholder,
-  such as NEW-OA15, for the partner to replace.
+  such as NEW-OA15, for the partner to replace. It's added in parts only if it's usually sold so,
+  and one of those numbers is free.
+- Where several aircraft fly one leg, a right flight that the partner splits or joins is paired so
+  as to leave a missing flight in one piece.
 - If a retiming breaks the connection between flights that the partner joins, the later leg is
   dropped from that flight. It goes to a flight with the same stops that would be canceled, if that
   leaves within 12 hours of it, and is otherwise added on its own.

@@ -481,11 +481,29 @@ fn Plan.sell_the_rest(edit self) -> List<Change> {
   @additions(@revive_by_stops(without_number))
 }
 
+// Undoes each cut between two stretches that can't have their usual numbers anyway.
+fn Plan.rejoined(self, unsold: [Chain], taken: Set<FlightDate>) -> List<Chain> {
+  var chains = List<Chain>()
+  for chain in unsold {
+    if chains.last() is some(previous)
+        and previous.last() == chain[0] - 1
+        and @is_later_in_flight(chain[0] - 1, chain[0])
+        and taken.has(@flight_for(previous))
+        and taken.has(@flight_for(chain)) {
+      chains[chains.size - 1].extend(chain)
+    } else {
+      chains.push(chain)
+    }
+  }
+
+  chains
+}
+
 fn Plan.additions(self, unsold: [Chain]) -> List<Change> {
   claim every change in result { is_addition(change, @partner) }
 
   var taken = Set.of(@partner.flights.map(flight => flight.key())), additions = List<Change>()
-  for chain in unsold {
+  for chain in @rejoined(unsold, taken) {
     invariant every flight in @partner.flights {
       taken.has(FlightDate { number: flight.number, date: flight.date })
     }

@@ -95,6 +95,14 @@ test "a usual number that's rightly in use that day is left alone" {
     == ["add NEW-A1 {to_b}"]
 }
 
+test "a missing flight whose usual numbers are all in use is one add" {
+  a_to_e = "AAA 10:00 EEE 11:00"
+  expect changes_to_split_flight(
+    ["A1 {to_b} / {b_to_c}", "A2 {a_to_e}", "A3 {c_to_d}"],
+    ["P1 {a_to_e}", "P2 {c_to_d}"],
+  ) == ["add NEW-A1 {to_b} / {b_to_c}"]
+}
+
 test "a right flight isn't extended over a leg that two aircraft fly and the partner sells once" {
   expect changes_for(["A1 {b_to_c}", "A2 {to_b} / {b_to_c}"], ["P1 {to_b}", "P2 {b_to_c}"])
     == ["add NEW-A2 {b_to_c}"]

@@ -79,7 +79,7 @@ pub fn pair(operating: Timetable, partner: Timetable) -> Pairing {
   }
 
   prove pairing.is_balanced() by { nothing_is_balanced(pairing) }
-  pairing.pair_identical(twins)
+  pairing.pair_identical(by_leg, twins)
   proof only_oversold_are_left(pairing)
   pairing.pair_nearest()
   pairing
@@ -168,14 +168,14 @@ spec fn Pairing.extends(self, earlier: Pairing) -> Bool {
     and every at, is_sold in earlier.is_sold { not is_sold or @is_sold[at] }
 }
 
-fn Pairing.pair_identical(edit self, twins: [[Int]]) {
+fn Pairing.pair_identical(edit self, by_leg: Map<Leg, List<Int>>, twins: [[Int]]) {
   proved require @has_twins(twins) and @is_balanced()
   claim @extends(old self) and @is_balanced() and @is_complete(twins.size)
 
   @pair_identical_flights(twins, :usual_number)
   @pair_identical_flights(twins, :any_number)
-  @pair_fully_flown_flights(twins, :usual_number)
-  @pair_fully_flown_flights(twins, :any_number)
+  @pair_fully_flown_flights(twins, :usual_number, Set())
+  @pair_fully_flown_flights(twins, :any_number, @spare_flights(by_leg, twins))
   @pair_identical_legs(twins, :usual_number)
   @pair_identical_legs(twins, :any_number)
 }
@@ -252,9 +252,36 @@ fn Pairing.pair_identical_flights(edit self, twins: [[Int]], scope: Scope) {
   }
 }
 
+// Returns operating flights that share a leg, and can be left wholly unsold while every published
+// leg still gets its twin. Longer flights go first.
+fn Pairing.spare_flights(self, by_leg: Map<Leg, List<Int>>, twins: [[Int]]) -> Set<Int> {
+  // How many copies of a leg are spoken for, at the position of the first.
+  var taken = List.filled(@operating.legs.size, 0)
+  for same in twins {
+    if same is [first, ..] { taken[first] += 1 }
+  }
+
+  var sharing = List<Int>(), spare = Set<Int>()
+  for _, same in by_leg {
+    if same.size > 1 { sharing.extend(same.map(leg => @operating.legs[leg].flight)) }
+  }
+
+  sharing.sort_by(at => (-@operating.legs_of(@operating.flights[at]).size, at))
+  sharing.dedup()
+  for at in sharing {
+    if not @is_unsold(@operating.flights[at]) { continue }
+    copies = @operating.legs_of(@operating.flights[at]).map(leg => by_leg[leg.local][..])
+    if copies.any(same => taken[same[0]] >= same.size) { continue }
+    for same in copies { taken[same[0]] += 1 }
+    _ = spare.add(at)
+  }
+
+  spare
+}
+
 // These flights are right too, though the partner splits or joins the operating flights. They go
 // before any flight that needs a correction anyway, which may list the same leg.
-fn Pairing.pair_fully_flown_flights(edit self, twins: [[Int]], scope: Scope) {
+fn Pairing.pair_fully_flown_flights(edit self, twins: [[Int]], scope: Scope, spare: Set<Int>) {
   proved require @has_twins(twins) and @is_balanced()
   claim @extends(old self) and @is_balanced()
 
@@ -266,9 +293,10 @@ fn Pairing.pair_fully_flown_flights(edit self, twins: [[Int]], scope: Scope) {
       invariant chosen.size == leg - published.first_leg
       invariant every step, twin in chosen { twins[published.first_leg + step].has(twin) }
 
-      twin = twins[leg].first_where(twin => {
-        @is_available(twin, published, scope) and not chosen.has(twin)
-      })
+      // A spare flight's leg is the last choice, so that a missing flight stays in one piece.
+      twin = twins[leg]
+        .filter(twin => @is_available(twin, published, scope) and not chosen.has(twin))
+        .min_by(twin => spare.has(@operating.legs[twin].flight))
 
       chosen.push(twin else break)
     }
