@@ -268,10 +268,12 @@ fn Plan.extend_all(edit self) {
     if not @is_right(at, @chains[at]) { @regain_ends(at) }
   }
 
-  for takes_right in [false, true] {
-    for at in 0..@chains.size {
-      if @is_right(at, @chains[at]) == takes_right { @add_new_ends(at) }
-    }
+  for at in 0..@chains.size {
+    if not @is_right(at, @chains[at]) { @add_new_ends(at) }
+  }
+
+  for at in 0..@chains.size {
+    if @is_right(at, @chains[at]) { @add_new_ends(at) }
   }
 }
 
