@@ -11,13 +11,25 @@
   It's taken to have changed its stops, unless the partner sells that leg under another number on
   other dates. If two aircraft fly the flight's leg at that end, or the new leg, there's no telling
   which has changed, so the flight is left alone and the new leg gets an `add`.
+- **Is a daily flight that moves from 08:00 to 22:00 later that day, or earlier the evening
+  before?** The nearest departure wins, so it's retimed to 22:00-1, with a `cancel` at the start of
+  each run of dates and an `add` at its end. Keeping it on its date would take one line, but would
+  read a move from 23:50 to 00:10 as nearly a day earlier, if both files cover the same dates.
+- **Is a flight right if each leg operates, but they can't be flown in that order?** It is, since
+  only dated legs are compared. So if the partner leaves the +1 off a daily flight's second leg,
+  only the ends of its period are reported. The alternative is to correct every date.
+- **Is a time in the hour that the clocks go back right for either instant?** It is, even where only
+  one can be flown. So a partner's copy in UTC can be an hour out on that night, unreported.
+- **What should an open-ended period mean?** Every date is checked, which takes about 1 GB for a
+  daily flight that runs until 9999. The alternative is an option that names the season.
 - **Which side uses local time?** The partner, unless an option says otherwise.
 
 ## Rules that must always hold
 1. Once the corrections are applied, the partner sells exactly the legs that operate.
 2. A flight whose weekday or time differs only because of time zones is never reported.
 3. No correction period touches a date that was already right.
-4. Corrections are compact: one change on a regular run of dates is one line.
+4. Corrections are compact: one change on a regular run of dates is one line, unless it's a move of
+   over 12 hours (see above).
 5. A schedule or clock table that can't be read for certain is refused, never guessed at.
 
 ## Other rules that a user would notice

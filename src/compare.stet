@@ -29,7 +29,7 @@ pub fn corrections_for(
     result.is_empty()
   }
 
-  // No correction touches a flight that was right.
+  // A flight is touched only if it oversells a leg, or its aircraft has an unlisted leg next to it.
   claim if succeeds
       and schedule.run_once(published)
       and timetable.expand(published, :partner, local_side, clocks) returns sold {
