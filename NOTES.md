@@ -1,16 +1,6 @@
 # Notes
 
 ## Open questions about the spec
-- **Should the partner carry every operating flight?** The spec lists retimed, rerouted and
-  withdrawn flights, but also asks for exact agreement. Exact agreement won, so a flight that
-  operates and isn't sold gets an `add`. Leave flights outside the agreement out of the operating
-  file, and give both files the same season.
-- **May two partner flights sell the same leg?** Legs are paired one to one, so the second seller
-  is corrected.
-- **Is a flight right if its legs are, but the aircraft now flies on to a stop that nobody sells?**
-  It's taken to have changed its stops, unless the partner sells that leg under another number on
-  other dates. If two aircraft fly the flight's leg at that end, or the new leg, there's no telling
-  which has changed, so the flight is left alone and the new leg gets an `add`.
 - **Is a daily flight that moves from 08:00 to 22:00 later that day, or earlier the evening
   before?** The nearest departure wins, so it's retimed to 22:00-1, with a `cancel` at the start of
   each run of dates and an `add` at its end. Keeping it on its date would take one line, but would
@@ -18,11 +8,6 @@
 - **Is a flight right if each leg operates, but they can't be flown in that order?** It is, since
   only dated legs are compared. So if the partner leaves the +1 off a daily flight's second leg,
   only the ends of its period are reported. The alternative is to correct every date.
-- **Is a time in the hour that the clocks go back right for either instant?** It is, even where only
-  one can be flown. So a partner's copy in UTC can be an hour out on that night, unreported.
-- **What should an open-ended period mean?** Every date is checked, which takes about 1 GB for a
-  daily flight that runs until 9999. The alternative is an option that names the season.
-- **Which side uses local time?** The partner, unless an option says otherwise.
 
 ## Rules that must always hold
 1. Once the corrections are applied, the partner sells exactly the legs that operate.
@@ -35,6 +20,13 @@
 ## Other rules that a user would notice
 - A leg is right if its stations and both its times agree. Flight numbers needn't, and the partner
   may split a flight's legs among several numbers, or join several flights under one.
+- A flight that operates and isn't sold gets an `add`, so leave flights outside the agreement out of
+  the operating file.
+- Legs are paired one to one, so if two of the partner's flights sell one leg, one is corrected.
+- If a flight's legs are right, but its aircraft now flies on to a stop that nobody sells, it has
+  changed its stops, unless the partner sells that leg under another number on other dates. If two
+  aircraft fly the flight's leg at that end, or the new leg, there's no telling which has changed,
+  so the flight is left alone and the new leg gets an `add`.
 - Identical legs are paired first. Then come flights with the same stops, legs on the same route,
   and flights, or parts of flights, that carry passengers between the same two stations. These pair
   the closest departures first, up to 12 hours apart, and a flight's usual number goes before any
@@ -59,6 +51,7 @@
   A period never takes in a date on which the flight doesn't run.
 - A local time in the hour that the clocks go back is right for either instant. Where it has to be
   written in UTC, it's the first that the flight can make.
+- Every date of a period is checked, even if it's open-ended.
 - An operating flight is refused if it lands before it leaves, leaves before its last leg lands, or
   uses a local time that the clocks skip. The partner's copy is never refused for these.
 - A time that has to be converted is refused if the tables have no offset for its station by then.
