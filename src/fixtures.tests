@@ -1,5 +1,7 @@
 // Clock tables and schedules that several modules' tests use.
 import ./clocks { Clocks }
+import ./compare
+import ./report
 import ./schedule { Service }
 import ./timetable { Side, Timetable }
 
@@ -14,6 +16,10 @@ pub const clock_table = """
   AKL,,+13:00
   RAR,,-10:00
   AAA BBB CCC DDD EEE,,+00:00
+  MAN EDI GLA BRS,,+00:00
+  FRA,,+01:00
+  SIN,,+08:00
+  SYD,,+11:00
   """
 
 pub fn sample_clocks() -> Clocks {
@@ -29,6 +35,14 @@ pub fn services(lines: [Str]) -> List<Service> { schedule.parse(schedule_text(li
 // The partner's side is in local time.
 pub fn expanded(lines: [Str], side: Side) -> Timetable {
   timetable.expand(services(lines), side, :partner, sample_clocks())
+}
+
+// Returns the paragraphs that `check` prints for these rows, without its summary.
+pub fn reported(operating: [Str], partner: [Str]) -> Text {
+  ours = expanded(operating, :operating)
+  found = compare.corrections_for(ours, services(partner), :partner, sample_clocks())
+  paragraphs = report.text(found, :partner).split_text("\n\n").list()
+  paragraphs[..paragraphs.size - 1].join("\n")
 }
 
 pub const first_day = 20822  // 2027-01-04, a Monday
