@@ -125,12 +125,13 @@ fn outcomes(world: World) -> List<Outcome> {
 }
 
 // Keeps a drift to what can be told from another day's flight, or from an unrelated one. A clock
-// change may add an hour to a move, and the two must stay under twelve.
-fn recognizable(line: Line) -> Line {
+// change may add an hour to a move, and the two must come to eighteen at most.
+fn recognizable(line: Line, setting: Setting) -> Line {
+  hours = if setting.zones.of_city.all(zone => zone.saving == 0) { 18 } else { 17 }
   Line {
     ..line,
     drift: match line.drift {
-      :moved(steps) => :moved(steps % 66)
+      :moved(steps) => :moved(i8(steps % (hours * 6 + 1)))
       :rerouted(route) if not route.shares_a_journey(line.route) => :withdrawn
       else => line.drift
     },
@@ -166,7 +167,7 @@ fn expected_outcomes(world: World) -> Set<Outcome> {
 
 test "each kind of drift gets its own kind of correction" (line: Line, setting: Setting) {
   set_time_limit(120s)
-  world = model.build([recognizable(line)], setting)
+  world = model.build([recognizable(line, setting)], setting)
   found = outcomes(world)
   expected = expected_outcomes(world)
   expect found.filter(outcome => not expected.has(outcome)) == []
@@ -208,7 +209,7 @@ test "in any airline, a retiming never comes out as a cancel and an add" (
   for canceled in found.filter(outcome => outcome.action == "cancel") {
     for added in found {
       if added.action == "add" and routes(added.now) == routes(canceled.was) {
-        expect (added.now[0].departs - canceled.was[0].departs).abs() > 12 * 60
+        expect (added.now[0].departs - canceled.was[0].departs).abs() > 18 * 60
       }
     }
   }
@@ -260,10 +261,11 @@ test "each change is printed in the fewest periods that follow one another" (
 // The test above would pass if one drift came out as different changes on different dates.
 test "one drift on a regular run of dates is one line" (line: Line, setting: Setting) {
   set_time_limit(120s)
-  var regular = recognizable(line), steady = copy setting
+  var steady = copy setting
+  for edit zone in steady.zones.of_city { zone.saving = 0 }
+  var regular = recognizable(line, steady)
   regular.runs.except = none
   regular.drifts.except = none
-  for edit zone in steady.zones.of_city { zone.saving = 0 }
 
   world = model.build([regular], steady)
   expect check_world(world).size == if expected_outcomes(world).is_empty() { 0 } else { 1 }

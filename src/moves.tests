@@ -1,4 +1,7 @@
+import ./calendar
+import ./changes
 import ./fixtures { reported }
+import ./timetable { Side, Timetable }
 
 const february = "2027-02-01,2027-02-28"
 const monday = "2027-02-01,2027-02-01,1"
@@ -56,4 +59,73 @@ test "a move from 23:50 to 00:10 is twenty minutes, though that leaves a cancel 
     PX1  cancel  2027-02-28 to 2027-02-28  ......7  1 date
       was  LHR 23:50 MAN 00:50+1
     """
+}
+
+type Hour = Int where 0 <= it < 24
+
+// The hours at which each schedule has a flight on one date, if it has one.
+data Date { published: Hour?, operated: Hour? }
+
+type Dates = List<Date> where it.size <= 7
+
+// Takes hours from the start of February 1. Each operating flight has a number of its own, so that
+// none has a usual number.
+fn flights_at(hours: [Int], side: Side) -> Timetable {
+  rows = hours.map(hour => {
+    number = if side is :partner { "P1" } else { "A{hour}" }
+    date = "2027-02-0{hour / 24 + 1}"
+    departs = hour % 24 * 60
+    "{number},{date},{date},1234567,"
+      + "AAA {calendar.time_text(departs)} BBB {calendar.time_text(departs + 30)}"
+  })
+
+  fixtures.expanded(rows.map(row => row[..]), side)
+}
+
+// Tries every way of pairing flights that are at most eighteen hours apart.
+fn most_pairs(published: [Int], operated: [Int]) -> Int {
+  first = published.first() else return 0
+  var most = most_pairs(published[1..], operated)
+  for hour in operated.filter(hour => (hour - first).abs() <= 18) {
+    most = max(most, 1 + most_pairs(published[1..], operated.filter(other => other != hour)))
+  }
+
+  most
+}
+
+fn nearest_pairs(published: [Int], operated: [Int]) -> Map<Int, Int> {
+  var pairs = Map<Int, Int>()
+  all = published.flat_map(from => operated.map(to => (from, to)))
+  for (from, to) in all.sorted_by(((from, to)) => ((from - to).abs(), from + to)) {
+    if (from - to).abs() <= 12 and not pairs.has(from) and not pairs.values().has(to) {
+      pairs[from] = to
+    }
+  }
+
+  pairs
+}
+
+test "the nearest flights pair, unless moves of up to eighteen hours leave fewer to cancel" (
+  dates: Dates,
+) {
+  var published = List<Int>(), operated = List<Int>()
+  for at, date in dates {
+    if date.published is some(hour) { published.push(at * 24 + hour) }
+    if date.operated is some(hour) { operated.push(at * 24 + hour) }
+  }
+
+  was = published.filter(hour => not operated.has(hour))
+  now = operated.filter(hour => not published.has(hour))
+
+  var moved = Map<Int, Int>()
+  for change in changes.find(flights_at(operated, :operating), flights_at(published, :partner)) {
+    if change.update.was is [before] and change.update.now is [after] {
+      midnight = (change.flight.date - fixtures.first_day - 28) * 24
+      moved[midnight + before.departs / 60] = midnight + after.departs / 60
+    }
+  }
+
+  expect moved.all((from, to) => was.has(from) and (from - to).abs() <= 18)
+  expect moved.size == most_pairs(was, now)
+  if nearest_pairs(was, now).size == moved.size { expect moved == nearest_pairs(was, now) }
 }
