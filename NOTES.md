@@ -1,10 +1,6 @@
 # Notes
 
 ## Open questions about the spec
-- **Is a daily flight that moves from 08:00 to 22:00 later that day, or earlier the evening
-  before?** The nearest departure wins, so it's retimed to 22:00-1, with a `cancel` at the start of
-  each run of dates and an `add` at its end. Keeping it on its date would take one line, but would
-  read a move from 23:50 to 00:10 as nearly a day earlier, if both files cover the same dates.
 - **Is a flight right if each leg operates, but they can't be flown in that order?** It is, since
   only dated legs are compared. So if the partner leaves the +1 off a daily flight's second leg,
   only the ends of its period are reported. The alternative is to correct every date.
@@ -13,9 +9,10 @@
 1. Once the corrections are applied, the partner sells exactly the legs that operate.
 2. A flight whose weekday or time differs only because of time zones is never reported.
 3. No correction period touches a date that was already right.
-4. Corrections are compact: one change on a regular run of dates is one line, unless it's a move of
-   over 12 hours (see above).
-5. A schedule or clock table that can't be read for certain is refused, never guessed at.
+4. Corrections are compact: one change on a regular run of dates is one line.
+5. A flight that no other competes with, and that moves by up to 18 hours on a regular run of dates,
+   is retimed, with no cancel and no add.
+6. A schedule or clock table that can't be read for certain is refused, never guessed at.
 
 ## Other rules that a user would notice
 - A leg is right if its stations and both its times agree. Flight numbers needn't, and the partner
@@ -31,6 +28,10 @@
   and flights, or parts of flights, that carry passengers between the same two stations. These pair
   the closest departures first, up to 12 hours apart, and a flight's usual number goes before any
   other.
+- Where that would leave a cancel and an add with the same stops, and that number's wrong flights can
+  be paired so as to leave neither, each moving by 18 hours at most, they're paired that way. Each
+  cancel is judged by itself, and a move is measured at the first departure, on that station's clock.
+- A flight isn't corrected to parts of one operating flight from two dates, if it can have one whole.
 - A rerouted flight follows its aircraft to its published origin and destination, if the legs are
   unsold. Any other unsold leg between two flights goes to one that's corrected anyway, if it can.
 - A flight's usual number is the one that the partner most often sells it under on other dates. Each

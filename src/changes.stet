@@ -1,11 +1,12 @@
 // Turns paired legs into what each of the partner's dated flights has to become.
 import ./calendar
 import ./legs { Itinerary, Leg, Station }
+import ./moves
 import ./nearest { Departure }
 import ./numbers { UsualNumbers }
 import ./pairing { Group, is_oversold }
 import ./schedule { FlightDate }
-import ./timetable { DatedLeg, Timetable }
+import ./timetable { Chain, DatedLeg, Timetable, stretch }
 
 pub type Action = retime | stops | cancel | add
 
@@ -19,11 +20,6 @@ pub fn Edit.action(self) -> Action {
 }
 
 pub data Change { flight: FlightDate, update: Edit, operated_by: List<Text> }
-
-// Operating legs that follow one another, by their positions in the timetable.
-type Chain = List<Int>
-
-fn stretch(first: Int, end: Int) -> Chain { List.filled_by(end - first, step => first + step) }
 
 type Plan {
   operating: read Timetable,
@@ -119,6 +115,7 @@ pub fn find(operating: Timetable, partner: Timetable) -> List<Change> {
   plan.connect_all(paired.flown_as)
   plan.usual = usual_numbers(operating, partner, plan.chains)
   plan.extend_all()
+  plan.untangle()
   additions = plan.sell_the_rest()
   prove if have_same_legs(operating, partner) {
     every at in 0..partner.flights.size { not is_wrong(at, operating, partner) }
@@ -411,16 +408,23 @@ fn Plan.flight_for(self, chain: [Int]) -> FlightDate {
   FlightDate { number: @number_for(chain), date }
 }
 
-// Gives a stretch to a flight that would otherwise be canceled.
-fn Plan.revive(edit self, at: Int, take chain: Chain) {
-  require @chains[at].is_empty()
+// Gives other legs to a flight that has to be corrected anyway.
+fn Plan.reassign(edit self, at: Int, take chain: Chain) {
+  require not @is_right(at, @chains[at])
   claim if (old self).keeps_right_flights() { @keeps_right_flights() }
 
+  @sell(chain)
   @chains[at] = chain
 }
 
-// Each stretch whose usual number would be canceled that day goes to that flight. Returns the rest.
-fn Plan.revive_by_number(edit self, unsold: [Chain]) -> List<Chain> {
+fn Plan.minutes_moved(self, at: Int, chain: [Int]) -> Int {
+  was = @partner.legs[@partner.flights[at].first_leg]
+  (@operating.legs[chain[0]].local.departs - was.local.departs).abs()
+}
+
+// Each stretch whose usual number would be canceled that day goes to that flight, if that moves it
+// by `max_minutes` at most. Returns the rest.
+fn Plan.revive_by_number(edit self, unsold: [Chain], max_minutes: Int) -> List<Chain> {
   claim if (old self).keeps_right_flights() { @keeps_right_flights() }
 
   var canceled = Map<FlightDate, Int>(), rest = List<Chain>()
@@ -429,8 +433,10 @@ fn Plan.revive_by_number(edit self, unsold: [Chain]) -> List<Chain> {
   }
 
   for chain in unsold {
-    if canceled.swap_remove(@flight_for(chain)) is some(at) {
-      @revive(at, chain)
+    if canceled.get(@flight_for(chain)) is some(at)
+        and @chains[at].is_empty()
+        and @minutes_moved(at, chain) <= max_minutes {
+      @reassign(at, chain)
     } else {
       rest.push(chain)
     }
@@ -463,11 +469,43 @@ fn Plan.revive_by_stops(edit self, unsold: [Chain]) -> List<Chain> {
     invariant if (old self).keeps_right_flights() { @keeps_right_flights() }
 
     for found in group.pairs() {
-      @revive(found.published, replace(edit rest[found.operated], []))
+      @reassign(found.published, replace(edit rest[found.operated], []))
     }
   }
 
   rest.filter(chain => not chain.is_empty())
+}
+
+fn Plan.wrong_chains(self) -> Map<Int, Chain> {
+  claim every at, _ in result { 0 <= at < @chains.size and not @is_right(at, @chains[at]) }
+
+  var wrong = Map<Int, Chain>()
+  for at, chain in @chains {
+    if not @is_right(at, chain) { wrong[at] = chain }
+  }
+
+  wrong
+}
+
+// Takes their legs from the flights that are tangled with their own other dates.
+fn Plan.untangle(edit self) {
+  claim if (old self).keeps_right_flights() { @keeps_right_flights() }
+
+  for at in moves.tangled(@operating, @partner, @wrong_chains(), @is_sold) {
+    for leg in @chains[at] { @is_sold[leg] = false }
+    @reassign(at, [])
+  }
+}
+
+// Retimes the flights that would be canceled only because they've moved by over twelve hours.
+fn Plan.follow_long_moves(edit self, unsold: [Chain]) {
+  claim if (old self).keeps_right_flights() { @keeps_right_flights() }
+
+  if unsold.is_empty() or not @chains.any(chain => chain.is_empty()) { return }
+
+  for at, chain in moves.follow(@operating, @partner, @usual, @wrong_chains(), unsold) {
+    @reassign(at, chain)
+  }
 }
 
 // Returns the flights to add, for the stretches that no canceled flight can take.
@@ -479,8 +517,11 @@ fn Plan.sell_the_rest(edit self) -> List<Change> {
   unsold = @unsold_chains()
   if unsold.is_empty() { return [] }
 
-  without_number = @revive_by_number(unsold)
-  @additions(@revive_by_stops(without_number))
+  // With a +1 or a -1, a flight's date may be that of a stretch that's over a day away. A long move
+  // is the nearer explanation, so such a stretch waits.
+  without_number = @revive_by_number(unsold, calendar.minutes_per_day)
+  @follow_long_moves(@revive_by_stops(without_number))
+  @additions(@revive_by_number(@unsold_chains(), Int.max_value()))
 }
 
 // Undoes each cut between two stretches that can't have their usual numbers anyway.

@@ -1,7 +1,6 @@
-import ./calendar
 import ./changes
 import ./fixtures { reported }
-import ./timetable { Side, Timetable }
+import ./timetable { Side }
 
 const february = "2027-02-01,2027-02-28"
 const monday = "2027-02-01,2027-02-01,1"
@@ -128,4 +127,73 @@ test "the nearest flights pair, unless moves of up to eighteen hours leave fewer
   expect moved.all((from, to) => was.has(from) and (from - to).abs() <= 18)
   expect moved.size == most_pairs(was, now)
   if nearest_pairs(was, now).size == moved.size { expect moved == nearest_pairs(was, now) }
+}
+
+test "a run of dates follows a long move, though one date has other stops and another is withdrawn" {
+  expect reported(
+    [
+      "OA1,2027-02-01,2027-02-05,1245,LHR 22:00 EDI 23:30",
+      "OA1,2027-02-03,2027-02-03,3,LHR 22:00 MAN 22:40 / MAN 23:00 EDI 23:50",
+    ],
+    ["PX1,2027-02-01,2027-02-08,12345,LHR 08:00 EDI 09:30"],
+  ) == """
+    PX1  retime  2027-02-01 to 2027-02-05  12.45..  4 dates, operated by OA1
+      was  LHR 08:00 EDI 09:30
+      now  LHR 22:00 EDI 23:30
+    PX1  stops  2027-02-03 to 2027-02-03  ..3....  1 date, operated by OA1
+      was  LHR 08:00 EDI 09:30
+      now  LHR 22:00 MAN 22:40 / MAN 23:00 EDI 23:50
+    PX1  cancel  2027-02-08 to 2027-02-08  1......  1 date
+      was  LHR 08:00 EDI 09:30
+    """
+}
+
+test "a long move goes before a usual flight that's over a day away" {
+  expect reported(
+    ["OA1,2027-02-02,2027-02-03,23,LHR 06:00 MAN 07:00"],
+    ["PX1,2027-02-01,2027-02-02,12,LHR 20:00+1 MAN 21:00+1"],
+  ) == """
+    PX1  retime  2027-02-01 to 2027-02-02  12.....  2 dates, operated by OA1
+      was  LHR 20:00+1 MAN 21:00+1
+      now  LHR 06:00+1 MAN 07:00+1
+    """
+}
+
+test "of two flights that could make one long move, the nearer does" {
+  expect reported(
+    ["OA1,{monday},LHR 22:00 MAN 23:00"],
+    ["PX1,{monday},LHR 05:00 MAN 06:00", "PX2,{monday},LHR 08:00 MAN 09:00"],
+  ) == """
+    PX1  cancel  2027-02-01 to 2027-02-01  1......  1 date
+      was  LHR 05:00 MAN 06:00
+    PX2  retime  2027-02-01 to 2027-02-01  1......  1 date, operated by OA1
+      was  LHR 08:00 MAN 09:00
+      now  LHR 22:00 MAN 23:00
+    """
+}
+
+test "a daily flight is one retime if just one of its legs makes a long move" {
+  (was, now) = each(
+    ("AAA 06:00 BBB 07:00 / BBB 08:00 CCC 09:00", "AAA 06:00 BBB 07:00 / BBB 22:00 CCC 23:00"),
+    ("AAA 06:00 BBB 07:00 / BBB 22:00 CCC 23:00", "AAA 06:00 BBB 07:00 / BBB 08:00 CCC 09:00"),
+    ("AAA 06:00 BBB 07:00 / BBB 22:00 CCC 23:00", "AAA 20:00 BBB 21:00 / BBB 22:00 CCC 23:00"),
+    ("AAA 20:00 BBB 21:00 / BBB 22:00 CCC 23:00", "AAA 06:00 BBB 07:00 / BBB 22:00 CCC 23:00"),
+  )
+
+  expect reported(["A1,{february},1234567,{now}"], ["P1,{february},1234567,{was}"]) == """
+    P1  retime  2027-02-01 to 2027-02-28  1234567  28 dates, operated by A1
+      was  {was}
+      now  {now}
+    """
+}
+
+test "a shuttle makes a long move whole, though the clocks put one date between two flights" {
+  was = "LHR 12:30 AAA 14:00 / AAA 15:00 LHR 16:30 / LHR 17:30 AAA 19:00"
+  now = "LHR 00:20 AAA 01:50 / AAA 02:50 LHR 04:20 / LHR 05:20 AAA 06:50"
+  found = changes.find(
+    fixtures.expanded(["A1,2027-03-26,2027-03-30,1234567,{now}"], :operating),
+    fixtures.expanded(["P1,2027-03-26,2027-03-30,1234567,{was}"], :partner),
+  )
+
+  expect found.map(change => change.update.action()) == List.filled(5, changes.Action.retime)
 }

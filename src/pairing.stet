@@ -25,7 +25,7 @@ pub type Pairing {
   }
 
 // Which of the partner's flights a pass may pair with an operating leg.
-type Scope = usual_number | any_number
+pub type Scope = usual_number | any_number
 
 // Which of the partner's unpaired legs a pass looks at.
 type Extent = whole_flights | parts_of_flights

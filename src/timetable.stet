@@ -36,6 +36,11 @@ pub type Timetable {
     every leg in flight.first_leg..flight.end_leg { @legs[leg].flight == at }
   }
 
+// Operating legs that follow one another, by their positions in the timetable.
+pub type Chain = List<Int>
+
+pub fn stretch(first: Int, end: Int) -> Chain { List.filled_by(end - first, step => first + step) }
+
 // A leg as claims see it, with no limit on its times.
 pub spec data Hop { origin: Station, departs: Int, destination: Station, arrives: Int }
 
@@ -122,6 +127,11 @@ pub fn Timetable.legs_of(self, flight: Flight) -> [DatedLeg] {
 }
 
 pub fn Timetable.flight_of(self, leg: Int) -> read Flight { @flights[@legs[leg].flight] }
+
+pub fn Timetable.is_whole_flight(self, chain: [Int]) -> Bool {
+  flight = @flight_of(chain[0])
+  chain == stretch(flight.first_leg, flight.end_leg)
+}
 
 // Compares two operating legs. Local times won't do, since they're out of order in the hour that
 // the clocks go back.

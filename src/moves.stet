@@ -1,0 +1,207 @@
+// Finds the flights that have moved by over twelve hours. Such a flight is nearer to the next day's
+// departure, or the last day's, so pairing the nearest leaves a cancel at one end of its run of
+// dates and an add at the other. Here each flight of the run takes over its neighbor's legs.
+import ./calendar { Minute, minutes_per_day }
+import ./legs { Station }
+import ./nearest { Departure }
+import ./numbers { UsualNumbers }
+import ./pairing { Scope }
+import ./timetable { Chain, DatedLeg, Timetable }
+
+const max_move_minutes = 18 * 60
+
+type Index<K: Key + Copy> { by_day: Map<(K, Int), List<Departure>> = Map() }
+
+fn Index.add(edit self, take key: K, departure: Departure) {
+  @by_day.get_or_insert((key, departure.time.floor_div(minutes_per_day)), []).push(departure)
+}
+
+// Returns the ids of the departures that a flight at `time` could move to, the nearest first.
+fn Index.near(self, key: K, time: Minute) -> List<Int> {
+  var found = List<Departure>()
+  first = (time - max_move_minutes).floor_div(minutes_per_day)
+  for day in first..=(time + max_move_minutes).floor_div(minutes_per_day) {
+    if @by_day.get((key, day)) is some(that_day) { found.extend(that_day) }
+  }
+
+  found.retain(departure => (departure.time - time).abs() <= max_move_minutes)
+  found.sort_by_int(departure => (departure.time - time).abs())
+  found.map(departure => departure.id)
+}
+
+type Route = (Station, Station)
+
+fn route(leg: DatedLeg) -> Route { (leg.local.origin, leg.local.destination) }
+
+// Flights are named by their positions in the partner's timetable, and legs in the operating one.
+type Search {
+  operating: read Timetable,
+  partner: read Timetable,
+  usual: read UsualNumbers,
+  chains: Map<Int, Chain>,  // for each wrong flight, the legs that it should sell
+  sellers: Index<Text> = Index {},  // those flights, by number and by when their chains leave
+  unsold: Map<Int, [Int]> = Map(),  // each unsold leg, and the stretch that it's in
+  unsold_by_route: Index<Route> = Index {},  // still lists the legs that have since been sold
+}
+
+// Takes the chains of the flights that are wrong, and returns them with fewer that are empty.
+pub fn follow(
+  operating: Timetable,
+  partner: Timetable,
+  usual: UsualNumbers,
+  take chains: Map<Int, Chain>,
+  unsold: [Chain],
+) -> Map<Int, Chain> {
+  var search = Search { operating, partner, usual, chains }
+  for chain in unsold {
+    for id in chain {
+      search.unsold[id] = chain[..]
+      leg = operating.legs[id]
+      search.unsold_by_route.add(route(leg), Departure { time: leg.local.departs, id })
+    }
+  }
+
+  // Most cancels have nothing unsold on their route, and need no search.
+  routes = Set.of(search.unsold.keys().map(leg => route(operating.legs[leg])))
+  canceled = search.chains.keys().filter(flight => {
+    search.chains[flight].is_empty() and routes.has(route(search.published(flight)[0]))
+  })
+
+  searched = Set.of(canceled.map(flight => partner.flights[flight].number))
+  for flight in search.chains.keys() {
+    if searched.has(partner.flights[flight].number) { search.list_seller(flight) }
+  }
+
+  for scope in Scope.all { search.place_all(canceled, scope) }
+  take search.chains
+}
+
+fn Search.published(self, flight: Int) -> [DatedLeg] { @partner.legs_of(@partner.flights[flight]) }
+
+fn Search.departs(self, flight: Int) -> Minute { @published(flight)[0].local.departs }
+
+fn Search.gap(self, flight: Int, chain: [Int]) -> Int {
+  (@operating.legs[chain[0]].local.departs - @departs(flight)).abs()
+}
+
+// A flight stays listed at the times of its earlier chains too, so `can_move` has to be asked.
+fn Search.list_seller(edit self, flight: Int) {
+  first = @chains[flight].first() else return
+  time = @operating.legs[first].local.departs
+  @sellers.add(@partner.flights[flight].number, Departure { time, id: flight })
+}
+
+// On some dates of the run the stops may have changed too, so one journey in common is enough.
+fn Search.can_move(self, flight: Int, chain: [Int]) -> Bool {
+  was = timetable.stops(@published(flight))
+  now = timetable.stops(chain.map(leg => @operating.legs[leg]))
+  for at, origin in was {
+    boarding = now.find(origin) else continue
+    if was[at + 1..].any(stop => now[boarding + 1..].has(stop)) {
+      return @gap(flight, chain) <= max_move_minutes
+    }
+  }
+
+  false
+}
+
+// Returns the nearest unsold stretch that has the stops of `canceled`, and that `flight` can take.
+fn Search.unsold_for(self, canceled: Int, flight: Int, scope: Scope) -> Chain? {
+  published = @published(canceled)
+  for first in @unsold_by_route.near(route(published[0]), @departs(flight)) {
+    stretch = @unsold.get(first) else continue
+    if stretch[0] == first
+        and stretch.map(leg => route(@operating.legs[leg])) == published.map(route)
+        and (scope is :any_number or @usual.likeliest(first) == @partner.flights[flight].number)
+        and @can_move(flight, stretch) {
+      return stretch.list()
+    }
+  }
+
+  none
+}
+
+// Of several flights that could take one stretch, the nearest goes first.
+fn Search.place_all(edit self, canceled: [Int], scope: Scope) {
+  var waiting = canceled.filter(flight => @chains[flight].is_empty())
+  waiting.sort_by_int(flight => {
+    @unsold_for(flight, flight, scope).map(chain => @gap(flight, chain)) else Int.max_value()
+  })
+
+  for flight in waiting { @place(flight, scope) }
+}
+
+// Looks for the shortest line of flights under one number, from a canceled one to one that can take
+// an unsold stretch, in which each can take the next one's legs.
+fn Search.place(edit self, canceled: Int, scope: Scope) {
+  // Each flight that has been reached, in order, and the one that would take its legs.
+  var takers = Map<Int, Int?>(), next = 0
+  takers[canceled] = none
+  while next < takers.size {
+    flight = takers.key_at(next)
+    next += 1
+    if @unsold_for(canceled, flight, scope) is some(chain) {
+      @pass_back(flight, chain, takers)
+      return
+    }
+
+    for other in @sellers.near(@partner.flights[flight].number, @departs(flight)) {
+      if not takers.has(other) and @can_move(flight, @chains[other]) { takers[other] = flight }
+    }
+  }
+}
+
+// Gives the last flight of a line the unsold legs, and each other one the next one's.
+fn Search.pass_back(edit self, last: Int, take unsold: Chain, takers: Map<Int, Int?>) {
+  for leg in unsold { @unsold.swap_remove(leg) }
+
+  var flight = last, chain = unsold
+  loop {
+    swap(edit chain, edit @chains[flight])
+    @list_seller(flight)
+    flight = takers[flight] else return
+  }
+}
+
+// Legs can be nearest to those of different days, if only some have moved far or if a flight flies
+// one route twice. Returns the flights that have parts of one operating flight with their own
+// stops, on one date or several, where no other number has the rest. They're better paired again,
+// whole.
+pub fn tangled(
+  operating: Timetable,
+  partner: Timetable,
+  chains: Map<Int, Chain>,
+  is_sold: [Bool],
+) -> List<Int> {
+  in_parts = chains.keys().filter(flight => {
+    has_parts_of_itself(partner.legs_of(partner.flights[flight]), chains[flight], operating)
+  })
+
+  var found = List<Int>()
+  for _, flights in in_parts.group_by(flight => partner.flights[flight].number) {
+    held = Set.of(flights.flat_map(flight => copy chains[flight]))
+    is_alone = held.all(leg => {
+      aircraft = operating.flight_of(leg)
+      timetable.stretch(aircraft.first_leg, aircraft.end_leg)
+        .all(other => held.has(other) or not is_sold[other])
+    })
+
+    if is_alone { found.extend(flights) }
+  }
+
+  found
+}
+
+fn has_parts_of_itself(published: [DatedLeg], chain: [Int], operating: Timetable) -> Bool {
+  if chain.is_empty() or operating.is_whole_flight(chain) { return false }
+  number = operating.flight_of(chain[0]).number
+  is_itself = chain.all(leg => {
+    aircraft = operating.flight_of(leg)
+    aircraft.number == number and operating.legs_of(aircraft).map(route) == published.map(route)
+  })
+
+  is_itself and chain.any(leg => {
+    departs = operating.legs[operating.flight_of(leg).first_leg].local.departs
+    (departs - published[0].local.departs).abs() <= max_move_minutes
+  })
+}
