@@ -197,3 +197,51 @@ test "a shuttle makes a long move whole, though the clocks put one date between 
 
   expect found.map(change => change.update.action()) == List.filled(5, changes.Action.retime)
 }
+
+const by_day = "AAA 06:00 BBB 07:00 / BBB 08:00 CCC 09:00"
+const by_night = "AAA 20:00 BBB 21:00 / BBB 22:00 CCC 23:00"
+
+test "flights that the partner joins make a long move together" {
+  expect reported(
+    ["A1,{february},12345,AAA 20:00 BBB 21:00", "A2,{february},12345,BBB 22:00 CCC 23:00"],
+    ["P1,{february},12345,{by_day}"],
+  ) == """
+    P1  retime  2027-02-01 to 2027-02-26  12345..  20 dates, operated by A1 and A2
+      was  {by_day}
+      now  {by_night}
+    """
+}
+
+test "each part of a split flight makes a long move" {
+  expect reported(
+    ["A1,{monday},{by_night}"],
+    ["P1,{monday},AAA 06:00 BBB 07:00", "P2,{monday},BBB 08:00 CCC 09:00"],
+  ) == """
+    P1  retime  2027-02-01 to 2027-02-01  1......  1 date, operated by A1
+      was  AAA 06:00 BBB 07:00
+      now  AAA 20:00 BBB 21:00
+    P2  retime  2027-02-01 to 2027-02-01  1......  1 date, operated by A1
+      was  BBB 08:00 CCC 09:00
+      now  BBB 22:00 CCC 23:00
+    """
+}
+
+test "a part that makes a long move isn't a new stop of the right flight beside it" {
+  expect reported(
+    ["A1,{monday},AAA 06:00 BBB 07:00 / BBB 22:00 CCC 23:00"],
+    ["P1,{monday},AAA 06:00 BBB 07:00", "P2,{monday},BBB 08:00 CCC 09:00"],
+  ) == """
+    P2  retime  2027-02-01 to 2027-02-01  1......  1 date, operated by A1
+      was  BBB 08:00 CCC 09:00
+      now  BBB 22:00 CCC 23:00
+    """
+}
+
+test "a cancel and an add with different stops aren't a long move" {
+  expect reported(["A1,{monday},{by_night}"], ["P1,{monday},AAA 06:00 BBB 07:00"]) == """
+    NEW-A1  add  2027-02-01 to 2027-02-01  1......  1 date, operated by A1
+      now  {by_night}
+    P1  cancel  2027-02-01 to 2027-02-01  1......  1 date
+      was  AAA 06:00 BBB 07:00
+    """
+}
