@@ -1,4 +1,5 @@
 import ./changes
+import ./compare
 import ./fixtures { reported }
 import ./timetable { Side }
 
@@ -244,4 +245,46 @@ test "a cancel and an add with different stops aren't a long move" {
     P1  cancel  2027-02-01 to 2027-02-01  1......  1 date
       was  AAA 06:00 BBB 07:00
     """
+}
+
+// A leg of one aircraft's day, and whether each schedule begins a new flight number with it.
+data Step { is_new_flown: Bool, is_new_sold: Bool }
+
+type Steps = List<Step> where 1 <= it.size <= 4
+type HalfHours = Int where -36 <= it <= 36
+
+// Returns each flight's number and legs, which are two hours apart.
+fn divided(prefix: Str, begins: [Bool], start: Int) -> Map<Text, Text> {
+  stations = ["AAA", "BBB", "CCC", "DDD", "EEE"]
+  var flights = Map<Text, List<Text>>(), number = "{prefix}0"
+  for at, is_new in begins {
+    if is_new { number = "{prefix}{at}" }
+    departs = calendar.time_text(start + at * 120)
+    arrives = calendar.time_text(start + at * 120 + 60)
+    flights.get_or_insert(number, []).push("{stations[at]} {departs} {stations[at + 1]} {arrives}")
+  }
+
+  Map.of_pairs(flights.map((key, its_legs) => (copy key, its_legs.join(" / "))))
+}
+
+test "a move of up to eighteen hours is one retime for each number, however it's split or joined" (
+  steps: Steps,
+  hour: Hour,
+  move: HalfHours,
+) {
+  if move == 0 { return }
+  period = each(monday, "{february},135", "{february},1245", "{february},1234567")
+  sold = steps.map(step => step.is_new_sold)
+  flown = divided("A", steps.map(step => step.is_new_flown), hour * 60 + move * 30)
+  operating = flown.map((number, its_legs) => "{number},{period},{its_legs}")
+  partner = divided("P", sold, hour * 60).map((number, its_legs) => "{number},{period},{its_legs}")
+  found = compare.corrections_for(
+    fixtures.expanded(operating.map(row => row[..]), :operating),
+    fixtures.services(partner.map(row => row[..])),
+    :partner,
+    fixtures.sample_clocks(),
+  )
+
+  expect found.map(fix => (fix.number, legs.itinerary_text(fix.update.now)))
+    == divided("P", sold, hour * 60 + move * 30).into_list()
 }
