@@ -31,6 +31,7 @@
 - Where that would leave a cancel and an add with the same stops, and that number's wrong flights can
   be paired so as to leave neither, each moving by 18 hours at most, they're paired that way. Each
   cancel is judged by itself, and a move is measured at the first departure, on that station's clock.
+- A flight that the partner splits or joins makes such a move too, if all its legs do.
 - A flight isn't corrected to parts of one operating flight from two dates, if it can have one whole.
 - A rerouted flight follows its aircraft to its published origin and destination, if the legs are
   unsold. Any other unsold leg between two flights goes to one that's corrected anyway, if it can.

@@ -265,6 +265,11 @@ fn Plan.extend_all(edit self) {
     if not @is_right(at, @chains[at]) { @regain_ends(at) }
   }
 
+  // Any flight beside one of these would take it for a new stop.
+  @follow_long_moves(@unsold_chains().filter(chain => {
+    not @operating.is_whole_flight(chain) and @usual.of_leg(chain[0]) is none
+  }))
+
   for at in 0..@chains.size {
     if not @is_right(at, @chains[at]) { @add_new_ends(at) }
   }
@@ -500,6 +505,7 @@ fn Plan.untangle(edit self) {
 // Retimes the flights that would be canceled only because they've moved by over twelve hours.
 fn Plan.follow_long_moves(edit self, unsold: [Chain]) {
   claim if (old self).keeps_right_flights() { @keeps_right_flights() }
+  claim if (old self).is_all_sold() { @is_all_sold() }
 
   if unsold.is_empty() or not @chains.any(chain => chain.is_empty()) { return }
 

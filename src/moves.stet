@@ -33,6 +33,11 @@ type Route = (Station, Station)
 
 fn route(leg: DatedLeg) -> Route { (leg.local.origin, leg.local.destination) }
 
+// How a flight's stops may be made up from the unsold stretches.
+type Fit = whole_stretch | split_or_joined
+
+data Round { fit: Fit, scope: Scope }
+
 // Flights are named by their positions in the partner's timetable, and legs in the operating one.
 type Search {
   operating: read Timetable,
@@ -42,6 +47,7 @@ type Search {
   sellers: Index<Text> = Index {},  // those flights, by number and by when their chains leave
   unsold: Map<Int, [Int]> = Map(),  // each unsold leg, and the stretch that it's in
   unsold_by_route: Index<Route> = Index {},  // still lists the legs that have since been sold
+  wanted: Set<Int> = Set(),  // unsold legs that some canceled flight could take
 }
 
 // Takes the chains of the flights that are wrong, and returns them with fewer that are empty.
@@ -72,7 +78,10 @@ pub fn follow(
     if searched.has(partner.flights[flight].number) { search.list_seller(flight) }
   }
 
-  for scope in Scope.all { search.place_all(canceled, scope) }
+  for fit in Fit.all {
+    for scope in Scope.all { search.place_all(canceled, Round { fit, scope }) }
+  }
+
   take search.chains
 }
 
@@ -105,42 +114,92 @@ fn Search.can_move(self, flight: Int, chain: [Int]) -> Bool {
   false
 }
 
-// Returns the nearest unsold stretch that has the stops of `canceled`, and that `flight` can take.
-fn Search.unsold_for(self, canceled: Int, flight: Int, scope: Scope) -> Chain? {
+// Returns unsold legs with the stops of `canceled`, that begin with `first` and are in reach of
+// `flight`. They stay with one aircraft if they can, and otherwise make the first connection.
+fn Search.way_from(self, first: Int, canceled: Int, flight: Int) -> Chain? {
+  shift = @departs(flight) - @departs(canceled)
+  var chain: Chain = [first]
+  for leg in @published(canceled)[1..] {
+    last = chain[chain.size - 1]
+    next = try @unsold_by_route.near(route(leg), leg.local.departs + shift)
+      .filter(next => @unsold.has(next) and @operating.lands_in_time(last, next))
+      .min_by(
+        next => (
+          @operating.legs[next].flight != @operating.legs[last].flight,
+          @operating.legs[next].local.departs,
+        )
+      )
+    chain.push(next)
+  }
+
+  chain
+}
+
+// Returns the nearest unsold legs that have the stops of `canceled`, and that `flight` can take.
+fn Search.unsold_for(self, canceled: Int, flight: Int, round: Round) -> Chain? {
   published = @published(canceled)
   for first in @unsold_by_route.near(route(published[0]), @departs(flight)) {
     stretch = @unsold.get(first) else continue
-    if stretch[0] == first
-        and stretch.map(leg => route(@operating.legs[leg])) == published.map(route)
-        and (scope is :any_number or @usual.likeliest(first) == @partner.flights[flight].number)
-        and @can_move(flight, stretch) {
-      return stretch.list()
+    if round.scope is :usual_number and @usual.likeliest(first) != @partner.flights[flight].number {
+      continue
+    }
+
+    chain = match round.fit {
+      :whole_stretch => stretch.list()
+      :split_or_joined => @way_from(first, canceled, flight) else continue
+    }
+
+    if chain[0] == first
+        and chain.map(leg => route(@operating.legs[leg])) == published.map(route)
+        and @can_move(flight, chain)
+        and not @leaves_a_part(chain) {
+      return chain
     }
   }
 
   none
 }
 
+// A flight that would leave some of a stretch to be added doesn't have that stretch's stops.
+fn Search.leaves_a_part(self, chain: [Int]) -> Bool {
+  chain.any(
+    leg => @unsold[leg].any(
+      other => @unsold.has(other) and not chain.has(other) and not @wanted.has(other)
+    )
+  )
+}
+
+// Notes the legs that each canceled flight could take, if others took the rest of their stretches.
+fn Search.find_wanted(edit self, canceled: [Int]) {
+  for flight in canceled {
+    ways = @unsold_by_route.near(route(@published(flight)[0]), @departs(flight))
+      .filter(first => @unsold.has(first))
+      .filter_map(first => @way_from(first, flight, flight))
+    if ways.first() is some(way) { @wanted.extend(way) }
+  }
+}
+
 // Of several flights that could take one stretch, the nearest goes first.
-fn Search.place_all(edit self, canceled: [Int], scope: Scope) {
+fn Search.place_all(edit self, canceled: [Int], round: Round) {
   var waiting = canceled.filter(flight => @chains[flight].is_empty())
+  if round.fit is :split_or_joined { @find_wanted(waiting) }
   waiting.sort_by_int(flight => {
-    @unsold_for(flight, flight, scope).map(chain => @gap(flight, chain)) else Int.max_value()
+    @unsold_for(flight, flight, round).map(chain => @gap(flight, chain)) else Int.max_value()
   })
 
-  for flight in waiting { @place(flight, scope) }
+  for flight in waiting { @place(flight, round) }
 }
 
 // Looks for the shortest line of flights under one number, from a canceled one to one that can take
 // an unsold stretch, in which each can take the next one's legs.
-fn Search.place(edit self, canceled: Int, scope: Scope) {
+fn Search.place(edit self, canceled: Int, round: Round) {
   // Each flight that has been reached, in order, and the one that would take its legs.
   var takers = Map<Int, Int?>(), next = 0
   takers[canceled] = none
   while next < takers.size {
     flight = takers.key_at(next)
     next += 1
-    if @unsold_for(canceled, flight, scope) is some(chain) {
+    if @unsold_for(canceled, flight, round) is some(chain) {
       @pass_back(flight, chain, takers)
       return
     }
