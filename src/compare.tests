@@ -32,7 +32,7 @@ fn kind_of_change(was: [Hop], now: [Hop]) -> Text {
   if routes(was) == routes(now) { "retime" } else { "stops" }
 }
 
-test "the corrections bring exact agreement, and change each date that they touch" (
+test "the corrections bring exact agreement and possible flights, and change each date they touch" (
   airline: Airline,
   setting: Setting,
 ) {
@@ -56,6 +56,9 @@ test "the corrections bring exact agreement, and change each date that they touc
 
   operated = world.tally(world.operated)
   expect model.count_hops(after.values().flat_map(hops => hops)) == operated
+
+  instants = world.instants()
+  expect after.values().filter(hops => not model.can_be_flown(hops, instants)) == []
 }
 
 // Returns the legs at which an aircraft now flies on, or in, by a leg that the partner doesn't
@@ -86,6 +89,7 @@ test "a right flight is left alone, even if it shares a leg with another" (
   operated = world.tally(world.operated)
   published = world.tally(world.published)
   (flies_in, flies_on) = open_ends(world)
+  instants = world.instants()
   whole_flights = world.operated.group_by(trip => world.local_hops(trip))
   for hops, copies in world.published.group_by(trip => world.local_hops(trip)) {
     left_alone = copies.count(trip => not touched.has((trip.number, trip.date)))
@@ -93,9 +97,11 @@ test "a right flight is left alone, even if it shares a leg with another" (
     // Each operating flight keeps a true copy, whichever other flights list its legs.
     expect left_alone >= min(copies.size, whole_flights.get(hops)?.size else 0)
 
-    // Any other flight is right unless it oversells a leg, or its only aircraft has a new stop.
+    // Any other flight is right unless it oversells a leg, can't be flown, or its only aircraft has
+    // a new stop.
     (first, last) = (hops[0], hops[hops.size - 1])
     is_wrong = hops.any(hop => published[hop] > (operated.get(hop) else 0))
+      or not model.can_be_flown(hops, instants)
       or (flies_in.has(first) and operated[first] == 1)
       or (flies_on.has(last) and operated[last] == 1)
     if not is_wrong { expect left_alone == copies.size }
@@ -150,7 +156,7 @@ fn expected_outcomes(world: World) -> Set<Outcome> {
       :faithful | :split | :joined | :missing => continue
       :sold_twice if trip.number == "P0" => continue
       :sold_twice | :withdrawn => "cancel"
-      :moved(_) | :lands_later(_) => "retime"
+      :moved(_) | :lands_later(_) | :day_early => "retime"
       :rerouted(_) => "stops"
     }
 

@@ -1,5 +1,9 @@
 // A partner's flight whose legs all operate is still wrong if they can't be flown in that order.
+import ./calendar
+import ./changes { Action }
 import ./fixtures { reported }
+import ./legs
+import ./timetable
 
 const daily = "2027-02-01,2027-02-28,1234567"
 
@@ -51,4 +55,34 @@ test "a long stop doesn't make a flight wrong" {
     [oa1, "OA2,2027-02-04,2027-03-03,1234567,LHR 09:00 FRA 10:30"],
     ["PX1,{daily},EDI 08:00 LHR 09:30 / LHR 09:00+3 FRA 11:30+3"],
   ) == ""
+}
+
+// Takes flights that operate on `date`, and the ones among them that each of the partner's numbers
+// joins. The partner has every leg at its true local times.
+fn actions_for_copy(date: Str, flown: [Text], joined: [List<Int>]) -> List<Action> {
+  period = "{date},{date},1234567"
+  ours = List.filled_by(flown.size, at => "A{at},{period},{flown[at]}")
+  operating = fixtures.expanded(ours.map(row => row[..]), :operating)
+  theirs = List.filled_by(joined.size, at => {
+    dated = joined[at].map(leg => operating.legs[leg])
+    "P{at},{period},{legs.itinerary_text(timetable.itinerary(dated, operating.flights[0].date))}"
+  })
+
+  partner = fixtures.expanded(theirs.map(row => row[..]), :partner)
+  changes.find(operating, partner).map(change => change.update.action())
+}
+
+fn landing(minutes: Int) -> Text { "AAA 22:00-1 LHR {calendar.time_text(minutes)}" }
+
+fn leaving(minutes: Int) -> Text { "LHR {calendar.time_text(minutes)} BBB 05:00" }
+
+type SmallHours = Int where 0 <= it <= 12  // in quarters of an hour
+
+test "a copy of two flights is right just if the second leaves after the first lands" (
+  lands: SmallHours,
+  leaves: SmallHours,
+) {
+  date = each("2027-01-04", "2027-03-28", "2027-10-31")
+  expect actions_for_copy(date, [landing(lands * 15), leaving(leaves * 15)], [[0, 1]])
+    == if lands <= leaves { [] } else { [Action.stops, :add] }
 }

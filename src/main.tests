@@ -131,7 +131,9 @@ test "the schedule that apply prints has just the corrections, and sells just wh
     csv = run_command("{command} --csv")
     report = run_command(command)
     fixes = model.read_fixes(csv.stdout)
+    instants = world.instants()
     is_wrong = world.tally(world.published) != world.tally(world.operated)
+      or world.published.any(trip => not model.can_be_flown(world.local_hops(trip), instants))
     expect csv.exit_code == if is_wrong { 1 } else { 0 }
     expect report.exit_code == csv.exit_code
     expect model.read_report(report.stdout) == fixes

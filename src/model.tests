@@ -79,6 +79,7 @@ pub type Drift =
   | moved(i8)        // in steps of ten minutes
   | lands_later(i8)  // in minutes, and only at the last stop
   | rerouted(Route)
+  | day_early  // the legs after the first lack a +1
 
 type Margin = Int where 0 <= it <= 7
 
@@ -129,6 +130,16 @@ fn Trip.landing_later(self, minutes: Int) -> Trip {
   trip
 }
 
+fn Trip.going_on_a_day_early(self) -> Trip {
+  var trip = copy self
+  for edit hop in trip.hops[1..] {
+    hop.departs -= 1440
+    hop.arrives -= 1440
+  }
+
+  trip
+}
+
 pub fn build(airline: [Line], setting: Setting) -> World {
   var world = World { setting }
   for at, line in airline {
@@ -163,6 +174,7 @@ pub fn build(airline: [Line], setting: Setting) -> World {
         :moved(steps) => [Trip { ..trip, hops: fly(line.route, start + Int(steps) * 10) }]
         :lands_later(minutes) => [trip.landing_later(minutes)]
         :rerouted(route) => [Trip { ..trip, hops: fly(route, start) }]
+        :day_early => [trip.going_on_a_day_early()]
       })
     }
   }
@@ -279,6 +291,23 @@ pub fn World.partner_file(self) -> Text {
 
 pub fn World.local_hops(self, trip: Trip) -> List<Hop> {
   trip.hops.map(hop => @setting.zones.on_clocks(hop))
+}
+
+// Returns each operating leg in local time, and the legs in UTC that have those times.
+pub fn World.instants(self) -> Map<Hop, List<Hop>> {
+  @operated.flat_map(trip => copy trip.hops).group_by(hop => @setting.zones.on_clocks(hop))
+}
+
+// Returns true if a passenger can fly these legs, which are in local time, one after another.
+pub fn can_be_flown(hops: [Hop], instants: Map<Hop, List<Hop>>) -> Bool {
+  var ready = 0
+  for hop in hops {
+    flown = instants.get(hop) else return false
+    ready =
+      flown.filter(utc => utc.departs >= ready).map(utc => utc.arrives).min() else return false
+  }
+
+  true
 }
 
 pub fn count_hops(hops: [Hop]) -> Map<Hop, Int> {
