@@ -1,12 +1,11 @@
 # Notes
 
 ## Open questions about the spec
-- **Is a flight right if each leg operates, but they can't be flown in that order?** It is, since
-  only dated legs are compared. So if the partner leaves the +1 off a daily flight's second leg,
-  only the ends of its period are reported. The alternative is to correct every date.
+None.
 
 ## Rules that must always hold
-1. Once the corrections are applied, the partner sells exactly the legs that operate.
+1. Once the corrections are applied, the partner sells exactly the legs that operate, and each of
+   its flights can be flown in order.
 2. A flight whose weekday or time differs only because of time zones is never reported.
 3. No correction period touches a date that was already right.
 4. Corrections are compact: one change on a regular run of dates is one line.
@@ -17,6 +16,9 @@
 ## Other rules that a user would notice
 - A leg is right if its stations and both its times agree. Flight numbers needn't, and the partner
   may split a flight's legs among several numbers, or join several flights under one.
+- A flight is wrong on a date if one of its legs leaves before the one before it lands, in universal
+  time, even where each leg operates. It follows its own aircraft where it can, and otherwise the
+  later leg is dropped. A long stop doesn't make a flight wrong.
 - A flight that operates and isn't sold gets an `add`, so leave flights outside the agreement out of
   the operating file.
 - Legs are paired one to one, so if two of the partner's flights sell one leg, one is corrected.

@@ -59,9 +59,30 @@ spec fn oversells(at: Int, operating: Timetable, partner: Timetable) -> Bool {
     }
 }
 
+// Says that both legs operate, and that in universal time the second leaves before the first lands.
+spec fn leaves_too_soon(first: Leg, second: Leg, operating: Timetable) -> Bool {
+  any inbound in operating.legs {
+    inbound.local == first and any outbound in operating.legs {
+      outbound.local == second
+        and inbound.universal is some(landing)
+        and outbound.universal is some(onward)
+        and onward.departs < landing.arrives
+    }
+  }
+}
+
+spec fn is_impossible(at: Int, operating: Timetable, partner: Timetable) -> Bool {
+  0 <= at < partner.flights.size
+    and any leg in partner.flights[at].first_leg + 1..partner.flights[at].end_leg {
+      leaves_too_soon(partner.legs[leg - 1].local, partner.legs[leg].local, operating)
+    }
+}
+
 // Judges the partner's flight at `at` by the two timetables alone, whichever way they're paired.
 pub spec fn is_wrong(at: Int, operating: Timetable, partner: Timetable) -> Bool {
-  oversells(at, operating, partner) or has_new_stop(at, operating, partner)
+  oversells(at, operating, partner)
+    or has_new_stop(at, operating, partner)
+    or is_impossible(at, operating, partner)
 }
 
 // Says that the change adds a flight, on a date when its number is free.
@@ -93,13 +114,22 @@ pub spec fn have_same_legs(operating: Timetable, partner: Timetable) -> Bool {
   every leg: Leg { operating.count_of(leg) == partner.count_of(leg) }
 }
 
+pub spec fn are_all_possible(operating: Timetable, partner: Timetable) -> Bool {
+  every at in 0..partner.flights.size { not is_impossible(at, operating, partner) }
+}
+
+// Says that the partner has just the legs that operate, in flights that can be flown.
+spec fn agree(operating: Timetable, partner: Timetable) -> Bool {
+  have_same_legs(operating, partner) and are_all_possible(operating, partner)
+}
+
 pub fn find(operating: Timetable, partner: Timetable) -> List<Change> {
   claim every change in result { is_warranted(change, operating, partner) }
   claim if share_clocks(operating, partner) {
     every change in result { change.update.was != change.update.now }
   }
 
-  claim if have_same_legs(operating, partner) { result.is_empty() }
+  claim if agree(operating, partner) { result.is_empty() }
 
   paired = pairing.pair(operating, partner)
   var plan = Plan {
@@ -117,7 +147,7 @@ pub fn find(operating: Timetable, partner: Timetable) -> List<Change> {
   plan.extend_all()
   plan.untangle()
   additions = plan.sell_the_rest()
-  prove if have_same_legs(operating, partner) {
+  prove if agree(operating, partner) {
     every at in 0..partner.flights.size { not is_wrong(at, operating, partner) }
   } by {
     prove every leg in operating.legs { partner.legs.any(other => other.local == leg.local) }
@@ -174,13 +204,14 @@ fn Plan.connect_all(edit self, flown_as: [Int?]) {
   }
 
   claim @keeps_right_flights()
-  claim if have_same_legs(@operating, @partner) { @is_sold == old @is_sold }
+  claim if agree(@operating, @partner) { @is_sold == old @is_sold }
 
   for at, flight in @partner.flights {
     invariant @chains.size == at
 
     paired = paired_legs(flown_as[flight.first_leg..flight.end_leg])
-    chain = if @is_right(at, paired) { paired } else { @connect(at, paired) }
+    is_kept = @is_right(at, paired) and @operating.can_be_flown(paired)
+    chain = if is_kept { paired } else { @connect(at, paired) }
     @chains.push(chain)
   }
 }
@@ -582,6 +613,7 @@ fn Plan.edits(self) -> List<Change> {
 
   var edits = List<Change>()
   for at, flight in @partner.flights {
+    if not @operating.can_be_flown(@chains[at]) { panic("a corrected flight can't be flown") }
     if @is_right(at, @chains[at]) { continue }
     was = timetable.itinerary(@partner.legs_of(flight), flight.date)
     edits.push(@change(flight.key(), was, @chains[at]))

@@ -23,13 +23,17 @@ pub fn corrections_for(
       and is_permutation(meaning(amended, local_side is :partner, clocks), operating.hops())
   }
 
-  // Schedules that mean the same legs need no correction, whatever their dates and weekdays.
+  // Schedules that mean the same legs need no correction, whatever their dates and weekdays, unless
+  // a flight has a leg that leaves before the one before it lands.
   claim if succeeds
-      and is_permutation(operating.hops(), meaning(published, local_side is :partner, clocks)) {
+      and is_permutation(operating.hops(), meaning(published, local_side is :partner, clocks))
+      and timetable.expand(published, :partner, local_side, clocks) returns sold
+      and changes.are_all_possible(operating, sold) {
     result.is_empty()
   }
 
-  // A flight is touched only if it oversells a leg, or its aircraft has an unlisted leg next to it.
+  // A flight is touched only if it oversells a leg, can't be flown in order, or its aircraft has an
+  // unlisted leg next to it.
   claim if succeeds
       and schedule.run_once(published)
       and timetable.expand(published, :partner, local_side, clocks) returns sold {

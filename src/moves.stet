@@ -2,11 +2,10 @@
 // departure, or the last day's, so pairing the nearest leaves a cancel at one end of its run of
 // dates and an add at the other. Here each flight of the run takes over its neighbor's legs.
 import ./calendar { Minute, minutes_per_day }
-import ./legs { Station }
 import ./nearest { Departure }
 import ./numbers { UsualNumbers }
 import ./pairing { Scope }
-import ./timetable { Chain, DatedLeg, Timetable }
+import ./timetable { Chain, DatedLeg, Route, Timetable, route }
 
 const max_move_minutes = 18 * 60
 
@@ -28,10 +27,6 @@ fn Index.near(self, key: K, time: Minute) -> List<Int> {
   found.sort_by_int(departure => (departure.time - time).abs())
   found.map(departure => departure.id)
 }
-
-type Route = (Station, Station)
-
-fn route(leg: DatedLeg) -> Route { (leg.local.origin, leg.local.destination) }
 
 // How a flight's stops may be made up from the unsold stretches.
 type Fit = whole_stretch | split_or_joined

@@ -2,6 +2,7 @@ import ./changes
 import ./compare
 import ./fixtures { reported }
 import ./timetable { Side }
+import ./legs
 
 const february = "2027-02-01,2027-02-28"
 const monday = "2027-02-01,2027-02-01,1"

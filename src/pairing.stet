@@ -5,7 +5,7 @@ part proofs/pairing
 import ./legs { Leg, Station }
 import ./nearest { Departure }
 import ./numbers { UsualNumbers }
-import ./timetable { DatedLeg, Flight, Timetable, stops }
+import ./timetable { DatedLeg, Flight, Timetable, route, stops }
 
 // A departure that moves by more than this is nearer to the next day's, or the last day's.
 const max_shift_minutes = 12 * 60
@@ -183,12 +183,42 @@ fn Pairing.pair_identical(edit self, by_leg: Map<Leg, List<Int>>, twins: [[Int]]
 fn Pairing.pair_nearest(edit self) {
   claim @extends(old self)
 
+  held = @own_onward_legs()
+  for leg in held { @is_sold[leg] = true }
+
   for scope in Scope.all {
     @pair_by_stops(scope)
     @pair_by_route(scope)
     @pair_by_journey(scope, :whole_flights)
     @pair_by_journey(scope, :parts_of_flights)
   }
+
+  for leg in held { @is_sold[leg] = false }
+}
+
+// A flight that misses one of its own legs will follow its aircraft instead. Returns the unsold
+// legs that it needs for that, which no other flight should be retimed to.
+fn Pairing.own_onward_legs(self) -> List<Int> {
+  claim every leg in result { 0 <= leg < @is_sold.size and not @is_sold[leg] }
+
+  var onward = List<Int>()
+  for flight in @partner.flights {
+    for missed in flight.first_leg + 1..flight.end_leg {
+      (some(inbound), some(outbound)) = (@flown_as[missed - 1], @flown_as[missed]) else continue
+      if @operating.lands_in_time(inbound, outbound) { continue }
+      for step, leg in @partner.legs[missed..flight.end_leg] {
+        own = inbound + 1 + step
+        if own == @operating.flight_of(inbound).end_leg
+            or route(@operating.legs[own]) != route(leg) {
+          break
+        }
+
+        if not @is_sold[own] { onward.push(own) }
+      }
+    }
+  }
+
+  onward
 }
 
 fn Pairing.link(edit self, published: Int, operated: Int) {
@@ -296,6 +326,7 @@ fn Pairing.pair_fully_flown_flights(edit self, twins: [[Int]], scope: Scope, spa
       // A spare flight's leg is the last choice, so that a missing flight stays in one piece.
       twin = twins[leg]
         .filter(twin => @is_available(twin, published, scope) and not chosen.has(twin))
+        .filter(twin => chosen.last() is not some(last) or @operating.lands_in_time(last, twin))
         .min_by(twin => spare.has(@operating.legs[twin].flight))
 
       chosen.push(twin else break)

@@ -141,6 +141,14 @@ pub fn Timetable.lands_in_time(self, inbound: Int, outbound: Int) -> Bool {
   landing.arrives <= onward.departs
 }
 
+pub fn Timetable.can_be_flown(self, chain: [Int]) -> Bool {
+  for step in 1..chain.size {
+    if not @lands_in_time(chain[step - 1], chain[step]) { return false }
+  }
+
+  true
+}
+
 pub fn are_same(these: [DatedLeg], those: [DatedLeg]) -> Bool {
   claim result
     == (these.size == those.size
@@ -153,6 +161,10 @@ pub fn are_same(these: [DatedLeg], those: [DatedLeg]) -> Bool {
 
   true
 }
+
+pub type Route = (Station, Station)
+
+pub fn route(leg: DatedLeg) -> Route { (leg.local.origin, leg.local.destination) }
 
 pub fn stops(dated: [DatedLeg]) -> List<Station> { legs.stops(dated.map(leg => leg.local)) }
 
