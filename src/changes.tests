@@ -275,3 +275,19 @@ test "joined flights stay joined just if the second leaves after the first lands
   found = actions_at_london(date, calendar.time_text(lands * 15), calendar.time_text(leaves * 15))
   expect found == if lands <= leaves { [Action.retime] } else { [Action.stops, :add] }
 }
+
+test "a flight is retimed to the nearest leg, though a nearer flight can't reach it" {
+  d_to_b = "DDD 11:30 BBB 12:30"
+  expect changes_for(
+    ["A1 {b_to_c}", "A2 {d_to_b}", "A3 BBB 01:00 CCC 02:00"],
+    ["P1 BBB 10:00 CCC 11:00", "P2 {d_to_b} / BBB 13:00 CCC 14:00"],
+  ) == ["retime P1 {b_to_c}", "stops P2 {d_to_b}", "add NEW-A3 BBB 01:00 CCC 02:00"]
+}
+
+test "a part of a flight gets a new way there that a nearer one can't reach" {
+  d_to_b = "DDD 10:45 BBB 11:45"
+  expect changes_for(
+    ["A1 {to_b}", "A2 {b_to_c_by_e}", "A3 {d_to_b}"],
+    ["P1 {to_b} / BBB 14:00 CCC 15:00", "P2 {d_to_b} / {b_to_c}"],
+  ) == ["stops P1 {to_b} / {b_to_c_by_e}", "stops P2 {d_to_b}"]
+}

@@ -86,3 +86,19 @@ test "each flight is corrected to its own sectors, however they're split, joined
   expect Map.of(found, change => (change.flight.number, legs.itinerary_text(change.update.now)))
     == expected
 }
+
+const daily = "2027-02-01,2027-02-28,1234567"
+
+test "a flight is rerouted over a leg that another flight can't reach" {
+  expect fixtures.reported(
+    ["OA1,{daily},EDI 06:00 MAN 07:00 / MAN 08:00 LHR 09:00", "OA2,{daily},GLA 09:00 MAN 10:00"],
+    ["PX1,{daily},EDI 06:00 LHR 07:30", "PX2,{daily},GLA 09:00 MAN 10:00 / MAN 11:00 LHR 12:00"],
+  ) == """
+    PX1  stops  2027-02-01 to 2027-02-28  1234567  28 dates, operated by OA1
+      was  EDI 06:00 LHR 07:30
+      now  EDI 06:00 MAN 07:00 / MAN 08:00 LHR 09:00
+    PX2  stops  2027-02-01 to 2027-02-28  1234567  28 dates, operated by OA2
+      was  GLA 09:00 MAN 10:00 / MAN 11:00 LHR 12:00
+      now  GLA 09:00 MAN 10:00
+    """
+}
