@@ -278,10 +278,11 @@ test "joined flights stay joined just if the second leaves after the first lands
 
 test "a flight is retimed to the nearest leg, though a nearer flight can't reach it" {
   d_to_b = "DDD 11:30 BBB 12:30"
+  at_night = "BBB 01:00 CCC 02:00 / CCC 03:00 EEE 04:00"
   expect changes_for(
-    ["A1 {b_to_c}", "A2 {d_to_b}", "A3 BBB 01:00 CCC 02:00"],
-    ["P1 BBB 10:00 CCC 11:00", "P2 {d_to_b} / BBB 13:00 CCC 14:00"],
-  ) == ["retime P1 {b_to_c}", "stops P2 {d_to_b}", "add NEW-A3 BBB 01:00 CCC 02:00"]
+    ["A1 {b_to_c} / {c_to_d}", "A2 {d_to_b}", "A3 {at_night}"],
+    ["P1 BBB 10:00 CCC 11:00", "P2 {d_to_b} / BBB 13:00 CCC 14:00", "P3 {c_to_d}"],
+  ) == ["retime P1 {b_to_c}", "stops P2 {d_to_b}", "add NEW-A3 {at_night}"]
 }
 
 test "a part of a flight gets a new way there that a nearer one can't reach" {

@@ -3,7 +3,7 @@
 import ./changes
 import ./clocks { Clocks }
 import ./fixtures
-import ./legs
+import ./legs { Leg }
 import ./timetable { Side, Timetable }
 
 table Via | stops: Str {
@@ -55,14 +55,35 @@ fn flights(
 fn expanded(today: Map<Text, Text>, last_week: Map<Text, Text>, side: Side) -> Timetable {
   var clocks = Clocks.new()
   clocks.add_table("stations,from_utc,offset\nS00 S01 S02 S03 S04,,+00:00")
-  clocks.add_table("stations,from_utc,offset\nX00 X01 X02 X03 Y00 Y01 Y02 Y03,,+00:00")
+  clocks.add_table("stations,from_utc,offset\nX00 X01 X02 X03 Y00 Y01 Y02 Y03 FAR,,+00:00")
   rows = today.map((number, its_legs) => "{number},2027-01-11,2027-01-11,1,{its_legs}")
     + last_week.map((number, its_legs) => "{number},2027-01-04,2027-01-04,1,{its_legs}")
   timetable.expand(fixtures.services(rows.map(row => row[..])), side, :partner, clocks)
 }
 
+// Another flight, which lands just after one of the aircraft's legs has left. The partner has it go
+// on by that leg's route, `wait` minutes after the leg.
+data Latecomer { leg: u8, wait: Delay }
+
+type Latecomers = List<Latecomer> where it.size <= 3
+
+// Returns what the latecomer flies, and what the partner says that it does.
+fn late_legs(at: Int, latecomer: Latecomer, flown: [Leg]) -> (Text, Text) {
+  missed = flown[Int(latecomer.leg) % flown.size]
+  far = legs.parse_station("FAR") else panic("it's a station")
+  inbound = Leg {
+    origin: far,
+    departs: at,
+    destination: missed.origin,
+    arrives: missed.departs + 1,
+  }
+
+  (legs.itinerary_text([inbound]), legs.itinerary_text([inbound, missed.later_by(latecomer.wait)]))
+}
+
 test "each flight is corrected to its own sectors, however they're split, joined and rerouted" (
   sectors: Sectors,
+  latecomers: Latecomers,
   is_descending: Bool,
   has_history: Bool,
 ) {
@@ -76,12 +97,19 @@ test "each flight is corrected to its own sectors, however they're split, joined
 
   // With history, both schedules had the partner's legs a week earlier.
   published = flights("P", sold, was, is_descending)
-  partner = expanded(published, if has_history { copy published } else { Map() }, :partner)
-  earlier = if has_history { flights("A", flown, was, false) } else { Map() }
-  found = changes.find(expanded(flights("A", flown, now, false), earlier, :operating), partner)
-
+  var theirs = copy published, ours = flights("A", flown, now, false)
   var expected = flights("P", sold, now, is_descending)
   expected.retain((number, its_legs) => its_legs != published[number])
+  for at, latecomer in latecomers {
+    (flies, listed) = late_legs(at, latecomer, legs.parse_itinerary(now.join(" / ")))
+    ours["B{at}"] = flies
+    theirs["Q{at}"] = listed
+    expected["Q{at}"] = flies
+  }
+
+  partner = expanded(theirs, if has_history { copy published } else { Map() }, :partner)
+  earlier = if has_history { flights("A", flown, was, false) } else { Map() }
+  found = changes.find(expanded(ours, earlier, :operating), partner)
   expect found.size == expected.size
   expect Map.of(found, change => (change.flight.number, legs.itinerary_text(change.update.now)))
     == expected
