@@ -47,8 +47,9 @@ None.
 - Where several aircraft fly one leg, a right flight that the partner splits or joins is paired so
   as to leave a missing flight in one piece.
 - If a retiming breaks the connection between flights that the partner joins, the later leg is
-  dropped from that flight. It goes to a flight with the same stops that would be canceled, if that
-  leaves within 12 hours of it, and is otherwise added on its own.
+  dropped from that flight.
+- A leg that one flight can't reach isn't kept from another. If no other flight takes it, it's added
+  on its own.
 - Corrections use the partner's dates, weekdays and kind of time. A flight that moves across
   midnight keeps its date, and its departure gets a +1 or a -1.
 - The periods for one change follow one another without overlapping, and are the fewest that do.

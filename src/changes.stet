@@ -4,7 +4,7 @@ import ./legs { Itinerary, Leg, Station }
 import ./moves
 import ./nearest { Departure }
 import ./numbers { UsualNumbers }
-import ./pairing { Group, is_oversold }
+import ./pairing { Group, Pairing, is_oversold }
 import ./schedule { FlightDate }
 import ./timetable { Chain, DatedLeg, Timetable, stretch }
 
@@ -131,19 +131,18 @@ pub fn find(operating: Timetable, partner: Timetable) -> List<Change> {
 
   claim if agree(operating, partner) { result.is_empty() }
 
-  paired = pairing.pair(operating, partner)
+  twins = pairing.pair_twins(operating, partner)
   var plan = Plan {
     operating,
     partner,
     usual: UsualNumbers(operating),
     published_legs: Set.of(partner.legs.map(leg => leg.local)),
-    shared_legs: paired.shared_legs,
+    shared_legs: twins.shared_legs,
     chains: [],
-    is_sold: paired.is_sold,
+    is_sold: [],
   }
 
-  plan.connect_all(paired.flown_as)
-  plan.usual = usual_numbers(operating, partner, plan.chains)
+  plan.pair_all(twins)
   plan.extend_all()
   plan.untangle()
   additions = plan.sell_the_rest()
@@ -194,7 +193,32 @@ spec fn Plan.keeps_right_flights(self) -> Bool {
   }
 }
 
-fn Plan.connect_all(edit self, flown_as: [Int?]) {
+// A leg that one flight was paired with and can't reach may have been kept from another. So while
+// that leaves a leg unsold, the pairing is done again, and that flight waits until the rest is
+// done.
+fn Plan.pair_all(edit self, twins: Pairing) {
+  var missed = Map<Int, Int>()  // the partner's legs, and the operating ones that they missed
+  loop {
+    paired = twins.with_nearest(missed)
+    @chains.clear()
+    @given_up.clear()
+    @is_sold = paired.is_sold
+    @connect_all(paired.flown_as, missed)
+    @usual = usual_numbers(@operating, @partner, @chains)
+    for at in 0..@chains.size {
+      if not @is_right(at, @chains[at]) { @regain_ends(at) }
+    }
+
+    before = missed.size
+    for published, operated in paired.flown_as {
+      if operated is some(leg) and not @is_sold[leg] { missed[published] = leg }
+    }
+
+    if missed.size == before { return }
+  }
+}
+
+fn Plan.connect_all(edit self, take flown_as: List<Int?>, missed: Map<Int, Int>) {
   proved require @chains.is_empty() and flown_as.size == @partner.legs.size
   proved require every at, leg in @partner.legs {
     is_oversold(leg.local, @operating, @partner)
@@ -208,6 +232,13 @@ fn Plan.connect_all(edit self, flown_as: [Int?]) {
 
   for at, flight in @partner.flights {
     invariant @chains.size == at
+
+    for published in flight.first_leg..flight.end_leg {
+      if missed.get(published) is some(leg) and not @is_sold[leg] {
+        flown_as[published] = leg
+        @is_sold[leg] = true
+      }
+    }
 
     paired = paired_legs(flown_as[flight.first_leg..flight.end_leg])
     is_kept = @is_right(at, paired) and @operating.can_be_flown(paired)
@@ -291,10 +322,6 @@ fn Plan.extend_all(edit self) {
   proved require @knows_legs() and @keeps_right_flights()
   claim @keeps_right_flights()
   claim if (old self).is_all_sold() { @is_all_sold() }
-
-  for at in 0..@chains.size {
-    if not @is_right(at, @chains[at]) { @regain_ends(at) }
-  }
 
   // Any flight beside one of these would take it for a new stop.
   @follow_long_moves(@unsold_chains().filter(chain => {
@@ -481,8 +508,8 @@ fn Plan.revive_by_number(edit self, unsold: [Chain], max_minutes: Int) -> List<C
   rest
 }
 
-// A leg that `connect` gave up was out of reach during the pairing. Now it can go to a flight with
-// the same stops, which is then retimed and not canceled. Returns the stretches that are left.
+// A stretch can have been out of reach during the pairing. Now it can go to a flight with the same
+// stops, which is then retimed and not canceled. Returns the stretches that are left.
 fn Plan.revive_by_stops(edit self, unsold: [Chain]) -> List<Chain> {
   claim if (old self).keeps_right_flights() { @keeps_right_flights() }
 

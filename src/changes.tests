@@ -292,3 +292,12 @@ test "a part of a flight gets a new way there that a nearer one can't reach" {
     ["P1 {to_b} / BBB 14:00 CCC 15:00", "P2 {d_to_b} / {b_to_c}"],
   ) == ["stops P1 {to_b} / {b_to_c_by_e}", "stops P2 {d_to_b}"]
 }
+
+test "a flight keeps the leg that it can reach when a nearer one is given up" {
+  d_to_b = "DDD 11:30 BBB 12:30"
+  e_to_b = "EEE 11:30 BBB 12:30"
+  expect changes_for(
+    ["A1 {b_to_c}", "A2 {d_to_b}", "A3 {e_to_b}", "A4 BBB 18:00 CCC 19:00"],
+    ["P1 {d_to_b} / BBB 13:00 CCC 14:00", "P2 {e_to_b} / BBB 14:00 CCC 15:00"],
+  ) == ["stops P1 {d_to_b}", "retime P2 {e_to_b} / BBB 18:00 CCC 19:00", "add NEW-A1 {b_to_c}"]
+}

@@ -18,6 +18,7 @@ pub type Pairing {
   pub readonly flown_as: List<Int?>,   // for each of the partner's legs, its operating leg
   pub readonly is_sold: List<Bool>,    // for each operating leg
   pub readonly shared_legs: Set<Leg>,  // those that several aircraft fly
+  missed: Map<Int, Int> = Map(),       // as `with_nearest` describes
 }
   claim @flown_as.size == @partner.legs.size and @is_sold.size == @operating.legs.size
   claim every operated in @flown_as {
@@ -39,7 +40,8 @@ pub spec fn is_undersold(leg: Leg, operating: Timetable, partner: Timetable) -> 
   partner.count_of(leg) < operating.count_of(leg)
 }
 
-pub fn pair(operating: Timetable, partner: Timetable) -> Pairing {
+// Pairs the legs that have the same route and times.
+pub fn pair_twins(operating: Timetable, partner: Timetable) -> Pairing {
   claim result.flown_as.size == partner.legs.size and result.is_sold.size == operating.legs.size
 
   // Only an oversold leg is ever paired with a different leg, or with none.
@@ -81,7 +83,24 @@ pub fn pair(operating: Timetable, partner: Timetable) -> Pairing {
   prove pairing.is_balanced() by { nothing_is_balanced(pairing) }
   pairing.pair_identical(by_leg, twins)
   proof only_oversold_are_left(pairing)
-  pairing.pair_nearest()
+  pairing
+}
+
+// Returns these pairs with the looser ones too. `missed` has the partner's legs that are to stay
+// unpaired, each with an operating leg that its flight couldn't reach.
+pub fn Pairing.with_nearest(self, missed: Map<Int, Int>) -> Pairing {
+  claim result.flown_as.size == @flown_as.size and result.is_sold.size == @is_sold.size
+  claim every at, twin in @flown_as {
+    twin is none or missed.has(at) or result.flown_as[at] == twin
+  }
+
+  claim if missed.is_empty() {
+    every at, is_sold in @is_sold { not is_sold or result.is_sold[at] }
+  }
+
+  var pairing = Pairing { ..self, missed }
+  for published in missed.keys() { pairing.unlink(published) }
+  pairing.pair_nearest(@own_onward_legs().filter(leg => not pairing.is_sold[leg]))
   pairing
 }
 
@@ -180,10 +199,11 @@ fn Pairing.pair_identical(edit self, by_leg: Map<Leg, List<Int>>, twins: [[Int]]
   @pair_identical_legs(twins, :any_number)
 }
 
-fn Pairing.pair_nearest(edit self) {
+// No flight is paired with the legs in `held`.
+fn Pairing.pair_nearest(edit self, held: [Int]) {
+  proved require every leg in held { 0 <= leg < @is_sold.size and not @is_sold[leg] }
   claim @extends(old self)
 
-  held = @own_onward_legs()
   for leg in held { @is_sold[leg] = true }
 
   for scope in Scope.all {
@@ -196,10 +216,10 @@ fn Pairing.pair_nearest(edit self) {
   for leg in held { @is_sold[leg] = false }
 }
 
-// A flight that misses one of its own legs will follow its aircraft instead. Returns the unsold
-// legs that it needs for that, which no other flight should be retimed to.
+// A flight that misses one of its own legs will follow its aircraft instead. Returns the legs
+// that it needs for that, which no other flight should be retimed to.
 fn Pairing.own_onward_legs(self) -> List<Int> {
-  claim every leg in result { 0 <= leg < @is_sold.size and not @is_sold[leg] }
+  claim every leg in result { 0 <= leg < @is_sold.size }
 
   var onward = List<Int>()
   for flight in @partner.flights {
@@ -213,7 +233,7 @@ fn Pairing.own_onward_legs(self) -> List<Int> {
           break
         }
 
-        if not @is_sold[own] { onward.push(own) }
+        onward.push(own)
       }
     }
   }
@@ -236,6 +256,11 @@ fn Pairing.link(edit self, published: Int, operated: Int) {
   proof twins_keep_balance(before, self, published, operated)
 }
 
+fn Pairing.unlink(edit self, published: Int) {
+  operated = @flown_as[published].take() else return
+  @is_sold[operated] = false
+}
+
 fn Pairing.link_flights(edit self, published: Flight, operated: Flight) {
   claim @extends(old self)
   claim if (old self).is_balanced() and @is_copy(published, operated) { @is_balanced() }
@@ -254,8 +279,16 @@ spec fn Pairing.is_copy(self, published: Flight, operated: Flight) -> Bool {
   }
 }
 
+fn Pairing.needs_pair(self, published: Int) -> Bool {
+  @flown_as[published] is none and not @missed.has(published)
+}
+
 fn Pairing.is_unpaired(self, published: Flight) -> Bool {
-  @flown_as[published.first_leg..published.end_leg].all(operated => operated is none)
+  for leg in published.first_leg..published.end_leg {
+    if not @needs_pair(leg) { return false }
+  }
+
+  true
 }
 
 fn Pairing.is_unsold(self, operated: Flight) -> Bool {
@@ -418,7 +451,7 @@ fn Pairing.pair_by_route(edit self, scope: Scope) {
 
   var groups = Map<Journey, Group>()
   for id, leg in @partner.legs {
-    if @flown_as[id] is not none { continue }
+    if not @needs_pair(id) { continue }
     edit group = groups.get_or_insert(@published_journey(id, id, scope), Group {})
     group.published.push(Departure { time: leg.local.departs, id })
   }
@@ -429,13 +462,42 @@ fn Pairing.pair_by_route(edit self, scope: Scope) {
     group.operated.push(Departure { time: leg.local.departs, id })
   }
 
-  for _, group in groups {
+  missed = Set.of(@missed.values())
+  for _, edit group in groups {
+    invariant @extends(old self)
+
+    // A leg that's been missed once goes only to a flight that can reach it.
+    if group.operated.any(leg => missed.has(leg.id)) {
+      for found in @pairs_in_reach(group, missed) { @link(found.published, found.operated) }
+      group.published.retain(leg => @needs_pair(leg.id))
+      group.operated.retain(leg => not @is_sold[leg.id] and not missed.has(leg.id))
+    }
+
     for found in group.pairs() { @link(found.published, found.operated) }
   }
 }
 
+// Pairs the group without the legs whose nearest is in `missed` and doesn't fit their flights.
+fn Pairing.pairs_in_reach(self, take group: Group, missed: Set<Int>) -> List<nearest.Pair> {
+  loop {
+    pairs = group.pairs()
+    misfits = pairs.filter(found => {
+      missed.has(found.operated)
+        and not @fits(
+          found.published,
+          found.operated,
+          @operating.legs[found.operated].local.destination,
+        )
+    })
+
+    if misfits.is_empty() { return pairs }
+    refused = Set.of(misfits.map(found => found.published))
+    group.published.retain(leg => not refused.has(leg.id))
+  }
+}
+
 fn Pairing.is_waiting(self, published: Int, extent: Extent) -> Bool {
-  @flown_as[published] is none
+  @needs_pair(published)
     and (extent is :parts_of_flights or @is_unpaired(@partner.flight_of(published)))
 }
 
@@ -477,14 +539,24 @@ fn Pairing.pair_by_journey(edit self, scope: Scope, extent: Extent) {
   for journey, edit group in groups {
     invariant @extends(old self)
 
-    group.published.retain(departure => @is_waiting(departure.id, extent))
-    group.operated.retain(departure => not @is_sold[departure.id])
-    for found in group.pairs() {
-      if @is_waiting(found.published, extent)
-          and not @is_sold[found.operated]
-          and @fits(found.published, found.operated, journey.destination) {
-        @link(found.published, found.operated)
+    // A part that doesn't fit its nearest drops out, and the parts that are left may have that.
+    var misfits = Set<Int>()
+    loop {
+      invariant @extends(old self)
+
+      before = misfits.size
+      group.published.retain(leg => @is_waiting(leg.id, extent) and not misfits.has(leg.id))
+      group.operated.retain(leg => not @is_sold[leg.id])
+      for found in group.pairs() {
+        if not @is_waiting(found.published, extent) or @is_sold[found.operated] { continue }
+        if @fits(found.published, found.operated, journey.destination) {
+          @link(found.published, found.operated)
+        } else {
+          _ = misfits.add(found.published)
+        }
       }
+
+      if misfits.size == before { break }
     }
   }
 }
