@@ -86,3 +86,10 @@ test "a copy of two flights is right just if the second leaves after the first l
   expect actions_for_copy(date, [landing(lands * 15), leaving(leaves * 15)], [[0, 1]])
     == if lands <= leaves { [] } else { [Action.stops, :add] }
 }
+
+test "of two aircraft that land at one local time, a flight takes the one that connects" {
+  // Both land at 01:15, in summer time and in winter time, and the next leaves between them.
+  flown = each([landing(15), landing(75), leaving(45)], [landing(75), landing(15), leaving(45)])
+  joined: List<List<Int>> = if each(true, false) { [[0], [1, 2]] } else { [[1, 2], [0]] }
+  expect actions_for_copy("2027-10-31", flown, joined) == []
+}

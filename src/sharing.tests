@@ -1,5 +1,7 @@
 // Where several aircraft fly one leg, each flight takes it from the one that flies its other legs.
+import ./changes
 import ./fixtures { reported }
+import ./legs
 
 const daily = "2027-02-01,2027-02-28,1234567"
 
@@ -17,4 +19,66 @@ test "a missing flight is added whole, though a retimed one shares its first leg
       was  EDI 06:00 MAN 07:00 / MAN 08:30 BRS 09:20
       now  EDI 06:00 MAN 07:00 / MAN 08:10 BRS 09:00
     """
+}
+
+// Which legs an aircraft has of its own, around the one that all of them fly.
+type Shape = flies_in | flies_on | both
+
+// How the partner sells it.
+type Selling = missing | faithful | split | retimed | wholly_retimed | rerouted
+
+data Aircraft { shape: Shape, selling: Selling }
+
+type Fleet = List<Aircraft> where 2 <= it.size <= 3
+
+fn sold_legs(at: Int, shape: Shape, selling: Selling) -> List<Text> {
+  home = ["EDI", "GLA", "BRS"][at]
+  away = ["CCC", "DDD", "EEE"][at]
+  minute = if selling is :retimed | :wholly_retimed { "20" } else { "00" }
+  shared = if selling is :wholly_retimed { "AAA 10:20 BBB 11:20" } else { "AAA 10:00 BBB 11:00" }
+  (inbound, onward) = if selling is :rerouted {
+    ("{home} 06:00 MAN 07:00 / MAN 08:00 AAA 09:00", "BBB 12:00 MAN 13:00 / MAN 14:00 {away} 15:00")
+  } else {
+    ("{home} 08:{minute} AAA 09:{minute}", "BBB 12:{minute} {away} 13:{minute}")
+  }
+
+  match shape {
+    :flies_in => [inbound, shared]
+    :flies_on => [shared, onward]
+    :both => [inbound, shared, onward]
+  }
+}
+
+test "each flight that shares a leg is corrected to its own aircraft, or added whole" (
+  fleet: Fleet,
+  is_descending: Bool,
+) {
+  var ours = List<Text>(), theirs = List<Text>(), expected = List<Text>()
+  for at, aircraft in fleet {
+    flown = sold_legs(at, aircraft.shape, :faithful).join(" / ")
+    sold = sold_legs(at, aircraft.shape, aircraft.selling)
+    ours.push("A{at} {flown}")
+    match aircraft.selling {
+      :missing => expected.push("NEW-A{at} by A{at}: {flown}")
+      :faithful => theirs.push("P{at} {flown}")
+      :split => for step, leg in sold { theirs.push("P{at}-{step} {leg}") }
+      :retimed | :wholly_retimed | :rerouted => {
+        theirs.push("P{at} {sold.join(" / ")}")
+        expected.push("P{at} by A{at}: {flown}")
+      }
+    }
+  }
+
+  if is_descending { theirs.reverse() }
+  found = changes.find(
+    fixtures.one_day(ours.map(line => line[..]), :operating),
+    fixtures.one_day(theirs.map(line => line[..]), :partner),
+  )
+
+  described = found.map(change => {
+    now = legs.itinerary_text(change.update.now)
+    "{change.flight.number} by {change.operated_by.join(" and ")}: {now}"
+  })
+
+  expect described.sorted() == expected.sorted()
 }
