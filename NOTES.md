@@ -44,8 +44,9 @@ None.
 - An added flight gets its usual number if that's free on the date. Otherwise it gets a placeholder,
   such as NEW-OA15, for the partner to replace. It's added in parts only if it's usually sold so,
   and one of those numbers is free.
-- Where several aircraft fly one leg, a right flight that the partner splits or joins is paired so
-  as to leave a missing flight in one piece.
+- Where several aircraft fly one leg, a wrong flight takes it from the aircraft that flies its other
+  legs. A right flight that the partner splits or joins is paired so as to leave a missing flight in
+  one piece.
 - If a retiming breaks the connection between flights that the partner joins, the later leg is
   dropped from that flight.
 - A leg that one flight can't reach isn't kept from another. If no other flight takes it, it's added

@@ -1,6 +1,6 @@
 // Pairs the partner's dated legs with operating ones, by route and time. The passes go from the
 // surest kind of match to the loosest, and each sees only the legs that earlier ones left.
-part proofs/pairing
+part copies, proofs/pairing
 
 import ./legs { Leg, Station }
 import ./nearest { Departure }
@@ -18,6 +18,7 @@ pub type Pairing {
   pub readonly flown_as: List<Int?>,   // for each of the partner's legs, its operating leg
   pub readonly is_sold: List<Bool>,    // for each operating leg
   pub readonly shared_legs: Set<Leg>,  // those that several aircraft fly
+  copies: Map<Leg, List<Int>>,         // the positions of each of those
   missed: Map<Int, Int> = Map(),       // as `with_nearest` describes
 }
   claim @flown_as.size == @partner.legs.size and @is_sold.size == @operating.legs.size
@@ -78,11 +79,13 @@ pub fn pair_twins(operating: Timetable, partner: Timetable) -> Pairing {
     flown_as: List.filled(partner.legs.size, none),
     is_sold: List.filled(operating.legs.size, false),
     shared_legs: shared_legs(by_leg),
+    copies: by_leg.filter((_, same) => same.size > 1),
   }
 
   prove pairing.is_balanced() by { nothing_is_balanced(pairing) }
   pairing.pair_identical(by_leg, twins)
   proof only_oversold_are_left(pairing)
+  pairing.choose_copies()
   pairing
 }
 
@@ -101,6 +104,7 @@ pub fn Pairing.with_nearest(self, missed: Map<Int, Int>) -> Pairing {
   var pairing = Pairing { ..self, missed }
   for published in missed.keys() { pairing.unlink(published) }
   pairing.pair_nearest(@own_onward_legs().filter(leg => not pairing.is_sold[leg]))
+  pairing.choose_copies()
   pairing
 }
 

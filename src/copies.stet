@@ -1,0 +1,110 @@
+// Where several aircraft fly one leg, the other passes take any copy of it. This chooses which.
+part of pairing
+
+// How well one copy of a leg suits the rest of its flight. The first field counts most.
+data Suitability {
+  connections: Int,  // with the legs on either side
+  legs_flown: Int,   // of those that the flight is paired with
+  stops_made: Int,   // of those that it's published with
+}
+
+Suitability is Ordered
+
+fn Pairing.suitability(self, published: Int, operated: Int) -> Suitability {
+  flight = @partner.flight_of(published)
+  aircraft = @operating.flight_of(operated)
+  earlier = @flown_as[flight.first_leg..published].filter_map(leg => leg)
+  later = @flown_as[published + 1..flight.end_leg].filter_map(leg => leg)
+  flown_earlier = @operating.legs[aircraft.first_leg..operated].map(leg => leg.local)
+  flown_later = @operating.legs[operated + 1..aircraft.end_leg].map(leg => leg.local)
+  Suitability {
+    connections: earlier.last_items(1).count(leg => @operating.lands_in_time(leg, operated))
+      + later.first_items(1).count(leg => @operating.lands_in_time(operated, leg)),
+    legs_flown: earlier.count(leg => flown_earlier.has(@operating.legs[leg].local))
+      + later.count(leg => flown_later.has(@operating.legs[leg].local)),
+    stops_made: @partner.legs[flight.first_leg..published].count(leg => {
+      flown_earlier.any(flown => flown.origin == leg.local.origin)
+    })
+      + @partner.legs[published + 1..flight.end_leg].count(leg => {
+        flown_later.any(flown => flown.destination == leg.local.destination)
+      }),
+  }
+}
+
+fn Pairing.is_right(self, flight: Flight) -> Bool {
+  chain = @flown_as[flight.first_leg..flight.end_leg].filter_map(leg => leg)
+  timetable.are_same(@partner.legs_of(flight), chain.map(leg => @operating.legs[leg]))
+    and @operating.can_be_flown(chain)
+}
+
+// Returns true if selling `other` in place of `held` would leave one flight wholly unsold, and
+// another wholly sold.
+fn Pairing.joins_two_pieces(self, held: Int, other: Int) -> Bool {
+  missing = @operating.flight_of(held)
+  sold = @operating.flight_of(other)
+  rest = @is_sold[missing.first_leg..missing.end_leg]
+  others = @is_sold[sold.first_leg..sold.end_leg]
+  rest.size > 1
+    and others.size > 1
+    and not @is_sold[other]
+    and rest.count(is_sold => is_sold) == 1
+    and others.count(is_sold => not is_sold) == 1
+}
+
+// Returns the copy that a leg should have in place of `held`, if there's one that costs its present
+// seller nothing. A right flight changes only for a missing flight's sake.
+fn Pairing.better_copy(self, published: Int, held: Int, sellers: Map<Int, Int>) -> Int? {
+  copies = @copies[@operating.legs[held].local]
+  now = @suitability(published, held)
+  if @is_right(@partner.flight_of(published)) {
+    return try copies.first_where(other => {
+      @joins_two_pieces(held, other) and @suitability(published, other) >= now
+    })
+  }
+
+  try copies
+    .filter(other => @suitability(published, other) > now)
+    .filter(other => {
+      sellers.get(other) is not some(rival)
+        or @suitability(rival, held) >= @suitability(rival, other)
+    })
+    .max_by(other => @suitability(published, other))
+}
+
+fn Pairing.choose_copies(edit self) {
+  if @copies.is_empty() { return }
+
+  // Each sold copy of a shared leg, and the partner's leg that has it.
+  var sellers = Map<Int, Int>()
+  for published, operated in @flown_as {
+    if operated is some(leg) and @copies.has(@operating.legs[leg].local) {
+      sellers[leg] = published
+    }
+  }
+
+  // The wrong flights go first, since they settle which flights are missing.
+  for published in sellers.values().sorted_by(leg => @is_right(@partner.flight_of(leg))) {
+    held = @flown_as[published] else panic("a seller has a leg")
+    other = @better_copy(published, held, sellers) else continue
+    rival = sellers.put(other, published)
+    if rival is some(leg) { sellers[held] = leg } else { sellers.swap_remove(held) }
+    @exchange(published, other, rival)
+  }
+}
+
+// Gives a leg another copy of its operating leg, and the old one to that copy's seller if it has
+// one.
+fn Pairing.exchange(edit self, published: Int, other: Int, rival: Int?) {
+  held = @flown_as[published] else panic("a seller has a leg")
+  if @operating.legs[held].local != @operating.legs[other].local { panic("it's not a copy") }
+  if rival is some(leg) {
+    if @flown_as[leg] != other { panic("the rival has that copy") }
+    @flown_as[leg] = held
+  } else {
+    if @is_sold[other] { panic("the copy has a seller") }
+    @is_sold[held] = false
+    @is_sold[other] = true
+  }
+
+  @flown_as[published] = other
+}
