@@ -4,7 +4,7 @@ import ./legs { Itinerary, Leg, Station }
 import ./moves
 import ./nearest { Departure }
 import ./numbers { UsualNumbers }
-import ./pairing { Group, Pairing, is_oversold }
+import ./pairing { Group, Miss, Pairing, is_oversold }
 import ./schedule { FlightDate }
 import ./timetable { Chain, DatedLeg, Timetable, stretch }
 
@@ -197,13 +197,13 @@ spec fn Plan.keeps_right_flights(self) -> Bool {
 // that leaves a leg unsold, the pairing is done again, and that flight waits until the rest is
 // done.
 fn Plan.pair_all(edit self, twins: Pairing) {
-  var missed = Map<Int, Int>()  // the partner's legs, and the operating ones that they missed
+  var missed = Set<Miss>()
   loop {
     paired = twins.with_nearest(missed)
     @chains.clear()
     @given_up.clear()
     @is_sold = paired.is_sold
-    @connect_all(paired.flown_as, missed)
+    @connect_all(paired.flown_as, paired.set_aside)
     @usual = usual_numbers(@operating, @partner, @chains)
     for at in 0..@chains.size {
       if not @is_right(at, @chains[at]) { @regain_ends(at) }
@@ -211,14 +211,16 @@ fn Plan.pair_all(edit self, twins: Pairing) {
 
     before = missed.size
     for published, operated in paired.flown_as {
-      if operated is some(leg) and not @is_sold[leg] { missed[published] = leg }
+      if operated is some(leg) and not @is_sold[leg] {
+        _ = missed.add(Miss { published, operated: @operating.legs[leg].local })
+      }
     }
 
     if missed.size == before { return }
   }
 }
 
-fn Plan.connect_all(edit self, take flown_as: List<Int?>, missed: Map<Int, Int>) {
+fn Plan.connect_all(edit self, take flown_as: List<Int?>, set_aside: Map<Int, Int>) {
   proved require @chains.is_empty() and flown_as.size == @partner.legs.size
   proved require every at, leg in @partner.legs {
     is_oversold(leg.local, @operating, @partner)
@@ -234,7 +236,7 @@ fn Plan.connect_all(edit self, take flown_as: List<Int?>, missed: Map<Int, Int>)
     invariant @chains.size == at
 
     for published in flight.first_leg..flight.end_leg {
-      if missed.get(published) is some(leg) and not @is_sold[leg] {
+      if set_aside.get(published) is some(leg) and not @is_sold[leg] {
         flown_as[published] = leg
         @is_sold[leg] = true
       }

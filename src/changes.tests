@@ -301,3 +301,10 @@ test "a flight keeps the leg that it can reach when a nearer one is given up" {
     ["P1 {d_to_b} / BBB 13:00 CCC 14:00", "P2 {e_to_b} / BBB 14:00 CCC 15:00"],
   ) == ["stops P1 {d_to_b}", "retime P2 {e_to_b} / BBB 18:00 CCC 19:00", "add NEW-A1 {b_to_c}"]
 }
+
+test "a rerouted flight keeps its way there, though one of its old legs was paired and given up" {
+  by_e = "AAA 10:00 EEE 11:00 / EEE 12:00 CCC 13:00"
+  by_d = "BBB 12:00 DDD 13:00 / DDD 14:00 CCC 15:00"
+  expect changes_for(["A1 {by_e}", "A2 {by_d}"], ["P1 {to_b} / {b_to_c}"])
+    == ["stops P1 {by_e}", "add NEW-A2 {by_d}"]
+}

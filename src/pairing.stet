@@ -10,6 +10,10 @@ import ./timetable { DatedLeg, Flight, Timetable, route, stops }
 // A departure that moves by more than this is nearer to the next day's, or the last day's.
 const max_shift_minutes = 12 * 60
 
+// One of the partner's legs, and an operating leg that it was paired with but its flight can't
+// reach.
+pub data Miss { published: Int, operated: Leg }
+
 // Legs are named by their positions in the two timetables.
 pub type Pairing {
   operating: read Timetable,
@@ -19,7 +23,8 @@ pub type Pairing {
   pub readonly is_sold: List<Bool>,    // for each operating leg
   pub readonly shared_legs: Set<Leg>,  // those that several aircraft fly
   copies: Map<Leg, List<Int>>,         // the positions of each of those
-  missed: Map<Int, Int> = Map(),       // as `with_nearest` describes
+  missed: Set<Miss> = Set(),
+  pub readonly set_aside: Map<Int, Int> = Map(),  // pairs that weren't made, as they're misses
 }
   claim @flown_as.size == @partner.legs.size and @is_sold.size == @operating.legs.size
   claim every operated in @flown_as {
@@ -89,23 +94,27 @@ pub fn pair_twins(operating: Timetable, partner: Timetable) -> Pairing {
   pairing
 }
 
-// Returns these pairs with the looser ones too. `missed` has the partner's legs that are to stay
-// unpaired, each with an operating leg that its flight couldn't reach.
-pub fn Pairing.with_nearest(self, missed: Map<Int, Int>) -> Pairing {
-  claim result.flown_as.size == @flown_as.size and result.is_sold.size == @is_sold.size
-  claim every at, twin in @flown_as {
-    twin is none or missed.has(at) or result.flown_as[at] == twin
-  }
-
-  claim if missed.is_empty() {
-    every at, is_sold in @is_sold { not is_sold or result.is_sold[at] }
-  }
-
+// Returns these pairs with the looser ones too. Where a pass comes to a pair that's in `missed`,
+// the partner's leg is set aside, and the operating one is left for others.
+pub fn Pairing.with_nearest(self, missed: Set<Miss>) -> Pairing {
   var pairing = Pairing { ..self, missed }
-  for published in missed.keys() { pairing.unlink(published) }
+  for miss in missed {
+    if pairing.flown_as[miss.published] is some(twin)
+        and pairing.set_aside_if_missed(miss.published, twin) {
+      pairing.flown_as[miss.published] = none
+      pairing.is_sold[twin] = false
+    }
+  }
+
   pairing.pair_nearest(@own_onward_legs().filter(leg => not pairing.is_sold[leg]))
   pairing.choose_copies()
   pairing
+}
+
+fn Pairing.set_aside_if_missed(edit self, published: Int, operated: Int) -> Bool {
+  is_missed = @missed.has(Miss { published, operated: @operating.legs[operated].local })
+  if is_missed { @set_aside[published] = operated }
+  is_missed
 }
 
 // Says that these are the positions of all the operating legs that are the same as `leg`.
@@ -260,11 +269,6 @@ fn Pairing.link(edit self, published: Int, operated: Int) {
   proof twins_keep_balance(before, self, published, operated)
 }
 
-fn Pairing.unlink(edit self, published: Int) {
-  operated = @flown_as[published].take() else return
-  @is_sold[operated] = false
-}
-
 fn Pairing.link_flights(edit self, published: Flight, operated: Flight) {
   claim @extends(old self)
   claim if (old self).is_balanced() and @is_copy(published, operated) { @is_balanced() }
@@ -284,7 +288,7 @@ spec fn Pairing.is_copy(self, published: Flight, operated: Flight) -> Bool {
 }
 
 fn Pairing.needs_pair(self, published: Int) -> Bool {
-  @flown_as[published] is none and not @missed.has(published)
+  @flown_as[published] is none and not @set_aside.has(published)
 }
 
 fn Pairing.is_unpaired(self, published: Flight) -> Bool {
@@ -466,36 +470,46 @@ fn Pairing.pair_by_route(edit self, scope: Scope) {
     group.operated.push(Departure { time: leg.local.departs, id })
   }
 
-  missed = Set.of(@missed.values())
+  missed = Set.of(@missed.map(miss => miss.operated))
   for _, edit group in groups {
     invariant @extends(old self)
 
     // A leg that's been missed once goes only to a flight that can reach it.
-    if group.operated.any(leg => missed.has(leg.id)) {
-      for found in @pairs_in_reach(group, missed) { @link(found.published, found.operated) }
+    contested = Set.of(
+      group.operated.map(leg => leg.id).filter(leg => missed.has(@operating.legs[leg].local))
+    )
+    if not contested.is_empty() {
+      @pair_in_reach(group, contested)
       group.published.retain(leg => @needs_pair(leg.id))
-      group.operated.retain(leg => not @is_sold[leg.id] and not missed.has(leg.id))
+      group.operated.retain(leg => not @is_sold[leg.id] and not contested.has(leg.id))
     }
 
     for found in group.pairs() { @link(found.published, found.operated) }
   }
 }
 
-// Pairs the group without the legs whose nearest is in `missed` and doesn't fit their flights.
-fn Pairing.pairs_in_reach(self, take group: Group, missed: Set<Int>) -> List<nearest.Pair> {
-  loop {
-    pairs = group.pairs()
-    misfits = pairs.filter(found => {
-      missed.has(found.operated)
-        and not @fits(
-          found.published,
-          found.operated,
-          @operating.legs[found.operated].local.destination,
-        )
-    })
+// Pairs a route's legs, leaving out each one whose nearest is contested and out of its reach.
+fn Pairing.pair_in_reach(edit self, take group: Group, contested: Set<Int>) {
+  claim @extends(old self)
 
-    if misfits.is_empty() { return pairs }
-    refused = Set.of(misfits.map(found => found.published))
+  loop {
+    invariant @extends(old self)
+
+    pairs = group.pairs()
+    var refused = Set<Int>()
+    for found in pairs.filter(found => contested.has(found.operated)) {
+      destination = @operating.legs[found.operated].local.destination
+      if @set_aside_if_missed(found.published, found.operated)
+          or not @fits(found.published, found.operated, destination) {
+        _ = refused.add(found.published)
+      }
+    }
+
+    if refused.is_empty() {
+      for found in pairs { @link(found.published, found.operated) }
+      return
+    }
+
     group.published.retain(leg => not refused.has(leg.id))
   }
 }
@@ -553,7 +567,8 @@ fn Pairing.pair_by_journey(edit self, scope: Scope, extent: Extent) {
       group.operated.retain(leg => not @is_sold[leg.id])
       for found in group.pairs() {
         if not @is_waiting(found.published, extent) or @is_sold[found.operated] { continue }
-        if @fits(found.published, found.operated, journey.destination) {
+        if @fits(found.published, found.operated, journey.destination)
+            and not @set_aside_if_missed(found.published, found.operated) {
           @link(found.published, found.operated)
         } else {
           _ = misfits.add(found.published)
