@@ -3,9 +3,10 @@ part of pairing
 
 // How well one copy of a leg suits the rest of its flight. The first field counts most.
 data Suitability {
-  connections: Int,  // with the legs on either side
-  legs_flown: Int,   // of those that the flight is paired with
-  stops_made: Int,   // of those that it's published with
+  connections: Int = 0,  // with the legs on either side
+  own_legs: Int = 0,     // the flight's legs that only this aircraft flies
+  stops: Int = 0,        // the far ends of its unshared legs, at which this aircraft calls
+  shared_legs: Int = 0,  // the other shared legs that it takes from this aircraft
 }
 
 Suitability is Ordered
@@ -13,23 +14,43 @@ Suitability is Ordered
 fn Pairing.suitability(self, published: Int, operated: Int) -> Suitability {
   flight = @partner.flight_of(published)
   aircraft = @operating.flight_of(operated)
-  earlier = @flown_as[flight.first_leg..published].filter_map(leg => leg)
-  later = @flown_as[published + 1..flight.end_leg].filter_map(leg => leg)
-  flown_earlier = @operating.legs[aircraft.first_leg..operated].map(leg => leg.local)
-  flown_later = @operating.legs[operated + 1..aircraft.end_leg].map(leg => leg.local)
-  Suitability {
-    connections: earlier.last_items(1).count(leg => @operating.lands_in_time(leg, operated))
-      + later.first_items(1).count(leg => @operating.lands_in_time(operated, leg)),
-    legs_flown: earlier.count(leg => flown_earlier.has(@operating.legs[leg].local))
-      + later.count(leg => flown_later.has(@operating.legs[leg].local)),
-    stops_made: @partner.legs[flight.first_leg..published].count(leg => {
-      flown_earlier.any(flown => flown.origin == leg.local.origin)
-    })
-      + @partner.legs[published + 1..flight.end_leg].count(leg => {
-        flown_later.any(flown => flown.destination == leg.local.destination)
-      }),
+  var found = Suitability {}
+  for other in flight.first_leg..flight.end_leg {
+    if other == published { continue }
+    if @flown_as[other] is some(leg) {
+      if other == published - 1 {
+        found.connections += Int(@operating.lands_in_time(leg, operated))
+      }
+
+      if other == published + 1 {
+        found.connections += Int(@operating.lands_in_time(operated, leg))
+      }
+
+      is_flown = aircraft.first_leg <= leg < aircraft.end_leg
+      if @is_shared(leg) {
+        found.shared_legs += Int(is_flown)
+        continue
+      }
+
+      found.own_legs += Int(is_flown)
+    }
+
+    listed = @partner.legs[other].local
+    calls = if other < published {
+      @operating.legs[aircraft.first_leg..operated].any(leg => leg.local.origin == listed.origin)
+    } else {
+      @operating.legs[operated + 1..aircraft.end_leg].any(
+        leg => leg.local.destination == listed.destination
+      )
+    }
+
+    found.stops += Int(calls)
   }
+
+  found
 }
+
+fn Pairing.is_shared(self, operated: Int) -> Bool { @copies.has(@operating.legs[operated].local) }
 
 fn Pairing.is_right(self, flight: Flight) -> Bool {
   chain = @flown_as[flight.first_leg..flight.end_leg].filter_map(leg => leg)
@@ -77,9 +98,7 @@ fn Pairing.choose_copies(edit self) {
   // Each sold copy of a shared leg, and the partner's leg that has it.
   var sellers = Map<Int, Int>()
   for published, operated in @flown_as {
-    if operated is some(leg) and @copies.has(@operating.legs[leg].local) {
-      sellers[leg] = published
-    }
+    if operated is some(leg) and @is_shared(leg) { sellers[leg] = published }
   }
 
   // The wrong flights go first, since they settle which flights are missing.

@@ -82,3 +82,21 @@ test "each flight that shares a leg is corrected to its own aircraft, or added w
 
   expect described.sorted() == expected.sorted()
 }
+
+test "a wrong flight stays with the flights that it joins, though a missing one shares their legs" {
+  both = "AAA 10:00 BBB 11:00 / BBB 12:00 CCC 13:00"
+  expect reported(
+    [
+      "A1,{daily},AAA 10:00 BBB 11:00",
+      "A2,{daily},BBB 12:00 CCC 13:00",
+      "A3,{daily},{both} / CCC 14:00 DDD 15:00",
+    ],
+    ["P1,{daily},{both} / CCC 14:00 EEE 15:00"],
+  ) == """
+    NEW-A3  add  2027-02-01 to 2027-02-28  1234567  28 dates, operated by A3
+      now  {both} / CCC 14:00 DDD 15:00
+    P1  stops  2027-02-01 to 2027-02-28  1234567  28 dates, operated by A1 and A2
+      was  {both} / CCC 14:00 EEE 15:00
+      now  {both}
+    """
+}
