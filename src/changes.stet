@@ -4,9 +4,9 @@ import ./legs { Itinerary, Leg, Station }
 import ./moves
 import ./nearest { Departure }
 import ./numbers { UsualNumbers }
-import ./pairing { Group, Miss, Pairing, is_oversold }
+import ./pairing { Group, Miss, Pairing, has_twin, is_oversold }
 import ./schedule { FlightDate }
-import ./timetable { Chain, DatedLeg, Timetable, stretch }
+import ./timetable { Chain, DatedLeg, Flight, Timetable, stretch }
 
 pub type Action = retime | stops | cancel | add
 
@@ -85,6 +85,10 @@ pub spec fn is_wrong(at: Int, operating: Timetable, partner: Timetable) -> Bool 
     or is_impossible(at, operating, partner)
 }
 
+spec fn is_on_wrong_flight(leg: Int, operating: Timetable, partner: Timetable) -> Bool {
+  0 <= leg < partner.legs.size and is_wrong(partner.legs[leg].flight, operating, partner)
+}
+
 // Says that the change adds a flight, on a date when its number is free.
 spec fn is_addition(change: Change, partner: Timetable) -> Bool {
   change.update.was.is_empty()
@@ -123,6 +127,14 @@ spec fn agree(operating: Timetable, partner: Timetable) -> Bool {
   have_same_legs(operating, partner) and are_all_possible(operating, partner)
 }
 
+proof fn agreeing_flights_are_right(operating: Timetable, partner: Timetable) {
+  claim if agree(operating, partner) {
+    every at in 0..partner.flights.size { not is_wrong(at, operating, partner) }
+  } by {
+    prove every leg in operating.legs { partner.legs.any(other => other.local == leg.local) }
+  }
+}
+
 pub fn find(operating: Timetable, partner: Timetable) -> List<Change> {
   claim every change in result { is_warranted(change, operating, partner) }
   claim if share_clocks(operating, partner) {
@@ -146,12 +158,7 @@ pub fn find(operating: Timetable, partner: Timetable) -> List<Change> {
   plan.extend_all()
   plan.untangle()
   additions = plan.sell_the_rest()
-  prove if agree(operating, partner) {
-    every at in 0..partner.flights.size { not is_wrong(at, operating, partner) }
-  } by {
-    prove every leg in operating.legs { partner.legs.any(other => other.local == leg.local) }
-  }
-
+  proof agreeing_flights_are_right(operating, partner)
   plan.edits() + additions
 }
 
@@ -197,8 +204,20 @@ spec fn Plan.keeps_right_flights(self) -> Bool {
 // that leaves a leg unsold, the pairing is done again, and that flight waits until the rest is
 // done.
 fn Plan.pair_all(edit self, twins: Pairing) {
+  proved require identical(twins.operating, @operating) and identical(twins.partner, @partner)
+  proved require twins.sells_all_listed() and every at, leg in @partner.legs {
+    is_oversold(leg.local, @operating, @partner)
+      or has_twin(twins.flown_as, at, @operating, @partner)
+  }
+
+  claim @keeps_right_flights()
+  claim if agree(@operating, @partner) { @is_all_sold() }
+
+  proof agreeing_flights_are_right(@operating, @partner)
   var missed = Set<Miss>()
   loop {
+    invariant every miss in missed { is_on_wrong_flight(miss.published, @operating, @partner) }
+
     paired = twins.with_nearest(missed)
     @chains.clear()
     @given_up.clear()
@@ -211,7 +230,8 @@ fn Plan.pair_all(edit self, twins: Pairing) {
 
     before = missed.size
     for published, operated in paired.flown_as {
-      if operated is some(leg) and not @is_sold[leg] {
+      at = @partner.legs[published].flight
+      if operated is some(leg) and not @is_sold[leg] and not @is_right(at, @chains[at]) {
         _ = missed.add(Miss { published, operated: @operating.legs[leg].local })
       }
     }
@@ -220,33 +240,46 @@ fn Plan.pair_all(edit self, twins: Pairing) {
   }
 }
 
-fn Plan.connect_all(edit self, take flown_as: List<Int?>, set_aside: Map<Int, Int>) {
+fn Plan.connect_all(edit self, flown_as: [Int?], set_aside: Map<Int, Int>) {
   proved require @chains.is_empty() and flown_as.size == @partner.legs.size
   proved require every at, leg in @partner.legs {
-    is_oversold(leg.local, @operating, @partner)
-      or (flown_as[at] is some(twin)
-        and 0 <= twin < @operating.legs.size
-        and @operating.legs[twin].local == leg.local)
+    is_wrong(leg.flight, @operating, @partner) or has_twin(flown_as, at, @operating, @partner)
   }
 
   claim @keeps_right_flights()
   claim if agree(@operating, @partner) { @is_sold == old @is_sold }
 
+  proof agreeing_flights_are_right(@operating, @partner)
   for at, flight in @partner.flights {
     invariant @chains.size == at
 
-    for published in flight.first_leg..flight.end_leg {
-      if set_aside.get(published) is some(leg) and not @is_sold[leg] {
-        flown_as[published] = leg
-        @is_sold[leg] = true
-      }
-    }
-
     paired = paired_legs(flown_as[flight.first_leg..flight.end_leg])
     is_kept = @is_right(at, paired) and @operating.can_be_flown(paired)
-    chain = if is_kept { paired } else { @connect(at, paired) }
+    prove is_kept or is_wrong(at, @operating, @partner)
+    chain = if is_kept { paired } else { @connect(at, @legs_to_try(flight, flown_as, set_aside)) }
     @chains.push(chain)
   }
+}
+
+// Returns the legs that a flight is paired with, and those that it was set aside from if nobody
+// else has taken them.
+fn Plan.legs_to_try(
+  edit self,
+  flight: Flight,
+  flown_as: [Int?],
+  set_aside: Map<Int, Int>,
+) -> Chain {
+  var chain = List<Int>()
+  for published in flight.first_leg..flight.end_leg {
+    if flown_as[published] is some(leg) {
+      chain.push(leg)
+    } else if set_aside.get(published) is some(leg) and not @is_sold[leg] {
+      @is_sold[leg] = true
+      chain.push(leg)
+    }
+  }
+
+  chain
 }
 
 fn paired_legs(flown_as: [Int?]) -> Chain {
@@ -475,7 +508,7 @@ fn Plan.flight_for(self, chain: [Int]) -> FlightDate {
 
 // Gives other legs to a flight that has to be corrected anyway.
 fn Plan.reassign(edit self, at: Int, take chain: Chain) {
-  require not @is_right(at, @chains[at])
+  require not @is_right(at, @chains[at])  // allow(slow-guard): it reads the legs of one flight
   claim if (old self).keeps_right_flights() { @keeps_right_flights() }
 
   @sell(chain)
@@ -542,8 +575,6 @@ fn Plan.revive_by_stops(edit self, unsold: [Chain]) -> List<Chain> {
 }
 
 fn Plan.wrong_chains(self) -> Map<Int, Chain> {
-  claim every at, _ in result { 0 <= at < @chains.size and not @is_right(at, @chains[at]) }
-
   var wrong = Map<Int, Chain>()
   for at, chain in @chains {
     if not @is_right(at, chain) { wrong[at] = chain }
@@ -554,8 +585,13 @@ fn Plan.wrong_chains(self) -> Map<Int, Chain> {
 
 // Takes their legs from the flights that are tangled with their own other dates.
 fn Plan.untangle(edit self) {
+  claim if (old self).keeps_right_flights() and agree(@operating, @partner) {
+    @is_sold == old @is_sold
+  }
+
   claim if (old self).keeps_right_flights() { @keeps_right_flights() }
 
+  proof agreeing_flights_are_right(@operating, @partner)
   for at in moves.tangled(@operating, @partner, @wrong_chains(), @is_sold) {
     for leg in @chains[at] { @is_sold[leg] = false }
     @reassign(at, [])

@@ -92,7 +92,38 @@ fn Pairing.better_copy(self, published: Int, held: Int, sellers: Map<Int, Int>) 
     .max_by(other => @suitability(published, other))
 }
 
+// Says that the partner's leg at `at` is paired with a leg that has the same route and times.
+pub spec fn has_twin(flown_as: [Int?], at: Int, operating: Timetable, partner: Timetable) -> Bool {
+  0 <= at < flown_as.size
+    and at < partner.legs.size
+    and flown_as[at] is some(twin)
+    and 0 <= twin < operating.legs.size
+    and operating.legs[twin].local == partner.legs[at].local
+}
+
+// Says that a leg is unsold only if the partner lists it less often than it operates.
+pub spec fn Pairing.sells_all_listed(self) -> Bool {
+  every at, leg in @operating.legs {
+    @is_sold[at] or is_undersold(leg.local, @operating, @partner)
+  }
+}
+
+// Says that this has every twin that `earlier` had, or a copy of it.
+pub spec fn Pairing.keeps_twins(self, earlier: Pairing) -> Bool {
+  identical(@operating, earlier.operating)
+    and identical(@partner, earlier.partner)
+    and identical(@shared_legs, earlier.shared_legs)
+    and (if earlier.sells_all_listed() { @sells_all_listed() })
+    and every at in 0..@flown_as.size {
+      if has_twin(earlier.flown_as, at, @operating, @partner) {
+        has_twin(@flown_as, at, @operating, @partner)
+      }
+    }
+}
+
 fn Pairing.choose_copies(edit self) {
+  claim @keeps_twins(old self)
+
   if @copies.is_empty() { return }
 
   // Each sold copy of a shared leg, and the partner's leg that has it.
@@ -103,6 +134,8 @@ fn Pairing.choose_copies(edit self) {
 
   // The wrong flights go first, since they settle which flights are missing.
   for published in sellers.values().sorted_by(leg => @is_right(@partner.flight_of(leg))) {
+    invariant @keeps_twins(old self)
+
     held = @flown_as[published] else panic("a seller has a leg")
     other = @better_copy(published, held, sellers) else continue
     rival = sellers.put(other, published)
@@ -114,6 +147,8 @@ fn Pairing.choose_copies(edit self) {
 // Gives a leg another copy of its operating leg, and the old one to that copy's seller if it has
 // one.
 fn Pairing.exchange(edit self, published: Int, other: Int, rival: Int?) {
+  claim @keeps_twins(old self)
+
   held = @flown_as[published] else panic("a seller has a leg")
   if @operating.legs[held].local != @operating.legs[other].local { panic("it's not a copy") }
   if rival is some(leg) {

@@ -16,8 +16,8 @@ pub data Miss { published: Int, operated: Leg }
 
 // Legs are named by their positions in the two timetables.
 pub type Pairing {
-  operating: read Timetable,
-  partner: read Timetable,
+  pub readonly operating: read Timetable,
+  pub readonly partner: read Timetable,
   usual: UsualNumbers,
   pub readonly flown_as: List<Int?>,   // for each of the partner's legs, its operating leg
   pub readonly is_sold: List<Bool>,    // for each operating leg
@@ -48,20 +48,14 @@ pub spec fn is_undersold(leg: Leg, operating: Timetable, partner: Timetable) -> 
 
 // Pairs the legs that have the same route and times.
 pub fn pair_twins(operating: Timetable, partner: Timetable) -> Pairing {
-  claim result.flown_as.size == partner.legs.size and result.is_sold.size == operating.legs.size
+  claim identical(result.operating, operating) and identical(result.partner, partner)
 
-  // Only an oversold leg is ever paired with a different leg, or with none.
+  // Only an oversold leg is left without a twin.
   claim every at, leg in partner.legs {
-    is_oversold(leg.local, operating, partner)
-      or (result.flown_as[at] is some(twin)
-        and 0 <= twin < operating.legs.size
-        and operating.legs[twin].local == leg.local)
+    is_oversold(leg.local, operating, partner) or has_twin(result.flown_as, at, operating, partner)
   }
 
-  claim every at, leg in operating.legs {
-    result.is_sold[at] or is_undersold(leg.local, operating, partner)
-  }
-
+  claim result.sells_all_listed()
   claim every leg: Leg {
     if operating.count_of(leg) > 1 { result.shared_legs.has(leg) }
   }
@@ -97,6 +91,16 @@ pub fn pair_twins(operating: Timetable, partner: Timetable) -> Pairing {
 // Returns these pairs with the looser ones too. Where a pass comes to a pair that's in `missed`,
 // the partner's leg is set aside, and the operating one is left for others.
 pub fn Pairing.with_nearest(self, missed: Set<Miss>) -> Pairing {
+  claim result.flown_as.size == @partner.legs.size and result.is_sold.size == @operating.legs.size
+  claim every at in 0..@flown_as.size {
+    if has_twin(@flown_as, at, @operating, @partner) {
+      has_twin(result.flown_as, at, @operating, @partner)
+        or missed.any(miss => miss.published == at)
+    }
+  }
+
+  claim if missed.is_empty() { result.keeps_twins(self) }
+
   var pairing = Pairing { ..self, missed }
   for miss in missed {
     if pairing.flown_as[miss.published] is some(twin)

@@ -142,6 +142,14 @@ pub fn Timetable.lands_in_time(self, inbound: Int, outbound: Int) -> Bool {
 }
 
 pub fn Timetable.can_be_flown(self, chain: [Int]) -> Bool {
+  claim result or any step in 1..chain.size {
+    0 <= chain[step - 1] < @legs.size
+      and 0 <= chain[step] < @legs.size
+      and @legs[chain[step - 1]].universal is some(landing)
+      and @legs[chain[step]].universal is some(onward)
+      and onward.departs < landing.arrives
+  }
+
   for step in 1..chain.size {
     if not @lands_in_time(chain[step - 1], chain[step]) { return false }
   }
