@@ -217,22 +217,17 @@ fn Search.pass_back(edit self, last: Int, take unsold: Chain, takers: Map<Int, I
   }
 }
 
-// Legs can be nearest to those of different days, if only some have moved far or if a flight flies
-// one route twice. Returns the flights that have parts of one operating flight with their own
-// stops, on one date or several, where no other number has the rest. They're better paired again,
-// whole.
+// Legs can be nearest to those of other dates, if only some have moved far or if a flight flies one
+// route twice. Returns the flights that are tangled in that way with their own number's other
+// dates, and with no other number. They're better paired again, whole.
 pub fn tangled(
   operating: Timetable,
   partner: Timetable,
   chains: Map<Int, Chain>,
   is_sold: [Bool],
 ) -> List<Int> {
-  in_parts = chains.keys().filter(flight => {
-    has_parts_of_itself(partner.legs_of(partner.flights[flight]), chains[flight], operating)
-  })
-
   var found = List<Int>()
-  for _, flights in in_parts.group_by(flight => partner.flights[flight].number) {
+  for _, flights in astray(operating, partner, chains).group_by(at => partner.flights[at].number) {
     held = Set.of(flights.flat_map(flight => copy chains[flight]))
     is_alone = held.all(leg => {
       aircraft = operating.flight_of(leg)
@@ -240,22 +235,45 @@ pub fn tangled(
         .all(other => held.has(other) or not is_sold[other])
     })
 
-    if is_alone { found.extend(flights) }
+    if is_alone and flights.any(flight => not operating.is_whole_flight(chains[flight])) {
+      found.extend(flights)
+    }
   }
 
   found
 }
 
-fn has_parts_of_itself(published: [DatedLeg], chain: [Int], operating: Timetable) -> Bool {
-  if chain.is_empty() or operating.is_whole_flight(chain) { return false }
-  number = operating.flight_of(chain[0]).number
-  is_itself = chain.all(leg => {
-    aircraft = operating.flight_of(leg)
-    aircraft.number == number and operating.legs_of(aircraft).map(route) == published.map(route)
-  })
+// Returns the flights that could move to a date of an operating flight with their own stops, but
+// have parts of it instead, or a date that's too far away.
+fn astray(operating: Timetable, partner: Timetable, chains: Map<Int, Chain>) -> List<Int> {
+  var numbers = Map<Int, Text>()  // the operating number of each
+  for flight, chain in chains {
+    first = chain.first() else continue
+    published = partner.legs_of(partner.flights[flight])
+    moved = (operating.legs[first].local.departs - published[0].local.departs).abs()
+    if moved <= max_move_minutes and operating.is_whole_flight(chain) { continue }
 
-  is_itself and chain.any(leg => {
-    departs = operating.legs[operating.flight_of(leg).first_leg].local.departs
-    (departs - published[0].local.departs).abs() <= max_move_minutes
+    number = operating.flight_of(first).number
+    is_itself = chain.all(leg => {
+      aircraft = operating.flight_of(leg)
+      aircraft.number == number and operating.legs_of(aircraft).map(route) == published.map(route)
+    })
+
+    if is_itself { numbers[flight] = number }
+  }
+
+  wanted = Set.of(numbers.values())
+  var dates = Index<Text> {}
+  for id, aircraft in operating.flights {
+    if not wanted.has(aircraft.number) { continue }
+    dates.add(aircraft.number, Departure {
+      time: operating.legs[aircraft.first_leg].local.departs,
+      id,
+    })
+  }
+
+  numbers.keys().filter(flight => {
+    departs = partner.legs[partner.flights[flight].first_leg].local.departs
+    not dates.near(numbers[flight], departs).is_empty()
   })
 }

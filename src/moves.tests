@@ -289,3 +289,13 @@ test "a move of up to eighteen hours is one retime for each number, however it's
   expect found.map(fix => (fix.number, legs.itinerary_text(fix.update.now)))
     == divided("P", sold, hour * 60 + move * 30).into_list()
 }
+
+test "an overnight shuttle makes a long move whole, though its legs are nearer to other dates'" {
+  was = "AAA 05:00 BBB 06:00 / BBB 08:00 AAA 09:00 / AAA 00:00+1 BBB 01:00+1"
+  now = "AAA 22:30 BBB 23:30 / BBB 01:30+1 AAA 02:30+1 / AAA 17:30+1 BBB 18:30+1"
+  expect reported(["A1,{february},135,{now}"], ["P1,{february},135,{was}"]) == """
+    P1  retime  2027-02-01 to 2027-02-26  1.3.5..  12 dates, operated by A1
+      was  {was}
+      now  {now}
+    """
+}
