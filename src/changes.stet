@@ -2,9 +2,8 @@
 import ./calendar
 import ./legs { Itinerary, Leg, Station }
 import ./moves
-import ./nearest { Departure }
 import ./numbers { UsualNumbers }
-import ./pairing { Group, Miss, Pairing, has_twin, is_oversold }
+import ./pairing { Miss, Pairing, has_twin, is_oversold }
 import ./schedule { FlightDate }
 import ./timetable { Chain, DatedLeg, Flight, Timetable, stretch }
 
@@ -543,37 +542,6 @@ fn Plan.revive_by_number(edit self, unsold: [Chain], max_minutes: Int) -> List<C
   rest
 }
 
-// A stretch can have been out of reach during the pairing. Now it can go to a flight with the same
-// stops, which is then retimed and not canceled. Returns the stretches that are left.
-fn Plan.revive_by_stops(edit self, unsold: [Chain]) -> List<Chain> {
-  claim if (old self).keeps_right_flights() { @keeps_right_flights() }
-
-  var groups = Map<List<Station>, Group>()
-  for id, chain in unsold {
-    dated = @legs_of(chain)
-    edit group = groups.get_or_insert(timetable.stops(dated), Group {})
-    group.operated.push(Departure { time: dated[0].local.departs, id })
-  }
-
-  for id, flight in @partner.flights {
-    if not @chains[id].is_empty() { continue }
-    dated = @partner.legs_of(flight)
-    edit group = groups.get(timetable.stops(dated)) else continue
-    group.published.push(Departure { time: dated[0].local.departs, id })
-  }
-
-  var rest = copy unsold
-  for _, group in groups {
-    invariant if (old self).keeps_right_flights() { @keeps_right_flights() }
-
-    for found in group.pairs() {
-      @reassign(found.published, replace(edit rest[found.operated], []))
-    }
-  }
-
-  rest.filter(chain => not chain.is_empty())
-}
-
 fn Plan.wrong_chains(self) -> Map<Int, Chain> {
   var wrong = Map<Int, Chain>()
   for at, chain in @chains {
@@ -621,8 +589,7 @@ fn Plan.sell_the_rest(edit self) -> List<Change> {
 
   // With a +1 or a -1, a flight's date may be that of a stretch that's over a day away. A long move
   // is the nearer explanation, so such a stretch waits.
-  without_number = @revive_by_number(unsold, calendar.minutes_per_day)
-  @follow_long_moves(@revive_by_stops(without_number))
+  @follow_long_moves(@revive_by_number(unsold, calendar.minutes_per_day))
   @additions(@revive_by_number(@unsold_chains(), Int.max_value()))
 }
 

@@ -395,9 +395,9 @@ fn Pairing.pair_identical_legs(edit self, twins: [[Int]], scope: Scope) {
 }
 
 // Departures that may be paired with each other.
-pub data Group { published: List<Departure> = [], operated: List<Departure> = [] }
+data Group { published: List<Departure> = [], operated: List<Departure> = [] }
 
-pub fn Group.pairs(self) -> List<nearest.Pair> {
+fn Group.pairs(self) -> List<nearest.Pair> {
   nearest.pair(@published, @operated, max_shift_minutes)
 }
 
