@@ -58,18 +58,11 @@ fn Pairing.is_right(self, flight: Flight) -> Bool {
     and @operating.can_be_flown(chain)
 }
 
-// Returns true if selling `other` in place of `held` would leave one flight wholly unsold, and
-// another wholly sold.
-fn Pairing.joins_two_pieces(self, held: Int, other: Int) -> Bool {
-  missing = @operating.flight_of(held)
-  sold = @operating.flight_of(other)
-  rest = @is_sold[missing.first_leg..missing.end_leg]
-  others = @is_sold[sold.first_leg..sold.end_leg]
-  rest.size > 1
-    and others.size > 1
-    and not @is_sold[other]
-    and rest.count(is_sold => is_sold) == 1
-    and others.count(is_sold => not is_sold) == 1
+// Returns true if the aircraft has other legs, and all of them are sold, or else none is.
+fn Pairing.are_other_legs(self, operated: Int, is_sold: Bool) -> Bool {
+  aircraft = @operating.flight_of(operated)
+  others = @is_sold[aircraft.first_leg..operated] + @is_sold[operated + 1..aircraft.end_leg]
+  not others.is_empty() and not others.has(not is_sold)
 }
 
 // Returns the copy that a leg should have in place of `held`, if there's one that costs its present
@@ -78,8 +71,11 @@ fn Pairing.better_copy(self, published: Int, held: Int, sellers: Map<Int, Int>) 
   copies = @copies[@operating.legs[held].local]
   now = @suitability(published, held)
   if @is_right(@partner.flight_of(published)) {
+    if not @are_other_legs(held, is_sold: false) { return none }
     return try copies.first_where(other => {
-      @joins_two_pieces(held, other) and @suitability(published, other) >= now
+      not @is_sold[other]
+        and @are_other_legs(other, is_sold: true)
+        and @suitability(published, other) >= now
     })
   }
 
