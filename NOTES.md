@@ -1,7 +1,11 @@
 # Notes
 
 ## Open questions about the spec
-None.
+- **Has a joined flight moved if just one of its aircraft has, by 12 to 18 hours?** It's taken not
+  to have, since the nearest pairing leaves a change of stops and an add, and no cancel. So that leg
+  is paired with the nearest day's, or dropped and added. The same goes where a clock change puts
+  the legs' moves on either side of 12 hours. The alternative is to retime the flight, with a stop
+  that may be far longer.
 
 ## Rules that must always hold
 1. Once the corrections are applied, the partner sells exactly the legs that operate, and each of
@@ -30,11 +34,13 @@ None.
   and flights, or parts of flights, that carry passengers between the same two stations. These pair
   the closest departures first, up to 12 hours apart, and a flight's usual number goes before any
   other.
-- Where that would leave a cancel and an add with the same stops, and that number's wrong flights can
-  be paired so as to leave neither, each moving by 18 hours at most, they're paired that way. Each
-  cancel is judged by itself, and a move is measured at the first departure, on that station's clock.
-- A flight that the partner splits or joins makes such a move too, if all its legs do.
-- A flight isn't corrected to parts of one operating flight from two dates, if it can have one whole.
+- Where that would leave a cancel and an add with the same stops, and that number's wrong flights
+  can be paired so as to leave neither, each moving by 18 hours at most, they're paired that way.
+  Each cancel is judged by itself, and a move is measured at the first departure, in local time.
+- A flight that the partner splits or joins makes such a move too, and so does one part of a split
+  flight.
+- A flight isn't corrected to parts of one operating flight from two dates, if it can have one date
+  whole within 18 hours.
 - A rerouted flight follows its aircraft to its published origin and destination, if the legs are
   unsold. Any other unsold leg between two flights goes to one that's corrected anyway, if it can.
 - A flight's usual number is the one that the partner most often sells it under on other dates. Each
