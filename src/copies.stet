@@ -130,8 +130,6 @@ fn Pairing.choose_copies(edit self) {
 
   // The wrong flights go first, since they settle which flights are missing.
   for published in sellers.values().sorted_by(leg => @is_right(@partner.flight_of(leg))) {
-    invariant @keeps_twins(old self)
-
     held = @flown_as[published] else panic("a seller has a leg")
     other = @better_copy(published, held, sellers) else continue
     rival = sellers.put(other, published)

@@ -131,7 +131,7 @@ test "the nearest flights pair, unless moves of up to eighteen hours leave fewer
   if nearest_pairs(was, now).size == moved.size { expect moved == nearest_pairs(was, now) }
 }
 
-test "a run of dates follows a long move, though one date has other stops and another is withdrawn" {
+test "a run follows a long move, though one date has other stops and another is withdrawn" {
   expect reported(
     [
       "OA1,2027-02-01,2027-02-05,1245,LHR 22:00 EDI 23:30",

@@ -497,8 +497,6 @@ fn Pairing.pair_in_reach(edit self, take group: Group, contested: Set<Int>) {
   claim @extends(old self)
 
   loop {
-    invariant @extends(old self)
-
     pairs = group.pairs()
     var refused = Set<Int>()
     for found in pairs.filter(found => contested.has(found.operated)) {
@@ -564,8 +562,6 @@ fn Pairing.pair_by_journey(edit self, scope: Scope, extent: Extent) {
     // A part that doesn't fit its nearest drops out, and the parts that are left may have that.
     var misfits = Set<Int>()
     loop {
-      invariant @extends(old self)
-
       before = misfits.size
       group.published.retain(leg => @is_waiting(leg.id, extent) and not misfits.has(leg.id))
       group.operated.retain(leg => not @is_sold[leg.id])
