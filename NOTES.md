@@ -1,11 +1,12 @@
 # Notes
 
 ## Open questions about the spec
-- **Has a joined flight moved if just one of its aircraft has, by 12 to 18 hours?** It's taken not
-  to have, since the nearest pairing leaves a change of stops and an add, and no cancel. So that leg
-  is paired with the nearest day's, or dropped and added. The same goes where a clock change puts
-  the legs' moves on either side of 12 hours. The alternative is to retime the flight, with a stop
-  that may be far longer.
+- **If two of our flights have a leg with the same stations and times, and one number is given both,
+  is that one leg given twice?** It's taken to be two, as it is without an agreement, so the second
+  gets an `add`. The alternative is to sell it once.
+- **Does a flight under a placeholder take a new stop at its end?** It's taken not to, since the new
+  leg's usual number is the agreed one, so that leg gets an `add`. The alternative is a change of
+  stops to the placeholder's flight.
 
 ## Rules that must always hold
 1. Once the corrections are applied, the partner sells exactly the legs that operate, and each of
@@ -15,7 +16,12 @@
 4. Corrections are compact: one change on a regular run of dates is one line.
 5. A flight that no other competes with, and that moves by up to 18 hours on a regular run of dates,
    is retimed, with no cancel and no add.
-6. A schedule or clock table that can't be read for certain is refused, never guessed at.
+6. A schedule, clock table or agreement that can't be read for certain is refused, never guessed at.
+7. With an agreement, rule 1 holds for each of its numbers, with its placeholders, and the legs that
+   it's given. A second check finds nothing.
+8. No correction touches a flight that was right for its number, or one outside the agreement.
+9. Our flights outside the agreement make no difference to any correction.
+10. A row of the agreement that runs until 9999 costs no more than one that ends with the season.
 
 ## Other rules that a user would notice
 - A leg is right if its stations and both its times agree. Flight numbers needn't, and the partner
@@ -23,8 +29,7 @@
 - A flight is wrong on a date if one of its legs leaves before the one before it lands, in universal
   time, even where each leg operates. It follows its own aircraft where it can, and otherwise the
   later leg is dropped. A long stop doesn't make a flight wrong.
-- A flight that operates and isn't sold gets an `add`, so leave flights outside the agreement out of
-  the operating file.
+- Without an agreement, every flight that operates and isn't sold gets an `add`.
 - Legs are paired one to one, so if two of the partner's flights sell one leg, one is corrected.
 - If a flight's legs are right, but its aircraft now flies on to a stop that nobody sells, it has
   changed its stops, unless the partner sells that leg under another number on other dates. If two
@@ -38,7 +43,7 @@
   can be paired so as to leave neither, each moving by 18 hours at most, they're paired that way.
   Each cancel is judged by itself, and a move is measured at the first departure, in local time.
 - A flight that the partner splits or joins makes such a move too, and so does one part of a split
-  flight.
+  flight. A joined flight hasn't made one if only one of its aircraft has.
 - A flight isn't corrected to parts of one operating flight from two dates, if it can have one date
   whole within 18 hours.
 - A rerouted flight follows its aircraft to its published origin and destination, if the legs are
@@ -75,3 +80,13 @@
   are read as capitals.
 - `apply` refuses corrections that don't match the schedule, as when they're applied twice. It
   prints only the five schedule columns, in order of flight number and date.
+- With an agreement, each number is checked by itself, by the rules above, against just the legs that
+  it's given. It's the usual number of all of them, and its placeholders are made from it.
+- Legs of one flight that are given to one number are one flight if they follow one another, even if
+  different rows give them. Legs of two flights are added as two, and ours with the lower number
+  gets the agreed one.
+- A `between` may name one station twice, for a round trip.
+- A number that the agreement names is never another's placeholder. If it names both PX7 and PX7-2,
+  NEW-PX7-2 is PX7-2's, and PX7 goes from NEW-PX7 to NEW-PX7-3.
+- A flight of ours that the agreement names needs offsets and possible times on all its dates and
+  legs, even those that no row gives.
