@@ -33,6 +33,21 @@ pub fn Period.days(self) -> List<Day> {
   days
 }
 
+// One week has every weekday, so this takes no longer for a period that runs until 9999.
+pub fn Period.is_empty(self) -> Bool {
+  claim result == every day: Day { not @has(day) }
+
+  for day in @from..min(@until + 1, @from + 7) {
+    if @has(day) { return false }
+  }
+
+  prove every day: Day {
+    if @has(day) { @has(Day(@from + (day - @from) % 7)) }
+  }
+
+  true
+}
+
 // Reads digits from 1 for Monday to 7 for Sunday, such as "135" or "1 3 5". Dots or dashes may
 // stand for the days that are left out, but only in a whole week such as "1.3.5..", since "1-5"
 // may be a range.

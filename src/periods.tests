@@ -46,6 +46,12 @@ test "weekdays agree with the library's calendar" (day: Day) {
   expect weekday(day) + 1 == time.Date.from_day_number(day).weekday()
 }
 
+test "a period is empty just if it has no days" (from: Day, weekdays: Weekdays) {
+  until = Day.of(from + each(0..9)) else return
+  period = Period { from, until, weekdays }
+  expect period.is_empty() == period.days().is_empty()
+}
+
 test "periods hold exactly their days, and no other split has fewer" (
   usual: Weekdays,
   exceptions: List<u8>,

@@ -72,7 +72,7 @@ pub fn parse_period(row: Row, from: Str, until: Str, days: Str) -> Period {
   }
 
   if period.until < period.from { fail row.problem("the period ends before it begins") }
-  if period.days().is_empty() { fail row.problem("none of the weekdays falls in the period") }
+  if period.is_empty() { fail row.problem("none of the weekdays falls in the period") }
   period
 }
 
