@@ -30,6 +30,10 @@ pub fn sample_clocks() -> Clocks {
 
 pub fn schedule_text(lines: [Str]) -> Text { "flight,from,until,days,legs\n{lines.join("\n")}\n" }
 
+pub fn agreement_text(lines: [Str]) -> Text {
+  "flight,operated_by,from,until,days,between\n{lines.join("\n")}\n"
+}
+
 pub fn services(lines: [Str]) -> List<Service> { schedule.parse(schedule_text(lines)) }
 
 // The partner's side is in local time.
