@@ -2,7 +2,8 @@
 import ./legs { Station }
 import ./periods { Period }
 import ./rows { Problem, Row }
-import ./schedule
+import ./schedule { Service }
+import ./timetable { Chain, Flight, Timetable }
 
 const columns: [Str; 6] = ["flight", "operated_by", "from", "until", "days", "between"]
 
@@ -37,4 +38,37 @@ pub fn parse(text: Str) -> Agreement {
   }
 
   Agreement { terms }
+}
+
+// Returns the rows of our schedule whose numbers the agreement names.
+pub fn Agreement.our_services(self, operating: [Service]) -> List<Service> {
+  named = Set.of(@terms.map(term => term.operated_by))
+  operating.filter(service => named.has(service.number))
+}
+
+// Returns a flight's legs from its first departure from the one station to its next arrival at the
+// other, if it has any.
+fn legs_between(between: Between?, flight: Flight, operating: Timetable) -> Chain {
+  Between { origin, destination } =
+    between else return timetable.stretch(flight.first_leg, flight.end_leg)
+  dated = operating.legs_of(flight)
+  first = dated.find_where(leg => leg.local.origin == origin) else return []
+  more = dated[first..].find_where(leg => leg.local.destination == destination) else return []
+  timetable.stretch(flight.first_leg + first, flight.first_leg + first + more + 1)
+}
+
+// Returns each of the partner's numbers, and the positions of the legs that it's given. This goes
+// by our flights' dates and never by a row's, which may run until 9999.
+pub fn Agreement.given(self, operating: Timetable) -> Map<Text, Set<Int>> {
+  by_operator = @terms.group_by(term => term.operated_by)
+  var given = Map.of(@terms, term => (term.number, Set<Int>()))
+  for flight in operating.flights {
+    terms = by_operator.get(flight.number) else continue
+    for term in terms {
+      if not term.period.has(flight.date) { continue }
+      given[term.number].extend(legs_between(term.between, flight, operating))
+    }
+  }
+
+  given
 }

@@ -1,3 +1,4 @@
+import ./calendar
 import ./fixtures { agreement_text }
 
 const always = "2027-01-01,9999-12-31,1234567"
@@ -36,4 +37,50 @@ test "between is empty or two stations" {
   between = each("LHR", "LHR SIN SYD", "LHR-SIN", "LHR S*N", "LHR SINGAPORE")
   expect problem(["PX1,OA1,{always},{between}"])
     == "2: \"{between}\" isn't two stations such as LHR SIN"
+}
+
+// Returns the flights that each number is given, as "P1 A1 2027-01-04 AAA BBB".
+fn flights_given(terms: [Str], flown: [Str]) -> List<Text> {
+  operating = fixtures.expanded(flown, :operating)
+  var found = List<Text>()
+  for number, positions in parse(agreement_text(terms)).given(operating) {
+    own = operating.only(positions)
+    for flight in own.flights {
+      stops = timetable.stops(own.legs_of(flight)).map(stop => "{stop}").join(" ")
+      found.push("{number} {flight.number} {calendar.day_text(flight.date)} {stops}")
+    }
+  }
+
+  found
+}
+
+// A1 calls at AAA, BBB, AAA, BBB, CCC and DDD.
+fn stops_given(betweens: [Str]) -> List<Text> {
+  flown = "A1,2027-01-04,2027-01-04,1,AAA 06:00 BBB 07:00 / BBB 08:00 AAA 09:00 / "
+    + "AAA 10:00 BBB 11:00 / BBB 12:00 CCC 13:00 / CCC 14:00 DDD 15:00"
+  terms = betweens.map(between => "P1,A1,{always},{between}")
+  flights_given(terms.map(term => term[..]), [flown])
+    .map(flight => copy flight.trim_prefix("P1 A1 2027-01-04 "))
+}
+
+test "between goes from the first departure to the next arrival" {
+  expect stops_given([""]) == ["AAA BBB AAA BBB CCC DDD"]
+  expect stops_given(["AAA BBB"]) == ["AAA BBB"]
+  expect stops_given(["BBB CCC"]) == ["BBB AAA BBB CCC"]
+  expect stops_given(["BBB BBB"]) == ["BBB AAA BBB"]
+  expect stops_given([each("CCC AAA", "DDD DDD", "AAA EEE", "EEE DDD")]).is_empty()
+}
+
+test "legs that several rows give count once, and are one flight just if they follow one another" {
+  expect stops_given(["AAA BBB", "AAA BBB"]) == ["AAA BBB"]
+  expect stops_given(["CCC DDD", "BBB CCC"]) == ["BBB AAA BBB CCC DDD"]
+  expect stops_given(["CCC DDD", "AAA BBB"]) == ["AAA BBB", "CCC DDD"]
+}
+
+test "a row gives legs on our flight's own dates, and two numbers may have one leg" {
+  // In local time, it leaves on the evening before.
+  flown = ["A1,2027-01-04,2027-01-17,123,JFK 02:00 LHR 09:00"]
+  terms = ["P1,A1,2027-01-05,2027-01-11,1267,", "P2,A1,2027-01-05,2027-01-05,2,", "P3,A2,{always},"]
+  expect flights_given(terms.map(term => term[..]), flown)
+    == ["P1 A1 2027-01-05 JFK LHR", "P1 A1 2027-01-11 JFK LHR", "P2 A1 2027-01-05 JFK LHR"]
 }

@@ -133,6 +133,25 @@ pub fn Timetable.is_whole_flight(self, chain: [Int]) -> Bool {
   chain == stretch(flight.first_leg, flight.end_leg)
 }
 
+// Returns a timetable of just the legs at these positions. A flight is cut in two where legs are
+// left out of its middle.
+pub fn Timetable.only(self, positions: Set<Int>) -> Timetable {
+  var flights = List<Flight>(), kept = List<DatedLeg>()
+  in_order = positions.keys().sorted()
+  for at, leg in in_order {
+    flight = @flight_of(leg)
+    if at == 0 or in_order[at - 1] != leg - 1 or leg == flight.first_leg {
+      flights.push(Flight { ..flight, first_leg: at, end_leg: at + 1 })
+    } else {
+      flights[flights.size - 1].end_leg += 1
+    }
+
+    kept.push(DatedLeg { ..@legs[leg], flight: flights.size - 1 })
+  }
+
+  Timetable { flights, legs: kept }
+}
+
 // Compares two operating legs. Local times won't do, since they're out of order in the hour that
 // the clocks go back.
 pub fn Timetable.lands_in_time(self, inbound: Int, outbound: Int) -> Bool {
