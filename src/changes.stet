@@ -2,7 +2,7 @@
 import ./calendar
 import ./legs { Itinerary, Leg, Station }
 import ./moves
-import ./numbers { UsualNumbers }
+import ./numbers { Agreed, UsualNumbers }
 import ./pairing { Miss, Pairing, has_twin, is_oversold }
 import ./schedule { FlightDate }
 import ./timetable { Chain, DatedLeg, Flight, Timetable, stretch }
@@ -23,6 +23,7 @@ pub data Change { flight: FlightDate, update: Edit, operated_by: List<Text> }
 type Plan {
   operating: read Timetable,
   partner: read Timetable,
+  agreed: Agreed?,
   usual: UsualNumbers,
   published_legs: Set<Leg>,
   shared_legs: Set<Leg>,
@@ -134,7 +135,8 @@ proof fn agreeing_flights_are_right(operating: Timetable, partner: Timetable) {
   }
 }
 
-pub fn find(operating: Timetable, partner: Timetable) -> List<Change> {
+// With `agreed`, the timetables have just that number's flights and the legs that it's given.
+pub fn find(operating: Timetable, partner: Timetable, agreed: Agreed? = none) -> List<Change> {
   claim every change in result { is_warranted(change, operating, partner) }
   claim if share_clocks(operating, partner) {
     every change in result { change.update.was != change.update.now }
@@ -142,11 +144,12 @@ pub fn find(operating: Timetable, partner: Timetable) -> List<Change> {
 
   claim if agree(operating, partner) { result.is_empty() }
 
-  twins = pairing.pair_twins(operating, partner)
+  twins = pairing.pair_twins(operating, partner, agreed)
   var plan = Plan {
     operating,
     partner,
-    usual: UsualNumbers(operating),
+    agreed,
+    usual: UsualNumbers(operating, agreed),
     published_legs: Set.of(partner.legs.map(leg => leg.local)),
     shared_legs: twins.shared_legs,
     chains: [],
@@ -162,10 +165,15 @@ pub fn find(operating: Timetable, partner: Timetable) -> List<Change> {
 }
 
 // Learns from the legs that each flight has kept, since a pair that's given up shows nothing.
-fn usual_numbers(operating: Timetable, partner: Timetable, chains: [Chain]) -> UsualNumbers {
+fn usual_numbers(
+  operating: Timetable,
+  partner: Timetable,
+  chains: [Chain],
+  agreed: Agreed?,
+) -> UsualNumbers {
   from operating
 
-  var usual = UsualNumbers(operating)
+  var usual = UsualNumbers(operating, agreed)
   for at, chain in chains {
     for leg in chain { usual.note(partner.flights[at].number, leg) }
   }
@@ -222,7 +230,7 @@ fn Plan.pair_all(edit self, twins: Pairing) {
     @given_up.clear()
     @is_sold = paired.is_sold
     @connect_all(paired.flown_as, paired.set_aside)
-    @usual = usual_numbers(@operating, @partner, @chains)
+    @usual = usual_numbers(@operating, @partner, @chains, @agreed)
     for at in 0..@chains.size {
       if not @is_right(at, @chains[at]) { @regain_ends(at) }
     }
@@ -492,11 +500,12 @@ fn Plan.unsold_chains(self) -> List<Chain> {
 }
 
 fn Plan.number_for(self, chain: [Int]) -> Text {
-  @usual.likeliest(chain[0]) else @placeholder(chain)
+  @usual.likeliest(chain[0]) else @placeholder(chain, 1)
 }
 
-// Only the partner can give a new flight its real number.
-fn Plan.placeholder(self, chain: [Int]) -> Text { "NEW-{@operating.flight_of(chain[0]).number}" }
+fn Plan.placeholder(self, chain: [Int], tries: Int) -> Text {
+  numbers.placeholder(@agreed?.number else @operating.flight_of(chain[0]).number, tries)
+}
 
 // The flight that a stretch would be sold as, if that number were free on its date.
 fn Plan.flight_for(self, chain: [Int]) -> FlightDate {
@@ -620,10 +629,11 @@ fn Plan.additions(self, unsold: [Chain]) -> List<Change> {
       taken.has(FlightDate { number: flight.number, date: flight.date })
     }
 
+    // A placeholder may belong to another of the agreement's numbers.
     var flight = @flight_for(chain), tries = 0
-    while taken.has(flight) {
+    while taken.has(flight) or (@agreed is some(agreed) and not agreed.covers(flight.number)) {
       tries += 1
-      flight.number = if tries == 1 { @placeholder(chain) } else { "{@placeholder(chain)}-{tries}" }
+      flight.number = @placeholder(chain, tries)
     }
 
     _ = taken.add(flight)

@@ -308,3 +308,31 @@ test "a rerouted flight keeps its way there, though one of its old legs was pair
   expect changes_for(["A1 {by_e}", "A2 {by_d}"], ["P1 {to_b} / {b_to_c}"])
     == ["stops P1 {by_e}", "add NEW-A2 {by_d}"]
 }
+
+// The operating legs are those that P1 is given, by an agreement that also names `others`.
+fn changes_to_agreed(operating: [Str], partner: [Str], others: [Text] = []) -> List<Text> {
+  named = Set.of(others + ["P1"])
+  describe(
+    find(fixtures.one_day(operating, :operating), fixtures.one_day(partner, :partner), Agreed {
+      number: "P1",
+      named,
+    })
+  )
+}
+
+test "an add gets the agreed number, and then the placeholders that are its own" {
+  operating = ["A1 {to_b}", "A2 {b_to_c}", "A3 {c_to_d}"]
+  flown = operating.map(line => line[..])
+  expect changes_to_agreed(flown, [])
+    == ["add P1 {to_b}", "add NEW-P1 {b_to_c}", "add NEW-P1-2 {c_to_d}"]
+  expect changes_to_agreed(flown, [], others: ["NEW-P1", "P1-3"])
+    == ["add P1 {to_b}", "add NEW-P1-2 {b_to_c}", "add NEW-P1-4 {c_to_d}"]
+}
+
+test "the agreed number is the usual one, though it has never sold the leg" {
+  expect changes_to_agreed(["A1 {c_to_d}"], ["P1 {to_b}"]) == ["stops P1 {c_to_d}"]
+  expect changes_to_agreed(["A1 {to_b}"], ["NEW-P1 {to_b}", "P1 {to_b}"]) == ["cancel NEW-P1"]
+  expect changes_to_agreed(["A1 {to_b} / {b_to_c}"], ["P1 {to_b}"])
+    == ["stops P1 {to_b} / {b_to_c}"]
+  expect changes_to_agreed(["A1 {to_b} / {b_to_c}"], ["NEW-P1 {to_b}"]) == ["add P1 {b_to_c}"]
+}

@@ -1,7 +1,28 @@
 // Learns which number the partner usually gives to each operating flight. Neither file says, but
-// the dates on which the two agree do.
+// the dates on which the two agree do, unless there's an agreement to go by.
 import ./legs { Leg, Station }
 import ./timetable { Timetable }
+
+// Only the partner can give a new flight its real number. `tries` counts from 1.
+pub fn placeholder(number: Str, tries: Int) -> Text {
+  if tries == 1 { "NEW-{number}" } else { "NEW-{number}-{tries}" }
+}
+
+// Returns the one of an agreement's numbers that a flight under `number` is checked with. That's
+// itself if it's named, or else the longest whose placeholder it is.
+pub fn checked_with(named: Set<Text>, number: Str) -> Text? {
+  if named.has(number) { return number }
+  rest = try number.strip_prefix("NEW-")
+  if named.has(rest) { return rest }
+  (stem, digits) = rest.cut_last('-')
+  tries = try (try digits).to_int()
+  if named.has(stem) and tries > 1 and placeholder(stem, tries) == number { stem } else { none }
+}
+
+// The number that's being checked, of all those that an agreement names.
+pub data Agreed { number: Text, named: read Set<Text> }
+
+pub fn Agreed.covers(self, number: Str) -> Bool { checked_with(@named, number) == @number }
 
 // How many times each of the partner's numbers was seen.
 type Tally = Map<Text, Int>
@@ -19,10 +40,15 @@ data Sightings {
 // Legs are named by their positions in the operating timetable.
 pub type UsualNumbers {
   operating: read Timetable,
+  agreed: Text?,  // the usual number of every leg, whatever has been seen
   by_operating_number: Map<Text, Sightings> = Map(),
 }
 
-pub fn UsualNumbers.new(operating: Timetable) -> UsualNumbers { UsualNumbers { operating } }
+pub fn UsualNumbers.new(operating: Timetable, agreed: Agreed?) -> UsualNumbers {
+  from operating
+
+  UsualNumbers { operating, agreed: agreed?.number }
+}
 
 fn UsualNumbers.sector(self, operated: Int) -> Sector {
   Leg { origin, destination, .. } = @operating.legs[operated].local
@@ -57,6 +83,7 @@ fn commonest(tally: Tally) -> Text? {
 // Returns the number under which this leg of its flight is sold on other dates. A leg that
 // was never seen takes after those that left the same station.
 pub fn UsualNumbers.of_leg(self, operated: Int) -> Text? {
+  if @agreed is some(number) { return number }
   seen = try @by_operating_number.get(@operating.flight_of(operated).number)
   sector = @sector(operated)
   commonest(seen.by_sector.get(sector) else try seen.by_origin.get(sector.origin))
@@ -64,6 +91,7 @@ pub fn UsualNumbers.of_leg(self, operated: Int) -> Text? {
 
 // Falls back on the flight's other legs, if this one was never seen.
 pub fn UsualNumbers.likeliest(self, operated: Int) -> Text? {
+  if @agreed is some(number) { return number }
   seen = try @by_operating_number.get(@operating.flight_of(operated).number)
   @of_leg(operated) else commonest(seen.overall)
 }

@@ -32,3 +32,17 @@ test "a missing part of any flight is added under its usual number, and nothing 
   expect found.map(change => "{change.flight.number} {legs.itinerary_text(change.update.now)}")
     == [missing]
 }
+
+test "a flight is checked with its own number, or the one that its placeholder is made from" {
+  named: Set<Text> = Set.of(["P7", "P8", "P8-2", "NEW-P9", "P9"])
+  expect checked_with(named, each("P7", "NEW-P7", "NEW-P7-2", "NEW-P7-10")) == "P7"
+  expect checked_with(named, each("NEW-P8-2", "NEW-P8-2-2")) == "P8-2"
+  expect checked_with(named, each("NEW-P9", "NEW-NEW-P9")) == "NEW-P9"
+  expect checked_with(named, "NEW-P9-2") == "P9"
+}
+
+test "a number that only looks like a placeholder is outside the agreement" {
+  number =
+    each("P70", "P7-2", "NEW-", "NEW-P70", "NEW-NEW-P7", "NEW-P7-{each("", "0", "1", "02", "A")}")
+  expect checked_with(Set.of(["P7"]), number) is none
+}

@@ -4,7 +4,7 @@ part copies, proofs/pairing
 
 import ./legs { Leg, Station }
 import ./nearest { Departure }
-import ./numbers { UsualNumbers }
+import ./numbers { Agreed, UsualNumbers }
 import ./timetable { DatedLeg, Flight, Timetable, route, stops }
 
 // A departure that moves by more than this is nearer to the next day's, or the last day's.
@@ -47,7 +47,8 @@ pub spec fn is_undersold(leg: Leg, operating: Timetable, partner: Timetable) -> 
 }
 
 // Pairs the legs that have the same route and times.
-pub fn pair_twins(operating: Timetable, partner: Timetable) -> Pairing {
+pub fn pair_twins(operating: Timetable, partner: Timetable, agreed: Agreed? = none) -> Pairing {
+  from operating, partner
   claim identical(result.operating, operating) and identical(result.partner, partner)
 
   // Only an oversold leg is left without a twin.
@@ -74,7 +75,7 @@ pub fn pair_twins(operating: Timetable, partner: Timetable) -> Pairing {
   var pairing = Pairing {
     operating,
     partner,
-    usual: usual_numbers(operating, partner, twins),
+    usual: usual_numbers(operating, partner, twins, agreed),
     flown_as: List.filled(partner.legs.size, none),
     is_sold: List.filled(operating.legs.size, false),
     shared_legs: shared_legs(by_leg),
@@ -170,10 +171,15 @@ fn shared_legs(by_leg: Map<Leg, List<Int>>) -> Set<Leg> {
 }
 
 // A leg with several twins doesn't show which of them its number belongs to.
-fn usual_numbers(operating: Timetable, partner: Timetable, twins: [[Int]]) -> UsualNumbers {
+fn usual_numbers(
+  operating: Timetable,
+  partner: Timetable,
+  twins: [[Int]],
+  agreed: Agreed?,
+) -> UsualNumbers {
   from operating
 
-  var usual = UsualNumbers(operating)
+  var usual = UsualNumbers(operating, agreed)
   for published, its_twins in twins {
     if its_twins is [operated] { usual.note(partner.flight_of(published).number, operated) }
   }
