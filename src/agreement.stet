@@ -1,5 +1,6 @@
 // The codeshare agreement, which says which of our legs each of the partner's numbers sells.
 import ./legs { Station }
+import ./numbers
 import ./periods { Period }
 import ./rows { Problem, Row }
 import ./schedule { Service }
@@ -38,6 +39,15 @@ pub fn parse(text: Str) -> Agreement {
   }
 
   Agreement { terms }
+}
+
+pub fn Agreement.partner_numbers(self) -> Set<Text> { Set.of(@terms.map(term => term.number)) }
+
+// Returns the partner's numbers that are neither in the agreement nor its placeholders, in order.
+pub fn Agreement.left_out(self, published: [Service]) -> List<Text> {
+  named = @partner_numbers()
+  listed = Set.of(published.map(service => service.number))
+  listed.keys().filter(number => numbers.checked_with(named, number) is none).sorted()
 }
 
 // Returns the rows of our schedule whose numbers the agreement names.

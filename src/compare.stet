@@ -2,11 +2,13 @@
 // them.
 part proofs/compare
 
+import ./agreement { Agreement }
 import ./amend
 import ./changes
 import ./clocks { Clocks }
 import ./corrections { Correction }
 import ./legs { Leg }
+import ./numbers { Agreed }
 import ./schedule { Service }
 import ./timetable { Side, Timetable, meaning }
 
@@ -16,6 +18,7 @@ pub fn corrections_for(
   published: [Service],
   local_side: Side,
   clocks: Clocks,
+  agreed: Agreed? = none,
 ) -> List<Correction> {
   // This holds because it's checked below, on every call.
   claim if succeeds {
@@ -57,11 +60,33 @@ pub fn corrections_for(
     same_hops_are_same_legs(operating, partner)
   }
 
-  found = corrections.gather(changes.find(operating, partner))
+  found = corrections.gather(changes.find(operating, partner, agreed))
   if not agree_after(found, operating, published, local_side, clocks) {
     panic("the corrections don't make the schedules agree")
   }
 
+  found
+}
+
+// Checks each of the agreement's numbers by itself, against just the legs that it's given.
+pub fn corrections_under(
+  codeshare: Agreement,
+  operating: Timetable,
+  published: [Service],
+  local_side: Side,
+  clocks: Clocks,
+) -> List<Correction> {
+  named = codeshare.partner_numbers()
+  by_number = published.group_by(service => numbers.checked_with(named, service.number))
+
+  var found = List<Correction>()
+  for number, given in codeshare.given(operating) {
+    sold = if by_number.get(some(number)) is some(services) { services[..] } else { [] }
+    agreed = Agreed { number, named }
+    found.append(corrections_for(operating.only(given), sold, local_side, clocks, agreed))
+  }
+
+  corrections.sort(edit found)
   found
 }
 

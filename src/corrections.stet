@@ -32,7 +32,11 @@ spec fn takes_whole_run(correction: Correction, changes: [Change]) -> Bool {
   }
 }
 
-// The corrections are in order of flight number, and then of date.
+// Puts corrections in order of flight number, and then of date.
+pub fn sort(edit corrections: List<Correction>) {
+  corrections.sort_by(correction => (correction.number[..], correction.period.from))
+}
+
 pub fn gather(changes: [Change]) -> List<Correction> {
   // A correction touches only dates on which that flight needs that very change.
   claim every correction in result {
@@ -98,7 +102,7 @@ pub fn gather(changes: [Change]) -> List<Correction> {
     corrections.append(gathered)
   }
 
-  corrections.sort_by(correction => (correction.number[..], correction.period.from))
+  sort(edit corrections)
   corrections
 }
 

@@ -2,10 +2,11 @@
 import cli
 import io
 import system
+import ./agreement
 import ./amend
 import ./clocks { Clocks }
 import ./compare
-import ./corrections
+import ./corrections { Correction }
 import ./report
 import ./rows
 import ./schedule
@@ -22,12 +23,16 @@ type Files = List<cli.File> where it.size > 0, "is required"
 
 data Check {
   clocks: Files,           // a clock change table
+  agreement: cli.File?,    // the codeshare agreement; only its flights are checked
   local: Side = :partner,  // which schedule is in local time; the other is in UTC
   csv: Bool,               // print the corrections as CSV, which apply reads
 }
 
 Options is cli.Cli { command as "COMMAND" }
-Check is cli.Cli { clocks as "--clocks FILE", local as "--local" }
+
+Check is cli.Cli {
+  clocks as "--clocks FILE", agreement as "--agreement FILE", local as "--local"
+}
 
 data BadInput { message: Text }
 
@@ -44,18 +49,32 @@ fn parse_file<T: Owned>(file: cli.File, parse: fn(Str) -> T fails rows.Problem) 
 fn check(operating_file: cli.File, partner_file: cli.File, options: Check) -> Outcome {
   var clocks = Clocks.new()
   for file in options.clocks { parse_file(file, text => clocks.add_table(text)) }
+  codeshare = options.agreement.map(file => parse_file(file, text => agreement.parse(text)))
   operating = parse_file(operating_file, text => {
-    timetable.expand(schedule.parse(text), :operating, options.local, clocks)
+    services = schedule.parse(text)
+    checked = codeshare?.our_services(services) else services
+    timetable.expand(checked, :operating, options.local, clocks)
   })
 
-  found = parse_file(partner_file, text => {
-    compare.corrections_for(operating, schedule.parse(text), options.local, clocks)
+  parse_file(partner_file, text => {
+    published = schedule.parse(text)
+    if codeshare is some(terms) {
+      found = compare.corrections_under(terms, operating, published, options.local, clocks)
+      outcome_of(found, terms.left_out(published), options)
+    } else {
+      outcome_of(compare.corrections_for(operating, published, options.local, clocks), [], options)
+    }
   })
+}
 
-  Outcome {
-    output: if options.csv { corrections.to_csv(found) } else { report.text(found, options.local) },
-    exit_code: if found.is_empty() { 0 } else { 1 },
+fn outcome_of(found: [Correction], left_out: [Text], options: Check) -> Outcome {
+  output = if options.csv {
+    corrections.to_csv(found)
+  } else {
+    report.text(found, options.local) + report.left_out_text(left_out)
   }
+
+  Outcome { output, exit_code: if found.is_empty() { 0 } else { 1 } }
 }
 
 fn apply(partner_file: cli.File, corrections_file: cli.File) -> Outcome {

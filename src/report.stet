@@ -29,3 +29,9 @@ pub fn text(corrections: [Correction], local_side: Side) -> Text {
     + "{count} for {flights.with_noun("dated flight", "dated flights")}. "
     + "Dates and times are {basis}, as in the partner's copy.\n"
 }
+
+// The report's last line, if the agreement leaves out any of the partner's numbers.
+pub fn left_out_text(numbers: [Text]) -> Text {
+  if numbers.is_empty() { return "" }
+  "Not in the agreement, and not checked: {numbers.join(" ")}.\n"
+}
