@@ -1,6 +1,6 @@
 // Tries the rules on generated airlines, against a model with its own clocks and its own calendar.
 import ./fixtures
-import ./model { Airline, Dates, Fix, Hop, Line, Setting, World }
+import ./model { Airline, Choices, Dates, Fix, Hop, Line, Setting, Term, World }
 import ./schedule
 
 test "the check rejects corrections that leave a leg wrong, missing or sold twice" {
@@ -14,14 +14,24 @@ test "the check rejects corrections that leave a leg wrong, missing or sold twic
 }
 
 // Returns the corrections as the model reads them from their CSV.
-fn check_world(world: World) -> List<Fix> {
+fn check_world(world: World, terms: [Term] = []) -> List<Fix> {
+  model.read_fixes(corrections.to_csv(check_file(world, world.partner_file(), terms)))
+}
+
+// With no terms, there's no agreement.
+fn check_file(world: World, partner_file: Str, terms: [Term]) -> List<Correction> {
   local_side: Side = if world.setting.is_partner_local { :partner } else { :operating }
   var clocks = Clocks.new()
   clocks.add_table(world.clock_file())
   ours = schedule.parse(world.operating_file())
-  theirs = schedule.parse(world.partner_file())
+  theirs = schedule.parse(partner_file)
   operating = timetable.expand(ours, :operating, local_side, clocks)
-  model.read_fixes(corrections.to_csv(corrections_for(operating, theirs, local_side, clocks)))
+  if terms.is_empty() {
+    return corrections_for(operating, theirs, local_side, clocks)
+  }
+
+  codeshare = agreement.parse(model.agreement_file(terms))
+  corrections_under(codeshare, operating, theirs, local_side, clocks)
 }
 
 fn routes(hops: [Hop]) -> List<Text> { hops.map(hop => "{hop.origin} {hop.destination}") }
@@ -78,14 +88,8 @@ fn open_ends(world: World) -> (Set<Hop>, Set<Hop>) {
 }
 
 // This judges each flight by the two schedules alone, and not by how the model made it.
-test "a right flight is left alone, even if it shares a leg with another" (
-  airline: Airline,
-  setting: Setting,
-  is_crowded: Bool,
-) {
-  set_time_limit(120s)
-  world = model.build(if is_crowded { model.crowded(airline) } else { airline }, setting)
-  touched = Set.of(check_world(world).flat_map(fix => fix.dates.map(date => (fix.number, date))))
+fn expect_right_flights_left_alone(world: World, fixes: [Fix]) {
+  touched = Set.of(fixes.flat_map(fix => fix.dates.map(date => (fix.number, date))))
   operated = world.tally(world.operated)
   published = world.tally(world.published)
   (flies_in, flies_on) = open_ends(world)
@@ -108,6 +112,16 @@ test "a right flight is left alone, even if it shares a leg with another" (
   }
 }
 
+test "a right flight is left alone, even if it shares a leg with another" (
+  airline: Airline,
+  setting: Setting,
+  is_crowded: Bool,
+) {
+  set_time_limit(120s)
+  world = model.build(if is_crowded { model.crowded(airline) } else { airline }, setting)
+  expect_right_flights_left_alone(world, check_world(world))
+}
+
 test "a true copy in other time zones needs no correction" (airline: Airline, setting: Setting) {
   set_time_limit(120s)
   true_lines = airline.map(line => Line {
@@ -121,8 +135,8 @@ test "a true copy in other time zones needs no correction" (airline: Airline, se
 // A correction on one of its dates. An added flight's number is left out.
 data Outcome { action: Text, number: Text, was: List<Hop>, now: List<Hop> }
 
-fn outcomes(world: World) -> List<Outcome> {
-  check_world(world).flat_map(fix => fix.dates.map(date => Outcome {
+fn outcomes(world: World, terms: [Term] = []) -> List<Outcome> {
+  check_world(world, terms).flat_map(fix => fix.dates.map(date => Outcome {
     action: fix.action,
     number: if fix.action == "add" { "" } else { fix.number },
     was: world.read_legs(fix.was, date),
@@ -275,4 +289,88 @@ test "one drift on a regular run of dates is one line" (line: Line, setting: Set
 
   world = model.build([regular], steady)
   expect check_world(world).size == if expected_outcomes(world).is_empty() { 0 } else { 1 }
+}
+
+test "once corrected, each agreed number sells just what it's given, and a second check agrees" (
+  airline: Airline,
+  setting: Setting,
+  is_crowded: Bool,
+  choices: Choices,
+) {
+  set_time_limit(120s)
+  world = model.build(if is_crowded { model.crowded(airline) } else { airline }, setting)
+  terms = world.terms(choices)
+  found = check_file(world, world.partner_file(), terms)
+  corrected = schedule.to_csv(amend.apply(schedule.parse(world.partner_file()), found))
+  expect check_file(world, corrected, terms) == []
+
+  owners = model.owners(terms)
+  expect found.all(correction => owners.has(correction.number))
+  expect found.map(correction => (correction.number, correction.period.from)).is_sorted()
+
+  flights = world.read_schedule(corrected).entry_list()
+  for term in terms {
+    own = World { ..world, operated: world.given(terms, term.number) }
+    sold = flights.filter(flight => owners.get(flight.key.0) == term.number)
+    expect model.count_hops(sold.flat_map(flight => flight.value)) == own.tally(own.operated)
+    instants = own.instants()
+    expect sold.all(flight => model.can_be_flown(flight.value, instants))
+  }
+}
+
+test "a flight that's right for its number is left alone, whatever the others sell" (
+  airline: Airline,
+  setting: Setting,
+  is_crowded: Bool,
+  choices: Choices,
+) {
+  set_time_limit(120s)
+  world = model.build(if is_crowded { model.crowded(airline) } else { airline }, setting)
+  terms = world.terms(choices)
+  fixes = check_world(world, terms)
+  owners = model.owners(terms)
+  for term in terms {
+    published = world.published.filter(trip => owners.get(trip.number) == term.number)
+    own = World { setting, operated: world.given(terms, term.number), published }
+    expect_right_flights_left_alone(own, fixes)
+  }
+}
+
+test "our legs that no row gives make no difference to any correction" (
+  airline: Airline,
+  setting: Setting,
+  choices: Choices,
+) {
+  set_time_limit(120s)
+  world = model.build(model.crowded(airline), setting)
+  terms = world.terms(choices)
+  operated = world.operated.filter(trip => {
+    List.filled_by(trip.hops.size, leg => terms.any(term => term.gives(trip, leg))).has(true)
+  })
+
+  expect check_world(World { ..world, operated }, terms) == check_world(world, terms)
+}
+
+test "with an agreement, each drift gets its own correction, however many flights compete" (
+  airline: Airline,
+  setting: Setting,
+) {
+  set_time_limit(120s)
+
+  // These two drifts sell a flight under numbers that this agreement wouldn't name.
+  lines = model.crowded(airline).filter(line => line.drift is not :split | :sold_twice)
+  world = model.build(lines.map(line => recognizable(line, setting)), setting)
+
+  var terms = [model.whole_flight("P9", "A9")].list(), expected = Set<Outcome>()
+  for at in 0..lines.size {
+    operated = world.operated.filter(trip => trip.number.starts_with("A{at}"))
+    published = world.published.filter(trip => trip.number == "P{at}")
+    for operator in Set.of(operated.map(trip => trip.number) + ["A{at}"]) {
+      terms.push(model.whole_flight("P{at}", operator))
+    }
+
+    expected.add_all(expected_outcomes(World { setting, operated, published }))
+  }
+
+  expect Set.of(outcomes(world, terms)) == expected
 }

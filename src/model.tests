@@ -395,3 +395,103 @@ pub fn World.read_schedule(self, csv: Str) -> Map<(Text, Int), List<Hop>> {
 
   flights
 }
+
+// A row of an agreement, which chooses its numbers and stations by their positions. One that's
+// open runs from before the season until 9999.
+pub data Choice { number: u8, operator: u8, dates: Dates, is_open: Bool, between: (u8, u8)? }
+
+pub type Choices = List<Choice> where it.size <= 6
+
+pub data Term {
+  number: Text,
+  operator: Text,
+  from: Int,
+  until: Int,
+  days: Text,
+  between: List<Text>,
+}
+
+pub fn whole_flight(number: Str, operator: Str) -> Term {
+  Term { number, operator, from: 0, until: read_date("9999-12-31"), days: "1234567", between: [] }
+}
+
+// P0 is always given A0. The other rows may name any flight, one that doesn't run, or a number that
+// could be P0's placeholder.
+pub fn World.terms(self, choices: [Choice]) -> List<Term> {
+  numbers = Set.of(@published.map(trip => trip.number) + ["P0", "P0-2", "NEW-P0"]).keys()
+  operators = Set.of(@operated.map(trip => trip.number) + ["A9"]).keys()
+  [whole_flight("P0", "A0")] + choices.map(choice => {
+    var term = whole_flight(
+      numbers[Int(choice.number) % numbers.size],
+      operators[Int(choice.operator) % operators.size],
+    )
+
+    if choice.between is some((from, to)) { term.between = [cities[from % 4], cities[to % 4]] }
+    if choice.is_open { return term }
+    term.from = first_date + choice.dates.late
+    term.until = first_date + season_days - 1 - choice.dates.early
+    days = [1, 2, 3, 4, 5, 6, 7].filter(day => not choice.dates.rests_on[day - 1])
+    if not days.is_empty() { term.days = days.map(day => "{day}").join("") }
+    term
+  })
+}
+
+pub fn agreement_file(terms: [Term]) -> Text {
+  var text = "flight,operated_by,from,until,days,between\n"
+  for term in terms {
+    text.add("{term.number},{term.operator},{date_text(term.from)},{date_text(term.until)},")
+    text.add("{term.days},{term.between.join(" ")}\n")
+  }
+
+  text
+}
+
+// Follows a passenger, who boards at the first chance and leaves at the first chance.
+pub fn Term.gives(self, trip: Trip, leg: Int) -> Bool {
+  if trip.number != @operator
+      or not (@from <= trip.date <= @until)
+      or not @days.contains("{weekday(trip.date)}") {
+    return false
+  }
+
+  [origin, destination] = @between else return true
+  var flown = List<Int>()
+  for at, hop in trip.hops {
+    if hop.origin == origin or not flown.is_empty() { flown.push(at) }
+    if hop.destination == destination and not flown.is_empty() { return flown.has(leg) }
+  }
+
+  false
+}
+
+// Returns the stretches of operating flights that the agreement gives to a number.
+pub fn World.given(self, terms: [Term], number: Str) -> List<Trip> {
+  var stretches = List<Trip>()
+  for trip in @operated {
+    var hops = List<Hop>()
+    for leg in 0..=trip.hops.size {
+      if leg < trip.hops.size
+          and terms.any(term => term.number == number and term.gives(trip, leg)) {
+        hops.push(trip.hops[leg])
+      } else if not hops.is_empty() {
+        stretches.push(Trip { ..trip, hops })
+        hops = []
+      }
+    }
+  }
+
+  stretches
+}
+
+// Returns each number and placeholder of the agreement, and the number that it's checked with. The
+// later entries win where two would have one name.
+pub fn owners(terms: [Term]) -> Map<Text, Text> {
+  var found = Map<Text, Text>()
+  for term in terms {
+    for tries in 2..40 { found["NEW-{term.number}-{tries}"] = term.number }
+  }
+
+  for term in terms { found["NEW-{term.number}"] = term.number }
+  for term in terms { found[term.number] = term.number }
+  found
+}
