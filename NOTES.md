@@ -85,6 +85,8 @@
 - Legs of one flight that are given to one number are one flight if they follow one another, even if
   different rows give them. Legs of two flights are added as two, and ours with the lower number
   gets the agreed one.
+- A flight that an agreed number joins, or splits with its placeholders, makes a long move before a
+  part of it is taken for a change of stops.
 - A `between` may name one station twice, for a round trip.
 - A number that the agreement names is never another's placeholder. If it names both PX7 and PX7-2,
   NEW-PX7-2 is PX7-2's, and PX7 goes from NEW-PX7 to NEW-PX7-3.

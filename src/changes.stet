@@ -5,7 +5,7 @@ import ./moves
 import ./numbers { Agreed, UsualNumbers }
 import ./pairing { Miss, Pairing, has_twin, is_oversold }
 import ./schedule { FlightDate }
-import ./timetable { Chain, DatedLeg, Flight, Timetable, stretch }
+import ./timetable { Chain, DatedLeg, Flight, Route, Timetable, route, stretch }
 
 pub type Action = retime | stops | cancel | add
 
@@ -365,9 +365,11 @@ fn Plan.extend_all(edit self) {
   claim @keeps_right_flights()
   claim if (old self).is_all_sold() { @is_all_sold() }
 
-  // Any flight beside one of these would take it for a new stop.
+  // Any flight beside one of these would take it for a new stop, as one under an agreed number
+  // would take any part that's left by its placeholders.
   @follow_long_moves(@unsold_chains().filter(chain => {
-    not @operating.is_whole_flight(chain) and @usual.of_leg(chain[0]) is none
+    not @operating.is_whole_flight(chain)
+      and (@agreed is not none or @usual.of_leg(chain[0]) is none)
   }))
 
   for at in 0..@chains.size {
@@ -528,9 +530,27 @@ fn Plan.minutes_moved(self, at: Int, chain: [Int]) -> Int {
   (@operating.legs[chain[0]].local.departs - was.local.departs).abs()
 }
 
+fn Plan.has_same_stops(self, at: Int, chain: [Int]) -> Bool {
+  @partner.legs_of(@partner.flights[at]).map(route) == @legs_of(chain).map(route)
+}
+
+fn Plan.canceled_routes(self) -> Set<Route> {
+  var routes = Set<Route>()
+  for at, flight in @partner.flights {
+    if @chains[at].is_empty() { routes.extend(@partner.legs_of(flight).map(route)) }
+  }
+
+  routes
+}
+
 // Each stretch whose usual number would be canceled that day goes to that flight, if that moves it
-// by `max_minutes` at most. Returns the rest.
-fn Plan.revive_by_number(edit self, unsold: [Chain], max_minutes: Int) -> List<Chain> {
+// by `max_minutes` at most, and doesn't change its stops to a route in `held`. Returns the rest.
+fn Plan.revive_by_number(
+  edit self,
+  unsold: [Chain],
+  max_minutes: Int,
+  held: Set<Route>,
+) -> List<Chain> {
   claim if (old self).keeps_right_flights() { @keeps_right_flights() }
 
   var canceled = Map<FlightDate, Int>(), rest = List<Chain>()
@@ -541,7 +561,8 @@ fn Plan.revive_by_number(edit self, unsold: [Chain], max_minutes: Int) -> List<C
   for chain in unsold {
     if canceled.get(@flight_for(chain)) is some(at)
         and @chains[at].is_empty()
-        and @minutes_moved(at, chain) <= max_minutes {
+        and @minutes_moved(at, chain) <= max_minutes
+        and (@has_same_stops(at, chain) or not held.has(route(@operating.legs[chain[0]]))) {
       @reassign(at, chain)
     } else {
       rest.push(chain)
@@ -597,9 +618,11 @@ fn Plan.sell_the_rest(edit self) -> List<Change> {
   if unsold.is_empty() { return [] }
 
   // With a +1 or a -1, a flight's date may be that of a stretch that's over a day away. A long move
-  // is the nearer explanation, so such a stretch waits.
-  @follow_long_moves(@revive_by_number(unsold, calendar.minutes_per_day))
-  @additions(@revive_by_number(@unsold_chains(), Int.max_value()))
+  // is the nearer explanation, so such a stretch waits. An agreed number is the usual one of every
+  // stretch, even one that's only a part of its flight or is its placeholder's, so those wait too.
+  held = if @agreed is none { Set<Route>() } else { @canceled_routes() }
+  @follow_long_moves(@revive_by_number(unsold, calendar.minutes_per_day, held))
+  @additions(@revive_by_number(@unsold_chains(), Int.max_value(), Set()))
 }
 
 // Undoes each cut between two stretches that can't have their usual numbers anyway.

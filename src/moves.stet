@@ -157,11 +157,12 @@ fn Search.unsold_for(self, canceled: Int, flight: Int, round: Round) -> Chain? {
 
 // A flight that would leave some of a stretch to be added doesn't have that stretch's stops.
 fn Search.leaves_a_part(self, chain: [Int]) -> Bool {
-  chain.any(
-    leg => @unsold[leg].any(
-      other => @unsold.has(other) and not chain.has(other) and not @wanted.has(other)
-    )
-  )
+  chain.any(leg => @unsold[leg].any(other => {
+    @unsold.has(other)
+      and not chain.has(other)
+      and not @wanted.has(other)
+      and not @usual.are_sold_apart(leg, other)
+  }))
 }
 
 // Notes the legs that each canceled flight could take, if others took the rest of their stretches.

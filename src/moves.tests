@@ -1,8 +1,10 @@
+import ./agreement
 import ./changes
 import ./compare
 import ./fixtures { reported }
 import ./timetable { Side }
 import ./legs
+import ./numbers
 
 const february = "2027-02-01,2027-02-28"
 const monday = "2027-02-01,2027-02-01,1"
@@ -298,4 +300,70 @@ test "an overnight shuttle makes a long move whole, though its legs are nearer t
       was  {was}
       now  {now}
     """
+}
+
+// Returns each corrected number and its new legs, when P1 is given every operating flight.
+fn corrected_under_agreement(operating: [Text], partner: [Text]) -> Map<Text, Text> {
+  terms = operating.map(row => "P1,{row.cut(',').0},2027-01-01,9999-12-31,1234567,")
+  found = compare.corrections_under(
+    agreement.parse(fixtures.agreement_text(terms.map(row => row[..]))),
+    fixtures.expanded(operating.map(row => row[..]), :operating),
+    fixtures.services(partner.map(row => row[..])),
+    :partner,
+    fixtures.sample_clocks(),
+  )
+
+  corrected = Map.of(found, fix => (fix.number, legs.itinerary_text(fix.update.now)))
+  expect corrected.size == found.size
+  corrected
+}
+
+test "a placeholder's part that makes a long move isn't a new stop of the agreed number's" {
+  period = each(monday, "{february},12345", "{february},1234567")
+  expect corrected_under_agreement(
+    ["A1,{period},AAA 06:00 BBB 07:00 / BBB 22:00 CCC 23:00"],
+    ["P1,{period},AAA 06:00 BBB 07:00", "NEW-P1,{period},BBB 08:00 CCC 09:00"],
+  ) == Map.of_pairs([("NEW-P1", "BBB 22:00 CCC 23:00")])
+}
+
+test "a flight that's split with a placeholder makes a long move over pairs of dates" {
+  period = "{february},1245"
+  (first, second) = ("AAA 00:00+1 BBB 01:00+1", "BBB 02:00+1 CCC 03:00+1")
+  expect corrected_under_agreement(
+    ["A1,{period},{first} / {second}"],
+    ["P1,{period},AAA 06:00 BBB 07:00", "NEW-P1,{period},BBB 08:00 CCC 09:00"],
+  ) == Map.of_pairs([("P1", first), ("NEW-P1", second)])
+}
+
+test "flights that an agreed number joins make a long move together" {
+  expect corrected_under_agreement(
+    ["A1,{monday},AAA 20:00 BBB 21:00", "A2,{monday},BBB 22:00 CCC 23:00"],
+    ["P1,{monday},{by_day}"],
+  ) == Map.of_pairs([("P1", by_night)])
+}
+
+// Gives the flights the number P1 and its placeholders.
+fn under_one_number(flights: Map<Text, Text>) -> Map<Text, Text> {
+  var renamed = Map<Text, Text>()
+  for at, its_legs in flights.values() {
+    renamed[if at == 0 { "P1" } else { numbers.placeholder("P1", at) }] = its_legs
+  }
+
+  renamed
+}
+
+test "a long move is one retime for an agreed number and for each of its placeholders" (
+  steps: Steps,
+  hour: Hour,
+  move: HalfHours,
+) {
+  if move == 0 { return }
+  period = each(monday, "{february},135", "{february},1245", "{february},1234567")
+  sold = steps.map(step => step.is_new_sold)
+  flown = divided("A", steps.map(step => step.is_new_flown), hour * 60 + move * 30)
+  published = under_one_number(divided("P", sold, hour * 60))
+  expect corrected_under_agreement(
+    flown.map((number, its_legs) => "{number},{period},{its_legs}"),
+    published.map((number, its_legs) => "{number},{period},{its_legs}"),
+  ) == under_one_number(divided("P", sold, hour * 60 + move * 30))
 }

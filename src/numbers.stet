@@ -82,11 +82,18 @@ fn commonest(tally: Tally) -> Text? {
 
 // Returns the number under which this leg of its flight is sold on other dates. A leg that
 // was never seen takes after those that left the same station.
-pub fn UsualNumbers.of_leg(self, operated: Int) -> Text? {
-  if @agreed is some(number) { return number }
+fn UsualNumbers.seen_as(self, operated: Int) -> Text? {
   seen = try @by_operating_number.get(@operating.flight_of(operated).number)
   sector = @sector(operated)
   commonest(seen.by_sector.get(sector) else try seen.by_origin.get(sector.origin))
+}
+
+pub fn UsualNumbers.of_leg(self, operated: Int) -> Text? { @agreed else @seen_as(operated) }
+
+// Returns true if two legs are sold under different numbers on other dates, as they may be under an
+// agreed number and its placeholder.
+pub fn UsualNumbers.are_sold_apart(self, one: Int, other: Int) -> Bool {
+  @seen_as(one) is some(this) and @seen_as(other) is some(that) and this != that
 }
 
 // Falls back on the flight's other legs, if this one was never seen.
