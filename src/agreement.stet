@@ -4,7 +4,7 @@ import ./numbers
 import ./periods { Period }
 import ./rows { Problem, Row }
 import ./schedule { Service }
-import ./timetable { Chain, Flight, Timetable }
+import ./timetable { Chain, DatedLeg, Flight, Timetable }
 
 const columns: [Str; 6] = ["flight", "operated_by", "from", "until", "days", "between"]
 
@@ -13,7 +13,13 @@ pub data Between { origin: Station, destination: Station }
 // One row. It gives the partner's `number` the legs of our flight, on our own dates in the period.
 pub data Term { number: Text, operated_by: Text, period: Period, between: Between? }
 
-pub type Agreement { pub readonly terms: List<Term> }
+pub type Agreement {
+  pub readonly terms: List<Term>,
+  pub readonly named: Set<Text>,  // the partner's numbers
+}
+  claim every number: Text {
+    @named.has(number) == @terms.any(term => term.number == number)
+  }
 
 fn parse_between(row: Row, text: Str) -> Between? {
   if text.is_empty() { return none }
@@ -38,47 +44,138 @@ pub fn parse(text: Str) -> Agreement {
     fail Problem { line: 1, message: "the agreement has no rows" }
   }
 
-  Agreement { terms }
+  Agreement { terms, named: Set.of(terms.map(term => term.number)) }
 }
-
-pub fn Agreement.partner_numbers(self) -> Set<Text> { Set.of(@terms.map(term => term.number)) }
 
 // Returns the partner's numbers that are neither in the agreement nor its placeholders, in order.
 pub fn Agreement.left_out(self, published: [Service]) -> List<Text> {
-  named = @partner_numbers()
   listed = Set.of(published.map(service => service.number))
-  listed.keys().filter(number => numbers.checked_with(named, number) is none).sorted()
+  listed.keys().filter(number => numbers.checked_with(@named, number) is none).sorted()
 }
 
 // Returns the rows of our schedule whose numbers the agreement names.
 pub fn Agreement.our_services(self, operating: [Service]) -> List<Service> {
-  named = Set.of(@terms.map(term => term.operated_by))
-  operating.filter(service => named.has(service.number))
+  claim result
+    == operating.filter(service => @terms.any(term => term.operated_by == service.number))
+
+  operators = Set.of(@terms.map(term => term.operated_by))
+  operating.filter(service => operators.has(service.number))
+}
+
+// Says that `first` is the flight's first departure from the one station, and `last` its next
+// arrival at the other.
+spec fn are_ends(
+  between: Between,
+  first: Int,
+  last: Int,
+  flight: Flight,
+  dated: [DatedLeg],
+) -> Bool {
+  0 <= flight.first_leg <= first <= last < flight.end_leg <= dated.size
+    and dated[first].local.origin == between.origin
+    and dated[last].local.destination == between.destination
+    and (every at in flight.first_leg..first { dated[at].local.origin != between.origin })
+    and every at in first..last { dated[at].local.destination != between.destination }
+}
+
+spec fn is_between(leg: Int, between: Between?, flight: Flight, dated: [DatedLeg]) -> Bool {
+  stations = between else return flight.first_leg <= leg < flight.end_leg
+  any first in flight.first_leg..leg + 1 {
+    any last in leg..flight.end_leg { are_ends(stations, first, last, flight, dated) }
+  }
+}
+
+spec fn Term.gives(self, leg: Int, flight: Flight, operating: Timetable) -> Bool {
+  flight.number == @operated_by
+    and @period.has(flight.date)
+    and is_between(leg, @between, flight, operating.legs)
+}
+
+spec fn any_gives(
+  terms: [Term],
+  number: Str,
+  leg: Int,
+  flight: Flight,
+  operating: Timetable,
+) -> Bool {
+  any term in terms { term.number == number and term.gives(leg, flight, operating) }
+}
+
+// Says that some row gives this number the operating leg at `leg`.
+pub spec fn Agreement.gives(self, number: Str, leg: Int, operating: Timetable) -> Bool {
+  any flight in operating.flights { any_gives(@terms, number, leg, flight, operating) }
 }
 
 // Returns a flight's legs from its first departure from the one station to its next arrival at the
 // other, if it has any.
 fn legs_between(between: Between?, flight: Flight, operating: Timetable) -> Chain {
+  claim every leg: Int {
+    result.has(leg) == is_between(leg, between, flight, operating.legs)
+  }
+
   Between { origin, destination } =
     between else return timetable.stretch(flight.first_leg, flight.end_leg)
   dated = operating.legs_of(flight)
   first = dated.find_where(leg => leg.local.origin == origin) else return []
   more = dated[first..].find_where(leg => leg.local.destination == destination) else return []
-  timetable.stretch(flight.first_leg + first, flight.first_leg + first + more + 1)
+  start = flight.first_leg + first
+  prove every at in 0..dated.size { operating.legs[flight.first_leg + at] == dated[at] }
+  prove between is some(stations)
+    and are_ends(stations, start, start + more, flight, operating.legs)
+  timetable.stretch(start, start + more + 1)
 }
 
 // Returns each of the partner's numbers, and the positions of the legs that it's given. This goes
 // by our flights' dates and never by a row's, which may run until 9999.
 pub fn Agreement.given(self, operating: Timetable) -> Map<Text, Set<Int>> {
+  claim every number: Text {
+    result.has(number) == @terms.any(term => term.number == number)
+  }
+
+  claim every number, positions in result {
+    every leg: Int { positions.has(leg) == @gives(number, leg, operating) }
+  }
+
   by_operator = @terms.group_by(term => term.operated_by)
   var given = Map.of(@terms, term => (term.number, Set<Int>()))
-  for flight in operating.flights {
-    terms = by_operator.get(flight.number) else continue
-    for term in terms {
-      if not term.period.has(flight.date) { continue }
-      given[term.number].extend(legs_between(term.between, flight, operating))
+  for at, flight in operating.flights {
+    invariant every number: Text { given.has(number) == @named.has(number) }
+    invariant every number, positions in given {
+      every leg: Int {
+        positions.has(leg) == any done in 0..at {
+          any_gives(@terms, number, leg, operating.flights[done], operating)
+        }
+      }
     }
+
+    terms = by_operator.get(flight.number) else continue
+    give(edit given, terms, flight, operating)
   }
 
   given
+}
+
+fn give(edit given: Map<Text, Set<Int>>, terms: [Term], flight: Flight, operating: Timetable) {
+  proved require every term in terms { term.operated_by == flight.number }
+  claim every number: Text { given.has(number) == (old given).has(number) }
+  claim every number, positions in given {
+    every leg: Int {
+      positions.has(leg)
+        == ((old given)[number].has(leg) or any_gives(terms, number, leg, flight, operating))
+    }
+  }
+
+  for at, term in terms {
+    invariant every number: Text { given.has(number) == (old given).has(number) }
+    invariant every number, positions in given {
+      every leg: Int {
+        positions.has(leg)
+          == ((old given)[number].has(leg)
+            or any_gives(terms[..at], number, leg, flight, operating))
+      }
+    }
+
+    if not term.period.has(flight.date) { continue }
+    given[term.number].extend(legs_between(term.between, flight, operating))
+  }
 }

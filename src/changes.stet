@@ -98,6 +98,11 @@ spec fn is_addition(change: Change, partner: Timetable) -> Bool {
     }
 }
 
+// Says that the change adds no flight under a number that isn't the agreed one or its placeholder.
+pub spec fn keeps_to(agreed: Agreed?, change: Change) -> Bool {
+  if change.update.was.is_empty() and agreed is some(own) { own.covers(change.flight.number) }
+}
+
 // Says that the change is to a flight that's wrong, or else adds one.
 pub spec fn is_warranted(change: Change, operating: Timetable, partner: Timetable) -> Bool {
   is_addition(change, partner) or any at, flight in partner.flights {
@@ -143,6 +148,7 @@ pub fn find(operating: Timetable, partner: Timetable, agreed: Agreed? = none) ->
   }
 
   claim if agree(operating, partner) { result.is_empty() }
+  claim every change in result { keeps_to(agreed, change) }
 
   twins = pairing.pair_twins(operating, partner, agreed)
   var plan = Plan {
@@ -610,6 +616,7 @@ fn Plan.follow_long_moves(edit self, unsold: [Chain]) {
 
 // Returns the flights to add, for the stretches that no canceled flight can take.
 fn Plan.sell_the_rest(edit self) -> List<Change> {
+  claim every change in result { keeps_to(@agreed, change) }
   claim every change in result { is_addition(change, @partner) }
   claim if (old self).is_all_sold() { result.is_empty() }
   claim if (old self).keeps_right_flights() { @keeps_right_flights() }
@@ -644,6 +651,7 @@ fn Plan.rejoined(self, unsold: [Chain], taken: Set<FlightDate>) -> List<Chain> {
 }
 
 fn Plan.additions(self, unsold: [Chain]) -> List<Change> {
+  claim every change in result { keeps_to(@agreed, change) }
   claim every change in result { is_addition(change, @partner) }
 
   var taken = Set.of(@partner.flights.map(flight => flight.key())), additions = List<Change>()

@@ -53,6 +53,12 @@ pub fn corrections_for(
     every correction in result { correction.update.was != correction.update.now }
   }
 
+  claim if succeeds
+      and agreed is some(own)
+      and published.all(service => own.covers(service.number)) {
+    every correction in result { own.covers(correction.number) }
+  }
+
   partner = timetable.expand(published, :partner, local_side, clocks)
   prove if is_permutation(operating.hops(), partner.hops()) {
     changes.have_same_legs(operating, partner)
@@ -76,13 +82,23 @@ pub fn corrections_under(
   local_side: Side,
   clocks: Clocks,
 ) -> List<Correction> {
-  named = codeshare.partner_numbers()
-  by_number = published.group_by(service => numbers.checked_with(named, service.number))
+  // No correction touches a flight outside the agreement.
+  claim if succeeds {
+    every correction in result {
+      numbers.checked_with(codeshare.named, correction.number) is not none
+    }
+  }
+
+  by_number = published.group_by(service => numbers.checked_with(codeshare.named, service.number))
 
   var found = List<Correction>()
   for number, given in codeshare.given(operating) {
+    invariant every correction in found {
+      numbers.checked_with(codeshare.named, correction.number) is not none
+    }
+
     sold = if by_number.get(some(number)) is some(services) { services[..] } else { [] }
-    agreed = Agreed { number, named }
+    agreed = Agreed { number, named: codeshare.named }
     found.append(corrections_for(operating.only(given), sold, local_side, clocks, agreed))
   }
 

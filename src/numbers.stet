@@ -11,8 +11,16 @@ pub fn placeholder(number: Str, tries: Int) -> Text {
 // Returns the one of an agreement's numbers that a flight under `number` is checked with. That's
 // itself if it's named, or else the longest whose placeholder it is.
 pub fn checked_with(named: Set<Text>, number: Str) -> Text? {
+  claim if named.has(number) { result == number }
+  claim if result is some(agreed) {
+    named.has(agreed)
+      and (number == agreed
+        or any tries: Int { tries >= 1 and number == placeholder(agreed, tries) })
+  }
+
   if named.has(number) { return number }
   rest = try number.strip_prefix("NEW-")
+  prove number == placeholder(rest, 1)
   if named.has(rest) { return rest }
   (stem, digits) = rest.cut_last('-')
   tries = try (try digits).to_int()

@@ -39,7 +39,11 @@ pub type Timetable {
 // Operating legs that follow one another, by their positions in the timetable.
 pub type Chain = List<Int>
 
-pub fn stretch(first: Int, end: Int) -> Chain { List.filled_by(end - first, step => first + step) }
+pub fn stretch(first: Int, end: Int) -> Chain {
+  claim every leg: Int { result.has(leg) == (first <= leg < end) }
+
+  List.filled_by(end - first, step => first + step)
+}
 
 // A leg as claims see it, with no limit on its times.
 pub spec data Hop { origin: Station, departs: Int, destination: Station, arrives: Int }
@@ -136,6 +140,12 @@ pub fn Timetable.is_whole_flight(self, chain: [Int]) -> Bool {
 // Returns a timetable of just the legs at these positions. A flight is cut in two where legs are
 // left out of its middle.
 pub fn Timetable.only(self, positions: Set<Int>) -> Timetable {
+  claim result.legs.size == positions.size
+  claim every at, leg in positions.keys().sorted() {
+    0 <= leg < @legs.size
+      and result.legs[at] == DatedLeg { ..@legs[leg], flight: result.legs[at].flight }
+  }
+
   var flights = List<Flight>(), kept = List<DatedLeg>()
   in_order = positions.keys().sorted()
   for at, leg in in_order {
