@@ -89,21 +89,51 @@ pub fn corrections_under(
     }
   }
 
+  // A number and its placeholders have just the corrections that checking them alone finds, so the
+  // claims on `corrections_for` hold for each number.
+  claim if succeeds {
+    every number, given in codeshare.given(operating) {
+      agreed = Agreed { number, named: codeshare.named }
+      sold = published.filter(service => agreed.covers(service.number))
+      corrections_for(operating.only(given), sold, local_side, clocks, agreed) returns own
+        and has_just(result, own, agreed)
+    }
+  }
+
   by_number = published.group_by(service => numbers.checked_with(codeshare.named, service.number))
 
   var found = List<Correction>()
-  for number, given in codeshare.given(operating) {
+  given = codeshare.given(operating)
+  for number, positions in given {
     invariant every correction in found {
-      numbers.checked_with(codeshare.named, correction.number) is not none
+      numbers.checked_with(codeshare.named, correction.number) is some(done)
+        and given.has(done)
+        and not _rest.has(done)
     }
 
-    sold = if by_number.get(some(number)) is some(services) { services[..] } else { [] }
+    invariant every done, its_legs in given {
+      agreed = Agreed { number: done, named: codeshare.named }
+      sold = published.filter(service => agreed.covers(service.number))
+      _rest.has(done)
+        or (corrections_for(operating.only(its_legs), sold, local_side, clocks, agreed) returns own
+          and has_just(found, own, agreed))
+    }
+
     agreed = Agreed { number, named: codeshare.named }
-    found.append(corrections_for(operating.only(given), sold, local_side, clocks, agreed))
+    sold = if by_number.get(some(number)) is some(services) { services[..] } else { [] }
+    prove identical(sold, published.filter(service => agreed.covers(service.number)))
+    found.append(corrections_for(operating.only(positions), sold, local_side, clocks, agreed))
   }
 
   corrections.sort(edit found)
   found
+}
+
+// Says that the corrections to this number and its placeholders are those in `own`.
+spec fn has_just(found: [Correction], own: [Correction], agreed: Agreed) -> Bool {
+  (every correction in own { found.has(correction) }) and every correction in found {
+    if agreed.covers(correction.number) { own.has(correction) }
+  }
 }
 
 fn agree_after(
