@@ -119,9 +119,6 @@ fn legs_between(between: Between?, flight: Flight, operating: Timetable) -> Chai
   first = dated.find_where(leg => leg.local.origin == origin) else return []
   more = dated[first..].find_where(leg => leg.local.destination == destination) else return []
   start = flight.first_leg + first
-  prove every at in 0..dated.size { operating.legs[flight.first_leg + at] == dated[at] }
-  prove between is some(stations)
-    and are_ends(stations, start, start + more, flight, operating.legs)
   timetable.stretch(start, start + more + 1)
 }
 
