@@ -84,3 +84,11 @@ test "a row gives legs on our flight's own dates, and two numbers may have one l
   expect flights_given(terms.map(term => term[..]), flown)
     == ["P1 A1 2027-01-05 JFK LHR", "P1 A1 2027-01-11 JFK LHR", "P2 A1 2027-01-05 JFK LHR"]
 }
+
+// Going through these rows' dates would take far longer than a test may.
+test "rows that run until 9999 aren't expanded" {
+  terms = List.filled_by(50_000, at => "P{at},A1,{always},")
+  found =
+    flights_given(terms.map(term => term[..]), ["A1,2027-01-04,2027-01-04,1,AAA 10:00 BBB 11:00"])
+  expect found.size == terms.size
+}

@@ -10,11 +10,13 @@ BEGIN {
   for (s = 0; s < 100; s++) printf "S%02d,,+02:00\n", s > "clocks.csv"
   print "flight,from,until,days,legs" > "operating.csv"
   print "flight,from,until,days,legs" > "partner.csv"
+  print "flight,operated_by,from,until,days,between" > "agreement.csv"
   year = ",2027-01-01,2027-12-31,1234567,"
   for (i = 0; i < 2000; i++) {
     a = i % 40; c = 40 + int(i / 40); m = i * 37 % 1440; kind = i % 4
     flown = kind == 2 ? leg(a, c, m) : leg(a, 99, m) " / " leg(99, c, m + 150)
     if (kind != 3) print "A" i year flown > "operating.csv"
+    print "P" i ",A" i ",2027-01-01,9999-12-31,1234567," > "agreement.csv"
     m += kind == 1 ? 137 : 120
     hub = kind < 2 ? 99 : 98
     print "P" i year leg(a, hub, m) " / " leg(hub, c, m + 150) > "partner.csv"
@@ -31,3 +33,11 @@ test "$(wc -l < corrections.csv)" = 1501
 
 "$PROGRAM" apply partner.csv corrections.csv > corrected.csv
 "$PROGRAM" check operating.csv corrected.csv --clocks clocks.csv
+
+# The same flights under an agreement that runs until 9999.
+set -- --clocks clocks.csv --agreement agreement.csv
+code=0
+"$PROGRAM" check operating.csv partner.csv "$@" --csv > agreed.csv || code=$?
+test "$code" = 1
+diff corrections.csv agreed.csv
+"$PROGRAM" check operating.csv corrected.csv "$@"
