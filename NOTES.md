@@ -13,7 +13,8 @@
    its flights can be flown in order.
 2. A flight whose weekday or time differs only because of time zones is never reported.
 3. No correction period touches a date that was already right.
-4. Corrections are compact: one change on a regular run of dates is one line.
+4. Corrections are compact: one change on a regular run of dates is one line, within the limits on
+   long moves that README.md gives.
 5. A flight that no other competes with, and that moves by up to 18 hours on a regular run of dates,
    is retimed, with no cancel and no add.
 6. A schedule, clock table or agreement that can't be read for certain is refused, never guessed at.
@@ -68,7 +69,7 @@
   A period never takes in a date on which the flight doesn't run.
 - A local time in the hour that the clocks go back is right for either instant. Where it has to be
   written in UTC, it's the first that the flight can make.
-- Every date of a period is checked, even if it's open-ended.
+- Every date of a schedule's period is checked, even if it's open-ended.
 - An operating flight is refused if it lands before it leaves, leaves before its last leg lands, or
   uses a local time that the clocks skip. The partner's copy is never refused for these.
 - A time that has to be converted is refused if the tables have no offset for its station by then.

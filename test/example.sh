@@ -1,5 +1,5 @@
 #!/bin/sh
-# Runs the README's example through the built program.
+# Runs the README's examples through the built program.
 set -eu
 
 example="$(dirname "$0")/../example"
@@ -18,3 +18,9 @@ END
 
 "$PROGRAM" apply "$example/partner.csv" fixes.csv > corrected.csv
 test "$(check corrected.csv)" = "The schedules agree."
+
+code=0
+check "$example/partner.csv" --agreement "$example/agreement.csv" > report || code=$?
+test "$code" = 1
+sed -n '/--agreement example/,/Not in the agreement/p' "$example/../README.md" |
+  sed '1d; s/^    //' | diff - report
