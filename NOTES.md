@@ -81,8 +81,8 @@
   are read as capitals.
 - `apply` refuses corrections that don't match the schedule, as when they're applied twice. It
   prints only the five schedule columns, in order of flight number and date.
-- With an agreement, each number is checked by itself, by the rules above, against just the legs that
-  it's given. It's the usual number of all of them, and its placeholders are made from it.
+- With an agreement, each number is checked by itself, by the rules above, against just the legs
+  that it's given. It's the usual number of all of them, and its placeholders are made from it.
 - Legs of one flight that are given to one number are one flight if they follow one another, even if
   different rows give them. Legs of two flights are added as two, and ours with the lower number
   gets the agreed one.

@@ -371,8 +371,8 @@ fn Plan.extend_all(edit self) {
   claim @keeps_right_flights()
   claim if (old self).is_all_sold() { @is_all_sold() }
 
-  // Any flight beside one of these would take it for a new stop, as one under an agreed number
-  // would take any part that's left by its placeholders.
+  // Any flight beside one of these would take it for a new stop. An agreed number is the usual one
+  // of every leg, so its flight would take even a part that a placeholder sells.
   @follow_long_moves(@unsold_chains().filter(chain => {
     not @operating.is_whole_flight(chain)
       and (@agreed is not none or @usual.of_leg(chain[0]) is none)
