@@ -7,6 +7,9 @@
 - **Does a flight under a placeholder take a new stop at its end?** It's taken not to, since the new
   leg's usual number is the agreed one, so that leg gets an `add`. The alternative is a change of
   stops to the placeholder's flight.
+- **May one answer without an agreement change, to keep rule 5?** A joined flight that's right on
+  some dates, and moves by 12 to 18 hours within its date on others, can get a change of stops and
+  an add. That's left as it is, since those answers are to stay. With an agreement it's one retime.
 
 ## Rules that must always hold
 1. Once the corrections are applied, the partner sells exactly the legs that operate, and each of
