@@ -1,15 +1,9 @@
 # Notes
 
 ## Open questions about the spec
-- **If two of our flights have a leg with the same stations and times, and one number is given both,
-  is that one leg given twice?** It's taken to be two, as it is without an agreement, so the second
-  gets an `add`. The alternative is to sell it once.
-- **Does a flight under a placeholder take a new stop at its end?** It's taken not to, since the new
-  leg's usual number is the agreed one, so that leg gets an `add`. The alternative is a change of
-  stops to the placeholder's flight.
-- **May one answer without an agreement change, to keep rule 5?** A joined flight that's right on
-  some dates, and moves by 12 to 18 hours within its date on others, can get a change of stops and
-  an add. That's left as it is, since those answers are to stay. With an agreement it's one retime.
+- **Is a row malformed if its times can't be converted outside the window?** It's taken not to be, so
+  a missing offset or a time that the clocks skip is refused only in or next to the window. A flight
+  that lands before it leaves is refused on any date. The alternative is to refuse them all.
 
 ## Rules that must always hold
 1. Once the corrections are applied, the partner sells exactly the legs that operate, and each of
@@ -26,6 +20,9 @@
 8. No correction touches a flight that was right for its number, or one outside the agreement.
 9. Our flights outside the agreement make no difference to any correction.
 10. A row of the agreement that runs until 9999 costs no more than one that ends with the season.
+    With `--until`, nor does a row of a schedule.
+11. With a window, no correction has a date outside it, and rules 1 and 7 are about its dates.
+12. Once the corrections are applied, a second check of the same window finds nothing.
 
 ## Other rules that a user would notice
 - A leg is right if its stations and both its times agree. Flight numbers needn't, and the partner
@@ -47,7 +44,8 @@
   can be paired so as to leave neither, each moving by 18 hours at most, they're paired that way.
   Each cancel is judged by itself, and a move is measured at the first departure, in local time.
 - A flight that the partner splits or joins makes such a move too, and so does one part of a split
-  flight. A joined flight hasn't made one if only one of its aircraft has.
+  flight. A joined flight hasn't made one if only one of its aircraft has. If all have, it's one
+  retime, even if it's right on other dates.
 - A flight isn't corrected to parts of one operating flight from two dates, if it can have one date
   whole within 18 hours.
 - A rerouted flight follows its aircraft to its published origin and destination, if the legs are
@@ -72,7 +70,7 @@
   A period never takes in a date on which the flight doesn't run.
 - A local time in the hour that the clocks go back is right for either instant. Where it has to be
   written in UTC, it's the first that the flight can make.
-- Every date of a schedule's period is checked, even if it's open-ended.
+- Without a window, every date of a schedule's period is checked, even if it's open-ended.
 - An operating flight is refused if it lands before it leaves, leaves before its last leg lands, or
   uses a local time that the clocks skip. The partner's copy is never refused for these.
 - A time that has to be converted is refused if the tables have no offset for its station by then.
@@ -91,8 +89,15 @@
   gets the agreed one.
 - A flight that an agreed number joins, or splits with its placeholders, makes a long move before a
   part of it is taken for a change of stops.
+- If two of our flights have a leg with the same stations and times, and one number is given both,
+  they're two legs, so the second gets an `add`.
+- A flight under a placeholder doesn't take a new stop at its end. That leg gets an `add`.
 - A `between` may name one station twice, for a round trip.
 - A number that the agreement names is never another's placeholder. If it names both PX7 and PX7-2,
   NEW-PX7-2 is PX7-2's, and PX7 goes from NEW-PX7 to NEW-PX7-3.
 - A flight of ours that the agreement names needs offsets and possible times on all its dates and
   legs, even those that no row gives.
+- A partner's flight is in the window if its date is, whenever its legs leave. An added flight goes
+  by the date that the report would give it.
+- Flights outside the window are still paired, and still show usual numbers. So a flight that moves
+  across the window's edge is no cancel and no add.
