@@ -549,26 +549,62 @@ fn Plan.canceled_routes(self) -> Set<Route> {
   routes
 }
 
-// Each stretch whose usual number would be canceled that day goes to that flight, if that moves it
-// by `max_minutes` at most, and doesn't change its stops to a route in `held`. Returns the rest.
-fn Plan.revive_by_number(
-  edit self,
-  unsold: [Chain],
-  max_minutes: Int,
-  held: Set<Route>,
-) -> List<Chain> {
-  claim if (old self).keeps_right_flights() { @keeps_right_flights() }
-
-  var canceled = Map<FlightDate, Int>(), rest = List<Chain>()
+fn Plan.canceled_flights(self) -> Map<FlightDate, Int> {
+  var canceled = Map<FlightDate, Int>()
   for at, flight in @partner.flights {
     if @chains[at].is_empty() { canceled[flight.key()] = at }
   }
 
+  canceled
+}
+
+// Returns the unsold legs that a long move has to be offered before they're taken for a change of
+// stops.
+fn Plan.held_for_long_moves(self, unsold: [Chain]) -> Set<Int> {
+  // An agreed number is the usual one of every stretch, even one that's only a part of its flight
+  // or is its placeholder's.
+  if @agreed is not none {
+    routes = @canceled_routes()
+    return Set.of(unsold.join([]).filter(leg => routes.has(route(@operating.legs[leg]))))
+  }
+
+  // A joined flight's number is the usual one of each of its parts, if it's right on other dates.
+  canceled = @canceled_flights()
+  var rerouted = Set<Text>(), held = Set<Int>()
+  for chain in unsold {
+    if canceled.get(@flight_for(chain)) is some(at) and not @has_same_stops(at, chain) {
+      _ = rerouted.add(@partner.flights[at].number)
+    }
+  }
+
+  if rerouted.is_empty() { return held }
+  wrong = @wrong_chains().filter((at, _) => rerouted.has(@partner.flights[at].number))
+  for at, chain in moves.follow(@operating, @partner, @usual, wrong, unsold) {
+    if @has_same_stops(at, chain) and @operating.joins_flights(chain) {
+      held.extend(chain.filter(leg => @usual.likeliest(leg) == @partner.flights[at].number))
+    }
+  }
+
+  held
+}
+
+// Each stretch whose usual number would be canceled that day goes to that flight, if that moves it
+// by `max_minutes` at most, and doesn't change its stops to a leg in `held`. Returns the rest.
+fn Plan.revive_by_number(
+  edit self,
+  unsold: [Chain],
+  max_minutes: Int,
+  held: Set<Int>,
+) -> List<Chain> {
+  claim if (old self).keeps_right_flights() { @keeps_right_flights() }
+
+  canceled = @canceled_flights()
+  var rest = List<Chain>()
   for chain in unsold {
     if canceled.get(@flight_for(chain)) is some(at)
         and @chains[at].is_empty()
         and @minutes_moved(at, chain) <= max_minutes
-        and (@has_same_stops(at, chain) or not held.has(route(@operating.legs[chain[0]]))) {
+        and (@has_same_stops(at, chain) or not held.has(chain[0])) {
       @reassign(at, chain)
     } else {
       rest.push(chain)
@@ -625,9 +661,8 @@ fn Plan.sell_the_rest(edit self) -> List<Change> {
   if unsold.is_empty() { return [] }
 
   // With a +1 or a -1, a flight's date may be that of a stretch that's over a day away. A long move
-  // is the nearer explanation, so such a stretch waits. An agreed number is the usual one of every
-  // stretch, even one that's only a part of its flight or is its placeholder's, so those wait too.
-  held = if @agreed is none { Set<Route>() } else { @canceled_routes() }
+  // is the nearer explanation, so such a stretch waits.
+  held = @held_for_long_moves(unsold)
   @follow_long_moves(@revive_by_number(unsold, calendar.minutes_per_day, held))
   @additions(@revive_by_number(@unsold_chains(), Int.max_value(), Set()))
 }

@@ -216,6 +216,24 @@ test "flights that the partner joins make a long move together" {
     """
 }
 
+test "a joined flight that's right on some dates makes a long move on the others" {
+  (was, now) =
+    ("EDI 06:00 MAN 07:00 / MAN 08:00 LHR 09:00", "EDI 20:00 MAN 21:00 / MAN 22:00 LHR 23:00")
+  expect reported(
+    [
+      "OA1,2027-02-01,2027-02-14,1.3.5..,EDI 06:00 MAN 07:00",
+      "OA2,2027-02-01,2027-02-14,1.3.5..,MAN 08:00 LHR 09:00",
+      "OA1,2027-02-15,2027-02-28,1.3.5..,EDI 20:00 MAN 21:00",
+      "OA2,2027-02-15,2027-02-28,1.3.5..,MAN 22:00 LHR 23:00",
+    ],
+    ["PX1,{february},1.3.5..,{was}"],
+  ) == """
+    PX1  retime  2027-02-15 to 2027-02-26  1.3.5..  6 dates, operated by OA1 and OA2
+      was  {was}
+      now  {now}
+    """
+}
+
 test "each part of a split flight makes a long move" {
   expect reported(
     ["A1,{monday},{by_night}"],
@@ -270,16 +288,42 @@ fn divided(prefix: Str, begins: [Bool], start: Int) -> Map<Text, Text> {
   Map.of_pairs(flights.map((key, its_legs) => (copy key, its_legs.join(" / "))))
 }
 
+// The dates on which a flight is sold, those of them on which it moves, and the rest.
+data Run { sold: Str, moved: Str, right: List<Str> = [] }
+
+fn each_run() -> Run {
+  each(
+    Run { sold: "2027-02-01,2027-02-01", moved: "2027-02-01,2027-02-01" },
+    Run { sold: february, moved: february },
+    Run { sold: february, moved: "2027-02-15,2027-02-28", right: ["2027-02-01,2027-02-14"] },
+    Run { sold: february, moved: "2027-02-01,2027-02-10", right: ["2027-02-11,2027-02-28"] },
+    Run {
+      sold: february,
+      moved: "2027-02-15,2027-02-15",
+      right: ["2027-02-01,2027-02-14", "2027-02-16,2027-02-28"],
+    },
+  )
+}
+
 test "a move of up to eighteen hours is one retime for each number, however it's split or joined" (
   steps: Steps,
   hour: Hour,
   move: HalfHours,
 ) {
+  set_time_limit(120s)
   if move == 0 { return }
-  period = each(monday, "{february},135", "{february},1245", "{february},1234567")
+  (run, days) = (each_run(), each("135", "1245", "1234567"))
+  period = "{run.sold},{days}"
   sold = steps.map(step => step.is_new_sold)
-  flown = divided("A", steps.map(step => step.is_new_flown), hour * 60 + move * 30)
-  operating = flown.map((number, its_legs) => "{number},{period},{its_legs}")
+  flown = steps.map(step => step.is_new_flown)
+  var operating = List<Text>()
+  for dates in [run.moved] + run.right {
+    start = hour * 60 + if dates == run.moved { move * 30 } else { 0 }
+    for number, its_legs in divided("A", flown, start) {
+      operating.push("{number},{dates},{days},{its_legs}")
+    }
+  }
+
   partner = divided("P", sold, hour * 60).map((number, its_legs) => "{number},{period},{its_legs}")
   found = compare.corrections_for(
     fixtures.expanded(operating.map(row => row[..]), :operating),
@@ -366,4 +410,15 @@ test "a long move is one retime for an agreed number and for each of its placeho
     flown.map((number, its_legs) => "{number},{period},{its_legs}"),
     published.map((number, its_legs) => "{number},{period},{its_legs}"),
   ) == under_one_number(divided("P", sold, hour * 60 + move * 30))
+}
+
+test "a flight keeps its usual aircraft on a new route, though another could join that in a long move" {
+  expect reported(
+    [
+      "A1,2027-01-25,2027-01-25,1,AAA 20:00 DDD 21:00",
+      "A1,{monday},AAA 20:00 BBB 21:00",
+      "A2,{monday},BBB 22:00 CCC 23:00",
+    ],
+    ["P1,{monday},{by_day}", "P9,2027-01-25,2027-02-01,1,AAA 20:00 DDD 21:00"],
+  ).contains("P9  stops")
 }

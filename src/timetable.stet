@@ -137,6 +137,11 @@ pub fn Timetable.is_whole_flight(self, chain: [Int]) -> Bool {
   chain == stretch(flight.first_leg, flight.end_leg)
 }
 
+// Returns true if the legs operate under more than one number.
+pub fn Timetable.joins_flights(self, chain: [Int]) -> Bool {
+  chain.any(leg => @flight_of(leg).number != @flight_of(chain[0]).number)
+}
+
 // Returns a timetable of just the legs at these positions. A flight is cut in two where legs are
 // left out of its middle.
 pub fn Timetable.only(self, positions: Set<Int>) -> Timetable {
