@@ -4,6 +4,10 @@
 - **Is a row malformed if its times can't be converted outside the window?** It's taken not to be, so
   a missing offset or a time that the clocks skip is refused only in or next to the window. A flight
   that lands before it leaves is refused on any date. The alternative is to refuse them all.
+- **May more answers change, to keep rule 5 for a joined shuttle?** A joined flight that leaves one
+  station twice can have a leg paired with another of its own, and get a change of stops and an add.
+  That's mended where it's right on some dates and makes one move of 12 to 18 hours on all the
+  others. It's left for any other move, since those answers are to stay.
 
 ## Rules that must always hold
 1. Once the corrections are applied, the partner sells exactly the legs that operate, and each of

@@ -163,6 +163,7 @@ pub fn find(operating: Timetable, partner: Timetable, agreed: Agreed? = none) ->
   }
 
   plan.pair_all(twins)
+  plan.move_joined_shuttles()
   plan.extend_all()
   plan.untangle()
   additions = plan.sell_the_rest()
@@ -621,6 +622,15 @@ fn Plan.wrong_chains(self) -> Map<Int, Chain> {
   }
 
   wrong
+}
+
+fn Plan.move_joined_shuttles(edit self) {
+  claim if (old self).keeps_right_flights() { @keeps_right_flights() }
+  claim if (old self).is_all_sold() { @is_all_sold() }
+
+  for at, chain in moves.joined_shuttles(@operating, @partner, @chains, @is_sold) {
+    @reassign(at, chain)
+  }
 }
 
 // Takes their legs from the flights that are tangled with their own other dates.

@@ -422,3 +422,28 @@ test "a flight keeps its usual aircraft on a new route, though another could joi
     ["P1,{monday},{by_day}", "P9,2027-01-25,2027-02-01,1,AAA 20:00 DDD 21:00"],
   ).contains("P9  stops")
 }
+
+type LongMove = Int where 24 <= it <= 36  // in half hours
+
+test "a joined shuttle that's right on some dates makes a long move on the others" (
+  hour: Hour,
+  move: LongMove,
+) {
+  flown = each([false, true, true], [false, false, true], [false, true, false])
+  (days, start) = (each("135", "1234567"), hour * 60)
+  moved = start + move * each(30, -30)
+  var operating = List<Text>()
+  for (dates, time) in [("2027-02-01,2027-02-14", start), ("2027-02-15,2027-02-28", moved)] {
+    for number, its_legs in divided("A", flown, time) {
+      operating.push("{number},{dates},{days},{as_shuttle(its_legs)}")
+    }
+  }
+
+  was = as_shuttle(divided("P", [false; 3], start)["P0"])
+  lines = reported(operating.map(row => row[..]), ["P1,{february},{days},{was}"])
+  expect lines.starts_with("P1  retime  2027-02-15 to ")
+  expect lines.lines()[1..].join("\n")
+    == "  was  {was}\n  now  {as_shuttle(divided("P", [false; 3], moved)["P0"])}"
+}
+
+fn as_shuttle(its_legs: Str) -> Text { its_legs.replace("CCC", "AAA").replace("DDD", "BBB") }

@@ -8,7 +8,7 @@ import ./numbers { Agreed, UsualNumbers }
 import ./timetable { DatedLeg, Flight, Timetable, route, stops }
 
 // A departure that moves by more than this is nearer to the next day's, or the last day's.
-const max_shift_minutes = 12 * 60
+pub const max_shift_minutes = 12 * 60
 
 // One of the partner's legs, and an operating leg that it was paired with but its flight can't
 // reach.
