@@ -580,12 +580,16 @@ fn Plan.held_for_long_moves(self, unsold: [Chain]) -> Set<Int> {
 
   if rerouted.is_empty() { return held }
   wrong = @wrong_chains().filter((at, _) => rerouted.has(@partner.flights[at].number))
+  var moved = Set<FlightDate>()
   for at, chain in moves.follow(@operating, @partner, @usual, wrong, unsold) {
-    if @has_same_stops(at, chain) and @operating.joins_flights(chain) {
-      held.extend(chain.filter(leg => @usual.likeliest(leg) == @partner.flights[at].number))
-    }
+    if not @has_same_stops(at, chain) or not @operating.joins_flights(chain) { continue }
+    own = chain.filter(leg => @usual.likeliest(leg) == @partner.flights[at].number)
+    held.extend(own)
+    if not own.is_empty() { _ = moved.add(@partner.flights[at].key()) }
   }
 
+  // Nor may such a flight take some other stretch first.
+  held.extend(unsold.filter(chain => moved.has(@flight_for(chain))).map(chain => chain[0]))
   held
 }
 

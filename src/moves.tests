@@ -447,3 +447,17 @@ test "a joined shuttle that's right on some dates makes a long move on the other
 }
 
 fn as_shuttle(its_legs: Str) -> Text { its_legs.replace("CCC", "AAA").replace("DDD", "BBB") }
+
+test "a joined flight makes its long move, though another that it usually sells is unsold" {
+  earlier = "2027-01-25,2027-01-25,1"
+  expect reported(
+    [
+      "A1,{earlier},AAA 06:00 BBB 07:00",
+      "A2,{earlier},BBB 08:00 CCC 09:00",
+      "A1,{monday},AAA 20:00 BBB 21:00",
+      "A2,{monday},BBB 22:00 CCC 23:00",
+      "A3,2027-01-25,2027-02-01,1,CCC 10:00 DDD 11:00",
+    ],
+    ["P1,{earlier},{by_day} / CCC 10:00 DDD 11:00", "P1,{monday},{by_day}"],
+  ).contains("P1  retime")
+}
