@@ -34,18 +34,36 @@ pub fn Period.days(self) -> List<Day> {
 }
 
 // One week has every weekday, so this takes no longer for a period that runs until 9999.
-pub fn Period.is_empty(self) -> Bool {
-  claim result == every day: Day { not @has(day) }
+pub fn Period.first(self) -> Day? {
+  claim if result is some(first) { @has(first) }
+  claim every day: Day {
+    if @has(day) { result is some(first) and first <= day }
+  }
 
   for day in @from..min(@until + 1, @from + 7) {
-    if @has(day) { return false }
+    if @has(day) { return day }
   }
 
   prove every day: Day {
     if @has(day) { @has(Day(@from + (day - @from) % 7)) }
   }
 
-  true
+  none
+}
+
+pub fn Period.is_empty(self) -> Bool {
+  claim result == every day: Day { not @has(day) }
+
+  @first() is none
+}
+
+// The result may be empty.
+pub fn Period.shared_with(self, other: Period) -> Period {
+  claim every day: Day { result.has(day) == (@has(day) and other.has(day)) }
+
+  var weekdays = @weekdays
+  for at in 0..7 { weekdays[at] = @weekdays[at] and other.weekdays[at] }
+  Period { from: max(@from, other.from), until: min(@until, other.until), weekdays }
 }
 
 // Reads digits from 1 for Monday to 7 for Sunday, such as "135" or "1 3 5". Dots or dashes may

@@ -102,38 +102,39 @@ pub fn parse(text: Str) -> List<Service> {
 
 fn refuse_overlaps(services: [Service]) {
   proved require every j in 0..services.size {
-    every i in 0..j { services[i].number <= services[j].number }
+    every i in 0..j {
+      services[i].number <= services[j].number
+        and (services[i].number != services[j].number
+          or services[i].period.from <= services[j].period.from)
+    }
   }
 
   claim succeeds == run_once(services)
 
-  var lines = Map<Day, Int>()  // for the dates of the current flight number
+  // The current number's rows that haven't ended. They're few, since each has a date of its own
+  // within a week of the current row's start.
+  var open = List<Int>()
   for at, service in services {
-    invariant every day: Day {
-      lines.has(day)
-        == (at > 0 and any i in 0..at { runs(services[i], services[at - 1].number, day) })
-    }
+    open.retain(earlier => {
+      services[earlier].number == service.number
+        and services[earlier].period.until >= service.period.from
+    })
 
-    if at > 0 and services[at - 1].number != service.number { lines = Map() }
-    book(edit lines, service)
+    refuse_clash(service, open, services)
+    open.push(at)
   }
 }
 
-fn book(edit lines: Map<Day, Int>, service: Service) {
-  claim succeeds == every day: Day { not (service.period.has(day) and (old lines).has(day)) }
-  claim if succeeds {
-    every day: Day {
-      lines.has(day) == ((old lines).has(day) or service.period.has(day))
-    }
-  }
+// Names the first date that the service shares with any row at these positions.
+fn refuse_clash(service: Service, others: [Int], services: [Service]) {
+  clashes = others.filter_map(at => {
+    services[at].period.shared_with(service.period).first().map(day => (day, services[at].line))
+  })
 
-  days = service.period.days()
-  if days.first_where(day => lines.has(day)) is some(day) {
-    message = "{service.number} already runs on {day_text(day)}, by line {lines[day]}"
+  if clashes.min() is some((day, line)) {
+    message = "{service.number} already runs on {day_text(day)}, by line {line}"
     fail Problem { line: service.line, message }
   }
-
-  for day in days { lines[day] = service.line }
 }
 
 // Returns the cells of the columns from, until and days.

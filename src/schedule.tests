@@ -78,3 +78,37 @@ test "a flight's periods may interleave, but can't share a date" {
   expect problem("{mondays}BA1,2027-01-05,2027-01-31,12,LHR 11:00 JFK 19:00")
     == "3: BA1 already runs on 2027-01-11, by line 2"
 }
+
+// Going through these rows' dates would take far longer than a test may.
+test "rows that run until 9999 are read, and their overlaps found, without going through their dates" {
+  leg = "LHR 10:00 JFK 18:00"
+  open = List.filled_by(20_000, at => "A{at},2027-01-04,9999-12-31,12345,{leg}\n").join("")
+  expect problem("{open}A0,9999-12-25,9999-12-31,67,{leg}") == "none"
+  expect problem("{open}A0,9999-12-25,9999-12-31,567,{leg}")
+    == "20002: A0 already runs on 9999-12-31, by line 2"
+}
+
+test "rows are refused just if two share a date, and the first such date is named" (
+  drawn: List<(u8, u8, u8)>,
+) {
+  var text = "", lines = Map<Day, Int>(), expected = "none"
+  for at, (start, length, days) in drawn.sorted() {
+    var period = Period {
+      from: Day(start),
+      until: Day(Int(start) + 6 + length % 30),
+      weekdays: [false; 7],
+    }
+
+    period.weekdays[days % 7] = true
+    period.weekdays[days / 7 % 7] = true
+    text.add("A1,{period_cells(period).join(",")},LHR 10:00 JFK 18:00\n")
+    if period.days().first_where(day => lines.has(day)) is some(day) {
+      expected = "{at + 2}: A1 already runs on {day_text(day)}, by line {lines[day]}"
+      break
+    }
+
+    for day in period.days() { lines[day] = at + 2 }
+  }
+
+  expect problem(text) == expected
+}
