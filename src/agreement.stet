@@ -5,6 +5,7 @@ import ./periods { Period }
 import ./rows { Problem, Row }
 import ./schedule { Service }
 import ./timetable { Chain, DatedLeg, Flight, Timetable }
+import ./window { Window }
 
 const columns: [Str; 6] = ["flight", "operated_by", "from", "until", "days", "between"]
 
@@ -47,9 +48,11 @@ pub fn parse(text: Str) -> Agreement {
   Agreement { terms, named: Set.of(terms.map(term => term.number)) }
 }
 
-// Returns the partner's numbers that are neither in the agreement nor its placeholders, in order.
-pub fn Agreement.left_out(self, published: [Service]) -> List<Text> {
-  listed = Set.of(published.map(service => service.number))
+// Returns, in order, the partner's numbers that have a date in the window, and are neither in the
+// agreement nor its placeholders.
+pub fn Agreement.left_out(self, published: [Service], window: Window) -> List<Text> {
+  inside = published.filter(service => not service.period.shared_with(window.period()).is_empty())
+  listed = Set.of(inside.map(service => service.number))
   listed.keys().filter(number => numbers.checked_with(@named, number) is none).sorted()
 }
 

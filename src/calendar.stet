@@ -6,6 +6,9 @@ pub const minutes_per_day = 24 * 60
 // A count of days from 1970-01-01, within the years 0 to 9999.
 pub type Day = time.DayNumber
 
+pub const first_day: Day = -719_528  // 0000-01-01
+pub const last_day: Day = 2_932_896  // 9999-12-31
+
 // Monday is 0, and Sunday is 6.
 pub fn weekday(day: Day) -> Int {
   claim 0 <= result < 7

@@ -4,13 +4,14 @@ part proofs/compare
 
 import ./agreement { Agreement }
 import ./amend
-import ./changes
+import ./changes { Change }
 import ./clocks { Clocks }
 import ./corrections { Correction }
 import ./legs { Leg }
 import ./numbers { Agreed }
-import ./schedule { Service }
+import ./schedule { FlightDate, Service }
 import ./timetable { Side, Timetable, meaning }
+import ./window { Window }
 
 // Fails if the partner's schedule can't be expanded.
 pub fn corrections_for(
@@ -74,6 +75,49 @@ pub fn corrections_for(
   found
 }
 
+// Finds the corrections on the window's dates. The flights outside it are paired too, since they
+// show usual numbers and long moves, and may sell a leg at its edge.
+pub fn corrections_in(
+  window: Window,
+  operating: Timetable,
+  published: [Service],
+  local_side: Side,
+  clocks: Clocks,
+  agreed: Agreed? = none,
+) -> List<Correction> {
+  if window.is_unlimited() {
+    return corrections_for(operating, published, local_side, clocks, agreed)
+  }
+
+  // The flights outside stay wrong, and may pair otherwise once their neighbors are right. So this
+  // checks again, and takes in whatever that finds in the window.
+  var needed = Map<FlightDate, Change>(), tried = List<List<Correction>>()
+  loop {
+    found = corrections.gather(needed.values())
+    if tried.has(found) { panic("the corrections don't make the window agree") }
+    corrected = amend.apply(published, found)
+    partner = timetable.expand(corrected, :partner, local_side, clocks)
+    left = changes.find(operating, partner, agreed)
+    inside = left.filter(change => window.has(change.flight.date))
+    if inside.is_empty() {
+      if not agree_after(corrections.gather(left), operating, corrected, local_side, clocks) {
+        panic("the corrections don't make the schedules agree")
+      }
+
+      return found
+    }
+
+    for change in take inside { merge(edit needed, change) }
+    tried.push(found)
+  }
+}
+
+// Makes one change of this and any earlier one to the same flight.
+fn merge(edit needed: Map<FlightDate, Change>, take change: Change) {
+  if needed.swap_remove(change.flight) is some(earlier) { change.update.was = earlier.update.was }
+  if change.update.was != change.update.now { needed[change.flight] = change }
+}
+
 // Checks each of the agreement's numbers by itself, against just the legs that it's given.
 pub fn corrections_under(
   codeshare: Agreement,
@@ -81,6 +125,7 @@ pub fn corrections_under(
   published: [Service],
   local_side: Side,
   clocks: Clocks,
+  window: Window = Window {},
 ) -> List<Correction> {
   // No correction touches a flight outside the agreement.
   claim if succeeds {
@@ -90,12 +135,12 @@ pub fn corrections_under(
   }
 
   // A number and its placeholders have just the corrections that checking them alone finds, so the
-  // claims on `corrections_for` hold for each number.
+  // claims on `corrections_in` hold for each number.
   claim if succeeds {
     every number, given in codeshare.given(operating) {
       agreed = Agreed { number, named: codeshare.named }
       sold = published.filter(service => agreed.covers(service.number))
-      corrections_for(operating.only(given), sold, local_side, clocks, agreed) returns own
+      corrections_in(window, operating.only(given), sold, local_side, clocks, agreed) returns own
         and has_just(result, own, agreed)
     }
   }
@@ -115,14 +160,22 @@ pub fn corrections_under(
       agreed = Agreed { number: done, named: codeshare.named }
       sold = published.filter(service => agreed.covers(service.number))
       _rest.has(done)
-        or (corrections_for(operating.only(its_legs), sold, local_side, clocks, agreed) returns own
-          and has_just(found, own, agreed))
+        or (corrections_in(
+          window,
+          operating.only(its_legs),
+          sold,
+          local_side,
+          clocks,
+          agreed,
+        ) returns own and has_just(found, own, agreed))
     }
 
     agreed = Agreed { number, named: codeshare.named }
     sold = if by_number.get(some(number)) is some(services) { services[..] } else { [] }
     prove identical(sold, published.filter(service => agreed.covers(service.number)))
-    found.append(corrections_for(operating.only(positions), sold, local_side, clocks, agreed))
+    found.append(
+      corrections_in(window, operating.only(positions), sold, local_side, clocks, agreed)
+    )
   }
 
   corrections.sort(edit found)

@@ -19,7 +19,12 @@ fn check_world(world: World, terms: [Term] = []) -> List<Fix> {
 }
 
 // With no terms, there's no agreement.
-fn check_file(world: World, partner_file: Str, terms: [Term]) -> List<Correction> {
+fn check_file(
+  world: World,
+  partner_file: Str,
+  terms: [Term],
+  window: Window = Window {},
+) -> List<Correction> {
   local_side: Side = if world.setting.is_partner_local { :partner } else { :operating }
   var clocks = Clocks.new()
   clocks.add_table(world.clock_file())
@@ -27,11 +32,11 @@ fn check_file(world: World, partner_file: Str, terms: [Term]) -> List<Correction
   theirs = schedule.parse(partner_file)
   operating = timetable.expand(ours, :operating, local_side, clocks)
   if terms.is_empty() {
-    return corrections_for(operating, theirs, local_side, clocks)
+    return corrections_in(window, operating, theirs, local_side, clocks)
   }
 
   codeshare = agreement.parse(model.agreement_file(terms))
-  corrections_under(codeshare, operating, theirs, local_side, clocks)
+  corrections_under(codeshare, operating, theirs, local_side, clocks, window)
 }
 
 fn routes(hops: [Hop]) -> List<Text> { hops.map(hop => "{hop.origin} {hop.destination}") }
@@ -373,4 +378,39 @@ test "with an agreement, each drift gets its own correction, however many flight
   }
 
   expect Set.of(outcomes(world, terms)) == expected
+}
+
+test "a window's corrections stay in it, leave right flights alone, and make a second check agree" (
+  airline: Airline,
+  setting: Setting,
+  is_crowded: Bool,
+  choices: Choices?,
+  ends: (u8, u8),
+) {
+  set_time_limit(120s)
+  world = model.build(if is_crowded { model.crowded(airline) } else { airline }, setting)
+  terms = choices.map(rows => world.terms(rows)) else []
+  (from, until) = model.window_ends(ends)
+  found = check_file(world, world.partner_file(), terms, Window { from, until })
+  fixes = model.read_fixes(corrections.to_csv(found))
+  expect fixes.all(fix => fix.dates.all(date => from <= date <= until))
+  if terms.is_empty() { expect_right_flights_left_alone(world, fixes) }
+
+  corrected = schedule.to_csv(amend.apply(schedule.parse(world.partner_file()), found))
+  expect check_file(world, corrected, terms, Window { from, until }) == []
+}
+
+test "a window has just its own dates of the corrections to a flight that no other competes with" (
+  line: Line,
+  setting: Setting,
+  ends: (u8, u8),
+) {
+  set_time_limit(120s)
+  world = model.build([recognizable(line, setting)], setting)
+  (from, until) = model.window_ends(ends)
+  expected = check_world(world)
+    .map(fix => Fix { ..fix, dates: fix.dates.filter(date => from <= date <= until) })
+    .filter(fix => not fix.dates.is_empty())
+  found = check_file(world, world.partner_file(), [], Window { from, until })
+  expect Set.of(model.read_fixes(corrections.to_csv(found))) == Set.of(expected)
 }

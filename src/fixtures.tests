@@ -4,6 +4,7 @@ import ./compare
 import ./report
 import ./schedule { Service }
 import ./timetable { Side, Timetable }
+import ./window { Window }
 
 pub const clock_table = """
   stations,from_utc,offset
@@ -42,9 +43,9 @@ pub fn expanded(lines: [Str], side: Side) -> Timetable {
 }
 
 // Returns the paragraphs that `check` prints for these rows, without its summary.
-pub fn reported(operating: [Str], partner: [Str]) -> Text {
+pub fn reported(operating: [Str], partner: [Str], window: Window = Window {}) -> Text {
   ours = expanded(operating, :operating)
-  found = compare.corrections_for(ours, services(partner), :partner, sample_clocks())
+  found = compare.corrections_in(window, ours, services(partner), :partner, sample_clocks())
   paragraphs = report.text(found, :partner).split_text("\n\n").list()
   paragraphs[..paragraphs.size - 1].join("\n")
 }

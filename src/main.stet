@@ -2,6 +2,7 @@
 import cli
 import io
 import system
+import time
 import ./agreement
 import ./amend
 import ./clocks { Clocks }
@@ -11,6 +12,7 @@ import ./report
 import ./rows
 import ./schedule
 import ./timetable { Side }
+import ./window { Window }
 
 // Compares an airline's operating schedule with a partner's published copy.
 data Options { command: Command }
@@ -24,14 +26,26 @@ type Files = List<cli.File> where it.size > 0, "is required"
 data Check {
   clocks: Files,           // a clock change table
   agreement: cli.File?,    // the codeshare agreement; only its flights are checked
+  from: time.Date?,        // the first of the partner's dates to check, such as 2027-02-08
+  until: time.Date?,       // the last of the partner's dates to check
   local: Side = :partner,  // which schedule is in local time; the other is in UTC
   csv: Bool,               // print the corrections as CSV, which apply reads
+}
+  where from is not some(first) or until is not some(last) or first <= last,
+    "--from is later than --until"
+
+fn Check.window(self) -> Window {
+  Window { from: @from?.day_number(), until: @until?.day_number() }
 }
 
 Options is cli.Cli { command as "COMMAND" }
 
 Check is cli.Cli {
-  clocks as "--clocks FILE", agreement as "--agreement FILE", local as "--local"
+  clocks as "--clocks FILE",
+  agreement as "--agreement FILE",
+  from as "--from DATE",
+  until as "--until DATE",
+  local as "--local"
 }
 
 data BadInput { message: Text }
@@ -47,6 +61,7 @@ fn parse_file<T: Owned>(file: cli.File, parse: fn(Str) -> T fails rows.Problem) 
 }
 
 fn check(operating_file: cli.File, partner_file: cli.File, options: Check) -> Outcome {
+  window = options.window()
   var clocks = Clocks.new()
   for file in options.clocks { parse_file(file, text => clocks.add_table(text)) }
   codeshare = options.agreement.map(file => parse_file(file, text => agreement.parse(text)))
@@ -59,10 +74,11 @@ fn check(operating_file: cli.File, partner_file: cli.File, options: Check) -> Ou
   parse_file(partner_file, text => {
     published = schedule.parse(text)
     if codeshare is some(terms) {
-      found = compare.corrections_under(terms, operating, published, options.local, clocks)
-      outcome_of(found, terms.left_out(published), options)
+      found = compare.corrections_under(terms, operating, published, options.local, clocks, window)
+      outcome_of(found, terms.left_out(published, window), options)
     } else {
-      outcome_of(compare.corrections_for(operating, published, options.local, clocks), [], options)
+      found = compare.corrections_in(window, operating, published, options.local, clocks)
+      outcome_of(found, [], options)
     }
   })
 }
@@ -71,7 +87,9 @@ fn outcome_of(found: [Correction], left_out: [Text], options: Check) -> Outcome 
   output = if options.csv {
     corrections.to_csv(found)
   } else {
-    report.text(found, options.local) + report.left_out_text(left_out)
+    report.text(found, options.local)
+      + report.left_out_text(left_out)
+      + report.window_text(options.window())
   }
 
   Outcome { output, exit_code: if found.is_empty() { 0 } else { 1 } }

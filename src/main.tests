@@ -164,9 +164,9 @@ test "the schedule that apply prints has just the corrections, and sells just wh
 
 const agreement_clocks = """
   stations,from_utc,offset
-  LHR EDI,,+00:00
-  LHR EDI,2027-03-28 01:00,+01:00
-  LHR EDI,2027-10-31 01:00,+00:00
+  LHR MAN EDI,,+00:00
+  LHR MAN EDI,2027-03-28 01:00,+01:00
+  LHR MAN EDI,2027-10-31 01:00,+00:00
   FRA,,+01:00
   JFK BOS,,-05:00
   JFK BOS,2027-03-14 07:00,-04:00
@@ -443,5 +443,117 @@ test "only the flights that the agreement names need offsets and possible times"
     write_file("agreement", fixtures.agreement_text(["PX1,OA2,{day},"]))
     expect run_command(command)
       == refusal("ours:3: OA2 on 2027-02-01: the clock tables give no offset for XXX")
+  })
+}
+
+test "only the window's dates are corrected" with scenarios {
+  inputs = Inputs {
+    operating: ["OA1,2027-02-01,2027-03-27,1234567,LHR 10:00 JFK 18:00"],
+    partner: ["PX1,2027-01-01,2027-03-20,1234567,LHR 10:00 JFK 13:00"],
+    agreement: [],
+  }
+
+  expected = """
+    PX1  retime  2027-03-14 to 2027-03-17  123...7  4 dates, operated by OA1
+      was  LHR 10:00 JFK 13:00
+      now  LHR 10:00 JFK 14:00
+
+    1 correction for 4 dated flights. Dates and times are local, as in the partner's copy.
+    Checked only from 2027-02-08 until 2027-03-17.
+
+    """
+  with_inputs(inputs, () => {
+    expect run_command("{check_command} --from 2027-02-08 --until 2027-03-17")
+      == CommandResult { exit_code: 1, stdout: expected }
+  })
+}
+
+test "the exit code goes by the window, which may have no end" with scenarios {
+  inputs = Inputs {
+    operating: ["OA5,2027-02-01,2027-02-28,1234567,FRA 12:00 LHR 12:40"],
+    partner: ["PX5,2027-01-01,2027-02-28,1234567,FRA 11:00 LHR 12:40"],
+    agreement: [],
+  }
+
+  expected = """
+    The schedules agree.
+    Checked only from 2027-02-01.
+
+    """
+  with_inputs(inputs, () => {
+    expect run_command("{check_command} --local operating --from 2027-02-01")
+      == CommandResult { exit_code: 0, stdout: expected }
+  })
+}
+
+test "an add gets the number that it last had before the window" with scenarios {
+  inputs = Inputs {
+    operating: ["OA15,2027-02-01,2027-03-25,1..4...,LHR 09:00 EDI 10:20"],
+    partner: [
+      "PX15,2027-02-01,2027-02-11,1..4...,LHR 09:00 EDI 10:20",
+      "PX30,2027-02-06,2027-03-27,.....6.,MAN 12:00 LHR 13:05",
+    ],
+    agreement: [],
+  }
+
+  expected = """
+    PX15  add  2027-03-04 to 2027-03-15  1..4...  4 dates, operated by OA15
+      now  LHR 09:00 EDI 10:20
+
+    PX30  cancel  2027-03-06 to 2027-03-13  .....6.  2 dates
+      was  MAN 12:00 LHR 13:05
+
+    2 corrections for 6 dated flights. Dates and times are local, as in the partner's copy.
+    Checked only from 2027-03-02 until 2027-03-16.
+
+    """
+  with_inputs(inputs, () => {
+    expect run_command("{check_command} --from 2027-03-02 --until 2027-03-16")
+      == CommandResult { exit_code: 1, stdout: expected }
+  })
+}
+
+test "only numbers with a date in the window are named as outside the agreement" with scenarios {
+  inputs = Inputs {
+    operating: [
+      "OA1,2027-02-01,2027-03-27,1234567,LHR 10:30 JFK 18:30",
+      "OA2,2027-02-01,2027-03-27,1234567,LHR 09:00 EDI 10:20",
+    ],
+    partner: [
+      "PX1,2027-02-01,2027-02-28,1234567,LHR 10:00 JFK 13:00",
+      "PX900,2027-02-01,2027-02-28,1234567,BCN 09:00 MAD 10:15",
+      "PX901,2027-03-01,2027-03-27,1234567,MAD 12:00 BCN 13:15",
+    ],
+    agreement: ["PX1,OA1,2027-02-01,9999-12-31,1234567,"],
+  }
+
+  expected = """
+    PX1  retime  2027-02-01 to 2027-02-14  1234567  14 dates, operated by OA1
+      was  LHR 10:00 JFK 13:00
+      now  LHR 10:30 JFK 13:30
+
+    1 correction for 14 dated flights. Dates and times are local, as in the partner's copy.
+    Not in the agreement, and not checked: PX900.
+    Checked only until 2027-02-14.
+
+    """
+  with_inputs(inputs, () => {
+    expect run_command("{check_command} --agreement agreement --until 2027-02-14")
+      == CommandResult { exit_code: 1, stdout: expected }
+  })
+}
+
+test "a bad window is refused with the option's name, and one date is a window" with scenarios {
+  (options, name) = each(
+    ("--from 2027-03-02 --until 2027-03-01", "--from"),
+    ("--until 2027-02-30", "--until"),
+    ("--from 8/2/2027", "--from"),
+  )
+
+  with_schedules([], [], () => {
+    refused = run_command("{check_command} {options}")
+    expect refused.exit_code == 2 and refused.stdout.is_empty()
+    expect refused.stderr.lines()[0].contains(name)
+    expect run_command("{check_command} --from 2027-03-01 --until 2027-03-01").exit_code == 0
   })
 }

@@ -495,3 +495,10 @@ pub fn owners(terms: [Term]) -> Map<Text, Text> {
   for term in terms { found[term.number] = term.number }
   found
 }
+
+// Returns a first and a last date, which are in the season or up to two days outside it.
+pub fn window_ends(ends: (u8, u8)) -> (Int, Int) {
+  [one, other] = [ends.0, ends.1].map(end => first_date - 2 + Int(end) % (season_days + 4))
+    else panic("there are two")
+  (min(one, other), max(one, other))
+}

@@ -4,6 +4,7 @@ import ./corrections { Correction }
 import ./legs { itinerary_text }
 import ./periods { weekdays_text }
 import ./timetable { Side }
+import ./window { Window }
 
 fn paragraph(correction: Correction) -> Text {
   period = correction.period
@@ -30,8 +31,17 @@ pub fn text(corrections: [Correction], local_side: Side) -> Text {
     + "Dates and times are {basis}, as in the partner's copy.\n"
 }
 
-// The report's last line, if the agreement leaves out any of the partner's numbers.
+// A line after the summary, if the agreement leaves out any of the partner's numbers.
 pub fn left_out_text(numbers: [Text]) -> Text {
   if numbers.is_empty() { return "" }
   "Not in the agreement, and not checked: {numbers.join(" ")}.\n"
+}
+
+// The report's last line, if only some dates were checked.
+pub fn window_text(window: Window) -> Text {
+  if window.is_unlimited() { return "" }
+  var line = "Checked only"
+  if window.from is some(from) { line.add(" from {day_text(from)}") }
+  if window.until is some(until) { line.add(" until {day_text(until)}") }
+  line + ".\n"
 }
