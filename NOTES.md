@@ -105,3 +105,6 @@
   by the date that the report would give it.
 - Flights outside the window are still paired, and still show usual numbers. So a flight that moves
   across the window's edge is no cancel and no add.
+- If a window's corrections would leave a second check something to find, the first reports that
+  too. A leg beyond the edge that would then be a right flight's new stop is added instead, under a
+  placeholder and on that flight's date.

@@ -18,6 +18,13 @@ pub fn Edit.action(self) -> Action {
   if legs.stops(@was) == legs.stops(@now) { :retime } else { :stops }
 }
 
+// Returns the legs that a flight gains before and after its own, if it keeps all of those.
+pub fn Edit.new_ends(self) -> (Itinerary, Itinerary)? {
+  start = try @now.find(try @was.first())
+  if @now[start..].first_items(@was.size) != @was { return none }
+  (@now[..start].list(), @now[start + @was.size..].list())
+}
+
 pub data Change { flight: FlightDate, update: Edit, operated_by: List<Text> }
 
 type Plan {

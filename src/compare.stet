@@ -4,7 +4,7 @@ part proofs/compare
 
 import ./agreement { Agreement }
 import ./amend
-import ./changes { Change }
+import ./changes { Change, Edit }
 import ./clocks { Clocks }
 import ./corrections { Correction }
 import ./legs { Leg }
@@ -107,9 +107,49 @@ pub fn corrections_in(
       return found
     }
 
-    for change in take inside { merge(edit needed, change) }
+    further = if tried.is_empty() {
+      inside
+    } else {
+      without_new_ends(inside, needed, partner, agreed)
+    }
+
+    for change in further { merge(edit needed, change) }
     tried.push(found)
   }
+}
+
+// A leg that's dropped from one flight stays unsold if its add would be outside the window, and
+// then looks like a new stop of the right flight beside it. This adds it on that flight's date
+// instead.
+fn without_new_ends(
+  inside: [Change],
+  needed: Map<FlightDate, Change>,
+  partner: Timetable,
+  agreed: Agreed?,
+) -> List<Change> {
+  var taken = Set.of(partner.flights.map(flight => flight.key())), found = List<Change>()
+  taken.extend(inside.map(change => change.flight))
+  for change in inside {
+    (false, some((before, after))) = (needed.has(change.flight), change.update.new_ends()) else {
+      found.push(change)
+      continue
+    }
+
+    operators = change.operated_by
+    for (now, operator) in [(before, operators[0]), (after, operators[operators.size - 1])] {
+      if now.is_empty() { continue }
+      var flight = copy change.flight, tries = 0
+      while taken.has(flight) or (agreed is some(own) and not own.covers(flight.number)) {
+        tries += 1
+        flight.number = numbers.placeholder(agreed?.number else operator, tries)
+      }
+
+      _ = taken.add(flight)
+      found.push(Change { flight, update: Edit { was: [], now }, operated_by: [operator] })
+    }
+  }
+
+  found
 }
 
 // Makes one change of this and any earlier one to the same flight.

@@ -35,3 +35,19 @@ test "a correction names only the flights that operate it in the window" {
     second_week,
   ).contains("7 dates, operated by A2\n")
 }
+
+test "a leg that's dropped at the window's edge isn't a new stop of the right flight beside it" {
+  last = "2027-02-14,2027-02-14,7"
+  (inbound, onward) = ("EEE 21:00 BBB 22:00", "BBB 00:30+1 CCC 01:30+1")
+  expect reported(
+    ["A1,{last},AAA 23:55 BBB 00:55+1", "A2,{last},{inbound} / {onward}"],
+    ["P1,{last},AAA 22:00 BBB 23:00 / {onward}", "P2,{last},{inbound}"],
+    second_week,
+  ) == """
+    NEW-A2  add  2027-02-14 to 2027-02-14  ......7  1 date, operated by A2
+      now  {onward}
+    P1  stops  2027-02-14 to 2027-02-14  ......7  1 date, operated by A1
+      was  AAA 22:00 BBB 23:00 / {onward}
+      now  AAA 23:55 BBB 00:55+1
+    """
+}
