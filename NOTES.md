@@ -108,3 +108,6 @@
 - If a window's corrections would leave a second check something to find, the first reports that
   too. A leg beyond the edge that would then be a right flight's new stop is added instead, under a
   placeholder and on that flight's date.
+- With `--until`, a row that outlasts the season is paired as if it ended with it. The season ends
+  two weeks after the last date, in the year after the window, on which a checked flight starts,
+  stops or changes. A large +N or -N can make it longer.

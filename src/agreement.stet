@@ -65,6 +65,30 @@ pub fn Agreement.our_services(self, operating: [Service]) -> List<Service> {
   operating.filter(service => operators.has(service.number))
 }
 
+// Returns the rows of the partner's schedule that are checked.
+pub fn Agreement.their_services(self, published: [Service]) -> List<Service> {
+  published.filter(service => numbers.checked_with(@named, service.number) is not none)
+}
+
+// Returns a row of our schedule for each term that gives any of its legs, with just the dates on
+// which it does. So the rows may overlap.
+pub fn Agreement.given_rows(self, operating: [Service]) -> List<Service> {
+  by_operator = @terms.group_by(term => term.operated_by)
+  var given = List<Service>()
+  for service in operating {
+    terms = by_operator.get(service.number) else continue
+    stops = legs.stops(service.itinerary)
+    for term in terms {
+      period = service.period.shared_with(term.period)
+      calls = term.between is not some(ends)
+        or (stops.find(ends.origin) is some(at) and stops[at + 1..].has(ends.destination))
+      if calls and not period.is_empty() { given.push(Service { ..service, period }) }
+    }
+  }
+
+  given
+}
+
 // Says that `first` is the flight's first departure from the one station, and `last` its next
 // arrival at the other.
 spec fn are_ends(

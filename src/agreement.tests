@@ -92,3 +92,10 @@ test "rows that run until 9999 aren't expanded" {
     flights_given(terms.map(term => term[..]), ["A1,2027-01-04,2027-01-04,1,AAA 10:00 BBB 11:00"])
   expect found.size == terms.size
 }
+
+test "only the dates on which a flight gives legs count toward the season" {
+  ours = fixtures.services(["A1,{always},AAA 10:00 BBB 11:00", "A2,{always},AAA 10:00 BBB 11:00"])
+  terms = parse(agreement_text(["P1,A1,2027-01-04,2027-01-31,1,AAA BBB", "P2,A2,{always},BBB AAA"]))
+  expect schedule.to_csv(terms.given_rows(ours))
+    == fixtures.schedule_text(["A1,2027-01-04,2027-01-31,1......,AAA 10:00 BBB 11:00"])
+}

@@ -5,12 +5,14 @@ import system
 import time
 import ./agreement
 import ./amend
+import ./calendar
 import ./clocks { Clocks }
 import ./compare
 import ./corrections { Correction }
 import ./report
 import ./rows
-import ./schedule
+import ./schedule { Service }
+import ./season
 import ./timetable { Side }
 import ./window { Window }
 
@@ -52,12 +54,16 @@ data BadInput { message: Text }
 
 data Outcome { output: Text, exit_code: u8 }
 
-// Passes a file's text to `parse`, and adds the file's name to any problem that it finds.
-fn parse_file<T: Owned>(file: cli.File, parse: fn(Str) -> T fails rows.Problem) -> T {
-  text = io.read_text(file.path()) catch e { fail BadInput { message: e.unquoted() } }
-  parse(text) catch e {
+// Adds a file's name to any problem that `work` finds in it.
+fn in_file<T: Owned>(file: cli.File, work: fn() -> T fails rows.Problem) -> T {
+  work() catch e {
     fail BadInput { message: "{file.path()}:{e.line}: {e.message}" }
   }
+}
+
+fn parse_file<T: Owned>(file: cli.File, parse: fn(Str) -> T fails rows.Problem) -> T {
+  text = io.read_text(file.path()) catch e { fail BadInput { message: e.unquoted() } }
+  in_file(file, () => parse(text))
 }
 
 fn check(operating_file: cli.File, partner_file: cli.File, options: Check) -> Outcome {
@@ -65,23 +71,41 @@ fn check(operating_file: cli.File, partner_file: cli.File, options: Check) -> Ou
   var clocks = Clocks.new()
   for file in options.clocks { parse_file(file, text => clocks.add_table(text)) }
   codeshare = options.agreement.map(file => parse_file(file, text => agreement.parse(text)))
-  operating = parse_file(operating_file, text => {
+  ours = parse_file(operating_file, text => {
     services = schedule.parse(text)
-    checked = codeshare?.our_services(services) else services
-    timetable.expand(checked, :operating, options.local, clocks)
+    codeshare?.our_services(services) else services
   })
 
-  parse_file(partner_file, text => {
-    published = schedule.parse(text)
+  // A problem in our schedule is reported first, unless the partner's is needed to find the season.
+  var theirs: List<Service>? = none, last = calendar.last_day
+  if window.until is some(until) {
+    listed = read_schedule(partner_file)
+    last = season.last_date(
+      until,
+      codeshare?.given_rows(ours) else ours,
+      codeshare?.their_services(listed) else listed,
+    )
+    theirs = listed
+  }
+
+  operating = in_file(operating_file, () => {
+    timetable.expand(season.ending_on(last, ours), :operating, options.local, clocks)
+  })
+
+  published = theirs else read_schedule(partner_file)
+  found = in_file(partner_file, () => {
+    sold = season.ending_on(last, published)
     if codeshare is some(terms) {
-      found = compare.corrections_under(terms, operating, published, options.local, clocks, window)
-      outcome_of(found, terms.left_out(published, window), options)
+      compare.corrections_under(terms, operating, sold, options.local, clocks, window)
     } else {
-      found = compare.corrections_in(window, operating, published, options.local, clocks)
-      outcome_of(found, [], options)
+      compare.corrections_in(window, operating, sold, options.local, clocks)
     }
   })
+
+  outcome_of(found, codeshare?.left_out(published, window) else [], options)
 }
+
+fn read_schedule(file: cli.File) -> List<Service> { parse_file(file, text => schedule.parse(text)) }
 
 fn outcome_of(found: [Correction], left_out: [Text], options: Check) -> Outcome {
   output = if options.csv {
@@ -96,7 +120,7 @@ fn outcome_of(found: [Correction], left_out: [Text], options: Check) -> Outcome 
 }
 
 fn apply(partner_file: cli.File, corrections_file: cli.File) -> Outcome {
-  published = parse_file(partner_file, text => schedule.parse(text))
+  published = read_schedule(partner_file)
   corrected = parse_file(corrections_file, text => amend.apply(published, corrections.parse(text)))
   Outcome { output: schedule.to_csv(corrected), exit_code: 0 }
 }

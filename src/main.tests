@@ -557,3 +557,52 @@ test "a bad window is refused with the option's name, and one date is a window" 
     expect run_command("{check_command} --from 2027-03-01 --until 2027-03-01").exit_code == 0
   })
 }
+
+test "rows may run until 9999, and the CSV has no line for the window" with scenarios {
+  inputs = Inputs {
+    operating: [
+      "OA1,2027-02-01,9999-12-31,1234567,LHR 09:00 EDI 10:20",
+      "OA2,2027-02-01,9999-12-31,1234567,EDI 11:00 LHR 12:20",
+      "OA3,2027-02-01,9999-12-31,1234567,LHR 13:00 MAN 14:00",
+      "OA4,2027-02-01,9999-12-31,1234567,MAN 15:00 LHR 16:00",
+    ],
+    partner: [
+      "PX1,2027-02-01,9999-12-31,1234567,LHR 09:00 EDI 10:20",
+      "PX2,2027-02-01,9999-12-31,1234567,EDI 11:00 LHR 12:20",
+      "PX3,2027-02-01,9999-12-31,1234567,LHR 13:00 MAN 14:00",
+      "PX4,2027-02-01,9999-12-31,1234567,MAN 15:15 LHR 16:15",
+    ],
+    agreement: [],
+  }
+
+  expected = """
+    action,flight,from,until,days,was,now,operated_by
+    retime,PX4,2027-02-01,2027-02-28,1234567,MAN 15:15 LHR 16:15,MAN 15:00 LHR 16:00,OA4
+
+    """
+  with_inputs(inputs, () => {
+    expect run_command("{check_command} --until 2027-02-28 --csv")
+      == CommandResult { exit_code: 1, stdout: expected }
+  })
+}
+
+test "what comes after the window still shows a usual number, a long move and a late leg"
+    with scenarios {
+  operating = [
+    "A1,2027-02-01,9999-12-31,1234567,AAA 10:00 BBB 11:00",
+    "A2,2027-02-02,2027-10-01,1234567,BBB 10:00 CCC 11:00",
+    "A3,2028-03-07,9999-12-31,1234567,CCC 23:00 DDD 01:00+1",
+  ]
+  partner = [
+    "P1,2027-09-01,9999-12-31,3,AAA 10:00 BBB 11:00",
+    "P2,2027-02-01,2027-09-30,1234567,BBB 20:00 CCC 21:00",
+    "P3,2027-02-01,9999-12-31,1234567,CCC 23:00+400 DDD 01:00+401",
+  ]
+  count = each(2, 3)
+  with_schedules(operating[..count], partner[..count], () => {
+    expect run_command("{check_command} --until 2027-02-07 --csv").stdout
+      == corrections_header
+        + "add,P1,2027-02-01,2027-02-07,1234567,,AAA 10:00 BBB 11:00,A1\n"
+        + "retime,P2,2027-02-01,2027-02-07,1234567,BBB 20:00 CCC 21:00,BBB 10:00+1 CCC 11:00+1,A2\n"
+  })
+}
