@@ -100,7 +100,7 @@
 - A number that the agreement names is never another's placeholder. If it names both PX7 and PX7-2,
   NEW-PX7-2 is PX7-2's, and PX7 goes from NEW-PX7 to NEW-PX7-3.
 - A flight of ours that the agreement names needs offsets and possible times on all its dates and
-  legs, even those that no row gives.
+  legs, even those that no row gives. With a window, that's for the dates that may be in it.
 - A partner's flight is in the window if its date is, whenever its legs leave. An added flight goes
   by the date that the report would give it.
 - Flights outside the window are still paired, and still show usual numbers. So a flight that moves
@@ -111,3 +111,7 @@
 - With `--until`, a row that outlasts the season is paired as if it ended with it. The season ends
   two weeks after the last date, in the year after the window, on which a checked flight starts,
   stops or changes. A large +N or -N can make it longer.
+- Outside the window, a date whose times can't be converted is left out, and a row's times have to
+  be in order only on its first date. A flight of ours counts as inside if a leg could leave in the
+  window by any of its station's offsets, or by any from -12:00 to +14:00 if the station has none.
+  So does one within 18 hours of the times at which the window's flights sell one of its routes.

@@ -98,6 +98,12 @@ pub fn Clocks.new() -> Clocks { Clocks { by_station: Map() } }
 
 pub fn Clocks.get(self, station: Station) -> read StationClock? { @by_station.get(station) }
 
+// Returns the least and the greatest offset of a station, or of any on Earth if it's in no table.
+pub fn Clocks.offset_range(self, station: Station) -> (Int, Int) {
+  clock = @by_station.get(station)
+  (clock?.offsets.min() else (-12 * 60), clock?.offsets.max() else (14 * 60))
+}
+
 // What a station's clock shows at an instant.
 pub spec fn Clocks.show(self, station: Station, universal: Int) -> Int {
   if @by_station.get(station) is some(clock) {

@@ -5,14 +5,13 @@ import system
 import time
 import ./agreement
 import ./amend
-import ./calendar
 import ./clocks { Clocks }
 import ./compare
 import ./corrections { Correction }
 import ./report
 import ./rows
 import ./schedule { Service }
-import ./season
+import ./season { Season }
 import ./timetable { Side }
 import ./window { Window }
 
@@ -76,25 +75,22 @@ fn check(operating_file: cli.File, partner_file: cli.File, options: Check) -> Ou
     codeshare?.our_services(services) else services
   })
 
-  // A problem in our schedule is reported first, unless the partner's is needed to find the season.
-  var theirs: List<Service>? = none, last = calendar.last_day
-  if window.until is some(until) {
+  (operating, published, sold) = if window.is_unlimited() {
+    dated = in_file(operating_file, () => timetable.expand(ours, :operating, options.local, clocks))
     listed = read_schedule(partner_file)
-    last = season.last_date(
-      until,
-      codeshare?.given_rows(ours) else ours,
-      codeshare?.their_services(listed) else listed,
-    )
-    theirs = listed
+    (dated, listed, listed)
+  } else {
+    listed = read_schedule(partner_file)
+    theirs = codeshare?.their_services(listed) else listed
+    season = Season(window, codeshare?.given_rows(ours) else ours, theirs, options.local, clocks)
+    dated = in_file(operating_file, () => {
+      timetable.expand(season.rows_to_pair(ours, :operating), :operating, options.local, clocks)
+    })
+
+    (dated, listed, in_file(partner_file, () => season.rows_to_pair(theirs, :partner)))
   }
 
-  operating = in_file(operating_file, () => {
-    timetable.expand(season.ending_on(last, ours), :operating, options.local, clocks)
-  })
-
-  published = theirs else read_schedule(partner_file)
   found = in_file(partner_file, () => {
-    sold = season.ending_on(last, published)
     if codeshare is some(terms) {
       compare.corrections_under(terms, operating, sold, options.local, clocks, window)
     } else {

@@ -606,3 +606,62 @@ test "what comes after the window still shows a usual number, a long move and a 
         + "retime,P2,2027-02-01,2027-02-07,1234567,BBB 20:00 CCC 21:00,BBB 10:00+1 CCC 11:00+1,A2\n"
   })
 }
+
+const window_command = "{check_command} --from 2027-02-01 --until 2027-03-27"
+
+test "a malformed row is refused, however far it is from the window" with scenarios {
+  (year, side) = (each(2020, 2028, 9000), each("partner", "operating"))
+  row = "A1,{year}-06-01,{year}-06-30,1234567"
+  (lines, message) = each(
+    ("{row},AAA 10:00 BBB 6pm", "2: \"6pm\" isn't a time such as 21:15 or 06:10+1"),
+    (
+      "{row},AAA 23:00 BBB 01:00",
+      "2: A1 on {year}-06-01: the time at BBB is too early (is a +1 missing?)",
+    ),
+    (
+      "{row},AAA 10:00 BBB 11:00\n{row},AAA 12:00 BBB 13:00",
+      "3: A1 already runs on {year}-06-01, by line 2",
+    ),
+  )
+
+  with_schedules([lines], [], () => {
+    expect run_command("{window_command} --local {side}") == refusal("ours:{message}")
+  })
+}
+
+test "only the flights that may be in the window need offsets" with scenarios {
+  (row, side) = each(
+    ("A1,2026-12-01,2027-01-31,1234567,LHR 10:00 AAA 11:00", "partner"),
+    ("A1,2027-03-28,9999-12-31,1234567,XXX 12:00 AAA 13:00", "partner"),
+    ("A1,2027-03-28,2027-04-30,1234567,LHR 01:30 AAA 05:00", "operating"),
+  )
+
+  with_schedules([row], [], () => {
+    expect run_command("{window_command} --local {side}").exit_code == 0
+    expect run_command("{check_command} --until 2027-03-28 --local {side}").exit_code == 2
+  })
+}
+
+test "a flight with no offset is refused if it may leave in the window, or is sold in it"
+    with scenarios {
+  with_schedules(["A1,2027-03-28,2027-04-30,1234567,XXX 02:00 AAA 09:00"], [], () => {
+    refused = refusal("ours:2: A1 on 2027-03-28: the clock tables give no offset for XXX")
+    expect run_command(window_command) == refused
+
+    as_partner = "check theirs ours --clocks clocks --local operating"
+    expect run_command("{as_partner} --until 2027-03-27").exit_code == 0
+    expect run_command("{as_partner} --until 2027-03-28") == refused
+  })
+}
+
+test "a leg with no offset isn't taken for withdrawn, if a flight in the window lists it"
+    with scenarios {
+  with_schedules(
+    ["A1,2027-03-28,2027-04-30,7,AAA 15:00 XXX 16:00"],
+    ["P1,2027-03-27,2027-04-29,6,AAA 15:00+1 XXX 16:00+1"],
+    () => {
+      expect run_command(window_command)
+        == refusal("ours:2: A1 on 2027-03-28: the clock tables give no offset for XXX")
+    },
+  )
+}

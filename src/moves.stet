@@ -7,7 +7,7 @@ import ./numbers { UsualNumbers }
 import ./pairing { Scope }
 import ./timetable { Chain, DatedLeg, Route, Timetable, route }
 
-const max_move_minutes = 18 * 60
+pub const max_move_minutes = 18 * 60
 
 type Index<K: Key + Copy> { by_day: Map<(K, Int), List<Departure>> = Map() }
 

@@ -1,10 +1,14 @@
 // Chooses the dates outside a window on which flights are paired. A long move can only be told from
 // the ends of its run of dates, and a usual number may be seen on any date. So rows are kept for
 // the whole season, and only those that go on after it are cut short.
-import ./calendar { Day, minutes_per_day }
+import ./calendar { Day, Minute, minutes_per_day }
+import ./clocks { Clocks }
 import ./legs { Itinerary }
+import ./moves { max_move_minutes }
 import ./periods { Period }
 import ./schedule { Service }
+import ./timetable { Route, Side }
+import ./window { Window }
 
 // A date that's further than this from the window's end is in some other season.
 const max_season_days = 366
@@ -12,8 +16,50 @@ const max_season_days = 366
 // These take in every weekday of the season's last rows, and the flights that pair with them.
 const settled_days = 14
 
+// Both ends are included, and are in the partner's time.
+data Span { first: Minute, last: Minute }
+
+fn Span.meets(self, other: Span) -> Bool { @first <= other.last and other.first <= @last }
+
+pub type Season {
+  window: Window,
+  last: Day,
+  sold: Map<Route, Span>,  // when the legs of the partner's flights in the window leave
+  local_side: Side,
+  clocks: read Clocks,
+}
+
+pub fn Season.new(
+  window: Window,
+  operating: [Service],
+  published: [Service],
+  local_side: Side,
+  clocks: Clocks,
+) -> Season {
+  from clocks
+
+  last = window.until.map(until => last_date(until, operating, published)) else calendar.last_day
+  Season { window, last, sold: departures_in(window, published), local_side, clocks }
+}
+
+fn departures_in(window: Window, published: [Service]) -> Map<Route, Span> {
+  var spans = Map<Route, Span>()
+  for service in published {
+    inside = service.period.shared_with(window.period())
+    if inside.is_empty() { continue }
+    for leg in service.itinerary {
+      first = calendar.midnight(inside.from) + leg.departs
+      last = calendar.midnight(inside.until) + leg.departs
+      edit span = spans.get_or_insert((leg.origin, leg.destination), Span { first, last })
+      span = Span { first: min(span.first, first), last: max(span.last, last) }
+    }
+  }
+
+  spans
+}
+
 // Returns the last date to pair, for a window that ends on `until`.
-pub fn last_date(until: Day, operating: [Service], published: [Service]) -> Day {
+fn last_date(until: Day, operating: [Service], published: [Service]) -> Day {
   claim result >= until
 
   turns = turning_dates(operating) + turning_dates(published)
@@ -50,12 +96,54 @@ fn turning_dates(services: [Service]) -> List<Int> {
   starts.difference(ends).union(ends.difference(starts)).map(turn => turn.date)
 }
 
-// Returns the rows with just their dates up to `last`.
-pub fn ending_on(last: Day, services: [Service]) -> List<Service> {
-  services
-    .map(service => Service {
-      ..service,
-      period: Period { ..service.period, until: min(service.period.until, last) },
+// Returns the rows with just their dates up to the season's end. Outside the window, it also leaves
+// out the dates whose times can't be converted, since a flight that isn't checked needs no offsets.
+pub fn Season.rows_to_pair(self, services: [Service], side: Side) -> List<Service> {
+  var kept = List<Service>()
+  for service in services {
+    if side is :operating { timetable.refuse_out_of_order(service, @local_side, @clocks) }
+    in_season = Period { ..service.period, until: min(service.period.until, @last) }
+    dates = in_season.days().filter(date => {
+      is_needed = if side is :partner { @window.has(date) } else { @needs(service, date) }
+      is_needed or timetable.can_expand(service, date, side, @local_side, @clocks)
     })
-    .filter(service => not service.period.is_empty())
+
+    // A whole row keeps its `from`, by which rows are put in order.
+    parts = if dates.size == in_season.days().size {
+      [in_season].list()
+    } else {
+      periods.covering(dates)
+    }
+
+    kept.append(parts
+      .filter(period => not period.is_empty())
+      .map(period => Service { ..service, period }))
+  }
+
+  kept
+}
+
+// A flight of ours is needed if a leg may leave in the window, or be paired with one that's sold in
+// it.
+fn Season.needs(self, service: Service, date: Day) -> Bool {
+  Period { from, until, .. } = @window.period()
+  checked = Span {
+    first: calendar.midnight(from),
+    last: calendar.midnight(until) + minutes_per_day - 1,
+  }
+
+  service.itinerary.any(leg => {
+    (least, greatest) = @clocks.offset_range(leg.origin)
+    (earliest, latest) = if @local_side is :partner {
+      (least, greatest)
+    } else {
+      (-greatest, -least)
+    }
+
+    departs = calendar.midnight(date) + leg.departs
+    leaves = Span { first: departs + earliest, last: departs + latest }
+    in_reach = Span { first: leaves.first - max_move_minutes, last: leaves.last + max_move_minutes }
+    leaves.meets(checked)
+      or (@sold.get((leg.origin, leg.destination)) is some(sold) and in_reach.meets(sold))
+  })
 }

@@ -235,6 +235,41 @@ TimeError is Shown {
   }
 }
 
+fn TimeError.problem(self, service: Service, date: Day) -> Problem {
+  Problem { line: service.line, message: "{service.number} on {calendar.day_text(date)}: {self}" }
+}
+
+// Returns true if `expand` would accept the row on this date.
+pub fn can_expand(
+  service: Service,
+  date: Day,
+  side: Side,
+  local_side: Side,
+  clocks: Clocks,
+) -> Bool {
+  _ = convert(written_on(service, date), side, local_side, clocks) catch _ { return false }
+  true
+}
+
+// Fails if an operating row's times are out of order on its first date. In universal time, that
+// shows without any offsets.
+pub fn refuse_out_of_order(service: Service, local_side: Side, clocks: Clocks) {
+  date = service.period.first() else return
+  written = written_on(service, date)
+  {
+    check_flyable(
+      if local_side is :operating { to_universal(written, clocks) } else { written },
+      written,
+    )
+  } catch e {
+    if e is :out_of_order(_) { fail e.problem(service, date) }
+  }
+}
+
+fn written_on(service: Service, date: Day) -> List<Leg> {
+  service.itinerary.map(leg => leg.later_by(calendar.midnight(date)))
+}
+
 // `side` says whose schedule this is, and `local_side` which of the two is in local time.
 pub fn expand(services: [Service], side: Side, local_side: Side, clocks: Clocks) -> Timetable {
   claim if succeeds {
@@ -306,10 +341,9 @@ fn Timetable.add_service(
         and is_from(@flights[added], @legs, service, side == local_side, clocks)
     }
 
-    written = service.itinerary.map(leg => leg.later_by(calendar.midnight(date)))
+    written = written_on(service, date)
     (local, partner_time, universal) = convert(written, side, local_side, clocks) catch e {
-      message = "{service.number} on {calendar.day_text(date)}: {e}"
-      fail Problem { line: service.line, message }
+      fail e.problem(service, date)
     }
 
     @add_flight(service.number, date, local, partner_time, universal)
