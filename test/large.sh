@@ -41,3 +41,17 @@ code=0
 test "$code" = 1
 diff corrections.csv agreed.csv
 "$PROGRAM" check operating.csv corrected.csv "$@"
+
+# A window of those flights, whether their rows end with the year or in 9999.
+sed 's/2027-01-01,2027-12-31/2027-02-08,2027-03-17/' corrections.csv > expected.csv
+for file in operating partner; do sed 's/2027-12-31/9999-12-31/' $file.csv > open-$file.csv; done
+check_window() {
+  code=0
+  "$PROGRAM" check "$@" --clocks clocks.csv --from 2027-02-08 --until 2027-03-17 --csv \
+    > window.csv || code=$?
+  test "$code" = 1
+  diff expected.csv window.csv
+}
+check_window operating.csv partner.csv
+check_window open-operating.csv open-partner.csv
+check_window open-operating.csv open-partner.csv --agreement agreement.csv
