@@ -53,6 +53,13 @@ pub fn apply(services: [Service], corrections: [Correction]) -> List<Service> {
     }
   }
 
+  claim if succeeds {
+    every row in result {
+      services.any(service => service.number == row.number)
+        or corrections.any(correction => correction.number == row.number)
+    }
+  }
+
   diaries = corrected_diaries(services, corrections)
   var amended = services.filter(service => not diaries.has(service.number))
   amended.append(rewrite(diaries))
@@ -94,6 +101,10 @@ fn corrected_diaries(services: [Service], corrections: [Correction]) -> Map<Text
   claim succeeds == every at in 0..corrections.size { fits(services, corrections, at) }
   claim if succeeds {
     every correction in corrections { result.has(correction.number) }
+  }
+
+  claim if succeeds {
+    every number, _ in result { corrections.any(correction => correction.number == number) }
   }
 
   claim if succeeds {

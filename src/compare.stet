@@ -12,6 +12,7 @@ import ./numbers { Agreed }
 import ./schedule { FlightDate, Service }
 import ./timetable { Side, Timetable, meaning }
 import ./window { Window }
+import ./calendar { Day }
 
 // Fails if the partner's schedule can't be expanded.
 pub fn corrections_for(
@@ -75,6 +76,12 @@ pub fn corrections_for(
   found
 }
 
+spec fn is_inside(correction: Correction, window: Window) -> Bool {
+  every day: Day {
+    if correction.period.has(day) { window.has(day) }
+  }
+}
+
 // Finds the corrections on the window's dates. The flights outside it are paired too, since they
 // show usual numbers and long moves, and may sell a leg at its edge.
 pub fn corrections_in(
@@ -85,6 +92,35 @@ pub fn corrections_in(
   clocks: Clocks,
   agreed: Agreed? = none,
 ) -> List<Correction> {
+  // No correction has a date outside the window.
+  claim if succeeds {
+    every correction in result { is_inside(correction, window) }
+  }
+
+  // With no window, the claims on `corrections_for` hold.
+  claim if succeeds and window.is_unlimited() {
+    corrections_for(operating, published, local_side, clocks, agreed) returns all and result == all
+  }
+
+  // The corrected rows need no change in the window. This holds because it's checked on every call.
+  claim if succeeds and not window.is_unlimited() {
+    amend.apply(published, result) returns amended
+      and timetable.expand(amended, :partner, local_side, clocks) returns sold
+      and every change in changes.find(operating, sold, agreed) {
+        not window.has(change.flight.date)
+      }
+  }
+
+  claim if succeeds and operating.follows(local_side, clocks) {
+    every correction in result { correction.update.was != correction.update.now }
+  }
+
+  claim if succeeds
+      and agreed is some(own)
+      and published.all(service => own.covers(service.number)) {
+    every correction in result { own.covers(correction.number) }
+  }
+
   if window.is_unlimited() {
     return corrections_for(operating, published, local_side, clocks, agreed)
   }
@@ -93,6 +129,14 @@ pub fn corrections_in(
   // checks again, and takes in whatever that finds in the window.
   var needed = Map<FlightDate, Change>(), tried = List<List<Correction>>()
   loop {
+    invariant every _, change in needed {
+      window.has(change.flight.date) and change.update.was != change.update.now
+    }
+
+    invariant if agreed is some(own) and published.all(service => own.covers(service.number)) {
+      every _, change in needed { own.covers(change.flight.number) }
+    }
+
     found = corrections.gather(needed.values())
     if tried.has(found) { panic("the corrections don't make the window agree") }
     corrected = amend.apply(published, found)
@@ -127,6 +171,15 @@ fn without_new_ends(
   partner: Timetable,
   agreed: Agreed?,
 ) -> List<Change> {
+  claim every change in result {
+    any source in inside {
+      source.flight.date == change.flight.date
+        and if agreed is some(own) and own.covers(source.flight.number) {
+          own.covers(change.flight.number)
+        }
+    }
+  }
+
   var taken = Set.of(partner.flights.map(flight => flight.key())), found = List<Change>()
   taken.extend(inside.map(change => change.flight))
   for change in inside {
@@ -174,6 +227,10 @@ pub fn corrections_under(
     }
   }
 
+  claim if succeeds {
+    every correction in result { is_inside(correction, window) }
+  }
+
   // A number and its placeholders have just the corrections that checking them alone finds, so the
   // claims on `corrections_in` hold for each number.
   claim if succeeds {
@@ -196,6 +253,7 @@ pub fn corrections_under(
         and not _rest.has(done)
     }
 
+    invariant every correction in found { is_inside(correction, window) }
     invariant every done, its_legs in given {
       agreed = Agreed { number: done, named: codeshare.named }
       sold = published.filter(service => agreed.covers(service.number))

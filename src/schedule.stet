@@ -115,6 +115,13 @@ fn refuse_overlaps(services: [Service]) {
   // within a week of the current row's start.
   var open = List<Int>()
   for at, service in services {
+    invariant every earlier in open { 0 <= earlier < at }
+    invariant every earlier in 0..at {
+      open.has(earlier)
+        or services[earlier].number != services[at - 1].number
+        or services[earlier].period.until < services[at - 1].period.from
+    }
+
     open.retain(earlier => {
       services[earlier].number == service.number
         and services[earlier].period.until >= service.period.from
@@ -127,6 +134,13 @@ fn refuse_overlaps(services: [Service]) {
 
 // Names the first date that the service shares with any row at these positions.
 fn refuse_clash(service: Service, others: [Int], services: [Service]) {
+  proved require every at in others { 0 <= at < services.size }
+  claim succeeds == every at in others {
+    every day: Day {
+      not (services[at].period.has(day) and service.period.has(day))
+    }
+  }
+
   clashes = others.filter_map(at => {
     services[at].period.shared_with(service.period).first().map(day => (day, services[at].line))
   })
