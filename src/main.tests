@@ -2,6 +2,7 @@
 import server/scenarios { CommandResult, run_command, write_file }
 import ./fixtures
 import ./model { Airline, Setting }
+import ./calendar
 
 fn with_schedules(operating: [Str], partner: [Str], scene: fn()) {
   operating_text = fixtures.schedule_text(operating)
@@ -664,4 +665,38 @@ test "a leg with no offset isn't taken for withdrawn, if a flight in the window 
         == refusal("ours:2: A1 on 2027-03-28: the clock tables give no offset for XXX")
     },
   )
+}
+
+test "through the real command, a window's corrections stay in it and settle it" (
+  airline: Airline,
+  setting: Setting,
+  ends: (u8, u8),
+) with scenarios {
+  set_time_limit(120s)
+  world = model.build(airline, setting)
+  (from, until) = model.window_ends(ends)
+  dates = "from {calendar.day_text(from)} until {calendar.day_text(until)}"
+  scenarios.run(main, autostart: false, () => {
+    write_file("ours", world.operating_file())
+    write_file("theirs", world.partner_file())
+    write_file("clocks", world.clock_file())
+    side = if setting.is_partner_local { "partner" } else { "operating" }
+    command = "{check_command} --local {side} --{dates.replace("until", "--until")}"
+
+    csv = run_command("{command} --csv")
+    fixes = model.read_fixes(csv.stdout)
+    expect csv.exit_code == if fixes.is_empty() { 0 } else { 1 }
+    expect fixes.all(fix => fix.dates.all(date => from <= date <= until))
+
+    write_file("fixes", csv.stdout)
+    corrected = run_command("apply theirs fixes").stdout
+    instants = world.instants()
+    for (_, date), hops in world.read_schedule(corrected) {
+      if from <= date <= until { expect model.can_be_flown(hops, instants) }
+    }
+
+    write_file("theirs", corrected)
+    expect run_command(command)
+      == CommandResult { stdout: "The schedules agree.\nChecked only {dates}.\n" }
+  })
 }
