@@ -24,3 +24,8 @@ check "$example/partner.csv" --agreement "$example/agreement.csv" > report || co
 test "$code" = 1
 sed -n '/--agreement example/,/Not in the agreement/p' "$example/../README.md" |
   sed '1d; s/^    //' | diff - report
+
+code=0
+check "$example/partner.csv" --from 2027-03-08 --until 2027-03-17 > report || code=$?
+test "$code" = 1
+sed -n '/csv --from /,/Checked only/p' "$example/../README.md" | sed '1d; s/^    //' | diff - report
