@@ -408,9 +408,15 @@ test "a window has just its own dates of the corrections to a flight that no oth
   set_time_limit(120s)
   world = model.build([recognizable(line, setting)], setting)
   (from, until) = model.window_ends(ends)
-  expected = check_world(world)
-    .map(fix => Fix { ..fix, dates: fix.dates.filter(date => from <= date <= until) })
-    .filter(fix => not fix.dates.is_empty())
+  expected = date_by_date(check_world(world)).filter(fix => from <= fix.dates[0] <= until)
   found = check_file(world, world.partner_file(), [], Window { from, until })
-  expect Set.of(model.read_fixes(corrections.to_csv(found))) == Set.of(expected)
+  fixes = model.read_fixes(corrections.to_csv(found))
+  expect Set.of(date_by_date(fixes)) == Set.of(expected)
+  for _, alike in fixes.group_by(fix => (fix.number, fix.was, fix.now)) {
+    expect alike.size == model.fewest_periods(alike.flat_map(fix => fix.dates))
+  }
+}
+
+fn date_by_date(fixes: [Fix]) -> List<Fix> {
+  fixes.flat_map(fix => fix.dates.map(date => Fix { ..fix, dates: [date] }))
 }

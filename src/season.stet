@@ -123,8 +123,7 @@ pub fn Season.rows_to_pair(self, services: [Service], side: Side) -> List<Servic
   kept
 }
 
-// A flight of ours is needed if a leg may leave in the window, or be paired with one that's sold in
-// it.
+// A flight of ours is needed if a leg may leave in the window, or pair with one sold in it.
 fn Season.needs(self, service: Service, date: Day) -> Bool {
   Period { from, until, .. } = @window.period()
   checked = Span {
