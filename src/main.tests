@@ -700,3 +700,27 @@ test "through the real command, a window's corrections stay in it and settle it"
       == CommandResult { stdout: "The schedules agree.\nChecked only {dates}.\n" }
   })
 }
+
+test "a repeated --agreement is refused, though --clocks may be repeated" with scenarios {
+  inputs = Inputs {
+    operating: [
+      "OA1,2027-02-01,2027-03-27,1234567,LHR 08:00 EDI 09:20",
+      "OA5,2027-02-01,2027-03-27,1234567,MAN 07:00 EDI 08:00",
+    ],
+    partner: [
+      "PX1,2027-02-01,2027-03-27,1234567,LHR 07:00 EDI 08:20",
+      "PX5,2027-02-01,2027-03-27,1234567,MAN 07:00 EDI 08:00",
+    ],
+    agreement: ["PX5,OA5,2027-02-01,9999-12-31,1234567,"],
+  }
+
+  earlier = "--agreement{each(" first", "=first", " agreement", " missing")}"
+  with_inputs(inputs, () => {
+    write_file("first", fixtures.agreement_text(["PX1,OA1,2027-02-01,9999-12-31,1234567,"]))
+    refused = run_command("{check_command} {earlier} --agreement agreement --csv")
+    expect refused.exit_code == 2 and refused.stdout.is_empty()
+    expect refused.stderr.lines()[0].contains("--agreement")
+    write_file("more", "stations,from_utc,offset\nBFS,,+00:00\n")
+    expect run_command("{agreement_command} --clocks more").exit_code == 0
+  })
+}
