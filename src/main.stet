@@ -128,8 +128,19 @@ fn run(command: Command) -> Outcome {
   }
 }
 
+// std/cli keeps the last value of a repeated option. A dropped agreement would leave its flights
+// unchecked, so that one is refused.
+fn read_options() -> Options {
+  options = cli.read<Options>("flightcheck")
+  if Env.args().count(arg => arg.cut('=').0 == "--agreement") > 1 {
+    fail cli.invalid("flightcheck", "--agreement may be given only once")
+  }
+
+  options
+}
+
 fn main() -> u8 {
-  options = cli.read<Options>("flightcheck") catch e { return cli.report(e) }
+  options = read_options() catch e { return cli.report(e) }
   outcome = run(options.command) catch e {
     return io.report(2, "flightcheck: {system.unquoted_line(e.message)}")
   }
