@@ -24,7 +24,7 @@
 8. No correction touches a flight that was right for its number, or one outside the agreement.
 9. Our flights outside the agreement make no difference to any correction.
 10. A row of the agreement that runs until 9999 costs no more than one that ends with the season.
-    With `--until`, nor does a row of a schedule.
+    With `--until`, and for `apply`, nor does a row of a schedule.
 11. With a window, no correction has a date outside it, and rules 1 and 7 are about its dates.
 12. Once the corrections are applied, a second check of the same window finds nothing.
 

@@ -1,13 +1,11 @@
 // Applies corrections to the partner's schedule.
 import ./calendar { Day }
 import ./corrections { Correction }
+import ./spells { Diary }
 import ./legs { Itinerary, Leg }
 import ./periods { Period }
 import ./rows { Problem }
 import ./schedule { Service }
-
-// What one flight number flies on each date. An empty itinerary means that it doesn't run.
-type Diary = Map<Day, Itinerary>
 
 spec fn touches(correction: Correction, number: Str, day: Day) -> Bool {
   correction.number == number and correction.period.has(day)
@@ -81,7 +79,7 @@ pub fn apply(services: [Service], corrections: [Correction]) -> List<Service> {
 fn rewrite(diaries: Map<Text, Diary>) -> List<Service> {
   claim every service in result { diaries.has(service.number) }
   claim every number, diary in diaries {
-    every day: Day { schedule.gives(result, number, day, entry(diary, day)) }
+    every day: Day { schedule.gives(result, number, day, diary.entry(day)) }
   }
 
   var services = List<Service>()
@@ -110,7 +108,7 @@ fn corrected_diaries(services: [Service], corrections: [Correction]) -> Map<Text
   claim if succeeds {
     every number, diary in result {
       every day: Day {
-        entry(diary, day) == corrected(services, corrections, number, day)
+        diary.entry(day) == corrected(services, corrections, number, day)
       }
     }
   }
@@ -120,12 +118,12 @@ fn corrected_diaries(services: [Service], corrections: [Correction]) -> Map<Text
     invariant every correction in corrections { diaries.has(correction.number) }
     invariant every number, diary in diaries {
       every day: Day {
-        entry(diary, day) == schedule.flown(services[..at], number, day)
+        diary.entry(day) == schedule.flown(services[..at], number, day)
       }
     }
 
     if edit diaries.get(service.number) is some(diary) {
-      write(edit diary, service.period, service.itinerary)
+      diary.write(service.period, service.itinerary)
     }
   }
 
@@ -134,7 +132,7 @@ fn corrected_diaries(services: [Service], corrections: [Correction]) -> Map<Text
     invariant every done in 0..at { fits(services, corrections, done) }
     invariant every number, diary in diaries {
       every day: Day {
-        entry(diary, day) == corrected(services, corrections[..at], number, day)
+        diary.entry(day) == corrected(services, corrections[..at], number, day)
       }
     }
 
@@ -145,106 +143,70 @@ fn corrected_diaries(services: [Service], corrections: [Correction]) -> Map<Text
   diaries
 }
 
-spec fn entry(diary: Diary, day: Day) -> [Leg] {
-  if diary.get(day) is some(flown) { flown } else { [] }
-}
-
-fn flies(diary: Diary, day: Day, itinerary: [Leg]) -> Bool {
-  claim result == (entry(diary, day) == itinerary)
-
-  if diary.get(day) is some(flown) { flown == itinerary } else { itinerary.is_empty() }
-}
-
-fn write(edit diary: Diary, period: Period, itinerary: Itinerary) {
-  claim every day: Day {
-    if period.has(day) {
-      diary.get(day) == itinerary
-    } else {
-      diary.get(day) == (old diary).get(day)
-    }
-  }
-
-  for day in period.days() { diary[day] = itinerary }
-}
-
 // Refuses a correction that was made for some other version of the schedule.
 fn correct(edit diary: Diary, correction: Correction) {
   claim every day: Day {
-    if not correction.period.has(day) { diary.get(day) == (old diary).get(day) }
+    if not correction.period.has(day) { diary.entry(day) == (old diary).entry(day) }
   }
 
   claim succeeds == every day: Day {
-    if correction.period.has(day) { entry(old diary, day) == correction.update.was }
+    if correction.period.has(day) { (old diary).entry(day) == correction.update.was }
   }
 
   claim if succeeds {
     every day: Day {
-      if correction.period.has(day) { entry(diary, day) == correction.update.now }
+      if correction.period.has(day) { diary.entry(day) == correction.update.now }
     }
   }
 
-  days = correction.period.days()
-  if days.first_where(day => not flies(diary, day, correction.update.was)) is some(day) {
+  if diary.first_other(correction.period, correction.update.was) is some(day) {
     flight = "{correction.number} on {calendar.day_text(day)}"
     message = "{flight} isn't published as this correction expects"
     fail Problem { line: correction.line, message }
   }
 
-  write(edit diary, correction.period, correction.update.now)
+  diary.write(correction.period, correction.update.now)
 }
 
 fn to_services(number: Str, diary: Diary) -> List<Service> {
   claim every service in result { service.number == number }
-  claim every day: Day { schedule.gives(result, number, day, entry(diary, day)) }
+  claim every day: Day { schedule.gives(result, number, day, diary.entry(day)) }
 
   var services = List<Service>()
-  groups = days_by_itinerary(diary)
-  for itinerary, days in groups {
+  groups = diary.by_itinerary()
+  for itinerary, parts in groups {
     invariant every service in services {
       service.number == number and every day: Day {
-        if service.period.has(day) { service.itinerary == entry(diary, day) }
+        if service.period.has(day) { service.itinerary == diary.entry(day) }
       }
     }
 
-    invariant every done, its_days in groups {
-      _rest.has(done) or every day in its_days {
-        any service in services { service.period.has(day) }
+    invariant every done, its_parts in groups {
+      _rest.has(done) or every day: Day {
+        if periods.any_has(its_parts, day) {
+          any service in services { service.period.has(day) }
+        }
       }
     }
 
-    services.append(rows_for(number, itinerary, days))
+    services.append(rows_for(number, itinerary, parts))
   }
 
   services
 }
 
-fn rows_for(number: Str, itinerary: Itinerary, days: [Day]) -> List<Service> {
+fn rows_for(number: Str, itinerary: Itinerary, parts: [Period]) -> List<Service> {
   claim every service in result {
     service.number == number and service.itinerary == itinerary and every day: Day {
-      if service.period.has(day) { days.has(day) }
+      if service.period.has(day) { periods.any_has(parts, day) }
     }
   }
 
-  claim every day in days {
-    any service in result { service.period.has(day) }
+  claim every day: Day {
+    if periods.any_has(parts, day) {
+      any service in result { service.period.has(day) }
+    }
   }
 
-  periods.covering(days.sorted()).map(period => Service { line: 0, number, period, itinerary })
-}
-
-fn days_by_itinerary(diary: Diary) -> Map<Itinerary, List<Day>> {
-  claim every itinerary, days in result {
-    every day in days { entry(diary, day) == itinerary }
-  }
-
-  claim every day, itinerary in diary {
-    itinerary.is_empty() or (result.get(itinerary) is some(days) and days.has(day))
-  }
-
-  var groups = Map<Itinerary, List<Day>>()
-  for day, itinerary in diary {
-    if not itinerary.is_empty() { groups.get_or_insert(itinerary, []).push(day) }
-  }
-
-  groups
+  periods.joined(parts).map(period => Service { line: 0, number, period, itinerary })
 }

@@ -51,6 +51,19 @@ pub fn Period.first(self) -> Day? {
   none
 }
 
+fn Period.last(self) -> Day? {
+  claim if result is some(last) { @has(last) }
+  claim every day: Day {
+    if @has(day) { result is some(last) and day <= last }
+  }
+
+  for day in reverse @from..@until + 1 {
+    if @has(day) { return day }
+  }
+
+  none
+}
+
 pub fn Period.is_empty(self) -> Bool {
   claim result == every day: Day { not @has(day) }
 
@@ -181,6 +194,50 @@ pub fn covering(days: [Day]) -> List<Period> {
   }
 
   periods
+}
+
+pub spec fn any_has(periods: [Period], day: Day) -> Bool {
+  any period in periods { period.has(day) }
+}
+
+// Takes periods that follow one another, and returns what `covering` would for all their days. It
+// looks at no more than the first three weeks of each.
+pub fn joined(parts: [Period]) -> List<Period> {
+  claim every day: Day { any_has(result, day) == any_has(parts, day) }
+
+  var periods = List<Period>()
+  for at, part in parts {
+    invariant every day: Day { any_has(periods, day) == any_has(parts[..at], day) }
+
+    add_period(edit periods, part)
+  }
+
+  periods
+}
+
+fn add_period(edit periods: List<Period>, part: Period) {
+  claim every day: Day {
+    any_has(periods, day) == (any_has(old periods, day) or part.has(day))
+  }
+
+  for day in part.from..part.until + 1 {
+    invariant every other: Day {
+      any_has(periods, other) == (any_has(old periods, other) or (part.has(other) and other < day))
+    }
+
+    if not part.has(day) { continue }
+    if periods.last()?.extended_to(day) is some(longer) {
+      periods[periods.size - 1] = longer
+    } else {
+      periods.push(single_day(day))
+    }
+
+    // A period with the part's weekdays would take each of the days that are left.
+    if periods[periods.size - 1].weekdays == part.weekdays {
+      periods[periods.size - 1].until = part.last() else panic("it has this day")
+      return
+    }
+  }
 }
 
 fn single_day(day: Day) -> Period {
