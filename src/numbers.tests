@@ -1,5 +1,5 @@
 import ./changes
-import ./fixtures
+import ./fixtures { reported }
 import ./legs
 
 // The aircraft goes on to one of the two other stations, and the partner may begin a new number.
@@ -45,4 +45,23 @@ test "a number that only looks like a placeholder is outside the agreement" {
   number =
     each("P70", "P7-2", "NEW-", "NEW-P70", "NEW-NEW-P7", "NEW-P7-{each("", "0", "1", "02", "A")}")
   expect checked_with(Set.of(["P7"]), number) is none
+}
+
+test "one canceled date doesn't give a new flight the canceled flight's number" {
+  expect reported(
+    [
+      "OA1,2027-02-01,2027-02-09,12345,LHR 08:00 EDI 09:20",
+      "OA1,2027-02-11,2027-03-27,12345,LHR 08:00 EDI 09:20",
+      "OA9,2027-02-01,2027-03-27,1234567,LHR 18:00 EDI 19:20",
+    ],
+    ["PX1,2027-02-01,2027-03-27,12345,LHR 08:00 EDI 09:20"],
+  ) == """
+    NEW-OA9  add  2027-02-01 to 2027-02-09  1234567  9 dates, operated by OA9
+      now  LHR 18:00 EDI 19:20
+    NEW-OA9  add  2027-02-11 to 2027-03-27  1234567  45 dates, operated by OA9
+      now  LHR 18:00 EDI 19:20
+    PX1  retime  2027-02-10 to 2027-02-10  ..3....  1 date, operated by OA9
+      was  LHR 08:00 EDI 09:20
+      now  LHR 18:00 EDI 19:20
+    """
 }
