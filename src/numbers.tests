@@ -1,6 +1,7 @@
 import ./changes
 import ./fixtures { reported }
 import ./legs
+import ./calendar
 
 // The aircraft goes on to one of the two other stations, and the partner may begin a new number.
 data Step { is_clockwise: Bool, is_new_number: Bool }
@@ -64,4 +65,48 @@ test "one canceled date doesn't give a new flight the canceled flight's number" 
       was  LHR 08:00 EDI 09:20
       now  LHR 18:00 EDI 19:20
     """
+}
+
+type Hour = Int where 0 <= it < 24
+type Weekday = Int where 0 <= it < 20  // of February's, from Monday to Friday
+type FewWeekdays = List<Weekday> where it.size <= 4
+
+fn to_ccc(departs: Int, has_stop: Bool) -> Text {
+  times = [0, 30, 60, 90].map(minutes => calendar.time_text(departs + minutes))
+  stop = if has_stop { " BBB {times[1]} / BBB {times[2]}" } else { "" }
+  "AAA {times[0]}{stop} CCC {times[3]}"
+}
+
+fn in_february(day: Int) -> Text {
+  date = "2027-02-{day.zero_pad(2)}"
+  "{date},{date},1234567"
+}
+
+test "each flight is added under its own number, whichever a few canceled dates are changed to" (
+  canceled: FewWeekdays,
+  hours: (Hour, Hour),
+  has_stop: (Bool, Bool),
+  is_late: Bool,
+) {
+  // P1 sells A1, though perhaps never at the right time, and lacks its one Sunday. A9 is new.
+  flown = to_ccc(hours.0 * 60 + if is_late { 5 } else { 0 }, has_stop.0)
+  var operating = [
+    "A1,{in_february(14)},{flown}",
+    "A9,2027-02-01,2027-02-28,1234567,{to_ccc(hours.1 * 60 + 20, has_stop.1)}",
+  ].list()
+  for at in 0..20 {
+    if not canceled.has(at) {
+      operating.push("A1,{in_february(at / 5 * 7 + at % 5 + 1)},{flown}")
+    }
+  }
+
+  sold = "P1,2027-02-01,2027-02-28,12345,{to_ccc(hours.0 * 60, has_stop.0)}"
+  found = changes.find(
+    fixtures.expanded(operating.map(row => row[..]), :operating),
+    fixtures.expanded([sold], :partner),
+  )
+
+  added = found.filter(change => change.update.action() is :add)
+  expect Set.of(added.map(change => "{change.operated_by[0]} as {change.flight.number}"))
+    == Set.of(["A1 as P1", "A9 as NEW-A9"])
 }
