@@ -55,7 +55,9 @@
 - A rerouted flight follows its aircraft to its published origin and destination, if the legs are
   unsold. Any other unsold leg between two flights goes to one that's corrected anyway, if it can.
 - A flight's usual number is the one that the partner most often sells it under on other dates. Each
-  leg has its own, and one that a flight has to drop doesn't count.
+  leg has its own, and one that a flight has to drop doesn't count. Nor does being corrected to it,
+  if the number sells another of ours on that route on more dates. For a rerouted flight, that's the
+  route that the partner lists.
 - A flight that would be canceled is changed instead, however far it moves, if a flight that's
   usually sold under its number operates unsold on that date.
 - An added flight gets its usual number if that's free on the date. Otherwise it gets a placeholder,

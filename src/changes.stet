@@ -178,23 +178,6 @@ pub fn find(operating: Timetable, partner: Timetable, agreed: Agreed? = none) ->
   plan.edits() + additions
 }
 
-// Learns from the legs that each flight has kept, since a pair that's given up shows nothing.
-fn usual_numbers(
-  operating: Timetable,
-  partner: Timetable,
-  chains: [Chain],
-  agreed: Agreed?,
-) -> UsualNumbers {
-  from operating
-
-  var usual = UsualNumbers(operating, agreed)
-  for at, chain in chains {
-    for leg in chain { usual.note(partner.flights[at].number, leg) }
-  }
-
-  usual
-}
-
 spec fn Plan.knows_legs(self) -> Bool {
   (every leg in @partner.legs { @published_legs.has(leg.local) }) and every leg: Leg {
     if @operating.count_of(leg) > 1 { @shared_legs.has(leg) }
@@ -244,7 +227,7 @@ fn Plan.pair_all(edit self, twins: Pairing) {
     @given_up.clear()
     @is_sold = paired.is_sold
     @connect_all(paired.flown_as, paired.set_aside)
-    @usual = usual_numbers(@operating, @partner, @chains, @agreed)
+    @usual = numbers.learn(@operating, @partner, @chains, @agreed)
     for at in 0..@chains.size {
       if not @is_right(at, @chains[at]) { @regain_ends(at) }
     }

@@ -1,7 +1,7 @@
 // Learns which number the partner usually gives to each operating flight. Neither file says, but
 // the dates on which the two agree do, unless there's an agreement to go by.
 import ./legs { Leg, Station }
-import ./timetable { Timetable }
+import ./timetable { Chain, Flight, Route, Timetable, route }
 
 // Only the partner can give a new flight its real number. `tries` counts from 1.
 pub fn placeholder(number: Str, tries: Int) -> Text {
@@ -73,6 +73,63 @@ pub fn UsualNumbers.note(edit self, number: Str, operated: Int) {
   seen.overall.increment(number)
   seen.by_origin.get_or_insert(sector.origin, Map()).increment(number)
   seen.by_sector.get_or_insert(sector, Map()).increment(number)
+}
+
+// An operating leg that one of the partner's flights should sell. `route` is the one that the
+// flight lists in its place, which is the leg's own unless the flight is rerouted.
+data Sale { leg: Int, route: Route, is_correction: Bool }
+
+fn sales_of(flight: Flight, chain: [Int], operating: Timetable, partner: Timetable) -> List<Sale> {
+  published = partner.legs_of(flight)
+  replaced =
+    published.first_where(listed => chain.all(leg => route(operating.legs[leg]) != route(listed)))
+  chain.map(leg => {
+    flown = operating.legs[leg]
+    listed = published.first_where(listed => route(listed) == route(flown)) else replaced else flown
+    Sale {
+      leg,
+      route: route(listed),
+      is_correction: published.all(own => own.local != flown.local),
+    }
+  })
+}
+
+// Learns from the legs that each flight has kept, since a pair that's given up shows nothing.
+pub fn learn(
+  operating: Timetable,
+  partner: Timetable,
+  chains: [Chain],
+  agreed: Agreed?,
+) -> UsualNumbers {
+  from operating
+
+  var usual = UsualNumbers(operating, agreed)
+  for flights in partner.flights.chunks_by(flight => flight.number[..]) {
+    usual.note_sales(flights[0].number, flights.flat_map(flight => {
+      sales_of(flight, chains[partner.legs[flight.first_leg].flight], operating, partner)
+    }))
+  }
+
+  usual
+}
+
+// Takes all of one number's sales. Being corrected to a flight doesn't count, if the number sells
+// another on that route on more dates.
+fn UsualNumbers.note_sales(edit self, number: Str, sales: [Sale]) {
+  operating = @operating
+  for _, on_route in sales.group_by(sale => sale.route) {
+    var dates = Map<Text, Int>()
+    for same in on_route.chunks_by(sale => operating.legs[sale.leg].flight) {
+      dates.increment(operating.flight_of(same[0].leg).number)
+    }
+
+    most = dates.values().max()
+    for sale in on_route {
+      if not sale.is_correction or dates[operating.flight_of(sale.leg).number] == most {
+        @note(number, sale.leg)
+      }
+    }
+  }
 }
 
 // A tie goes to the number that was seen first.
