@@ -461,3 +461,40 @@ test "a joined flight makes its long move, though another that it usually sells 
     ["P1,{earlier},{by_day} / CCC 10:00 DDD 11:00", "P1,{monday},{by_day}"],
   ).contains("P1  retime")
 }
+
+test "a flight with an extra stop at weekends is only retimed by a long move" {
+  season = "2027-02-01,2027-03-27"
+  expect reported(
+    [
+      "OA1,{season},12345,LHR 20:00 EDI 21:20",
+      "OA1,{season},67,LHR 20:00 MAN 21:00 / MAN 21:30 EDI 22:20",
+    ],
+    [
+      "PX1,{season},12345,LHR 07:00 EDI 08:20",
+      "PX1,{season},67,LHR 07:00 MAN 08:00 / MAN 08:30 EDI 09:20",
+    ],
+  ) == """
+    PX1  retime  2027-02-01 to 2027-03-26  12345..  40 dates, operated by OA1
+      was  LHR 07:00 EDI 08:20
+      now  LHR 20:00 EDI 21:20
+    PX1  retime  2027-02-06 to 2027-03-27  .....67  15 dates, operated by OA1
+      was  LHR 07:00 MAN 08:00 / MAN 08:30 EDI 09:20
+      now  LHR 20:00 MAN 21:00 / MAN 21:30 EDI 22:20
+    """
+}
+
+test "a joined shuttle that's three hours later keeps its last leg" {
+  week = "2027-02-01,2027-02-07,1234567"
+  expect reported(
+    [
+      "OA1,{week},LHR 10:00 MAN 11:00",
+      "OA2,{week},MAN 12:00 LHR 13:00",
+      "OA3,{week},LHR 14:00 MAN 15:00",
+    ],
+    ["PX1,{week},LHR 07:00 MAN 08:00 / MAN 09:00 LHR 10:00 / LHR 11:00 MAN 12:00"],
+  ) == """
+    PX1  retime  2027-02-01 to 2027-02-07  1234567  7 dates, operated by OA1 and OA2 and OA3
+      was  LHR 07:00 MAN 08:00 / MAN 09:00 LHR 10:00 / LHR 11:00 MAN 12:00
+      now  LHR 10:00 MAN 11:00 / MAN 12:00 LHR 13:00 / LHR 14:00 MAN 15:00
+    """
+}
