@@ -1,0 +1,119 @@
+// Draws one flight that only moves, so its right corrections are known.
+import ./agreement
+import ./calendar
+import ./compare
+import ./fixtures
+import ./legs
+
+// A leg to one of the three other stations, and whether we fly it under a new number.
+data Step { onward: Turn, is_new_flown: Bool, wait: Turn }
+
+type Turn = Int where 1 <= it <= 3
+type Steps = List<Step> where 1 <= it.size <= 4
+type Hour = Int where 0 <= it < 24
+type HalfHours = Int where -36 <= it <= 36
+type Date = Int where 0 <= it < 28
+
+data Shape { steps: Steps, hour: Hour }
+
+// Each weekday has the first shape, the second or no flight.
+type Weekday = usual | other | rests
+
+// It moves on the dates from one of `ends` to the other, or else on them all.
+data Drawn { shapes: [Shape; 2], week: [Weekday; 7], move: HalfHours, ends: (Date, Date)? }
+
+fn Drawn.runs_on(self, date: Int) -> Bool { @week[date.floor_mod(7)] is not :rests }
+
+fn Drawn.shift_on(self, date: Int) -> Int {
+  if @ends is some((one, other)) and not (min(one, other) <= date <= max(one, other)) { return 0 }
+  @move * 30
+}
+
+// Returns the legs under each of our numbers. The two shapes' legs differ in length, since a flight
+// that had just the legs of another date would be right as it is.
+fn Drawn.flights_on(self, date: Int, shift: Int) -> Map<Text, List<Text>> {
+  stations = ["AAA", "BBB", "CCC", "DDD"]
+  which = Int(@week[date.floor_mod(7)])
+  var flights = Map<Text, List<Text>>(), number = "A0", here = 0
+  var departs = @shapes[which].hour * 60 + shift
+  for at, step in @shapes[which].steps {
+    if step.is_new_flown { number = "A{at}" }
+    next = here ^ step.onward
+    (leaves, lands) = (calendar.time_text(departs), calendar.time_text(departs + 50 + which))
+    flights.get_or_insert(number, []).push("{stations[here]} {leaves} {stations[next]} {lands}")
+    here = next
+    departs += step.wait * 60
+  }
+
+  flights
+}
+
+fn Drawn.joined_on(self, date: Int, shift: Int) -> Text {
+  @flights_on(date, shift).values().flat_map(its_legs => its_legs).join(" / ")
+}
+
+fn row(number: Str, date: Int, its_legs: Str) -> Text {
+  day = calendar.day_text(fixtures.first_day + date)
+  "{number},{day},{day},1234567,{its_legs}"
+}
+
+fn Drawn.flown_rows(self, dates: [Int]) -> List<Text> {
+  dates.flat_map(date => {
+    @flights_on(date, @shift_on(date)).map((number, flown) => row(number, date, flown.join(" / ")))
+  })
+}
+
+fn Drawn.sold_rows(self, dates: [Int]) -> List<Text> {
+  dates.map(date => row("P1", date, @joined_on(date, 0)))
+}
+
+fn Drawn.dates(self, first: Int, end: Int) -> List<Int> {
+  List.filled_by(end - first, step => first + step).filter(date => @runs_on(date))
+}
+
+fn Drawn.retimes(self, dates: [Int]) -> List<Text> {
+  dates
+    .filter(date => @shift_on(date) != 0)
+    .map(date => row("P1", date, @joined_on(date, @shift_on(date))))
+}
+
+// Returns a row for each dated flight that's corrected, with its new legs.
+fn corrected(operating: [Text], partner: [Text], is_agreed: Bool) -> List<Text> {
+  ours = fixtures.expanded(operating.map(line => line[..]), :operating)
+  theirs = fixtures.services(partner.map(line => line[..]))
+  found = if is_agreed {
+    terms = List.filled_by(4, at => "P1,A{at},2026-01-01,9999-12-31,1234567,")
+    codeshare = agreement.parse(fixtures.agreement_text(terms.map(line => line[..])))
+    compare.corrections_under(codeshare, ours, theirs, :partner, fixtures.sample_clocks())
+  } else {
+    compare.corrections_for(ours, theirs, :partner, fixtures.sample_clocks())
+  }
+
+  found
+    .flat_map(fix => fix.period.days().map(day => {
+      row(fix.number, day - fixtures.first_day, legs.itinerary_text(fix.update.now))
+    }))
+    .sorted()
+}
+
+test "a flight whose legs all move alike gets only retimes, whatever its stops and weekdays" (
+  flight: Drawn,
+  is_agreed: Bool,
+) {
+  dates = flight.dates(0, 28)
+  expect corrected(flight.flown_rows(dates), flight.sold_rows(dates), is_agreed)
+    == flight.retimes(dates)
+}
+
+test "a canceled date doesn't change the stops of a flight that moves by under twelve hours" (
+  shape: Shape,
+  move: HalfHours,
+  canceled: Date,
+  is_agreed: Bool,
+) {
+  flight = Drawn { shapes: [shape, shape], week: [Weekday.usual; 7], move: move % 24, ends: none }
+  dates = flight.dates(0, 28)
+  flown = dates.filter(date => date != canceled)
+  expect corrected(flight.flown_rows(flown), flight.sold_rows(dates), is_agreed)
+    == (flight.retimes(flown) + [row("P1", canceled, "")]).sorted()
+}
