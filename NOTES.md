@@ -1,13 +1,9 @@
 # Notes
 
 ## Open questions about the spec
-- **Is a row malformed if its times can't be converted outside the window?** It's taken not to be, so
-  a missing offset or a time that the clocks skip is refused only in or next to the window. A flight
-  that lands before it leaves is refused on any date. The alternative is to refuse them all.
-- **May more answers change, to keep rule 5 for a joined shuttle?** A joined flight that leaves one
-  station twice can have a leg paired with another of its own, and get a change of stops and an add.
-  That's mended where it's right on some dates and makes one move of 12 to 18 hours on all the
-  others. It's left for any other move, since those answers are to stay.
+- **What if a move puts one date of a flight on the very legs that the partner lists for another?**
+  That other date is then right, so rule 3 leaves it alone, though the dates around it may get a
+  cancel and an add against rule 5. The alternative is to retime a date that's right.
 
 ## Rules that must always hold
 1. Once the corrections are applied, the partner sells exactly the legs that operate, and each of
@@ -17,7 +13,7 @@
 4. Corrections are compact: one change on a regular run of dates is one line, within the limits on
    long moves that README.md gives.
 5. A flight that no other competes with, and that moves by up to 18 hours on a regular run of dates,
-   is retimed, with no cancel and no add.
+   gets only retimes, with or without an agreement. Its own legs and weekdays aren't competitors.
 6. A schedule, clock table or agreement that can't be read for certain is refused, never guessed at.
 7. With an agreement, rule 1 holds for each of its numbers, with its placeholders, and the legs that
    it's given. A second check finds nothing.
@@ -50,6 +46,10 @@
 - A flight that the partner splits or joins makes such a move too, and so does one part of a split
   flight. A joined flight hasn't made one if only one of its aircraft has. If all have, it's one
   retime, even if it's right on other dates.
+- A number's wrong dates are one run until a day on which neither schedule has anything of its to
+  correct. If each flight of a run can be retimed whole, leaving no cancel and no add, that goes
+  before any change of stops. Legs move alike if their moves are within an hour, as at a clock change.
+- Where a run does need a cancel or an add, a shuttle still takes its nearest date whole.
 - A flight isn't corrected to parts of one operating flight from two dates, if it can have one date
   whole within 18 hours.
 - A rerouted flight follows its aircraft to its published origin and destination, if the legs are

@@ -4,6 +4,7 @@ import ./legs { Itinerary, Leg, Station }
 import ./moves
 import ./numbers { Agreed, UsualNumbers }
 import ./pairing { Miss, Pairing, has_twin, is_oversold }
+import ./runs
 import ./schedule { FlightDate }
 import ./timetable { Chain, DatedLeg, Flight, Route, Timetable, route, stretch }
 
@@ -170,7 +171,7 @@ pub fn find(operating: Timetable, partner: Timetable, agreed: Agreed? = none) ->
   }
 
   plan.pair_all(twins)
-  plan.move_joined_shuttles()
+  plan.pair_whole_runs()
   plan.extend_all()
   plan.untangle()
   additions = plan.sell_the_rest()
@@ -618,13 +619,21 @@ fn Plan.wrong_chains(self) -> Map<Int, Chain> {
   wrong
 }
 
-fn Plan.move_joined_shuttles(edit self) {
+fn Plan.pair_whole_runs(edit self) {
   claim if (old self).keeps_right_flights() { @keeps_right_flights() }
-  claim if (old self).is_all_sold() { @is_all_sold() }
-
-  for at, chain in moves.joined_shuttles(@operating, @partner, @chains, @is_sold) {
-    @reassign(at, chain)
+  claim if (old self).keeps_right_flights() and agree(@operating, @partner) {
+    @is_sold == old @is_sold
   }
+
+  proof agreeing_flights_are_right(@operating, @partner)
+  wrong = timetable.stretch(0, @chains.size).filter(at => not @is_right(at, @chains[at]))
+  if wrong.is_empty() { return }
+  moved = runs.pair_whole(@operating, @partner, @usual, @chains, @is_sold, wrong)
+  for at, _ in moved {
+    for leg in @chains[at] { @is_sold[leg] = false }
+  }
+
+  for at, chain in moved { @reassign(at, chain) }
 }
 
 // Takes their legs from the flights that are tangled with their own other dates.

@@ -9,14 +9,14 @@ import ./timetable { Chain, DatedLeg, Route, Timetable, route }
 
 pub const max_move_minutes = 18 * 60
 
-type Index<K: Key + Copy> { by_day: Map<(K, Int), List<Departure>> = Map() }
+pub type Index<K: Key + Copy> { pub by_day: Map<(K, Int), List<Departure>> = Map() }
 
-fn Index.add(edit self, take key: K, departure: Departure) {
+pub fn Index.add(edit self, take key: K, departure: Departure) {
   @by_day.get_or_insert((key, departure.time.floor_div(minutes_per_day)), []).push(departure)
 }
 
 // Returns the ids of the departures that a flight at `time` could move to, the nearest first.
-fn Index.near(self, key: K, time: Minute) -> List<Int> {
+pub fn Index.near(self, key: K, time: Minute) -> List<Int> {
   var found = List<Departure>()
   first = (time - max_move_minutes).floor_div(minutes_per_day)
   for day in first..=(time + max_move_minutes).floor_div(minutes_per_day) {
@@ -277,91 +277,4 @@ fn astray(operating: Timetable, partner: Timetable, chains: Map<Int, Chain>) -> 
     departs = partner.legs[partner.flights[flight].first_leg].local.departs
     not dates.near(numbers[flight], departs).is_empty()
   })
-}
-
-// A shuttle leaves some station twice.
-fn is_shuttle(dated: [DatedLeg]) -> Bool {
-  for at, leg in dated {
-    if dated[..at].any(earlier => earlier.local.origin == leg.local.origin) { return true }
-  }
-
-  false
-}
-
-// Returns free legs on the same routes, that each leave just `shift` minutes later and connect.
-fn moved_by(
-  shift: Int,
-  published: [DatedLeg],
-  operating: Timetable,
-  by_route: Index<Route>,
-  is_free: fn(Int) -> Bool,
-) -> Chain? {
-  var chain = Chain()
-  for leg in published {
-    departs = leg.local.departs + shift
-    near = by_route.near(route(leg), departs)
-    chain.push(
-      try near.first_where(id => operating.legs[id].local.departs == departs and is_free(id))
-    )
-  }
-
-  if operating.can_be_flown(chain) { chain } else { none }
-}
-
-// A long move can bring one leg of a shuttle near to the time of another, so that it's paired in
-// part and leaves no cancel to follow. Takes the chains of all the flights, and returns new ones
-// for the joined shuttles that are right on some dates, and make one long move on all the others.
-pub fn joined_shuttles(
-  operating: Timetable,
-  partner: Timetable,
-  chains: [Chain],
-  is_sold: [Bool],
-) -> Map<Int, Chain> {
-  var right = Set<Text>(), wrong = Map<Text, List<Int>>(), moved = Map<Int, Chain>()
-  for at, flight in partner.flights {
-    published = partner.legs_of(flight)
-    if not is_shuttle(published) { continue }
-    if timetable.are_same(published, chains[at].map(leg => operating.legs[leg])) {
-      _ = right.add(flight.number)
-    } else {
-      wrong.get_or_insert(flight.number, []).push(at)
-    }
-  }
-
-  wrong.retain((number, _) => right.has(number))
-  if wrong.is_empty() { return moved }
-
-  var by_route = Index<Route> {}, taken = Set<Int>()
-  for id, leg in operating.legs {
-    by_route.add(route(leg), Departure { time: leg.local.departs, id })
-  }
-
-  for _, flights in wrong {
-    held = Set.of(flights.flat_map(flight => copy chains[flight]))
-    start = partner.legs[partner.flights[flights[0]].first_leg]
-    for first in by_route.near(route(start), start.local.departs) {
-      shift = operating.legs[first].local.departs - start.local.departs
-      var ways = Map<Int, Chain>(), used = Set<Int>()
-      for flight in flights {
-        published = partner.legs_of(partner.flights[flight])
-        way = moved_by(shift, published, operating, by_route, leg => {
-          not used.has(leg) and (held.has(leg) or not (is_sold[leg] or taken.has(leg)))
-        }) else break
-
-        used.extend(way)
-        ways[flight] = way
-      }
-
-      if ways.size < flights.size or not used.has_all(held) { continue }
-      if shift.abs() >= pairing.max_shift_minutes
-          and ways.any((_, way) => operating.joins_flights(way)) {
-        taken.add_all(used)
-        for flight, way in ways { moved[flight] = way }
-      }
-
-      break  // The shortest move that fits is the one that it made.
-    }
-  }
-
-  moved
 }

@@ -147,7 +147,7 @@ fn commonest(tally: Tally) -> Text? {
 
 // Returns the number under which this leg of its flight is sold on other dates. A leg that
 // was never seen takes after those that left the same station.
-fn UsualNumbers.seen_as(self, operated: Int) -> Text? {
+pub fn UsualNumbers.seen_as(self, operated: Int) -> Text? {
   seen = try @by_operating_number.get(@operating.flight_of(operated).number)
   sector = @sector(operated)
   commonest(seen.by_sector.get(sector) else try seen.by_origin.get(sector.origin))

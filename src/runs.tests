@@ -96,13 +96,29 @@ fn corrected(operating: [Text], partner: [Text], is_agreed: Bool) -> List<Text> 
     .sorted()
 }
 
+// Two dates with the same stops at different hours can pass each other. Each is then retimed to the
+// nearer, so there the times aren't compared.
+fn Drawn.expect_same(self, found: [Text], expected: [Text]) {
+  [one, other] = @shapes
+  can_pass = one.steps.map(step => step.onward) == other.steps.map(step => step.onward)
+    and @move.abs() >= 24 - (one.hour - other.hour).abs()
+    and one.hour != other.hour
+  if can_pass {
+    expect found.map(without_times) == expected.map(without_times)
+  } else {
+    expect found == expected
+  }
+}
+
+fn without_times(line: Text) -> Text { line.words().filter(word => not word.has(':')).join(" ") }
+
 test "a flight whose legs all move alike gets only retimes, whatever its stops and weekdays" (
   flight: Drawn,
   is_agreed: Bool,
 ) {
   dates = flight.dates(0, 28)
-  expect corrected(flight.flown_rows(dates), flight.sold_rows(dates), is_agreed)
-    == flight.retimes(dates)
+  found = corrected(flight.flown_rows(dates), flight.sold_rows(dates), is_agreed)
+  flight.expect_same(found, flight.retimes(dates))
 }
 
 test "a canceled date doesn't change the stops of a flight that moves by under twelve hours" (
