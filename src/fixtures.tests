@@ -17,7 +17,7 @@ pub const clock_table = """
   AKL,,+13:00
   RAR,,-10:00
   AAA BBB CCC DDD EEE,,+00:00
-  MAN EDI GLA BRS,,+00:00
+  MAN EDI GLA BRS BFS,,+00:00
   FRA,,+01:00
   SIN,,+08:00
   SYD,,+11:00

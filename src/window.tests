@@ -51,3 +51,88 @@ test "a leg that's dropped at the window's edge isn't a new stop of the right fl
       now  AAA 23:55 BBB 00:55+1
     """
 }
+
+fn date(text: Str) -> Day {
+  calendar.parse_day("2027-{text}") else panic("that's a date")
+}
+
+test "last month's rows don't hide an unsold flight" {
+  expect reported(
+    [
+      "OA1,2027-02-01,2027-03-27,1234567,LHR 20:00 EDI 21:20",
+      "OA3,2027-02-01,2027-03-27,1234567,LHR 07:00 EDI 08:20",
+    ],
+    [
+      "PX1,2027-01-01,2027-03-27,1234567,LHR 20:00 EDI 21:20",
+      "PX3,2027-02-02,2027-03-27,1234567,LHR 07:00 EDI 08:20",
+    ],
+    Window { from: date("02-01") },
+  ) == """
+    PX3  add  2027-02-01 to 2027-02-01  1......  1 date, operated by OA3
+      now  LHR 07:00 EDI 08:20
+    """
+}
+
+test "dates that the partner hasn't loaded don't hide a canceled one" {
+  expect reported(
+    [
+      "OA1,2027-02-01,2027-02-09,1234567,LHR 08:00 EDI 09:20",
+      "OA1,2027-02-11,2027-03-27,1234567,LHR 08:00 EDI 09:20",
+    ],
+    ["PX1,2027-02-01,2027-03-20,1234567,LHR 15:00 EDI 16:20"],
+    Window { until: date("03-17") },
+  ) == """
+    PX1  retime  2027-02-01 to 2027-02-09  1234567  9 dates, operated by OA1
+      was  LHR 15:00 EDI 16:20
+      now  LHR 08:00 EDI 09:20
+    PX1  cancel  2027-02-10 to 2027-02-10  ..3....  1 date
+      was  LHR 15:00 EDI 16:20
+    PX1  retime  2027-02-11 to 2027-03-17  1234567  35 dates, operated by OA1
+      was  LHR 15:00 EDI 16:20
+      now  LHR 08:00 EDI 09:20
+    """
+}
+
+test "a flight that the partner hasn't loaded goes to its own number, and not to a withdrawn one" {
+  expect reported(
+    [
+      "OA1,2027-02-01,2027-03-27,1234567,LHR 07:00 EDI 08:20",
+      "OA5,2027-02-01,2027-02-28,1234567,MAN 23:50 BFS 00:50+1",
+      "OA5,2027-03-02,2027-03-27,1234567,MAN 00:10 BFS 01:10",
+    ],
+    [
+      "PX1,2027-02-01,2027-03-20,1234567,LHR 07:00 EDI 08:20",
+      "PX3,2027-02-01,2027-03-20,1234567,LHR 20:00 EDI 21:20",
+      "PX5,2027-02-01,2027-03-20,1234567,MAN 23:50 BFS 00:50+1",
+    ],
+    Window { until: date("03-20") },
+  ) == """
+    PX3  cancel  2027-02-01 to 2027-03-20  1234567  48 dates
+      was  LHR 20:00 EDI 21:20
+    PX5  retime  2027-03-01 to 2027-03-20  1234567  20 dates, operated by OA5
+      was  MAN 23:50 BFS 00:50+1
+      now  MAN 00:10+1 BFS 01:10+1
+    """
+}
+
+test "flights that leave thirteen hours earlier keep their day, whichever file runs further" {
+  expect reported(
+    [
+      "OA1,2027-02-01,2027-02-14,1234567,LHR 21:00 EDI 22:20",
+      "OA1,2027-02-15,2027-03-27,1234567,LHR 08:00 EDI 09:20",
+      "OA5,2027-02-01,2027-03-27,1234567,MAN 07:00 BFS 08:00",
+    ],
+    [
+      "PX1,2027-01-01,2027-03-20,1234567,LHR 21:00 EDI 22:20",
+      "PX5,2027-01-01,2027-03-20,1234567,MAN 20:00 BFS 21:00",
+    ],
+    Window { from: date("02-01"), until: date("03-17") },
+  ) == """
+    PX1  retime  2027-02-15 to 2027-03-17  1234567  31 dates, operated by OA1
+      was  LHR 21:00 EDI 22:20
+      now  LHR 08:00 EDI 09:20
+    PX5  retime  2027-02-01 to 2027-03-17  1234567  45 dates, operated by OA5
+      was  MAN 20:00 BFS 21:00
+      now  MAN 07:00 BFS 08:00
+    """
+}
