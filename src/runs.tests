@@ -4,6 +4,7 @@ import ./calendar
 import ./compare
 import ./fixtures
 import ./legs
+import ./window { Window }
 
 // A leg to one of the three other stations, and whether we fly it under a new number.
 data Step { onward: Turn, is_new_flown: Bool, wait: Turn }
@@ -78,15 +79,20 @@ fn Drawn.retimes(self, dates: [Int]) -> List<Text> {
 }
 
 // Returns a row for each dated flight that's corrected, with its new legs.
-fn corrected(operating: [Text], partner: [Text], is_agreed: Bool) -> List<Text> {
+fn corrected(
+  operating: [Text],
+  partner: [Text],
+  is_agreed: Bool,
+  window: Window = Window {},
+) -> List<Text> {
   ours = fixtures.expanded(operating.map(line => line[..]), :operating)
   theirs = fixtures.services(partner.map(line => line[..]))
   found = if is_agreed {
     terms = List.filled_by(4, at => "P1,A{at},2026-01-01,9999-12-31,1234567,")
     codeshare = agreement.parse(fixtures.agreement_text(terms.map(line => line[..])))
-    compare.corrections_under(codeshare, ours, theirs, :partner, fixtures.sample_clocks())
+    compare.corrections_under(codeshare, ours, theirs, :partner, fixtures.sample_clocks(), window)
   } else {
-    compare.corrections_for(ours, theirs, :partner, fixtures.sample_clocks())
+    compare.corrections_in(window, ours, theirs, :partner, fixtures.sample_clocks())
   }
 
   found
@@ -132,4 +138,96 @@ test "a canceled date doesn't change the stops of a flight that moves by under t
   flown = dates.filter(date => date != canceled)
   expect corrected(flight.flown_rows(flown), flight.sold_rows(dates), is_agreed)
     == (flight.retimes(flown) + [row("P1", canceled, "")]).sorted()
+}
+
+// Which file has nine more days, at one end of the four weeks that both have.
+type Longer = neither | ours | theirs
+type Margin = Int where 0 <= it <= 13
+
+// The window is those four weeks, less a margin at each end.
+data Ends { before: Longer, after: Longer, margins: (Margin, Margin) }
+
+fn Ends.dates(self, flight: Drawn, file: Longer) -> List<Int> {
+  flight.dates(if @before == file { -9 } else { 0 }, if @after == file { 37 } else { 28 })
+}
+
+fn Ends.window(self) -> Window {
+  Window { from: fixtures.first_day + @margins.0, until: fixtures.first_day + 27 - @margins.1 }
+}
+
+fn Ends.inside(self, dates: [Int]) -> List<Int> {
+  dates.filter(date => @margins.0 <= date <= 27 - @margins.1)
+}
+
+test "a flight that moves within its day gets just its retimes, whichever file has extra dates" (
+  drawn: Drawn,
+  ends: Ends,
+  is_agreed: Bool,
+) {
+  // Both shapes leave at an hour from which the move doesn't cross midnight.
+  var flight = copy drawn
+  hours = drawn.move.abs().ceil_div(2)
+  for edit shape in flight.shapes {
+    shape.hour = drawn.shapes[0].hour % (24 - hours) + if drawn.move < 0 { hours } else { 0 }
+  }
+
+  flown = flight.flown_rows(ends.dates(flight, :ours))
+  sold = flight.sold_rows(ends.dates(flight, :theirs))
+  expect corrected(flown, sold, is_agreed, ends.window())
+    == flight.retimes(ends.inside(flight.dates(0, 28)))
+}
+
+type MiddleDate = Int where 2 <= it < 26
+type Fate = kept | canceled(MiddleDate) | unsold(MiddleDate) | withdrawn | never_sold
+
+// The rows of both files, and those that the corrections should come to.
+data Case { flown: List<Text> = [], sold: List<Text> = [], expected: List<Text> = [] }
+
+// Adds a daily flight, which leaves `shift` minutes after the partner says.
+fn Case.add(edit self, number: Int, departs: Int, shift: Int, fate: Fate, ends: Ends) {
+  [was, now] = [departs, departs + shift].map(time => {
+    "AAA {calendar.time_text(time)} BBB {calendar.time_text(time + 60)}"
+  }) else panic("there are two")
+
+  for date in -9..37 {
+    longer = if date < 0 { some(ends.before) } else if date >= 28 { some(ends.after) } else { none }
+    is_flown = longer is none | some(:ours)
+      and fate != :withdrawn
+      and not (fate is :canceled(day) and day == date)
+    is_sold = longer is none | some(:theirs)
+      and fate != :never_sold
+      and not (fate is :unsold(day) and day == date)
+    if is_flown { @flown.push(row("A{number}", date, now)) }
+    if is_sold { @sold.push(row("P{number}", date, was)) }
+
+    if ends.inside([date]).is_empty() { continue }
+    seller = if fate is :never_sold { "NEW-A{number}" } else { "P{number}" }
+    if is_flown and (not is_sold or shift != 0) { @expected.push(row(seller, date, now)) }
+    if is_sold and not is_flown { @expected.push(row(seller, date, "")) }
+  }
+}
+
+test "extra dates hide no canceled or unsold date of a flight that moves by under twelve hours" (
+  hour: Hour,
+  move: HalfHours,
+  date: MiddleDate,
+  ends: Ends,
+  is_agreed: Bool,
+) {
+  var case = Case {}
+  shift = (hour * 60 + move % 24 * 30).clamp(0, 23 * 60) - hour * 60
+  case.add(1, hour * 60, shift, each(Fate.canceled(date), Fate.unsold(date)), ends)
+  expect corrected(case.flown, case.sold, is_agreed, ends.window()) == case.expected.sorted()
+}
+
+test "a flight's extra dates make no difference to another flight on its route" (
+  hours: (Hour, Hour),
+  is_late: (Bool, Bool),
+  fate: Fate,
+  ends: Ends,
+) {
+  var case = Case {}
+  case.add(1, hours.0 * 60, Int(is_late.0) * 5, :kept, ends)
+  case.add(3, (23 - hours.1) * 60 + 30, Int(is_late.1) * 5, fate, ends)
+  expect corrected(case.flown, case.sold, false, ends.window()) == case.expected.sorted()
 }
