@@ -4,11 +4,17 @@
 - **What if a move puts one date of a flight on the very legs that the partner lists for another?**
   That other date is then right, so rule 3 leaves it alone, though the dates around it may get a
   cancel and an add against rule 5. The alternative is to retime a date that's right.
+- **Is there doubt if one move pairs even the extra dates?** It's taken that there isn't. So if the
+  partner has 20:00 from 1 to 28 February, and we have 10:00 from 2 February to 1 March, a window
+  gets 10:00+1, as the whole season does. The alternative is to keep the day there too.
+- **Whose day of departure does a move keep?** It's taken to be the partner's, as in the report, so
+  it's in UTC with `--local operating`. The alternative is the local day.
 
 ## Rules that must always hold
 1. Once the corrections are applied, the partner sells exactly the legs that operate, and each of
    its flights can be flown in order.
-2. A flight whose weekday or time differs only because of time zones is never reported.
+2. A flight whose weekday or time differs only because of time zones is never reported, even on the
+   first or last date of a window or a file.
 3. No correction period touches a date that was already right.
 4. Corrections are compact: one change on a regular run of dates is one line, within the limits on
    long moves that README.md gives.
@@ -23,6 +29,8 @@
     With `--until`, and for `apply`, nor does a row of a schedule.
 11. With a window, no correction has a date outside it, and rules 1 and 7 are about its dates.
 12. Once the corrections are applied, a second check of the same window finds nothing.
+13. Apart from the limit that README.md gives, extra dates never hide a canceled or unsold flight in
+    the window, and never lend a number to an unrelated flight.
 
 ## Other rules that a user would notice
 - A leg is right if its stations and both its times agree. Flight numbers needn't, and the partner
@@ -107,6 +115,16 @@
   by the date that the report would give it.
 - Flights outside the window are still paired, and still show usual numbers. So a flight that moves
   across the window's edge is no cancel and no add.
+- If the other file never lists a leg's route, the leg is extra outside the dates on which that file
+  carries passengers between any two of its flight's stops. With an agreement, each number has its
+  own extra dates.
+- An extra date is a flight's own change if its number is that flight's usual one, if the two are
+  paired on half the other dates of either, or if the number makes the same move on other dates. So
+  it is if neither is paired at all, and each has one date at most that isn't extra.
+- The single move at extra dates is chosen for a run of wrong dates, in the window or outside it. A
+  cancel in another run doesn't count against it, and a date that keeps its day may change its stops.
+  It doesn't go to an extra date if the number's other runs take another day's flight as often.
+- A run that makes several moves, and needs no cancel, no add and no extra date, is only retimed.
 - If a window's corrections would leave a second check something to find, the first reports that
   too. A leg beyond the edge that would then be a right flight's new stop is added instead, under a
   placeholder and on that flight's date.

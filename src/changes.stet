@@ -1,5 +1,6 @@
 // Turns paired legs into what each of the partner's dated flights has to become.
 import ./calendar
+import ./extras { Extras, Kinship }
 import ./legs { Itinerary, Leg, Station }
 import ./moves
 import ./numbers { Agreed, UsualNumbers }
@@ -7,6 +8,7 @@ import ./pairing { Miss, Pairing, has_twin, is_oversold }
 import ./runs
 import ./schedule { FlightDate }
 import ./timetable { Chain, DatedLeg, Flight, Route, Timetable, route, stretch }
+import ./window { Window }
 
 pub type Action = retime | stops | cancel | add
 
@@ -32,12 +34,14 @@ type Plan {
   operating: read Timetable,
   partner: read Timetable,
   agreed: Agreed?,
+  extra: read Extras,
   usual: UsualNumbers,
   published_legs: Set<Leg>,
   shared_legs: Set<Leg>,
   chains: List<Chain>,  // for each of the partner's flights, the legs that it should sell
   is_sold: List<Bool>,  // for each operating leg
   given_up: Map<Int, Int> = Map(),  // operating legs, and the flights that couldn't reach them
+  settled: Set<Int> = Set(),  // flights that make no long move, since their day has been chosen
 }
 
 // Says that the only aircraft to fly the leg at `end` also flies the leg at `beyond`, and that the
@@ -149,7 +153,12 @@ proof fn agreeing_flights_are_right(operating: Timetable, partner: Timetable) {
 }
 
 // With `agreed`, the timetables have just that number's flights and the legs that it's given.
-pub fn find(operating: Timetable, partner: Timetable, agreed: Agreed? = none) -> List<Change> {
+pub fn find(
+  operating: Timetable,
+  partner: Timetable,
+  agreed: Agreed? = none,
+  window: Window = Window {},
+) -> List<Change> {
   claim every change in result { is_warranted(change, operating, partner) }
   claim if share_clocks(operating, partner) {
     every change in result { change.update.was != change.update.now }
@@ -159,10 +168,13 @@ pub fn find(operating: Timetable, partner: Timetable, agreed: Agreed? = none) ->
   claim every change in result { keeps_to(agreed, change) }
 
   twins = pairing.pair_twins(operating, partner, agreed)
+  extra = Extras(operating, partner, window)
+  kinship = if extra.is_empty() { none } else { some(twins.kinship(extra)) }
   var plan = Plan {
     operating,
     partner,
     agreed,
+    extra,
     usual: UsualNumbers(operating, agreed),
     published_legs: Set.of(partner.legs.map(leg => leg.local)),
     shared_legs: twins.shared_legs,
@@ -170,8 +182,13 @@ pub fn find(operating: Timetable, partner: Timetable, agreed: Agreed? = none) ->
     is_sold: [],
   }
 
-  plan.pair_all(twins)
-  plan.pair_whole_runs()
+  if kinship is some(known) {
+    plan.pair_all(twins.with_own_extras(extra, known))
+  } else {
+    plan.pair_all(twins)
+  }
+
+  plan.pair_whole_runs(kinship)
   plan.extend_all()
   plan.untangle()
   additions = plan.sell_the_rest()
@@ -223,7 +240,7 @@ fn Plan.pair_all(edit self, twins: Pairing) {
   loop {
     invariant every miss in missed { is_on_wrong_flight(miss.published, @operating, @partner) }
 
-    paired = twins.with_nearest(missed)
+    paired = twins.with_nearest(missed, @extra)
     @chains.clear()
     @given_up.clear()
     @is_sold = paired.is_sold
@@ -435,6 +452,11 @@ fn Plan.is_new_end(self, at: Int, end: Int, leg: Int) -> Bool {
     return false
   }
 
+  // Nor is a leg that a placeholder sells, on a date that the partner hasn't loaded.
+  if @extra.operated.has(leg) and @usual.seen_as(leg) is some(seller) and seller != flight.number {
+    return false
+  }
+
   // If two aircraft fly either leg, a right flight may belong to the one that goes no further.
   local = @operating.legs[leg].local
   if @is_right(at, @chains[at]) {
@@ -572,7 +594,7 @@ fn Plan.held_for_long_moves(self, unsold: [Chain]) -> Set<Int> {
   if rerouted.is_empty() { return held }
   wrong = @wrong_chains().filter((at, _) => rerouted.has(@partner.flights[at].number))
   var moved = Set<FlightDate>()
-  for at, chain in moves.follow(@operating, @partner, @usual, wrong, unsold) {
+  for at, chain in @after_long_moves(wrong, unsold) {
     if not @has_same_stops(at, chain) or not @operating.joins_flights(chain) { continue }
     own = chain.filter(leg => @usual.likeliest(leg) == @partner.flights[at].number)
     held.extend(own)
@@ -619,7 +641,7 @@ fn Plan.wrong_chains(self) -> Map<Int, Chain> {
   wrong
 }
 
-fn Plan.pair_whole_runs(edit self) {
+fn Plan.pair_whole_runs(edit self, kinship: Kinship?) {
   claim if (old self).keeps_right_flights() { @keeps_right_flights() }
   claim if (old self).keeps_right_flights() and agree(@operating, @partner) {
     @is_sold == old @is_sold
@@ -628,7 +650,9 @@ fn Plan.pair_whole_runs(edit self) {
   proof agreeing_flights_are_right(@operating, @partner)
   wrong = timetable.stretch(0, @chains.size).filter(at => not @is_right(at, @chains[at]))
   if wrong.is_empty() { return }
-  moved = runs.pair_whole(@operating, @partner, @usual, @chains, @is_sold, wrong)
+  runs.Outcome { moved, settled } =
+    runs.pair_whole(@operating, @partner, @usual, @extra, kinship, @chains, @is_sold, wrong)
+  @settled = settled
   for at, _ in moved {
     for leg in @chains[at] { @is_sold[leg] = false }
   }
@@ -651,6 +675,11 @@ fn Plan.untangle(edit self) {
   }
 }
 
+fn Plan.after_long_moves(self, take wrong: Map<Int, Chain>, unsold: [Chain]) -> Map<Int, Chain> {
+  wrong.retain((at, chain) => chain.is_empty() or not @settled.has(at))
+  moves.follow(@operating, @partner, @usual, @extra, wrong, unsold)
+}
+
 // Retimes the flights that would be canceled only because they've moved by over twelve hours.
 fn Plan.follow_long_moves(edit self, unsold: [Chain]) {
   claim if (old self).keeps_right_flights() { @keeps_right_flights() }
@@ -658,9 +687,7 @@ fn Plan.follow_long_moves(edit self, unsold: [Chain]) {
 
   if unsold.is_empty() or not @chains.any(chain => chain.is_empty()) { return }
 
-  for at, chain in moves.follow(@operating, @partner, @usual, @wrong_chains(), unsold) {
-    @reassign(at, chain)
-  }
+  for at, chain in @after_long_moves(@wrong_chains(), unsold) { @reassign(at, chain) }
 }
 
 // Returns the flights to add, for the stretches that no canceled flight can take.

@@ -106,7 +106,7 @@ pub fn corrections_in(
   claim if succeeds and not window.is_unlimited() {
     amend.apply(published, result) returns amended
       and timetable.expand(amended, :partner, local_side, clocks) returns sold
-      and every change in changes.find(operating, sold, agreed) {
+      and every change in changes.find(operating, sold, agreed, window) {
         not window.has(change.flight.date)
       }
   }
@@ -141,7 +141,7 @@ pub fn corrections_in(
     if tried.has(found) { panic("the corrections don't make the window agree") }
     corrected = amend.apply(published, found)
     partner = timetable.expand(corrected, :partner, local_side, clocks)
-    left = changes.find(operating, partner, agreed)
+    left = changes.find(operating, partner, agreed, window)
     inside = left.filter(change => window.has(change.flight.date))
     if inside.is_empty() {
       if not agree_after(corrections.gather(left), operating, corrected, local_side, clocks) {

@@ -2,6 +2,7 @@
 // departure, or the last day's, so pairing the nearest leaves a cancel at one end of its run of
 // dates and an add at the other. Here each flight of the run takes over its neighbor's legs.
 import ./calendar { Minute, minutes_per_day }
+import ./extras { Extras }
 import ./nearest { Departure }
 import ./numbers { UsualNumbers }
 import ./pairing { Scope }
@@ -31,6 +32,8 @@ pub fn Index.near(self, key: K, time: Minute) -> List<Int> {
 // How a flight's stops may be made up from the unsold stretches.
 type Fit = whole_stretch | split_or_joined
 
+data Move { number: Text, operated_by: Text, shift: Int }
+
 data Round { fit: Fit, scope: Scope }
 
 // Flights are named by their positions in the partner's timetable, and legs in the operating one.
@@ -38,11 +41,13 @@ type Search {
   operating: read Timetable,
   partner: read Timetable,
   usual: read UsualNumbers,
+  extra: read Extras,
   chains: Map<Int, Chain>,  // for each wrong flight, the legs that it should sell
   sellers: Index<Text> = Index {},  // those flights, by number and by when their chains leave
   unsold: Map<Int, [Int]> = Map(),  // each unsold leg, and the stretch that it's in
   unsold_by_route: Index<Route> = Index {},  // still lists the legs that have since been sold
   wanted: Set<Int> = Set(),  // unsold legs that some canceled flight could take
+  made: Set<Move> = Set(),  // the long moves that flights have made so far
 }
 
 // Takes the chains of the flights that are wrong, and returns them with fewer that are empty.
@@ -50,10 +55,11 @@ pub fn follow(
   operating: Timetable,
   partner: Timetable,
   usual: UsualNumbers,
+  extra: Extras,
   take chains: Map<Int, Chain>,
   unsold: [Chain],
 ) -> Map<Int, Chain> {
-  var search = Search { operating, partner, usual, chains }
+  var search = Search { operating, partner, usual, extra, chains }
   for chain in unsold {
     for id in chain {
       search.unsold[id] = chain[..]
@@ -73,11 +79,15 @@ pub fn follow(
     if searched.has(partner.flights[flight].number) { search.list_seller(flight) }
   }
 
-  for fit in Fit.all {
-    for scope in Scope.all { search.place_all(canceled, Round { fit, scope }) }
-  }
-
+  search.place_in_rounds(canceled)
+  if not extra.is_empty() and not search.made.is_empty() { search.place_in_rounds(canceled) }
   take search.chains
+}
+
+fn Search.place_in_rounds(edit self, canceled: [Int]) {
+  for fit in Fit.all {
+    for scope in Scope.all { @place_all(canceled, Round { fit, scope }) }
+  }
 }
 
 fn Search.published(self, flight: Int) -> [DatedLeg] { @partner.legs_of(@partner.flights[flight]) }
@@ -93,6 +103,16 @@ fn Search.list_seller(edit self, flight: Int) {
   first = @chains[flight].first() else return
   time = @operating.legs[first].local.departs
   @sellers.add(@partner.flights[flight].number, Departure { time, id: flight })
+  move = @move_to(flight, first)
+  if move.shift.abs() > pairing.max_shift_minutes { _ = @made.add(move) }
+}
+
+fn Search.move_to(self, flight: Int, first: Int) -> Move {
+  Move {
+    number: @partner.flights[flight].number,
+    operated_by: @operating.flight_of(first).number,
+    shift: @operating.legs[first].local.departs - @departs(flight),
+  }
 }
 
 // On some dates of the run the stops may have changed too, so one journey in common is enough.
@@ -142,6 +162,11 @@ fn Search.unsold_for(self, canceled: Int, flight: Int, round: Round) -> Chain? {
     chain = match round.fit {
       :whole_stretch => stretch.list()
       :split_or_joined => @way_from(first, canceled, flight) else continue
+    }
+
+    // An extra date needs no pair, so it only goes along with a move that other dates have made.
+    if @extra.touch(@partner.flights[canceled], chain) and not @made.has(@move_to(flight, first)) {
+      continue
     }
 
     if chain[0] == first

@@ -2,6 +2,7 @@
 // surest kind of match to the loosest, and each sees only the legs that earlier ones left.
 part copies, proofs/pairing
 
+import ./extras { Extras, Kinship }
 import ./legs { Leg, Station }
 import ./nearest { Departure }
 import ./numbers { Agreed, UsualNumbers }
@@ -24,6 +25,7 @@ pub type Pairing {
   pub readonly shared_legs: Set<Leg>,  // those that several aircraft fly
   copies: Map<Leg, List<Int>>,         // the positions of each of those
   missed: Set<Miss> = Set(),
+  left_out: Set<Int> = Set(),                     // the partner's legs that the looser passes skip
   pub readonly set_aside: Map<Int, Int> = Map(),  // pairs that weren't made, as they're misses
 }
   claim @flown_as.size == @partner.legs.size and @is_sold.size == @operating.legs.size
@@ -90,8 +92,9 @@ pub fn pair_twins(operating: Timetable, partner: Timetable, agreed: Agreed? = no
 }
 
 // Returns these pairs with the looser ones too. Where a pass comes to a pair that's in `missed`,
-// the partner's leg is set aside, and the operating one is left for others.
-pub fn Pairing.with_nearest(self, missed: Set<Miss>) -> Pairing {
+// the partner's leg is set aside, and the operating one is left for others. No leg on an extra date
+// gets a pair that it hasn't already.
+pub fn Pairing.with_nearest(self, missed: Set<Miss>, extra: Extras) -> Pairing {
   claim result.flown_as.size == @partner.legs.size and result.is_sold.size == @operating.legs.size
   claim every at in 0..@flown_as.size {
     if has_twin(@flown_as, at, @operating, @partner) {
@@ -102,7 +105,7 @@ pub fn Pairing.with_nearest(self, missed: Set<Miss>) -> Pairing {
 
   claim if missed.is_empty() { result.keeps_twins(self) }
 
-  var pairing = Pairing { ..self, missed }
+  var pairing = Pairing { ..self, missed, left_out: extra.published }
   for miss in missed {
     if pairing.flown_as[miss.published] is some(twin)
         and pairing.set_aside_if_missed(miss.published, twin) {
@@ -111,8 +114,45 @@ pub fn Pairing.with_nearest(self, missed: Set<Miss>) -> Pairing {
     }
   }
 
-  pairing.pair_nearest(@own_onward_legs().filter(leg => not pairing.is_sold[leg]))
+  pairing.pair_nearest(pairing.unsold_of(@own_onward_legs() + extra.operated.keys()))
   pairing.choose_copies()
+  pairing
+}
+
+fn Pairing.unsold_of(self, operated: [Int]) -> List<Int> {
+  claim every leg in result { 0 <= leg < @is_sold.size and not @is_sold[leg] }
+
+  operated.filter(leg => not @is_sold[leg])
+}
+
+pub fn Pairing.kinship(self, extra: Extras) -> Kinship {
+  from self
+
+  paired = @with_nearest(Set(), extra)
+  chains = @partner.flights.map(flight => {
+    paired.flown_as[flight.first_leg..flight.end_leg].filter_map(leg => leg)
+  })
+
+  Kinship(@operating, @partner, chains, extra)
+}
+
+// Returns these pairs, and those in which a flight's own nearest date is an extra one.
+pub fn Pairing.with_own_extras(self, extra: Extras, kinship: Kinship) -> Pairing {
+  claim result.keeps_twins(self)
+
+  var trial = Pairing { ..self, usual: kinship.usual }, pairing = copy self
+  trial.pair_nearest(trial.unsold_of(@own_onward_legs()))
+  for flight in @partner.flights {
+    var own = Map<Int, Int>()
+    for published in flight.first_leg..flight.end_leg {
+      (none, some(leg)) = (@flown_as[published], trial.flown_as[published]) else continue
+      if not @is_sold[leg] and kinship.relates(flight.number, leg) { own[published] = leg }
+    }
+
+    if not extra.touch(flight, own.values()) { continue }
+    for published, leg in own { pairing.link(published, leg) }
+  }
+
   pairing
 }
 
@@ -298,7 +338,7 @@ spec fn Pairing.is_copy(self, published: Flight, operated: Flight) -> Bool {
 }
 
 fn Pairing.needs_pair(self, published: Int) -> Bool {
-  @flown_as[published] is none and not @set_aside.has(published)
+  @flown_as[published] is none and not @set_aside.has(published) and not @left_out.has(published)
 }
 
 fn Pairing.is_unpaired(self, published: Flight) -> Bool {

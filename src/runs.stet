@@ -1,27 +1,41 @@
 // Pairs a flight's run of wrong dates as a whole. Taken one by one, a moved flight's legs can be
-// nearest to its own other legs, or to those of a weekday with other stops.
+// nearest to its own other legs, or to those of a weekday with other stops. And a run that
+// ends among extra dates leaves no cancel there to show that it has made a long move.
 import ./calendar { Minute, minutes_per_day }
+import ./extras { Extras, Kinship }
+import ./legs { Station }
 import ./moves { Index }
 import ./nearest { Departure }
 import ./numbers { UsualNumbers }
+import ./pairing
 import ./timetable { Chain, DatedLeg, Route, Timetable, route }
 
 // Two moves are alike if a clock change could be all the difference.
 const clock_change_minutes = 60
 
+// Departures that are further apart than this have a day of rest between them.
+const max_gap_minutes = minutes_per_day + clock_change_minutes
+
 fn are_alike(shift: Int, other: Int) -> Bool { (shift - other).abs() <= clock_change_minutes }
+
+fn are_a_day_apart(shift: Int, other: Int) -> Bool {
+  are_alike((shift - other).abs(), minutes_per_day)
+}
 
 // Flights are named by their positions in the partner's timetable, and legs in the operating one.
 type Survey {
   operating: read Timetable,
   partner: read Timetable,
   usual: read UsualNumbers,
+  extra: read Extras,
+  kinship: read Kinship?,  // none if there are no extra dates
   chains: [Chain],
   is_sold: [Bool],
   unsold: Map<Text, List<Int>> = Map(),  // by operating number
-  open: Index<Route> = Index {},         // the legs that no right flight has
-  stranded: Index<Route> = Index {},     // the flights that don't have their own stops, by each leg
-  given: Set<Int> = Set(),               // the legs of the runs that are done
+  open: Index<Route> = Index {},  // the legs that no right flight has
+  stranded: Index<Route> = Index {},  // the flights that don't have their own stops, by each leg
+  right_times: Set<(Text, Minute)> = Set(),  // when each number leaves on the dates that are right
+  given: Set<Int> = Set(),  // the legs of the runs that are done
 }
 
 // One number's wrong flights on an unbroken run of dates, in order.
@@ -32,40 +46,57 @@ data Run {
 }
 
 // Legs that a flight could be retimed to, and how many minutes later it would leave.
-data Way { flight: Int, chain: Chain, shift: Int }
+data Way { flight: Int, chain: Chain, shift: Int, is_extra: Bool }
+
+pub data Outcome {
+  moved: Map<Int, Chain> = Map(),
+  settled: Set<Int> = Set(),  // the flights whose day extra dates left in doubt
+}
 
 // Takes the chains of all the flights, and returns new ones for some that are wrong.
 pub fn pair_whole(
   operating: Timetable,
   partner: Timetable,
   usual: UsualNumbers,
+  extra: Extras,
+  kinship: Kinship?,
   chains: [Chain],
   is_sold: [Bool],
   wrong: [Int],
-) -> Map<Int, Chain> {
-  var survey = Survey { operating, partner, usual, chains, is_sold }, moved = Map<Int, Chain>()
-  var unsettled = wrong.group_by(flight => partner.flights[flight].number)
-  unsettled.retain((_, flights) => not flights.all(flight => survey.is_whole(flight)))
-  if unsettled.is_empty() { return moved }
+) -> Outcome {
+  var survey = Survey { operating, partner, usual, extra, kinship, chains, is_sold }
+  var by_number = wrong.group_by(flight => partner.flights[flight].number), outcome = Outcome {}
+  if extra.is_empty() {
+    by_number.retain((_, flights) => not flights.all(flight => survey.is_whole(flight)))
+  }
 
-  survey.list_legs(unsettled.values().join([]))
+  if by_number.is_empty() { return outcome }
+  survey.list_legs(by_number.values().join([]))
+  if not extra.is_empty() { survey.list_right_times(Set.of(wrong)) }
   operators = survey.operators()
-  for number, flights in unsettled {
-    for run in survey.runs(number, flights, operators[number]) {
-      for flight, chain in survey.chains_after(run, survey.best_ways(run)) {
+  for number, flights in by_number {
+    runs = survey.runs(number, flights, operators[number])
+    proposed = runs.map(run => survey.whole_move(run, survey.all_ways(run)) else [])
+    for at, run in runs {
+      ways = survey.all_ways(run)
+      moved = survey.chains_after(run, survey.best_ways(runs, proposed, at, ways))
+      outcome.settled.extend(survey.in_doubt(run, moved, ways))
+      for flight, chain in moved {
         survey.given.extend(chain)
-        moved[flight] = chain
+        outcome.moved[flight] = chain
       }
     }
   }
 
-  moved
+  outcome
 }
 
 fn Survey.published(self, flight: Int) -> [DatedLeg] { @partner.legs_of(@partner.flights[flight]) }
 
+fn Survey.departs(self, leg: Int) -> Minute { @operating.legs[leg].local.departs }
+
 fn Survey.shift(self, published: DatedLeg, leg: Int) -> Int {
-  @operating.legs[leg].local.departs - published.local.departs
+  @departs(leg) - published.local.departs
 }
 
 fn Survey.has_same_stops(self, flight: Int, chain: [Int]) -> Bool {
@@ -102,7 +133,21 @@ fn Survey.list_legs(edit self, flights: [Int]) {
 }
 
 fn Survey.list_open(edit self, id: Int) {
-  @open.add(route(@operating.legs[id]), Departure { time: @operating.legs[id].local.departs, id })
+  @open.add(route(@operating.legs[id]), Departure { time: @departs(id), id })
+}
+
+fn Survey.list_right_times(edit self, wrong: Set<Int>) {
+  for flight in 0..@chains.size {
+    if not wrong.has(flight) {
+      _ = @right_times.add(@as_written(flight, @chains[flight][0]))
+    }
+  }
+}
+
+// Returns the flight's number, and this leg's departure counted from the flight's date.
+fn Survey.as_written(self, at: Int, leg: Int) -> (Text, Minute) {
+  flight = @partner.flights[at]
+  (flight.number, @operating.legs[leg].partner_time.departs - calendar.midnight(flight.date))
 }
 
 // Returns the operating numbers that each of the partner's sells.
@@ -120,37 +165,38 @@ fn Survey.operators(self) -> Map<Text, Set<Text>> {
 fn Survey.may_take(self, number: Str, leg: Int) -> Bool {
   if @is_sold[leg] { return false }
   if @usual.seen_as(leg) is some(seller) { return seller == number }
-  rivals = @stranded.near(route(@operating.legs[leg]), @operating.legs[leg].local.departs)
+  rivals = @stranded.near(route(@operating.legs[leg]), @departs(leg))
   rivals.all(flight => @partner.flights[flight].number == number)
 }
 
-type Member = flight(Int) | leg(Int)
+// A wrong flight with the legs that it has, or else an unsold leg. The times are its first and last
+// departures.
+data Member { flight: Int?, legs: List<Int>, first: Minute, last: Minute }
 
 // A run is broken by a day on which neither schedule has anything of the number's to correct.
 fn Survey.runs(self, number: Str, flights: [Int], operators: Set<Text>) -> List<Run> {
-  var own = flights.flat_map(flight => copy @chains[flight])
+  var members = flights.map(flight => {
+    times =
+      @published(flight).map(leg => leg.local.departs) + @chains[flight].map(leg => @departs(leg))
+    in_order = times.sorted()
+    Member { flight, legs: @chains[flight], first: in_order[0], last: in_order[times.size - 1] }
+  })
+
   for operator in operators {
-    if @unsold.get(operator) is some(unsold) {
-      own.extend(unsold.filter(leg => @may_take(number, leg)))
+    for leg in @unsold.get(operator) else continue {
+      if not @may_take(number, leg) { continue }
+      members.push(Member { flight: none, legs: [leg], first: @departs(leg), last: @departs(leg) })
     }
   }
 
-  members = flights.map(flight => (@published(flight)[0].local.departs, Member.flight(flight)))
-    + own.map(leg => (@operating.legs[leg].local.departs, Member.leg(leg)))
+  members.sort_by_int(member => member.first)
   var runs = List<Run>(), reach: Minute = Int.min_value()
-  for (time, member) in members.sorted_by(((time, _)) => time) {
-    if time > reach { runs.push(Run { number }) }
+  for member in members {
+    if member.first > reach { runs.push(Run { number }) }
     edit run = runs[runs.size - 1]
-    var last = time
-    match member {
-      :leg(leg) => _ = run.own_legs.add(leg)
-      :flight(flight) => {
-        run.flights.push(flight)
-        for leg in @published(flight) { last = max(last, leg.local.departs) }
-      }
-    }
-
-    reach = max(reach, last + minutes_per_day + clock_change_minutes)
+    run.own_legs.extend(member.legs)
+    if member.flight is some(flight) { run.flights.push(flight) }
+    reach = max(reach, member.last + max_gap_minutes)
   }
 
   runs.filter(run => not run.flights.is_empty())
@@ -163,10 +209,13 @@ fn Survey.is_free(self, run: Run, leg: Int) -> Bool {
 // Returns the free legs with the flight's own stops that are within a long move, the nearest first.
 fn Survey.ways(self, run: Run, flight: Int) -> List<Way> {
   start = @published(flight)[0]
-  @open.near(route(start), start.local.departs).filter_map(first => {
-    chain = try @chain_from(run, flight, first)
-    Way { flight, chain, shift: @shift(start, first) }
-  })
+  @open.near(route(start), start.local.departs)
+    .filter_map(first => @way(flight, try @chain_from(run, flight, first)))
+}
+
+fn Survey.way(self, flight: Int, take chain: Chain) -> Way {
+  shift = @shift(@published(flight)[0], chain[0])
+  Way { flight, shift, is_extra: @extra.touch(@partner.flights[flight], chain), chain }
 }
 
 // Returns a whole operating flight, or else legs that have all moved as `first` has.
@@ -208,30 +257,153 @@ fn first_come(ways: [Way]) -> List<Way> {
 
 // Returns true if these leave the run no cancel and no add, even of a part of a flight.
 fn Survey.leaves_nothing(self, run: Run, chosen: [Way]) -> Bool {
+  placed = Set.of(chosen.map(way => way.flight))
   used = Set.of(chosen.flat_map(way => copy way.chain))
-  chosen.size == run.flights.size and used.has_all(run.own_legs) and used.all(leg => {
+  beside = used.keys().flat_map(leg => {
     aircraft = @operating.flight_of(leg)
-    timetable.stretch(aircraft.first_leg, aircraft.end_leg)
-      .all(other => used.has(other) or not @is_free(run, other))
+    timetable.stretch(aircraft.first_leg, aircraft.end_leg).filter(other => @is_free(run, other))
+  })
+
+  not chosen.is_empty()
+    and run.flights.all(flight => placed.has(flight) or @is_extra(flight))
+    and (run.own_legs.keys() + beside).all(leg => used.has(leg) or @extra.operated.has(leg))
+}
+
+fn Survey.is_extra(self, flight: Int) -> Bool { @extra.touch(@partner.flights[flight]) }
+
+// Returns true if these pair even the run's extra dates, which then leave no doubt.
+fn pairs_every_date(run: Run, chosen: [Way]) -> Bool {
+  chosen.size == run.flights.size
+    and Set.of(chosen.flat_map(way => copy way.chain)).has_all(run.own_legs)
+}
+
+fn origin_and_day(leg: DatedLeg) -> (Station, Int) { (leg.local.origin, extras.day_of(leg)) }
+
+// Where there's doubt, a date may also keep its day by changing its stops.
+fn Survey.all_ways(self, run: Run) -> List<Way> {
+  var ways = run.flights.flat_map(flight => @ways(run, flight))
+  if not ways.any(way => way.is_extra) { return ways }
+
+  by_day = run.own_legs.keys()
+    .filter(leg => leg == @operating.flight_of(leg).first_leg)
+    .group_by(leg => origin_and_day(@operating.legs[leg]))
+  for flight in run.flights {
+    that_day = by_day.get(origin_and_day(@published(flight)[0])) else continue
+    for first in that_day {
+      way = @way(flight, timetable.stretch(first, @operating.flight_of(first).end_leg))
+      if not @has_same_stops(flight, way.chain)
+          and way.chain.all(leg => @is_free(run, leg))
+          and way.shift.abs() <= moves.max_move_minutes {
+        ways.push(way)
+      }
+    }
+  }
+
+  ways
+}
+
+// Returns ways that leave the run no cancel and no add, unless it's best left as it's paired.
+fn Survey.whole_move(self, run: Run, ways: [Way]) -> List<Way>? {
+  if not ways.any(way => way.is_extra)
+      and run.flights.all(flight => @is_extra(flight) or @is_whole(flight)) {
+    return none
+  }
+
+  retimes = ways.filter(way => @has_same_stops(way.flight, way.chain))
+  @single_move(run, ways) else @moves_in_order(run, retimes)
+}
+
+// Returns the ways for the run at `at` to take. Each run has a proposed move, which may be empty.
+fn Survey.best_ways(self, runs: [Run], proposed: [List<Way>], at: Int, ways: [Way]) -> List<Way> {
+  chosen = @whole_move(runs[at], ways) else return @nearest_shuttles(runs[at], ways)
+  extra = chosen.first_where(way => way.is_extra) else return chosen
+
+  // A move to or from an extra date has to be borne out by the number's other dates. Those that
+  // were corrected for it are right by now, and show it only by their +1 or -1.
+  if @right_times.has(@as_written(extra.flight, extra.chain[0])) { return chosen }
+  var elsewhere = List<Way>()
+  for other, run in runs {
+    if other != at {
+      elsewhere.append(@ways_taken(run, @chains_after(run, proposed[other])))
+    }
+  }
+
+  same = elsewhere.count(way => not way.is_extra and are_alike(way.shift, extra.shift))
+  against = elsewhere.count(way => not way.is_extra and are_a_day_apart(way.shift, extra.shift))
+  if same > against or (against == 0 and chosen.any(way => @is_own(way))) { return chosen }
+  @nearest_shuttles(runs[at], ways)
+}
+
+fn Survey.is_own(self, way: Way) -> Bool {
+  number = @partner.flights[way.flight].number
+  not way.is_extra or (@kinship is some(known) and way.chain.any(leg => known.relates(number, leg)))
+}
+
+// Returns how the run's flights are paired, once some have these new chains.
+fn Survey.ways_taken(self, run: Run, chains: Map<Int, Chain>) -> List<Way> {
+  run.flights.filter_map(flight => {
+    chain = chains.get(flight) else @chains[flight]
+    if chain.is_empty() { none } else { some(@way(flight, chain)) }
   })
 }
 
-// Returns the ways to take, which are none if the run is best left as it's paired.
-fn Survey.best_ways(self, run: Run) -> List<Way> {
-  if run.flights.all(flight => @is_whole(flight)) { return [] }
-  ways = run.flights.flat_map(flight => @ways(run, flight))
-  @single_move(run, ways) else @moves_in_order(run, ways) else @nearest_shuttles(run, ways)
+// Returns the flights whose move would reach an extra date, on its own day or another, with no day
+// of rest between.
+fn Survey.in_doubt(self, run: Run, chains: Map<Int, Chain>, ways: [Way]) -> List<Int> {
+  doubts = ways.filter(way => way.is_extra and @is_own(way))
+  if doubts.is_empty() { return [] }
+
+  rests = @rests(run)
+  doubtful = Set.of(doubts.map(way => (@rests_before(way.flight, rests), way.shift)))
+  @ways_taken(run, chains)
+    .filter(way => doubtful.any(((part, shift)) => {
+      part == @rests_before(way.flight, rests)
+        and (are_alike(way.shift, shift) or are_a_day_apart(way.shift, shift))
+    }))
+    .map(way => way.flight)
 }
 
-// Returns the most even move that leaves nothing, and of those the shortest.
+// Later legs can carry a run over a day on which no flight begins. Returns when each such rest
+// ends.
+fn Survey.rests(self, run: Run) -> List<Minute> {
+  starts = run.flights.map(flight => @published(flight)[0])
+  routes = Set.of(starts.map(route))
+  flown = run.own_legs.map(leg => @operating.legs[leg]).filter(leg => routes.has(route(leg)))
+  times = (starts + flown).map(leg => leg.local.departs).sorted()
+  timetable.stretch(1, times.size)
+    .filter(at => times[at] - times[at - 1] > max_gap_minutes)
+    .map(at => times[at])
+}
+
+fn Survey.rests_before(self, flight: Int, rests: [Minute]) -> Int {
+  rests.partition_point(end => end <= @published(flight)[0].local.departs)
+}
+
+// What counts against a move. The first field counts most.
+data Drawbacks { leaves_dates: Bool, reroutes: Int, other_days: Int, spread: Int }
+
+Drawbacks is Ordered
+
+// Returns the best move that leaves nothing, and of equals the shortest.
 fn Survey.single_move(self, run: Run, ways: [Way]) -> List<Way>? {
-  shifts = ways.filter(way => way.flight == run.flights[0]).map(way => way.shift)
+  first = run.flights.first_where(flight => not @is_extra(flight))
+  shifts = Set.of(ways.filter(way => first is none or first == way.flight).map(way => way.shift))
   tried = shifts.map(shift => {
     alike = ways.filter(way => are_alike(way.shift, shift))
     first_come(alike.sorted_by(way => (way.shift - shift).abs()))
   })
 
-  try tried.filter(chosen => @leaves_nothing(run, chosen)).min_by(spread)
+  is_in_doubt = ways.any(way => way.is_extra)
+  try tried.filter(chosen => @leaves_nothing(run, chosen)).min_by(chosen => Drawbacks {
+    leaves_dates: not pairs_every_date(run, chosen),
+    reroutes: chosen.count(way => not @has_same_stops(way.flight, way.chain)),
+    other_days: chosen.count(way => is_in_doubt and not @keeps_day(way)),
+    spread: spread(chosen),
+  })
+}
+
+fn Survey.keeps_day(self, way: Way) -> Bool {
+  extras.day_of(@published(way.flight)[0]) == extras.day_of(@operating.legs[way.chain[0]])
 }
 
 fn spread(chosen: [Way]) -> Int {
@@ -239,10 +411,16 @@ fn spread(chosen: [Way]) -> Int {
   shifts[shifts.size - 1] - shifts[0]
 }
 
-// A flight that moves again, later in the run, still has its dates in order.
+// A flight that moves again, later in the run, still has its dates in order. That's no single move,
+// so it takes either none of the extra dates or all, and doesn't skip a day to reach them.
 fn Survey.moves_in_order(self, run: Run, ways: [Way]) -> List<Way>? {
-  chosen = first_come(ways.sorted_by(way => (@published(way.flight)[0].local.departs, way.shift)))
-  if @leaves_nothing(run, chosen) { chosen } else { none }
+  in_order = ways.sorted_by(way => (@published(way.flight)[0].local.departs, way.shift))
+  without = first_come(in_order.filter(way => not way.is_extra))
+  if @leaves_nothing(run, without) { return without }
+
+  chosen = first_come(in_order)
+  is_plain = pairs_every_date(run, chosen) and spread(chosen) <= moves.max_move_minutes
+  if is_plain and @leaves_nothing(run, chosen) { chosen } else { none }
 }
 
 // A shuttle leaves some station twice.
@@ -263,6 +441,8 @@ fn Survey.nearest_shuttles(self, run: Run, ways: [Way]) -> List<Way> {
     operators = way.chain.map(leg => @operating.flight_of(leg).number)
     is_shuttle(@published(way.flight))
       and not whole.has(way.flight)
+      and @has_same_stops(way.flight, way.chain)
+      and (not way.is_extra or (@is_own(way) and way.shift.abs() <= pairing.max_shift_minutes))
       and not way.chain.any(leg => kept.has(leg))
       and @chains[way.flight].all(leg => operators.has(@operating.flight_of(leg).number))
   })

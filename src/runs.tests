@@ -231,3 +231,13 @@ test "a flight's extra dates make no difference to another flight on its route" 
   case.add(3, (23 - hours.1) * 60 + 30, Int(is_late.1) * 5, fate, ends)
   expect corrected(case.flown, case.sold, false, ends.window()) == case.expected.sorted()
 }
+
+test "a placeholder's leg on an extra date isn't a new stop of the agreed number's flight" {
+  dates = "2027-01-04,2027-01-10,1234567"
+  expect corrected(
+    ["A1,2027-01-03,2027-01-31,1234567,AAA 21:00 BBB 22:00 / BBB 01:00+1 CCC 02:00+1"],
+    ["P1,{dates},AAA 21:00 BBB 22:00", "NEW-P1,{dates},BBB 01:00 CCC 02:00"],
+    true,
+    Window { from: fixtures.first_day, until: fixtures.first_day + 6 },
+  ) == []
+}

@@ -136,3 +136,79 @@ test "flights that leave thirteen hours earlier keep their day, whichever file r
       now  MAN 07:00 BFS 08:00
     """
 }
+
+// Returns the dates and new times of each correction to a daily 20:00 that the partner has from
+// January.
+fn corrections_to_evening(operating: [Text]) -> List<Text> {
+  reported(
+    operating.map(row => row[..]),
+    ["P1,2027-01-01,2027-03-20,1234567,AAA 20:00 BBB 21:00"],
+    Window { from: date("02-01"), until: date("03-20") },
+  )
+    .lines()
+    .filter(line => not line.starts_with("  was"))
+    .map(line => copy line.first_bytes(36).trim())
+}
+
+const morning = "1234567,AAA 07:00 BBB 08:00"
+
+test "a move that needs no cancel is taken, though it doesn't keep the day" {
+  expect corrections_to_evening([
+    "A1,2027-02-01,2027-02-14,1234567,AAA 20:00 BBB 21:00",
+    "A1,2027-02-16,2027-03-27,1234567,AAA 10:00 BBB 11:00",
+  ]) == ["P1  retime  2027-02-15 to 2027-03-20", "now  AAA 10:00+1 BBB 11:00+1"]
+}
+
+test "if every move needs a cancel, the nearest flight is taken, even after a renumbering" {
+  expect corrections_to_evening([
+    "A1,2027-02-01,2027-03-09,{morning}",
+    "{each("A1", "A2")},2027-03-11,2027-03-27,{morning}",
+  ])
+    == [
+      "P1  retime  2027-02-01 to 2027-03-08",
+      "now  AAA 07:00+1 BBB 08:00+1",
+      "P1  cancel  2027-03-09 to 2027-03-09",
+      "P1  retime  2027-03-10 to 2027-03-20",
+      "now  AAA 07:00+1 BBB 08:00+1",
+    ]
+}
+
+test "a long move keeps its day, despite a cancel among right dates and a date with a stop" {
+  expect corrections_to_evening([
+    "A1,2027-02-02,2027-02-14,1234567,AAA 20:00 BBB 21:00",
+    "A1,2027-02-15,2027-02-15,1,AAA 07:00 CCC 07:30 / CCC 08:00 BBB 09:00",
+    "A1,2027-02-16,2027-03-27,{morning}",
+  ])
+    == [
+      "P1  cancel  2027-02-01 to 2027-02-01",
+      "P1  stops  2027-02-15 to 2027-02-15",
+      "now  AAA 07:00 CCC 07:30 / CCC 08:",
+      "P1  retime  2027-02-16 to 2027-03-20",
+      "now  AAA 07:00 BBB 08:00",
+    ]
+}
+
+test "the other weeks show that the last one has a canceled date, and no long move" {
+  expect reported(
+    [
+      "A1,2027-02-01,2027-03-12,12345,AAA 08:00 BBB 09:00",
+      "A1,2027-03-16,2027-03-27,12345,AAA 08:00 BBB 09:00",
+    ],
+    ["P1,2027-02-01,2027-03-17,12345,AAA 15:00 BBB 16:00"],
+    Window { until: date("03-17") },
+  ).contains("P1  cancel  2027-03-15 to 2027-03-15")
+}
+
+test "two weekly flights on a route each make their long move, to an extra date too" {
+  expect reported(
+    [
+      "A1,2027-02-07,2027-03-28,7,AAA 10:00 BBB 11:00",
+      "A2,2027-02-07,2027-03-28,7,AAA 11:00 BBB 12:00",
+    ],
+    [
+      "P1,2027-02-06,2027-03-20,6,AAA 20:00 BBB 21:00",
+      "P2,2027-02-06,2027-03-20,6,AAA 19:00 BBB 20:00",
+    ],
+    Window { until: date("03-20") },
+  ).count("retime  2027-02-06 to 2027-03-20") == 2
+}

@@ -1,0 +1,154 @@
+// Finds the extra dates: those outside the window on which one schedule lists a route before or
+// after the other does. A flight there is neither missing nor withdrawn, so it may be paired only
+// with identical legs, or as its own change.
+import ./calendar { minutes_per_day }
+import ./numbers { UsualNumbers }
+import ./timetable { Chain, DatedLeg, Flight, Route, Side, Timetable, route }
+import ./window { Window }
+
+// The legs on extra dates, by their positions in the two timetables.
+pub data Extras { operated: Set<Int> = Set(), published: Set<Int> = Set() }
+
+pub fn Extras.new(operating: Timetable, partner: Timetable, window: Window) -> Extras {
+  if window.is_unlimited() { return Extras {} }
+  Extras {
+    operated: extra_legs(operating, :operating, Listing(partner, :partner), window),
+    published: extra_legs(partner, :partner, Listing(operating, :operating), window),
+  }
+}
+
+pub fn Extras.is_empty(self) -> Bool { @operated.is_empty() and @published.is_empty() }
+
+// Returns true if the partner's flight has an extra leg, or if one of these operating legs is.
+pub fn Extras.touch(self, flight: Flight, chain: [Int] = []) -> Bool {
+  for leg in flight.first_leg..flight.end_leg {
+    if @published.has(leg) { return true }
+  }
+
+  chain.any(leg => @operated.has(leg))
+}
+
+// The date that the report would give a leg's flight, and the partner's date when the leg leaves.
+data Dates { flight: Int, leg: Int }
+
+fn dates_of(dated: Timetable, side: Side, leg: DatedLeg) -> Dates {
+  flight = dated.flights[leg.flight]
+  Dates {
+    flight: if side is :partner { flight.date } else { day_of(dated.legs[flight.first_leg]) },
+    leg: day_of(leg),
+  }
+}
+
+pub fn day_of(leg: DatedLeg) -> Int { leg.partner_time.departs.floor_div(minutes_per_day) }
+
+data Span { first: Dates, last: Dates }
+
+fn Span.has(self, dates: Dates) -> Bool {
+  @first.flight <= dates.flight <= @last.flight and @first.leg <= dates.leg <= @last.leg
+}
+
+fn widen(edit spans: Map<Route, Span>, key: Route, dates: Dates) {
+  edit span = spans.get_or_insert(key, Span { first: dates, last: dates })
+  span.first = Dates {
+    flight: min(span.first.flight, dates.flight),
+    leg: min(span.first.leg, dates.leg),
+  }
+
+  span.last = Dates {
+    flight: max(span.last.flight, dates.flight),
+    leg: max(span.last.leg, dates.leg),
+  }
+}
+
+// When a schedule lists each route, and when it carries passengers between two stations by any way.
+type Listing { routes: Map<Route, Span> = Map(), journeys: Map<Route, Span> = Map() }
+
+fn Listing.new(dated: Timetable, side: Side) -> Listing {
+  var listing = Listing {}
+  for at, leg in dated.legs {
+    dates = dates_of(dated, side, leg)
+    widen(edit listing.routes, route(leg), dates)
+    for last in dated.legs[at..dated.flight_of(at).end_leg] {
+      widen(edit listing.journeys, (leg.local.origin, last.local.destination), dates)
+    }
+  }
+
+  listing
+}
+
+// A leg whose route is never listed may have been rerouted, so it goes by its flight's journeys.
+fn Listing.covers(self, dated: Timetable, side: Side, leg: DatedLeg) -> Bool {
+  if @routes.get(route(leg)) is some(span) { return span.has(dates_of(dated, side, leg)) }
+  flown = dated.legs_of(dated.flights[leg.flight])
+  for at, first in flown {
+    for last in flown[at..] {
+      span = @journeys.get((first.local.origin, last.local.destination)) else continue
+      if span.has(dates_of(dated, side, first)) { return true }
+    }
+  }
+
+  false
+}
+
+fn extra_legs(dated: Timetable, side: Side, other: Listing, window: Window) -> Set<Int> {
+  checked = window.period()
+  var found = Set<Int>()
+  for at, leg in dated.legs {
+    // The partner may sell a leg of ours with its flight, or by itself on its own date.
+    dates = dates_of(dated, side, leg)
+    is_inside = checked.from <= dates.flight <= checked.until
+      and (side is :partner or checked.from <= dates.leg <= checked.until)
+    if not is_inside and not other.covers(dated, side, leg) { _ = found.add(at) }
+  }
+
+  found
+}
+
+// Which of our flights each of the partner's numbers stands for, as the other dates show.
+pub type Kinship {
+  operating: read Timetable,
+  pub readonly usual: UsualNumbers,
+  ours: Map<Text, Tally> = Map(),
+  theirs: Map<Text, Tally> = Map(),
+}
+
+// How many of a number's dates aren't extra, and how often it's paired with each of the other
+// side's.
+data Tally { dates: Int = 0, paired: Map<Text, Int> = Map() }
+
+// Takes the chains of a pairing in which extra dates have only identical legs.
+pub fn Kinship.new(
+  operating: Timetable,
+  partner: Timetable,
+  chains: [Chain],
+  extra: Extras,
+) -> Kinship {
+  from operating
+
+  var kinship = Kinship { operating, usual: numbers.learn(operating, partner, chains, none) }
+  for flight in operating.flights {
+    edit tally = kinship.ours.get_or_insert(flight.number, Tally {})
+    tally.dates += Int(not extra.operated.has(flight.first_leg))
+  }
+
+  for at, flight in partner.flights {
+    edit tally = kinship.theirs.get_or_insert(flight.number, Tally {})
+    tally.dates += Int(not extra.published.has(flight.first_leg))
+    for flown in chains[at].chunks_by(leg => operating.legs[leg].flight) {
+      operator = operating.flight_of(flown[0]).number
+      tally.paired.increment(operator)
+      kinship.ours[operator].paired.increment(flight.number)
+    }
+  }
+
+  kinship
+}
+
+// Returns true if the number is the leg's usual one, or is paired with its flight on at least half
+// the dates of either, as after a renumbering. So it is if neither has the dates to show otherwise.
+pub fn Kinship.relates(self, number: Str, leg: Int) -> Bool {
+  if @usual.seen_as(leg) == number { return true }
+  (ours, theirs) = (@ours[@operating.flight_of(leg).number], @theirs[number])
+  if ours.paired.get(number) is some(dates) { return 2 * dates >= min(ours.dates, theirs.dates) }
+  ours.paired.is_empty() and theirs.paired.is_empty() and max(ours.dates, theirs.dates) <= 1
+}
