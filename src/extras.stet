@@ -6,8 +6,13 @@ import ./numbers { UsualNumbers }
 import ./timetable { Chain, DatedLeg, Flight, Route, Side, Timetable, route }
 import ./window { Window }
 
-// The legs on extra dates, by their positions in the two timetables.
-pub data Extras { operated: Set<Int> = Set(), published: Set<Int> = Set() }
+// Some of a timetable's legs, by their positions. The list ends at the last of them.
+pub data Marks { is_marked: List<Bool> = [] }
+
+pub fn Marks.has(self, leg: Int) -> Bool { @is_marked.get(leg) == true }
+
+// The legs on extra dates.
+pub data Extras { operated: Marks = Marks {}, published: Marks = Marks {} }
 
 pub fn Extras.new(operating: Timetable, partner: Timetable, window: Window) -> Extras {
   if window.is_unlimited() { return Extras {} }
@@ -17,7 +22,9 @@ pub fn Extras.new(operating: Timetable, partner: Timetable, window: Window) -> E
   }
 }
 
-pub fn Extras.is_empty(self) -> Bool { @operated.is_empty() and @published.is_empty() }
+pub fn Extras.is_empty(self) -> Bool {
+  @operated.is_marked.is_empty() and @published.is_marked.is_empty()
+}
 
 // Returns true if the partner's flight has an extra leg, or if one of these operating legs is.
 pub fn Extras.touch(self, flight: Flight, chain: [Int] = []) -> Bool {
@@ -76,29 +83,34 @@ fn Listing.new(dated: Timetable, side: Side) -> Listing {
   listing
 }
 
-// A leg whose route is never listed may have been rerouted, so it goes by its flight's journeys.
-fn Listing.covers(self, dated: Timetable, side: Side, leg: DatedLeg) -> Bool {
-  if @routes.get(route(leg)) is some(span) { return span.has(dates_of(dated, side, leg)) }
+// Returns true if the other schedule's leg is before or after those listed here. One whose route is
+// never listed may have been rerouted, so it goes by its flight's journeys.
+fn Listing.is_beyond(self, dated: Timetable, side: Side, leg: DatedLeg) -> Bool {
+  if @routes.get(route(leg)) is some(span) { return not span.has(dates_of(dated, side, leg)) }
   flown = dated.legs_of(dated.flights[leg.flight])
+  var is_listed = false
   for at, first in flown {
     for last in flown[at..] {
       span = @journeys.get((first.local.origin, last.local.destination)) else continue
-      if span.has(dates_of(dated, side, first)) { return true }
+      if span.has(dates_of(dated, side, first)) { return false }
+      is_listed = true
     }
   }
 
-  false
+  is_listed
 }
 
-fn extra_legs(dated: Timetable, side: Side, other: Listing, window: Window) -> Set<Int> {
+fn extra_legs(dated: Timetable, side: Side, other: Listing, window: Window) -> Marks {
   checked = window.period()
-  var found = Set<Int>()
+  var found = Marks {}
   for at, leg in dated.legs {
     // The partner may sell a leg of ours with its flight, or by itself on its own date.
     dates = dates_of(dated, side, leg)
     is_inside = checked.from <= dates.flight <= checked.until
       and (side is :partner or checked.from <= dates.leg <= checked.until)
-    if not is_inside and not other.covers(dated, side, leg) { _ = found.add(at) }
+    if is_inside or not other.is_beyond(dated, side, leg) { continue }
+    found.is_marked.grow_to(at, false)
+    found.is_marked.push(true)
   }
 
   found

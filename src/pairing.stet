@@ -2,7 +2,7 @@
 // surest kind of match to the loosest, and each sees only the legs that earlier ones left.
 part copies, proofs/pairing
 
-import ./extras { Extras, Kinship }
+import ./extras { Extras, Kinship, Marks }
 import ./legs { Leg, Station }
 import ./nearest { Departure }
 import ./numbers { Agreed, UsualNumbers }
@@ -25,7 +25,7 @@ pub type Pairing {
   pub readonly shared_legs: Set<Leg>,  // those that several aircraft fly
   copies: Map<Leg, List<Int>>,         // the positions of each of those
   missed: Set<Miss> = Set(),
-  left_out: Set<Int> = Set(),                     // the partner's legs that the looser passes skip
+  left_out: Marks = Marks {},                     // the partner's legs that the looser passes skip
   pub readonly set_aside: Map<Int, Int> = Map(),  // pairs that weren't made, as they're misses
 }
   claim @flown_as.size == @partner.legs.size and @is_sold.size == @operating.legs.size
@@ -114,7 +114,12 @@ pub fn Pairing.with_nearest(self, missed: Set<Miss>, extra: Extras) -> Pairing {
     }
   }
 
-  pairing.pair_nearest(pairing.unsold_of(@own_onward_legs() + extra.operated.keys()))
+  var held = @own_onward_legs()
+  for leg, is_extra in extra.operated.is_marked {
+    if is_extra { held.push(leg) }
+  }
+
+  pairing.pair_nearest(pairing.unsold_of(held))
   pairing.choose_copies()
   pairing
 }

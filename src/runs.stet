@@ -75,12 +75,10 @@ pub fn pair_whole(
   if not extra.is_empty() { survey.list_right_times(Set.of(wrong)) }
   operators = survey.operators()
   for number, flights in by_number {
-    runs = survey.runs(number, flights, operators[number])
-    proposed = runs.map(run => survey.whole_move(run, survey.all_ways(run)) else [])
-    for at, run in runs {
-      ways = survey.all_ways(run)
-      moved = survey.chains_after(run, survey.best_ways(runs, proposed, at, ways))
-      outcome.settled.extend(survey.in_doubt(run, moved, ways))
+    proposals = survey.runs(number, flights, operators[number]).map(run => survey.propose(run))
+    for at, proposal in proposals {
+      moved = survey.chains_after(proposal.run, survey.best_ways(proposals, at))
+      outcome.settled.extend(survey.in_doubt(proposal.run, moved, proposal.ways))
       for flight, chain in moved {
         survey.given.extend(chain)
         outcome.moved[flight] = chain
@@ -100,7 +98,13 @@ fn Survey.shift(self, published: DatedLeg, leg: Int) -> Int {
 }
 
 fn Survey.has_same_stops(self, flight: Int, chain: [Int]) -> Bool {
-  @published(flight).map(route) == chain.map(leg => route(@operating.legs[leg]))
+  published = @published(flight)
+  if published.size != chain.size { return false }
+  for at, leg in chain {
+    if route(published[at]) != route(@operating.legs[leg]) { return false }
+  }
+
+  true
 }
 
 // Returns true if the flight is only retimed, to one whole flight or with its legs moved alike.
@@ -302,37 +306,44 @@ fn Survey.all_ways(self, run: Run) -> List<Way> {
   ways
 }
 
-// Returns ways that leave the run no cancel and no add, unless it's best left as it's paired.
-fn Survey.whole_move(self, run: Run, ways: [Way]) -> List<Way>? {
+// A run, all of its ways, and those that leave it no cancel and no add, if it needs and has any.
+data Proposal { run: Run, ways: List<Way> = [], chosen: List<Way> = [] }
+
+fn Survey.propose(self, run: Run) -> Proposal {
+  ways = @all_ways(run)
   if not ways.any(way => way.is_extra)
       and run.flights.all(flight => @is_extra(flight) or @is_whole(flight)) {
-    return none
+    return Proposal { run }
   }
 
-  retimes = ways.filter(way => @has_same_stops(way.flight, way.chain))
-  @single_move(run, ways) else @moves_in_order(run, retimes)
+  chosen = @single_move(run, ways) else @moves_in_order(run, ways) else []
+  Proposal { run, ways, chosen }
 }
 
-// Returns the ways for the run at `at` to take. Each run has a proposed move, which may be empty.
-fn Survey.best_ways(self, runs: [Run], proposed: [List<Way>], at: Int, ways: [Way]) -> List<Way> {
-  chosen = @whole_move(runs[at], ways) else return @nearest_shuttles(runs[at], ways)
+// Takes the proposals for all of one number's runs, and returns the ways for the run at `at` to
+// take.
+fn Survey.best_ways(self, proposals: [Proposal], at: Int) -> List<Way> {
+  Proposal { run, ways, chosen } = proposals[at]
+  if chosen.is_empty() or chosen.any(way => @is_gone(way)) { return @nearest_shuttles(run, ways) }
   extra = chosen.first_where(way => way.is_extra) else return chosen
 
   // A move to or from an extra date has to be borne out by the number's other dates. Those that
   // were corrected for it are right by now, and show it only by their +1 or -1.
   if @right_times.has(@as_written(extra.flight, extra.chain[0])) { return chosen }
   var elsewhere = List<Way>()
-  for other, run in runs {
-    if other != at {
-      elsewhere.append(@ways_taken(run, @chains_after(run, proposed[other])))
-    }
+  for place, other in proposals {
+    if place == at { continue }
+    elsewhere.append(@ways_taken(other.run, @chains_after(other.run, other.chosen)))
   }
 
   same = elsewhere.count(way => not way.is_extra and are_alike(way.shift, extra.shift))
   against = elsewhere.count(way => not way.is_extra and are_a_day_apart(way.shift, extra.shift))
   if same > against or (against == 0 and chosen.any(way => @is_own(way))) { return chosen }
-  @nearest_shuttles(runs[at], ways)
+  @nearest_shuttles(run, ways)
 }
+
+// Two runs can be in reach of one unsold leg, which goes to the earlier.
+fn Survey.is_gone(self, way: Way) -> Bool { way.chain.any(leg => @given.has(leg)) }
 
 fn Survey.is_own(self, way: Way) -> Bool {
   number = @partner.flights[way.flight].number
@@ -414,7 +425,9 @@ fn spread(chosen: [Way]) -> Int {
 // A flight that moves again, later in the run, still has its dates in order. That's no single move,
 // so it takes either none of the extra dates or all, and doesn't skip a day to reach them.
 fn Survey.moves_in_order(self, run: Run, ways: [Way]) -> List<Way>? {
-  in_order = ways.sorted_by(way => (@published(way.flight)[0].local.departs, way.shift))
+  in_order = ways
+    .filter(way => @has_same_stops(way.flight, way.chain))
+    .sorted_by(way => (@published(way.flight)[0].local.departs, way.shift))
   without = first_come(in_order.filter(way => not way.is_extra))
   if @leaves_nothing(run, without) { return without }
 
@@ -435,12 +448,15 @@ fn is_shuttle(dated: [DatedLeg]) -> Bool {
 // In a run that needs a cancel or an add, each shuttle still takes its nearest way whole, if that
 // has all the operating flights that it's paired with.
 fn Survey.nearest_shuttles(self, run: Run, ways: [Way]) -> List<Way> {
+  if not ways.any(way => is_shuttle(@published(way.flight))) { return [] }
+
   whole = Set.of(run.flights.filter(flight => @is_whole(flight)))
   kept = Set.of(whole.keys().flat_map(flight => copy @chains[flight]))
   own = ways.filter(way => {
     operators = way.chain.map(leg => @operating.flight_of(leg).number)
     is_shuttle(@published(way.flight))
       and not whole.has(way.flight)
+      and not @is_gone(way)
       and @has_same_stops(way.flight, way.chain)
       and (not way.is_extra or (@is_own(way) and way.shift.abs() <= pairing.max_shift_minutes))
       and not way.chain.any(leg => kept.has(leg))
