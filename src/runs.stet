@@ -223,37 +223,52 @@ fn Survey.way(self, flight: Int, take chain: Chain) -> Way {
 }
 
 // Returns a whole operating flight, or else legs that have all moved as `first` has.
-fn Survey.chain_from(self, run: Run, flight: Int, first: Int) -> Chain? {
+fn Survey.chain_from(self, run: Run, flight: Int, first: Int, used: Set<Int> = Set()) -> Chain? {
   if not @is_free(run, first) { return none }
   whole = timetable.stretch(first, @operating.flight_of(first).end_leg)
-  if @operating.is_whole_flight(whole) and @has_same_stops(flight, whole) {
+  if @operating.is_whole_flight(whole)
+      and @has_same_stops(flight, whole)
+      and not whole.any(leg => used.has(leg)) {
     return if whole.all(leg => @is_free(run, leg)) { whole } else { none }
   }
 
   shift = @shift(@published(flight)[0], first)
   var chain: Chain = [first]
   for leg in @published(flight)[1..] {
-    near = @open.near(route(leg), leg.local.departs + shift)
-    next = try near.first_where(id => {
+    alike = @open.near(route(leg), leg.local.departs + shift).filter(id => {
       are_alike(@shift(leg, id), shift)
         and @operating.lands_in_time(chain[chain.size - 1], id)
         and @is_free(run, id)
+        and not used.has(id)
     })
 
-    chain.push(next)
+    chain.push(try alike.min_by(id => @misfit(leg, id, shift)))
   }
 
   chain
 }
 
-// Takes each way in turn, unless its flight or one of its legs has been taken.
-fn first_come(ways: [Way]) -> List<Way> {
-  var chosen = List<Way>(), flights = Set<Int>(), used = Set<Int>()
+// How far an operating leg's departure and arrival are from where this move would put them.
+fn Survey.misfit(self, published: DatedLeg, leg: Int, shift: Int) -> (Int, Int) {
+  (moved, flown) = (published.local.later_by(shift), @operating.legs[leg].local)
+  ((flown.departs - moved.departs).abs(), (flown.arrives - moved.arrives).abs())
+}
+
+// Gives each flight its first way that's still open. One that has lost a later leg looks for
+// another like it, since two dates can leave on a route at the same time.
+fn Survey.first_come(self, run: Run, ways: [Way], take used: Set<Int> = Set()) -> List<Way> {
+  var chosen = List<Way>(), flights = Set<Int>()
   for way in ways {
-    if flights.has(way.flight) or way.chain.any(leg => used.has(leg)) { continue }
+    if flights.has(way.flight) or used.has(way.chain[0]) { continue }
+    chain = if way.chain.any(leg => used.has(leg)) {
+      @chain_from(run, way.flight, way.chain[0], used) else continue
+    } else {
+      copy way.chain
+    }
+
     _ = flights.add(way.flight)
-    used.extend(way.chain)
-    chosen.push(way)
+    used.extend(chain)
+    chosen.push(@way(way.flight, chain))
   }
 
   chosen
@@ -401,7 +416,10 @@ fn Survey.single_move(self, run: Run, ways: [Way]) -> List<Way>? {
   shifts = Set.of(ways.filter(way => first is none or first == way.flight).map(way => way.shift))
   tried = shifts.map(shift => {
     alike = ways.filter(way => are_alike(way.shift, shift))
-    first_come(alike.sorted_by(way => (way.shift - shift).abs()))
+    @first_come(
+      run,
+      alike.sorted_by(way => @misfit(@published(way.flight)[0], way.chain[0], shift)),
+    )
   })
 
   is_in_doubt = ways.any(way => way.is_extra)
@@ -428,10 +446,10 @@ fn Survey.moves_in_order(self, run: Run, ways: [Way]) -> List<Way>? {
   in_order = ways
     .filter(way => @has_same_stops(way.flight, way.chain))
     .sorted_by(way => (@published(way.flight)[0].local.departs, way.shift))
-  without = first_come(in_order.filter(way => not way.is_extra))
+  without = @first_come(run, in_order.filter(way => not way.is_extra))
   if @leaves_nothing(run, without) { return without }
 
-  chosen = first_come(in_order)
+  chosen = @first_come(run, in_order)
   is_plain = pairs_every_date(run, chosen) and spread(chosen) <= moves.max_move_minutes
   if is_plain and @leaves_nothing(run, chosen) { chosen } else { none }
 }
@@ -459,11 +477,10 @@ fn Survey.nearest_shuttles(self, run: Run, ways: [Way]) -> List<Way> {
       and not @is_gone(way)
       and @has_same_stops(way.flight, way.chain)
       and (not way.is_extra or (@is_own(way) and way.shift.abs() <= pairing.max_shift_minutes))
-      and not way.chain.any(leg => kept.has(leg))
       and @chains[way.flight].all(leg => operators.has(@operating.flight_of(leg).number))
   })
 
-  first_come(own.sorted_by(way => way.shift.abs()))
+  @first_come(run, own.sorted_by(way => way.shift.abs()), kept)
 }
 
 // A flight that has no way loses its legs, if another takes one of them.

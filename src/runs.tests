@@ -241,3 +241,23 @@ test "a placeholder's leg on an extra date isn't a new stop of the agreed number
     Window { from: fixtures.first_day, until: fixtures.first_day + 6 },
   ) == []
 }
+
+test "two dates that leave on one route at the same minute each keep their own leg" {
+  (first, second) = (
+    "AAA 11:30+1 BBB 12:20+1 / BBB 14:30+1 AAA 15:20+1",
+    "AAA 13:30 BBB 14:21 / BBB 14:30 AAA 15:21",
+  )
+
+  expect corrected(
+    [
+      row("A0", 0, "AAA 11:30+1 BBB 12:20+1"),
+      row("A1", 0, "BBB 14:30+1 AAA 15:20+1"),
+      row("A0", 1, second),
+    ],
+    [
+      row("P1", 0, "AAA 23:00 BBB 23:50 / BBB 02:00+1 AAA 02:50+1"),
+      row("P1", 1, "AAA 01:00 BBB 01:51 / BBB 02:00 AAA 02:51"),
+    ],
+    false,
+  ) == [row("P1", 0, first), row("P1", 1, second)]
+}
