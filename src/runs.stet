@@ -283,9 +283,25 @@ fn Survey.leaves_nothing(self, run: Run, chosen: [Way]) -> Bool {
     timetable.stretch(aircraft.first_leg, aircraft.end_leg).filter(other => @is_free(run, other))
   })
 
+  left =
+    (run.own_legs.keys() + beside).filter(leg => not used.has(leg) and not @extra.operated.has(leg))
   not chosen.is_empty()
     and run.flights.all(flight => placed.has(flight) or @is_extra(flight))
-    and (run.own_legs.keys() + beside).all(leg => used.has(leg) or @extra.operated.has(leg))
+    and (left.is_empty() or @joined_to_extras(run, used).has_all(Set.of(left)))
+}
+
+// Returns the legs that the partner would join to our extra flights, if it listed their dates.
+// Those that leave after midnight needn't be on extra dates themselves.
+fn Survey.joined_to_extras(self, run: Run, used: Set<Int>) -> Set<Int> {
+  spare = run.own_legs.keys().filter(leg => @extra.operated.has(leg) and not used.has(leg))
+  var joined = Set<Int>()
+  for _, flight in Map.of(run.flights, flight => (timetable.stops(@published(flight)), flight)) {
+    for first in spare.filter(leg => route(@operating.legs[leg]) == route(@published(flight)[0])) {
+      if @chain_from(run, flight, first, used) is some(chain) { joined.extend(chain) }
+    }
+  }
+
+  joined
 }
 
 fn Survey.is_extra(self, flight: Int) -> Bool { @extra.touch(@partner.flights[flight]) }

@@ -173,8 +173,16 @@ test "a flight that moves within its day gets just its retimes, whichever file h
 
   flown = flight.flown_rows(ends.dates(flight, :ours))
   sold = flight.sold_rows(ends.dates(flight, :theirs))
-  expect corrected(flown, sold, is_agreed, ends.window())
-    == flight.retimes(ends.inside(flight.dates(0, 28)))
+  var found = corrected(flown, sold, is_agreed, ends.window())
+
+  // A flight of ours that follows the last extra date's after midnight does operate unsold.
+  if ends.before is :ours and flight.runs_on(-1) {
+    eve = flight.flights_on(-1, flight.shift_on(-1) - calendar.minutes_per_day)
+    unsold = eve.values().map(its_legs => row("", 0, its_legs.join(" / ")))
+    found.retain(line => not unsold.any(added => line.ends_with(added)))
+  }
+
+  expect found == flight.retimes(ends.inside(flight.dates(0, 28)))
 }
 
 type MiddleDate = Int where 2 <= it < 26
@@ -260,4 +268,15 @@ test "two dates that leave on one route at the same minute each keep their own l
     ],
     false,
   ) == [row("P1", 0, first), row("P1", 1, second)]
+}
+
+test "a joined flight keeps its day, though an extra date's second aircraft leaves after midnight" {
+  (flown, sold) = ("2026-12-20,2027-01-31,1234567", "2027-01-04,2027-01-10,1234567")
+  (first, second) = ("AAA 23:30 BBB 00:30+1", "BBB 01:30+1 CCC 02:30+1")
+  expect corrected(
+    ["A0,{flown},{first}", "A1,{flown},{second}"],
+    ["P1,{sold},AAA 08:00 BBB 09:00 / BBB 10:00 CCC 11:00"],
+    each(false, true),
+    Window { from: fixtures.first_day + 3, until: fixtures.first_day + 3 },
+  ) == [row("P1", 3, "{first} / {second}")]
 }
