@@ -120,7 +120,7 @@
   own extra dates.
 - An extra date is a flight's own change if its number is that flight's usual one, if the two are
   paired on half the other dates of either, or if the number makes the same move on other dates. So
-  it is if neither is paired at all, and each has one date at most that isn't extra.
+  it is if neither is paired at all, and both have just one date, or both two.
 - The single move at extra dates is chosen for a run of wrong dates, in the window or outside it. A
   cancel in another run doesn't count against it, and a date that keeps its day may change its stops.
   It doesn't go to an extra date if the number's other runs take another day's flight as often.

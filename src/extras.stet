@@ -11,6 +11,10 @@ pub data Marks { is_marked: List<Bool> = [] }
 
 pub fn Marks.has(self, leg: Int) -> Bool { @is_marked.get(leg) == true }
 
+pub fn Marks.legs(self) -> List<Int> {
+  timetable.stretch(0, @is_marked.size).filter(leg => @is_marked[leg])
+}
+
 // The legs on extra dates.
 pub data Extras { operated: Marks = Marks {}, published: Marks = Marks {} }
 
@@ -124,9 +128,16 @@ pub type Kinship {
   theirs: Map<Text, Tally> = Map(),
 }
 
-// How many of a number's dates aren't extra, and how often it's paired with each of the other
-// side's.
-data Tally { dates: Int = 0, paired: Map<Text, Int> = Map() }
+data Tally {
+  listed: Int = 0,                 // how many dates the number has
+  dates: Int = 0,                  // how many of those aren't extra
+  paired: Map<Text, Int> = Map(),  // how often it's paired with each of the other side's numbers
+}
+
+fn Tally.count_date(edit self, is_extra: Bool) {
+  @listed += 1
+  if not is_extra { @dates += 1 }
+}
 
 // Takes the chains of a pairing in which extra dates have only identical legs.
 pub fn Kinship.new(
@@ -140,12 +151,12 @@ pub fn Kinship.new(
   var kinship = Kinship { operating, usual: numbers.learn(operating, partner, chains, none) }
   for flight in operating.flights {
     edit tally = kinship.ours.get_or_insert(flight.number, Tally {})
-    tally.dates += Int(not extra.operated.has(flight.first_leg))
+    tally.count_date(extra.operated.has(flight.first_leg))
   }
 
   for at, flight in partner.flights {
     edit tally = kinship.theirs.get_or_insert(flight.number, Tally {})
-    tally.dates += Int(not extra.published.has(flight.first_leg))
+    tally.count_date(extra.published.has(flight.first_leg))
     for flown in chains[at].chunks_by(leg => operating.legs[leg].flight) {
       operator = operating.flight_of(flown[0]).number
       tally.paired.increment(operator)
@@ -157,10 +168,12 @@ pub fn Kinship.new(
 }
 
 // Returns true if the number is the leg's usual one, or is paired with its flight on at least half
-// the dates of either, as after a renumbering. So it is if neither has the dates to show otherwise.
+// the dates of either, as after a renumbering.
 pub fn Kinship.relates(self, number: Str, leg: Int) -> Bool {
   if @usual.seen_as(leg) == number { return true }
   (ours, theirs) = (@ours[@operating.flight_of(leg).number], @theirs[number])
   if ours.paired.get(number) is some(dates) { return 2 * dates >= min(ours.dates, theirs.dates) }
-  ours.paired.is_empty() and theirs.paired.is_empty() and max(ours.dates, theirs.dates) <= 1
+
+  // A flight that has only a first and a last date may have no other pair to go by.
+  ours.paired.is_empty() and theirs.paired.is_empty() and ours.listed == theirs.listed <= 2
 }

@@ -107,6 +107,10 @@ pub fn Pairing.with_nearest(self, missed: Set<Miss>, extra: Extras) -> Pairing {
 
   var pairing = Pairing { ..self, missed, left_out: extra.published }
   for miss in missed {
+    invariant every at in 0..@flown_as.size {
+      pairing.flown_as[at] == @flown_as[at] or missed.any(other => other.published == at)
+    }
+
     if pairing.flown_as[miss.published] is some(twin)
         and pairing.set_aside_if_missed(miss.published, twin) {
       pairing.flown_as[miss.published] = none
@@ -114,12 +118,7 @@ pub fn Pairing.with_nearest(self, missed: Set<Miss>, extra: Extras) -> Pairing {
     }
   }
 
-  var held = @own_onward_legs()
-  for leg, is_extra in extra.operated.is_marked {
-    if is_extra { held.push(leg) }
-  }
-
-  pairing.pair_nearest(pairing.unsold_of(held))
+  pairing.pair_nearest(pairing.unsold_of(@own_onward_legs() + extra.operated.legs()))
   pairing.choose_copies()
   pairing
 }

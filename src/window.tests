@@ -212,3 +212,22 @@ test "two weekly flights on a route each make their long move, to an extra date 
     Window { until: date("03-20") },
   ).count("retime  2027-02-06 to 2027-03-20") == 2
 }
+
+test "last month's flight doesn't lend its number to a new one, even in a window of one date" {
+  day = each("02-01", "02-05")
+  expect reported(
+    ["A3,2027-02-01,2027-03-03,{morning}"],
+    ["P9,2027-01-01,2027-01-31,1234567,AAA 20:00 BBB 21:00"],
+    Window { from: date(day), until: date(day) },
+  ).starts_with("NEW-A3  add  2027-{day}")
+}
+
+test "a flight with just one or two dates moves across midnight to an extra date" {
+  from = each("2027-02-01", "2027-02-08")
+  now = each("AAA 00:10+1 BBB 01:10+1", "AAA 14:00+1 BBB 15:00+1")
+  expect reported(
+    ["A1,{from},2027-02-14,7,{now}"],
+    ["P1,{from},2027-02-14,7,AAA 23:50 BBB 00:50+1"],
+    second_week,
+  ).ends_with("  was  AAA 23:50 BBB 00:50+1\n  now  {now}")
+}
