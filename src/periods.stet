@@ -206,11 +206,7 @@ pub fn joined(parts: [Period]) -> List<Period> {
   claim every day: Day { any_has(result, day) == any_has(parts, day) }
 
   var periods = List<Period>()
-  for at, part in parts {
-    invariant every day: Day { any_has(periods, day) == any_has(parts[..at], day) }
-
-    add_period(edit periods, part)
-  }
+  for part in parts { add_period(edit periods, part) }
 
   periods
 }

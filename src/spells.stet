@@ -41,7 +41,6 @@ pub fn Diary.new() -> Diary {
 fn Diary.position(self, day: Day) -> Int {
   claim 0 <= result < @spells.size and @spells[result].covers(day)
 
-  prove any spell in @spells { spell.covers(day) }
   @spells.partition_point(spell => spell.until < day)
 }
 
