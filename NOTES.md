@@ -124,7 +124,8 @@
 - The single move at extra dates is chosen for a run of wrong dates, in the window or outside it. A
   cancel in another run doesn't count against it, and a date that keeps its day may change its stops.
   It doesn't go to an extra date if the number's other runs take another day's flight as often.
-- A run that makes several moves, and needs no cancel, no add and no extra date, is only retimed.
+- A run that makes several moves, and needs no cancel, no add and no extra date, is only retimed. But
+  where there's doubt and two of its moves are a day apart, it takes the nearest flights.
 - If a window's corrections would leave a second check something to find, the first reports that
   too. A leg beyond the edge that would then be a right flight's new stop is added instead, under a
   placeholder and on that flight's date.

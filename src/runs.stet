@@ -457,17 +457,29 @@ fn spread(chosen: [Way]) -> Int {
 }
 
 // A flight that moves again, later in the run, still has its dates in order. That's no single move,
-// so it takes either none of the extra dates or all, and doesn't skip a day to reach them.
+// so it takes either none of the extra dates or all.
 fn Survey.moves_in_order(self, run: Run, ways: [Way]) -> List<Way>? {
   in_order = ways
     .filter(way => @has_same_stops(way.flight, way.chain))
     .sorted_by(way => (@published(way.flight)[0].local.departs, way.shift))
-  without = @first_come(run, in_order.filter(way => not way.is_extra))
-  if @leaves_nothing(run, without) { return without }
+  all = @first_come(run, in_order)
+  if not ways.any(way => way.is_extra) {
+    return if @leaves_nothing(run, all) { all } else { none }
+  }
 
-  chosen = @first_come(run, in_order)
-  is_plain = pairs_every_date(run, chosen) and spread(chosen) <= moves.max_move_minutes
-  if is_plain and @leaves_nothing(run, chosen) { chosen } else { none }
+  chosen = if pairs_every_date(run, all) {
+    all
+  } else {
+    @first_come(run, in_order.filter(way => not way.is_extra))
+  }
+
+  if @leaves_nothing(run, chosen) and not skips_a_day(chosen) { chosen } else { none }
+}
+
+// A flight that goes over to another day's at the same times has more likely lost a date.
+fn skips_a_day(chosen: [Way]) -> Bool {
+  shifts = Set.of(chosen.map(way => way.shift))
+  shifts.any(shift => shifts.any(other => are_a_day_apart(shift, other)))
 }
 
 // A shuttle leaves some station twice.

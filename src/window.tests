@@ -231,3 +231,15 @@ test "a flight with just one or two dates moves across midnight to an extra date
     second_week,
   ).ends_with("  was  AAA 23:50 BBB 00:50+1\n  now  {now}")
 }
+
+test "a canceled date and an unsold one aren't taken for a second move, at extra dates" {
+  (flown, sold) = ("1234567,AAA 08:00 BBB 09:00", "1234567,AAA 15:00 BBB 16:00")
+  found = reported(
+    ["A1,2027-02-01,2027-02-09,{flown}", "A1,2027-02-11,2027-03-27,{flown}"],
+    ["P1,2027-02-01,2027-02-19,{sold}", "P1,2027-02-21,2027-03-20,{sold}"],
+    Window { until: date("03-17") },
+  )
+
+  expect found.contains("P1  cancel  2027-02-10") and found.contains("P1  add  2027-02-20")
+  expect not found.contains("+1")
+}

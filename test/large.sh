@@ -55,3 +55,7 @@ check_window() {
 check_window operating.csv partner.csv
 check_window open-operating.csv open-partner.csv
 check_window open-operating.csv open-partner.csv --agreement agreement.csv
+
+# The partner still has January, and ours runs a month further.
+sed 's/2027-01-01,2027-12-31/2027-02-01,2028-01-31/' operating.csv > later-operating.csv
+check_window later-operating.csv partner.csv
