@@ -1,6 +1,7 @@
 // Pairs a flight's run of wrong dates as a whole. Taken one by one, a moved flight's legs can be
-// nearest to its own other legs, or to those of a weekday with other stops. And a run that
-// ends among extra dates leaves no cancel there to show that it has made a long move.
+// nearest to its own other legs, or to those of a weekday with other stops.
+part doubts
+
 import ./calendar { Minute, minutes_per_day }
 import ./extras { Extras, Kinship }
 import ./legs { Station }
@@ -140,20 +141,6 @@ fn Survey.list_open(edit self, id: Int) {
   @open.add(route(@operating.legs[id]), Departure { time: @departs(id), id })
 }
 
-fn Survey.list_right_times(edit self, wrong: Set<Int>) {
-  for flight in 0..@chains.size {
-    if not wrong.has(flight) {
-      _ = @right_times.add(@as_written(flight, @chains[flight][0]))
-    }
-  }
-}
-
-// Returns the flight's number, and this leg's departure counted from the flight's date.
-fn Survey.as_written(self, at: Int, leg: Int) -> (Text, Minute) {
-  flight = @partner.flights[at]
-  (flight.number, @operating.legs[leg].partner_time.departs - calendar.midnight(flight.date))
-}
-
 // Returns the operating numbers that each of the partner's sells.
 fn Survey.operators(self) -> Map<Text, Set<Text>> {
   var found = Map<Text, Set<Text>>()
@@ -290,53 +277,6 @@ fn Survey.leaves_nothing(self, run: Run, chosen: [Way]) -> Bool {
     and (left.is_empty() or @joined_to_extras(run, used).has_all(Set.of(left)))
 }
 
-// Returns the legs that the partner would join to our extra flights, if it listed their dates.
-// Those that leave after midnight needn't be on extra dates themselves.
-fn Survey.joined_to_extras(self, run: Run, used: Set<Int>) -> Set<Int> {
-  spare = run.own_legs.keys().filter(leg => @extra.operated.has(leg) and not used.has(leg))
-  var joined = Set<Int>()
-  for _, flight in Map.of(run.flights, flight => (timetable.stops(@published(flight)), flight)) {
-    for first in spare.filter(leg => route(@operating.legs[leg]) == route(@published(flight)[0])) {
-      if @chain_from(run, flight, first, used) is some(chain) { joined.extend(chain) }
-    }
-  }
-
-  joined
-}
-
-fn Survey.is_extra(self, flight: Int) -> Bool { @extra.touch(@partner.flights[flight]) }
-
-// Returns true if these pair even the run's extra dates, which then leave no doubt.
-fn pairs_every_date(run: Run, chosen: [Way]) -> Bool {
-  chosen.size == run.flights.size
-    and Set.of(chosen.flat_map(way => copy way.chain)).has_all(run.own_legs)
-}
-
-fn origin_and_day(leg: DatedLeg) -> (Station, Int) { (leg.local.origin, extras.day_of(leg)) }
-
-// Where there's doubt, a date may also keep its day by changing its stops.
-fn Survey.all_ways(self, run: Run) -> List<Way> {
-  var ways = run.flights.flat_map(flight => @ways(run, flight))
-  if not ways.any(way => way.is_extra) { return ways }
-
-  by_day = run.own_legs.keys()
-    .filter(leg => leg == @operating.flight_of(leg).first_leg)
-    .group_by(leg => origin_and_day(@operating.legs[leg]))
-  for flight in run.flights {
-    that_day = by_day.get(origin_and_day(@published(flight)[0])) else continue
-    for first in that_day {
-      way = @way(flight, timetable.stretch(first, @operating.flight_of(first).end_leg))
-      if not @has_same_stops(flight, way.chain)
-          and way.chain.all(leg => @is_free(run, leg))
-          and way.shift.abs() <= moves.max_move_minutes {
-        ways.push(way)
-      }
-    }
-  }
-
-  ways
-}
-
 // A run, all of its ways, and those that leave it no cancel and no add, if it needs and has any.
 data Proposal { run: Run, ways: List<Way> = [], chosen: List<Way> = [] }
 
@@ -351,75 +291,15 @@ fn Survey.propose(self, run: Run) -> Proposal {
   Proposal { run, ways, chosen }
 }
 
-// Takes the proposals for all of one number's runs, and returns the ways for the run at `at` to
-// take.
+// Takes the proposals for all of one number's runs, and returns the ways for the one at `at`.
 fn Survey.best_ways(self, proposals: [Proposal], at: Int) -> List<Way> {
   Proposal { run, ways, chosen } = proposals[at]
-  if chosen.is_empty() or chosen.any(way => @is_gone(way)) { return @nearest_shuttles(run, ways) }
-  extra = chosen.first_where(way => way.is_extra) else return chosen
-
-  // A move to or from an extra date has to be borne out by the number's other dates. Those that
-  // were corrected for it are right by now, and show it only by their +1 or -1.
-  if @right_times.has(@as_written(extra.flight, extra.chain[0])) { return chosen }
-  var elsewhere = List<Way>()
-  for place, other in proposals {
-    if place == at { continue }
-    elsewhere.append(@ways_taken(other.run, @chains_after(other.run, other.chosen)))
-  }
-
-  same = elsewhere.count(way => not way.is_extra and are_alike(way.shift, extra.shift))
-  against = elsewhere.count(way => not way.is_extra and are_a_day_apart(way.shift, extra.shift))
-  if same > against or (against == 0 and chosen.any(way => @is_own(way))) { return chosen }
-  @nearest_shuttles(run, ways)
+  is_open = not chosen.is_empty() and not chosen.any(way => @is_gone(way))
+  if is_open and @is_borne_out(proposals, at) { chosen } else { @nearest_shuttles(run, ways) }
 }
 
 // Two runs can be in reach of one unsold leg, which goes to the earlier.
 fn Survey.is_gone(self, way: Way) -> Bool { way.chain.any(leg => @given.has(leg)) }
-
-fn Survey.is_own(self, way: Way) -> Bool {
-  number = @partner.flights[way.flight].number
-  not way.is_extra or (@kinship is some(known) and way.chain.any(leg => known.relates(number, leg)))
-}
-
-// Returns how the run's flights are paired, once some have these new chains.
-fn Survey.ways_taken(self, run: Run, chains: Map<Int, Chain>) -> List<Way> {
-  run.flights.filter_map(flight => {
-    chain = chains.get(flight) else @chains[flight]
-    if chain.is_empty() { none } else { some(@way(flight, chain)) }
-  })
-}
-
-// Returns the flights whose move would reach an extra date, on its own day or another, with no day
-// of rest between.
-fn Survey.in_doubt(self, run: Run, chains: Map<Int, Chain>, ways: [Way]) -> List<Int> {
-  doubts = ways.filter(way => way.is_extra and @is_own(way))
-  if doubts.is_empty() { return [] }
-
-  rests = @rests(run)
-  doubtful = Set.of(doubts.map(way => (@rests_before(way.flight, rests), way.shift)))
-  @ways_taken(run, chains)
-    .filter(way => doubtful.any(((part, shift)) => {
-      part == @rests_before(way.flight, rests)
-        and (are_alike(way.shift, shift) or are_a_day_apart(way.shift, shift))
-    }))
-    .map(way => way.flight)
-}
-
-// Later legs can carry a run over a day on which no flight begins. Returns when each such rest
-// ends.
-fn Survey.rests(self, run: Run) -> List<Minute> {
-  starts = run.flights.map(flight => @published(flight)[0])
-  routes = Set.of(starts.map(route))
-  flown = run.own_legs.map(leg => @operating.legs[leg]).filter(leg => routes.has(route(leg)))
-  times = (starts + flown).map(leg => leg.local.departs).sorted()
-  timetable.stretch(1, times.size)
-    .filter(at => times[at] - times[at - 1] > max_gap_minutes)
-    .map(at => times[at])
-}
-
-fn Survey.rests_before(self, flight: Int, rests: [Minute]) -> Int {
-  rests.partition_point(end => end <= @published(flight)[0].local.departs)
-}
 
 // What counts against a move. The first field counts most.
 data Drawbacks { leaves_dates: Bool, reroutes: Int, other_days: Int, spread: Int }
@@ -447,10 +327,6 @@ fn Survey.single_move(self, run: Run, ways: [Way]) -> List<Way>? {
   })
 }
 
-fn Survey.keeps_day(self, way: Way) -> Bool {
-  extras.day_of(@published(way.flight)[0]) == extras.day_of(@operating.legs[way.chain[0]])
-}
-
 fn spread(chosen: [Way]) -> Int {
   shifts = chosen.map(way => way.shift).sorted()
   shifts[shifts.size - 1] - shifts[0]
@@ -474,12 +350,6 @@ fn Survey.moves_in_order(self, run: Run, ways: [Way]) -> List<Way>? {
   }
 
   if @leaves_nothing(run, chosen) and not skips_a_day(chosen) { chosen } else { none }
-}
-
-// A flight that goes over to another day's at the same times has more likely lost a date.
-fn skips_a_day(chosen: [Way]) -> Bool {
-  shifts = Set.of(chosen.map(way => way.shift))
-  shifts.any(shift => shifts.any(other => are_a_day_apart(shift, other)))
 }
 
 // A shuttle leaves some station twice.
