@@ -3,7 +3,7 @@ import ./fixtures { agreement_text }
 
 const always = "2027-01-01,9999-12-31,1234567"
 
-fn problem(lines: [Str]) -> Text {
+fn problem(lines: [Text]) -> Text {
   _ = parse(agreement_text(lines)) catch e { return "{e.line}: {e.message}" }
   "none"
 }
@@ -40,7 +40,7 @@ test "between is empty or two stations" {
 }
 
 // Returns the flights that each number is given, as "P1 A1 2027-01-04 AAA BBB".
-fn flights_given(terms: [Str], flown: [Str]) -> List<Text> {
+fn flights_given(terms: [Text], flown: [Text]) -> List<Text> {
   operating = fixtures.expanded(flown, :operating)
   var found = List<Text>()
   for number, positions in parse(agreement_text(terms)).given(operating) {
@@ -55,12 +55,11 @@ fn flights_given(terms: [Str], flown: [Str]) -> List<Text> {
 }
 
 // A1 calls at AAA, BBB, AAA, BBB, CCC and DDD.
-fn stops_given(betweens: [Str]) -> List<Text> {
+fn stops_given(betweens: [Text]) -> List<Text> {
   flown = "A1,2027-01-04,2027-01-04,1,AAA 06:00 BBB 07:00 / BBB 08:00 AAA 09:00 / "
     + "AAA 10:00 BBB 11:00 / BBB 12:00 CCC 13:00 / CCC 14:00 DDD 15:00"
   terms = betweens.map(between => "P1,A1,{always},{between}")
-  flights_given(terms.map(term => term[..]), [flown])
-    .map(flight => copy flight.trim_prefix("P1 A1 2027-01-04 "))
+  flights_given(terms, [flown]).map(flight => copy flight.trim_prefix("P1 A1 2027-01-04 "))
 }
 
 test "between goes from the first departure to the next arrival" {
@@ -79,17 +78,16 @@ test "legs that several rows give count once, and are one flight just if they fo
 
 test "a row gives legs on our flight's own dates, and two numbers may have one leg" {
   // In local time, it leaves on the evening before.
-  flown = ["A1,2027-01-04,2027-01-17,123,JFK 02:00 LHR 09:00"]
+  flown: List<Text> = ["A1,2027-01-04,2027-01-17,123,JFK 02:00 LHR 09:00"]
   terms = ["P1,A1,2027-01-05,2027-01-11,1267,", "P2,A1,2027-01-05,2027-01-05,2,", "P3,A2,{always},"]
-  expect flights_given(terms.map(term => term[..]), flown)
+  expect flights_given(terms, flown)
     == ["P1 A1 2027-01-05 JFK LHR", "P1 A1 2027-01-11 JFK LHR", "P2 A1 2027-01-05 JFK LHR"]
 }
 
 // Going through these rows' dates would take far longer than a test may.
 test "rows that run until 9999 aren't expanded" {
   terms = List.filled_by(50_000, at => "P{at},A1,{always},")
-  found =
-    flights_given(terms.map(term => term[..]), ["A1,2027-01-04,2027-01-04,1,AAA 10:00 BBB 11:00"])
+  found = flights_given(terms, ["A1,2027-01-04,2027-01-04,1,AAA 10:00 BBB 11:00"])
   expect found.size == terms.size
 }
 

@@ -1,6 +1,6 @@
 import ./fixtures
 
-fn changes_for(operating: [Str], partner: [Str]) -> List<Text> {
+fn changes_for(operating: [Text], partner: [Text]) -> List<Text> {
   describe(find(fixtures.one_day(operating, :operating), fixtures.one_day(partner, :partner)))
 }
 
@@ -68,7 +68,7 @@ test "of two flights that serve a journey, the nearer is rerouted" {
 }
 
 // In earlier weeks, the partner sold the two legs of A1 as P1 and P2.
-fn changes_to_split_flight(operating: [Str], partner: [Str]) -> List<Text> {
+fn changes_to_split_flight(operating: [Text], partner: [Text]) -> List<Text> {
   describe(
     find(
       fixtures.with_history(operating, ["A1 {to_b} / {b_to_c}"], :operating),
@@ -237,10 +237,7 @@ test "a flight that goes two ways from a station has a usual number for each" {
   ]
 
   expect describe(
-    find(
-      fixtures.expanded(operating.map(row => row[..]), :operating),
-      fixtures.expanded(partner.map(row => row[..]), :partner),
-    )
+    find(fixtures.expanded(operating, :operating), fixtures.expanded(partner, :partner))
   ) == ["add P2 {b_to_d}"]
 }
 
@@ -249,10 +246,7 @@ fn actions_at_london(date: Str, lands: Str, leaves: Str) -> List<Action> {
   period = "{date},{date},1234567"
   operating = ["A1,{period},AAA 22:00-1 LHR {lands}", "A2,{period},LHR {leaves} BBB 05:00"]
   partner = "P1,{period},AAA 22:30-1 LHR 00:00 / LHR 03:30 BBB 05:30"
-  found = find(
-    fixtures.expanded(operating.map(row => row[..]), :operating),
-    fixtures.expanded([partner], :partner),
-  )
+  found = find(fixtures.expanded(operating, :operating), fixtures.expanded([partner], :partner))
 
   found.map(change => change.update.action())
 }
@@ -310,7 +304,7 @@ test "a rerouted flight keeps its way there, though one of its old legs was pair
 }
 
 // The operating legs are those that P1 is given, by an agreement that also names `others`.
-fn changes_to_agreed(operating: [Str], partner: [Str], others: [Text] = []) -> List<Text> {
+fn changes_to_agreed(operating: [Text], partner: [Text], others: [Text] = []) -> List<Text> {
   named = Set.of(others + ["P1"])
   describe(
     find(fixtures.one_day(operating, :operating), fixtures.one_day(partner, :partner), Agreed {
@@ -322,10 +316,9 @@ fn changes_to_agreed(operating: [Str], partner: [Str], others: [Text] = []) -> L
 
 test "an add gets the agreed number, and then the placeholders that are its own" {
   operating = ["A1 {to_b}", "A2 {b_to_c}", "A3 {c_to_d}"]
-  flown = operating.map(line => line[..])
-  expect changes_to_agreed(flown, [])
+  expect changes_to_agreed(operating, [])
     == ["add P1 {to_b}", "add NEW-P1 {b_to_c}", "add NEW-P1-2 {c_to_d}"]
-  expect changes_to_agreed(flown, [], others: ["NEW-P1", "P1-3"])
+  expect changes_to_agreed(operating, [], others: ["NEW-P1", "P1-3"])
     == ["add P1 {to_b}", "add NEW-P1-2 {b_to_c}", "add NEW-P1-4 {c_to_d}"]
 }
 

@@ -62,13 +62,13 @@ test "a long stop doesn't make a flight wrong" {
 fn actions_for_copy(date: Str, flown: [Text], joined: [List<Int>]) -> List<Action> {
   period = "{date},{date},1234567"
   ours = List.filled_by(flown.size, at => "A{at},{period},{flown[at]}")
-  operating = fixtures.expanded(ours.map(row => row[..]), :operating)
+  operating = fixtures.expanded(ours, :operating)
   theirs = List.filled_by(joined.size, at => {
     dated = joined[at].map(leg => operating.legs[leg])
     "P{at},{period},{legs.itinerary_text(timetable.itinerary(dated, operating.flights[0].date))}"
   })
 
-  partner = fixtures.expanded(theirs.map(row => row[..]), :partner)
+  partner = fixtures.expanded(theirs, :partner)
   changes.find(operating, partner).map(change => change.update.action())
 }
 

@@ -29,21 +29,21 @@ pub fn sample_clocks() -> Clocks {
   sample
 }
 
-pub fn schedule_text(lines: [Str]) -> Text { "flight,from,until,days,legs\n{lines.join("\n")}\n" }
+pub fn schedule_text(lines: [Text]) -> Text { "flight,from,until,days,legs\n{lines.join("\n")}\n" }
 
-pub fn agreement_text(lines: [Str]) -> Text {
+pub fn agreement_text(lines: [Text]) -> Text {
   "flight,operated_by,from,until,days,between\n{lines.join("\n")}\n"
 }
 
-pub fn services(lines: [Str]) -> List<Service> { schedule.parse(schedule_text(lines)) }
+pub fn services(lines: [Text]) -> List<Service> { schedule.parse(schedule_text(lines)) }
 
 // The partner's side is in local time.
-pub fn expanded(lines: [Str], side: Side) -> Timetable {
+pub fn expanded(lines: [Text], side: Side) -> Timetable {
   timetable.expand(services(lines), side, :partner, sample_clocks())
 }
 
 // Returns the paragraphs that `check` prints for these rows, without its summary.
-pub fn reported(operating: [Str], partner: [Str], window: Window = Window {}) -> Text {
+pub fn reported(operating: [Text], partner: [Text], window: Window = Window {}) -> Text {
   ours = expanded(operating, :operating)
   found = compare.corrections_in(window, ours, services(partner), :partner, sample_clocks())
   paragraphs = report.text(found, :partner).split_text("\n\n").list()
@@ -52,7 +52,7 @@ pub fn reported(operating: [Str], partner: [Str], window: Window = Window {}) ->
 
 pub const first_day = 20822  // 2027-01-04, a Monday
 
-fn on_mondays(lines: [Str], from: Str, until: Str) -> List<Text> {
+fn on_mondays(lines: [Text], from: Str, until: Str) -> List<Text> {
   lines.map(line => {
     (number, legs) = line.cut(' ')
     "{number},{from},{until},1,{legs else ""}"
@@ -60,11 +60,11 @@ fn on_mondays(lines: [Str], from: Str, until: Str) -> List<Text> {
 }
 
 // Expands lines such as "A1 AAA 10:00 BBB 11:00", which are flights on 2027-01-04.
-pub fn one_day(lines: [Str], side: Side) -> Timetable { with_history(lines, [], side) }
+pub fn one_day(lines: [Text], side: Side) -> Timetable { with_history(lines, [], side) }
 
 // Adds the flights of the two Mondays before.
-pub fn with_history(lines: [Str], earlier: [Str], side: Side) -> Timetable {
+pub fn with_history(lines: [Text], earlier: [Text], side: Side) -> Timetable {
   rows =
     on_mondays(lines, "2027-01-04", "2027-01-04") + on_mondays(earlier, "2026-12-21", "2026-12-28")
-  expanded(rows.map(row => row[..]), side)
+  expanded(rows, side)
 }

@@ -4,7 +4,7 @@ import ./fixtures
 import ./model { Airline, Setting }
 import ./calendar
 
-fn with_schedules(operating: [Str], partner: [Str], scene: fn()) {
+fn with_schedules(operating: [Text], partner: [Text], scene: fn()) {
   operating_text = fixtures.schedule_text(operating)
   partner_text = fixtures.schedule_text(partner)
   scenarios.run(
@@ -79,7 +79,7 @@ test "bad input is refused with its file and line" with scenarios {
 const corrections_header = "action,flight,from,until,days,was,now,operated_by\n"
 
 test "corrections are applied once, and then the schedules agree" with scenarios {
-  operating = [
+  operating: List<Text> = [
     "A1,2027-01-04,2027-01-17,135,AAA 10:00 BBB 11:00",
     "A1,2027-01-18,2027-01-31,13,AAA 10:30 BBB 11:30",
   ]
@@ -178,7 +178,7 @@ const agreement_clocks = """
   """
 
 // The rows of each file, without its header.
-data Inputs { operating: List<Str>, partner: List<Str>, agreement: List<Str> }
+data Inputs { operating: List<Text>, partner: List<Text>, agreement: List<Text> }
 
 fn with_inputs(inputs: Inputs, scene: fn()) {
   with_schedules(inputs.operating, inputs.partner, () => {
@@ -420,12 +420,12 @@ test "a bad agreement is refused with its file and line" with scenarios {
 
 test "only the flights that the agreement names need offsets and possible times" with scenarios {
   day = "2027-02-01,2027-02-01,1"
-  operating = [
+  operating: List<Text> = [
     "OA1,2027-02-01,2027-02-01,1,LHR 09:00 EDI 10:20",
     "OA2,2027-02-01,2027-02-01,1,LHR 09:00 XXX 10:20",
     "PX1,2027-02-01,2027-02-01,1,LHR 23:00 EDI 00:20",
   ]
-  partner = [
+  partner: List<Text> = [
     "PX1,2027-02-01,2027-02-01,1,LHR 09:00 EDI 10:20",
     "OA1,2027-02-01,2027-02-01,1,XXX 09:00 EDI 10:20",
     "NEW-PX2,2027-02-01,2027-02-01,1,XXX 09:00 EDI 10:20",
@@ -589,12 +589,12 @@ test "rows may run until 9999, and the CSV has no line for the window" with scen
 
 test "what comes after the window still shows a usual number, a long move and a late leg"
     with scenarios {
-  operating = [
+  operating: List<Text> = [
     "A1,2027-02-01,9999-12-31,1234567,AAA 10:00 BBB 11:00",
     "A2,2027-02-02,2027-10-01,1234567,BBB 10:00 CCC 11:00",
     "A3,2028-03-07,9999-12-31,1234567,CCC 23:00 DDD 01:00+1",
   ]
-  partner = [
+  partner: List<Text> = [
     "P1,2027-09-01,9999-12-31,3,AAA 10:00 BBB 11:00",
     "P2,2027-02-01,2027-09-30,1234567,BBB 20:00 CCC 21:00",
     "P3,2027-02-01,9999-12-31,1234567,CCC 23:00+400 DDD 01:00+401",

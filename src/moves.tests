@@ -82,7 +82,7 @@ fn flights_at(hours: [Int], side: Side) -> Timetable {
       + "AAA {calendar.time_text(departs)} BBB {calendar.time_text(departs + 30)}"
   })
 
-  fixtures.expanded(rows.map(row => row[..]), side)
+  fixtures.expanded(rows, side)
 }
 
 // Tries every way of pairing flights that are at most eighteen hours apart.
@@ -326,8 +326,8 @@ test "a move of up to eighteen hours is one retime for each number, however it's
 
   partner = divided("P", sold, hour * 60).map((number, its_legs) => "{number},{period},{its_legs}")
   found = compare.corrections_for(
-    fixtures.expanded(operating.map(row => row[..]), :operating),
-    fixtures.services(partner.map(row => row[..])),
+    fixtures.expanded(operating, :operating),
+    fixtures.services(partner),
     :partner,
     fixtures.sample_clocks(),
   )
@@ -350,9 +350,9 @@ test "an overnight shuttle makes a long move whole, though its legs are nearer t
 fn corrected_under_agreement(operating: [Text], partner: [Text]) -> Map<Text, Text> {
   terms = operating.map(row => "P1,{row.cut(',').0},2027-01-01,9999-12-31,1234567,")
   found = compare.corrections_under(
-    agreement.parse(fixtures.agreement_text(terms.map(row => row[..]))),
-    fixtures.expanded(operating.map(row => row[..]), :operating),
-    fixtures.services(partner.map(row => row[..])),
+    agreement.parse(fixtures.agreement_text(terms)),
+    fixtures.expanded(operating, :operating),
+    fixtures.services(partner),
     :partner,
     fixtures.sample_clocks(),
   )
@@ -440,7 +440,7 @@ test "a joined shuttle that's right on some dates makes a long move on the other
   }
 
   was = as_shuttle(divided("P", [false; 3], start)["P0"])
-  lines = reported(operating.map(row => row[..]), ["P1,{february},{days},{was}"])
+  lines = reported(operating, ["P1,{february},{days},{was}"])
   expect lines.starts_with("P1  retime  2027-02-15 to ")
   expect lines.lines()[1..].join("\n")
     == "  was  {was}\n  now  {as_shuttle(divided("P", [false; 3], moved)["P0"])}"

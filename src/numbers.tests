@@ -27,7 +27,7 @@ test "a missing part of any flight is added under its usual number, and nothing 
   today = usual.filter(line => line != missing)
   found = changes.find(
     fixtures.with_history([flown], [flown], :operating),
-    fixtures.with_history(today.map(line => line[..]), usual.map(line => line[..]), :partner),
+    fixtures.with_history(today, usual, :partner),
   )
 
   expect found.map(change => "{change.flight.number} {legs.itinerary_text(change.update.now)}")
@@ -101,10 +101,8 @@ test "each flight is added under its own number, whichever a few canceled dates 
   }
 
   sold = "P1,2027-02-01,2027-02-28,12345,{to_ccc(hours.0 * 60, has_stop.0)}"
-  found = changes.find(
-    fixtures.expanded(operating.map(row => row[..]), :operating),
-    fixtures.expanded([sold], :partner),
-  )
+  found =
+    changes.find(fixtures.expanded(operating, :operating), fixtures.expanded([sold], :partner))
 
   added = found.filter(change => change.update.action() is :add)
   expect Set.of(added.map(change => "{change.operated_by[0]} as {change.flight.number}"))

@@ -12,7 +12,7 @@ fn pairs_on_first_day(operating: Timetable, partner: Timetable) -> Text {
   pairs.join(" ")
 }
 
-fn paired(operating: [Str], partner: [Str]) -> Text {
+fn paired(operating: [Text], partner: [Text]) -> Text {
   pairs_on_first_day(fixtures.one_day(operating, :operating), fixtures.one_day(partner, :partner))
 }
 
@@ -57,7 +57,7 @@ test "legs that are sold separately are retimed separately" {
   ) == "P1=A1 P2=A1"
 }
 
-fn paired_with_history(operating: [Str], partner: [Str]) -> Text {
+fn paired_with_history(operating: [Text], partner: [Text]) -> Text {
   pairs_on_first_day(
     fixtures.with_history(
       operating,
@@ -80,7 +80,7 @@ test "a flight's usual number goes before a nearer one" {
 }
 
 test "of two flights that sell one leg, the usual one keeps it" {
-  both = ["P1 AAA 12:00 BBB 13:00", "P2 AAA 12:00 BBB 13:00"]
+  both: List<Text> = ["P1 AAA 12:00 BBB 13:00", "P2 AAA 12:00 BBB 13:00"]
   expect paired_with_history(["A1 AAA 10:00 BBB 11:00", "A2 AAA 12:00 BBB 13:00"], both)
     == "P1=A1 P2=A2"
 }

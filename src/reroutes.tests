@@ -58,7 +58,7 @@ fn expanded(today: Map<Text, Text>, last_week: Map<Text, Text>, side: Side) -> T
   clocks.add_table("stations,from_utc,offset\nX00 X01 X02 X03 Y00 Y01 Y02 Y03 FAR,,+00:00")
   rows = today.map((number, its_legs) => "{number},2027-01-11,2027-01-11,1,{its_legs}")
     + last_week.map((number, its_legs) => "{number},2027-01-04,2027-01-04,1,{its_legs}")
-  timetable.expand(fixtures.services(rows.map(row => row[..])), side, :partner, clocks)
+  timetable.expand(fixtures.services(rows), side, :partner, clocks)
 }
 
 // Another flight, which lands just after one of the aircraft's legs has left. The partner has it go

@@ -85,11 +85,11 @@ fn corrected(
   is_agreed: Bool,
   window: Window = Window {},
 ) -> List<Text> {
-  ours = fixtures.expanded(operating.map(line => line[..]), :operating)
-  theirs = fixtures.services(partner.map(line => line[..]))
+  ours = fixtures.expanded(operating, :operating)
+  theirs = fixtures.services(partner)
   found = if is_agreed {
     terms = List.filled_by(4, at => "P1,A{at},2026-01-01,9999-12-31,1234567,")
-    codeshare = agreement.parse(fixtures.agreement_text(terms.map(line => line[..])))
+    codeshare = agreement.parse(fixtures.agreement_text(terms))
     compare.corrections_under(codeshare, ours, theirs, :partner, fixtures.sample_clocks(), window)
   } else {
     compare.corrections_in(window, ours, theirs, :partner, fixtures.sample_clocks())

@@ -3,7 +3,7 @@ import ./fixtures { services }
 const leg = "AAA 10:00 BBB 11:00"
 
 // The window ends on 2027-01-04.
-fn last_for(rows: [Str]) -> Text {
+fn last_for(rows: [Text]) -> Text {
   last = last_date(fixtures.first_day, [], services(rows))
   expect last == last_date(fixtures.first_day, services(rows), [])
   calendar.day_text(last)

@@ -70,10 +70,7 @@ test "each flight that shares a leg is corrected to its own aircraft, or added w
   }
 
   if is_descending { theirs.reverse() }
-  found = changes.find(
-    fixtures.one_day(ours.map(line => line[..]), :operating),
-    fixtures.one_day(theirs.map(line => line[..]), :partner),
-  )
+  found = changes.find(fixtures.one_day(ours, :operating), fixtures.one_day(theirs, :partner))
 
   described = found.map(change => {
     now = legs.itinerary_text(change.update.now)

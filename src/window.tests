@@ -140,11 +140,10 @@ test "flights that leave thirteen hours earlier keep their day, whichever file r
 // Returns the dates and new times of each correction to a daily 20:00 that the partner has from
 // January.
 fn corrections_to_evening(operating: [Text]) -> List<Text> {
-  reported(
-    operating.map(row => row[..]),
-    ["P1,2027-01-01,2027-03-20,1234567,AAA 20:00 BBB 21:00"],
-    Window { from: date("02-01"), until: date("03-20") },
-  )
+  reported(operating, ["P1,2027-01-01,2027-03-20,1234567,AAA 20:00 BBB 21:00"], Window {
+    from: date("02-01"),
+    until: date("03-20"),
+  })
     .lines()
     .filter(line => not line.starts_with("  was"))
     .map(line => copy line.first_bytes(36).trim())
