@@ -1,4 +1,4 @@
-import ./fixtures
+import ./fixtures { SmallHours }
 
 fn changes_for(operating: [Text], partner: [Text]) -> List<Text> {
   describe(find(fixtures.one_day(operating, :operating), fixtures.one_day(partner, :partner)))
@@ -258,8 +258,6 @@ test "a connection in the hour that the clocks go back is kept just if it can be
   // It lands at 01:10 in winter time, and the next left at 01:40 in summer time.
   expect actions_at_london("2027-10-31", "01:10", "00:40") == [:stops, :add]
 }
-
-type SmallHours = Int where 0 <= it <= 12  // in quarters of an hour
 
 test "joined flights stay joined just if the second leaves after the first lands" (
   lands: SmallHours,

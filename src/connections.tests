@@ -1,11 +1,9 @@
 // A partner's flight whose legs all operate is still wrong if they can't be flown in that order.
 import ./calendar
 import ./changes { Action }
-import ./fixtures { reported }
+import ./fixtures { SmallHours, daily, reported }
 import ./legs
 import ./timetable
-
-const daily = "2027-02-01,2027-02-28,1234567"
 
 const oa15 = "OA15,{daily},LHR 21:00 SIN 10:00+1 / SIN 11:30+1 SYD 19:30+1"
 const px15 = "PX15,{daily},LHR 21:00 SIN 18:00+1 / SIN 19:30 SYD 06:30+1"
@@ -75,8 +73,6 @@ fn actions_for_copy(date: Str, flown: [Text], joined: [List<Int>]) -> List<Actio
 fn landing(minutes: Int) -> Text { "AAA 22:00-1 LHR {calendar.time_text(minutes)}" }
 
 fn leaving(minutes: Int) -> Text { "LHR {calendar.time_text(minutes)} BBB 05:00" }
-
-type SmallHours = Int where 0 <= it <= 12  // in quarters of an hour
 
 test "a copy of two flights is right just if the second leaves after the first lands" (
   lands: SmallHours,

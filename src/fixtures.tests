@@ -1,10 +1,24 @@
-// Clock tables and schedules that several modules' tests use.
+// The clock table, dates and checks that several modules' tests use.
+import ./agreement
 import ./clocks { Clocks }
 import ./compare
+import ./corrections { Correction }
 import ./report
 import ./schedule { Service }
 import ./timetable { Side, Timetable }
 import ./window { Window }
+
+pub const first_day = 20822  // 2027-01-04, a Monday
+
+// A row's `from` and `until`.
+pub const february = "2027-02-01,2027-02-28"
+
+// A row's `from`, `until` and `days`.
+pub const daily = "{february},1234567"
+
+pub type Hour = Int where 0 <= it < 24
+pub type Shift = Int where -36 <= it <= 36     // in half hours
+pub type SmallHours = Int where 0 <= it <= 12  // in quarters of an hour
 
 pub const clock_table = """
   stations,from_utc,offset
@@ -42,15 +56,28 @@ pub fn expanded(lines: [Text], side: Side) -> Timetable {
   timetable.expand(services(lines), side, :partner, sample_clocks())
 }
 
-// Returns the paragraphs that `check` prints for these rows, without its summary.
-pub fn reported(operating: [Text], partner: [Text], window: Window = Window {}) -> Text {
-  ours = expanded(operating, :operating)
-  found = compare.corrections_in(window, ours, services(partner), :partner, sample_clocks())
-  paragraphs = report.text(found, :partner).split_text("\n\n").list()
-  paragraphs[..paragraphs.size - 1].join("\n")
+// Checks these rows. If `given` names any of our flights, an agreement gives them all to P1.
+pub fn check(
+  operating: [Text],
+  partner: [Text],
+  window: Window = Window {},
+  given: [Text] = [],
+) -> List<Correction> {
+  (ours, theirs) = (expanded(operating, :operating), services(partner))
+  if given.is_empty() {
+    return compare.corrections_in(window, ours, theirs, :partner, sample_clocks())
+  }
+
+  terms = given.map(number => "P1,{number},2026-01-01,9999-12-31,1234567,")
+  codeshare = agreement.parse(agreement_text(terms))
+  compare.corrections_under(codeshare, ours, theirs, :partner, sample_clocks(), window)
 }
 
-pub const first_day = 20822  // 2027-01-04, a Monday
+// Returns the paragraphs of the report for these rows, without its summary.
+pub fn reported(operating: [Text], partner: [Text], window: Window = Window {}) -> Text {
+  paragraphs = report.text(check(operating, partner, window), :partner).split_text("\n\n").list()
+  paragraphs[..paragraphs.size - 1].join("\n")
+}
 
 fn on_mondays(lines: [Text], from: Str, until: Str) -> List<Text> {
   lines.map(line => {

@@ -1,12 +1,9 @@
-import ./agreement
 import ./changes
-import ./compare
-import ./fixtures { reported }
+import ./fixtures { Hour, Shift, daily, february, reported }
 import ./timetable { Side }
 import ./legs
 import ./numbers
 
-const february = "2027-02-01,2027-02-28"
 const monday = "2027-02-01,2027-02-01,1"
 
 test "a weekday flight that moves from morning to evening is one retime" {
@@ -26,7 +23,7 @@ test "a long move across midnight is one retime, after the dates that are right"
       "OA1,2027-02-01,2027-02-14,1234567,LHR 20:00 MAN 21:00",
       "OA1,2027-02-16,2027-03-01,1234567,LHR 10:00 MAN 11:00",
     ],
-    ["PX1,{february},1234567,LHR 20:00 MAN 21:00"],
+    ["PX1,{daily},LHR 20:00 MAN 21:00"],
   ) == """
     PX1  retime  2027-02-15 to 2027-02-28  1234567  14 dates, operated by OA1
       was  LHR 20:00 MAN 21:00
@@ -50,10 +47,7 @@ test "a flight on a single date moves by up to eighteen hours" {
 }
 
 test "a move from 23:50 to 00:10 is twenty minutes, though that leaves a cancel and an add" {
-  expect reported(
-    ["OA1,{february},1234567,LHR 00:10 MAN 01:10"],
-    ["PX1,{february},1234567,LHR 23:50 MAN 00:50+1"],
-  ) == """
+  expect reported(["OA1,{daily},LHR 00:10 MAN 01:10"], ["PX1,{daily},LHR 23:50 MAN 00:50+1"]) == """
     NEW-OA1  add  2027-02-01 to 2027-02-01  1......  1 date, operated by OA1
       now  LHR 00:10 MAN 01:10
     PX1  retime  2027-02-01 to 2027-02-27  1234567  27 dates, operated by OA1
@@ -63,8 +57,6 @@ test "a move from 23:50 to 00:10 is twenty minutes, though that leaves a cancel 
       was  LHR 23:50 MAN 00:50+1
     """
 }
-
-type Hour = Int where 0 <= it < 24
 
 // The hours at which each schedule has a flight on one date, if it has one.
 data Date { published: Hour?, operated: Hour? }
@@ -184,7 +176,7 @@ test "a daily flight is one retime if just one of its legs makes a long move" {
     ("AAA 20:00 BBB 21:00 / BBB 22:00 CCC 23:00", "AAA 06:00 BBB 07:00 / BBB 22:00 CCC 23:00"),
   )
 
-  expect reported(["A1,{february},1234567,{now}"], ["P1,{february},1234567,{was}"]) == """
+  expect reported(["A1,{daily},{now}"], ["P1,{daily},{was}"]) == """
     P1  retime  2027-02-01 to 2027-02-28  1234567  28 dates, operated by A1
       was  {was}
       now  {now}
@@ -272,7 +264,6 @@ test "a cancel and an add with different stops aren't a long move" {
 data Step { is_new_flown: Bool, is_new_sold: Bool }
 
 type Steps = List<Step> where 1 <= it.size <= 4
-type HalfHours = Int where -36 <= it <= 36
 
 // Returns each flight's number and legs, which are two hours apart.
 fn divided(prefix: Str, begins: [Bool], start: Int) -> Map<Text, Text> {
@@ -308,7 +299,7 @@ fn each_run() -> Run {
 test "a move of up to eighteen hours is one retime for each number, however it's split or joined" (
   steps: Steps,
   hour: Hour,
-  move: HalfHours,
+  move: Shift,
 ) {
   set_time_limit(120s)
   if move == 0 { return }
@@ -325,13 +316,7 @@ test "a move of up to eighteen hours is one retime for each number, however it's
   }
 
   partner = divided("P", sold, hour * 60).map((number, its_legs) => "{number},{period},{its_legs}")
-  found = compare.corrections_for(
-    fixtures.expanded(operating, :operating),
-    fixtures.services(partner),
-    :partner,
-    fixtures.sample_clocks(),
-  )
-
+  found = fixtures.check(operating, partner)
   expect found.map(fix => (fix.number, legs.itinerary_text(fix.update.now)))
     == divided("P", sold, hour * 60 + move * 30).into_list()
 }
@@ -348,22 +333,14 @@ test "an overnight shuttle makes a long move whole, though its legs are nearer t
 
 // Returns each corrected number and its new legs, when P1 is given every operating flight.
 fn corrected_under_agreement(operating: [Text], partner: [Text]) -> Map<Text, Text> {
-  terms = operating.map(row => "P1,{row.cut(',').0},2027-01-01,9999-12-31,1234567,")
-  found = compare.corrections_under(
-    agreement.parse(fixtures.agreement_text(terms)),
-    fixtures.expanded(operating, :operating),
-    fixtures.services(partner),
-    :partner,
-    fixtures.sample_clocks(),
-  )
-
+  found = fixtures.check(operating, partner, given: operating.map(row => copy row.cut(',').0))
   corrected = Map.of(found, fix => (fix.number, legs.itinerary_text(fix.update.now)))
   expect corrected.size == found.size
   corrected
 }
 
 test "a placeholder's part that makes a long move isn't a new stop of the agreed number's" {
-  period = each(monday, "{february},12345", "{february},1234567")
+  period = each(monday, "{february},12345", daily)
   expect corrected_under_agreement(
     ["A1,{period},AAA 06:00 BBB 07:00 / BBB 22:00 CCC 23:00"],
     ["P1,{period},AAA 06:00 BBB 07:00", "NEW-P1,{period},BBB 08:00 CCC 09:00"],
@@ -399,10 +376,10 @@ fn under_one_number(flights: Map<Text, Text>) -> Map<Text, Text> {
 test "a long move is one retime for an agreed number and for each of its placeholders" (
   steps: Steps,
   hour: Hour,
-  move: HalfHours,
+  move: Shift,
 ) {
   if move == 0 { return }
-  period = each(monday, "{february},135", "{february},1245", "{february},1234567")
+  period = each(monday, "{february},135", "{february},1245", daily)
   sold = steps.map(step => step.is_new_sold)
   flown = divided("A", steps.map(step => step.is_new_flown), hour * 60 + move * 30)
   published = under_one_number(divided("P", sold, hour * 60))

@@ -1,5 +1,5 @@
 import ./changes
-import ./fixtures { reported }
+import ./fixtures { Hour, daily, february, reported }
 import ./legs
 import ./calendar
 
@@ -67,7 +67,6 @@ test "one canceled date doesn't give a new flight the canceled flight's number" 
     """
 }
 
-type Hour = Int where 0 <= it < 24
 type Weekday = Int where 0 <= it < 20  // of February's, from Monday to Friday
 type FewWeekdays = List<Weekday> where it.size <= 4
 
@@ -90,17 +89,15 @@ test "each flight is added under its own number, whichever a few canceled dates 
 ) {
   // P1 sells A1, though perhaps never at the right time, and lacks its one Sunday. A9 is new.
   flown = to_ccc(hours.0 * 60 + if is_late { 5 } else { 0 }, has_stop.0)
-  var operating = [
-    "A1,{in_february(14)},{flown}",
-    "A9,2027-02-01,2027-02-28,1234567,{to_ccc(hours.1 * 60 + 20, has_stop.1)}",
-  ].list()
+  var operating =
+    ["A1,{in_february(14)},{flown}", "A9,{daily},{to_ccc(hours.1 * 60 + 20, has_stop.1)}"].list()
   for at in 0..20 {
     if not canceled.has(at) {
       operating.push("A1,{in_february(at / 5 * 7 + at % 5 + 1)},{flown}")
     }
   }
 
-  sold = "P1,2027-02-01,2027-02-28,12345,{to_ccc(hours.0 * 60, has_stop.0)}"
+  sold = "P1,{february},12345,{to_ccc(hours.0 * 60, has_stop.0)}"
   found =
     changes.find(fixtures.expanded(operating, :operating), fixtures.expanded([sold], :partner))
 

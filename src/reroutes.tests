@@ -2,7 +2,7 @@
 // own stops within a sector, and divides the sectors among its flight numbers in its own way.
 import ./changes
 import ./clocks { Clocks }
-import ./fixtures
+import ./fixtures { daily }
 import ./legs { Leg }
 import ./timetable { Side, Timetable }
 
@@ -114,8 +114,6 @@ test "each flight is corrected to its own sectors, however they're split, joined
   expect Map.of(found, change => (change.flight.number, legs.itinerary_text(change.update.now)))
     == expected
 }
-
-const daily = "2027-02-01,2027-02-28,1234567"
 
 test "a flight is rerouted over a leg that another flight can't reach" {
   expect fixtures.reported(

@@ -1,8 +1,6 @@
 // Draws one flight that only moves, so its right corrections are known.
-import ./agreement
 import ./calendar
-import ./compare
-import ./fixtures
+import ./fixtures { Hour, Shift }
 import ./legs
 import ./window { Window }
 
@@ -11,8 +9,6 @@ data Step { onward: Turn, is_new_flown: Bool, wait: Turn }
 
 type Turn = Int where 1 <= it <= 3
 type Steps = List<Step> where 1 <= it.size <= 4
-type Hour = Int where 0 <= it < 24
-type HalfHours = Int where -36 <= it <= 36
 type Date = Int where 0 <= it < 28
 
 data Shape { steps: Steps, hour: Hour }
@@ -21,7 +17,7 @@ data Shape { steps: Steps, hour: Hour }
 type Weekday = usual | other | rests
 
 // It moves on the dates from one of `ends` to the other, or else on them all.
-data Drawn { shapes: [Shape; 2], week: [Weekday; 7], move: HalfHours, ends: (Date, Date)? }
+data Drawn { shapes: [Shape; 2], week: [Weekday; 7], move: Shift, ends: (Date, Date)? }
 
 fn Drawn.runs_on(self, date: Int) -> Bool { @week[date.floor_mod(7)] is not :rests }
 
@@ -85,17 +81,8 @@ fn corrected(
   is_agreed: Bool,
   window: Window = Window {},
 ) -> List<Text> {
-  ours = fixtures.expanded(operating, :operating)
-  theirs = fixtures.services(partner)
-  found = if is_agreed {
-    terms = List.filled_by(4, at => "P1,A{at},2026-01-01,9999-12-31,1234567,")
-    codeshare = agreement.parse(fixtures.agreement_text(terms))
-    compare.corrections_under(codeshare, ours, theirs, :partner, fixtures.sample_clocks(), window)
-  } else {
-    compare.corrections_in(window, ours, theirs, :partner, fixtures.sample_clocks())
-  }
-
-  found
+  given = if is_agreed { List.filled_by(4, at => "A{at}") } else { [] }
+  fixtures.check(operating, partner, window, given)
     .flat_map(fix => fix.period.days().map(day => {
       row(fix.number, day - fixtures.first_day, legs.itinerary_text(fix.update.now))
     }))
@@ -129,7 +116,7 @@ test "a flight whose legs all move alike gets only retimes, whatever its stops a
 
 test "a canceled date doesn't change the stops of a flight that moves by under twelve hours" (
   shape: Shape,
-  move: HalfHours,
+  move: Shift,
   canceled: Date,
   is_agreed: Bool,
 ) {
@@ -217,7 +204,7 @@ fn Case.add(edit self, number: Int, departs: Int, shift: Int, fate: Fate, ends: 
 
 test "extra dates hide no canceled or unsold date of a flight that moves by under twelve hours" (
   hour: Hour,
-  move: HalfHours,
+  move: Shift,
   date: MiddleDate,
   ends: Ends,
   is_agreed: Bool,

@@ -1,9 +1,7 @@
 // Where several aircraft fly one leg, each flight takes it from the one that flies its other legs.
 import ./changes
-import ./fixtures { reported }
+import ./fixtures { daily, reported }
 import ./legs
-
-const daily = "2027-02-01,2027-02-28,1234567"
 
 test "a missing flight is added whole, though a retimed one shares its first leg" {
   expect reported(

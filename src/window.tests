@@ -1,6 +1,5 @@
-import ./fixtures { reported }
+import ./fixtures { daily, reported }
 
-const february = "2027-02-01,2027-02-28,1234567"
 const second_week = Window { from: fixtures.first_day + 35, until: fixtures.first_day + 41 }
 
 test "a flight whose date differs only by time zone is right at both edges" {
@@ -9,7 +8,7 @@ test "a flight whose date differs only by time zone is right at both edges" {
     ("AKL 20:00-1 RAR 00:00", "AKL 09:00 RAR 14:00-1"),
   )
 
-  expect reported(["A1,{february},{flown}"], ["P1,{february},{sold}"], second_week) == ""
+  expect reported(["A1,{daily},{flown}"], ["P1,{daily},{sold}"], second_week) == ""
 }
 
 test "a flight that moves across midnight, or by over twelve hours, is one retime to both edges" {
@@ -20,7 +19,7 @@ test "a flight that moves across midnight, or by over twelve hours, is one retim
     ("AAA 20:00 BBB 21:00", "AAA 10:00+1 BBB 11:00+1"),
   )
 
-  expect reported(["A1,{february},{now}"], ["P1,{february},{was}"], second_week) == """
+  expect reported(["A1,{daily},{now}"], ["P1,{daily},{was}"], second_week) == """
     P1  retime  2027-02-08 to 2027-02-14  1234567  7 dates, operated by A1
       was  {was}
       now  {now}
@@ -31,7 +30,7 @@ test "a correction names only the flights that operate it in the window" {
   leg = "AAA 10:00 BBB 11:00"
   expect reported(
     ["A1,2027-02-01,2027-02-07,1234567,{leg}", "A2,2027-02-08,2027-02-28,1234567,{leg}"],
-    ["P1,{february},AAA 10:05 BBB 11:00"],
+    ["P1,{daily},AAA 10:05 BBB 11:00"],
     second_week,
   ).contains("7 dates, operated by A2\n")
 }
