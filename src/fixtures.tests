@@ -16,6 +16,8 @@ pub const february = "2027-02-01,2027-02-28"
 // A row's `from`, `until` and `days`.
 pub const daily = "{february},1234567"
 
+pub const second_week = Window { from: first_day + 35, until: first_day + 41 }  // of February
+
 pub type Hour = Int where 0 <= it < 24
 pub type Shift = Int where -36 <= it <= 36     // in half hours
 pub type SmallHours = Int where 0 <= it <= 12  // in quarters of an hour
