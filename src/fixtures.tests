@@ -27,9 +27,9 @@ pub const clock_table = """
   LHR,2027-01-01 00:00,+00:00
   LHR,2027-03-28 01:00,+01:00
   LHR,2027-10-31 01:00,+00:00
-  JFK,,-05:00
-  JFK,2027-03-14 07:00,-04:00
-  JFK,2027-11-07 06:00,-05:00
+  JFK BOS,,-05:00
+  JFK BOS,2027-03-14 07:00,-04:00
+  JFK BOS,2027-11-07 06:00,-05:00
   AKL,,+13:00
   RAR,,-10:00
   AAA BBB CCC DDD EEE,,+00:00

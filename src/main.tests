@@ -17,6 +17,56 @@ test "a weekday that differs only by time zone isn't a mismatch" with scenarios 
   )
 }
 
+const british_clocks = """
+  stations,from_utc,offset
+  LHR MAN EDI BFS,,+00:00
+  LHR MAN EDI BFS,2027-03-28 01:00,+01:00
+  LHR MAN EDI BFS,2027-10-31 01:00,+00:00
+  """
+
+const foreign_clocks = """
+  stations,from_utc,offset
+  JFK,,-05:00
+  AKL,,+13:00
+  RAR,,-10:00
+  """
+
+test "the stations may be spread over several clock tables" with scenarios {
+  operating: List<Text> = [
+    "OA2,2027-02-02,2027-02-23,.2.....,JFK 02:00 LHR 09:00",
+    "OA7,2027-02-01,2027-02-22,1......,AKL 20:00 RAR 00:00+1",
+  ]
+  partner: List<Text> = [
+    "PX2,2027-02-01,2027-02-22,1......,JFK 21:00 LHR 09:00+1",
+    "PX7,2027-02-02,2027-02-23,.2.....,AKL 09:00 RAR 14:00-1",
+  ]
+  with_schedules(operating, partner, () => {
+    write_file("clocks", british_clocks)
+    write_file("abroad", foreign_clocks)
+    expect run_command("{check_command} --clocks abroad")
+      == CommandResult { stdout: "The schedules agree.\n" }
+  })
+}
+
+test "a local time that the clocks show twice is right for either instant, and added as the first"
+    with scenarios {
+  operating: List<Text> = [
+    "OA1,2027-10-31,2027-10-31,......7,LHR 01:30 EDI 02:50",
+    "OA3,2027-10-31,2027-10-31,......7,MAN 01:40 BFS 02:40",
+  ]
+  partner: List<Text> = ["PX1,2027-10-31,2027-10-31,......7,LHR 01:30 EDI 02:50"]
+  expected = """
+    action,flight,from,until,days,was,now,operated_by
+    add,NEW-OA3,2027-10-31,2027-10-31,......7,,MAN 00:40 BFS 02:40,OA3
+
+    """
+  with_schedules(operating, partner, () => {
+    write_file("clocks", british_clocks)
+    expect run_command("{check_command} --local operating --csv")
+      == CommandResult { exit_code: 1, stdout: expected }
+  })
+}
+
 test "only the weeks between two countries' clock changes are corrected" with scenarios {
   expected = """
     P1  retime  2027-03-15 to 2027-03-26  1...5..  4 dates, operated by A1
@@ -42,6 +92,26 @@ test "only the weeks between two countries' clock changes are corrected" with sc
       expect run_command(check_command) == CommandResult { exit_code: 1, stdout: expected }
     },
   )
+}
+
+test "a date is left alone if a move puts another date on its very legs" with scenarios {
+  operating: List<Text> = [
+    "OA1,2027-02-01,2027-02-28,1......,LHR 08:00+1 EDI 09:20+1",
+    "OA1,2027-02-01,2027-02-28,.2.....,LHR 20:00 EDI 21:20",
+  ]
+  partner: List<Text> = [
+    "PX1,2027-02-01,2027-02-28,1......,LHR 20:00 EDI 21:20",
+    "PX1,2027-02-01,2027-02-28,.2.....,LHR 08:00 EDI 09:20",
+  ]
+  expected = """
+    action,flight,from,until,days,was,now,operated_by
+    add,NEW-OA1,2027-02-02,2027-02-23,.2.....,,LHR 20:00 EDI 21:20,OA1
+    cancel,PX1,2027-02-01,2027-02-22,1......,LHR 20:00 EDI 21:20,,
+
+    """
+  with_schedules(operating, partner, () => {
+    expect run_command("{check_command} --csv") == CommandResult { exit_code: 1, stdout: expected }
+  })
 }
 
 test "bad input is refused with its file and line" with scenarios {
@@ -80,6 +150,38 @@ test "corrections are applied once, and then the schedules agree" with scenarios
     expect run_command("{check_command} --csv") == CommandResult { stdout: corrections_header }
     expect run_command("apply theirs fixes")
       == refusal("fixes:2: P1 on 2027-01-04 isn't published as this correction expects")
+  })
+}
+
+test "apply divides rows that run until 9999, prints them in order, and can't be repeated"
+    with scenarios {
+  partner: List<Text> = [
+    "PX5,2027-01-01,9999-12-31,135,MAN 07:00 BFS 08:00",
+    "PX1,2027-01-01,9999-12-31,1234567,LHR 08:00 EDI 09:20",
+  ]
+  fixes = """
+    action,flight,from,until,days,was,now,operated_by
+    add,NEW-OA9,2027-02-06,2027-02-27,.....6.,,LHR 18:00 BFS 19:20,OA9
+    retime,PX1,2027-02-01,2027-02-28,1234567,LHR 08:00 EDI 09:20,LHR 08:30 EDI 09:50,OA1
+    cancel,PX5,2027-03-01,9999-12-31,1.3.5..,MAN 07:00 BFS 08:00,,
+
+    """
+  expected = """
+    flight,from,until,days,legs
+    NEW-OA9,2027-02-06,2027-02-27,.....6.,LHR 18:00 BFS 19:20
+    PX1,2027-01-01,2027-01-31,1234567,LHR 08:00 EDI 09:20
+    PX1,2027-02-01,2027-02-28,1234567,LHR 08:30 EDI 09:50
+    PX1,2027-03-01,9999-12-31,1234567,LHR 08:00 EDI 09:20
+    PX5,2027-01-01,2027-02-26,1.3.5..,MAN 07:00 BFS 08:00
+
+    """
+  with_schedules([], partner, () => {
+    write_file("fixes", fixes)
+    expect run_command("apply theirs fixes") == CommandResult { stdout: expected }
+
+    write_file("theirs", expected)
+    expect run_command("apply theirs fixes")
+      == refusal("fixes:2: NEW-OA9 on 2027-02-06 isn't published as this correction expects")
   })
 }
 

@@ -113,6 +113,56 @@ test "what comes after the window still shows a usual number, a long move and a 
   })
 }
 
+test "a move that pairs even the extra dates needn't keep its day" with scenarios {
+  operating: List<Text> = ["OA1,2027-02-02,2027-03-01,1234567,LHR 10:00 EDI 11:20"]
+  partner: List<Text> = ["PX1,2027-02-01,2027-02-28,1234567,LHR 20:00 EDI 21:20"]
+  expected = """
+    action,flight,from,until,days,was,now,operated_by
+    retime,PX1,2027-02-08,2027-02-21,1234567,LHR 20:00 EDI 21:20,LHR 10:00+1 EDI 11:20+1,OA1
+
+    """
+  with_schedules(operating, partner, () => {
+    expect run_command("{check_command} --from 2027-02-08 --until 2027-02-21 --csv")
+      == CommandResult { exit_code: 1, stdout: expected }
+  })
+}
+
+test "the day that a move keeps is the partner's, even if that's in UTC" with scenarios {
+  operating: List<Text> = ["OA1,2027-01-31,2027-03-12,1234567,JFK 21:00 BOS 22:10"]
+  partner: List<Text> = ["PX1,2027-01-01,2027-03-07,1234567,JFK 15:00 BOS 16:10"]
+  expected = """
+    action,flight,from,until,days,was,now,operated_by
+    retime,PX1,2027-02-08,2027-02-21,1234567,JFK 15:00 BOS 16:10,JFK 02:00 BOS 03:10,OA1
+
+    """
+  with_schedules(operating, partner, () => {
+    expect run_command(
+      "{check_command} --local operating --from 2027-02-08 --until 2027-02-21 --csv"
+    ) == CommandResult { exit_code: 1, stdout: expected }
+  })
+}
+
+test "a leg that's dropped beyond the window's edge is added inside it" with scenarios {
+  operating: List<Text> = [
+    "OA1,2027-02-14,2027-02-14,......7,EDI 23:55 MAN 00:55+1",
+    "OA2,2027-02-14,2027-02-14,......7,BFS 21:00 MAN 22:00 / MAN 00:30+1 LHR 01:30+1",
+  ]
+  partner: List<Text> = [
+    "PX1,2027-02-14,2027-02-14,......7,EDI 22:00 MAN 23:00 / MAN 00:30+1 LHR 01:30+1",
+    "PX2,2027-02-14,2027-02-14,......7,BFS 21:00 MAN 22:00",
+  ]
+  expected = """
+    action,flight,from,until,days,was,now,operated_by
+    add,NEW-OA2,2027-02-14,2027-02-14,......7,,MAN 00:30+1 LHR 01:30+1,OA2
+    stops,PX1,2027-02-14,2027-02-14,......7,EDI 22:00 MAN 23:00 / MAN 00:30+1 LHR 01:30+1,EDI 23:55 MAN 00:55+1,OA1
+
+    """
+  with_schedules(operating, partner, () => {
+    expect run_command("{check_command} --from 2027-02-08 --until 2027-02-14 --csv")
+      == CommandResult { exit_code: 1, stdout: expected }
+  })
+}
+
 test "rows may run until 9999, and the CSV has no line for the window" with scenarios {
   operating: List<Text> = [
     "OA1,2027-02-01,9999-12-31,1234567,LHR 09:00 EDI 10:20",
@@ -169,6 +219,17 @@ test "a malformed row is refused, however far it is from the window" with scenar
 
   with_schedules([lines], [], () => {
     expect run_command("{window_command} --local {side}") == refusal("ours:{message}")
+  })
+}
+
+test "our missing offset is named before the partner's bad row, unless there's a window"
+    with scenarios {
+  row = "2027-02-01,2027-02-01,1,AAA 10:00"
+  with_schedules(["A1,{row} XXX 11:00"], ["P1,{row} BBB 6pm"], () => {
+    expect run_command(check_command)
+      == refusal("ours:2: A1 on 2027-02-01: the clock tables give no offset for XXX")
+    expect run_command(window_command)
+      == refusal(`theirs:2: "6pm" isn't a time such as 21:15 or 06:10+1`)
   })
 }
 
