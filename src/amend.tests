@@ -1,6 +1,6 @@
 // Tries `apply` against a model that goes date by date.
 import ./calendar
-import ./changes { Edit }
+import ./edits { Edit }
 import ./fixtures
 import ./legs
 import ./periods

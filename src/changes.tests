@@ -1,3 +1,4 @@
+import ./edits { Action }
 import ./fixtures { SmallHours }
 
 fn changes_for(operating: [Text], partner: [Text]) -> List<Text> {

@@ -4,15 +4,17 @@ part proofs/compare
 
 import ./agreement { Agreement }
 import ./amend
-import ./changes { Change, Edit }
+import ./calendar { Day }
+import ./changes
 import ./clocks { Clocks }
 import ./corrections { Correction }
+import ./edits { Change, Edit }
+import ./faults
 import ./legs { Leg }
 import ./numbers { Agreed }
 import ./schedule { FlightDate, Service }
 import ./timetable { Side, Timetable, meaning }
 import ./window { Window }
-import ./calendar { Day }
 
 // Fails if the partner's schedule can't be expanded.
 pub fn corrections_for(
@@ -33,7 +35,7 @@ pub fn corrections_for(
   claim if succeeds
       and is_permutation(operating.hops(), meaning(published, local_side is :partner, clocks))
       and timetable.expand(published, :partner, local_side, clocks) returns sold
-      and changes.are_all_possible(operating, sold) {
+      and faults.are_all_possible(operating, sold) {
     result.is_empty()
   }
 
@@ -45,7 +47,7 @@ pub fn corrections_for(
     every correction in result {
       every at, flight in sold.flights {
         if correction.number == flight.number and correction.period.has(flight.date) {
-          changes.is_wrong(at, operating, sold)
+          faults.is_wrong(at, operating, sold)
         }
       }
     }
@@ -63,7 +65,7 @@ pub fn corrections_for(
 
   partner = timetable.expand(published, :partner, local_side, clocks)
   prove if is_permutation(operating.hops(), partner.hops()) {
-    changes.have_same_legs(operating, partner)
+    faults.have_same_legs(operating, partner)
   } by {
     same_hops_are_same_legs(operating, partner)
   }

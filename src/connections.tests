@@ -1,6 +1,7 @@
 // A partner's flight whose legs all operate is still wrong if they can't be flown in that order.
 import ./calendar
-import ./changes { Action }
+import ./changes
+import ./edits { Action }
 import ./fixtures { SmallHours, daily, reported }
 import ./legs
 import ./timetable

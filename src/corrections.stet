@@ -1,7 +1,7 @@
 // Gathers the changes to dated flights into correction periods, and writes and reads those as CSV.
 import csv
 import ./calendar { Day }
-import ./changes { Change, Edit }
+import ./edits { Change, Edit }
 import ./legs { Itinerary }
 import ./periods { Period }
 import ./rows { Row }

@@ -1,4 +1,5 @@
 import ./changes
+import ./edits { Action }
 import ./fixtures { Hour, Shift, daily, february, reported }
 import ./timetable { Side }
 import ./legs
@@ -191,7 +192,7 @@ test "a shuttle makes a long move whole, though the clocks put one date between 
     fixtures.expanded(["P1,2027-03-26,2027-03-30,1234567,{was}"], :partner),
   )
 
-  expect found.map(change => change.update.action()) == List.filled(5, changes.Action.retime)
+  expect found.map(change => change.update.action()) == List.filled(5, Action.retime)
 }
 
 const by_day = "AAA 06:00 BBB 07:00 / BBB 08:00 CCC 09:00"

@@ -16,7 +16,7 @@ proof fn same_legs_are_same_hops(a: Timetable, b: Timetable) {
 
 proof fn same_hops_are_same_legs(operating: Timetable, partner: Timetable) {
   require is_permutation(operating.hops(), partner.hops())
-  claim changes.have_same_legs(operating, partner)
+  claim faults.have_same_legs(operating, partner)
 
   prove every leg: Leg { operating.count_of(leg) == partner.count_of(leg) } by {
     // Each side has as many copies of the leg as of its hop.
