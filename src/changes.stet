@@ -195,7 +195,7 @@ fn Plan.connect(edit self, at: Int, paired: [Int]) -> Chain {
   var chain = List<Int>()
   for leg in paired {
     if chain.last() is some(last) {
-      between = @way_between(last, leg) else {
+      between = @legs_between(last, leg) else {
         @is_sold[leg] = false
         @given_up[leg] = at
         continue
@@ -212,12 +212,12 @@ fn Plan.connect(edit self, at: Int, paired: [Int]) -> Chain {
 }
 
 // Returns the unsold legs by which a passenger gets from one leg to another, if there's a way.
-fn Plan.way_between(self, inbound: Int, outbound: Int) -> Chain? {
+fn Plan.legs_between(self, inbound: Int, outbound: Int) -> Chain? {
   if @is_later_in_flight(inbound, outbound) and not @is_sold[inbound + 1..outbound].has(true) {
     return stretch(inbound + 1, outbound)
   }
 
-  way = @way_to(inbound, @operating.legs[outbound].local.origin)
+  way = @legs_to(inbound, @operating.legs[outbound].local.origin)
   if @is_connection(way.last() else inbound, outbound) { way } else { none }
 }
 
@@ -282,14 +282,14 @@ fn Plan.regain_ends(edit self, at: Int) {
   first = @chains[at].first() else return
   last = @chains[at].last() else panic("it has a first leg")
   published = @partner.legs_of(@partner.flights[at])
-  before = @way_from(published[0].local.origin, first)
-  after = @way_to(last, published[published.size - 1].local.destination)
+  before = @legs_from(published[0].local.origin, first)
+  after = @legs_to(last, published[published.size - 1].local.destination)
   @sell(before + after)
   @chains[at] = before + copy @chains[at] + after
 }
 
 // Returns the unsold legs that bring the aircraft from a station to this leg, if any do.
-fn Plan.way_from(self, origin: Station, leg: Int) -> Chain {
+fn Plan.legs_from(self, origin: Station, leg: Int) -> Chain {
   for start in reverse @operating.flight_of(leg).first_leg..leg + 1 {
     if start < leg and @is_sold[start] { break }
     if @operating.legs[start].local.origin == origin { return stretch(start, leg) }
@@ -299,7 +299,7 @@ fn Plan.way_from(self, origin: Station, leg: Int) -> Chain {
 }
 
 // Returns the unsold legs that take the aircraft on from this leg to a station, if any do.
-fn Plan.way_to(self, leg: Int, destination: Station) -> Chain {
+fn Plan.legs_to(self, leg: Int, destination: Station) -> Chain {
   for end in leg..@operating.flight_of(leg).end_leg {
     if end > leg and @is_sold[end] { break }
     if @operating.legs[end].local.destination == destination { return stretch(leg + 1, end + 1) }
@@ -309,7 +309,7 @@ fn Plan.way_to(self, leg: Int, destination: Station) -> Chain {
 }
 
 // A leg that's usually sold under another number is missing from that flight, not from this one.
-fn Plan.may_take(self, number: Str, leg: Int) -> Bool {
+fn Plan.may_extend_over(self, number: Str, leg: Int) -> Bool {
   not @is_sold[leg] and (@usual.of_leg(leg) is none or @usual.of_leg(leg) == number)
 }
 
@@ -322,7 +322,7 @@ fn Plan.is_new_end(self, at: Int, end: Int, leg: Int) -> Bool {
   }
 
   flight = @partner.flights[at]
-  if not @may_take(flight.number, leg) { return false }
+  if not @may_extend_over(flight.number, leg) { return false }
 
   // The partner sold this leg under another number, so it's no new stop of this flight.
   if @given_up.get(leg) is some(seller) and seller != at and @usual.of_leg(leg) is none {
@@ -388,7 +388,7 @@ fn Plan.unsold_chains(self) -> List<Chain> {
     if chains.last() is some(chain)
         and chain.last() == leg - 1
         and @is_later_in_flight(leg - 1, leg)
-        and @may_take(@number_for(chain), leg) {
+        and @may_extend_over(@number_for(chain), leg) {
       chains[chains.size - 1].push(leg)
     } else {
       chains.push([leg])

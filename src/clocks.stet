@@ -1,4 +1,4 @@
-// StationClock change tables, which convert between universal time and each station's local time.
+// Clock change tables, which convert between universal time and each station's local time.
 import ./calendar { Minute, minutes_per_day }
 import ./legs { Station }
 import ./rows { Row }

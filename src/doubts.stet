@@ -23,7 +23,7 @@ fn Survey.all_ways(self, run: Run) -> List<Way> {
       way = @way(flight, timetable.stretch(first, @operating.flight_of(first).end_leg))
       if not @has_same_stops(flight, way.chain)
           and way.chain.all(leg => @is_free(run, leg))
-          and way.shift.abs() <= moves.max_move_minutes {
+          and way.shift.abs() <= moves.max_long_move_minutes {
         ways.push(way)
       }
     }

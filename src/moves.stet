@@ -8,7 +8,8 @@ import ./numbers { UsualNumbers }
 import ./pairing { Scope }
 import ./timetable { Chain, DatedLeg, Route, Timetable, route }
 
-pub const max_move_minutes = 18 * 60
+// The furthest that a flight is followed.
+pub const max_long_move_minutes = 18 * 60
 
 pub type Index<K: Key + Copy> { pub by_day: Map<(K, Int), List<Departure>> = Map() }
 
@@ -19,12 +20,12 @@ pub fn Index.add(edit self, take key: K, departure: Departure) {
 // Returns the ids of the departures that a flight at `time` could move to, the nearest first.
 pub fn Index.near(self, key: K, time: Minute) -> List<Int> {
   var found = List<Departure>()
-  first = (time - max_move_minutes).floor_div(minutes_per_day)
-  for day in first..=(time + max_move_minutes).floor_div(minutes_per_day) {
+  first = (time - max_long_move_minutes).floor_div(minutes_per_day)
+  for day in first..=(time + max_long_move_minutes).floor_div(minutes_per_day) {
     if @by_day.get((key, day)) is some(that_day) { found.extend(that_day) }
   }
 
-  found.retain(departure => (departure.time - time).abs() <= max_move_minutes)
+  found.retain(departure => (departure.time - time).abs() <= max_long_move_minutes)
   found.sort_by_int(departure => (departure.time - time).abs())
   found.map(departure => departure.id)
 }
@@ -92,10 +93,10 @@ fn Search.place_in_rounds(edit self, canceled: [Int]) {
 
 fn Search.published(self, flight: Int) -> [DatedLeg] { @partner.legs_of(@partner.flights[flight]) }
 
-fn Search.departs(self, flight: Int) -> Minute { @published(flight)[0].local.departs }
+fn Search.flight_departs(self, flight: Int) -> Minute { @published(flight)[0].local.departs }
 
 fn Search.gap(self, flight: Int, chain: [Int]) -> Int {
-  (@operating.legs[chain[0]].local.departs - @departs(flight)).abs()
+  (@operating.legs[chain[0]].local.departs - @flight_departs(flight)).abs()
 }
 
 // A flight stays listed at the times of its earlier chains too, so `can_move` has to be asked.
@@ -104,14 +105,14 @@ fn Search.list_seller(edit self, flight: Int) {
   time = @operating.legs[first].local.departs
   @sellers.add(@partner.flights[flight].number, Departure { time, id: flight })
   move = @move_to(flight, first)
-  if move.shift.abs() > pairing.max_shift_minutes { _ = @made.add(move) }
+  if move.shift.abs() > pairing.max_nearest_minutes { _ = @made.add(move) }
 }
 
 fn Search.move_to(self, flight: Int, first: Int) -> Move {
   Move {
     number: @partner.flights[flight].number,
     operated_by: @operating.flight_of(first).number,
-    shift: @operating.legs[first].local.departs - @departs(flight),
+    shift: @operating.legs[first].local.departs - @flight_departs(flight),
   }
 }
 
@@ -122,7 +123,7 @@ fn Search.can_move(self, flight: Int, chain: [Int]) -> Bool {
   for at, origin in was {
     boarding = now.find(origin) else continue
     if was[at + 1..].any(stop => now[boarding + 1..].has(stop)) {
-      return @gap(flight, chain) <= max_move_minutes
+      return @gap(flight, chain) <= max_long_move_minutes
     }
   }
 
@@ -131,8 +132,8 @@ fn Search.can_move(self, flight: Int, chain: [Int]) -> Bool {
 
 // Returns unsold legs with the stops of `canceled`, that begin with `first` and are in reach of
 // `flight`. They stay with one aircraft if they can, and otherwise make the first connection.
-fn Search.way_from(self, first: Int, canceled: Int, flight: Int) -> Chain? {
-  shift = @departs(flight) - @departs(canceled)
+fn Search.unsold_from(self, first: Int, canceled: Int, flight: Int) -> Chain? {
+  shift = @flight_departs(flight) - @flight_departs(canceled)
   var chain: Chain = [first]
   for leg in @published(canceled)[1..] {
     last = chain[chain.size - 1]
@@ -153,7 +154,7 @@ fn Search.way_from(self, first: Int, canceled: Int, flight: Int) -> Chain? {
 // Returns the nearest unsold legs that have the stops of `canceled`, and that `flight` can take.
 fn Search.unsold_for(self, canceled: Int, flight: Int, round: Round) -> Chain? {
   published = @published(canceled)
-  for first in @unsold_by_route.near(route(published[0]), @departs(flight)) {
+  for first in @unsold_by_route.near(route(published[0]), @flight_departs(flight)) {
     stretch = @unsold.get(first) else continue
     if round.scope is :usual_number and @usual.likeliest(first) != @partner.flights[flight].number {
       continue
@@ -161,7 +162,7 @@ fn Search.unsold_for(self, canceled: Int, flight: Int, round: Round) -> Chain? {
 
     chain = match round.fit {
       :whole_stretch => stretch.list()
-      :split_or_joined => @way_from(first, canceled, flight) else continue
+      :split_or_joined => @unsold_from(first, canceled, flight) else continue
     }
 
     // An extra date needs no pair, so it only goes along with a move that other dates have made.
@@ -193,9 +194,9 @@ fn Search.leaves_a_part(self, chain: [Int]) -> Bool {
 // Notes the legs that each canceled flight could take, if others took the rest of their stretches.
 fn Search.find_wanted(edit self, canceled: [Int]) {
   for flight in canceled {
-    ways = @unsold_by_route.near(route(@published(flight)[0]), @departs(flight))
+    ways = @unsold_by_route.near(route(@published(flight)[0]), @flight_departs(flight))
       .filter(first => @unsold.has(first))
-      .filter_map(first => @way_from(first, flight, flight))
+      .filter_map(first => @unsold_from(first, flight, flight))
     if ways.first() is some(way) { @wanted.extend(way) }
   }
 }
@@ -225,7 +226,7 @@ fn Search.place(edit self, canceled: Int, round: Round) {
       return
     }
 
-    for other in @sellers.near(@partner.flights[flight].number, @departs(flight)) {
+    for other in @sellers.near(@partner.flights[flight].number, @flight_departs(flight)) {
       if not takers.has(other) and @can_move(flight, @chains[other]) { takers[other] = flight }
     }
   }
@@ -277,7 +278,7 @@ fn astray(operating: Timetable, partner: Timetable, chains: Map<Int, Chain>) -> 
     first = chain.first() else continue
     published = partner.legs_of(partner.flights[flight])
     moved = (operating.legs[first].local.departs - published[0].local.departs).abs()
-    if moved <= max_move_minutes and operating.is_whole_flight(chain) { continue }
+    if moved <= max_long_move_minutes and operating.is_whole_flight(chain) { continue }
 
     number = operating.flight_of(first).number
     is_itself = chain.all(leg => {

@@ -9,7 +9,7 @@ import ./numbers { Agreed, UsualNumbers }
 import ./timetable { DatedLeg, Flight, Timetable, route, stops }
 
 // A departure that moves by more than this is nearer to the next day's, or the last day's.
-pub const max_shift_minutes = 12 * 60
+pub const max_nearest_minutes = 12 * 60
 
 // One of the partner's legs, and an operating leg that it was paired with but its flight can't
 // reach.
@@ -448,7 +448,7 @@ fn Pairing.pair_identical_legs(edit self, twins: [[Int]], scope: Scope) {
 data Group { published: List<Departure> = [], operated: List<Departure> = [] }
 
 fn Group.pairs(self) -> List<nearest.Pair> {
-  nearest.pair(@published, @operated, max_shift_minutes)
+  nearest.pair(@published, @operated, max_nearest_minutes)
 }
 
 // The number that two legs must have in common to be paired, if the scope asks for one.

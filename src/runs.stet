@@ -92,10 +92,10 @@ pub fn pair_whole(
 
 fn Survey.published(self, flight: Int) -> [DatedLeg] { @partner.legs_of(@partner.flights[flight]) }
 
-fn Survey.departs(self, leg: Int) -> Minute { @operating.legs[leg].local.departs }
+fn Survey.leg_departs(self, leg: Int) -> Minute { @operating.legs[leg].local.departs }
 
 fn Survey.shift(self, published: DatedLeg, leg: Int) -> Int {
-  @departs(leg) - published.local.departs
+  @leg_departs(leg) - published.local.departs
 }
 
 fn Survey.has_same_stops(self, flight: Int, chain: [Int]) -> Bool {
@@ -138,7 +138,7 @@ fn Survey.list_legs(edit self, flights: [Int]) {
 }
 
 fn Survey.list_open(edit self, id: Int) {
-  @open.add(route(@operating.legs[id]), Departure { time: @departs(id), id })
+  @open.add(route(@operating.legs[id]), Departure { time: @leg_departs(id), id })
 }
 
 // Returns the operating numbers that each of the partner's sells.
@@ -152,11 +152,12 @@ fn Survey.operators(self) -> Map<Text, Set<Text>> {
   found
 }
 
-// An unsold leg is another number's if that usually sells it, or if none does and that could.
-fn Survey.may_take(self, number: Str, leg: Int) -> Bool {
+// Returns true if the leg is unsold, and isn't another number's. It's another's if that usually
+// sells it, or if none does and that could.
+fn Survey.is_left_for(self, number: Str, leg: Int) -> Bool {
   if @is_sold[leg] { return false }
   if @usual.seen_as(leg) is some(seller) { return seller == number }
-  rivals = @stranded.near(route(@operating.legs[leg]), @departs(leg))
+  rivals = @stranded.near(route(@operating.legs[leg]), @leg_departs(leg))
   rivals.all(flight => @partner.flights[flight].number == number)
 }
 
@@ -167,16 +168,21 @@ data Member { flight: Int?, legs: List<Int>, first: Minute, last: Minute }
 // A run is broken by a day on which neither schedule has anything of the number's to correct.
 fn Survey.runs(self, number: Str, flights: [Int], operators: Set<Text>) -> List<Run> {
   var members = flights.map(flight => {
-    times =
-      @published(flight).map(leg => leg.local.departs) + @chains[flight].map(leg => @departs(leg))
+    times = @published(flight).map(leg => leg.local.departs)
+      + @chains[flight].map(leg => @leg_departs(leg))
     in_order = times.sorted()
     Member { flight, legs: @chains[flight], first: in_order[0], last: in_order[times.size - 1] }
   })
 
   for operator in operators {
     for leg in @unsold.get(operator) else continue {
-      if not @may_take(number, leg) { continue }
-      members.push(Member { flight: none, legs: [leg], first: @departs(leg), last: @departs(leg) })
+      if not @is_left_for(number, leg) { continue }
+      members.push(Member {
+        flight: none,
+        legs: [leg],
+        first: @leg_departs(leg),
+        last: @leg_departs(leg),
+      })
     }
   }
 
@@ -194,7 +200,7 @@ fn Survey.runs(self, number: Str, flights: [Int], operators: Set<Text>) -> List<
 }
 
 fn Survey.is_free(self, run: Run, leg: Int) -> Bool {
-  not @given.has(leg) and (run.own_legs.has(leg) or @may_take(run.number, leg))
+  not @given.has(leg) and (run.own_legs.has(leg) or @is_left_for(run.number, leg))
 }
 
 // Returns the free legs with the flight's own stops that are within a long move, the nearest first.
@@ -374,7 +380,7 @@ fn Survey.nearest_shuttles(self, run: Run, ways: [Way]) -> List<Way> {
       and not whole.has(way.flight)
       and not @is_gone(way)
       and @has_same_stops(way.flight, way.chain)
-      and (not way.is_extra or (@is_own(way) and way.shift.abs() <= pairing.max_shift_minutes))
+      and (not way.is_extra or (@is_own(way) and way.shift.abs() <= pairing.max_nearest_minutes))
       and @chains[way.flight].all(leg => operators.has(@operating.flight_of(leg).number))
   })
 

@@ -4,7 +4,7 @@
 import ./calendar { Day, Minute, minutes_per_day }
 import ./clocks { Clocks }
 import ./legs { Itinerary }
-import ./moves { max_move_minutes }
+import ./moves { max_long_move_minutes }
 import ./periods { Period }
 import ./schedule { Service }
 import ./timetable { Route, Side }
@@ -141,7 +141,11 @@ fn Season.needs(self, service: Service, date: Day) -> Bool {
 
     departs = calendar.midnight(date) + leg.departs
     leaves = Span { first: departs + earliest, last: departs + latest }
-    in_reach = Span { first: leaves.first - max_move_minutes, last: leaves.last + max_move_minutes }
+    in_reach = Span {
+      first: leaves.first - max_long_move_minutes,
+      last: leaves.last + max_long_move_minutes,
+    }
+
     leaves.meets(checked)
       or (@sold.get((leg.origin, leg.destination)) is some(sold) and in_reach.meets(sold))
   })
