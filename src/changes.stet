@@ -399,11 +399,7 @@ fn Plan.unsold_chains(self) -> List<Chain> {
 }
 
 fn Plan.number_for(self, chain: [Int]) -> Text {
-  @usual.likeliest(chain[0]) else @placeholder(chain, 1)
-}
-
-fn Plan.placeholder(self, chain: [Int], tries: Int) -> Text {
-  numbers.placeholder(@agreed?.number else @operating.flight_of(chain[0]).number, tries)
+  @usual.likeliest(chain[0]) else numbers.placeholder(@operating.flight_of(chain[0]).number, 1)
 }
 
 // The flight that a stretch would be sold as, if that number were free on its date.
@@ -612,13 +608,8 @@ fn Plan.additions(self, unsold: [Chain]) -> List<Change> {
       taken.has(FlightDate { number: flight.number, date: flight.date })
     }
 
-    // A placeholder may belong to another of the agreement's numbers.
-    var flight = @flight_for(chain), tries = 0
-    while taken.has(flight) or (@agreed is some(agreed) and not agreed.covers(flight.number)) {
-      tries += 1
-      flight.number = @placeholder(chain, tries)
-    }
-
+    operator = @operating.flight_of(chain[0]).number
+    flight = numbers.first_free(@flight_for(chain), operator, @agreed, taken)
     _ = taken.add(flight)
     additions.push(@change(flight, [], chain))
   }

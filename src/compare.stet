@@ -193,12 +193,7 @@ fn without_new_ends(
     operators = change.operated_by
     for (now, operator) in [(before, operators[0]), (after, operators[operators.size - 1])] {
       if now.is_empty() { continue }
-      var flight = copy change.flight, tries = 0
-      while taken.has(flight) or (agreed is some(own) and not own.covers(flight.number)) {
-        tries += 1
-        flight.number = numbers.placeholder(agreed?.number else operator, tries)
-      }
-
+      flight = numbers.first_free(change.flight, operator, agreed, taken)
       _ = taken.add(flight)
       found.push(Change { flight, update: Edit { was: [], now }, operated_by: [operator] })
     }

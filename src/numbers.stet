@@ -1,6 +1,7 @@
 // Learns which number the partner usually gives to each operating flight. Neither file says, but
 // the dates on which the two agree do, unless there's an agreement to go by.
 import ./legs { Leg, Station }
+import ./schedule { FlightDate }
 import ./timetable { Chain, Flight, Route, Timetable, route }
 
 // Only the partner can give a new flight its real number. `tries` counts from 1.
@@ -31,6 +32,27 @@ pub fn checked_with(named: Set<Text>, number: Str) -> Text? {
 pub data Agreed { number: Text, named: read Set<Text> }
 
 pub fn Agreed.covers(self, number: Str) -> Bool { checked_with(@named, number) == @number }
+
+// Returns `wanted` if a flight can be added under it, and otherwise the first placeholder that's
+// free on its date. Placeholders are made from the agreed number, or else from our `operator`.
+pub fn first_free(
+  wanted: FlightDate,
+  operator: Str,
+  agreed: Agreed?,
+  taken: Set<FlightDate>,
+) -> FlightDate {
+  claim result.date == wanted.date and not taken.has(result)
+  claim if agreed is some(own) { own.covers(result.number) }
+
+  // A placeholder may belong to another of the agreement's numbers.
+  var flight = copy wanted, tries = 0
+  while taken.has(flight) or (agreed is some(own) and not own.covers(flight.number)) {
+    tries += 1
+    flight.number = placeholder(agreed?.number else operator, tries)
+  }
+
+  flight
+}
 
 // How many times each of the partner's numbers was seen.
 type Tally = Map<Text, Int>
