@@ -1,10 +1,11 @@
 // Turns paired legs into what each of the partner's dated flights has to become.
 import ./calendar
 import ./edits { Change, Edit }
-import ./extras { Extras, Kinship }
+import ./extras { Extras }
+import ./facts { Facts }
 import ./faults {
   agree, agreeing_flights_are_right, flies_beyond, is_addition, is_on_wrong_flight, is_warranted,
-  is_wrong, keeps_to, share_clocks,
+  keeps_to, share_clocks,
 }
 import ./legs { Itinerary, Leg, Station }
 import ./moves
@@ -16,11 +17,8 @@ import ./timetable { Chain, DatedLeg, Flight, Route, Timetable, route, stretch }
 import ./window { Window }
 
 type Plan {
-  operating: read Timetable,
-  partner: read Timetable,
+  facts: Facts,
   agreed: Agreed?,
-  extra: read Extras,
-  usual: UsualNumbers,
   published_legs: Set<Leg>,
   shared_legs: Set<Leg>,
   chains: List<Chain>,  // for each of the partner's flights, the legs that it should sell
@@ -48,11 +46,8 @@ pub fn find(
   extra = Extras(operating, partner, window)
   kinship = if extra.is_empty() { none } else { some(twins.kinship(extra)) }
   var plan = Plan {
-    operating,
-    partner,
+    facts: Facts { operating, partner, usual: UsualNumbers(operating, agreed), extra, kinship },
     agreed,
-    extra,
-    usual: UsualNumbers(operating, agreed),
     published_legs: Set.of(partner.legs.map(leg => leg.local)),
     shared_legs: twins.shared_legs,
     chains: [],
@@ -65,7 +60,7 @@ pub fn find(
     plan.pair_all(twins)
   }
 
-  plan.pair_whole_runs(kinship)
+  plan.pair_whole_runs()
   plan.extend_all()
   plan.untangle()
   additions = plan.sell_the_rest()
@@ -74,13 +69,17 @@ pub fn find(
 }
 
 spec fn Plan.knows_legs(self) -> Bool {
-  (every leg in @partner.legs { @published_legs.has(leg.local) }) and every leg: Leg {
-    if @operating.count_of(leg) > 1 { @shared_legs.has(leg) }
+  (every leg in @facts.partner.legs { @published_legs.has(leg.local) }) and every leg: Leg {
+    if @facts.operating.count_of(leg) > 1 { @shared_legs.has(leg) }
   }
 }
 
 spec fn Plan.is_all_sold(self) -> Bool {
   every is_sold in @is_sold { is_sold }
+}
+
+spec fn Plan.is_wrong(self, at: Int) -> Bool {
+  faults.is_wrong(at, @facts.operating, @facts.partner)
 }
 
 // Says that the chain has just the legs that the partner's flight at `at` has now.
@@ -94,8 +93,8 @@ spec fn is_copy(chain: [Int], at: Int, operating: Timetable, partner: Timetable)
 }
 
 spec fn Plan.keeps_right_flights(self) -> Bool {
-  @chains.size == @partner.flights.size and every at, chain in @chains {
-    is_wrong(at, @operating, @partner) or is_copy(chain, at, @operating, @partner)
+  @chains.size == @facts.partner.flights.size and every at, chain in @chains {
+    @is_wrong(at) or is_copy(chain, at, @facts.operating, @facts.partner)
   }
 }
 
@@ -103,35 +102,38 @@ spec fn Plan.keeps_right_flights(self) -> Bool {
 // that leaves a leg unsold, the pairing is done again, and that flight waits until the rest is
 // done.
 fn Plan.pair_all(edit self, twins: Pairing) {
-  proved require identical(twins.operating, @operating) and identical(twins.partner, @partner)
-  proved require twins.sells_all_listed() and every at, leg in @partner.legs {
-    is_oversold(leg.local, @operating, @partner)
-      or has_twin(twins.flown_as, at, @operating, @partner)
+  proved require identical(twins.operating, @facts.operating)
+    and identical(twins.partner, @facts.partner)
+  proved require twins.sells_all_listed() and every at, leg in @facts.partner.legs {
+    is_oversold(leg.local, @facts.operating, @facts.partner)
+      or has_twin(twins.flown_as, at, @facts.operating, @facts.partner)
   }
 
   claim @keeps_right_flights()
-  claim if agree(@operating, @partner) { @is_all_sold() }
+  claim if agree(@facts.operating, @facts.partner) { @is_all_sold() }
 
-  proof agreeing_flights_are_right(@operating, @partner)
+  proof agreeing_flights_are_right(@facts.operating, @facts.partner)
   var missed = Set<Miss>()
   loop {
-    invariant every miss in missed { is_on_wrong_flight(miss.published, @operating, @partner) }
+    invariant every miss in missed {
+      is_on_wrong_flight(miss.published, @facts.operating, @facts.partner)
+    }
 
-    paired = twins.with_nearest(missed, @extra)
+    paired = twins.with_nearest(missed, @facts.extra)
     @chains.clear()
     @given_up.clear()
     @is_sold = paired.is_sold
     @connect_all(paired.flown_as, paired.set_aside)
-    @usual = numbers.learn(@operating, @partner, @chains, @agreed)
+    @facts.usual = numbers.learn(@facts.operating, @facts.partner, @chains, @agreed)
     for at in 0..@chains.size {
       if not @is_right(at, @chains[at]) { @regain_ends(at) }
     }
 
     before = missed.size
     for published, operated in paired.flown_as {
-      at = @partner.legs[published].flight
+      at = @facts.partner.legs[published].flight
       if operated is some(leg) and not @is_sold[leg] and not @is_right(at, @chains[at]) {
-        _ = missed.add(Miss { published, operated: @operating.legs[leg].local })
+        _ = missed.add(Miss { published, operated: @facts.operating.legs[leg].local })
       }
     }
 
@@ -140,21 +142,21 @@ fn Plan.pair_all(edit self, twins: Pairing) {
 }
 
 fn Plan.connect_all(edit self, flown_as: [Int?], set_aside: Map<Int, Int>) {
-  proved require @chains.is_empty() and flown_as.size == @partner.legs.size
-  proved require every at, leg in @partner.legs {
-    is_wrong(leg.flight, @operating, @partner) or has_twin(flown_as, at, @operating, @partner)
+  proved require @chains.is_empty() and flown_as.size == @facts.partner.legs.size
+  proved require every at, leg in @facts.partner.legs {
+    @is_wrong(leg.flight) or has_twin(flown_as, at, @facts.operating, @facts.partner)
   }
 
   claim @keeps_right_flights()
-  claim if agree(@operating, @partner) { @is_sold == old @is_sold }
+  claim if agree(@facts.operating, @facts.partner) { @is_sold == old @is_sold }
 
-  proof agreeing_flights_are_right(@operating, @partner)
-  for at, flight in @partner.flights {
+  proof agreeing_flights_are_right(@facts.operating, @facts.partner)
+  for at, flight in @facts.partner.flights {
     invariant @chains.size == at
 
     paired = paired_legs(flown_as[flight.first_leg..flight.end_leg])
-    is_kept = @is_right(at, paired) and @operating.can_be_flown(paired)
-    prove is_kept or is_wrong(at, @operating, @partner)
+    is_kept = @is_right(at, paired) and @facts.operating.can_be_flown(paired)
+    prove is_kept or @is_wrong(at)
     chain = if is_kept { paired } else { @connect(at, @legs_to_try(flight, flown_as, set_aside)) }
     @chains.push(chain)
   }
@@ -217,7 +219,7 @@ fn Plan.legs_between(self, inbound: Int, outbound: Int) -> Chain? {
     return stretch(inbound + 1, outbound)
   }
 
-  way = @legs_to(inbound, @operating.legs[outbound].local.origin)
+  way = @legs_to(inbound, @facts.operating.legs[outbound].local.origin)
   if @is_connection(way.last() else inbound, outbound) { way } else { none }
 }
 
@@ -228,27 +230,27 @@ fn Plan.sell(edit self, chain: [Int]) {
 }
 
 fn Plan.is_right(self, at: Int, chain: [Int]) -> Bool {
-  claim result == is_copy(chain, at, @operating, @partner)
+  claim result == is_copy(chain, at, @facts.operating, @facts.partner)
 
-  timetable.are_same(@partner.legs_of(@partner.flights[at]), @legs_of(chain))
+  timetable.are_same(@facts.published(at), @legs_of(chain))
 }
 
 fn Plan.legs_of(self, chain: [Int]) -> List<DatedLeg> {
   claim result.size == chain.size
   claim every step, leg in chain {
-    0 <= leg < @operating.legs.size and result[step] == @operating.legs[leg]
+    0 <= leg < @facts.operating.legs.size and result[step] == @facts.operating.legs[leg]
   }
 
-  chain.map(leg => @operating.legs[leg])
+  chain.map(leg => @facts.operating.legs[leg])
 }
 
 fn Plan.is_later_in_flight(self, earlier: Int, later: Int) -> Bool {
-  earlier < later and @operating.legs[earlier].flight == @operating.legs[later].flight
+  earlier < later and @facts.operating.legs[earlier].flight == @facts.operating.legs[later].flight
 }
 
 fn Plan.is_connection(self, inbound: Int, outbound: Int) -> Bool {
-  @operating.legs[inbound].local.destination == @operating.legs[outbound].local.origin
-    and @operating.lands_in_time(inbound, outbound)
+  @facts.operating.legs[inbound].local.destination == @facts.operating.legs[outbound].local.origin
+    and @facts.operating.lands_in_time(inbound, outbound)
 }
 
 // Gives out the unsold legs at the ends of flights. A right flight gets only what no other takes.
@@ -260,8 +262,8 @@ fn Plan.extend_all(edit self) {
   // Any flight beside one of these would take it for a new stop. An agreed number is the usual one
   // of every leg, so its flight would take even a part that a placeholder sells.
   @follow_long_moves(@unsold_chains().filter(chain => {
-    not @operating.is_whole_flight(chain)
-      and (@agreed is not none or @usual.of_leg(chain[0]) is none)
+    not @facts.operating.is_whole_flight(chain)
+      and (@agreed is not none or @facts.usual.of_leg(chain[0]) is none)
   }))
 
   for at in 0..@chains.size {
@@ -275,13 +277,13 @@ fn Plan.extend_all(edit self) {
 
 // Follows the aircraft back to the flight's published origin, and on to its destination.
 fn Plan.regain_ends(edit self, at: Int) {
-  proved require @keeps_right_flights() and is_wrong(at, @operating, @partner)
+  proved require @keeps_right_flights() and @is_wrong(at)
   claim @keeps_right_flights()
   claim if (old self).is_all_sold() { @is_all_sold() }
 
   first = @chains[at].first() else return
   last = @chains[at].last() else panic("it has a first leg")
-  published = @partner.legs_of(@partner.flights[at])
+  published = @facts.published(at)
   before = @legs_from(published[0].local.origin, first)
   after = @legs_to(last, published[published.size - 1].local.destination)
   @sell(before + after)
@@ -290,9 +292,9 @@ fn Plan.regain_ends(edit self, at: Int) {
 
 // Returns the unsold legs that bring the aircraft from a station to this leg, if any do.
 fn Plan.legs_from(self, origin: Station, leg: Int) -> Chain {
-  for start in reverse @operating.flight_of(leg).first_leg..leg + 1 {
+  for start in reverse @facts.operating.flight_of(leg).first_leg..leg + 1 {
     if start < leg and @is_sold[start] { break }
-    if @operating.legs[start].local.origin == origin { return stretch(start, leg) }
+    if @facts.operating.legs[start].local.origin == origin { return stretch(start, leg) }
   }
 
   []
@@ -300,9 +302,11 @@ fn Plan.legs_from(self, origin: Station, leg: Int) -> Chain {
 
 // Returns the unsold legs that take the aircraft on from this leg to a station, if any do.
 fn Plan.legs_to(self, leg: Int, destination: Station) -> Chain {
-  for end in leg..@operating.flight_of(leg).end_leg {
+  for end in leg..@facts.operating.flight_of(leg).end_leg {
     if end > leg and @is_sold[end] { break }
-    if @operating.legs[end].local.destination == destination { return stretch(leg + 1, end + 1) }
+    if @facts.operating.legs[end].local.destination == destination {
+      return stretch(leg + 1, end + 1)
+    }
   }
 
   []
@@ -310,38 +314,40 @@ fn Plan.legs_to(self, leg: Int, destination: Station) -> Chain {
 
 // A leg that's usually sold under another number is missing from that flight, not from this one.
 fn Plan.may_extend_over(self, number: Str, leg: Int) -> Bool {
-  not @is_sold[leg] and (@usual.of_leg(leg) is none or @usual.of_leg(leg) == number)
+  not @is_sold[leg] and (@facts.usual.of_leg(leg) is none or @facts.usual.of_leg(leg) == number)
 }
 
 // Returns true if the flight should take in `leg`, which the aircraft flies beyond the flight's
 // leg `end`.
 fn Plan.is_new_end(self, at: Int, end: Int, leg: Int) -> Bool {
-  claim if result and is_copy(@chains[at], at, @operating, @partner) {
-    not @published_legs.has(@operating.legs[leg].local)
-      and not @shared_legs.has(@operating.legs[end].local)
+  claim if result and is_copy(@chains[at], at, @facts.operating, @facts.partner) {
+    not @published_legs.has(@facts.operating.legs[leg].local)
+      and not @shared_legs.has(@facts.operating.legs[end].local)
   }
 
-  flight = @partner.flights[at]
+  flight = @facts.partner.flights[at]
   if not @may_extend_over(flight.number, leg) { return false }
 
   // The partner sold this leg under another number, so it's no new stop of this flight.
-  if @given_up.get(leg) is some(seller) and seller != at and @usual.of_leg(leg) is none {
+  if @given_up.get(leg) is some(seller) and seller != at and @facts.usual.of_leg(leg) is none {
     return false
   }
 
   // Nor is a leg that a placeholder sells, on a date that the partner hasn't loaded.
-  if @extra.operated.has(leg) and @usual.seen_as(leg) is some(seller) and seller != flight.number {
+  if @facts.extra.operated.has(leg)
+      and @facts.usual.seen_as(leg) is some(seller)
+      and seller != flight.number {
     return false
   }
 
   // If two aircraft fly either leg, a right flight may belong to the one that goes no further.
-  local = @operating.legs[leg].local
+  local = @facts.operating.legs[leg].local
   if @is_right(at, @chains[at]) {
-    return not @published_legs.has(local) and not @shared_legs.has(@operating.legs[end].local)
+    return not @published_legs.has(local) and not @shared_legs.has(@facts.operating.legs[end].local)
   }
 
   // A retiming can put one leg of a flight at the very times that another of them had.
-  not @published_legs.has(local) or @partner.legs_of(flight).any(own => own.local == local)
+  not @published_legs.has(local) or @facts.published(at).any(own => own.local == local)
 }
 
 // Takes in the unsold legs that the aircraft now flies before the flight's first, or after its
@@ -352,27 +358,25 @@ fn Plan.add_new_ends(edit self, flight: Int) {
   claim if (old self).is_all_sold() { @is_all_sold() }
 
   first = @chains[flight].first() else return
-  for leg in reverse @operating.flight_of(first).first_leg..first {
-    invariant @keeps_right_flights() and (leg == first or is_wrong(flight, @operating, @partner))
+  for leg in reverse @facts.operating.flight_of(first).first_leg..first {
+    invariant @keeps_right_flights() and (leg == first or @is_wrong(flight))
 
     if not @is_new_end(flight, first, leg) { break }
 
     // So a flight that was right until now has a new stop.
-    prove is_wrong(flight, @operating, @partner)
-      or flies_beyond(first, first - 1, @operating, @partner)
+    prove @is_wrong(flight) or flies_beyond(first, first - 1, @facts.operating, @facts.partner)
     @is_sold[leg] = true
     @chains[flight].insert(0, leg)
   }
 
   last = @chains[flight].last() else panic("it has a first leg")
-  for leg in last + 1..@operating.flight_of(last).end_leg {
-    invariant @keeps_right_flights() and (leg == last + 1 or is_wrong(flight, @operating, @partner))
+  for leg in last + 1..@facts.operating.flight_of(last).end_leg {
+    invariant @keeps_right_flights() and (leg == last + 1 or @is_wrong(flight))
 
     if not @is_new_end(flight, last, leg) { break }
 
     // So a flight that was right until now has a new stop.
-    prove is_wrong(flight, @operating, @partner)
-      or flies_beyond(last, last + 1, @operating, @partner)
+    prove @is_wrong(flight) or flies_beyond(last, last + 1, @facts.operating, @facts.partner)
     @is_sold[leg] = true
     @chains[flight].push(leg)
   }
@@ -399,12 +403,13 @@ fn Plan.unsold_chains(self) -> List<Chain> {
 }
 
 fn Plan.number_for(self, chain: [Int]) -> Text {
-  @usual.likeliest(chain[0]) else numbers.placeholder(@operating.flight_of(chain[0]).number, 1)
+  @facts.usual.likeliest(chain[0])
+    else numbers.placeholder(@facts.operating.flight_of(chain[0]).number, 1)
 }
 
 // The flight that a stretch would be sold as, if that number were free on its date.
 fn Plan.flight_for(self, chain: [Int]) -> FlightDate {
-  date = calendar.day_of(@operating.legs[chain[0]].partner_time.departs)
+  date = calendar.day_of(@facts.operating.legs[chain[0]].partner_time.departs)
     else panic("operating times are within the calendar")
   FlightDate { number: @number_for(chain), date }
 }
@@ -418,19 +423,10 @@ fn Plan.reassign(edit self, at: Int, take chain: Chain) {
   @chains[at] = chain
 }
 
-fn Plan.minutes_moved(self, at: Int, chain: [Int]) -> Int {
-  was = @partner.legs[@partner.flights[at].first_leg]
-  (@operating.legs[chain[0]].local.departs - was.local.departs).abs()
-}
-
-fn Plan.has_same_stops(self, at: Int, chain: [Int]) -> Bool {
-  @partner.legs_of(@partner.flights[at]).map(route) == @legs_of(chain).map(route)
-}
-
 fn Plan.canceled_routes(self) -> Set<Route> {
   var routes = Set<Route>()
-  for at, flight in @partner.flights {
-    if @chains[at].is_empty() { routes.extend(@partner.legs_of(flight).map(route)) }
+  for at, chain in @chains {
+    if chain.is_empty() { routes.extend(@facts.published(at).map(route)) }
   }
 
   routes
@@ -438,7 +434,7 @@ fn Plan.canceled_routes(self) -> Set<Route> {
 
 fn Plan.canceled_flights(self) -> Map<FlightDate, Int> {
   var canceled = Map<FlightDate, Int>()
-  for at, flight in @partner.flights {
+  for at, flight in @facts.partner.flights {
     if @chains[at].is_empty() { canceled[flight.key()] = at }
   }
 
@@ -452,26 +448,29 @@ fn Plan.held_for_long_moves(self, unsold: [Chain]) -> Set<Int> {
   // or is its placeholder's.
   if @agreed is not none {
     routes = @canceled_routes()
-    return Set.of(unsold.join([]).filter(leg => routes.has(route(@operating.legs[leg]))))
+    return Set.of(unsold.join([]).filter(leg => routes.has(route(@facts.operating.legs[leg]))))
   }
 
   // A joined flight's number is the usual one of each of its parts, if it's right on other dates.
   canceled = @canceled_flights()
   var rerouted = Set<Text>(), held = Set<Int>()
   for chain in unsold {
-    if canceled.get(@flight_for(chain)) is some(at) and not @has_same_stops(at, chain) {
-      _ = rerouted.add(@partner.flights[at].number)
+    if canceled.get(@flight_for(chain)) is some(at) and not @facts.has_same_stops(at, chain) {
+      _ = rerouted.add(@facts.partner.flights[at].number)
     }
   }
 
   if rerouted.is_empty() { return held }
-  wrong = @wrong_chains().filter((at, _) => rerouted.has(@partner.flights[at].number))
+  wrong = @wrong_chains().filter((at, _) => rerouted.has(@facts.partner.flights[at].number))
   var moved = Set<FlightDate>()
   for at, chain in @after_long_moves(wrong, unsold) {
-    if not @has_same_stops(at, chain) or not @operating.joins_flights(chain) { continue }
-    own = chain.filter(leg => @usual.likeliest(leg) == @partner.flights[at].number)
+    if not @facts.has_same_stops(at, chain) or not @facts.operating.joins_flights(chain) {
+      continue
+    }
+
+    own = chain.filter(leg => @facts.usual.likeliest(leg) == @facts.partner.flights[at].number)
     held.extend(own)
-    if not own.is_empty() { _ = moved.add(@partner.flights[at].key()) }
+    if not own.is_empty() { _ = moved.add(@facts.partner.flights[at].key()) }
   }
 
   // Nor may such a flight take some other stretch first.
@@ -494,8 +493,8 @@ fn Plan.revive_by_number(
   for chain in unsold {
     if canceled.get(@flight_for(chain)) is some(at)
         and @chains[at].is_empty()
-        and @minutes_moved(at, chain) <= max_minutes
-        and (@has_same_stops(at, chain) or not held.has(chain[0])) {
+        and @facts.shift(at, chain[0]).abs() <= max_minutes
+        and (@facts.has_same_stops(at, chain) or not held.has(chain[0])) {
       @reassign(at, chain)
     } else {
       rest.push(chain)
@@ -514,17 +513,16 @@ fn Plan.wrong_chains(self) -> Map<Int, Chain> {
   wrong
 }
 
-fn Plan.pair_whole_runs(edit self, kinship: Kinship?) {
+fn Plan.pair_whole_runs(edit self) {
   claim if (old self).keeps_right_flights() { @keeps_right_flights() }
-  claim if (old self).keeps_right_flights() and agree(@operating, @partner) {
+  claim if (old self).keeps_right_flights() and agree(@facts.operating, @facts.partner) {
     @is_sold == old @is_sold
   }
 
-  proof agreeing_flights_are_right(@operating, @partner)
+  proof agreeing_flights_are_right(@facts.operating, @facts.partner)
   wrong = timetable.stretch(0, @chains.size).filter(at => not @is_right(at, @chains[at]))
   if wrong.is_empty() { return }
-  runs.Outcome { moved, settled } =
-    runs.pair_whole(@operating, @partner, @usual, @extra, kinship, @chains, @is_sold, wrong)
+  runs.Outcome { moved, settled } = runs.pair_whole(@facts, @chains, @is_sold, wrong)
   @settled = settled
   for at, _ in moved {
     for leg in @chains[at] { @is_sold[leg] = false }
@@ -535,14 +533,14 @@ fn Plan.pair_whole_runs(edit self, kinship: Kinship?) {
 
 // Takes their legs from the flights that are tangled with their own other dates.
 fn Plan.untangle(edit self) {
-  claim if (old self).keeps_right_flights() and agree(@operating, @partner) {
+  claim if (old self).keeps_right_flights() and agree(@facts.operating, @facts.partner) {
     @is_sold == old @is_sold
   }
 
   claim if (old self).keeps_right_flights() { @keeps_right_flights() }
 
-  proof agreeing_flights_are_right(@operating, @partner)
-  for at in moves.tangled(@operating, @partner, @wrong_chains(), @is_sold) {
+  proof agreeing_flights_are_right(@facts.operating, @facts.partner)
+  for at in moves.tangled(@facts, @wrong_chains(), @is_sold) {
     for leg in @chains[at] { @is_sold[leg] = false }
     @reassign(at, [])
   }
@@ -550,7 +548,7 @@ fn Plan.untangle(edit self) {
 
 fn Plan.after_long_moves(self, take wrong: Map<Int, Chain>, unsold: [Chain]) -> Map<Int, Chain> {
   wrong.retain((at, chain) => chain.is_empty() or not @settled.has(at))
-  moves.follow(@operating, @partner, @usual, @extra, wrong, unsold)
+  moves.follow(@facts, wrong, unsold)
 }
 
 // Retimes the flights that would be canceled only because they've moved by over twelve hours.
@@ -566,7 +564,7 @@ fn Plan.follow_long_moves(edit self, unsold: [Chain]) {
 // Returns the flights to add, for the stretches that no canceled flight can take.
 fn Plan.sell_the_rest(edit self) -> List<Change> {
   claim every change in result { keeps_to(@agreed, change) }
-  claim every change in result { is_addition(change, @partner) }
+  claim every change in result { is_addition(change, @facts.partner) }
   claim if (old self).is_all_sold() { result.is_empty() }
   claim if (old self).keeps_right_flights() { @keeps_right_flights() }
 
@@ -600,15 +598,15 @@ fn Plan.rejoined(self, unsold: [Chain], taken: Set<FlightDate>) -> List<Chain> {
 
 fn Plan.additions(self, unsold: [Chain]) -> List<Change> {
   claim every change in result { keeps_to(@agreed, change) }
-  claim every change in result { is_addition(change, @partner) }
+  claim every change in result { is_addition(change, @facts.partner) }
 
-  var taken = Set.of(@partner.flights.map(flight => flight.key())), additions = List<Change>()
+  var taken = Set.of(@facts.partner.flights.map(flight => flight.key())), additions = List<Change>()
   for chain in @rejoined(unsold, taken) {
-    invariant every flight in @partner.flights {
+    invariant every flight in @facts.partner.flights {
       taken.has(FlightDate { number: flight.number, date: flight.date })
     }
 
-    operator = @operating.flight_of(chain[0]).number
+    operator = @facts.operating.flight_of(chain[0]).number
     flight = numbers.first_free(@flight_for(chain), operator, @agreed, taken)
     _ = taken.add(flight)
     additions.push(@change(flight, [], chain))
@@ -620,18 +618,18 @@ fn Plan.additions(self, unsold: [Chain]) -> List<Change> {
 fn Plan.edits(self) -> List<Change> {
   proved require @keeps_right_flights()
   claim every change in result {
-    not change.update.was.is_empty() and is_warranted(change, @operating, @partner)
+    not change.update.was.is_empty() and is_warranted(change, @facts.operating, @facts.partner)
   }
 
-  claim if share_clocks(@operating, @partner) {
+  claim if share_clocks(@facts.operating, @facts.partner) {
     every change in result { change.update.was != change.update.now }
   }
 
   var edits = List<Change>()
-  for at, flight in @partner.flights {
-    if not @operating.can_be_flown(@chains[at]) { panic("a corrected flight can't be flown") }
+  for at, flight in @facts.partner.flights {
+    if not @facts.operating.can_be_flown(@chains[at]) { panic("a corrected flight can't be flown") }
     if @is_right(at, @chains[at]) { continue }
-    was = timetable.itinerary(@partner.legs_of(flight), flight.date)
+    was = timetable.itinerary(@facts.published(at), flight.date)
     edits.push(@change(flight.key(), was, @chains[at]))
   }
 
@@ -641,6 +639,9 @@ fn Plan.edits(self) -> List<Change> {
 fn Plan.change(self, take flight: FlightDate, take was: Itinerary, chain: [Int]) -> Change {
   now = timetable.itinerary(@legs_of(chain), flight.date)
   var operated_by = List<Text>()
-  for leg in chain { operated_by.push_unique(@operating.flight_of(leg).number) }
+  for leg in chain {
+    operated_by.push_unique(@facts.operating.flight_of(leg).number)
+  }
+
   Change { flight, update: Edit { was, now }, operated_by }
 }

@@ -2,11 +2,12 @@
 // it can be in doubt which day's flight is meant.
 part of runs
 
-fn Survey.is_extra(self, flight: Int) -> Bool { @extra.touch(@partner.flights[flight]) }
+fn Survey.is_extra(self, flight: Int) -> Bool { @facts.extra.touch(@facts.partner.flights[flight]) }
 
 fn Survey.is_own(self, way: Way) -> Bool {
-  number = @partner.flights[way.flight].number
-  not way.is_extra or (@kinship is some(known) and way.chain.any(leg => known.relates(number, leg)))
+  number = @facts.partner.flights[way.flight].number
+  not way.is_extra
+    or (@facts.kinship is some(known) and way.chain.any(leg => known.relates(number, leg)))
 }
 
 // Where there's doubt, a date may also keep its day by changing its stops.
@@ -15,13 +16,13 @@ fn Survey.all_ways(self, run: Run) -> List<Way> {
   if not ways.any(way => way.is_extra) { return ways }
 
   by_day = run.own_legs.keys()
-    .filter(leg => leg == @operating.flight_of(leg).first_leg)
-    .group_by(leg => origin_and_day(@operating.legs[leg]))
+    .filter(leg => leg == @facts.operating.flight_of(leg).first_leg)
+    .group_by(leg => origin_and_day(@facts.operating.legs[leg]))
   for flight in run.flights {
-    that_day = by_day.get(origin_and_day(@published(flight)[0])) else continue
+    that_day = by_day.get(origin_and_day(@facts.published(flight)[0])) else continue
     for first in that_day {
-      way = @way(flight, timetable.stretch(first, @operating.flight_of(first).end_leg))
-      if not @has_same_stops(flight, way.chain)
+      way = @way(flight, timetable.stretch(first, @facts.operating.flight_of(first).end_leg))
+      if not @facts.has_same_stops(flight, way.chain)
           and way.chain.all(leg => @is_free(run, leg))
           and way.shift.abs() <= moves.max_long_move_minutes {
         ways.push(way)
@@ -35,7 +36,8 @@ fn Survey.all_ways(self, run: Run) -> List<Way> {
 fn origin_and_day(leg: DatedLeg) -> (Station, Int) { (leg.local.origin, extras.day_of(leg)) }
 
 fn Survey.keeps_day(self, way: Way) -> Bool {
-  extras.day_of(@published(way.flight)[0]) == extras.day_of(@operating.legs[way.chain[0]])
+  extras.day_of(@facts.published(way.flight)[0])
+    == extras.day_of(@facts.operating.legs[way.chain[0]])
 }
 
 // Returns true if these pair even the run's extra dates, which then leave no doubt.
@@ -53,10 +55,15 @@ fn skips_a_day(chosen: [Way]) -> Bool {
 // Returns the legs that the partner would join to our extra flights, if it listed their dates.
 // Those that leave after midnight needn't be on extra dates themselves.
 fn Survey.joined_to_extras(self, run: Run, used: Set<Int>) -> Set<Int> {
-  spare = run.own_legs.keys().filter(leg => @extra.operated.has(leg) and not used.has(leg))
+  spare = run.own_legs.keys().filter(leg => @facts.extra.operated.has(leg) and not used.has(leg))
   var joined = Set<Int>()
-  for _, flight in Map.of(run.flights, flight => (timetable.stops(@published(flight)), flight)) {
-    for first in spare.filter(leg => route(@operating.legs[leg]) == route(@published(flight)[0])) {
+  for _, flight in Map.of(
+    run.flights,
+    flight => (timetable.stops(@facts.published(flight)), flight),
+  ) {
+    for first in spare.filter(
+      leg => route(@facts.operating.legs[leg]) == route(@facts.published(flight)[0])
+    ) {
       if @chain_from(run, flight, first, used) is some(chain) { joined.extend(chain) }
     }
   }
@@ -93,8 +100,8 @@ fn Survey.list_right_times(edit self, wrong: Set<Int>) {
 
 // Returns the flight's number, and this leg's departure counted from the flight's date.
 fn Survey.as_written(self, at: Int, leg: Int) -> (Text, Minute) {
-  flight = @partner.flights[at]
-  (flight.number, @operating.legs[leg].partner_time.departs - calendar.midnight(flight.date))
+  flight = @facts.partner.flights[at]
+  (flight.number, @facts.operating.legs[leg].partner_time.departs - calendar.midnight(flight.date))
 }
 
 // Returns how the run's flights are paired, once some have these new chains.
@@ -124,9 +131,9 @@ fn Survey.in_doubt(self, run: Run, chains: Map<Int, Chain>, ways: [Way]) -> List
 // Later legs can carry a run over a day on which no flight begins. Returns when each such rest
 // ends.
 fn Survey.rests(self, run: Run) -> List<Minute> {
-  starts = run.flights.map(flight => @published(flight)[0])
+  starts = run.flights.map(flight => @facts.published(flight)[0])
   routes = Set.of(starts.map(route))
-  flown = run.own_legs.map(leg => @operating.legs[leg]).filter(leg => routes.has(route(leg)))
+  flown = run.own_legs.map(leg => @facts.operating.legs[leg]).filter(leg => routes.has(route(leg)))
   times = (starts + flown).map(leg => leg.local.departs).sorted()
   timetable.stretch(1, times.size)
     .filter(at => times[at] - times[at - 1] > max_gap_minutes)
@@ -134,5 +141,5 @@ fn Survey.rests(self, run: Run) -> List<Minute> {
 }
 
 fn Survey.rests_before(self, flight: Int, rests: [Minute]) -> Int {
-  rests.partition_point(end => end <= @published(flight)[0].local.departs)
+  rests.partition_point(end => end <= @facts.published(flight)[0].local.departs)
 }

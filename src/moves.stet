@@ -2,11 +2,10 @@
 // departure, or the last day's, so pairing the nearest leaves a cancel at one end of its run of
 // dates and an add at the other. Here each flight of the run takes over its neighbor's legs.
 import ./calendar { Minute, minutes_per_day }
-import ./extras { Extras }
+import ./facts { Facts }
 import ./nearest { Departure }
-import ./numbers { UsualNumbers }
 import ./pairing { Scope }
-import ./timetable { Chain, DatedLeg, Route, Timetable, route }
+import ./timetable { Chain, Route, route }
 
 // The furthest that a flight is followed.
 pub const max_long_move_minutes = 18 * 60
@@ -37,12 +36,8 @@ data Move { number: Text, operated_by: Text, shift: Int }
 
 data Round { fit: Fit, scope: Scope }
 
-// Flights are named by their positions in the partner's timetable, and legs in the operating one.
 type Search {
-  operating: read Timetable,
-  partner: read Timetable,
-  usual: read UsualNumbers,
-  extra: read Extras,
+  facts: read Facts,
   chains: Map<Int, Chain>,  // for each wrong flight, the legs that it should sell
   sellers: Index<Text> = Index {},  // those flights, by number and by when their chains leave
   unsold: Map<Int, [Int]> = Map(),  // each unsold leg, and the stretch that it's in
@@ -52,36 +47,29 @@ type Search {
 }
 
 // Takes the chains of the flights that are wrong, and returns them with fewer that are empty.
-pub fn follow(
-  operating: Timetable,
-  partner: Timetable,
-  usual: UsualNumbers,
-  extra: Extras,
-  take chains: Map<Int, Chain>,
-  unsold: [Chain],
-) -> Map<Int, Chain> {
-  var search = Search { operating, partner, usual, extra, chains }
+pub fn follow(facts: Facts, take chains: Map<Int, Chain>, unsold: [Chain]) -> Map<Int, Chain> {
+  var search = Search { facts, chains }
   for chain in unsold {
     for id in chain {
       search.unsold[id] = chain[..]
-      leg = operating.legs[id]
+      leg = facts.operating.legs[id]
       search.unsold_by_route.add(route(leg), Departure { time: leg.local.departs, id })
     }
   }
 
   // Most cancels have nothing unsold on their route, and need no search.
-  routes = Set.of(search.unsold.keys().map(leg => route(operating.legs[leg])))
+  routes = Set.of(search.unsold.keys().map(leg => route(facts.operating.legs[leg])))
   canceled = search.chains.keys().filter(flight => {
-    search.chains[flight].is_empty() and routes.has(route(search.published(flight)[0]))
+    search.chains[flight].is_empty() and routes.has(route(facts.published(flight)[0]))
   })
 
-  searched = Set.of(canceled.map(flight => partner.flights[flight].number))
+  searched = Set.of(canceled.map(flight => facts.partner.flights[flight].number))
   for flight in search.chains.keys() {
-    if searched.has(partner.flights[flight].number) { search.list_seller(flight) }
+    if searched.has(facts.partner.flights[flight].number) { search.list_seller(flight) }
   }
 
   search.place_in_rounds(canceled)
-  if not extra.is_empty() and not search.made.is_empty() { search.place_in_rounds(canceled) }
+  if not facts.extra.is_empty() and not search.made.is_empty() { search.place_in_rounds(canceled) }
   take search.chains
 }
 
@@ -91,39 +79,33 @@ fn Search.place_in_rounds(edit self, canceled: [Int]) {
   }
 }
 
-fn Search.published(self, flight: Int) -> [DatedLeg] { @partner.legs_of(@partner.flights[flight]) }
-
-fn Search.flight_departs(self, flight: Int) -> Minute { @published(flight)[0].local.departs }
-
-fn Search.gap(self, flight: Int, chain: [Int]) -> Int {
-  (@operating.legs[chain[0]].local.departs - @flight_departs(flight)).abs()
-}
+fn Search.flight_departs(self, flight: Int) -> Minute { @facts.published(flight)[0].local.departs }
 
 // A flight stays listed at the times of its earlier chains too, so `can_move` has to be asked.
 fn Search.list_seller(edit self, flight: Int) {
   first = @chains[flight].first() else return
-  time = @operating.legs[first].local.departs
-  @sellers.add(@partner.flights[flight].number, Departure { time, id: flight })
+  time = @facts.operating.legs[first].local.departs
+  @sellers.add(@facts.partner.flights[flight].number, Departure { time, id: flight })
   move = @move_to(flight, first)
   if move.shift.abs() > pairing.max_nearest_minutes { _ = @made.add(move) }
 }
 
 fn Search.move_to(self, flight: Int, first: Int) -> Move {
   Move {
-    number: @partner.flights[flight].number,
-    operated_by: @operating.flight_of(first).number,
-    shift: @operating.legs[first].local.departs - @flight_departs(flight),
+    number: @facts.partner.flights[flight].number,
+    operated_by: @facts.operating.flight_of(first).number,
+    shift: @facts.shift(flight, first),
   }
 }
 
 // On some dates of the run the stops may have changed too, so one journey in common is enough.
 fn Search.can_move(self, flight: Int, chain: [Int]) -> Bool {
-  was = timetable.stops(@published(flight))
-  now = timetable.stops(chain.map(leg => @operating.legs[leg]))
+  was = timetable.stops(@facts.published(flight))
+  now = timetable.stops(chain.map(leg => @facts.operating.legs[leg]))
   for at, origin in was {
     boarding = now.find(origin) else continue
     if was[at + 1..].any(stop => now[boarding + 1..].has(stop)) {
-      return @gap(flight, chain) <= max_long_move_minutes
+      return @facts.shift(flight, chain[0]).abs() <= max_long_move_minutes
     }
   }
 
@@ -135,14 +117,14 @@ fn Search.can_move(self, flight: Int, chain: [Int]) -> Bool {
 fn Search.unsold_from(self, first: Int, canceled: Int, flight: Int) -> Chain? {
   shift = @flight_departs(flight) - @flight_departs(canceled)
   var chain: Chain = [first]
-  for leg in @published(canceled)[1..] {
+  for leg in @facts.published(canceled)[1..] {
     last = chain[chain.size - 1]
     next = try @unsold_by_route.near(route(leg), leg.local.departs + shift)
-      .filter(next => @unsold.has(next) and @operating.lands_in_time(last, next))
+      .filter(next => @unsold.has(next) and @facts.operating.lands_in_time(last, next))
       .min_by(
         next => (
-          @operating.legs[next].flight != @operating.legs[last].flight,
-          @operating.legs[next].local.departs,
+          @facts.operating.legs[next].flight != @facts.operating.legs[last].flight,
+          @facts.operating.legs[next].local.departs,
         )
       )
     chain.push(next)
@@ -153,10 +135,11 @@ fn Search.unsold_from(self, first: Int, canceled: Int, flight: Int) -> Chain? {
 
 // Returns the nearest unsold legs that have the stops of `canceled`, and that `flight` can take.
 fn Search.unsold_for(self, canceled: Int, flight: Int, round: Round) -> Chain? {
-  published = @published(canceled)
+  published = @facts.published(canceled)
   for first in @unsold_by_route.near(route(published[0]), @flight_departs(flight)) {
     stretch = @unsold.get(first) else continue
-    if round.scope is :usual_number and @usual.likeliest(first) != @partner.flights[flight].number {
+    if round.scope is :usual_number
+        and @facts.usual.likeliest(first) != @facts.partner.flights[flight].number {
       continue
     }
 
@@ -166,12 +149,13 @@ fn Search.unsold_for(self, canceled: Int, flight: Int, round: Round) -> Chain? {
     }
 
     // An extra date needs no pair, so it only goes along with a move that other dates have made.
-    if @extra.touch(@partner.flights[canceled], chain) and not @made.has(@move_to(flight, first)) {
+    if @facts.extra.touch(@facts.partner.flights[canceled], chain)
+        and not @made.has(@move_to(flight, first)) {
       continue
     }
 
     if chain[0] == first
-        and chain.map(leg => route(@operating.legs[leg])) == published.map(route)
+        and @facts.has_same_stops(canceled, chain)
         and @can_move(flight, chain)
         and not @leaves_a_part(chain) {
       return chain
@@ -187,14 +171,14 @@ fn Search.leaves_a_part(self, chain: [Int]) -> Bool {
     @unsold.has(other)
       and not chain.has(other)
       and not @wanted.has(other)
-      and not @usual.are_sold_apart(leg, other)
+      and not @facts.usual.are_sold_apart(leg, other)
   }))
 }
 
 // Notes the legs that each canceled flight could take, if others took the rest of their stretches.
 fn Search.find_wanted(edit self, canceled: [Int]) {
   for flight in canceled {
-    ways = @unsold_by_route.near(route(@published(flight)[0]), @flight_departs(flight))
+    ways = @unsold_by_route.near(route(@facts.published(flight)[0]), @flight_departs(flight))
       .filter(first => @unsold.has(first))
       .filter_map(first => @unsold_from(first, flight, flight))
     if ways.first() is some(way) { @wanted.extend(way) }
@@ -206,7 +190,8 @@ fn Search.place_all(edit self, canceled: [Int], round: Round) {
   var waiting = canceled.filter(flight => @chains[flight].is_empty())
   if round.fit is :split_or_joined { @find_wanted(waiting) }
   waiting.sort_by_int(flight => {
-    @unsold_for(flight, flight, round).map(chain => @gap(flight, chain)) else Int.max_value()
+    @unsold_for(flight, flight, round).map(chain => @facts.shift(flight, chain[0]).abs())
+      else Int.max_value()
   })
 
   for flight in waiting { @place(flight, round) }
@@ -226,7 +211,7 @@ fn Search.place(edit self, canceled: Int, round: Round) {
       return
     }
 
-    for other in @sellers.near(@partner.flights[flight].number, @flight_departs(flight)) {
+    for other in @sellers.near(@facts.partner.flights[flight].number, @flight_departs(flight)) {
       if not takers.has(other) and @can_move(flight, @chains[other]) { takers[other] = flight }
     }
   }
@@ -247,22 +232,15 @@ fn Search.pass_back(edit self, last: Int, take unsold: Chain, takers: Map<Int, I
 // Legs can be nearest to those of other dates, if only some have moved far or if a flight flies one
 // route twice. Returns the flights that are tangled in that way with their own number's other
 // dates, and with no other number. They're better paired again, whole.
-pub fn tangled(
-  operating: Timetable,
-  partner: Timetable,
-  chains: Map<Int, Chain>,
-  is_sold: [Bool],
-) -> List<Int> {
+pub fn tangled(facts: Facts, chains: Map<Int, Chain>, is_sold: [Bool]) -> List<Int> {
   var found = List<Int>()
-  for _, flights in astray(operating, partner, chains).group_by(at => partner.flights[at].number) {
+  for _, flights in astray(facts, chains).group_by(at => facts.partner.flights[at].number) {
     held = Set.of(flights.flat_map(flight => copy chains[flight]))
     is_alone = held.all(leg => {
-      aircraft = operating.flight_of(leg)
-      timetable.stretch(aircraft.first_leg, aircraft.end_leg)
-        .all(other => held.has(other) or not is_sold[other])
+      facts.operating.flight_of(leg).chain().all(other => held.has(other) or not is_sold[other])
     })
 
-    if is_alone and flights.any(flight => not operating.is_whole_flight(chains[flight])) {
+    if is_alone and flights.any(flight => not facts.operating.is_whole_flight(chains[flight])) {
       found.extend(flights)
     }
   }
@@ -272,18 +250,17 @@ pub fn tangled(
 
 // Returns the flights that could move to a date of an operating flight with their own stops, but
 // have parts of it instead, or a date that's too far away.
-fn astray(operating: Timetable, partner: Timetable, chains: Map<Int, Chain>) -> List<Int> {
+fn astray(facts: Facts, chains: Map<Int, Chain>) -> List<Int> {
   var numbers = Map<Int, Text>()  // the operating number of each
   for flight, chain in chains {
     first = chain.first() else continue
-    published = partner.legs_of(partner.flights[flight])
-    moved = (operating.legs[first].local.departs - published[0].local.departs).abs()
-    if moved <= max_long_move_minutes and operating.is_whole_flight(chain) { continue }
+    moved = facts.shift(flight, first).abs()
+    if moved <= max_long_move_minutes and facts.operating.is_whole_flight(chain) { continue }
 
-    number = operating.flight_of(first).number
+    number = facts.operating.flight_of(first).number
     is_itself = chain.all(leg => {
-      aircraft = operating.flight_of(leg)
-      aircraft.number == number and operating.legs_of(aircraft).map(route) == published.map(route)
+      aircraft = facts.operating.flight_of(leg)
+      aircraft.number == number and facts.has_same_stops(flight, aircraft.chain())
     })
 
     if is_itself { numbers[flight] = number }
@@ -291,16 +268,16 @@ fn astray(operating: Timetable, partner: Timetable, chains: Map<Int, Chain>) -> 
 
   wanted = Set.of(numbers.values())
   var dates = Index<Text> {}
-  for id, aircraft in operating.flights {
+  for id, aircraft in facts.operating.flights {
     if not wanted.has(aircraft.number) { continue }
     dates.add(aircraft.number, Departure {
-      time: operating.legs[aircraft.first_leg].local.departs,
+      time: facts.operating.legs[aircraft.first_leg].local.departs,
       id,
     })
   }
 
   numbers.keys().filter(flight => {
-    departs = partner.legs[partner.flights[flight].first_leg].local.departs
+    departs = facts.partner.legs[facts.partner.flights[flight].first_leg].local.departs
     not dates.near(numbers[flight], departs).is_empty()
   })
 }

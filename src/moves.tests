@@ -1,7 +1,7 @@
 import ./changes
 import ./edits { Action }
 import ./fixtures { Hour, Shift, daily, february, reported }
-import ./timetable { Side }
+import ./timetable { Side, Timetable }
 import ./legs
 import ./numbers
 

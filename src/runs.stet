@@ -3,13 +3,13 @@
 part doubts
 
 import ./calendar { Minute, minutes_per_day }
-import ./extras { Extras, Kinship }
+import ./extras
+import ./facts { Facts }
 import ./legs { Station }
 import ./moves { Index }
 import ./nearest { Departure }
-import ./numbers { UsualNumbers }
 import ./pairing
-import ./timetable { Chain, DatedLeg, Route, Timetable, route }
+import ./timetable { Chain, DatedLeg, Route, route }
 
 // Two moves are alike if a clock change could be all the difference.
 const clock_change_minutes = 60
@@ -23,13 +23,8 @@ fn are_a_day_apart(shift: Int, other: Int) -> Bool {
   are_alike((shift - other).abs(), minutes_per_day)
 }
 
-// Flights are named by their positions in the partner's timetable, and legs in the operating one.
 type Survey {
-  operating: read Timetable,
-  partner: read Timetable,
-  usual: read UsualNumbers,
-  extra: read Extras,
-  kinship: read Kinship?,  // none if there are no extra dates
+  facts: read Facts,
   chains: [Chain],
   is_sold: [Bool],
   unsold: Map<Text, List<Int>> = Map(),  // by operating number
@@ -55,25 +50,17 @@ pub data Outcome {
 }
 
 // Takes the chains of all the flights, and returns new ones for some that are wrong.
-pub fn pair_whole(
-  operating: Timetable,
-  partner: Timetable,
-  usual: UsualNumbers,
-  extra: Extras,
-  kinship: Kinship?,
-  chains: [Chain],
-  is_sold: [Bool],
-  wrong: [Int],
-) -> Outcome {
-  var survey = Survey { operating, partner, usual, extra, kinship, chains, is_sold }
-  var by_number = wrong.group_by(flight => partner.flights[flight].number), outcome = Outcome {}
-  if extra.is_empty() {
+pub fn pair_whole(facts: Facts, chains: [Chain], is_sold: [Bool], wrong: [Int]) -> Outcome {
+  var survey = Survey { facts, chains, is_sold }
+  var by_number = wrong.group_by(flight => facts.partner.flights[flight].number)
+  var outcome = Outcome {}
+  if facts.extra.is_empty() {
     by_number.retain((_, flights) => not flights.all(flight => survey.is_whole(flight)))
   }
 
   if by_number.is_empty() { return outcome }
   survey.list_legs(by_number.values().join([]))
-  if not extra.is_empty() { survey.list_right_times(Set.of(wrong)) }
+  if not facts.extra.is_empty() { survey.list_right_times(Set.of(wrong)) }
   operators = survey.operators()
   for number, flights in by_number {
     proposals = survey.runs(number, flights, operators[number]).map(run => survey.propose(run))
@@ -90,31 +77,19 @@ pub fn pair_whole(
   outcome
 }
 
-fn Survey.published(self, flight: Int) -> [DatedLeg] { @partner.legs_of(@partner.flights[flight]) }
+fn Survey.leg_departs(self, leg: Int) -> Minute { @facts.operating.legs[leg].local.departs }
 
-fn Survey.leg_departs(self, leg: Int) -> Minute { @operating.legs[leg].local.departs }
-
-fn Survey.shift(self, published: DatedLeg, leg: Int) -> Int {
+fn Survey.leg_shift(self, published: DatedLeg, leg: Int) -> Int {
   @leg_departs(leg) - published.local.departs
-}
-
-fn Survey.has_same_stops(self, flight: Int, chain: [Int]) -> Bool {
-  published = @published(flight)
-  if published.size != chain.size { return false }
-  for at, leg in chain {
-    if route(published[at]) != route(@operating.legs[leg]) { return false }
-  }
-
-  true
 }
 
 // Returns true if the flight is only retimed, to one whole flight or with its legs moved alike.
 fn Survey.is_whole(self, flight: Int) -> Bool {
-  (published, chain) = (@published(flight), @chains[flight][..])
-  if not @has_same_stops(flight, chain) { return false }
+  (published, chain) = (@facts.published(flight), @chains[flight][..])
+  if not @facts.has_same_stops(flight, chain) { return false }
   for at, leg in chain {
-    if @shift(published[at], leg) != @shift(published[0], chain[0]) {
-      return @operating.is_whole_flight(chain)
+    if @leg_shift(published[at], leg) != @leg_shift(published[0], chain[0]) {
+      return @facts.operating.is_whole_flight(chain)
     }
   }
 
@@ -124,29 +99,29 @@ fn Survey.is_whole(self, flight: Int) -> Bool {
 fn Survey.list_legs(edit self, flights: [Int]) {
   for leg, is_sold in @is_sold {
     if is_sold { continue }
-    @unsold.get_or_insert(@operating.flight_of(leg).number, []).push(leg)
+    @unsold.get_or_insert(@facts.operating.flight_of(leg).number, []).push(leg)
     @list_open(leg)
   }
 
   for id in flights {
     for leg in copy @chains[id] { @list_open(leg) }
-    if @has_same_stops(id, @chains[id]) { continue }
-    for leg in @partner.legs_of(@partner.flights[id]) {
+    if @facts.has_same_stops(id, @chains[id]) { continue }
+    for leg in @facts.published(id) {
       @stranded.add(route(leg), Departure { time: leg.local.departs, id })
     }
   }
 }
 
 fn Survey.list_open(edit self, id: Int) {
-  @open.add(route(@operating.legs[id]), Departure { time: @leg_departs(id), id })
+  @open.add(route(@facts.operating.legs[id]), Departure { time: @leg_departs(id), id })
 }
 
 // Returns the operating numbers that each of the partner's sells.
 fn Survey.operators(self) -> Map<Text, Set<Text>> {
   var found = Map<Text, Set<Text>>()
-  for at, flight in @partner.flights {
+  for at, flight in @facts.partner.flights {
     edit sold = found.get_or_insert(flight.number, Set())
-    for leg in @chains[at] { _ = sold.add(@operating.flight_of(leg).number) }
+    for leg in @chains[at] { _ = sold.add(@facts.operating.flight_of(leg).number) }
   }
 
   found
@@ -156,9 +131,9 @@ fn Survey.operators(self) -> Map<Text, Set<Text>> {
 // sells it, or if none does and that could.
 fn Survey.is_left_for(self, number: Str, leg: Int) -> Bool {
   if @is_sold[leg] { return false }
-  if @usual.seen_as(leg) is some(seller) { return seller == number }
-  rivals = @stranded.near(route(@operating.legs[leg]), @leg_departs(leg))
-  rivals.all(flight => @partner.flights[flight].number == number)
+  if @facts.usual.seen_as(leg) is some(seller) { return seller == number }
+  rivals = @stranded.near(route(@facts.operating.legs[leg]), @leg_departs(leg))
+  rivals.all(flight => @facts.partner.flights[flight].number == number)
 }
 
 // A wrong flight with the legs that it has, or else an unsold leg. The times are its first and last
@@ -168,7 +143,7 @@ data Member { flight: Int?, legs: List<Int>, first: Minute, last: Minute }
 // A run is broken by a day on which neither schedule has anything of the number's to correct.
 fn Survey.runs(self, number: Str, flights: [Int], operators: Set<Text>) -> List<Run> {
   var members = flights.map(flight => {
-    times = @published(flight).map(leg => leg.local.departs)
+    times = @facts.published(flight).map(leg => leg.local.departs)
       + @chains[flight].map(leg => @leg_departs(leg))
     in_order = times.sorted()
     Member { flight, legs: @chains[flight], first: in_order[0], last: in_order[times.size - 1] }
@@ -205,32 +180,32 @@ fn Survey.is_free(self, run: Run, leg: Int) -> Bool {
 
 // Returns the free legs with the flight's own stops that are within a long move, the nearest first.
 fn Survey.ways(self, run: Run, flight: Int) -> List<Way> {
-  start = @published(flight)[0]
+  start = @facts.published(flight)[0]
   @open.near(route(start), start.local.departs)
     .filter_map(first => @way(flight, try @chain_from(run, flight, first)))
 }
 
 fn Survey.way(self, flight: Int, take chain: Chain) -> Way {
-  shift = @shift(@published(flight)[0], chain[0])
-  Way { flight, shift, is_extra: @extra.touch(@partner.flights[flight], chain), chain }
+  shift = @facts.shift(flight, chain[0])
+  Way { flight, shift, is_extra: @facts.extra.touch(@facts.partner.flights[flight], chain), chain }
 }
 
 // Returns a whole operating flight, or else legs that have all moved as `first` has.
 fn Survey.chain_from(self, run: Run, flight: Int, first: Int, used: Set<Int> = Set()) -> Chain? {
   if not @is_free(run, first) { return none }
-  whole = timetable.stretch(first, @operating.flight_of(first).end_leg)
-  if @operating.is_whole_flight(whole)
-      and @has_same_stops(flight, whole)
+  whole = timetable.stretch(first, @facts.operating.flight_of(first).end_leg)
+  if @facts.operating.is_whole_flight(whole)
+      and @facts.has_same_stops(flight, whole)
       and not whole.any(leg => used.has(leg)) {
     return if whole.all(leg => @is_free(run, leg)) { whole } else { none }
   }
 
-  shift = @shift(@published(flight)[0], first)
+  shift = @facts.shift(flight, first)
   var chain: Chain = [first]
-  for leg in @published(flight)[1..] {
+  for leg in @facts.published(flight)[1..] {
     alike = @open.near(route(leg), leg.local.departs + shift).filter(id => {
-      are_alike(@shift(leg, id), shift)
-        and @operating.lands_in_time(chain[chain.size - 1], id)
+      are_alike(@leg_shift(leg, id), shift)
+        and @facts.operating.lands_in_time(chain[chain.size - 1], id)
         and @is_free(run, id)
         and not used.has(id)
     })
@@ -243,7 +218,7 @@ fn Survey.chain_from(self, run: Run, flight: Int, first: Int, used: Set<Int> = S
 
 // How far an operating leg's departure and arrival are from where this move would put them.
 fn Survey.misfit(self, published: DatedLeg, leg: Int, shift: Int) -> (Int, Int) {
-  (moved, flown) = (published.local.later_by(shift), @operating.legs[leg].local)
+  (moved, flown) = (published.local.later_by(shift), @facts.operating.legs[leg].local)
   ((flown.departs - moved.departs).abs(), (flown.arrives - moved.arrives).abs())
 }
 
@@ -272,12 +247,12 @@ fn Survey.leaves_nothing(self, run: Run, chosen: [Way]) -> Bool {
   placed = Set.of(chosen.map(way => way.flight))
   used = Set.of(chosen.flat_map(way => copy way.chain))
   beside = used.keys().flat_map(leg => {
-    aircraft = @operating.flight_of(leg)
-    timetable.stretch(aircraft.first_leg, aircraft.end_leg).filter(other => @is_free(run, other))
+    @facts.operating.flight_of(leg).chain().filter(other => @is_free(run, other))
   })
 
-  left =
-    (run.own_legs.keys() + beside).filter(leg => not used.has(leg) and not @extra.operated.has(leg))
+  left = (run.own_legs.keys() + beside).filter(
+    leg => not used.has(leg) and not @facts.extra.operated.has(leg)
+  )
   not chosen.is_empty()
     and run.flights.all(flight => placed.has(flight) or @is_extra(flight))
     and (left.is_empty() or @joined_to_extras(run, used).has_all(Set.of(left)))
@@ -320,14 +295,14 @@ fn Survey.single_move(self, run: Run, ways: [Way]) -> List<Way>? {
     alike = ways.filter(way => are_alike(way.shift, shift))
     @first_come(
       run,
-      alike.sorted_by(way => @misfit(@published(way.flight)[0], way.chain[0], shift)),
+      alike.sorted_by(way => @misfit(@facts.published(way.flight)[0], way.chain[0], shift)),
     )
   })
 
   is_in_doubt = ways.any(way => way.is_extra)
   try tried.filter(chosen => @leaves_nothing(run, chosen)).min_by(chosen => Drawbacks {
     leaves_dates: not pairs_every_date(run, chosen),
-    reroutes: chosen.count(way => not @has_same_stops(way.flight, way.chain)),
+    reroutes: chosen.count(way => not @facts.has_same_stops(way.flight, way.chain)),
     other_days: chosen.count(way => is_in_doubt and not @keeps_day(way)),
     spread: spread(chosen),
   })
@@ -342,8 +317,8 @@ fn spread(chosen: [Way]) -> Int {
 // so it takes either none of the extra dates or all.
 fn Survey.moves_in_order(self, run: Run, ways: [Way]) -> List<Way>? {
   in_order = ways
-    .filter(way => @has_same_stops(way.flight, way.chain))
-    .sorted_by(way => (@published(way.flight)[0].local.departs, way.shift))
+    .filter(way => @facts.has_same_stops(way.flight, way.chain))
+    .sorted_by(way => (@facts.published(way.flight)[0].local.departs, way.shift))
   all = @first_come(run, in_order)
   if not ways.any(way => way.is_extra) {
     return if @leaves_nothing(run, all) { all } else { none }
@@ -370,18 +345,18 @@ fn is_shuttle(dated: [DatedLeg]) -> Bool {
 // In a run that needs a cancel or an add, each shuttle still takes its nearest way whole, if that
 // has all the operating flights that it's paired with.
 fn Survey.nearest_shuttles(self, run: Run, ways: [Way]) -> List<Way> {
-  if not ways.any(way => is_shuttle(@published(way.flight))) { return [] }
+  if not ways.any(way => is_shuttle(@facts.published(way.flight))) { return [] }
 
   whole = Set.of(run.flights.filter(flight => @is_whole(flight)))
   kept = Set.of(whole.keys().flat_map(flight => copy @chains[flight]))
   own = ways.filter(way => {
-    operators = way.chain.map(leg => @operating.flight_of(leg).number)
-    is_shuttle(@published(way.flight))
+    operators = way.chain.map(leg => @facts.operating.flight_of(leg).number)
+    is_shuttle(@facts.published(way.flight))
       and not whole.has(way.flight)
       and not @is_gone(way)
-      and @has_same_stops(way.flight, way.chain)
+      and @facts.has_same_stops(way.flight, way.chain)
       and (not way.is_extra or (@is_own(way) and way.shift.abs() <= pairing.max_nearest_minutes))
-      and @chains[way.flight].all(leg => operators.has(@operating.flight_of(leg).number))
+      and @chains[way.flight].all(leg => operators.has(@facts.operating.flight_of(leg).number))
   })
 
   @first_come(run, own.sorted_by(way => way.shift.abs()), kept)

@@ -15,6 +15,8 @@ pub data Flight { number: Text, date: Day, first_leg: Int, end_leg: Int }
 
 pub fn Flight.key(self) -> FlightDate { FlightDate { number: @number, date: @date } }
 
+pub fn Flight.chain(self) -> Chain { stretch(@first_leg, @end_leg) }
+
 pub spec fn Flight.is_on(self, number: Str, date: Day) -> Bool {
   @number == number and @date == date
 }
@@ -133,8 +135,7 @@ pub fn Timetable.legs_of(self, flight: Flight) -> [DatedLeg] {
 pub fn Timetable.flight_of(self, leg: Int) -> read Flight { @flights[@legs[leg].flight] }
 
 pub fn Timetable.is_whole_flight(self, chain: [Int]) -> Bool {
-  flight = @flight_of(chain[0])
-  chain == stretch(flight.first_leg, flight.end_leg)
+  chain == @flight_of(chain[0]).chain()
 }
 
 // Returns true if the legs operate under more than one number.

@@ -1,0 +1,33 @@
+// What the passes that correct flights all go by. They name a flight by its position in the
+// partner's timetable, and a leg by its position in the operating one.
+import ./extras { Extras, Kinship }
+import ./numbers { UsualNumbers }
+import ./timetable { DatedLeg, Timetable, route }
+
+pub data Facts {
+  operating: read Timetable,
+  partner: read Timetable,
+  usual: UsualNumbers,
+  extra: read Extras,
+  kinship: read Kinship?,  // none if there are no extra dates
+}
+
+// Returns the legs that the partner lists for a flight.
+pub fn Facts.published(self, flight: Int) -> [DatedLeg] {
+  @partner.legs_of(@partner.flights[flight])
+}
+
+pub fn Facts.has_same_stops(self, flight: Int, chain: [Int]) -> Bool {
+  published = @published(flight)
+  if published.size != chain.size { return false }
+  for at, leg in chain {
+    if route(published[at]) != route(@operating.legs[leg]) { return false }
+  }
+
+  true
+}
+
+// Returns how many minutes later a flight would leave, if it began with the leg `first`.
+pub fn Facts.shift(self, flight: Int, first: Int) -> Int {
+  @operating.legs[first].local.departs - @published(flight)[0].local.departs
+}
