@@ -1,13 +1,13 @@
 // Turns paired legs into what each of the partner's dated flights has to become.
 import ./calendar
 import ./edits { Change, Edit }
-import ./extras { Extras }
 import ./facts { Facts }
 import ./faults {
   agree, agreeing_flights_are_right, flies_beyond, is_addition, is_on_wrong_flight, is_warranted,
   keeps_to, share_clocks,
 }
 import ./legs { Itinerary, Leg, Station }
+import ./marks { MarkedLegs }
 import ./moves
 import ./numbers { Agreed, UsualNumbers }
 import ./pairing { Miss, Pairing, has_twin, is_oversold }
@@ -43,10 +43,9 @@ pub fn find(
   claim every change in result { keeps_to(agreed, change) }
 
   twins = pairing.pair_twins(operating, partner, agreed)
-  extra = Extras(operating, partner, window)
-  kinship = if extra.is_empty() { none } else { some(twins.kinship(extra)) }
+  extra = twins.find_extras(window)
   var plan = Plan {
-    facts: Facts { operating, partner, usual: UsualNumbers(operating, agreed), extra, kinship },
+    facts: Facts { operating, partner, usual: UsualNumbers(operating, agreed), extra },
     agreed,
     published_legs: Set.of(partner.legs.map(leg => leg.local)),
     shared_legs: twins.shared_legs,
@@ -54,8 +53,8 @@ pub fn find(
     is_sold: [],
   }
 
-  if kinship is some(known) {
-    plan.pair_all(twins.with_own_extras(extra, known))
+  if extra is some(dates) {
+    plan.pair_all(twins.with_own_extras(dates))
   } else {
     plan.pair_all(twins)
   }
@@ -119,7 +118,7 @@ fn Plan.pair_all(edit self, twins: Pairing) {
       is_on_wrong_flight(miss.published, @facts.operating, @facts.partner)
     }
 
-    paired = twins.with_nearest(missed, @facts.extra)
+    paired = twins.with_nearest(missed, @facts.extra?.legs else MarkedLegs {})
     @chains.clear()
     @given_up.clear()
     @is_sold = paired.is_sold
@@ -334,7 +333,7 @@ fn Plan.is_new_end(self, at: Int, end: Int, leg: Int) -> Bool {
   }
 
   // Nor is a leg that a placeholder sells, on a date that the partner hasn't loaded.
-  if @facts.extra.operated.has(leg)
+  if @facts.is_extra_leg(leg)
       and @facts.usual.seen_as(leg) is some(seller)
       and seller != flight.number {
     return false

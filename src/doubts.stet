@@ -2,12 +2,10 @@
 // it can be in doubt which day's flight is meant.
 part of runs
 
-fn Survey.is_extra(self, flight: Int) -> Bool { @facts.extra.touch(@facts.partner.flights[flight]) }
-
 fn Survey.is_own(self, way: Way) -> Bool {
   number = @facts.partner.flights[way.flight].number
   not way.is_extra
-    or (@facts.kinship is some(known) and way.chain.any(leg => known.relates(number, leg)))
+    or (@facts.extra is some(extra) and way.chain.any(leg => extra.kinship.relates(number, leg)))
 }
 
 // Where there's doubt, a date may also keep its day by changing its stops.
@@ -55,7 +53,7 @@ fn skips_a_day(chosen: [Way]) -> Bool {
 // Returns the legs that the partner would join to our extra flights, if it listed their dates.
 // Those that leave after midnight needn't be on extra dates themselves.
 fn Survey.joined_to_extras(self, run: Run, used: Set<Int>) -> Set<Int> {
-  spare = run.own_legs.keys().filter(leg => @facts.extra.operated.has(leg) and not used.has(leg))
+  spare = run.own_legs.keys().filter(leg => @facts.is_extra_leg(leg) and not used.has(leg))
   var joined = Set<Int>()
   for _, flight in Map.of(
     run.flights,

@@ -2,41 +2,21 @@
 // after the other does. A flight there is neither missing nor withdrawn, so it may be paired only
 // with identical legs, or as its own change.
 import ./calendar { minutes_per_day }
+import ./marks { MarkedLegs, Marks }
 import ./numbers { UsualNumbers }
-import ./timetable { Chain, DatedLeg, Flight, Route, Side, Timetable, route }
+import ./timetable { Chain, DatedLeg, Route, Side, Timetable, route }
 import ./window { Window }
 
-// Some of a timetable's legs, by their positions. The list ends at the last of them.
-pub data Marks { is_marked: List<Bool> = [] }
+// The legs on extra dates, of which there's at least one, and whose own changes they could be.
+pub data Extras { legs: MarkedLegs, kinship: Kinship }
 
-pub fn Marks.has(self, leg: Int) -> Bool { @is_marked.get(leg) == true }
-
-pub fn Marks.legs(self) -> List<Int> {
-  timetable.stretch(0, @is_marked.size).filter(leg => @is_marked[leg])
-}
-
-// The legs on extra dates.
-pub data Extras { operated: Marks = Marks {}, published: Marks = Marks {} }
-
-pub fn Extras.new(operating: Timetable, partner: Timetable, window: Window) -> Extras {
-  if window.is_unlimited() { return Extras {} }
-  Extras {
-    operated: extra_legs(operating, :operating, Listing(partner, :partner), window),
-    published: extra_legs(partner, :partner, Listing(operating, :operating), window),
-  }
-}
-
-pub fn Extras.is_empty(self) -> Bool {
-  @operated.is_marked.is_empty() and @published.is_marked.is_empty()
-}
-
-// Returns true if the partner's flight has an extra leg, or if one of these operating legs is.
-pub fn Extras.touch(self, flight: Flight, chain: [Int] = []) -> Bool {
-  for leg in flight.first_leg..flight.end_leg {
-    if @published.has(leg) { return true }
-  }
-
-  chain.any(leg => @operated.has(leg))
+// Returns none if there are no extra dates.
+pub fn find_legs(operating: Timetable, partner: Timetable, window: Window) -> MarkedLegs? {
+  if window.is_unlimited() { return none }
+  operated = extra_legs(operating, :operating, Listing(partner, :partner), window)
+  published = extra_legs(partner, :partner, Listing(operating, :operating), window)
+  if operated.is_empty() and published.is_empty() { return none }
+  MarkedLegs { operated, published }
 }
 
 // The date that the report would give a leg's flight, and the partner's date when the leg leaves.
@@ -112,9 +92,7 @@ fn extra_legs(dated: Timetable, side: Side, other: Listing, window: Window) -> M
     dates = dates_of(dated, side, leg)
     is_inside = checked.from <= dates.flight <= checked.until
       and (side is :partner or checked.from <= dates.leg <= checked.until)
-    if is_inside or not other.is_beyond(dated, side, leg) { continue }
-    found.is_marked.grow_to(at, false)
-    found.is_marked.push(true)
+    if not is_inside and other.is_beyond(dated, side, leg) { found.add(at) }
   }
 
   found
@@ -144,7 +122,7 @@ pub fn Kinship.new(
   operating: Timetable,
   partner: Timetable,
   chains: [Chain],
-  extra: Extras,
+  extra: MarkedLegs,
 ) -> Kinship {
   from operating
 

@@ -1,6 +1,6 @@
 // What the passes that correct flights all go by. They name a flight by its position in the
 // partner's timetable, and a leg by its position in the operating one.
-import ./extras { Extras, Kinship }
+import ./extras { Extras }
 import ./numbers { UsualNumbers }
 import ./timetable { DatedLeg, Timetable, route }
 
@@ -8,8 +8,7 @@ pub data Facts {
   operating: read Timetable,
   partner: read Timetable,
   usual: UsualNumbers,
-  extra: read Extras,
-  kinship: read Kinship?,  // none if there are no extra dates
+  extra: read Extras?,  // none if there are no extra dates
 }
 
 // Returns the legs that the partner lists for a flight.
@@ -30,4 +29,15 @@ pub fn Facts.has_same_stops(self, flight: Int, chain: [Int]) -> Bool {
 // Returns how many minutes later a flight would leave, if it began with the leg `first`.
 pub fn Facts.shift(self, flight: Int, first: Int) -> Int {
   @operating.legs[first].local.departs - @published(flight)[0].local.departs
+}
+
+pub fn Facts.has_extra_dates(self) -> Bool { @extra is not none }
+
+pub fn Facts.is_extra_leg(self, leg: Int) -> Bool {
+  @extra is some(extra) and extra.legs.operated.has(leg)
+}
+
+// Returns true if the flight, or one of these legs, is on an extra date.
+pub fn Facts.is_extra(self, flight: Int, chain: [Int] = []) -> Bool {
+  @extra is some(extra) and extra.legs.touch(@partner.flights[flight], chain)
 }

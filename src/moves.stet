@@ -69,7 +69,10 @@ pub fn follow(facts: Facts, take chains: Map<Int, Chain>, unsold: [Chain]) -> Ma
   }
 
   search.place_in_rounds(canceled)
-  if not facts.extra.is_empty() and not search.made.is_empty() { search.place_in_rounds(canceled) }
+
+  // An extra date only goes along with a move that's been made already. One that had its turn
+  // before the other dates made that move needs a second turn.
+  if facts.has_extra_dates() and not search.made.is_empty() { search.place_in_rounds(canceled) }
   take search.chains
 }
 
@@ -149,10 +152,7 @@ fn Search.unsold_for(self, canceled: Int, flight: Int, round: Round) -> Chain? {
     }
 
     // An extra date needs no pair, so it only goes along with a move that other dates have made.
-    if @facts.extra.touch(@facts.partner.flights[canceled], chain)
-        and not @made.has(@move_to(flight, first)) {
-      continue
-    }
+    if @facts.is_extra(canceled, chain) and not @made.has(@move_to(flight, first)) { continue }
 
     if chain[0] == first
         and @facts.has_same_stops(canceled, chain)

@@ -2,11 +2,13 @@
 // surest kind of match to the loosest, and each sees only the legs that earlier ones left.
 part copies, proofs/pairing
 
-import ./extras { Extras, Kinship, Marks }
+import ./extras { Extras, Kinship }
 import ./legs { Leg, Station }
+import ./marks { MarkedLegs, Marks }
 import ./nearest { Departure }
 import ./numbers { Agreed, UsualNumbers }
 import ./timetable { DatedLeg, Flight, Timetable, route, stops }
+import ./window { Window }
 
 // A departure that moves by more than this is nearer to the next day's, or the last day's.
 pub const max_nearest_minutes = 12 * 60
@@ -94,7 +96,7 @@ pub fn pair_twins(operating: Timetable, partner: Timetable, agreed: Agreed? = no
 // Returns these pairs with the looser ones too. Where a pass comes to a pair that's in `missed`,
 // the partner's leg is set aside, and the operating one is left for others. No leg on an extra date
 // gets a pair that it hasn't already.
-pub fn Pairing.with_nearest(self, missed: Set<Miss>, extra: Extras) -> Pairing {
+pub fn Pairing.with_nearest(self, missed: Set<Miss>, extra: MarkedLegs) -> Pairing {
   claim result.flown_as.size == @partner.legs.size and result.is_sold.size == @operating.legs.size
   claim every at in 0..@flown_as.size {
     if has_twin(@flown_as, at, @operating, @partner) {
@@ -129,31 +131,33 @@ fn Pairing.unsold_of(self, operated: [Int]) -> List<Int> {
   operated.filter(leg => not @is_sold[leg])
 }
 
-pub fn Pairing.kinship(self, extra: Extras) -> Kinship {
+// Finds the extra dates, if there are any, and pairs the others to learn which flights are kin.
+pub fn Pairing.find_extras(self, window: Window) -> Extras? {
   from self
 
+  extra = try extras.find_legs(@operating, @partner, window)
   paired = @with_nearest(Set(), extra)
   chains = @partner.flights.map(flight => {
     paired.flown_as[flight.first_leg..flight.end_leg].filter_map(leg => leg)
   })
 
-  Kinship(@operating, @partner, chains, extra)
+  Extras { kinship: Kinship(@operating, @partner, chains, extra), legs: extra }
 }
 
 // Returns these pairs, and those in which a flight's own nearest date is an extra one.
-pub fn Pairing.with_own_extras(self, extra: Extras, kinship: Kinship) -> Pairing {
+pub fn Pairing.with_own_extras(self, extra: Extras) -> Pairing {
   claim result.keeps_twins(self)
 
-  var trial = Pairing { ..self, usual: kinship.usual }, pairing = copy self
+  var trial = Pairing { ..self, usual: extra.kinship.usual }, pairing = copy self
   trial.pair_nearest(trial.unsold_of(@own_onward_legs()))
   for flight in @partner.flights {
     var own = Map<Int, Int>()
     for published in flight.first_leg..flight.end_leg {
       (none, some(leg)) = (@flown_as[published], trial.flown_as[published]) else continue
-      if not @is_sold[leg] and kinship.relates(flight.number, leg) { own[published] = leg }
+      if not @is_sold[leg] and extra.kinship.relates(flight.number, leg) { own[published] = leg }
     }
 
-    if not extra.touch(flight, own.values()) { continue }
+    if not extra.legs.touch(flight, own.values()) { continue }
     for published, leg in own { pairing.link(published, leg) }
   }
 

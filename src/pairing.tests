@@ -3,7 +3,7 @@ import ./fixtures
 // Returns, for each of the partner's legs on 2027-01-04, its flight and the one that operates it.
 fn pairs_on_first_day(operating: Timetable, partner: Timetable) -> Text {
   var pairs = List<Text>()
-  for leg, operated in pair_twins(operating, partner).with_nearest(Set(), Extras {}).flown_as {
+  for leg, operated in pair_twins(operating, partner).with_nearest(Set(), MarkedLegs {}).flown_as {
     if partner.flight_of(leg).date != fixtures.first_day { continue }
     number = if operated is some(at) { operating.flight_of(at).number[..] } else { "none" }
     pairs.push("{partner.flight_of(leg).number}={number}")

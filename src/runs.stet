@@ -54,13 +54,13 @@ pub fn pair_whole(facts: Facts, chains: [Chain], is_sold: [Bool], wrong: [Int]) 
   var survey = Survey { facts, chains, is_sold }
   var by_number = wrong.group_by(flight => facts.partner.flights[flight].number)
   var outcome = Outcome {}
-  if facts.extra.is_empty() {
+  if not facts.has_extra_dates() {
     by_number.retain((_, flights) => not flights.all(flight => survey.is_whole(flight)))
   }
 
   if by_number.is_empty() { return outcome }
   survey.list_legs(by_number.values().join([]))
-  if not facts.extra.is_empty() { survey.list_right_times(Set.of(wrong)) }
+  if facts.has_extra_dates() { survey.list_right_times(Set.of(wrong)) }
   operators = survey.operators()
   for number, flights in by_number {
     proposals = survey.runs(number, flights, operators[number]).map(run => survey.propose(run))
@@ -187,7 +187,7 @@ fn Survey.ways(self, run: Run, flight: Int) -> List<Way> {
 
 fn Survey.way(self, flight: Int, take chain: Chain) -> Way {
   shift = @facts.shift(flight, chain[0])
-  Way { flight, shift, is_extra: @facts.extra.touch(@facts.partner.flights[flight], chain), chain }
+  Way { flight, shift, is_extra: @facts.is_extra(flight, chain), chain }
 }
 
 // Returns a whole operating flight, or else legs that have all moved as `first` has.
@@ -250,11 +250,10 @@ fn Survey.leaves_nothing(self, run: Run, chosen: [Way]) -> Bool {
     @facts.operating.flight_of(leg).chain().filter(other => @is_free(run, other))
   })
 
-  left = (run.own_legs.keys() + beside).filter(
-    leg => not used.has(leg) and not @facts.extra.operated.has(leg)
-  )
+  left =
+    (run.own_legs.keys() + beside).filter(leg => not used.has(leg) and not @facts.is_extra_leg(leg))
   not chosen.is_empty()
-    and run.flights.all(flight => placed.has(flight) or @is_extra(flight))
+    and run.flights.all(flight => placed.has(flight) or @facts.is_extra(flight))
     and (left.is_empty() or @joined_to_extras(run, used).has_all(Set.of(left)))
 }
 
@@ -264,7 +263,7 @@ data Proposal { run: Run, ways: List<Way> = [], chosen: List<Way> = [] }
 fn Survey.propose(self, run: Run) -> Proposal {
   ways = @all_ways(run)
   if not ways.any(way => way.is_extra)
-      and run.flights.all(flight => @is_extra(flight) or @is_whole(flight)) {
+      and run.flights.all(flight => @facts.is_extra(flight) or @is_whole(flight)) {
     return Proposal { run }
   }
 
@@ -289,7 +288,7 @@ Drawbacks is Ordered
 
 // Returns the best move that leaves nothing, and of equals the shortest.
 fn Survey.single_move(self, run: Run, ways: [Way]) -> List<Way>? {
-  first = run.flights.first_where(flight => not @is_extra(flight))
+  first = run.flights.first_where(flight => not @facts.is_extra(flight))
   shifts = Set.of(ways.filter(way => first is none or first == way.flight).map(way => way.shift))
   tried = shifts.map(shift => {
     alike = ways.filter(way => are_alike(way.shift, shift))
