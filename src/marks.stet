@@ -8,10 +8,6 @@ pub fn Marks.is_empty(self) -> Bool { @is_marked.is_empty() }
 
 pub fn Marks.has(self, leg: Int) -> Bool { @is_marked.get(leg) == true }
 
-pub fn Marks.legs(self) -> List<Int> {
-  timetable.stretch(0, @is_marked.size).filter(leg => @is_marked[leg])
-}
-
 pub fn Marks.add(edit self, leg: Int) {
   @is_marked.grow_to(leg + 1, false)
   @is_marked[leg] = true

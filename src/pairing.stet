@@ -4,7 +4,7 @@ part copies, proofs/pairing
 
 import ./extras { Extras, Kinship }
 import ./legs { Leg, Station }
-import ./marks { MarkedLegs, Marks }
+import ./marks { MarkedLegs }
 import ./nearest { Departure }
 import ./numbers { Agreed, UsualNumbers }
 import ./timetable { DatedLeg, Flight, Timetable, route, stops }
@@ -27,7 +27,7 @@ pub type Pairing {
   pub readonly shared_legs: Set<Leg>,  // those that several aircraft fly
   copies: Map<Leg, List<Int>>,         // the positions of each of those
   missed: Set<Miss> = Set(),
-  left_out: Marks = Marks {},                     // the partner's legs that the looser passes skip
+  left_out: MarkedLegs = MarkedLegs {},           // the legs that the looser passes skip
   pub readonly set_aside: Map<Int, Int> = Map(),  // pairs that weren't made, as they're misses
 }
   claim @flown_as.size == @partner.legs.size and @is_sold.size == @operating.legs.size
@@ -107,7 +107,7 @@ pub fn Pairing.with_nearest(self, missed: Set<Miss>, extra: MarkedLegs) -> Pairi
 
   claim if missed.is_empty() { result.keeps_twins(self) }
 
-  var pairing = Pairing { ..self, missed, left_out: extra.published }
+  var pairing = Pairing { ..self, missed, left_out: @with_onward_legs(extra) }
   for miss in missed {
     invariant every at in 0..@flown_as.size {
       pairing.flown_as[at] == @flown_as[at] or missed.any(other => other.published == at)
@@ -120,15 +120,9 @@ pub fn Pairing.with_nearest(self, missed: Set<Miss>, extra: MarkedLegs) -> Pairi
     }
   }
 
-  pairing.pair_nearest(pairing.unsold_of(@own_onward_legs() + extra.operated.legs()))
+  pairing.pair_nearest()
   pairing.choose_copies()
   pairing
-}
-
-fn Pairing.unsold_of(self, operated: [Int]) -> List<Int> {
-  claim every leg in result { 0 <= leg < @is_sold.size and not @is_sold[leg] }
-
-  operated.filter(leg => not @is_sold[leg])
 }
 
 // Finds the extra dates, if there are any, and pairs the others to learn which flights are kin.
@@ -148,8 +142,9 @@ pub fn Pairing.find_extras(self, window: Window) -> Extras? {
 pub fn Pairing.with_own_extras(self, extra: Extras) -> Pairing {
   claim result.keeps_twins(self)
 
-  var trial = Pairing { ..self, usual: extra.kinship.usual }, pairing = copy self
-  trial.pair_nearest(trial.unsold_of(@own_onward_legs()))
+  left_out = @with_onward_legs(MarkedLegs {})
+  var trial = Pairing { ..self, usual: extra.kinship.usual, left_out }, pairing = copy self
+  trial.pair_nearest()
   for flight in @partner.flights {
     var own = Map<Int, Int>()
     for published in flight.first_leg..flight.end_leg {
@@ -270,12 +265,8 @@ fn Pairing.pair_identical(edit self, by_leg: Map<Leg, List<Int>>, twins: [[Int]]
   @pair_identical_legs(twins, :any_number)
 }
 
-// No flight is paired with the legs in `held`.
-fn Pairing.pair_nearest(edit self, held: [Int]) {
-  proved require every leg in held { 0 <= leg < @is_sold.size and not @is_sold[leg] }
+fn Pairing.pair_nearest(edit self) {
   claim @extends(old self)
-
-  for leg in held { @is_sold[leg] = true }
 
   for scope in Scope.all {
     @pair_by_stops(scope)
@@ -283,16 +274,11 @@ fn Pairing.pair_nearest(edit self, held: [Int]) {
     @pair_by_journey(scope, :whole_flights)
     @pair_by_journey(scope, :parts_of_flights)
   }
-
-  for leg in held { @is_sold[leg] = false }
 }
 
-// A flight that misses one of its own legs will follow its aircraft instead. Returns the legs
+// A flight that misses one of its own legs will follow its aircraft instead. This marks the legs
 // that it needs for that, which no other flight should be retimed to.
-fn Pairing.own_onward_legs(self) -> List<Int> {
-  claim every leg in result { 0 <= leg < @is_sold.size }
-
-  var onward = List<Int>()
+fn Pairing.with_onward_legs(self, take held: MarkedLegs) -> MarkedLegs {
   for flight in @partner.flights {
     for missed in flight.first_leg + 1..flight.end_leg {
       (some(inbound), some(outbound)) = (@flown_as[missed - 1], @flown_as[missed]) else continue
@@ -304,12 +290,12 @@ fn Pairing.own_onward_legs(self) -> List<Int> {
           break
         }
 
-        onward.push(own)
+        held.operated.add(own)
       }
     }
   }
 
-  onward
+  held
 }
 
 fn Pairing.link(edit self, published: Int, operated: Int) {
@@ -346,7 +332,9 @@ spec fn Pairing.is_copy(self, published: Flight, operated: Flight) -> Bool {
 }
 
 fn Pairing.needs_pair(self, published: Int) -> Bool {
-  @flown_as[published] is none and not @set_aside.has(published) and not @left_out.has(published)
+  @flown_as[published] is none
+    and not @set_aside.has(published)
+    and not @left_out.published.has(published)
 }
 
 fn Pairing.is_unpaired(self, published: Flight) -> Bool {
@@ -357,8 +345,16 @@ fn Pairing.is_unpaired(self, published: Flight) -> Bool {
   true
 }
 
+fn Pairing.needs_seller(self, operated: Int) -> Bool {
+  not @is_sold[operated] and not @left_out.operated.has(operated)
+}
+
 fn Pairing.is_unsold(self, operated: Flight) -> Bool {
-  not @is_sold[operated.first_leg..operated.end_leg].has(true)
+  for leg in operated.first_leg..operated.end_leg {
+    if not @needs_seller(leg) { return false }
+  }
+
+  true
 }
 
 fn Pairing.is_available(self, operated: Int, seller: Flight, scope: Scope) -> Bool {
@@ -523,7 +519,7 @@ fn Pairing.pair_by_route(edit self, scope: Scope) {
   }
 
   for id, leg in @operating.legs {
-    if @is_sold[id] { continue }
+    if not @needs_seller(id) { continue }
     edit group = groups.get(@operated_journey(id, id, scope)) else continue
     group.operated.push(Departure { time: leg.local.departs, id })
   }
@@ -603,7 +599,7 @@ fn Pairing.pair_by_journey(edit self, scope: Scope, extent: Extent) {
 
   for id, boarding in @operating.legs {
     for leaving in id..@operating.flight_of(id).end_leg {
-      if @is_sold[leaving] { break }
+      if not @needs_seller(leaving) { break }
       edit group = groups.get(@operated_journey(id, leaving, scope)) else continue
       group.operated.push(Departure { time: boarding.local.departs, id })
     }
