@@ -1,18 +1,44 @@
 // A run that ends among extra dates leaves no cancel there to show that it has made a long move, so
-// it can be in doubt which day's flight is meant.
+// it can be in doubt which day's flight is meant. This says when it is, and how such a run chooses.
 part of runs
 
-fn Survey.is_own(self, way: Way) -> Bool {
-  number = @facts.partner.flights[way.flight].number
-  not way.is_extra
-    or (@facts.extra is some(extra) and way.chain.any(leg => extra.kinship.relates(number, leg)))
+// A run is in doubt if any of its flights could move to or from an extra date.
+fn is_in_doubt(ways: [Way]) -> Bool { ways.any(way => way.is_extra) }
+
+// What counts against a move. The first field counts most.
+data Drawbacks { leaves_dates: Bool, reroutes: Int, other_days: Int, spread: Int }
+
+Drawbacks is Ordered
+
+// A move that pairs even the extra dates settles the doubt. Next best is one that keeps the stops,
+// and then one that keeps the day.
+fn Survey.propose_in_doubt(self, run: Run, take ways: List<Way>) -> Proposal {
+  ways.append(@same_day_reroutes(run))
+  single = @single_moves(run, ways).min_by(move => Drawbacks {
+    leaves_dates: not pairs_every_date(run, move),
+    reroutes: move.count(way => not @facts.has_same_stops(way.flight, way.chain)),
+    other_days: move.count(way => not @keeps_day(way)),
+    spread: spread(move),
+  })
+
+  chosen = single else @several_moves_in_doubt(run, ways) else []
+  Proposal { run, ways, chosen }
+}
+
+// Several moves take either all of the extra dates or none.
+fn Survey.several_moves_in_doubt(self, run: Run, ways: [Way]) -> List<Way>? {
+  retimes = @retimes_by_date(ways)
+  var chosen = @first_come(run, retimes)
+  if not pairs_every_date(run, chosen) {
+    chosen = @first_come(run, retimes.filter(way => not way.is_extra))
+  }
+
+  if @leaves_nothing(run, chosen) and not skips_a_day(chosen) { chosen } else { none }
 }
 
 // Where there's doubt, a date may also keep its day by changing its stops.
-fn Survey.all_ways(self, run: Run) -> List<Way> {
-  var ways = run.flights.flat_map(flight => @ways(run, flight))
-  if not ways.any(way => way.is_extra) { return ways }
-
+fn Survey.same_day_reroutes(self, run: Run) -> List<Way> {
+  var ways = List<Way>()
   by_day = run.own_legs.keys()
     .filter(leg => leg == @facts.operating.flight_of(leg).first_leg)
     .group_by(leg => origin_and_day(@facts.operating.legs[leg]))
@@ -38,16 +64,25 @@ fn Survey.keeps_day(self, way: Way) -> Bool {
     == extras.day_of(@facts.operating.legs[way.chain[0]])
 }
 
-// Returns true if these pair even the run's extra dates, which then leave no doubt.
-fn pairs_every_date(run: Run, chosen: [Way]) -> Bool {
-  chosen.size == run.flights.size
-    and Set.of(chosen.flat_map(way => copy way.chain)).has_all(run.own_legs)
+fn are_a_day_apart(shift: Int, other: Int) -> Bool {
+  are_alike((shift - other).abs(), minutes_per_day)
 }
 
 // A flight that goes over to another day's at the same times has more likely lost a date.
 fn skips_a_day(chosen: [Way]) -> Bool {
   shifts = Set.of(chosen.map(way => way.shift))
   shifts.any(shift => shifts.any(other => are_a_day_apart(shift, other)))
+}
+
+fn Survey.is_own(self, way: Way) -> Bool {
+  number = @facts.partner.flights[way.flight].number
+  not way.is_extra
+    or (@facts.extra is some(extra) and way.chain.any(leg => extra.kinship.relates(number, leg)))
+}
+
+// A flight that just takes its nearest way goes to an extra date only as its own short move.
+fn Survey.may_be_nearest(self, way: Way) -> Bool {
+  not way.is_extra or (@is_own(way) and way.shift.abs() <= pairing.max_nearest_minutes)
 }
 
 // Returns the legs that the partner would join to our extra flights, if it listed their dates.
@@ -112,7 +147,7 @@ fn Survey.ways_taken(self, run: Run, chains: Map<Int, Chain>) -> List<Way> {
 
 // Returns the flights whose move would reach an extra date, on its own day or another, with no day
 // of rest between.
-fn Survey.in_doubt(self, run: Run, chains: Map<Int, Chain>, ways: [Way]) -> List<Int> {
+fn Survey.doubtful_flights(self, run: Run, chains: Map<Int, Chain>, ways: [Way]) -> List<Int> {
   doubts = ways.filter(way => way.is_extra and @is_own(way))
   if doubts.is_empty() { return [] }
 

@@ -19,10 +19,6 @@ const max_gap_minutes = minutes_per_day + clock_change_minutes
 
 fn are_alike(shift: Int, other: Int) -> Bool { (shift - other).abs() <= clock_change_minutes }
 
-fn are_a_day_apart(shift: Int, other: Int) -> Bool {
-  are_alike((shift - other).abs(), minutes_per_day)
-}
-
 type Survey {
   facts: read Facts,
   chains: [Chain],
@@ -66,7 +62,7 @@ pub fn pair_whole(facts: Facts, chains: [Chain], is_sold: [Bool], wrong: [Int]) 
     proposals = survey.runs(number, flights, operators[number]).map(run => survey.propose(run))
     for at, proposal in proposals {
       moved = survey.chains_after(proposal.run, survey.best_ways(proposals, at))
-      outcome.settled.extend(survey.in_doubt(proposal.run, moved, proposal.ways))
+      outcome.settled.extend(survey.doubtful_flights(proposal.run, moved, proposal.ways))
       for flight, chain in moved {
         survey.given.extend(chain)
         outcome.moved[flight] = chain
@@ -261,13 +257,14 @@ fn Survey.leaves_nothing(self, run: Run, chosen: [Way]) -> Bool {
 data Proposal { run: Run, ways: List<Way> = [], chosen: List<Way> = [] }
 
 fn Survey.propose(self, run: Run) -> Proposal {
-  ways = @all_ways(run)
-  if not ways.any(way => way.is_extra)
-      and run.flights.all(flight => @facts.is_extra(flight) or @is_whole(flight)) {
+  ways = run.flights.flat_map(flight => @ways(run, flight))
+  if is_in_doubt(ways) { return @propose_in_doubt(run, ways) }
+  if run.flights.all(flight => @facts.is_extra(flight) or @is_whole(flight)) {
     return Proposal { run }
   }
 
-  chosen = @single_move(run, ways) else @moves_in_order(run, ways) else []
+  single = @single_moves(run, ways).min_by(move => (not pairs_every_date(run, move), spread(move)))
+  chosen = single else @several_moves(run, ways) else []
   Proposal { run, ways, chosen }
 }
 
@@ -281,13 +278,8 @@ fn Survey.best_ways(self, proposals: [Proposal], at: Int) -> List<Way> {
 // Two runs can be in reach of one unsold leg, which goes to the earlier.
 fn Survey.is_gone(self, way: Way) -> Bool { way.chain.any(leg => @given.has(leg)) }
 
-// What counts against a move. The first field counts most.
-data Drawbacks { leaves_dates: Bool, reroutes: Int, other_days: Int, spread: Int }
-
-Drawbacks is Ordered
-
-// Returns the best move that leaves nothing, and of equals the shortest.
-fn Survey.single_move(self, run: Run, ways: [Way]) -> List<Way>? {
+// Returns the ways of each single move that leaves nothing, the shortest move first.
+fn Survey.single_moves(self, run: Run, ways: [Way]) -> List<List<Way>> {
   first = run.flights.first_where(flight => not @facts.is_extra(flight))
   shifts = Set.of(ways.filter(way => first is none or first == way.flight).map(way => way.shift))
   tried = shifts.map(shift => {
@@ -298,13 +290,7 @@ fn Survey.single_move(self, run: Run, ways: [Way]) -> List<Way>? {
     )
   })
 
-  is_in_doubt = ways.any(way => way.is_extra)
-  try tried.filter(chosen => @leaves_nothing(run, chosen)).min_by(chosen => Drawbacks {
-    leaves_dates: not pairs_every_date(run, chosen),
-    reroutes: chosen.count(way => not @facts.has_same_stops(way.flight, way.chain)),
-    other_days: chosen.count(way => is_in_doubt and not @keeps_day(way)),
-    spread: spread(chosen),
-  })
+  tried.filter(move => @leaves_nothing(run, move))
 }
 
 fn spread(chosen: [Way]) -> Int {
@@ -312,24 +298,22 @@ fn spread(chosen: [Way]) -> Int {
   shifts[shifts.size - 1] - shifts[0]
 }
 
-// A flight that moves again, later in the run, still has its dates in order. That's no single move,
-// so it takes either none of the extra dates or all.
-fn Survey.moves_in_order(self, run: Run, ways: [Way]) -> List<Way>? {
-  in_order = ways
+// Returns true if these pair even the run's extra dates.
+fn pairs_every_date(run: Run, chosen: [Way]) -> Bool {
+  chosen.size == run.flights.size
+    and Set.of(chosen.flat_map(way => copy way.chain)).has_all(run.own_legs)
+}
+
+// A flight that moves again, later in the run, still has its dates in order.
+fn Survey.several_moves(self, run: Run, ways: [Way]) -> List<Way>? {
+  chosen = @first_come(run, @retimes_by_date(ways))
+  if @leaves_nothing(run, chosen) { chosen } else { none }
+}
+
+fn Survey.retimes_by_date(self, ways: [Way]) -> List<Way> {
+  ways
     .filter(way => @facts.has_same_stops(way.flight, way.chain))
     .sorted_by(way => (@facts.published(way.flight)[0].local.departs, way.shift))
-  all = @first_come(run, in_order)
-  if not ways.any(way => way.is_extra) {
-    return if @leaves_nothing(run, all) { all } else { none }
-  }
-
-  chosen = if pairs_every_date(run, all) {
-    all
-  } else {
-    @first_come(run, in_order.filter(way => not way.is_extra))
-  }
-
-  if @leaves_nothing(run, chosen) and not skips_a_day(chosen) { chosen } else { none }
 }
 
 // A shuttle leaves some station twice.
@@ -354,7 +338,7 @@ fn Survey.nearest_shuttles(self, run: Run, ways: [Way]) -> List<Way> {
       and not whole.has(way.flight)
       and not @is_gone(way)
       and @facts.has_same_stops(way.flight, way.chain)
-      and (not way.is_extra or (@is_own(way) and way.shift.abs() <= pairing.max_nearest_minutes))
+      and @may_be_nearest(way)
       and @chains[way.flight].all(leg => operators.has(@facts.operating.flight_of(leg).number))
   })
 
