@@ -1,4 +1,6 @@
 // Turns paired legs into what each of the partner's dated flights has to become.
+part changes/long_moves
+
 import ./calendar
 import ./edits { Change, Edit }
 import ./facts { Facts }
@@ -53,15 +55,21 @@ pub fn find(
     is_sold: [],
   }
 
+  // The passes go from the likeliest explanation of a wrong flight to the least, since each takes
+  // legs that a later one could have had. The likeliest is the nearest flight.
   if extra is some(dates) {
     plan.pair_all(twins.with_own_extras(dates))
   } else {
     plan.pair_all(twins)
   }
 
-  plan.pair_whole_runs()
+  // A retime goes before a change of stops, so these come before any flight gains a stop.
+  plan.move_whole_runs()
+  plan.move_parts()
   plan.extend_all()
-  plan.untangle()
+
+  // Only now is it known which legs are left over. A move to them goes before a cancel and an add.
+  plan.move_canceled_flights()
   additions = plan.sell_the_rest()
   proof agreeing_flights_are_right(operating, partner)
   plan.edits() + additions
@@ -258,13 +266,6 @@ fn Plan.extend_all(edit self) {
   claim @keeps_right_flights()
   claim if (old self).is_all_sold() { @is_all_sold() }
 
-  // Any flight beside one of these would take it for a new stop. An agreed number is the usual one
-  // of every leg, so its flight would take even a part that a placeholder sells.
-  @follow_long_moves(@unsold_chains().filter(chain => {
-    not @facts.operating.is_whole_flight(chain)
-      and (@agreed is not none or @facts.usual.of_leg(chain[0]) is none)
-  }))
-
   for at in 0..@chains.size {
     if not @is_right(at, @chains[at]) { @add_new_ends(at) }
   }
@@ -422,15 +423,6 @@ fn Plan.reassign(edit self, at: Int, take chain: Chain) {
   @chains[at] = chain
 }
 
-fn Plan.canceled_routes(self) -> Set<Route> {
-  var routes = Set<Route>()
-  for at, chain in @chains {
-    if chain.is_empty() { routes.extend(@facts.published(at).map(route)) }
-  }
-
-  routes
-}
-
 fn Plan.canceled_flights(self) -> Map<FlightDate, Int> {
   var canceled = Map<FlightDate, Int>()
   for at, flight in @facts.partner.flights {
@@ -438,43 +430,6 @@ fn Plan.canceled_flights(self) -> Map<FlightDate, Int> {
   }
 
   canceled
-}
-
-// Returns the unsold legs that a long move has to be offered before they're taken for a change of
-// stops.
-fn Plan.held_for_long_moves(self, unsold: [Chain]) -> Set<Int> {
-  // An agreed number is the usual one of every stretch, even one that's only a part of its flight
-  // or is its placeholder's.
-  if @agreed is not none {
-    routes = @canceled_routes()
-    return Set.of(unsold.join([]).filter(leg => routes.has(route(@facts.operating.legs[leg]))))
-  }
-
-  // A joined flight's number is the usual one of each of its parts, if it's right on other dates.
-  canceled = @canceled_flights()
-  var rerouted = Set<Text>(), held = Set<Int>()
-  for chain in unsold {
-    if canceled.get(@flight_for(chain)) is some(at) and not @facts.has_same_stops(at, chain) {
-      _ = rerouted.add(@facts.partner.flights[at].number)
-    }
-  }
-
-  if rerouted.is_empty() { return held }
-  wrong = @wrong_chains().filter((at, _) => rerouted.has(@facts.partner.flights[at].number))
-  var moved = Set<FlightDate>()
-  for at, chain in @after_long_moves(wrong, unsold) {
-    if not @facts.has_same_stops(at, chain) or not @facts.operating.joins_flights(chain) {
-      continue
-    }
-
-    own = chain.filter(leg => @facts.usual.likeliest(leg) == @facts.partner.flights[at].number)
-    held.extend(own)
-    if not own.is_empty() { _ = moved.add(@facts.partner.flights[at].key()) }
-  }
-
-  // Nor may such a flight take some other stretch first.
-  held.extend(unsold.filter(chain => moved.has(@flight_for(chain))).map(chain => chain[0]))
-  held
 }
 
 // Each stretch whose usual number would be canceled that day goes to that flight, if that moves it
@@ -503,63 +458,6 @@ fn Plan.revive_by_number(
   rest
 }
 
-fn Plan.wrong_chains(self) -> Map<Int, Chain> {
-  var wrong = Map<Int, Chain>()
-  for at, chain in @chains {
-    if not @is_right(at, chain) { wrong[at] = chain }
-  }
-
-  wrong
-}
-
-fn Plan.pair_whole_runs(edit self) {
-  claim if (old self).keeps_right_flights() { @keeps_right_flights() }
-  claim if (old self).keeps_right_flights() and agree(@facts.operating, @facts.partner) {
-    @is_sold == old @is_sold
-  }
-
-  proof agreeing_flights_are_right(@facts.operating, @facts.partner)
-  wrong = timetable.stretch(0, @chains.size).filter(at => not @is_right(at, @chains[at]))
-  if wrong.is_empty() { return }
-  runs.Outcome { moved, settled } = runs.pair_whole(@facts, @chains, @is_sold, wrong)
-  @settled = settled
-  for at, _ in moved {
-    for leg in @chains[at] { @is_sold[leg] = false }
-  }
-
-  for at, chain in moved { @reassign(at, chain) }
-}
-
-// Takes their legs from the flights that are tangled with their own other dates.
-fn Plan.untangle(edit self) {
-  claim if (old self).keeps_right_flights() and agree(@facts.operating, @facts.partner) {
-    @is_sold == old @is_sold
-  }
-
-  claim if (old self).keeps_right_flights() { @keeps_right_flights() }
-
-  proof agreeing_flights_are_right(@facts.operating, @facts.partner)
-  for at in moves.tangled(@facts, @wrong_chains(), @is_sold) {
-    for leg in @chains[at] { @is_sold[leg] = false }
-    @reassign(at, [])
-  }
-}
-
-fn Plan.after_long_moves(self, take wrong: Map<Int, Chain>, unsold: [Chain]) -> Map<Int, Chain> {
-  wrong.retain((at, chain) => chain.is_empty() or not @settled.has(at))
-  moves.follow(@facts, wrong, unsold)
-}
-
-// Retimes the flights that would be canceled only because they've moved by over twelve hours.
-fn Plan.follow_long_moves(edit self, unsold: [Chain]) {
-  claim if (old self).keeps_right_flights() { @keeps_right_flights() }
-  claim if (old self).is_all_sold() { @is_all_sold() }
-
-  if unsold.is_empty() or not @chains.any(chain => chain.is_empty()) { return }
-
-  for at, chain in @after_long_moves(@wrong_chains(), unsold) { @reassign(at, chain) }
-}
-
 // Returns the flights to add, for the stretches that no canceled flight can take.
 fn Plan.sell_the_rest(edit self) -> List<Change> {
   claim every change in result { keeps_to(@agreed, change) }
@@ -569,12 +467,7 @@ fn Plan.sell_the_rest(edit self) -> List<Change> {
 
   unsold = @unsold_chains()
   if unsold.is_empty() { return [] }
-
-  // With a +1 or a -1, a flight's date may be that of a stretch that's over a day away. A long move
-  // is the nearer explanation, so such a stretch waits.
-  held = @held_for_long_moves(unsold)
-  @follow_long_moves(@revive_by_number(unsold, calendar.minutes_per_day, held))
-  @additions(@revive_by_number(@unsold_chains(), Int.max_value(), Set()))
+  @additions(@revive_by_number(unsold, Int.max_value(), Set()))
 }
 
 // Undoes each cut between two stretches that can't have their usual numbers anyway.
