@@ -126,8 +126,9 @@ fn Plan.is_later_in_flight(self, earlier: Int, later: Int) -> Bool {
 }
 
 // Gives other legs to a flight that has to be corrected anyway.
+// allow(slow-guard): its `require` reads the legs of just one flight
 fn Plan.reassign(edit self, at: Int, take chain: Chain) {
-  require not @is_right(at, @chains[at])  // allow(slow-guard): it reads the legs of one flight
+  require not @is_right(at, @chains[at])
   claim if (old self).keeps_right_flights() { @keeps_right_flights() }
 
   @sell(chain)

@@ -5,6 +5,12 @@ part of runs
 // A run is in doubt if any of its flights could move to or from an extra date.
 fn is_in_doubt(ways: [Way]) -> Bool { ways.any(way => way.is_extra) }
 
+fn Survey.propose_in_doubt(self, run: Run, take ways: List<Way>) -> Proposal {
+  ways.append(@same_day_reroutes(run))
+  chosen = @best_move_in_doubt(run, ways) else @several_moves_in_doubt(run, ways) else []
+  Proposal { run, ways, chosen }
+}
+
 // What counts against a move. The first field counts most.
 data Drawbacks { leaves_dates: Bool, reroutes: Int, other_days: Int, spread: Int }
 
@@ -12,17 +18,13 @@ Drawbacks is Ordered
 
 // A move that pairs even the extra dates settles the doubt. Next best is one that keeps the stops,
 // and then one that keeps the day.
-fn Survey.propose_in_doubt(self, run: Run, take ways: List<Way>) -> Proposal {
-  ways.append(@same_day_reroutes(run))
-  single = @single_moves(run, ways).min_by(move => Drawbacks {
+fn Survey.best_move_in_doubt(self, run: Run, ways: [Way]) -> List<Way>? {
+  try @single_moves(run, ways).min_by(move => Drawbacks {
     leaves_dates: not pairs_every_date(run, move),
     reroutes: move.count(way => not @facts.has_same_stops(way.flight, way.chain)),
     other_days: move.count(way => not @keeps_day(way)),
     spread: spread(move),
   })
-
-  chosen = single else @several_moves_in_doubt(run, ways) else []
-  Proposal { run, ways, chosen }
 }
 
 // Several moves take either all of the extra dates or none.

@@ -263,8 +263,7 @@ fn Survey.propose(self, run: Run) -> Proposal {
     return Proposal { run }
   }
 
-  single = @single_moves(run, ways).min_by(move => (not pairs_every_date(run, move), spread(move)))
-  chosen = single else @several_moves(run, ways) else []
+  chosen = @best_move(run, ways) else @several_moves(run, ways) else []
   Proposal { run, ways, chosen }
 }
 
@@ -277,6 +276,10 @@ fn Survey.best_ways(self, proposals: [Proposal], at: Int) -> List<Way> {
 
 // Two runs can be in reach of one unsold leg, which goes to the earlier.
 fn Survey.is_gone(self, way: Way) -> Bool { way.chain.any(leg => @given.has(leg)) }
+
+fn Survey.best_move(self, run: Run, ways: [Way]) -> List<Way>? {
+  try @single_moves(run, ways).min_by(move => (not pairs_every_date(run, move), spread(move)))
+}
 
 // Returns the ways of each single move that leaves nothing, the shortest move first.
 fn Survey.single_moves(self, run: Run, ways: [Way]) -> List<List<Way>> {
