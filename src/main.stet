@@ -12,7 +12,7 @@ import ./report
 import ./rows
 import ./schedule { Service }
 import ./season { Season }
-import ./timetable { Side }
+import ./timetable { Side, Timetable }
 import ./window { Window }
 
 // Compares an airline's operating schedule with a partner's published copy.
@@ -66,42 +66,46 @@ fn parse_file<T: Owned>(file: cli.File, parse: fn(Str) -> T fails rows.Problem) 
 }
 
 fn check(operating_file: cli.File, partner_file: cli.File, options: Check) -> Outcome {
-  window = options.window()
+  (window, local) = (options.window(), options.local)
   var clocks = Clocks.new()
   for file in options.clocks { parse_file(file, text => clocks.add_table(text)) }
   codeshare = options.agreement.map(file => parse_file(file, text => agreement.parse(text)))
-  ours = parse_file(operating_file, text => {
-    services = schedule.parse(text)
-    codeshare?.our_services(services) else services
-  })
 
-  (operating, published, sold) = if window.is_unlimited() {
-    dated = in_file(operating_file, () => timetable.expand(ours, :operating, options.local, clocks))
-    listed = read_schedule(partner_file)
-    (dated, listed, listed)
-  } else {
-    listed = read_schedule(partner_file)
-    theirs = codeshare?.their_services(listed) else listed
-    season = Season(window, codeshare?.given_rows(ours) else ours, theirs, options.local, clocks)
-    dated = in_file(operating_file, () => {
-      timetable.expand(season.rows_to_pair(ours, :operating), :operating, options.local, clocks)
-    })
+  var operated = read_schedule(operating_file)
+  if codeshare is some(terms) { operated = terms.our_services(operated) }
 
-    (dated, listed, in_file(partner_file, () => season.rows_to_pair(theirs, :partner)))
+  var published = read_schedule(partner_file) catch e {
+    // A fault in our file is named first, unless it takes the partner's to say which dates count.
+    if window.is_unlimited() { _ = expand_ours(operating_file, operated, local, clocks) }
+    fail e
   }
 
+  left_out = codeshare?.left_out(published, window) else []
+  if not window.is_unlimited() {
+    // Only the flights that are checked count toward the season.
+    if codeshare is some(terms) { published = terms.their_services(published) }
+    season = Season(window, codeshare?.given_rows(operated) else operated, published, local, clocks)
+    operated = in_file(operating_file, () => season.rows_to_pair(operated, :operating))
+    published = in_file(partner_file, () => season.rows_to_pair(published, :partner))
+  }
+
+  operating = expand_ours(operating_file, operated, local, clocks)
   found = in_file(partner_file, () => {
     if codeshare is some(terms) {
-      compare.corrections_under(terms, operating, sold, options.local, clocks, window)
+      compare.corrections_under(terms, operating, published, local, clocks, window)
     } else {
-      compare.corrections_in(window, operating, sold, options.local, clocks)
+      compare.corrections_in(window, operating, published, local, clocks)
     }
   })
 
-  outcome_of(found, codeshare?.left_out(published, window) else [], options)
+  outcome_of(found, left_out, options)
 }
 
 fn read_schedule(file: cli.File) -> List<Service> { parse_file(file, text => schedule.parse(text)) }
+
+fn expand_ours(file: cli.File, operated: [Service], local: Side, clocks: Clocks) -> Timetable {
+  in_file(file, () => timetable.expand(operated, :operating, local, clocks))
+}
 
 fn outcome_of(found: [Correction], left_out: [Text], options: Check) -> Outcome {
   output = if options.csv {
