@@ -1,6 +1,6 @@
 // Finds the corrections for a partner's schedule, and checks that they work before anyone sees
 // them.
-part proofs/compare
+part rounds, proofs/compare
 
 import ./agreement { Agreement }
 import ./amend
@@ -127,85 +127,16 @@ pub fn corrections_in(
     return corrections_for(operating, published, local_side, clocks, agreed)
   }
 
-  // The flights outside stay wrong, and may pair otherwise once their neighbors are right. So this
-  // checks again, and takes in whatever that finds in the window.
-  var needed = Map<FlightDate, Change>(), tried = List<List<Correction>>()
-  loop {
-    invariant every _, change in needed {
-      window.has(change.flight.date) and change.update.was != change.update.now
-    }
+  job = WindowCheck { window, operating, published, local_side, clocks, agreed }
+  first = job.round([])
+  last = if first.inside.is_empty() { first } else { job.recheck(first_changes(first)) }
 
-    invariant if agreed is some(own) and published.all(service => own.covers(service.number)) {
-      every _, change in needed { own.covers(change.flight.number) }
-    }
-
-    found = corrections.gather(needed.values())
-    if tried.has(found) { panic("the corrections don't make the window agree") }
-    corrected = amend.apply(published, found)
-    partner = timetable.expand(corrected, :partner, local_side, clocks)
-    left = changes.find(operating, partner, agreed, window)
-    inside = left.filter(change => window.has(change.flight.date))
-    if inside.is_empty() {
-      if not agree_after(corrections.gather(left), operating, corrected, local_side, clocks) {
-        panic("the corrections don't make the schedules agree")
-      }
-
-      return found
-    }
-
-    further = if tried.is_empty() {
-      inside
-    } else {
-      without_new_ends(inside, needed, partner, agreed)
-    }
-
-    for change in further { merge(edit needed, change) }
-    tried.push(found)
-  }
-}
-
-// A leg that's dropped from one flight stays unsold if its add would be outside the window, and
-// then looks like a new stop of the right flight beside it. This adds it on that flight's date
-// instead.
-fn without_new_ends(
-  inside: [Change],
-  needed: Map<FlightDate, Change>,
-  partner: Timetable,
-  agreed: Agreed?,
-) -> List<Change> {
-  claim every change in result {
-    any source in inside {
-      source.flight.date == change.flight.date
-        and if agreed is some(own) and own.covers(source.flight.number) {
-          own.covers(change.flight.number)
-        }
-    }
+  // Correcting the dates outside the window too has to give just the operating legs.
+  if not agree_after(corrections.gather(last.left), operating, last.corrected, local_side, clocks) {
+    panic("the corrections don't make the schedules agree")
   }
 
-  var taken = Set.of(partner.flights.map(flight => flight.key())), found = List<Change>()
-  taken.extend(inside.map(change => change.flight))
-  for change in inside {
-    (false, some((before, after))) = (needed.has(change.flight), change.update.new_ends()) else {
-      found.push(change)
-      continue
-    }
-
-    operators = change.operated_by
-    for (now, operator) in [(before, operators[0]), (after, operators[operators.size - 1])] {
-      if now.is_empty() { continue }
-      flight = numbers.first_free(change.flight, operator, agreed, taken)
-      _ = taken.add(flight)
-      found.push(Change { flight, update: Edit { was: [], now }, operated_by: [operator] })
-    }
-  }
-
-  found
-}
-
-// Makes one change of this and any earlier one to the same flight.
-fn merge(edit needed: Map<FlightDate, Change>, take change: Change) {
-  if needed.swap_remove(change.flight) is some(earlier) { change.update.was = earlier.update.was }
-  if change.update.was != change.update.now { needed[change.flight] = change }
+  last.applied
 }
 
 // Checks each of the agreement's numbers by itself, against just the legs that it's given.
