@@ -22,10 +22,22 @@ test "$(check corrected.csv)" = "The schedules agree."
 code=0
 check "$example/partner.csv" --agreement "$example/agreement.csv" > report || code=$?
 test "$code" = 1
-sed -n '/--agreement example/,/Not in the agreement/p' "$example/../README.md" |
-  sed '1d; s/^    //' | diff - report
 
 code=0
 check "$example/partner.csv" --from 2027-03-08 --until 2027-03-17 > report || code=$?
 test "$code" = 1
-sed -n '/csv --from /,/Checked only/p' "$example/../README.md" | sed '1d; s/^    //' | diff - report
+
+# Each command in the README prints just what's shown below it.
+awk '/^    \$ / { is_example = 1 }
+  /^[^ ]/ { is_example = 0; gap = "" }
+  is_example && /^$/ { gap = "\n" }
+  is_example && /./ { print gap substr($0, 5); gap = "" }' "$example/../README.md" > shown
+test -s shown
+mkdir out example
+cp "$example"/*.csv example
+ln -s "$PROGRAM" out/flightcheck
+sed -n 's/^\$ //p' shown | while read -r command; do
+  echo "\$ $command"
+  sh -c "$command" 2>&1 || test $? = 1
+done > printed
+diff shown printed
