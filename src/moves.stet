@@ -34,7 +34,7 @@ type Fit = whole_stretch | split_or_joined
 
 data Move { number: Text, operated_by: Text, shift: Int }
 
-data Round { fit: Fit, scope: Scope }
+data Attempt { fit: Fit, scope: Scope }
 
 type Search {
   facts: read Facts,
@@ -68,17 +68,17 @@ pub fn follow(facts: Facts, take chains: Map<Int, Chain>, unsold: [Chain]) -> Ma
     if searched.has(facts.partner.flights[flight].number) { search.list_seller(flight) }
   }
 
-  search.place_in_rounds(canceled)
+  search.make_attempts(canceled)
 
   // An extra date only goes along with a move that's been made already. One that had its turn
   // before the other dates made that move needs a second turn.
-  if facts.has_extra_dates() and not search.made.is_empty() { search.place_in_rounds(canceled) }
+  if facts.has_extra_dates() and not search.made.is_empty() { search.make_attempts(canceled) }
   take search.chains
 }
 
-fn Search.place_in_rounds(edit self, canceled: [Int]) {
+fn Search.make_attempts(edit self, canceled: [Int]) {
   for fit in Fit.all {
-    for scope in Scope.all { @place_all(canceled, Round { fit, scope }) }
+    for scope in Scope.all { @place_all(canceled, Attempt { fit, scope }) }
   }
 }
 
@@ -137,16 +137,16 @@ fn Search.unsold_from(self, first: Int, canceled: Int, flight: Int) -> Chain? {
 }
 
 // Returns the nearest unsold legs that have the stops of `canceled`, and that `flight` can take.
-fn Search.unsold_for(self, canceled: Int, flight: Int, round: Round) -> Chain? {
+fn Search.unsold_for(self, canceled: Int, flight: Int, attempt: Attempt) -> Chain? {
   published = @facts.published(canceled)
   for first in @unsold_by_route.near(route(published[0]), @flight_departs(flight)) {
     stretch = @unsold.get(first) else continue
-    if round.scope is :usual_number
+    if attempt.scope is :usual_number
         and @facts.usual.likeliest(first) != @facts.partner.flights[flight].number {
       continue
     }
 
-    chain = match round.fit {
+    chain = match attempt.fit {
       :whole_stretch => stretch.list()
       :split_or_joined => @unsold_from(first, canceled, flight) else continue
     }
@@ -186,27 +186,27 @@ fn Search.find_wanted(edit self, canceled: [Int]) {
 }
 
 // Of several flights that could take one stretch, the nearest goes first.
-fn Search.place_all(edit self, canceled: [Int], round: Round) {
+fn Search.place_all(edit self, canceled: [Int], attempt: Attempt) {
   var waiting = canceled.filter(flight => @chains[flight].is_empty())
-  if round.fit is :split_or_joined { @find_wanted(waiting) }
+  if attempt.fit is :split_or_joined { @find_wanted(waiting) }
   waiting.sort_by_int(flight => {
-    @unsold_for(flight, flight, round).map(chain => @facts.shift(flight, chain[0]).abs())
+    @unsold_for(flight, flight, attempt).map(chain => @facts.shift(flight, chain[0]).abs())
       else Int.max_value()
   })
 
-  for flight in waiting { @place(flight, round) }
+  for flight in waiting { @place(flight, attempt) }
 }
 
 // Looks for the shortest line of flights under one number, from a canceled one to one that can take
 // an unsold stretch, in which each can take the next one's legs.
-fn Search.place(edit self, canceled: Int, round: Round) {
+fn Search.place(edit self, canceled: Int, attempt: Attempt) {
   // Each flight that has been reached, in order, and the one that would take its legs.
   var takers = Map<Int, Int?>(), next = 0
   takers[canceled] = none
   while next < takers.size {
     flight = takers.key_at(next)
     next += 1
-    if @unsold_for(canceled, flight, round) is some(chain) {
+    if @unsold_for(canceled, flight, attempt) is some(chain) {
       @pass_back(flight, chain, takers)
       return
     }

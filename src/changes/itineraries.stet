@@ -100,7 +100,7 @@ fn Plan.connect(edit self, at: Int, paired: [Int]) -> Chain {
   var chain = List<Int>()
   for leg in paired {
     if chain.last() is some(last) {
-      between = @legs_between(last, leg) else {
+      between = @connecting_legs(last, leg) else {
         @is_sold[leg] = false
         @given_up[leg] = at
         continue
@@ -117,12 +117,12 @@ fn Plan.connect(edit self, at: Int, paired: [Int]) -> Chain {
 }
 
 // Returns the unsold legs by which a passenger gets from one leg to another, if there's a way.
-fn Plan.legs_between(self, inbound: Int, outbound: Int) -> Chain? {
+fn Plan.connecting_legs(self, inbound: Int, outbound: Int) -> Chain? {
   if @is_later_in_flight(inbound, outbound) and not @is_sold[inbound + 1..outbound].has(true) {
     return stretch(inbound + 1, outbound)
   }
 
-  way = @legs_to(inbound, @facts.operating.legs[outbound].local.origin)
+  way = @onward_to(inbound, @facts.operating.legs[outbound].local.origin)
   if @is_connection(way.last() else inbound, outbound) { way } else { none }
 }
 
@@ -140,14 +140,14 @@ fn Plan.regain_ends(edit self, at: Int) {
   first = @chains[at].first() else return
   last = @chains[at].last() else panic("it has a first leg")
   published = @facts.published(at)
-  before = @legs_from(published[0].local.origin, first)
-  after = @legs_to(last, published[published.size - 1].local.destination)
+  before = @inbound_from(published[0].local.origin, first)
+  after = @onward_to(last, published[published.size - 1].local.destination)
   @sell(before + after)
   @chains[at] = before + copy @chains[at] + after
 }
 
 // Returns the unsold legs that bring the aircraft from a station to this leg, if any do.
-fn Plan.legs_from(self, origin: Station, leg: Int) -> Chain {
+fn Plan.inbound_from(self, origin: Station, leg: Int) -> Chain {
   for start in reverse @facts.operating.flight_of(leg).first_leg..leg + 1 {
     if start < leg and @is_sold[start] { break }
     if @facts.operating.legs[start].local.origin == origin { return stretch(start, leg) }
@@ -157,7 +157,7 @@ fn Plan.legs_from(self, origin: Station, leg: Int) -> Chain {
 }
 
 // Returns the unsold legs that take the aircraft on from this leg to a station, if any do.
-fn Plan.legs_to(self, leg: Int, destination: Station) -> Chain {
+fn Plan.onward_to(self, leg: Int, destination: Station) -> Chain {
   for end in leg..@facts.operating.flight_of(leg).end_leg {
     if end > leg and @is_sold[end] { break }
     if @facts.operating.legs[end].local.destination == destination {
